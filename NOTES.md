@@ -1,0 +1,35 @@
+# Notes
+
+## Open questions
+The brief doesn't settle these. Each says what the app does for now.
+- **Which nights are school nights?** The coordinator ticks them for each term, and a new term starts with Monday to Thursday. An assignment's nights run from its start date up to the night before it's due.
+- **May a coordinator approve their own assignment?** Yes, since a grade often has only one, who also teaches. They ask first, like anyone else.
+- **May a coordinator move a teacher's work?** No. They may remove it, as when a teacher has left.
+- **What if a lower limit, a new break or a new group puts a night over the limit?** The change is saved, the assignments stay, and the calendar shows that night in red.
+
+## Who may do what
+- **A visitor** can sign in or reset their password, and sees nothing else. Accounts are by invitation.
+- **A teacher** sees the terms, subjects and groups, and every assignment on the calendar. They add, change and remove their own assignments, ask for approval, and withdraw what they've asked.
+- **A coordinator** can do what a teacher can. They also set up terms, limits, subjects and groups, approve or decline requests, remove any assignment, and manage accounts.
+
+## Rules that always hold
+1. An assignment's nightly minutes add up exactly to its total. Its nights differ by a minute at most, and the leftover minutes go to the earliest.
+2. Every assignment lies inside its term, and has at least one school night.
+3. Nobody moves or rewrites someone else's assignment, or puts one in their name. An approval puts on the calendar just what its teacher asked for.
+4. Only its teacher or a coordinator removes an assignment.
+5. No assignment takes a group over the nightly limit, or further over it, unless a coordinator approves it.
+6. Only a coordinator approves or declines a request.
+7. Only a coordinator changes the terms, their limits, the subjects and the groups.
+8. A request, its reason and its reply are seen only by its teacher and the coordinators.
+9. A subject or a term isn't removed while a group or an assignment uses it.
+
+## Other rules
+- A night that's exactly at the limit isn't over it.
+- An assignment is due on a school day, and can't start in the past. "Today" is the date in the term's time zone.
+- Once its start date has passed, an assignment can be renamed, given more time or given fewer minutes. For any other change it needs a new start date, since the extra work would otherwise be counted on nights that have gone.
+- The suggested due date is the nearest one that fits, earlier or later. Of two that are equally near, it's the later. If none fits, the app looks for a later start with the same number of days.
+- A request needs a reason, and doesn't count toward anyone's load. If it's a change to an assignment, that stays where it was until the change is approved.
+- A request can't be approved once its dates are no longer allowed, or if the overload has changed since the coordinator saw it.
+- An approval covers one subject, pair of dates and total. Renaming the assignment keeps it.
+- Terms don't overlap, and last a year at most. Subjects and groups belong to the grade, so an old term is charted with today's groups.
+- Any teacher may set work in any subject.
