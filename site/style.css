@@ -26,7 +26,11 @@
 .subject { display: inline-flex; align-items: center; gap: .4em }
 .subject::before { content: ""; flex: none; width: .7em; height: .7em; border-radius: .2em; background: var(--subject) }
 
+.fields { display: grid; gap: 1rem; grid-template-columns: repeat(auto-fit, minmax(9rem, 1fr)) }
+
 .sign-in { width: 100%; max-width: 24rem; margin-inline: auto }
+main > .sign-in { margin-top: 8vh }
+.emblem { width: 2.5rem; height: 2.5rem; color: var(--primary-text) }
 .signed-out { visibility: hidden }
 .sign-in-again { width: 26rem; border: 0; background: none; box-shadow: none }
 .sign-in-again[open] { display: grid; gap: 1rem }

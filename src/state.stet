@@ -27,22 +27,21 @@ pub const store_options: saved_state.Options = saved_state.Options {
   members: members.Options {
     token_transport: :cookie,
     names: :confirmed_emails,
-    // So that an admin who leaves can be removed by another. Any admin can then demote or disable
-    // the rest, so say that in your README.
-    top_role: Role.admin.rank(),
+    // So that a coordinator who leaves can be removed by another.
+    top_role: Role.coordinator.rank(),
   },
 }
 
 pub State is saved_state.Stored {
   keeps_members = true
   keeps_jobs = true
-  staff_role = Role.staff.rank()  // The lowest rank for an export that takes `Staff`.
+  staff_role = Role.coordinator.rank()  // The lowest rank for an export that takes `Staff`.
 
   // These run after every change, and nothing is saved if one is broken. Those that are followed by
   // `proved require` are also proved for every mutation.
   fn rules(before: State, after: State, edit tx: saved_state.Tx) {
     State { names, subjects } = after
-    is_coordinator = tx.role >= Role.staff.rank()
+    is_coordinator = roles.is_coordinator(tx.role)
 
     only_own_name = names.all_changes(before.names, (member_id, _, _) => member_id == tx.user_id)
     tx.guard_rule("only a coordinator sets someone else's name", only_own_name or is_coordinator)

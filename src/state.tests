@@ -9,7 +9,7 @@ fn sample_state() -> State {
 
 // Cora is the coordinator, and everyone else is a teacher.
 fn is_allowed(user_id: Str, make_edit: fn(edit State)) -> Bool {
-  role = if user_id == "cora" { Role.staff } else { Role.member }
+  role = if user_id == "cora" { Role.coordinator } else { Role.teacher }
   before = sample_state()
   var after = copy before, tx = saved_state.fake_tx(user_id, Moment.epoch(), role.rank())
   make_edit(edit after)

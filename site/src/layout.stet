@@ -25,8 +25,7 @@ pub view Layout(children: view()) {
 
 // Goes around the screens that need an account.
 pub view Shell(children: view()) in Layout {
-  live name = await Server.account.my_name()
-  live section = router.segments().first() else ""
+  live me = await Server.account.me()
 
   task live { await Server.follow_changes() }
 
@@ -34,21 +33,30 @@ pub view Shell(children: view()) in Layout {
     <header>
       <a class="brand" href="/"><Icon name={icons.moon_star}/>"Homework Pileup"</a>
       <nav>
-        <a href="/setup" aria-current={if @section == "setup" { "page" }}>
-          <Icon name={icons.sliders_horizontal}/>
-          "Setup"
-        </a>
+        <NavLink section=""><Icon name={icons.calendar_days}/>"Calendar"</NavLink>
+        if @me.is_coordinator {
+          <NavLink section="setup"><Icon name={icons.sliders_horizontal}/>"Setup"</NavLink>
+          <NavLink section="people"><Icon name={icons.users}/>"People"</NavLink>
+        }
       </nav>
       <div class="row">
         <a class="account-link" href="/account" aria-label="Your account">
-          <Avatar name={@name}/>
-          <span class="wide-only">{@name}</span>
+          <Avatar name={@me.name}/>
+          <span class="wide-only">{@me.name}</span>
         </a>
         <button class="ghost small" on.click={Server.sign_out("/")}>"Sign out"</button>
       </div>
     </header>
     <main class="flow">children()</main>
   </div>
+}
+
+view NavLink(section: Str, children: view()) {
+  live is_current = (router.segments().first() else "") == section
+
+  <a href="/{section}" aria-current={if @is_current { "page" }}>
+    children()
+  </a>
 }
 
 // Goes around a visitor's short forms.
