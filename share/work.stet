@@ -1,0 +1,61 @@
+// How an assignment's minutes are spread over its school nights.
+import time { Date }
+
+pub type Minutes = Int where 1 <= it <= 6000, "Enter from 1 to 6,000 minutes."
+
+// The part of an assignment that decides who works on it, when, and for how long.
+pub data Work { subject_id: Text, start: Date, due: Date, minutes: Minutes }
+
+// Work is handed in at school, so the night of its due date is too late for it.
+pub fn Work.covers(self, night: Date) -> Bool { @start <= night and night < @due }
+
+pub fn Work.night_count(self, nights: [Date]) -> Size { nights.count(night => @covers(night)) }
+
+// Returns the minutes that fall on each of `nights`, which are a term's school nights in order.
+pub fn Work.spread(self, nights: [Date]) -> List<Int> {
+  claim result.size == nights.size
+  claim if @night_count(nights) > 0 { result.sum() == @minutes }
+  claim every i in 0..nights.size { 0 <= result[i] <= @minutes }
+  claim every i in 0..nights.size {
+    if nights[i] < @start or nights[i] >= @due { result[i] == 0 }
+  }
+
+  // The split is even, and the leftover minutes go to the earliest nights.
+  claim every j in 0..nights.size {
+    every i in 0..j {
+      if @covers(nights[i]) and @covers(nights[j]) { result[j] <= result[i] <= result[j] + 1 }
+    }
+  }
+
+  count = @night_count(nights)
+  if count == 0 { return List.filled(nights.size, 0) }
+
+  (share, leftover) = (@minutes / count, @minutes % count)
+  var shares = List<Int>(), given = 0
+  for at, night in nights {
+    invariant shares.size == at and given == @night_count(nights[..at])
+    invariant shares.sum() == given * share + min(given, leftover)
+    invariant every i in 0..at {
+      if @covers(nights[i]) {
+        (shares[i] == share + 1 and leftover > 0) or (shares[i] == share and given > leftover)
+      } else {
+        shares[i] == 0
+      }
+    }
+
+    invariant every j in 0..at {
+      every i in 0..j {
+        if @covers(nights[i]) { shares[j] <= shares[i] }
+      }
+    }
+
+    if @covers(night) {
+      shares.push(if given < leftover { share + 1 } else { share })
+      given += 1
+    } else {
+      shares.push(0)
+    }
+  }
+
+  shares
+}
