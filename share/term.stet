@@ -38,6 +38,10 @@ pub data Term {
 
 pub fn Term.includes(self, day: Date) -> Bool { @first_day <= day <= @last_day }
 
+pub fn Term.overlaps(self, other: Term) -> Bool {
+  @first_day <= other.last_day and other.first_day <= @last_day
+}
+
 pub fn Term.break_on(self, day: Date) -> Break? {
   @breaks.first_where(pause => pause.first_day <= day <= pause.last_day)
 }

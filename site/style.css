@@ -27,6 +27,9 @@
 .subject::before { content: ""; flex: none; width: .7em; height: .7em; border-radius: .2em; background: var(--subject) }
 
 .fields { display: grid; gap: 1rem; grid-template-columns: repeat(auto-fit, minmax(9rem, 1fr)) }
+.labeled { display: grid; gap: .375rem; align-content: start }
+.term-form { max-width: 48rem }
+.break-fields { display: grid; grid-template-columns: 1fr auto; gap: .5rem; align-items: end }
 
 .sign-in { width: 100%; max-width: 24rem; margin-inline: auto }
 main > .sign-in { margin-top: 8vh }

@@ -9,10 +9,7 @@ import ./people { invited }
 // isn't listed here as shared, or use what's only for coordinators.
 test "each route keeps users apart" with scenarios {
   set_time_limit(5m)
-  access_test.run(play, set_up_users, [
-    :shared("/_calls/reset/*"),
-    :shared("/_calls/subjects/list"),
-  ])
+  access_test.run(play, set_up_users, [:shared("/_calls/reset/*")])
 }
 
 // The test above lets a `:shared` route send anything. This one plays a scene twice, changing only
@@ -38,7 +35,7 @@ fn set_up_users(name: Str) -> Customer {
   Customer {
     people: [teacher],
     staff: [copy admin],
-    staff_only: ["/_calls/people/*", "/_calls/subjects/add"],
+    staff_only: ["/_calls/people/*", "/_calls/subjects/*", "/_calls/terms/*"],
     refused: [(signed_out, "/_calls/account/me")],
     leavers: [(leaver, admin.new_call(Server.people.set_disabled(leaver_id, true)))],
   }

@@ -4,18 +4,22 @@ import server/members
 import server/saved_state
 import server/store
 import ../share/grade { Color, Name }
+import ../share/term { Term }
 import ./roles { Role }
 
 // A form shows the message that follows each `where`.
 pub type UserName = Text
   where not it.is_blank() and it.char_count() <= 100, "Enter a name of up to 100 characters."
 
+pub data SavedTerm { term: Term }
 pub data SavedSubject { name: Name, color: Color }
 
+// Each table's key is the row's id.
 pub type State {
   // By user id. Show these to others, and not email addresses.
   pub names: store.Table<Text, UserName> = store.Table(),
-  pub subjects: store.Table<Text, SavedSubject> = store.Table(),  // by id
+  pub terms: store.Table<Text, SavedTerm> = store.Table(),
+  pub subjects: store.Table<Text, SavedSubject> = store.Table(),
 }
 
 pub State is store.Tables
@@ -40,13 +44,14 @@ pub State is saved_state.Stored {
   // These run after every change, and nothing is saved if one is broken. Those that are followed by
   // `proved require` are also proved for every mutation.
   fn rules(before: State, after: State, edit tx: saved_state.Tx) {
-    State { names, subjects } = after
+    State { names, terms, subjects } = after
     is_coordinator = roles.is_coordinator(tx.role)
 
     only_own_name = names.all_changes(before.names, (member_id, _, _) => member_id == tx.user_id)
     tx.guard_rule("only a coordinator sets someone else's name", only_own_name or is_coordinator)
 
     same_setup = subjects.all_changes(before.subjects, (_, _, _) => false)
+      and terms.all_changes(before.terms, (_, _, _) => false)
     kept_setup = tx.keeps_rule("only a coordinator changes the setup", is_coordinator or same_setup)
     proved require kept_setup
   }

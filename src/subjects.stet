@@ -1,11 +1,11 @@
-// The subjects that the grade teaches. Only a coordinator changes them.
+// The subjects that the grade teaches. These exports are for coordinators.
 import calls
 import unicode
-import server/backend { Staff, Tx, User }
+import server/backend { Staff, Tx }
 import ../share/grade { Color, Name, Subject }
 import ./state { SavedSubject, State }
 
-export query list(_: User, db: State) -> List<Subject> { all(db) }
+export query list(_: Staff, db: State) -> List<Subject> { all(db) }
 
 pub fn all(db: State) -> List<Subject> {
   subjects = db.subjects.all()

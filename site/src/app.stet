@@ -8,6 +8,7 @@ import ./calendar_screen
 import ./people_screen
 import ./reset_screens
 import ./setup/setup_screen
+import ./setup/term_screens
 import ./sign_in { SignInForm }
 
 // The page's settings, which an ordinary app leaves as they are.

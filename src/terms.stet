@@ -1,0 +1,54 @@
+// The terms, each with its dates and its nightly limit. These exports are for coordinators.
+import calls { Edit, Seen }
+import tzdata
+import server/backend { Staff, Tx }
+import ../share/term { Term }
+import ./state { SavedTerm, State }
+
+pub data ListedTerm { key id: Text, term: Term }
+
+// The earliest comes first.
+pub fn all(db: State) -> List<ListedTerm> {
+  terms = db.terms.all().to_list().map(((id, saved)) => ListedTerm { id, term: saved.term })
+  terms.sorted_by(listed => listed.term.first_day)
+}
+
+pub fn get(db: State, id: Str) -> Term {
+  db.terms.get(id)?.term else fail calls.not_found("That term has been removed.")
+}
+
+export query list(_: Staff, db: State) -> List<ListedTerm> { all(db) }
+export query one(_: Staff, db: State, id: Text) -> Term { get(db, id) }
+export query time_zones(_: Staff, _db: State) -> List<Text> { tzdata.names() }
+
+export mutation add(_: Staff, edit db: State, edit tx: Tx, new_term: Term) -> Text {
+  id = tx.new_id()
+  save(edit db, id, new_term)
+  id
+}
+
+export mutation update(_: Staff, edit db: State, id: Text, change: Edit<Term>) -> Term {
+  changed = change.over(get(db, id))
+  save(edit db, id, changed)
+  changed
+}
+
+export mutation remove(_: Staff, edit db: State, seen: Seen<ListedTerm>) {
+  id = seen.value.id
+  seen.check_unchanged(ListedTerm { id, term: get(db, id) })
+  db.terms.remove(id)
+}
+
+fn save(edit db: State, id: Str, wanted: Term) {
+  if tzdata.load(wanted.time_zone) is none {
+    fail calls.invalid("Choose a time zone from the list, such as Europe/London.")
+  }
+
+  for other in all(db) {
+    if other.id != id and other.term.overlaps(wanted) {
+      fail calls.invalid("Those dates overlap {other.term.name}.")
+    }
+  }
+
+  db.terms.put(id, SavedTerm { term: wanted })
+}
