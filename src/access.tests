@@ -35,7 +35,7 @@ fn set_up_users(name: Str) -> Customer {
   Customer {
     people: [teacher],
     staff: [copy admin],
-    staff_only: ["/_calls/people/*", "/_calls/subjects/*", "/_calls/terms/*"],
+    staff_only: ["/_calls/groups/*", "/_calls/people/*", "/_calls/subjects/*", "/_calls/terms/*"],
     refused: [(signed_out, "/_calls/account/me")],
     leavers: [(leaver, admin.new_call(Server.people.set_disabled(leaver_id, true)))],
   }

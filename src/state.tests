@@ -1,10 +1,17 @@
 // These tests break each rule on purpose. The mutations never do, so nothing else would notice if a
 // rule were weakened or removed.
+import ../share/term { spring }
 
 fn sample_state() -> State {
   var sample = State {}
   sample.subjects.put("art", SavedSubject { name: "Art", color: 0 })
+  sample.terms.put("spring", SavedTerm { term: spring() })
+  sample.groups.put("artists", group_taking("art"))
   sample
+}
+
+fn group_taking(subject_id: Str) -> SavedGroup {
+  SavedGroup { group: Group { name: "Artists", students: 12, subject_ids: [subject_id] } }
 }
 
 // Cora is the coordinator, and everyone else is a teacher.
@@ -22,8 +29,16 @@ test "only a coordinator sets someone else's name" {
   expect not is_allowed("bo", db => db.names.put("ann", "Ann"))
 }
 
-test "only a coordinator changes the subjects" {
+test "only a coordinator changes the setup" {
   who = each("cora", "ann")
   music = SavedSubject { name: "Music", color: 1 }
-  expect is_allowed(who, db => db.subjects.put(each("art", "new"), music)) == (who == "cora")
+  expect is_allowed(who, db => db.subjects.put("music", music)) == (who == "cora")
+  expect is_allowed(who, db => db.groups.remove("artists")) == (who == "cora")
+  looser = SavedTerm { term: Term { ..spring(), nightly_limit: 600 } }
+  expect is_allowed(who, db => db.terms.put("spring", looser)) == (who == "cora")
+}
+
+test "a group's subjects exist" {
+  expect not is_allowed("cora", db => db.groups.put("artists", group_taking("latin")))
+  expect not is_allowed("cora", db => db.subjects.remove("art"))
 }

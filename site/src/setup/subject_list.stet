@@ -1,5 +1,9 @@
+import calls
+import editing { Draft }
+import icons { Icon }
 import ../../../share/grade { Subject }
 import ../../../src/subjects
+import ../remove_button { RemoveButton }
 import ../subject_tag { SubjectTag }
 
 pub view SubjectList(all_subjects: List<Subject>) {
@@ -17,7 +21,47 @@ pub view SubjectList(all_subjects: List<Subject>) {
     </form>
     if all_subjects.is_empty() { <p class="empty">"No subjects yet."</p> }
     <ul class="list">
-      for subject in all_subjects { <li><SubjectTag subject={subject}/></li> }
+      for subject in all_subjects { <SubjectRow subject={subject}/> }
     </ul>
   </section>
+}
+
+view SubjectRow(subject: Subject) {
+  live decision = calls.deciding_on(subject)
+  var is_editing = false
+
+  <li>
+    if @is_editing {
+      <RenameForm subject={subject} on.close={@is_editing = false}/>
+    } else {
+      <div><SubjectTag subject={subject}/></div>
+      <button
+        class="ghost icon"
+        aria-label="Rename {subject.name}"
+        data-tip="Rename"
+        on.click={@is_editing = true}
+      >
+        <Icon name={icons.pencil}/>
+      </button>
+      <RemoveButton name={subject.name} on.remove={await Server.subjects.remove(@decision.seen)}/>
+    }
+  </li>
+}
+
+view RenameForm(subject: Subject, on.close) {
+  var draft = Draft.of(subject.name)
+
+  <form
+    class="row"
+    edits={edit @draft}
+    key={subject.id}
+    on.submit={
+      await Server.subjects.rename(subject.id, form)
+      on.close()
+    }
+  >
+    <div><input aria-label="Subject's name" value={edit @draft} required autofocus/></div>
+    <button class="primary">"Save"</button>
+    <button type="button" class="ghost" on.click={on.close()}>"Cancel"</button>
+  </form>
 }

@@ -1,0 +1,49 @@
+// The combinations of subjects that students take. These exports are for coordinators.
+import calls { Edit, Seen }
+import unicode
+import server/backend { Staff, Tx }
+import ../share/grade { Group }
+import ./state { SavedGroup, State }
+
+pub data ListedGroup { key id: Text, group: Group }
+
+pub fn all(db: State) -> List<ListedGroup> {
+  groups = db.groups.all().to_list().map(((id, saved)) => ListedGroup { id, group: saved.group })
+  groups.sorted_by(listed => unicode.name_key(listed.group.name))
+}
+
+fn get(db: State, id: Str) -> Group {
+  db.groups.get(id)?.group else fail calls.not_found("That group has been removed.")
+}
+
+export query list(_: Staff, db: State) -> List<ListedGroup> { all(db) }
+
+export mutation add(_: Staff, edit db: State, edit tx: Tx, group: Group) {
+  save(edit db, tx.new_id(), group)
+}
+
+export mutation update(_: Staff, edit db: State, id: Text, change: Edit<Group>) -> Group {
+  changed = change.over(get(db, id))
+  save(edit db, id, changed)
+  changed
+}
+
+export mutation remove(_: Staff, edit db: State, seen: Seen<ListedGroup>) {
+  id = seen.value.id
+  seen.check_unchanged(ListedGroup { id, group: get(db, id) })
+  db.groups.remove(id)
+}
+
+fn save(edit db: State, id: Str, group: Group) {
+  if not group.subject_ids.all(subject_id => db.subjects.has(subject_id)) {
+    fail calls.invalid("One of those subjects has been removed.")
+  }
+
+  for other in all(db) {
+    if other.id != id and unicode.name_key(other.group.name) == unicode.name_key(group.name) {
+      fail calls.invalid("There's already a group called {other.group.name}.")
+    }
+  }
+
+  db.groups.put(id, SavedGroup { group })
+}
