@@ -1,0 +1,97 @@
+import ./load { artists, scientists }
+import ./term { march, spring }
+import ./work { work_in }
+
+fn planner_beside(others: [Work], today: Int = 1, current: Work? = none) -> Planner {
+  Planner(spring(), march(today), [artists, scientists], others, current)
+}
+
+test "dates that can never work are told apart" {
+  planner = planner_beside([], today: 3)
+  expect planner.problem(work_in("art", 3, 5, 60)) is none
+  expect planner.problem(work_in("art", 22, 29, 60)) == :outside_term
+  expect planner.problem(work_in("art", each(5, 8), 5, 60)) == :due_too_soon
+  expect planner.problem(work_in("art", 5, 8, 60)) == :no_nights
+  expect planner.problem(work_in("art", 3, each(6, 11), 60)) == :no_school
+  expect planner.problem(work_in("art", 2, 5, 60)) == :start_has_passed
+}
+
+test "work that has begun can be eased or restarted, but not made harder" {
+  planner = planner_beside([], today: 3, current: work_in("art", 1, 8, 60))
+  expect planner.problem(work_in("art", 1, each(8, 9), each(60, 59))) is none
+  expect planner.problem(work_in("english", 3, 4, 500)) is none
+  expect planner.problem(work_in("art", 1, 5, 60)) == :already_begun
+  expect planner.problem(work_in("art", 1, 9, 61)) == :already_begun
+  expect planner.problem(work_in("english", 1, 8, 60)) == :already_begun
+  expect planner.problem(work_in("art", 2, 8, 60)) == :start_has_passed
+}
+
+test "work may keep a due date that a break has since covered" {
+  work = work_in("art", 8, 11, 60)
+  expect planner_beside([], current: work).problem(work) is none
+}
+
+test "the nearest due date skips weekends and breaks" {
+  expect planner_beside([]).nearest_due(work_in("art", 1, 5, 300)) == march(9)
+  expect planner_beside([]).nearest_due(work_in("art", 1, 5, 301)) == march(15)
+}
+
+test "the nearest due date may be earlier, and a tie goes to the later one" {
+  essay = work_in("english", 1, 3, 60)
+  expect planner_beside([work_in("art", 2, 3, 45)]).nearest_due(essay) == march(2)
+  expect planner_beside([work_in("art", 2, 3, 40)]).nearest_due(essay) == march(4)
+}
+
+test "a due date that has passed isn't suggested" {
+  planner = planner_beside([work_in("art", 2, 3, 60)], today: 4, current: work_in("art", 1, 2, 60))
+  expect planner.nearest_due(work_in("art", 1, 5, 60)) is none
+}
+
+test "if the first night is full, only a later start helps" {
+  (planner, essay) = (planner_beside([work_in("art", 1, 3, 120)]), work_in("english", 1, 4, 60))
+  expect planner.nearest_due(essay) is none
+  expect planner.postponed(essay) == work_in("english", 15, 18, 60)
+  expect planner.postponed(work_in("english", 1, 4, 181)) is none
+}
+
+type Day = Int where 1 <= it <= 26
+type Total = Int where 1 <= it <= 300
+type Course = art | biology | english
+data Drawn { course: Course, start: Day, due: Day, minutes: Total }
+
+fn Drawn.work(self) -> Work {
+  work_in(@course.name, min(@start, @due), max(@start, @due), @minutes)
+}
+
+// A slow model, which deals out the minutes one at a time, like cards.
+fn dealt(group: Group, works: [Work]) -> Map<Date, Int> {
+  var minutes = Map<Date, Int>()
+  for work in works {
+    nights = spring().nights().filter(night => work.start <= night < work.due)
+    if nights.is_empty() or not group.subject_ids.has(work.subject_id) { continue }
+    for minute in 0..work.minutes { minutes.get_or_insert(nights[minute % nights.size], 0) += 1 }
+  }
+
+  minutes
+}
+
+test "the warnings name the same groups, nights and totals as a slow model" (
+  first: Drawn,
+  second: Drawn,
+  new: Drawn,
+) {
+  others: List<Work> = [first.work(), second.work()]
+  var expected = List<Text>()
+  for group in [artists, scientists] {
+    (added, totals) = (dealt(group, [new.work()]), dealt(group, others + [new.work()]))
+    for night, _ in added {
+      total = totals.get(night) else 0
+      if total > 60 { expected.push("{group.name} {night} {total}") }
+    }
+  }
+
+  overloads = planner_beside(others).room.overloads(new.work())
+  expect overloads.flat_map(
+    it => it.nights.map(heavy => "{it.group} {heavy.night} {heavy.minutes}")
+  ) == expected
+}
