@@ -1,6 +1,7 @@
 // A term's calendar: the days on which work can be due, and the nights on which it can be done.
 import time { Date }
 import ./grade { Name }
+import ./work { Work }
 
 pub table Weekday | label: Str {
   monday          | "Mon"
@@ -57,4 +58,9 @@ pub fn Term.days(self) -> List<Date> { @first_day.through(@last_day) }
 // The term's school nights, in order.
 pub fn Term.nights(self) -> List<Date> {
   @days().filter(day => @is_in_session(day) and @homework_nights.has(weekday_of(day)))
+}
+
+// Whether `work` lies inside the term, and has somewhere for its minutes to go.
+pub fn Term.has_nights_for(self, work: Work) -> Bool {
+  @includes(work.start) and @includes(work.due) and work.night_count(@nights()) > 0
 }

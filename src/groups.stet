@@ -3,9 +3,8 @@ import calls { Edit, Seen }
 import unicode
 import server/backend { Staff, Tx }
 import ../share/grade { Group }
+import ../share/plan { ListedGroup }
 import ./state { SavedGroup, State }
-
-pub data ListedGroup { key id: Text, group: Group }
 
 pub fn all(db: State) -> List<ListedGroup> {
   groups = db.groups.all().to_list().map(((id, saved)) => ListedGroup { id, group: saved.group })

@@ -3,6 +3,8 @@ import server/backend
 import server/http
 import ./account
 import ./account_mail
+import ./assignments
+import ./calendar
 import ./groups
 import ./people
 import ./reset
@@ -20,6 +22,8 @@ pub fn config() -> http.Config {
 // A file's add_routes serves its queries and mutations.
 pub fn add(edit router: backend.Router) {
   account.add_routes(edit router)
+  assignments.add_routes(edit router)
+  calendar.add_routes(edit router)
   groups.add_routes(edit router)
   people.add_routes(edit router)
   reset.add_routes(edit router)

@@ -1,8 +1,13 @@
 // The small school that most scenes begin with.
+import calls { Edit, ExportCall }
 import server/scenarios { TestClient }
 import ../share/grade { Group }
+import ../share/plan { Assignment, Details }
 import ../share/term { spring }
+import ../share/work { Work }
 import ./account { signed_in }
+import ./assignments
+import ./calendar
 import ./groups
 import ./people { invited }
 import ./subjects
@@ -34,4 +39,20 @@ pub fn open_school() -> School {
   }))
 
   School { cora, ann: invited("Ann").0, bo: invited("Bo").0, term_id, art, biology, english }
+}
+
+// Puts an assignment on the calendar, and returns its id.
+pub fn School.assign(self, teacher: TestClient, title: Str, work: Work) -> Text {
+  teacher.send(Server.assignments.add(@term_id, Details { title, work }))
+}
+
+pub fn School.assignments(self) -> List<Assignment> {
+  @cora.send(Server.calendar.plan(@term_id))?.assignments else panic("the term exists")
+}
+
+pub fn School.titles(self) -> List<Text> { @assignments().map(it => it.details.title) }
+
+// The call that changes an assignment's work, from a form that began with `was`.
+pub fn moving(id: Str, was: Details, work: Work) -> ExportCall<Details> {
+  Server.assignments.update(id, Edit.of(was, Details { ..was, work }))
 }

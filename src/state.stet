@@ -4,8 +4,11 @@ import server/members
 import server/saved_state
 import server/store
 import ../share/grade { Color, Group, Name }
+import ../share/plan { Details }
 import ../share/term { Term }
+import ../share/work { Work }
 import ./roles { Role }
+import ./rules
 
 // A form shows the message that follows each `where`.
 pub type UserName = Text
@@ -15,6 +18,18 @@ pub data SavedTerm { term: Term }
 pub data SavedSubject { name: Name, color: Color }
 pub data SavedGroup { group: Group }
 
+// An assignment that's on the calendar.
+pub data SavedAssignment { teacher_id: Text, term_id: Text, details: Details }
+
+pub data AssignmentIndexes { term: store.Index<Text>, subject: store.Index<Text> }
+
+pub AssignmentIndexes is store.Indexes<Text, SavedAssignment> {
+  fn add_keys(edit self, _id: Text, saved: SavedAssignment) {
+    @term.add(saved.term_id)
+    @subject.add(saved.details.work.subject_id)
+  }
+}
+
 // Each table's key is the row's id.
 pub type State {
   // By user id. Show these to others, and not email addresses.
@@ -22,9 +37,20 @@ pub type State {
   pub terms: store.Table<Text, SavedTerm> = store.Table(),
   pub subjects: store.Table<Text, SavedSubject> = store.Table(),
   pub groups: store.Table<Text, SavedGroup> = store.Table(),
+  pub assignments: store.Table<Text, SavedAssignment, store.InMemory, AssignmentIndexes> =
+    store.Table(),
 }
 
 pub State is store.Tables
+
+// A term's assignments, each after its id.
+pub fn State.assignments_in(self, term_id: Str) -> List<(Text, SavedAssignment)> {
+  @assignments.all_with_key(it => it.term, term_id).to_list()
+}
+
+pub fn State.works_in(self, term_id: Str) -> List<Work> {
+  @assignments_in(term_id).map(((_, saved)) => saved.details.work)
+}
 
 pub const database = saved_state.Database<State>.new()
 
@@ -46,38 +72,36 @@ pub State is saved_state.Stored {
   // These run after every change, and nothing is saved if one is broken. Those that are followed by
   // `proved require` are also proved for every mutation.
   fn rules(before: State, after: State, edit tx: saved_state.Tx) {
-    State { names, terms, subjects, groups } = after
+    State { names, terms: _, subjects: _, groups: _, assignments: _ } = after
     is_coordinator = roles.is_coordinator(tx.role)
 
     only_own_name = names.all_changes(before.names, (member_id, _, _) => member_id == tx.user_id)
     tx.guard_rule("only a coordinator sets someone else's name", only_own_name or is_coordinator)
 
-    same_setup = subjects.all_changes(before.subjects, (_, _, _) => false)
-      and terms.all_changes(before.terms, (_, _, _) => false)
-      and groups.all_changes(before.groups, (_, _, _) => false)
+    same_setup = rules.setup_is_unchanged(before, after)
     kept_setup = tx.keeps_rule("only a coordinator changes the setup", is_coordinator or same_setup)
     proved require kept_setup
+
+    own_writes = rules.writes_only_own_work(before, after, tx.user_id)
+    kept_writes = tx.keeps_rule("nobody moves or writes someone else's work", own_writes)
+    proved require kept_writes
+
+    may_remove = is_coordinator or rules.removes_only_own_work(before, after, tx.user_id)
+    kept_removals = tx.keeps_rule("only its teacher or a coordinator removes work", may_remove)
+    proved require kept_removals
+
+    tx.guard_rule(
+      "no work takes a group over the limit unapproved",
+      rules.keeps_to_the_limit(before, after),
+    )
   }
 
   // These run after every change too, and over all the rows when a new release starts.
   fn invariants(before: State, after: State, edit checks: saved_state.Checks) {
-    State { subjects, groups, .. } = after
-
-    subjects_exist = groups.all_new_values(
-      before.groups,
-      saved => saved.group.subject_ids,
-      ids => ids.all(id => subjects.has(id)),
+    checks.guard_rule(
+      "all work has school nights in its term",
+      rules.work_has_nights(before, after),
     )
-    checks.guard_rule("a group's subjects exist", subjects_exist)
-
-    used_subjects_stay = subjects.all_changes(
-      before.subjects,
-      (id, _, _) => subjects.has(id) or not after.uses_subject(id),
-    )
-    checks.guard_rule("a subject that's in use isn't removed", used_subjects_stay)
+    checks.guard_rule("a subject that's in use exists", rules.used_subjects_exist(before, after))
   }
-}
-
-fn State.uses_subject(self, id: Str) -> Bool {
-  @groups.all().values().any(saved => saved.group.takes(id))
 }

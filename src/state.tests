@@ -1,13 +1,20 @@
 // These tests break each rule on purpose. The mutations never do, so nothing else would notice if a
 // rule were weakened or removed.
-import ../share/term { spring }
+import ../share/term { march, spring }
+import ../share/work { work_in }
 
+// The limit is 60 minutes, and Ann's sketch takes 50 of them on March 1 and 2.
 fn sample_state() -> State {
   var sample = State {}
   sample.subjects.put("art", SavedSubject { name: "Art", color: 0 })
   sample.terms.put("spring", SavedTerm { term: spring() })
   sample.groups.put("artists", group_taking("art"))
+  sample.assignments.put("sketch", set_by("ann", work_in("art", 1, 3, 100)))
   sample
+}
+
+fn set_by(teacher_id: Str, work: Work) -> SavedAssignment {
+  SavedAssignment { teacher_id, term_id: "spring", details: Details { title: "Work", work } }
 }
 
 fn group_taking(subject_id: Str) -> SavedGroup {
@@ -41,4 +48,34 @@ test "only a coordinator changes the setup" {
 test "a group's subjects exist" {
   expect not is_allowed("cora", db => db.groups.put("artists", group_taking("latin")))
   expect not is_allowed("cora", db => db.subjects.remove("art"))
+}
+
+test "nobody moves someone else's work, takes it over, or writes in their name" {
+  (who, work) = (each("ann", "bo", "cora"), work_in("art", 8, 9, 10))
+  expect is_allowed(who, db => db.assignments.put(each("sketch", "new"), set_by("ann", work)))
+    == (who == "ann")
+  expect is_allowed(who, db => db.assignments.put("sketch", set_by(who, work))) == (who == "ann")
+}
+
+test "only its teacher or a coordinator removes work" {
+  who = each("ann", "bo", "cora")
+  expect is_allowed(who, db => db.assignments.remove("sketch")) == (who != "bo")
+}
+
+test "no work takes a group over the limit unapproved" {
+  who = each("bo", "cora")
+  expect is_allowed(who, db => db.assignments.put("new", set_by(who, work_in("art", 2, 3, 10))))
+  expect not is_allowed(who, db => db.assignments.put("new", set_by(who, work_in("art", 2, 3, 11))))
+}
+
+test "all work has a subject, and school nights in its term" {
+  lost = each(work_in("art", 5, 8, 10), work_in("art", 25, 29, 10), work_in("latin", 8, 9, 10))
+  expect not is_allowed("ann", db => db.assignments.put("new", set_by("ann", lost)))
+  expect not is_allowed("cora", db => db.terms.remove("spring"))
+  later = SavedTerm { term: Term { ..spring(), first_day: march(2) } }
+  expect not is_allowed("cora", db => db.terms.put("spring", later))
+  expect not is_allowed("cora", db => {
+    db.groups.remove("artists")
+    db.subjects.remove("art")
+  })
 }

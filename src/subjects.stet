@@ -43,6 +43,10 @@ export mutation remove(_: Staff, edit db: State, seen: Seen<Subject>) {
     fail calls.invalid("Take {subject.name} out of {taker.group.name} first.")
   }
 
+  if db.assignments.count_by(it => it.subject, subject.id) > 0 {
+    fail calls.invalid("{subject.name} can't be removed while it has assignments.")
+  }
+
   db.subjects.remove(subject.id)
 }
 

@@ -1,11 +1,13 @@
 // The terms, each with its dates and its nightly limit. These exports are for coordinators.
 import calls { Edit, Seen }
+import time { Date }
 import tzdata
 import server/backend { Staff, Tx }
+import ../share/plan { ListedTerm }
 import ../share/term { Term }
+import ../share/words
+import ./account
 import ./state { SavedTerm, State }
-
-pub data ListedTerm { key id: Text, term: Term }
 
 // The earliest comes first.
 pub fn all(db: State) -> List<ListedTerm> {
@@ -15,6 +17,12 @@ pub fn all(db: State) -> List<ListedTerm> {
 
 pub fn get(db: State, id: Str) -> Term {
   db.terms.get(id)?.term else fail calls.not_found("That term has been removed.")
+}
+
+// The date at the school.
+pub fn today(term: Term, now: Moment) -> Date {
+  zone = tzdata.load(term.time_zone) else panic("a term is only saved with a known time zone")
+  zone.to_local(now).date
 }
 
 export query list(_: Staff, db: State) -> List<ListedTerm> { all(db) }
@@ -36,6 +44,10 @@ export mutation update(_: Staff, edit db: State, id: Text, change: Edit<Term>) -
 export mutation remove(_: Staff, edit db: State, seen: Seen<ListedTerm>) {
   id = seen.value.id
   seen.check_unchanged(ListedTerm { id, term: get(db, id) })
+  if not db.assignments_in(id).is_empty() {
+    fail calls.invalid("A term can't be removed while it has assignments.")
+  }
+
   db.terms.remove(id)
 }
 
@@ -50,5 +62,16 @@ fn save(edit db: State, id: Str, wanted: Term) {
     }
   }
 
+  check_nothing_is_stranded(db, id, wanted)
   db.terms.put(id, SavedTerm { term: wanted })
+}
+
+fn check_nothing_is_stranded(db: State, id: Str, wanted: Term) {
+  for (_, saved) in db.assignments_in(id) {
+    work = saved.details.work
+    if wanted.has_nights_for(work) { continue }
+    what = "{account.name_of(db, saved.teacher_id)}'s “{saved.details.title}”"
+    dates = words.period(work.start, work.due)
+    fail calls.invalid("That leaves no place for {what} ({dates}). Have it moved or removed first.")
+  }
 }

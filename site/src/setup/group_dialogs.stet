@@ -4,7 +4,8 @@ import text_search
 import widgets/combobox { MultiSelect, Option }
 import widgets/dialog { Dialog }
 import ../../../share/grade { Group, Subject }
-import ../../../src/groups { ListedGroup }
+import ../../../share/plan { ListedGroup }
+import ../../../src/groups
 import ../layout { Field }
 
 pub view NewGroupDialog(subjects: List<Subject>, on.close) {

@@ -1,7 +1,8 @@
 import calls
 import icons { Icon }
 import ../../../share/grade { Subject }
-import ../../../src/groups { ListedGroup }
+import ../../../share/plan { ListedGroup }
+import ../../../src/groups
 import ../remove_button { RemoveButton }
 import ../subject_tag { SubjectTags }
 import ./group_dialogs { EditGroupDialog, NewGroupDialog }

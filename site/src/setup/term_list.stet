@@ -1,7 +1,8 @@
 import calls
 import icons { Icon }
 import ../../../share/words
-import ../../../src/terms { ListedTerm }
+import ../../../share/plan { ListedTerm }
+import ../../../src/terms
 import ../remove_button { RemoveButton }
 
 pub view TermList(all_terms: List<ListedTerm>) {

@@ -1,0 +1,34 @@
+// All that a teacher sees of one term.
+import time { Date }
+import ./grade { Group, Subject }
+import ./term { Term }
+import ./work { Work }
+
+pub type Title = Text
+  where not it.is_blank() and it.char_count() <= 80, "Enter a title of up to 80 characters."
+
+// What a teacher enters for an assignment.
+pub data Details { title: Title, work: Work }
+
+pub data Assignment {
+  key id: Text,
+  details: Details,
+  subject: Subject,
+  teacher: Text,
+  is_mine: Bool,
+  may_remove: Bool,
+}
+
+pub data ListedGroup { key id: Text, group: Group }
+pub data ListedTerm { key id: Text, term: Term }
+
+// The assignments are in the order of their start dates.
+pub data Plan {
+  term_id: Text,
+  term: Term,
+  today: Date,
+  all_terms: List<ListedTerm>,
+  subjects: List<Subject>,
+  groups: List<ListedGroup>,
+  assignments: List<Assignment>,
+}

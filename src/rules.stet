@@ -1,0 +1,85 @@
+// The tests behind `State.rules` and `State.invariants`. Each compares the State before a change
+// with the State after it, so it holds whichever mutation made the change.
+import ../share/load
+import ./state { SavedAssignment, State }
+
+pub fn setup_is_unchanged(before: State, after: State) -> Bool {
+  after.terms.all_changes(before.terms, (_, _, _) => false)
+    and after.subjects.all_changes(before.subjects, (_, _, _) => false)
+    and after.groups.all_changes(before.groups, (_, _, _) => false)
+}
+
+pub fn writes_only_own_work(before: State, after: State, user_id: Str) -> Bool {
+  after.assignments.all_changes(before.assignments, (_, old_row, new_row) => {
+    saved = new_row else return true
+    if old_row is some(was) and was.teacher_id != saved.teacher_id { return false }
+    saved.teacher_id == user_id
+  })
+}
+
+pub fn removes_only_own_work(before: State, after: State, user_id: Str) -> Bool {
+  after.assignments.all_changes(before.assignments, (_, old_row, new_row) => {
+    new_row is not none or old_row?.teacher_id == user_id
+  })
+}
+
+// This adds up the saved rows, and doesn't ask the planner, so that it can catch a mistake there.
+pub fn keeps_to_the_limit(before: State, after: State) -> Bool {
+  after.assignments.all_changes(before.assignments, (_, _, new_row) => {
+    saved = new_row else return true
+    no_night_is_pushed_over(before, after, saved.term_id)
+  })
+}
+
+fn no_night_is_pushed_over(before: State, after: State, term_id: Str) -> Bool {
+  term = after.terms.get(term_id)?.term else return false
+  (old_works, new_works, nights) =
+    (before.works_in(term_id), after.works_in(term_id), term.nights())
+  after.groups.all().values().all(saved => {
+    old_load = load.nightly(saved.group, old_works, nights)
+    for i, minutes in load.nightly(saved.group, new_works, nights) {
+      if minutes > term.nightly_limit and minutes > old_load[i] { return false }
+    }
+
+    true
+  })
+}
+
+// This can be broken by changing an assignment, or by changing or removing its term.
+pub fn work_has_nights(before: State, after: State) -> Bool {
+  after.assignments.all_new_values(
+    before.assignments,
+    saved => saved,
+    saved => has_nights(after, saved),
+  )
+    and after.terms.all_changes(before.terms, (id, _, _) => {
+      after.assignments_in(id).all(((_, saved)) => has_nights(after, saved))
+    })
+}
+
+fn has_nights(db: State, saved: SavedAssignment) -> Bool {
+  db.terms.get(saved.term_id) is some(row) and row.term.has_nights_for(saved.details.work)
+}
+
+pub fn used_subjects_exist(before: State, after: State) -> Bool {
+  State { subjects, groups, assignments, .. } = after
+  groups.all_new_values(
+    before.groups,
+    saved => saved.group.subject_ids,
+    ids => ids.all(id => subjects.has(id)),
+  )
+    and assignments.all_new_values(
+      before.assignments,
+      saved => saved.details.work.subject_id,
+      id => subjects.has(id),
+    )
+    and subjects.all_changes(
+      before.subjects,
+      (id, _, _) => subjects.has(id) or not uses_subject(after, id),
+    )
+}
+
+fn uses_subject(db: State, id: Str) -> Bool {
+  db.assignments.count_by(it => it.subject, id) > 0
+    or db.groups.all().values().any(saved => saved.group.takes(id))
+}
