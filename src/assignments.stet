@@ -15,6 +15,7 @@ export mutation add(
   details: Details,
 ) -> Text {
   id = tx.new_id()
+  if db.assignments.has(id) { panic("a new id is never in use") }
   place(edit db, tx.now, id, SavedAssignment { teacher_id: user.id, term_id, details })
   id
 }
