@@ -1,6 +1,7 @@
 // All that a teacher sees of one term.
 import time { Date }
 import ./grade { Group, Subject }
+import ./load
 import ./term { Term }
 import ./work { Work }
 
@@ -31,4 +32,16 @@ pub data Plan {
   subjects: List<Subject>,
   groups: List<ListedGroup>,
   assignments: List<Assignment>,
+}
+
+pub fn Plan.assignments_for(self, group: Group) -> List<Assignment> {
+  @assignments.filter(it => group.takes(it.subject.id))
+}
+
+// A group's minutes for each of the term's nights.
+pub data GroupLoad { key id: Text, group: Group, minutes: List<Int> }
+
+pub fn Plan.loads(self) -> List<GroupLoad> {
+  (works, nights) = (@assignments.map(it => it.details.work), @term.nights())
+  @groups.map(it => GroupLoad { id: it.id, group: it.group, minutes: load.nightly(it.group, works, nights) })
 }

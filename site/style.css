@@ -1,9 +1,11 @@
 @import "stet/look";
+@import "./charts.css";
 
 @palette { color: #4b48b8; gray: warm }
 
 :root {
   --font-heading: "Iowan Old Style", Charter, "Bitstream Charter", Georgia, serif;
+  --over: #c8372d;
 }
 
 .shell > main { max-width: 88rem }

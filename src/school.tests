@@ -3,8 +3,8 @@ import calls { Edit, ExportCall }
 import server/scenarios { TestClient }
 import ../share/grade { Group }
 import ../share/plan { Assignment, Details }
-import ../share/term { spring }
-import ../share/work { Work }
+import ../share/term { Term, spring }
+import ../share/work { Work, work_in }
 import ./account { signed_in }
 import ./assignments
 import ./calendar
@@ -39,6 +39,25 @@ pub fn open_school() -> School {
   }))
 
   School { cora, ann: invited("Ann").0, bo: invited("Bo").0, term_id, art, biology, english }
+}
+
+// The same school, with these minutes on its calendar:
+//
+//     March                  1   2   3   4   8   15
+//     Ann's essay (English)  26  26  25  25
+//     Bo's lab (Biology)             34  33  33
+//     Bo's sketch (Art)                          60
+pub fn busy_school() -> School {
+  school = open_school()
+  _ = school.assign(school.bo, "Sketch", work_in(school.art, 15, 16, 60))
+  _ = school.assign(school.ann, "Essay", work_in(school.english, 1, 5, 102))
+  _ = school.assign(school.bo, "Lab report", work_in(school.biology, 3, 9, 100))
+  school
+}
+
+pub fn School.set_limit(self, nightly_limit: Int) {
+  saved = @cora.send(Server.terms.one(@term_id))
+  _ = @cora.send(Server.terms.update(@term_id, Edit.of(saved, Term { ..saved, nightly_limit })))
 }
 
 // Puts an assignment on the calendar, and returns its id.

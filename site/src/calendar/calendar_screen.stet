@@ -1,0 +1,35 @@
+// The first screen, which charts a term's evenings.
+import router
+import ../../../share/plan { Plan }
+import ../../../src/calendar
+import ../charts/timeline
+import ../layout { Shell }
+import ../term_header { NotSetUp, TermHeader }
+import ./evening_dialog { EveningDialog }
+import ./heat_map { Evening, HeatMap }
+import ./summary { Summary }
+
+view CalendarScreen(term: Text? = none) at "/" in Shell {
+  live found = await Server.calendar.plan(term)
+
+  if @found is some(plan) {
+    <TermHeader title={plan.term.name} plan={plan} on.pick={router.push("/?term={value}")}/>
+    if plan.groups.is_empty() {
+      <NotSetUp message="There are no groups to chart yet."/>
+    } else {
+      <Charts plan={plan}/>
+    }
+  } else {
+    <NotSetUp message="There's no term to plan yet."/>
+  }
+}
+
+view Charts(plan: Plan) {
+  live loads = plan.loads()
+  live columns = timeline.columns(plan.term.nights(), plan.today)
+  var opened: Evening? = none
+
+  <Summary plan={plan} loads={@loads}/>
+  <HeatMap loads={@loads} columns={@columns} limit={plan.term.nightly_limit} on.open={@opened = value}/>
+  if @opened is some(evening) { <EveningDialog plan={plan} evening={evening} on.close={@opened = none}/> }
+}

@@ -1,0 +1,67 @@
+// These read the calendar's figures back from the page, and compare them with sums done by hand.
+import test_tabs { BrowserTab, css }
+import time { Date }
+import server/scenarios { wait }
+import ../share/term { Term, march }
+import ./account { signed_in }
+import ./main { play }
+import ./school { busy_school }
+
+with scenarios
+
+fn heat_row(tab: BrowserTab, group: Str) -> Text {
+  tab.texts(css("[aria-label='Nights of {group}'] .heat")).join(",")
+}
+
+test "the heat map has each group's minutes, and marks what a lower limit puts over"
+    with test_tabs {
+  play(() => {
+    school = busy_school()
+    tab = school.ann.open_tab("/")
+    expect heat_row(tab, "Artists") == "26,26,25,25,,,60,,,,,,,"
+    expect heat_row(tab, "Scientists") == "26,26,59,58,33,,,,,,,,,"
+    expect tab.count(css(".heat.heat-over")) == 0
+    expect tab.texts(css(".stats dd")) == [
+      "60 min", "For every group", "0 of 14", "None ahead", "60 min", "Artists, Mar 15", "3",
+      "1 set by you",
+    ]
+    expect tab.texts(css("#heat-map .week")) == ["Mar 1", "Mar 8", "Mar 15", "Mar 22"]
+
+    school.set_limit(58)
+    wait(5s)
+    expect tab.texts(css(".heat.heat-over")) == ["60", "59"]
+    expect tab.is_visible("2 of 14") and tab.is_visible("Next on Wed, Mar 3")
+  })
+}
+
+test "an evening lists the work that falls on it" with test_tabs {
+  play(() => {
+    school = busy_school()
+    tab = school.ann.open_tab("/")
+    tab.click("Scientists, Wed, Mar 3: 59 min")
+    expect tab.texts(css("dialog li strong")) == ["Essay", "Lab report"]
+    expect tab.texts(css("dialog li .number")) == ["25 min", "34 min"]
+    expect tab.is_visible("59 min in all, with room for 1 more.")
+    school.set_limit(50)
+    wait(5s)
+    expect tab.is_visible("59 min in all, which is 9 over the limit.")
+  })
+}
+
+test "the calendar opens on the current term, and the others can be picked" with test_tabs {
+  play(() => {
+    expect signed_in("admin").open_tab("/").is_visible("Set up the grade")
+
+    school = busy_school()
+    new_year = Date.of(2027, 1, 1) else never
+    winter = Term { name: "Winter", first_day: new_year, last_day: new_year.with_day(29) }
+    for other in [winter, Term { name: "Easter", first_day: march(29), last_day: march(31) }] {
+      _ = school.cora.send(Server.terms.add(other))
+    }
+
+    tab = school.ann.open_tab("/")
+    expect tab.texts(css("h1")) == ["Spring"]
+    tab.type("Term", "Easter")
+    expect tab.texts(css("h1")) == ["Easter"] and heat_row(tab, "Artists") == ",,"
+  })
+}
