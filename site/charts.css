@@ -38,4 +38,25 @@
 .legend, .subjects { display: flex; flex-wrap: wrap; gap: .15rem .9rem; font-size: .8rem; color: var(--muted-foreground) }
 .legend > *::before { content: ""; display: inline-block; width: .8em; height: .8em; margin-right: .4em; border-radius: .2em; background: var(--heat) }
 
+/* ## Stacked bars */
+
+.piles .lane-cells { height: var(--pile-height, 12rem); margin-top: 1.2rem; border-bottom: 1px solid var(--border) }
+.piles .lane-cells::before { content: ""; position: absolute; inset: auto 0 var(--limit); border-top: 1.5px dashed var(--over); pointer-events: none }
+.piles .subjects { display: grid; margin-bottom: .4rem }
+.limit-key::before { content: ""; display: inline-block; width: 1.1em; margin-right: .4em; vertical-align: middle; border-top: 1.5px dashed var(--over) }
+
+.pile { display: flex; flex-direction: column-reverse; justify-content: flex-start; align-items: stretch; gap: 0; height: 100%; border-radius: 0 }
+.pile:hover { background: var(--muted) }
+.pile i { flex: none; background: var(--subject); box-shadow: inset 0 1px var(--card) }
+.pile b { position: relative; align-self: center; font-weight: 400; line-height: 1.4; letter-spacing: -.03em; color: var(--muted-foreground); background: var(--card) }
+.pile.over { background: color-mix(in srgb, var(--over) 12%, transparent) }
+.pile.over b { font-weight: 700; color: var(--destructive) }
+
+/* ## An assignment's share of each night */
+
+.shares { border-top: 1px solid color-mix(in srgb, var(--border) 50%, transparent) }
+.shares .lane-label { padding-block: .15rem }
+.shares .lane-cells { align-items: center }
+.shares .covered { line-height: 1.4rem; background: color-mix(in srgb, var(--subject) 35%, transparent); border-bottom: 3px solid var(--subject) }
+
 .timeline, .legend, .subject { print-color-adjust: exact }

@@ -65,3 +65,31 @@ test "the calendar opens on the current term, and the others can be picked" with
     expect tab.texts(css("h1")) == ["Easter"] and heat_row(tab, "Artists") == ",,"
   })
 }
+
+test "a group's chart stacks its assignments to scale, and shows how each is spread"
+    with test_tabs {
+  play(() => {
+    school = busy_school()
+    school.set_limit(100)
+    tab = school.ann.open_tab("/")
+    expect tab.texts(css(".shares small")) == ["Due Mar 5 · Ann", "Due Mar 16 · Bo"]
+
+    tab.click(css("[role=tab]", text: "Scientists"))
+    expect tab.texts(css(".pile")).join(",") == "26,26,59,58,33,,,,,,,,,"
+    expect tab.texts(css("[aria-label='Nights of Lab report'] .lane-cells > *")).join(",")
+      == ",,34,33,33,,,,,,,,,"
+    wednesday = ".pile[aria-label='Wed, Mar 3: 59 min']"
+    expect style_of(tab, "{wednesday} .color-2").contains("height: 25%")
+    expect style_of(tab, "{wednesday} .color-1").contains("height: 34%")
+
+    school.set_limit(30)
+    wait(5s)
+    tab.click(css("[role=tab]", text: "Artists"))
+    expect style_of(tab, ".piles").contains("--limit: 50%")
+    expect tab.texts(css(".pile.over")) == ["60"]
+  })
+}
+
+fn style_of(tab: BrowserTab, selector: Str) -> Text {
+  tab.attribute(css(selector), "style") else ""
+}

@@ -6,10 +6,11 @@ import ../charts/timeline
 import ../layout { Shell }
 import ../term_header { NotSetUp, TermHeader }
 import ./evening_dialog { EveningDialog }
+import ./group_detail { GroupDetail }
 import ./heat_map { Evening, HeatMap }
 import ./summary { Summary }
 
-view CalendarScreen(term: Text? = none) at "/" in Shell {
+view CalendarScreen(term: Text? = none, edit group: Text = "") at "/" in Shell {
   live found = await Server.calendar.plan(term)
 
   if @found is some(plan) {
@@ -17,19 +18,20 @@ view CalendarScreen(term: Text? = none) at "/" in Shell {
     if plan.groups.is_empty() {
       <NotSetUp message="There are no groups to chart yet."/>
     } else {
-      <Charts plan={plan}/>
+      <Charts plan={plan} group_id={edit @group}/>
     }
   } else {
     <NotSetUp message="There's no term to plan yet."/>
   }
 }
 
-view Charts(plan: Plan) {
+view Charts(plan: Plan, edit group_id: Text) {
   live loads = plan.loads()
   live columns = timeline.columns(plan.term.nights(), plan.today)
   var opened: Evening? = none
 
   <Summary plan={plan} loads={@loads}/>
   <HeatMap loads={@loads} columns={@columns} limit={plan.term.nightly_limit} on.open={@opened = value}/>
+  <GroupDetail plan={plan} columns={@columns} group_id={edit @group_id} on.open={@opened = value}/>
   if @opened is some(evening) { <EveningDialog plan={plan} evening={evening} on.close={@opened = none}/> }
 }
