@@ -34,6 +34,8 @@ pub data Plan {
   assignments: List<Assignment>,
 }
 
+pub fn Plan.assignment(self, id: Str) -> Assignment? { @assignments.first_where(it => it.id == id) }
+
 pub fn Plan.assignments_for(self, group: Group) -> List<Assignment> {
   @assignments.filter(it => group.takes(it.subject.id))
 }

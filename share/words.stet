@@ -1,6 +1,7 @@
-// How dates are written, both on the page and in the server's refusals.
+// How dates and work are written, both on the page and in the server's refusals.
 import time { Date }
 import ./term { weekday_of }
+import ./work { Work }
 
 // As in "Mar 5".
 pub fn month_and_day(date: Date) -> Text {
@@ -16,4 +17,13 @@ pub fn period(first: Date, last: Date) -> Text {
   } else {
     "{month_and_day(first)} – {month_and_day(last)}"
   }
+}
+
+// As in "4 nights of 25–26 min".
+pub fn pace(work: Work, nights: [Date]) -> Text {
+  count = work.night_count(nights)
+  if count == 0 { return "no school nights" }
+  least = work.minutes / count
+  range = if work.minutes % count == 0 { "{least}" } else { "{least}–{least + 1}" }
+  "{count.with_noun("night", "nights")} of {range} min"
 }

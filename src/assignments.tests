@@ -1,12 +1,13 @@
-// These call the server directly, as anyone with an account could.
+// The first scenes call the server directly, as anyone with an account could.
 import tasks
+import test_tabs { css }
 import server/scenarios { anonymous, kill, start, wait }
 import ../share/term { Break, Term, march, spring }
 import ../share/plan { ListedTerm }
 import ../share/work { work_in }
 import ./calendar
 import ./main { play }
-import ./school { moving, open_school }
+import ./school { busy_school, moving, open_school }
 import ./subjects
 import ./terms
 
@@ -108,5 +109,37 @@ test "the setup can't be pulled out from under an assignment" {
       and e.message == "Latin can't be removed while it has assignments."
     expect school.assign(school.ann, "Lost", work_in("greek", 1, 5, 40)) fails e
       and e.message == "That subject has been removed."
+  })
+}
+
+// ## Through the page
+
+test "the table has each assignment's spread, and offers only what the server allows"
+    with test_tabs {
+  play(() => {
+    school = busy_school()
+    school.set_limit(57)
+    tab = school.ann.open_tab("/assignments")
+    expect tab.texts(css("tbody tr:first-child td"))[..8] == [
+      "Essay",
+      "English",
+      "Ann",
+      "Mon, Mar 1",
+      "Fri, Mar 5",
+      "102",
+      "4 nights of 25–26 min",
+      "2",
+    ]
+    expect tab.texts(css("tbody td:nth-child(7)"))[1..]
+      == ["3 nights of 33–34 min", "1 night of 60 min"]
+    expect tab.texts(css("tbody td:nth-child(8)")) == ["2", "2", "1"]
+    expect not tab.is_visible("Remove Sketch")
+    expect school.cora.open_tab("/assignments").is_visible("Remove Sketch")
+
+    tab.click("Only mine")
+    expect tab.count(css("tbody tr")) == 1
+    tab.click("Remove Essay")
+    tab.click("Remove")
+    expect school.titles() == ["Lab report", "Sketch"] and tab.is_visible("No assignments yet.")
   })
 }

@@ -34,6 +34,7 @@ pub view Shell(children: view()) in Layout {
       <a class="brand" href="/"><Icon name={icons.moon_star}/>"Homework Pileup"</a>
       <nav>
         <NavLink section=""><Icon name={icons.calendar_days}/>"Calendar"</NavLink>
+        <NavLink section="assignments"><Icon name={icons.notebook_pen}/>"Assignments"</NavLink>
         if @me.is_coordinator {
           <NavLink section="setup"><Icon name={icons.sliders_horizontal}/>"Setup"</NavLink>
           <NavLink section="people"><Icon name={icons.users}/>"People"</NavLink>
