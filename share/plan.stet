@@ -2,6 +2,7 @@
 import time { Date }
 import ./grade { Group, Subject }
 import ./load
+import ./planner { Planner }
 import ./term { Term }
 import ./work { Work }
 
@@ -46,4 +47,15 @@ pub data GroupLoad { key id: Text, group: Group, minutes: List<Int> }
 pub fn Plan.loads(self) -> List<GroupLoad> {
   (works, nights) = (@assignments.map(it => it.details.work), @term.nights())
   @groups.map(it => GroupLoad { id: it.id, group: it.group, minutes: load.nightly(it.group, works, nights) })
+}
+
+// The planner for the assignment `id`, or for a new one.
+pub fn Plan.planner(self, id: Text?) -> Planner {
+  Planner(
+    @term,
+    @today,
+    @groups.map(listed => listed.group),
+    @assignments.filter(it => it.id != id).map(it => it.details.work),
+    @assignments.first_where(it => it.id == id)?.details.work,
+  )
 }

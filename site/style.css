@@ -1,5 +1,6 @@
 @import "stet/look";
 @import "./charts.css";
+@import "./editor.css";
 
 @palette { color: #4b48b8; gray: warm }
 

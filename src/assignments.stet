@@ -1,11 +1,20 @@
 // What teachers do with their own assignments.
 import calls { CallError, Edit, Seen }
-import server/backend { Tx, User }
+import server/backend { Now, Tx, User }
 import ../share/load { Overload }
-import ../share/plan { Details }
+import ../share/plan { Details, Plan }
 import ./access
+import ./calendar
 import ./placing
 import ./state { SavedAssignment, State }
+
+// What the editor starts from.
+pub data Opened { details: Details, plan: Plan }
+
+export query open(user: User, db: State, now: Now, id: Text) -> Opened {
+  saved = access.assignment(db, user, id, :change)
+  Opened { details: saved.details, plan: calendar.plan_of(db, user, now, saved.term_id) }
+}
 
 export mutation add(
   user: User,

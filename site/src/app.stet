@@ -4,6 +4,7 @@ import calls { CallError }
 import site
 import ./layout { Lobby }
 import ./account_screen
+import ./assignments/editor_screens
 import ./assignments/list_screen
 import ./calendar/calendar_screen
 import ./people_screen

@@ -24,6 +24,9 @@ pub view TermHeader(title: Str, plan: Plan, on.pick: Text) {
         for listed in plan.all_terms { <option value={listed.id}>{listed.term.name}</option> }
       </select>
     }
+    if plan.today < @term.last_day {
+      <a class="button primary" href="/assignments/new?term={plan.term_id}"><Icon name={icons.plus}/>"New assignment"</a>
+    }
   </header>
 }
 

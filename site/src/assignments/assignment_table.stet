@@ -1,6 +1,7 @@
 import calls
 import extra/data_table { DataTable }
 import fields
+import icons { Icon }
 import time { Date }
 import ../../../share/plan { Assignment, GroupLoad, Plan }
 import ../../../share/words
@@ -85,6 +86,11 @@ view RowButtons(assignment: Assignment) {
   live title = assignment.details.title
   live decision = calls.deciding_on(assignment.details)
 
+  if assignment.is_mine {
+    <a class="button ghost icon" href="/assignments/{assignment.id}/edit" aria-label="Edit {@title}" data-tip="Edit">
+      <Icon name={icons.pencil}/>
+    </a>
+  }
   if assignment.may_remove {
     <RemoveButton name={@title} on.remove={await Server.assignments.remove(assignment.id, @decision.seen)}/>
   }

@@ -1,0 +1,19 @@
+/* ## The form, and its verdict */
+
+.editor { display: grid; gap: 1.25rem; grid-template-columns: minmax(0, 1fr); align-items: start }
+
+@media (min-width: 60rem) {
+  .editor { grid-template-columns: 27rem minmax(0, 1fr) }
+}
+
+.fits { --tone: light-dark(#1d6b45, #7fd6a6) }
+.too-much { --tone: light-dark(#b02a21, #ff9a90) }
+.unusable { --tone: light-dark(#82560a, #f0c36b) }
+
+.verdict { display: grid; gap: .5rem; justify-items: start; padding: .85rem 1rem; border-radius: var(--radius); background: color-mix(in srgb, var(--tone) 10%, var(--card)) }
+.verdict > strong { color: var(--tone) }
+.verdict button { background: var(--card); box-shadow: 0 0 0 1px var(--tone) }
+#verdict:empty { display: none }
+
+.overloads { display: grid; gap: .4rem; margin: 0; padding: 0; list-style: none; font-size: .875rem }
+.overloads b { display: block; font-weight: 600 }

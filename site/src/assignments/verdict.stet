@@ -1,0 +1,57 @@
+// Tells a teacher whether their dates work, and offers some that do.
+import ../../../share/load { Overload }
+import ../../../share/planner { Planner }
+import ../../../share/words
+import ../../../share/work { Work }
+
+// `on.accept` is given the work with the dates that were suggested.
+pub view Verdict(planner: Planner, work: Work, on.accept: Work) {
+  live overloads = planner.room.overloads(work)
+  live pace = words.pace(work, planner.room.nights)
+
+  if planner.problem(work) is some(problem) {
+    <div class="verdict unusable">
+      <strong>{problem.message}</strong>
+      <Suggestion planner={planner} work={work} on.accept={on.accept(value)}/>
+    </div>
+  } else if not @overloads.is_empty() {
+    <div class="verdict too-much">
+      <strong>"This would overload {@overloads.size.with_noun("group", "groups")}."</strong>
+      <OverloadList overloads={@overloads}/>
+      <Suggestion planner={planner} work={work} on.accept={on.accept(value)}/>
+    </div>
+  } else {
+    <div class="verdict fits">
+      <strong>"This needs no approval."</strong>
+      <p>"It comes to {@pace}."</p>
+      if not planner.room.groups.any(it => it.group.takes(work.subject_id)) {
+        <p>"No group takes this subject yet, so it won't show in the charts."</p>
+      }
+    </div>
+  }
+}
+
+pub view OverloadList(overloads: List<Overload>) {
+  <ul class="overloads">
+    for overload in overloads {
+      worst = overload.nights.min_by(it => (-it.minutes, it.night)) else continue
+      <li>
+        <b>"{overload.group} ({overload.students.with_noun("student", "students")}): "</b>
+        "{overload.nights.size.with_noun("night", "nights")} over, "
+        "reaching {worst.minutes} min on {words.day(worst.night)}"
+      </li>
+    }
+  </ul>
+}
+
+view Suggestion(planner: Planner, work: Work, on.accept: Work) {
+  if planner.nearest_due(work) is some(due) {
+    <p>"The nearest due date that fits is {words.day(due)}."</p>
+    <button type="button" on.click={on.accept(Work { ..work, due })}>"Use {words.day(due)}"</button>
+  } else if planner.postponed(work) is some(later) {
+    <p>"No due date fits with this start date, but starting later does."</p>
+    <button type="button" on.click={on.accept(later)}>"Use {words.period(later.start, later.due)}"</button>
+  } else {
+    <p>"No due date fits. Try another start date, or fewer minutes."</p>
+  }
+}

@@ -1,0 +1,88 @@
+// A teacher chooses dates on the page.
+import test_tabs { BrowserTab, css }
+import server/scenarios { becomes_true, wait }
+import ../share/term { march }
+import ../share/work { work_in }
+import ./main { play }
+import ./school { busy_school }
+
+with scenarios
+
+// The dates are days of March.
+pub fn fill_in(tab: BrowserTab, title: Str, subject: Str, start: Int, due: Int, minutes: Int) {
+  tab.type("Title", title)
+  tab.type("Subject", subject)
+  tab.type("Minutes in all", "{minutes}")
+  tab.type("Start date", "{march(start)}")
+  tab.type("Due date", "{march(due)}")
+}
+
+test "a teacher sees who'd be overloaded, and takes the nearest date that fits" with test_tabs {
+  play(() => {
+    school = busy_school()
+    tab = school.ann.open_tab("/")
+    tab.click("New assignment")
+    expect tab.value("Start date") == "2027-03-01" and tab.value("Subject") == school.english
+    fill_in(tab, "Poems", "English", 8, 16, 91)
+    expect tab.texts(css(".overloads li")) == [
+      "Artists (12 students): 1 night over, reaching 90 min on Mon, Mar 15",
+      "Scientists (20 students): 1 night over, reaching 64 min on Mon, Mar 8",
+    ]
+    expect tab.is_visible("Use Mar 16 – Mar 24")
+
+    fill_in(tab, "Poems", "English", 16, 18, 200)
+    expect tab.is_visible("The nearest due date that fits is Tue, Mar 23.")
+    tab.click("Use Tue, Mar 23")
+    expect tab.is_visible("It comes to 4 nights of 50 min.")
+    tab.click("Put on the calendar")
+    expect tab.texts(css("tbody td:first-child")) == ["Essay", "Poems"]
+    expect school.assignments()[3].details.work == work_in(school.english, 16, 23, 200)
+  })
+}
+
+test "an assignment that's being edited isn't counted twice, and only its teacher can open it"
+    with test_tabs {
+  play(() => {
+    school = busy_school()
+    tab = school.bo.open_tab("/assignments")
+    expect not tab.is_visible("Edit Essay")
+    tab.click("Edit Sketch")
+    expect tab.is_visible("It comes to 1 night of 60 min.")
+    expect school.ann.open_tab(tab.address())
+      .is_visible("That's Bo's assignment, so you can't change it.")
+
+    tab.type("Due date", "2027-03-20")
+    tab.click("Put on the calendar")
+    expect tab.has_text(css(".form-error"), "There's no school on that due date.")
+    tab.click("Use Fri, Mar 19")
+    tab.click("Put on the calendar")
+    expect school.assignments()[2].details.work.due == march(19)
+  })
+}
+
+test "of two teachers who both see room, the second is told that it has gone" with test_tabs {
+  play(() => {
+    school = busy_school()
+    (ann, bo) = (school.ann.open_tab("/assignments/new"), school.bo.open_tab("/assignments/new"))
+    fill_in(ann, "Poems", "English", 22, 23, 40)
+    fill_in(bo, "Collage", "Art", 22, 23, 40)
+    bo.set_network(:late_request(2s))
+    bo.click("Put on the calendar")
+    ann.click("Put on the calendar")
+    expect becomes_true(10s, () => bo.screen().contains("That would take Artists over the limit."))
+    expect becomes_true(10s, () => bo.is_visible("Use Wed, Mar 24"))
+    expect bo.value("Title") == "Collage" and not school.titles().has("Collage")
+  })
+}
+
+test "an assignment is added once, whatever the network does" with test_tabs {
+  play(() => {
+    school = busy_school()
+    tab = school.ann.open_tab("/assignments/new")
+    fill_in(tab, "Poems", "English", 22, 23, 20)
+    tab.set_network(each(:lost_request(1), :lost_reply(1), :repeat(5s)))
+    tab.click("Put on the calendar")
+    wait(45s)
+    expect school.titles() == ["Essay", "Lab report", "Sketch", "Poems"]
+  })
+}
