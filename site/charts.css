@@ -46,11 +46,18 @@
 .limit-key::before { content: ""; display: inline-block; width: 1.1em; margin-right: .4em; vertical-align: middle; border-top: 1.5px dashed var(--over) }
 
 .pile { display: flex; flex-direction: column-reverse; justify-content: flex-start; align-items: stretch; gap: 0; height: 100%; border-radius: 0 }
-.pile:hover { background: var(--muted) }
+.pile:disabled { opacity: 1; cursor: default }
+.pile:enabled:hover { background: var(--muted) }
 .pile i { flex: none; background: var(--subject); box-shadow: inset 0 1px var(--card) }
 .pile b { position: relative; align-self: center; font-weight: 400; line-height: 1.4; letter-spacing: -.03em; color: var(--muted-foreground); background: var(--card) }
 .pile.over { background: color-mix(in srgb, var(--over) 12%, transparent) }
 .pile.over b { font-weight: 700; color: var(--destructive) }
+
+/* A preview grays the other work, so that the proposed assignment stands out. */
+.preview { --pile-height: 4rem }
+.preview .pile i, .others-key { --subject: light-dark(#d3d0ca, #57534e) }
+.preview .pile .proposed, .proposed-key { --subject: light-dark(#6a67d0, #8c8ae8) }
+.preview .pile.over .proposed { --subject: var(--over) }
 
 /* ## An assignment's share of each night */
 

@@ -17,3 +17,14 @@
 
 .overloads { display: grid; gap: .4rem; margin: 0; padding: 0; list-style: none; font-size: .875rem }
 .overloads b { display: block; font-weight: 600 }
+
+/* ## The calendar of due dates */
+
+.months { display: grid; gap: 1.25rem; grid-template-columns: repeat(auto-fill, minmax(13rem, 1fr)); align-items: start }
+.month { display: grid; grid-template-columns: repeat(7, 1fr); gap: 2px; text-align: center; font-size: .8rem; line-height: 1.85rem }
+.month h3 { grid-column: 1 / -1; margin: 0; text-align: start; font-size: .9rem }
+.month small, .month .closed { color: var(--muted-foreground) }
+.month button { display: block; padding: 0; font: inherit; font-weight: 600; text-align: center; border-radius: 5px; color: var(--tone); background: color-mix(in srgb, var(--tone) 14%, var(--card)) }
+.month .too-much { text-decoration: line-through }
+.month button:hover { outline: 1.5px solid var(--tone) }
+.month button[aria-pressed=true] { color: var(--card); background: var(--tone) }

@@ -86,3 +86,29 @@ test "an assignment is added once, whatever the network does" with test_tabs {
     expect school.titles() == ["Essay", "Lab report", "Sketch", "Poems"]
   })
 }
+
+test "each day shows whether it fits, and the preview follows the one that's picked"
+    with test_tabs {
+  play(() => {
+    tab = busy_school().ann.open_tab("/assignments/new")
+    tab.type("Minutes in all", "68")
+    expect tab.texts(css(".month .fits")) == ["3"]
+    expect tab.texts(css(".month .too-much")).join(" ") == "2 4 5 8 9 15 16 17 18 19 22 23 24 25 26"
+
+    tab.click("Fri, Mar 5: Overloads Scientists")
+    expect tab.value("Due date") == "2027-03-05" and tab.is_visible("Use Wed, Mar 3")
+    expect tab.texts(css(".preview strong")) == ["Artists", "Scientists"]
+    expect tab.texts(css(".pile")).join(",") == "43,43,42,42,,,43,43,76,75,33,"
+    expect tab.texts(css(".pile.over")) == ["76", "75"]
+  })
+}
+
+test "the preview of an edit leaves out the assignment's old place" with test_tabs {
+  play(() => {
+    tab = busy_school().bo.open_tab("/assignments")
+    tab.click("Edit Lab report")
+    tab.type("Due date", "2027-03-15")
+    expect tab.texts(css(".preview strong")) == ["Scientists"]
+    expect tab.texts(css(".pile"))[..7] == ["26", "26", "50", "50", "25", "25", ""]
+  })
+}

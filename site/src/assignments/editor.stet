@@ -1,7 +1,11 @@
 // An assignment's fields, with what they'd do to the students' evenings.
 import editing { Draft }
 import ../../../share/plan { Details, Plan }
+import ../../../share/planner { Planner }
+import ../../../share/work { Work }
+import ../charts/preview { Preview }
 import ../layout { Field }
+import ./due_picker { DuePicker }
 import ./verdict { Verdict }
 
 // `id` is none for a new assignment.
@@ -22,7 +26,38 @@ pub view Editor(edit draft: Draft<Details>, plan: Plan, id: Text?, on.cancel) {
         <button type="button" class="ghost" on.click={on.cancel()}>"Cancel"</button>
       </div>
     </div>
+    <div class="stack">
+      <DueDates draft={edit @draft.work} planner={@planner}/>
+      if @work is some(work) and @planner.problem(work) is none {
+        <section class="card stack">
+          <h2>"Their evenings, with this assignment"</h2>
+          <Preview plan={plan} id={id} work={work}/>
+        </section>
+      }
+    </div>
   </div>
+}
+
+view DueDates(edit draft: Draft<Work>, planner: Planner) {
+  <section class="card stack">
+    <header class="row">
+      <h2>"Pick a due date"</h2>
+      <span class="status success end">"Fits"</span>
+      <span class="status danger">"Overloads a group"</span>
+    </header>
+    if work_so_far(@draft) is some(work) {
+      <DuePicker planner={planner} work={work} on.pick={@draft.due.set(value)}/>
+    } else {
+      <p class="empty">"Enter a subject, the minutes and a start date, to see which days have room."</p>
+    }
+  </section>
+}
+
+// Until there's a due date the start stands in for it, since that day can never be picked.
+fn work_so_far(draft: Draft<Work>) -> Work? {
+  (subject_id, start) = (draft.subject_id.text(), try draft.start.value())
+  if subject_id.is_empty() { return none }
+  Work { subject_id, start, due: draft.due.value() else start, minutes: try draft.minutes.value() }
 }
 
 view Fields(edit draft: Draft<Details>, plan: Plan) {

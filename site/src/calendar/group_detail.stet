@@ -31,6 +31,7 @@ view Piles(plan: Plan, columns: List<Column>, chosen: ListedGroup, on.open: Even
       columns={columns}
       layers={@layers}
       limit={plan.term.nightly_limit}
+      can_open={true}
       on.open={on.open(Evening { group_id: chosen.id, night: value })}
     >
       view caption() {

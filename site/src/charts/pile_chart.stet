@@ -16,7 +16,8 @@ fn total_on(column: Column, layers: [Layer]) -> Int { layers.sum(layer => layer.
 
 fn percent(minutes: Int, of: Int) -> F64 { F64(minutes) * 100.0 / F64(of) }
 
-pub view PileChart(columns: List<Column>, layers: List<Layer>, limit: Int, caption: view(), on.open: Date) {
+// With `can_open`, each bar is a button that sends `on.open` its night.
+pub view PileChart(columns: List<Column>, layers: List<Layer>, limit: Int, caption: view(), can_open: Bool = false, on.open: Date) {
   live tallest = max(limit, columns.map(column => total_on(column, layers)).max() else 0)
 
   <Lane class="piles" label={caption} style.--limit="{percent(limit, of: @tallest)}%">
@@ -28,14 +29,12 @@ pub view PileChart(columns: List<Column>, layers: List<Layer>, limit: Int, capti
         class.starts-week={column.starts_week}
         class.over={total > limit}
         aria-label="{words.day(column.night)}: {total} min"
+        disabled={not can_open}
         on.click={on.open(column.night)}
       >
         for layer in layers if layer.minutes[column.position] > 0 {
-          <i
-            class="color-{layer.color}"
-            class.proposed={layer.is_proposed}
-            style.height="{percent(layer.minutes[column.position], of: @tallest)}%"
-          ></i>
+          height = percent(layer.minutes[column.position], of: @tallest)
+          <i class="color-{layer.color}" class.proposed={layer.is_proposed} style.height="{height}%"></i>
         }
         if total > 0 { <b>"{total}"</b> }
       </button>
