@@ -9,6 +9,10 @@ import ./work { Work }
 pub type Title = Text
   where not it.is_blank() and it.char_count() <= 80, "Enter a title of up to 80 characters."
 
+// A teacher's reason for a request, or a coordinator's for declining it.
+pub type Remark = Text
+  where not it.is_blank() and it.char_count() <= 500, "Give a reason, in up to 500 characters."
+
 // What a teacher enters for an assignment.
 pub data Details { title: Title, work: Work }
 
@@ -17,6 +21,7 @@ pub data Assignment {
   details: Details,
   subject: Subject,
   teacher: Text,
+  approver: Text?,
   is_mine: Bool,
   may_remove: Bool,
 }
@@ -46,7 +51,11 @@ pub data GroupLoad { key id: Text, group: Group, minutes: List<Int> }
 
 pub fn Plan.loads(self) -> List<GroupLoad> {
   (works, nights) = (@assignments.map(it => it.details.work), @term.nights())
-  @groups.map(it => GroupLoad { id: it.id, group: it.group, minutes: load.nightly(it.group, works, nights) })
+  @groups.map(it => GroupLoad {
+    id: it.id,
+    group: it.group,
+    minutes: load.nightly(it.group, works, nights),
+  })
 }
 
 // The planner for the assignment `id`, or for a new one.

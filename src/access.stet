@@ -1,10 +1,13 @@
 // Who may see and do what. Everyone who is signed in may see the calendar, and an export that takes
 // `Staff` is only for coordinators. Every other test of who the user is belongs here.
 import calls
-import server/backend { User }
+import server/backend { Staff, User }
+import server/private_rows { Private }
 import ./account
 import ./roles
-import ./state { SavedAssignment, State }
+import ./state { Request, SavedAssignment, State }
+
+// ## Assignments
 
 pub type Action = change | remove
 
@@ -34,4 +37,59 @@ pub fn assignment(db: State, user: User, id: Str, action: Action) -> SavedAssign
   }
 
   saved
+}
+
+// A teacher's latest version of an assignment, which is their request if they've made one.
+pub fn own_version(db: State, user: User, id: Str) -> SavedAssignment {
+  request = own_request(db, user, id) else return assignment(db, user, id, :change)
+  if db.assignments.has(id) { _ = assignment(db, user, id, :change) }
+  SavedAssignment { teacher_id: user.id, term_id: request.term_id, details: request.details }
+}
+
+// ## Requests
+
+// This is the only way for an export to look inside a request.
+pub fn read_request(user_id: Str, rank: Int, stored: Private<Request>) -> read Request? {
+  from stored
+  claim (result is not none) == (stored.owner == user_id or roles.is_coordinator(rank))
+
+  reader_id = if roles.is_coordinator(rank) { stored.owner[..] } else { user_id }
+  stored.read(private_rows.read_as(reader_id))
+}
+
+pub data OpenRequest { id: Text, teacher_id: Text, request: Request }
+
+pub fn visible_requests(db: State, user_id: Str, rank: Int) -> List<OpenRequest> {
+  db.requests.all().to_list().filter_map(((id, stored)) => {
+    some(OpenRequest {
+      id,
+      teacher_id: stored.owner,
+      request: try read_request(user_id, rank, stored),
+    })
+  })
+}
+
+pub fn own_requests(db: State, user: User) -> List<OpenRequest> {
+  visible_requests(db, user.id, user.role).filter(opened => opened.teacher_id == user.id)
+}
+
+pub fn own_request(db: State, user: User, id: Str) -> Request? {
+  stored = try db.requests.get(id)
+  if stored.owner == user.id { try read_request(user.id, user.role, stored) } else { none }
+}
+
+pub fn requests_to_answer(db: State, user_id: Str, rank: Int) -> List<OpenRequest> {
+  if not roles.is_coordinator(rank) { return [] }
+  visible_requests(db, user_id, rank).filter(opened => opened.request.refusal is none)
+}
+
+pub fn request_to_answer(db: State, staff: Staff, id: Str) -> OpenRequest {
+  stored = db.requests.get(id) else fail request_is_gone()
+  request = read_request(staff.id, staff.role, stored) else fail request_is_gone()
+  if request.refusal is not none { fail request_is_gone() }
+  OpenRequest { id, teacher_id: stored.owner, request }
+}
+
+pub fn request_is_gone() -> calls.CallError {
+  calls.not_found("That request has already been answered or withdrawn.")
 }

@@ -58,7 +58,7 @@ test "six saves race for a night that has room for two" {
       teachers = [school.ann, school.bo, school.cora]
       replies = tasks.map_index(
         6,
-        i => teachers[i % 3].post_call(Server.assignments.add(school.term_id, quiz)),
+        i => teachers[i % 3].post_call(Server.assignments.add(school.term_id, quiz, none)),
       )
       expect replies.count(reply => reply.status() == 200) == 2 and school.titles().size == 2
     })

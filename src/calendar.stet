@@ -40,6 +40,7 @@ fn shown(db: State, user: User, id: Str, saved: SavedAssignment) -> Assignment {
     details: saved.details,
     subject: subjects.get(db, saved.details.work.subject_id),
     teacher: account.name_of(db, saved.teacher_id),
+    approver: saved.approver_id.map(approver_id => account.name_of(db, approver_id)),
     is_mine: access.may(user, :change, saved),
     may_remove: access.may(user, :remove, saved),
   }

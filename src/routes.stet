@@ -7,6 +7,7 @@ import ./assignments
 import ./calendar
 import ./groups
 import ./people
+import ./requests
 import ./reset
 import ./state { database }
 import ./subjects
@@ -26,6 +27,7 @@ pub fn add(edit router: backend.Router) {
   calendar.add_routes(edit router)
   groups.add_routes(edit router)
   people.add_routes(edit router)
+  requests.add_routes(edit router)
   reset.add_routes(edit router)
   subjects.add_routes(edit router)
   terms.add_routes(edit router)

@@ -1,7 +1,8 @@
 // The tests behind `State.rules` and `State.invariants`. Each compares the State before a change
 // with the State after it, so it holds whichever mutation made the change.
+import server/private_rows { Private }
 import ../share/load
-import ./state { SavedAssignment, State }
+import ./state { Request, SavedAssignment, State }
 
 pub fn setup_is_unchanged(before: State, after: State) -> Bool {
   after.terms.all_changes(before.terms, (_, _, _) => false)
@@ -9,12 +10,29 @@ pub fn setup_is_unchanged(before: State, after: State) -> Bool {
     and after.groups.all_changes(before.groups, (_, _, _) => false)
 }
 
-pub fn writes_only_own_work(before: State, after: State, user_id: Str) -> Bool {
-  after.assignments.all_changes(before.assignments, (_, old_row, new_row) => {
+pub fn writes_only_own_work(
+  before: State,
+  after: State,
+  user_id: Str,
+  is_coordinator: Bool,
+) -> Bool {
+  after.assignments.all_changes(before.assignments, (id, old_row, new_row) => {
     saved = new_row else return true
     if old_row is some(was) and was.teacher_id != saved.teacher_id { return false }
-    saved.teacher_id == user_id
+    saved.teacher_id == user_id or (is_coordinator and was_asked_for(before, id, saved))
   })
+}
+
+fn was_asked_for(before: State, id: Str, saved: SavedAssignment) -> Bool {
+  stored = before.requests.get(id) else return false
+  request = contents(stored)
+  stored.owner == saved.teacher_id
+    and request.term_id == saved.term_id
+    and request.details == saved.details
+}
+
+fn contents(stored: Private<Request>) -> Request {
+  stored.read(private_rows.read_as(stored.owner)) else never
 }
 
 pub fn removes_only_own_work(before: State, after: State, user_id: Str) -> Bool {
@@ -23,11 +41,35 @@ pub fn removes_only_own_work(before: State, after: State, user_id: Str) -> Bool 
   })
 }
 
+// An approval is either given now by a coordinator, or kept by work that hasn't changed.
+pub fn approvals_are_real(before: State, after: State, user_id: Str, is_coordinator: Bool) -> Bool {
+  after.assignments.all_changes(before.assignments, (_, old_row, new_row) => {
+    saved = new_row else return true
+    approver_id = saved.approver_id else return true
+    if is_coordinator and approver_id == user_id { return true }
+    was = old_row else return false
+    was.approver_id == approver_id and was.details.work == saved.details.work
+  })
+}
+
+pub fn requests_are_real(before: State, after: State, user_id: Str, is_coordinator: Bool) -> Bool {
+  after.requests.all_changes(before.requests, (_, old_row, new_row) => {
+    stored = new_row else return is_coordinator or old_row?.owner == user_id
+    if old_row is some(was) and was.owner != stored.owner { return false }
+
+    request = contents(stored)
+    if request.refusal is none { return stored.owner == user_id }
+    is_coordinator
+      and old_row is some(asked)
+      and request == Request { ..contents(asked), refusal: request.refusal }
+  })
+}
+
 // This adds up the saved rows, and doesn't ask the planner, so that it can catch a mistake there.
 pub fn keeps_to_the_limit(before: State, after: State) -> Bool {
   after.assignments.all_changes(before.assignments, (_, _, new_row) => {
     saved = new_row else return true
-    no_night_is_pushed_over(before, after, saved.term_id)
+    saved.approver_id is not none or no_night_is_pushed_over(before, after, saved.term_id)
   })
 }
 

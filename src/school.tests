@@ -62,7 +62,14 @@ pub fn School.set_limit(self, nightly_limit: Int) {
 
 // Puts an assignment on the calendar, and returns its id.
 pub fn School.assign(self, teacher: TestClient, title: Str, work: Work) -> Text {
-  teacher.send(Server.assignments.add(@term_id, Details { title, work }))
+  teacher.send(Server.assignments.add(@term_id, Details { title, work }, none))
+}
+
+// Asks for approval, and returns the id that the assignment would have.
+pub fn School.ask(self, teacher: TestClient, title: Str, work: Work) -> Text {
+  teacher.send(
+    Server.assignments.add(@term_id, Details { title, work }, "It's for the exam board.")
+  )
 }
 
 pub fn School.assignments(self) -> List<Assignment> {
@@ -73,5 +80,5 @@ pub fn School.titles(self) -> List<Text> { @assignments().map(it => it.details.t
 
 // The call that changes an assignment's work, from a form that began with `was`.
 pub fn moving(id: Str, was: Details, work: Work) -> ExportCall<Details> {
-  Server.assignments.update(id, Edit.of(was, Details { ..was, work }))
+  Server.assignments.update(id, Edit.of(was, Details { ..was, work }), none)
 }

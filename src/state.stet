@@ -1,10 +1,11 @@
 // What the server saves, and the rules that it follows. Rows are held in memory, and each change is
 // synced to a log on disk before the reply is sent.
 import server/members
+import server/private_rows { Private }
 import server/saved_state
 import server/store
 import ../share/grade { Color, Group, Name }
-import ../share/plan { Details }
+import ../share/plan { Details, Remark }
 import ../share/term { Term }
 import ../share/work { Work }
 import ./roles { Role }
@@ -18,8 +19,16 @@ pub data SavedTerm { term: Term }
 pub data SavedSubject { name: Name, color: Color }
 pub data SavedGroup { group: Group }
 
-// An assignment that's on the calendar.
-pub data SavedAssignment { teacher_id: Text, term_id: Text, details: Details }
+// An assignment that's on the calendar. It has an approver if it was let over the limit.
+pub data SavedAssignment {
+  teacher_id: Text,
+  term_id: Text,
+  details: Details,
+  approver_id: Text? = none,
+}
+
+// A teacher's wish to go over the limit. It has a refusal once a coordinator has declined it.
+pub data Request { term_id: Text, details: Details, reason: Remark, refusal: Remark? = none }
 
 pub data AssignmentIndexes { term: store.Index<Text>, subject: store.Index<Text> }
 
@@ -39,6 +48,9 @@ pub type State {
   pub groups: store.Table<Text, SavedGroup> = store.Table(),
   pub assignments: store.Table<Text, SavedAssignment, store.InMemory, AssignmentIndexes> =
     store.Table(),
+
+  // A request has the id of the assignment that it would add or replace.
+  pub requests: store.Table<Text, Private<Request>> = store.Table(),
 }
 
 pub State is store.Tables
@@ -72,7 +84,7 @@ pub State is saved_state.Stored {
   // These run after every change, and nothing is saved if one is broken. Those that are followed by
   // `proved require` are also proved for every mutation.
   fn rules(before: State, after: State, edit tx: saved_state.Tx) {
-    State { names, terms: _, subjects: _, groups: _, assignments: _ } = after
+    State { names, terms: _, subjects: _, groups: _, assignments: _, requests: _ } = after
     is_coordinator = roles.is_coordinator(tx.role)
 
     only_own_name = names.all_changes(before.names, (member_id, _, _) => member_id == tx.user_id)
@@ -82,13 +94,24 @@ pub State is saved_state.Stored {
     kept_setup = tx.keeps_rule("only a coordinator changes the setup", is_coordinator or same_setup)
     proved require kept_setup
 
-    own_writes = rules.writes_only_own_work(before, after, tx.user_id)
+    own_writes = rules.writes_only_own_work(before, after, tx.user_id, is_coordinator)
     kept_writes = tx.keeps_rule("nobody moves or writes someone else's work", own_writes)
     proved require kept_writes
 
     may_remove = is_coordinator or rules.removes_only_own_work(before, after, tx.user_id)
     kept_removals = tx.keeps_rule("only its teacher or a coordinator removes work", may_remove)
     proved require kept_removals
+
+    real_approvals = rules.approvals_are_real(before, after, tx.user_id, is_coordinator)
+    kept_approvals = tx.keeps_rule("only a coordinator approves work", real_approvals)
+    proved require kept_approvals
+
+    own_requests = rules.requests_are_real(before, after, tx.user_id, is_coordinator)
+    kept_requests = tx.keeps_rule(
+      "only its teacher words a request, and only a coordinator declines it",
+      own_requests,
+    )
+    proved require kept_requests
 
     tx.guard_rule(
       "no work takes a group over the limit unapproved",

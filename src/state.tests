@@ -3,14 +3,24 @@
 import ../share/term { march, spring }
 import ../share/work { work_in }
 
-// The limit is 60 minutes, and Ann's sketch takes 50 of them on March 1 and 2.
+// The limit is 60 minutes, and Ann's sketch takes 50 of them on March 1 and 2. She has asked to
+// rush it into one night.
 fn sample_state() -> State {
   var sample = State {}
   sample.subjects.put("art", SavedSubject { name: "Art", color: 0 })
   sample.terms.put("spring", SavedTerm { term: spring() })
   sample.groups.put("artists", group_taking("art"))
   sample.assignments.put("sketch", set_by("ann", work_in("art", 1, 3, 100)))
+  sample.requests.put("sketch", Private("ann", rush()))
   sample
+}
+
+fn rush() -> Request {
+  Request {
+    term_id: "spring",
+    details: Details { title: "Work", work: work_in("art", 1, 2, 100) },
+    reason: "Please",
+  }
 }
 
 fn set_by(teacher_id: Str, work: Work) -> SavedAssignment {
@@ -78,4 +88,30 @@ test "all work has a subject, and school nights in its term" {
     db.groups.remove("artists")
     db.subjects.remove("art")
   })
+}
+
+test "only a coordinator approves work, and only as it was asked for" {
+  who = each("ann", "bo", "cora")
+  approved = SavedAssignment {
+    ..set_by("ann", rush().details.work),
+    approver_id: each(who, "cora"),
+  }
+
+  expect is_allowed(who, db => db.assignments.put("sketch", approved)) == (who == "cora")
+  moved = SavedAssignment { ..set_by("ann", work_in("art", 2, 3, 100)), approver_id: who }
+  expect not is_allowed(who, db => db.assignments.put("sketch", moved))
+}
+
+test "only its teacher words a request, and only a coordinator declines it" {
+  who = each("ann", "bo", "cora")
+  reworded = Request { ..rush(), reason: "Because" }
+  expect is_allowed(who, db => db.requests.put("sketch", Private("ann", reworded)))
+    == (who == "ann")
+  expect is_allowed(who, db => db.requests.put("sketch", Private(who, reworded))) == (who == "ann")
+  expect is_allowed(who, db => db.requests.remove("sketch")) == (who != "bo")
+
+  (declined, twisted) = (Request { ..rush(), refusal: "No" }, Request { ..reworded, refusal: "No" })
+  expect is_allowed(who, db => db.requests.put("sketch", Private("ann", declined)))
+    == (who == "cora")
+  expect not is_allowed(who, db => db.requests.put("sketch", Private("ann", twisted)))
 }

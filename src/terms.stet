@@ -6,6 +6,7 @@ import server/backend { Staff, Tx }
 import ../share/plan { ListedTerm }
 import ../share/term { Term }
 import ../share/words
+import ./access
 import ./account
 import ./state { SavedTerm, State }
 
@@ -41,11 +42,15 @@ export mutation update(_: Staff, edit db: State, id: Text, change: Edit<Term>) -
   changed
 }
 
-export mutation remove(_: Staff, edit db: State, seen: Seen<ListedTerm>) {
+export mutation remove(staff: Staff, edit db: State, seen: Seen<ListedTerm>) {
   id = seen.value.id
   seen.check_unchanged(ListedTerm { id, term: get(db, id) })
   if not db.assignments_in(id).is_empty() {
     fail calls.invalid("A term can't be removed while it has assignments.")
+  }
+
+  for opened in access.visible_requests(db, staff.id, staff.role) {
+    if opened.request.term_id == id { db.requests.remove(opened.id) }
   }
 
   db.terms.remove(id)

@@ -25,7 +25,9 @@ pub view TermHeader(title: Str, plan: Plan, on.pick: Text) {
       </select>
     }
     if plan.today < @term.last_day {
-      <a class="button primary" href="/assignments/new?term={plan.term_id}"><Icon name={icons.plus}/>"New assignment"</a>
+      <a class="button primary" href="/assignments/new?term={plan.term_id}">
+        <Icon name={icons.plus}/>"New assignment"
+      </a>
     }
   </header>
 }

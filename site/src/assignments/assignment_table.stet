@@ -1,8 +1,8 @@
 import calls
-import extra/data_table { DataTable }
 import fields
 import icons { Icon }
 import time { Date }
+import extra/data_table { DataTable }
 import ../../../share/plan { Assignment, GroupLoad, Plan }
 import ../../../share/words
 import ../../../share/work { Work }
@@ -67,14 +67,20 @@ pub view AssignmentTable(plan: Plan, edit only_mine: Bool) {
   live table = data_table.table(@rows, row => row.id, @columns, default_sort: "due")
 
   <DataTable table={@table} label="Assignments" empty="No assignments yet.">
-    view filters() { <label><input type="checkbox" checked={edit @only_mine}/>"Only mine"</label> }
+    view filters() {
+      <label><input type="checkbox" checked={edit @only_mine}/>"Only mine"</label>
+    }
     view cell(row, field) {
       assignment = plan.assignment(row.id) else return
       match field {
         "subject" => <SubjectTag subject={assignment.subject}/>
         "start" => "{words.day(row.start)}"
         "due" => "{words.day(row.due)}"
-        "nights_over" => if row.nights_over > 0 { <span class="badge danger">"{row.nights_over}"</span> } else { "0" }
+        "nights_over" => if row.nights_over > 0 {
+          <span class="badge danger">"{row.nights_over}"</span>
+        } else {
+          "0"
+        }
         "actions" => <RowButtons assignment={assignment}/>
         else => "{@table.cell_text(row, field)}"
       }
@@ -87,11 +93,19 @@ view RowButtons(assignment: Assignment) {
   live decision = calls.deciding_on(assignment.details)
 
   if assignment.is_mine {
-    <a class="button ghost icon" href="/assignments/{assignment.id}/edit" aria-label="Edit {@title}" data-tip="Edit">
+    <a
+      class="button ghost icon"
+      href="/assignments/{assignment.id}/edit"
+      aria-label="Edit {@title}"
+      data-tip="Edit"
+    >
       <Icon name={icons.pencil}/>
     </a>
   }
   if assignment.may_remove {
-    <RemoveButton name={@title} on.remove={await Server.assignments.remove(assignment.id, @decision.seen)}/>
+    <RemoveButton
+      name={@title}
+      on.remove={await Server.assignments.remove(assignment.id, @decision.seen)}
+    />
   }
 }

@@ -20,10 +20,17 @@ pub view DuePicker(planner: Planner, work: Work, on.pick: Date) {
 view Month(month: YearMonth, planner: Planner, work: Work, on.pick: Date) {
   <div class="month">
     <h3>{time.month_names[month.month - 1]}</h3>
-    for weekday in Weekday.all { <small aria-hidden="true">{weekday.label.first_bytes(1)}</small> }
+    for weekday in Weekday.all {
+      <small aria-hidden="true">{weekday.label.first_bytes(1)}</small>
+    }
     for blank in 1..month.first_day().weekday() key blank { <span></span> }
     for day in month.first_day().through(month.last_day()) key day.day {
-      <Day planner={planner} work={Work { ..work, due: day }} is_chosen={day == work.due} on.pick={on.pick(day)}/>
+      <Day
+        planner={planner}
+        work={Work { ..work, due: day }}
+        is_chosen={day == work.due}
+        on.pick={on.pick(day)}
+      />
     }
   </div>
 }

@@ -48,7 +48,9 @@ view DueDates(edit draft: Draft<Work>, planner: Planner) {
     if work_so_far(@draft) is some(work) {
       <DuePicker planner={planner} work={work} on.pick={@draft.due.set(value)}/>
     } else {
-      <p class="empty">"Enter a subject, the minutes and a start date, to see which days have room."</p>
+      <p class="empty">
+        "Enter a subject, the minutes and a start date, to see which days have room."
+      </p>
     }
   </section>
 }

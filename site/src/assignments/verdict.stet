@@ -50,7 +50,9 @@ view Suggestion(planner: Planner, work: Work, on.accept: Work) {
     <button type="button" on.click={on.accept(Work { ..work, due })}>"Use {words.day(due)}"</button>
   } else if planner.postponed(work) is some(later) {
     <p>"No due date fits with this start date, but starting later does."</p>
-    <button type="button" on.click={on.accept(later)}>"Use {words.period(later.start, later.due)}"</button>
+    <button type="button" on.click={on.accept(later)}>
+      "Use {words.period(later.start, later.due)}"
+    </button>
   } else {
     <p>"No due date fits. Try another start date, or fewer minutes."</p>
   }

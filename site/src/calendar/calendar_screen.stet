@@ -31,7 +31,14 @@ view Charts(plan: Plan, edit group_id: Text) {
   var opened: Evening? = none
 
   <Summary plan={plan} loads={@loads}/>
-  <HeatMap loads={@loads} columns={@columns} limit={plan.term.nightly_limit} on.open={@opened = value}/>
+  <HeatMap
+    loads={@loads}
+    columns={@columns}
+    limit={plan.term.nightly_limit}
+    on.open={@opened = value}
+  />
   <GroupDetail plan={plan} columns={@columns} group_id={edit @group_id} on.open={@opened = value}/>
-  if @opened is some(evening) { <EveningDialog plan={plan} evening={evening} on.close={@opened = none}/> }
+  if @opened is some(evening) {
+    <EveningDialog plan={plan} evening={evening} on.close={@opened = none}/>
+  }
 }

@@ -12,7 +12,13 @@ pub view GroupDetail(plan: Plan, columns: List<Column>, edit group_id: Text, on.
 
   <section id="group-detail" class="card stack">
     <h2>"What piles up"</h2>
-    <tabs.Tabs id="groups" aria-label="Groups" items={plan.groups} selected={chosen} on.select={@group_id = value.id}>
+    <tabs.Tabs
+      id="groups"
+      aria-label="Groups"
+      items={plan.groups}
+      selected={chosen}
+      on.select={@group_id = value.id}
+    >
       view label(listed) { {listed.group.name} }
     </tabs.Tabs>
     <tabs.Panel id="groups">
@@ -44,7 +50,9 @@ view Piles(plan: Plan, columns: List<Column>, chosen: ListedGroup, on.open: Even
       <AssignmentLane assignment={assignment} layer={@layers[i]} columns={columns}/>
     }
   </div>
-  if @assignments.is_empty() { <p class="empty">"Nothing has been set for this group yet."</p> }
+  if @assignments.is_empty() {
+    <p class="empty">"Nothing has been set for this group yet."</p>
+  }
 }
 
 view AssignmentLane(assignment: Assignment, layer: Layer, columns: List<Column>) {

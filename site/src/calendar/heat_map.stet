@@ -5,11 +5,11 @@ import ../../../share/words
 import ../charts/timeline { Axis, Column, Lane }
 
 table Heat | label: Str {
-  free | "Free"
-  light | "Up to half"
-  busy | "Busy"
-  full | "Nearly full"
-  over | "Over the limit"
+  free     | "Free"
+  light    | "Up to half"
+  busy     | "Busy"
+  full     | "Nearly full"
+  over     | "Over the limit"
 }
 
 fn heat_of(minutes: Int, limit: Int) -> Heat {

@@ -33,7 +33,9 @@ pub view Summary(plan: Plan, loads: List<GroupLoad>) {
   live peak = heaviest(loads, @nights)
 
   <dl class="stats">
-    <div><dt>"Nightly limit"</dt><dd>"{plan.term.nightly_limit} min"</dd><dd>"For every group"</dd></div>
+    <div>
+      <dt>"Nightly limit"</dt><dd>"{plan.term.nightly_limit} min"</dd><dd>"For every group"</dd>
+    </div>
     <div>
       <dt>"Nights over the limit"</dt>
       <dd>"{@over.size} of {@nights.size}"</dd>

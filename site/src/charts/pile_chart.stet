@@ -9,15 +9,28 @@ import ./timeline { Column, Lane }
 pub data Layer { key id: Text, color: Color, minutes: List<Int>, is_proposed: Bool = false }
 
 pub fn layer_of(assignment: Assignment, nights: [Date]) -> Layer {
-  Layer { id: assignment.id, color: assignment.subject.color, minutes: assignment.details.work.spread(nights) }
+  Layer {
+    id: assignment.id,
+    color: assignment.subject.color,
+    minutes: assignment.details.work.spread(nights),
+  }
 }
 
-fn total_on(column: Column, layers: [Layer]) -> Int { layers.sum(layer => layer.minutes[column.position]) }
+fn total_on(column: Column, layers: [Layer]) -> Int {
+  layers.sum(layer => layer.minutes[column.position])
+}
 
 fn percent(minutes: Int, of: Int) -> F64 { F64(minutes) * 100.0 / F64(of) }
 
 // With `can_open`, each bar is a button that sends `on.open` its night.
-pub view PileChart(columns: List<Column>, layers: List<Layer>, limit: Int, caption: view(), can_open: Bool = false, on.open: Date) {
+pub view PileChart(
+  columns: List<Column>,
+  layers: List<Layer>,
+  limit: Int,
+  caption: view(),
+  can_open: Bool = false,
+  on.open: Date,
+) {
   live tallest = max(limit, columns.map(column => total_on(column, layers)).max() else 0)
 
   <Lane class="piles" label={caption} style.--limit="{percent(limit, of: @tallest)}%">
@@ -34,7 +47,11 @@ pub view PileChart(columns: List<Column>, layers: List<Layer>, limit: Int, capti
       >
         for layer in layers if layer.minutes[column.position] > 0 {
           height = percent(layer.minutes[column.position], of: @tallest)
-          <i class="color-{layer.color}" class.proposed={layer.is_proposed} style.height="{height}%"></i>
+          <i
+            class="color-{layer.color}"
+            class.proposed={layer.is_proposed}
+            style.height="{height}%"
+          ></i>
         }
         if total > 0 { <b>"{total}"</b> }
       </button>

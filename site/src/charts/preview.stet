@@ -16,7 +16,12 @@ fn columns_around(work: Work, plan: Plan) -> List<Column> {
 pub view Preview(plan: Plan, id: Text?, work: Work) {
   live nights = plan.term.nights()
   live columns = columns_around(work, plan)
-  live proposed = Layer { id: "proposed", color: 0, minutes: work.spread(@nights), is_proposed: true }
+  live proposed = Layer {
+    id: "proposed",
+    color: 0,
+    minutes: work.spread(@nights),
+    is_proposed: true,
+  }
 
   <div class="timeline preview">
     <Axis shown={@columns}/>

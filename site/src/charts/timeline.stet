@@ -26,7 +26,9 @@ pub view Axis(shown: List<Column>) {
   <Lane class="axis" aria-hidden="true">
     for column in shown {
       <div class.starts-week={column.starts_week} class.today={column.is_today}>
-        if column.starts_week { <span class="week">{words.month_and_day(column.night)}</span> }
+        if column.starts_week {
+          <span class="week">{words.month_and_day(column.night)}</span>
+        }
         <span class="weekday">{weekday_of(column.night).label.first_bytes(1)}</span>
       </div>
     }

@@ -1,0 +1,104 @@
+// Requests to go over the limit. A teacher makes one by saving an assignment with a reason.
+import calls { Seen }
+import server/backend { Now, Staff, Tx, User }
+import server/private_rows { Private }
+import ../share/load { Overload }
+import ../share/plan { Details, Remark }
+import ../share/work { Work }
+import ./access { OpenRequest }
+import ./account
+import ./placing
+import ./state { Request, SavedAssignment, State }
+
+// All that a decision depends on. The page passes this back, so nobody decides on stale figures.
+pub data ShownRequest {
+  key id: Text,
+  teacher: Text,
+  term_id: Text,
+  details: Details,
+  subject: Text,
+  reason: Text,
+  refusal: Text?,
+  current: Work?,  // Where the assignment is now, if it's on the calendar.
+  overloads: List<Overload> = [],
+  problem: Text? = none,  // Why it can't be approved any more.
+}
+
+fn shown(db: State, now: Moment, opened: OpenRequest) -> ShownRequest {
+  OpenRequest { id, teacher_id, request } = opened
+  var described = ShownRequest {
+    id,
+    teacher: account.name_of(db, teacher_id),
+    term_id: request.term_id,
+    details: request.details,
+    subject: db.subjects.get(request.details.work.subject_id)?.name else "Removed subject",
+    reason: request.reason,
+    refusal: request.refusal,
+    current: db.assignments.get(id)?.details.work,
+  }
+
+  described.overloads = placing.overloads(
+    db, now, request.term_id, id, request.details.work,
+  ) catch problem {
+    return ShownRequest { ..described, problem: problem.message }
+  }
+
+  described
+}
+
+export query mine(user: User, db: State, now: Now) -> List<ShownRequest> {
+  access.own_requests(db, user).map(opened => shown(db, now, opened))
+}
+
+// The most urgent comes first, since a request lapses once its start date has passed.
+export query waiting(staff: Staff, db: State, now: Now) -> List<ShownRequest> {
+  requests =
+    access.requests_to_answer(db, staff.id, staff.role).map(opened => shown(db, now, opened))
+  requests.sorted_by(request => request.details.work.start)
+}
+
+// How many requests need this user's attention.
+pub data Counts { to_answer: Int, declined: Int }
+
+export query counts(user: User, db: State) -> Counts {
+  Counts {
+    to_answer: access.requests_to_answer(db, user.id, user.role).size,
+    declined: access.own_requests(db, user).count(opened => opened.request.refusal is not none),
+  }
+}
+
+export mutation approve(staff: Staff, edit db: State, edit tx: Tx, seen: Seen<ShownRequest>) {
+  opened = access.request_to_answer(db, staff, seen.value.id)
+  latest = shown(db, tx.now, opened)
+  if latest.problem is some(problem) { fail calls.invalid("{problem}") }
+  seen.check_unchanged(latest)
+
+  Request { term_id, details, .. } = opened.request
+  approved = SavedAssignment {
+    teacher_id: opened.teacher_id,
+    term_id,
+    details,
+    approver_id: tx.user_id,
+  }
+
+  db.assignments.put(opened.id, approved)
+  db.requests.remove(opened.id)
+}
+
+export mutation decline(
+  staff: Staff,
+  edit db: State,
+  edit tx: Tx,
+  seen: Seen<ShownRequest>,
+  refusal: Remark,
+) {
+  opened = access.request_to_answer(db, staff, seen.value.id)
+  seen.check_unchanged(shown(db, tx.now, opened))
+  db.requests.put(opened.id, Private(opened.teacher_id, Request { ..opened.request, refusal }))
+}
+
+export mutation withdraw(user: User, edit db: State, id: Text, seen: Seen<Details>) {
+  request = access.own_request(db, user, id) else fail access.request_is_gone()
+  seen.check_unchanged(request.details)
+  db.requests.remove(id)
+}

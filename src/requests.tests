@@ -1,0 +1,112 @@
+// The first scenes call the server directly, as anyone with an account could.
+import calls { Edit }
+import tasks
+import server/scenarios { kill, start, wait }
+import ../share/plan { ListedTerm }
+import ../share/term { spring }
+import ../share/work { work_in }
+import ./assignments
+import ./main { play }
+import ./school { School, busy_school, moving, open_school }
+import ./terms
+
+with scenarios
+
+fn first_waiting(school: School) -> ShownRequest { school.cora.send(Server.requests.waiting())[0] }
+
+test "a request stays off the calendar until a coordinator approves it" {
+  play(() => {
+    school = open_school()
+    id = school.ask(school.ann, "Epic", work_in(school.english, 2, 3, 90))
+    kill()
+    start([])
+    seen = Seen.of(first_waiting(school))
+    for teacher in [school.ann, school.bo] {
+      expect teacher.send(Server.requests.approve(seen)) fails e and e.kind is :forbidden
+      expect teacher.send(Server.requests.decline(seen, "No")) fails e and e.kind is :forbidden
+    }
+
+    expect school.bo.send(Server.assignments.open(id)) fails e and e.kind is :not_found
+    expect school.bo.send(Server.requests.withdraw(id, Seen.of(seen.value.details))) fails e
+      and e.kind is :not_found
+    expect school.titles().is_empty() and school.cora.send(Server.requests.mine()).is_empty()
+
+    school.cora.send(Server.requests.approve(seen))
+    expect school.assignments()[0].teacher == "Ann"
+      and school.assignments()[0].approver == "Coordinator"
+    expect school.ann.send(Server.requests.mine()).is_empty()
+  })
+}
+
+test "work that fits goes on the calendar, even if it comes with a reason" {
+  play(() => {
+    school = open_school()
+    _ = school.ask(school.ann, "Haiku", work_in(school.english, 2, 3, 60))
+    expect school.assignments()[0].approver is none
+  })
+}
+
+test "an approval lasts through a new title, but can't be stretched to other work" {
+  play(() => {
+    school = open_school()
+    id = school.ask(school.ann, "Epic", work_in(school.english, 2, 3, 90))
+    request = first_waiting(school)
+    school.cora.send(Server.requests.approve(Seen.of(request)))
+
+    saga = Details { ..request.details, title: "Saga" }
+    _ = school.ann.send(Server.assignments.update(id, Edit.of(request.details, saga), none))
+    expect school.assignments()[0].approver == "Coordinator"
+    expect school.ann.send(moving(id, saga, work_in(school.english, 2, 3, 91))) fails _
+    expect school.ann.send(moving(id, saga, work_in(school.english, 3, 4, 90))) fails _
+    _ = school.ann.send(moving(id, saga, work_in(school.english, 2, 3, 80)))
+    expect school.assignments()[0].approver is none
+  })
+}
+
+test "a request isn't approved on stale figures, or after its start date" {
+  play(() => {
+    school = busy_school()
+    _ = school.ask(school.ann, "Epic", work_in(school.english, 1, 2, 40))
+    stale = Seen.of(first_waiting(school))
+    _ = school.assign(school.bo, "Quiz", work_in(school.art, 1, 2, 30))
+    expect school.cora.send(Server.requests.approve(stale)) fails e
+      and e.code == "changed_elsewhere"
+
+    wait(24h)
+    expect school.cora.send(Server.requests.approve(Seen.of(first_waiting(school)))) fails e
+      and e.message == "That start date has already passed."
+  })
+}
+
+test "of an approval and a refusal at the same moment, just one counts" {
+  play(() => {
+    simulate(only: [], () => {
+      school = open_school()
+      _ = school.ask(school.ann, "Epic", work_in(school.english, 2, 3, 90))
+      seen = Seen.of(first_waiting(school))
+      answers = [Server.requests.approve(seen), Server.requests.decline(seen, "No")]
+      worked = tasks.map_index(2, i => school.cora.post_call(answers[i]).status() == 200)
+      expect worked[0] != worked[1] and school.titles().has("Epic") == worked[0]
+    })
+  })
+}
+
+test "a request goes when its assignment or its term does" {
+  play(() => {
+    school = open_school()
+    id = school.assign(school.ann, "Epic", work_in(school.english, 2, 4, 90))
+    epic = school.assignments()[0].details
+    rushed = Details { ..epic, work: work_in(school.english, 2, 3, 90) }
+    _ = school.ann.send(Server.assignments.update(id, Edit.of(epic, rushed), "Please"))
+    school.cora.send(Server.assignments.remove(id, Seen.of(epic)))
+    expect school.ann.send(Server.requests.mine()).is_empty()
+
+    _ = school.ask(school.ann, "Epic", rushed.work)
+    school.cora.send(Server.terms.remove(Seen.of(ListedTerm {
+      id: school.term_id,
+      term: spring(),
+    })))
+
+    expect school.ann.send(Server.requests.mine()).is_empty()
+  })
+}
