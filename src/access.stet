@@ -30,6 +30,7 @@ table permits(action: Action, is_own: Bool, is_coordinator: Bool) -> Bool {
 // Returns the assignment if `user` may do `action` to it.
 pub fn assignment(db: State, user: User, id: Str, action: Action) -> SavedAssignment {
   saved = db.assignments.get(id) else fail calls.not_found("That assignment has been removed.")
+  expect_one_teacher(db, id)
   if not may(user, action, saved) {
     fail calls.forbidden(
       "That's {account.name_of(db, saved.teacher_id)}'s assignment, so you can't {action.name} it."
@@ -42,7 +43,7 @@ pub fn assignment(db: State, user: User, id: Str, action: Action) -> SavedAssign
 // A teacher's latest version of an assignment, which is their request if they've made one.
 pub fn own_version(db: State, user: User, id: Str) -> SavedAssignment {
   request = own_request(db, user, id) else return assignment(db, user, id, :change)
-  if db.assignments.has(id) { _ = assignment(db, user, id, :change) }
+  expect_one_teacher(db, id)
   SavedAssignment { teacher_id: user.id, term_id: request.term_id, details: request.details }
 }
 
@@ -87,9 +88,15 @@ pub fn request_to_answer(db: State, staff: Staff, id: Str) -> OpenRequest {
   stored = db.requests.get(id) else fail request_is_gone()
   request = read_request(staff.id, staff.role, stored) else fail request_is_gone()
   if request.refusal is not none { fail request_is_gone() }
+  expect_one_teacher(db, id)
   OpenRequest { id, teacher_id: stored.owner, request }
 }
 
 pub fn request_is_gone() -> calls.CallError {
   calls.not_found("That request has already been answered or withdrawn.")
+}
+
+// `State.invariants` guards this, but a proof starts from any rows at all.
+fn expect_one_teacher(db: State, id: Str) {
+  if not db.has_one_teacher(id) { panic("a request is for someone else's assignment") }
 }

@@ -125,3 +125,8 @@ fn uses_subject(db: State, id: Str) -> Bool {
   db.assignments.count_by(it => it.subject, id) > 0
     or db.groups.all().values().any(saved => saved.group.takes(id))
 }
+
+pub fn requests_match_work(before: State, after: State) -> Bool {
+  after.requests.all_changes(before.requests, (id, _, _) => after.has_one_teacher(id))
+    and after.assignments.all_changes(before.assignments, (id, _, _) => after.has_one_teacher(id))
+}

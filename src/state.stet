@@ -64,6 +64,12 @@ pub fn State.works_in(self, term_id: Str) -> List<Work> {
   @assignments_in(term_id).map(((_, saved)) => saved.details.work)
 }
 
+// This is false if an assignment and a request have the same id, but different teachers.
+pub fn State.has_one_teacher(self, id: Str) -> Bool {
+  (some(saved), some(stored)) = (@assignments.get(id), @requests.get(id)) else return true
+  saved.teacher_id == stored.owner
+}
+
 pub const database = saved_state.Database<State>.new()
 
 // Users sign in with an email address that they've shown is theirs. Their session is in a cookie.
@@ -126,5 +132,6 @@ pub State is saved_state.Stored {
       rules.work_has_nights(before, after),
     )
     checks.guard_rule("a subject that's in use exists", rules.used_subjects_exist(before, after))
+    checks.guard_rule("a request is for one's own work", rules.requests_match_work(before, after))
   }
 }

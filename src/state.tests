@@ -11,6 +11,7 @@ fn sample_state() -> State {
   sample.terms.put("spring", SavedTerm { term: spring() })
   sample.groups.put("artists", group_taking("art"))
   sample.assignments.put("sketch", set_by("ann", work_in("art", 1, 3, 100)))
+  sample.assignments.put("mural", set_by("bo", work_in("art", 22, 23, 10)))
   sample.requests.put("sketch", Private("ann", rush()))
   sample
 }
@@ -114,4 +115,9 @@ test "only its teacher words a request, and only a coordinator declines it" {
   expect is_allowed(who, db => db.requests.put("sketch", Private("ann", declined)))
     == (who == "cora")
   expect not is_allowed(who, db => db.requests.put("sketch", Private("ann", twisted)))
+}
+
+test "a request and its assignment have the same teacher" {
+  expect not is_allowed("cora", db => db.requests.put("mural", Private("cora", rush())))
+  expect is_allowed("bo", db => db.requests.put("mural", Private("bo", rush())))
 }
