@@ -28,3 +28,9 @@
 .month .too-much { text-decoration: line-through }
 .month button:hover { outline: 1.5px solid var(--tone) }
 .month button[aria-pressed=true] { color: var(--card); background: var(--tone) }
+
+/* ## Requests */
+
+.own-requests { display: grid; gap: 1rem; grid-template-columns: repeat(auto-fill, minmax(min(24rem, 100%), 1fr)); align-items: start }
+.request-summary { display: grid; gap: .4rem; overflow-wrap: anywhere }
+.request-summary > *, .request-summary h3 { margin: 0 }

@@ -11,11 +11,12 @@ import ./placing
 import ./state { Request, SavedAssignment, State }
 
 // What the editor starts from.
-pub data Opened { details: Details, plan: Plan }
+pub data Opened { details: Details, reason: Text, plan: Plan }
 
 export query open(user: User, db: State, now: Now, id: Text) -> Opened {
   saved = access.own_version(db, user, id)
-  Opened { details: saved.details, plan: calendar.plan_of(db, user, now, saved.term_id) }
+  reason = access.own_request(db, user, id)?.reason else ""
+  Opened { details: saved.details, reason, plan: calendar.plan_of(db, user, now, saved.term_id) }
 }
 
 export mutation add(

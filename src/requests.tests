@@ -1,12 +1,14 @@
 // The first scenes call the server directly, as anyone with an account could.
 import calls { Edit }
 import tasks
+import test_tabs { css }
 import server/scenarios { kill, start, wait }
 import ../share/plan { ListedTerm }
 import ../share/term { spring }
 import ../share/work { work_in }
 import ./assignments
 import ./main { play }
+import ./placing { fill_in }
 import ./school { School, busy_school, moving, open_school }
 import ./terms
 
@@ -108,5 +110,79 @@ test "a request goes when its assignment or its term does" {
     })))
 
     expect school.ann.send(Server.requests.mine()).is_empty()
+  })
+}
+
+// ## Through the page
+
+test "a teacher asks, and the coordinator sees the harm and approves" with test_tabs {
+  play(() => {
+    school = busy_school()
+    (ann, cora) = (school.ann.open_tab("/assignments/new"), school.cora.open_tab("/approvals"))
+    fill_in(ann, "Poems", "English", 3, 5, 20)
+    ann.type("Or tell the coordinator why it can't move", "The poet visits on Friday.")
+    ann.click("Ask for approval")
+    expect ann.is_visible("Waiting") and ann.texts(css("tbody td:first-child")) == ["Essay"]
+
+    wait(5s)
+    expect cora.texts(css("nav .badge")) == ["1"] and cora.is_visible("The poet visits on Friday.")
+    expect cora.is_visible("20 min from Wed, Mar 3, due Fri, Mar 5")
+    expect cora.texts(css(".overloads li"))
+      == ["Scientists (20 students): 2 nights over, reaching 69 min on Wed, Mar 3"]
+    expect cora.texts(css(".pile.over")) == ["69", "68"]
+    cora.click("Approve Poems")
+    expect cora.is_visible("Poems is on the calendar.")
+      and cora.is_visible("Nothing is waiting for you.")
+
+    wait(5s)
+    expect ann.is_visible("Approved by Coordinator") and not ann.is_visible("Waiting")
+    ann.click("Calendar")
+    expect ann.texts(css(".heat.heat-over")) == ["69", "68"]
+  })
+}
+
+test "a declined teacher reads why, and moves to a date that fits" with test_tabs {
+  play(() => {
+    school = open_school()
+    _ = school.ask(school.ann, "Epic", work_in(school.english, 2, 3, 90))
+    cora = school.cora.open_tab("/approvals")
+    cora.click("Decline Epic")
+    cora.type("Tell Ann why", "Give them another night.")
+    cora.click("Decline it")
+    expect cora.count(css("nav .badge")) == 0
+
+    ann = school.ann.open_tab("/assignments")
+    expect ann.texts(css("nav .badge")) == ["1"]
+      and ann.is_visible("The coordinator says: Give them another night.")
+    ann.click("Change Epic")
+    ann.click("Use Thu, Mar 4")
+    ann.click("Put on the calendar")
+    expect school.titles() == ["Epic"] and not ann.is_visible("Declined")
+  })
+}
+
+test "an assignment stays put while a change waits, and when that's withdrawn" with test_tabs {
+  play(() => {
+    school = busy_school()
+    (before, tab) = (school.assignments(), school.ann.open_tab("/assignments"))
+    tab.click("Edit Essay")
+    tab.type("Due date", "2027-03-02")
+    tab.type("Or tell the coordinator why it can't move", "Reports are due.")
+    tab.click("Ask for approval")
+    expect tab.is_visible("On the calendar now: 102 min from Mon, Mar 1, due Fri, Mar 5")
+    tab.click("Withdraw Essay")
+    tab.click("Withdraw it")
+    expect not tab.is_visible("Waiting") and school.assignments() == before
+  })
+}
+
+test "a teacher isn't offered the coordinator's screens, and is refused them" with test_tabs {
+  play(() => {
+    tab = open_school().ann.open_tab("/")
+    expect tab.texts(css("header nav a")) == ["Calendar", "Assignments"]
+    for address in ["/approvals", "/setup", "/setup/new-term", "/people"] {
+      tab.visit(address)
+      expect tab.texts(css("h1")) == ["You don't have permission to do that."]
+    }
   })
 }

@@ -50,7 +50,9 @@ export mutation remove(staff: Staff, edit db: State, seen: Seen<ListedTerm>) {
   }
 
   for opened in access.visible_requests(db, staff.id, staff.role) {
-    invariant every key: Text { db.requests.row(key) is none or db.requests.row(key) == (old db).requests.row(key) }
+    invariant every key: Text {
+      db.requests.row(key) is none or db.requests.row(key) == (old db).requests.row(key)
+    }
 
     if opened.request.term_id == id { db.requests.remove(opened.id) }
   }

@@ -8,6 +8,7 @@ import ./assignments/editor_screens
 import ./assignments/list_screen
 import ./calendar/calendar_screen
 import ./people_screen
+import ./requests/approvals_screen
 import ./reset_screens
 import ./setup/setup_screen
 import ./setup/term_screens

@@ -6,6 +6,7 @@ import widgets/dialog
 import widgets/toasts
 import widgets/tooltips
 import ../../src/account
+import ../../src/requests
 import ./sign_in { SignInAgain }
 
 // Goes around every screen, including those for visitors.
@@ -26,6 +27,7 @@ pub view Layout(children: view()) {
 // Goes around the screens that need an account.
 pub view Shell(children: view()) in Layout {
   live me = await Server.account.me()
+  live counts = await Server.requests.counts()
 
   task live { await Server.follow_changes() }
 
@@ -34,8 +36,13 @@ pub view Shell(children: view()) in Layout {
       <a class="brand" href="/"><Icon name={icons.moon_star}/>"Homework Pileup"</a>
       <nav>
         <NavLink section=""><Icon name={icons.calendar_days}/>"Calendar"</NavLink>
-        <NavLink section="assignments"><Icon name={icons.notebook_pen}/>"Assignments"</NavLink>
+        <NavLink section="assignments" count={@counts.declined}>
+          <Icon name={icons.notebook_pen}/>"Assignments"
+        </NavLink>
         if @me.is_coordinator {
+          <NavLink section="approvals" count={@counts.to_answer}>
+            <Icon name={icons.stamp}/>"Approvals"
+          </NavLink>
           <NavLink section="setup"><Icon name={icons.sliders_horizontal}/>"Setup"</NavLink>
           <NavLink section="people"><Icon name={icons.users}/>"People"</NavLink>
         }
@@ -52,11 +59,14 @@ pub view Shell(children: view()) in Layout {
   </div>
 }
 
-view NavLink(section: Str, children: view()) {
+// `count` is how many things there need attention.
+view NavLink(section: Str, count: Int = 0, children: view()) {
   live is_current = (router.segments().first() else "") == section
+  live address: Href = if section.is_empty() { "/" } else { "/{section}" }
 
-  <a href="/{section}" aria-current={if @is_current { "page" }}>
+  <a href={@address} aria-current={if @is_current { "page" }}>
     children()
+    if count > 0 { <span class="badge danger">"{count}"</span> }
   </a>
 }
 

@@ -73,6 +73,7 @@ pub view AssignmentTable(plan: Plan, edit only_mine: Bool) {
     view cell(row, field) {
       assignment = plan.assignment(row.id) else return
       match field {
+        "title" => <TitleCell assignment={assignment}/>
         "subject" => <SubjectTag subject={assignment.subject}/>
         "start" => "{words.day(row.start)}"
         "due" => "{words.day(row.due)}"
@@ -86,6 +87,13 @@ pub view AssignmentTable(plan: Plan, edit only_mine: Bool) {
       }
     }
   </DataTable>
+}
+
+view TitleCell(assignment: Assignment) {
+  <strong>{assignment.details.title}</strong>
+  if assignment.approver is some(approver) {
+    <div><small class="muted">"Approved by {approver}"</small></div>
+  }
 }
 
 view RowButtons(assignment: Assignment) {

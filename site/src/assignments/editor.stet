@@ -8,10 +8,13 @@ import ../layout { Field }
 import ./due_picker { DuePicker }
 import ./verdict { Verdict }
 
-// `id` is none for a new assignment.
-pub view Editor(edit draft: Draft<Details>, plan: Plan, id: Text?, on.cancel) {
+// `id` is none for a new assignment. `reason` is that of an earlier request, if any.
+pub view Editor(edit draft: Draft<Details>, plan: Plan, id: Text?, reason: Str = "", on.cancel) {
   live planner = plan.planner(id)
   live work = @draft.work.value()
+  live needs_approval = @work is some(work)
+    and @planner.problem(work) is none
+    and not @planner.room.overloads(work).is_empty()
 
   <div class="editor">
     <div class="card stack">
@@ -21,8 +24,20 @@ pub view Editor(edit draft: Draft<Details>, plan: Plan, id: Text?, on.cancel) {
           <Verdict planner={@planner} work={work} on.accept={@draft.work.set(value)}/>
         }
       </div>
+      // Without this field no reason is sent, so the server refuses an overload that the teacher
+      // hasn't seen.
+      if @needs_approval {
+        <div>
+          <label>
+            "Or tell the coordinator why it can't move"
+            <textarea name="reason" value={reason} required></textarea>
+          </label>
+        </div>
+      }
       <div class="row">
-        <button class="primary">"Put on the calendar"</button>
+        <button class="primary">
+          if @needs_approval { "Ask for approval" } else { "Put on the calendar" }
+        </button>
         <button type="button" class="ghost" on.click={on.cancel()}>"Cancel"</button>
       </div>
     </div>

@@ -55,7 +55,13 @@ view EditAssignmentScreen(id: Text) at "/assignments/{id}/edit" in Shell {
       go_to_list(@opened.plan)
     }
   >
-    <Editor draft={edit @draft} plan={@opened.plan} id={id} on.cancel={go_to_list(@opened.plan)}/>
+    <Editor
+      draft={edit @draft}
+      plan={@opened.plan}
+      id={id}
+      reason={@opened.reason}
+      on.cancel={go_to_list(@opened.plan)}
+    />
   </form>
 }
 

@@ -1,0 +1,76 @@
+// Where a coordinator answers requests to go over the limit.
+import calls
+import icons { Icon }
+import widgets/toasts
+import ../../../src/calendar
+import ../../../src/requests { ShownRequest }
+import ../assignments/verdict { OverloadList }
+import ../charts/preview { Preview }
+import ../layout { Field, Shell }
+import ./request_summary { RequestSummary }
+
+view ApprovalsScreen() at "/approvals" in Shell {
+  live waiting = await Server.requests.waiting()
+
+  <title>"Approvals"</title>
+  <hgroup>
+    <h1>"Approvals"</h1>
+    <p>
+      "Work that would take a group over the limit stays off the calendar until you approve it."
+    </p>
+  </hgroup>
+  if @waiting.is_empty() {
+    <div class="empty"><Icon name={icons.inbox}/><h2>"Nothing is waiting for you."</h2></div>
+  }
+  for request in @waiting { <WaitingRequest request={request}/> }
+}
+
+view WaitingRequest(request: ShownRequest) {
+  live found = Server.calendar.plan(request.term_id)
+
+  <article class="card editor">
+    <div class="stack">
+      <RequestSummary request={request}/>
+      if not request.overloads.is_empty() {
+        <div class="verdict too-much"><OverloadList overloads={request.overloads}/></div>
+      } else if request.problem is none {
+        <p class="alert success">"There's room for this now, so it overloads nobody."</p>
+      }
+      <Answer request={request}/>
+    </div>
+    if request.problem is none and @found is some(some(plan)) {
+      <div class="stack"><Preview plan={plan} id={request.id} work={request.details.work}/></div>
+    }
+  </article>
+}
+
+view Answer(request: ShownRequest) {
+  live title = request.details.title
+  live decision = calls.deciding_on(request)
+  var is_declining = false
+
+  if @is_declining {
+    <form on.submit={await Server.requests.decline(@decision.seen, form)}>
+      <Field label="Tell {request.teacher} why" name="refusal" required autofocus/>
+      <div class="row">
+        <button class="danger">"Decline it"</button>
+        <button type="button" class="ghost" on.click={@is_declining = false}>"Cancel"</button>
+      </div>
+    </form>
+  } else {
+    <div class="row">
+      <button
+        class="primary"
+        aria-label="Approve {@title}"
+        disabled={request.problem is not none}
+        on.click={
+          await Server.requests.approve(@decision.seen)
+          toasts.show("{request.details.title} is on the calendar.", kind: :success)
+        }
+      >
+        "Approve"
+      </button>
+      <button aria-label="Decline {@title}" on.click={@is_declining = true}>"Decline…"</button>
+    </div>
+  }
+}

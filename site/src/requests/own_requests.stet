@@ -1,0 +1,40 @@
+// A teacher's requests that are waiting or have been declined.
+import calls
+import widgets/dialog
+import ../../../src/requests { ShownRequest }
+import ./request_summary { RequestSummary }
+
+pub view OwnRequests(asked: List<ShownRequest>) {
+  if asked.is_empty() { return }
+  <div class="stack">
+    <h2>"Your requests to go over the limit"</h2>
+    <div class="own-requests">
+      for request in asked { <OwnRequest request={request}/> }
+    </div>
+  </div>
+}
+
+view OwnRequest(request: ShownRequest) {
+  live title = request.details.title
+  live decision = calls.deciding_on(request.details)
+
+  <article class="card stack">
+    <RequestSummary request={request}/>
+    <div class="row">
+      <a class="button" href="/assignments/{request.id}/edit" aria-label="Change {@title}">
+        "Change"
+      </a>
+      <button
+        class="ghost"
+        aria-label="Withdraw {@title}"
+        on.click={
+          if await dialog.confirm("Withdraw your request for {@title}?", accept: "Withdraw it") {
+            await Server.requests.withdraw(request.id, @decision.seen)
+          }
+        }
+      >
+        "Withdraw"
+      </button>
+    </div>
+  </article>
+}

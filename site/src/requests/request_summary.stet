@@ -1,0 +1,35 @@
+// What a teacher has asked for, as both they and the coordinator see it.
+import ../../../share/words
+import ../../../share/work { Work }
+import ../../../src/requests { ShownRequest }
+
+fn describe(work: Work) -> Text {
+  "{work.minutes} min from {words.day(work.start)}, due {words.day(work.due)}"
+}
+
+pub view RequestSummary(request: ShownRequest) {
+  <div class="request-summary">
+    <div class="row"><h3>{request.details.title}</h3><Status request={request}/></div>
+    <small class="muted">"{request.subject} · {request.teacher}"</small>
+    <p>{describe(request.details.work)}</p>
+    if request.current is some(current) {
+      <p class="muted">"On the calendar now: {describe(current)}"</p>
+    }
+    <blockquote>{request.reason}</blockquote>
+    if request.refusal is some(refusal) {
+      <p class="alert danger">"The coordinator says: {refusal}"</p>
+    } else if request.problem is some(problem) {
+      <p class="alert warning">{problem}</p>
+    }
+  </div>
+}
+
+view Status(request: ShownRequest) {
+  if request.refusal is not none {
+    <span class="badge danger">"Declined"</span>
+  } else if request.problem is not none {
+    <span class="badge warning">"Can't be approved"</span>
+  } else {
+    <span class="badge primary">"Waiting"</span>
+  }
+}
