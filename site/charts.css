@@ -6,12 +6,11 @@
   position: sticky; left: 0; z-index: 2;
   flex: none; width: var(--label-width); padding-right: .75rem;
   display: grid; align-content: center;
-  background: var(--card); font-size: .85rem; line-height: 1.25;
+  background: var(--card); font-size: .85rem; line-height: 1.25; overflow-wrap: anywhere;
 }
-.lane-label > * { overflow: hidden; text-overflow: ellipsis; white-space: nowrap }
 .lane-label small { color: var(--muted-foreground); font-size: .75rem }
 .lane-cells { position: relative; flex: 1; display: flex; gap: 1px; font-size: .66rem; font-variant-numeric: tabular-nums }
-.lane-cells > * { flex: 1; width: 1.1rem; min-width: 1.1rem; padding: 0; text-align: center; font-size: inherit }
+.lane-cells > * { flex: 1; width: 1.25rem; min-width: 1.25rem; padding: 0; text-align: center; font-size: inherit }
 .lane-cells > .starts-week:not(:first-child) { margin-left: 5px }
 
 .axis .lane-cells > * { position: relative; padding-top: 1.3rem; color: var(--muted-foreground) }
@@ -20,7 +19,7 @@
 .axis .today .weekday { background: var(--primary); color: var(--primary-foreground); font-weight: 700 }
 
 @media (max-width: 40rem) {
-  .timeline { --label-width: 7rem }
+  .timeline { --label-width: 7.5rem }
 }
 
 /* ## The heat map */
@@ -31,7 +30,7 @@
 .heat-full { --heat: light-dark(#f8d489, #7d5a12) }
 .heat-over { --heat: var(--over) }
 
-.heat { height: 2.4rem; border-radius: 3px; background: var(--heat); letter-spacing: -.03em }
+.heat { height: auto; min-height: 2.4rem; border-radius: 3px; background: var(--heat); letter-spacing: -.03em }
 .heat.heat-over { color: white; font-weight: 700 }
 .heat:hover { outline: 2px solid var(--foreground); outline-offset: -1px }
 
@@ -49,8 +48,7 @@
 .pile:disabled { opacity: 1; cursor: default }
 .pile:enabled:hover { background: var(--muted) }
 .pile i { flex: none; background: var(--subject); box-shadow: inset 0 1px var(--card) }
-.pile b { position: relative; align-self: center; font-weight: 400; line-height: 1.4; letter-spacing: -.03em; color: var(--muted-foreground); background: var(--card) }
-.pile.over { background: color-mix(in srgb, var(--over) 12%, transparent) }
+.pile b { position: relative; padding-inline: 1px; align-self: center; font-weight: 400; line-height: 1.4; letter-spacing: -.03em; color: var(--muted-foreground); background: var(--card) }
 .pile.over b { font-weight: 700; color: var(--destructive) }
 
 /* A preview grays the other work, so that the proposed assignment stands out. */

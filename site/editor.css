@@ -1,5 +1,6 @@
 /* ## The form, and its verdict */
 
+form:has(> .editor) { max-width: none }
 .editor { display: grid; gap: 1.25rem; grid-template-columns: minmax(0, 1fr); align-items: start }
 
 @media (min-width: 60rem) {
@@ -31,6 +32,7 @@
 
 /* ## Requests */
 
-.own-requests { display: grid; gap: 1rem; grid-template-columns: repeat(auto-fill, minmax(min(24rem, 100%), 1fr)); align-items: start }
+.own-requests { display: grid; gap: 1rem; grid-template-columns: repeat(auto-fill, minmax(min(24rem, 100%), 1fr)); align-items: start; margin-bottom: 1.5rem }
 .request-summary { display: grid; gap: .4rem; overflow-wrap: anywhere }
 .request-summary > *, .request-summary h3 { margin: 0 }
+.request-summary blockquote { padding: 0; font-style: italic }

@@ -9,7 +9,24 @@
   --over: #c8372d;
 }
 
+/* A whole term needs more width than the look gives a page. */
 .shell > main { max-width: 88rem }
+
+@media (min-width: 60rem) {
+  .shell > header { padding-inline: max(2.5rem, 50% - 41.5rem) }
+}
+
+@media (max-width: 70rem) {
+  .account-link .wide-only { display: none }
+}
+
+.columns { align-items: start }
+.list > li { flex-wrap: nowrap }
+.list small { white-space: normal }
+.card.stack { gap: 1rem }
+.card.stack > :is(h2, header), .card.stack > header > h2 { margin-block: 0 }
+.weekdays { column-gap: 1.25rem }
+nav .badge { color: white; background: var(--over); border-radius: 1rem }
 .account-link { display: flex; align-items: center; gap: .5rem; color: inherit; text-decoration: none }
 
 /* The subjects' colors. None is red, which is kept for nights that are over the limit. */
@@ -35,7 +52,7 @@
 .break-fields { display: grid; grid-template-columns: 1fr auto; gap: .5rem; align-items: end }
 
 .sign-in { width: 100%; max-width: 24rem; margin-inline: auto }
-main > .sign-in { margin-top: 8vh }
+:not(dialog) > .sign-in { width: calc(100% - 2rem); margin-top: 12vh }
 .emblem { width: 2.5rem; height: 2.5rem; color: var(--primary-text) }
 .signed-out { visibility: hidden }
 .sign-in-again { width: 26rem; border: 0; background: none; box-shadow: none }

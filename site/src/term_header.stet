@@ -15,7 +15,7 @@ pub view TermHeader(title: Str, plan: Plan, on.pick: Text) {
       <p>
         "{words.period(@term.first_day, @term.last_day)}, {@term.last_day.year}"
         for i, pause in @term.breaks.sorted_by(it => it.first_day) key i {
-          " · {pause.name} {words.period(pause.first_day, pause.last_day)}"
+          " · {pause.name}: {words.period(pause.first_day, pause.last_day)}"
         }
       </p>
     </hgroup>

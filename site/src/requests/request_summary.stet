@@ -15,7 +15,7 @@ pub view RequestSummary(request: ShownRequest) {
     if request.current is some(current) {
       <p class="muted">"On the calendar now: {describe(current)}"</p>
     }
-    <blockquote>{request.reason}</blockquote>
+    <blockquote>"“{request.reason}”"</blockquote>
     if request.refusal is some(refusal) {
       <p class="alert danger">"The coordinator says: {refusal}"</p>
     } else if request.problem is some(problem) {

@@ -104,7 +104,7 @@ view ZoneField(edit zone: Draft<Text>, zones: List<Text>) {
 view WeekdayBoxes(legend: Str, noun: Str, edit weekdays: Draft<Weekdays>) {
   <fieldset>
     <legend>{legend}</legend>
-    <div class="row">
+    <div class="row weekdays">
       for weekday in Weekday.all {
         <label>
           <input
