@@ -93,3 +93,15 @@ test "a group's chart stacks its assignments to scale, and shows how each is spr
 fn style_of(tab: BrowserTab, selector: Str) -> Text {
   tab.attribute(css(selector), "style") else ""
 }
+
+test "past weeks are hidden until they're asked for" with test_tabs {
+  play(() => {
+    _ = busy_school()
+    wait(8 * 24h)
+    tab = signed_in("ann").open_tab("/")
+    expect heat_row(tab, "Artists") == ",,60,,,,,,," and tab.texts(css("#heat-map .today")) == ["T"]
+    expect tab.texts(css(".shares small")) == ["Due Mar 16 · Bo"]
+    tab.click("Show past weeks")
+    expect heat_row(tab, "Artists") == "26,26,25,25,,,60,,,,,,,"
+  })
+}

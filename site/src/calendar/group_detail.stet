@@ -29,7 +29,7 @@ pub view GroupDetail(plan: Plan, columns: List<Column>, edit group_id: Text, on.
 
 view Piles(plan: Plan, columns: List<Column>, chosen: ListedGroup, on.open: Evening) {
   live nights = plan.term.nights()
-  live assignments = plan.assignments_for(chosen.group)
+  live assignments = plan.assignments_for(chosen.group).filter(it => columns.any(column => it.details.work.covers(column.night)))
   live layers = @assignments.map(assignment => pile_chart.layer_of(assignment, @nights))
 
   <div class="timeline">
@@ -51,7 +51,7 @@ view Piles(plan: Plan, columns: List<Column>, chosen: ListedGroup, on.open: Even
     }
   </div>
   if @assignments.is_empty() {
-    <p class="empty">"Nothing has been set for this group yet."</p>
+    <p class="empty">"This group has nothing set for these weeks."</p>
   }
 }
 
