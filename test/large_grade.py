@@ -1,0 +1,77 @@
+#!/usr/bin/env python3
+"""Fills the built server with a very large grade, and checks that the limit is still exact.
+
+The term is the longest that's allowed, and has homework every night.
+"""
+import datetime
+import http.cookiejar
+import json
+import os
+import subprocess
+import time
+import urllib.error
+import urllib.request
+
+URL = os.environ["URL"].rstrip("/")
+SUBJECTS, GROUPS, ASSIGNMENTS, NIGHTS = 40, 60, 300, 366
+WEEK = ["monday", "tuesday", "wednesday", "thursday", "friday", "saturday", "sunday"]
+LOGIN = {"email": "admin@example.com", "password": "a-long-password"}
+
+cookies = http.cookiejar.CookieJar(http.cookiejar.DefaultCookiePolicy(secure_protocols=["http"]))
+client = urllib.request.build_opener(
+    urllib.request.ProxyHandler({}), urllib.request.HTTPCookieProcessor(cookies)
+)
+
+
+def call(export, **arguments):
+    body = json.dumps(arguments).encode()
+    headers = {"content-type": "application/json", "origin": URL}
+    with client.open(urllib.request.Request(f"{URL}/_calls/{export}", body, headers), timeout=30) as reply:
+        return json.loads(reply.read() or "null")
+
+
+def wait_until_serving():
+    for _ in range(300):
+        try:
+            return client.open(f"{URL}/healthz", timeout=5).close()
+        except OSError:
+            time.sleep(0.1)
+    raise SystemExit("The server didn't start.")
+
+
+def fill_and_check():
+    first = datetime.date.today() + datetime.timedelta(days=7)
+    start, due = str(first), str(first + datetime.timedelta(days=NIGHTS))
+    term = dict(name="Year", first_day=start, last_day=due, nightly_limit=ASSIGNMENTS)
+    term_id = call("terms/add", new_term=dict(term, school_days=WEEK, homework_nights=WEEK))
+    subjects = [call("subjects/add", name=f"Subject {i}") for i in range(SUBJECTS)]
+    for i in range(GROUPS):
+        call("groups/add", group=dict(name=f"Group {i}", students=20, subject_ids=subjects))
+
+    def assign(number, minutes):
+        work = dict(subject_id=subjects[number % SUBJECTS], start=start, due=due, minutes=minutes)
+        call("assignments/add", term_id=term_id, details=dict(title=f"Work {number}", work=work))
+
+    # Each of these takes one minute of every night, so together they reach the limit exactly.
+    for number in range(ASSIGNMENTS):
+        assign(number, NIGHTS)
+
+    try:
+        assign(ASSIGNMENTS, 1)
+        raise SystemExit("One minute over the limit was accepted.")
+    except urllib.error.HTTPError as refusal:
+        assert b"over the limit" in refusal.read()
+
+    assert len(call("calendar/plan")["assignments"]) == ASSIGNMENTS
+
+
+settings = dict(os.environ, ADMIN_EMAIL=LOGIN["email"], ADMIN_PASSWORD=LOGIN["password"])
+with open("server.log", "w") as log:
+    server = subprocess.Popen([os.environ["PROGRAM"]], env=settings, stdout=log, stderr=log)
+try:
+    wait_until_serving()
+    call("account/sign_in", **LOGIN)
+    fill_and_check()
+finally:
+    server.terminate()
+    server.wait()
