@@ -21,7 +21,7 @@ form:has(> .editor) { max-width: none }
 
 /* ## The calendar of due dates */
 
-.months { display: grid; gap: 1.25rem; grid-template-columns: repeat(auto-fill, minmax(13rem, 1fr)); align-items: start }
+.months { display: grid; gap: 1.25rem; grid-template-columns: repeat(auto-fill, minmax(12rem, 1fr)); align-items: start }
 .month { display: grid; grid-template-columns: repeat(7, 1fr); gap: 2px; text-align: center; font-size: .8rem; line-height: 1.85rem }
 .month h3 { grid-column: 1 / -1; margin: 0; text-align: start; font-size: .9rem }
 .month small, .month .closed { color: var(--muted-foreground) }

@@ -143,3 +143,13 @@ test "the table has each assignment's spread, and offers only what the server al
     expect school.titles() == ["Lab report", "Sketch"] and tab.is_visible("No assignments yet.")
   })
 }
+
+test "work isn't blamed for a night that's only heavy for other groups" with test_tabs {
+  play(() => {
+    school = busy_school()
+    _ = school.assign(school.cora, "Doodle", work_in(school.art, 3, 4, 5))
+    school.set_limit(57)
+    expect school.cora.open_tab("/assignments?mine=true").texts(css("tbody td:nth-child(8)"))
+      == ["0"]
+  })
+}

@@ -59,6 +59,7 @@ test "the calendar opens on the current term, and the others can be picked" with
       _ = school.cora.send(Server.terms.add(other))
     }
 
+    wait(48h)
     tab = school.ann.open_tab("/")
     expect tab.texts(css("h1")) == ["Spring"]
     tab.type("Term", "Easter")
@@ -96,11 +97,12 @@ fn style_of(tab: BrowserTab, selector: Str) -> Text {
 
 test "past weeks are hidden until they're asked for" with test_tabs {
   play(() => {
-    _ = busy_school()
+    busy_school().set_limit(58)
     wait(8 * 24h)
     tab = signed_in("ann").open_tab("/")
     expect heat_row(tab, "Artists") == ",,60,,,,,,," and tab.texts(css("#heat-map .today")) == ["T"]
     expect tab.texts(css(".shares small")) == ["Due Mar 16 · Bo"]
+    expect tab.is_visible("2 of 14") and tab.is_visible("Next on Mon, Mar 15")
     tab.click("Show past weeks")
     expect heat_row(tab, "Artists") == "26,26,25,25,,,60,,,,,,,"
   })

@@ -93,6 +93,7 @@ test "each day shows whether it fits, and the preview follows the one that's pic
     tab = busy_school().ann.open_tab("/assignments/new")
     tab.type("Minutes in all", "68")
     expect tab.texts(css(".month .fits")) == ["3"]
+    expect tab.texts(css(".month > *"))[..10].join(" ") == "March M T W T F S S 1 2"
     expect tab.texts(css(".month .too-much")).join(" ") == "2 4 5 8 9 15 16 17 18 19 22 23 24 25 26"
 
     tab.click("Fri, Mar 5: Overloads Scientists")

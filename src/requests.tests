@@ -40,6 +40,17 @@ test "a request stays off the calendar until a coordinator approves it" {
   })
 }
 
+test "the queue is in the order of start dates, and only a coordinator is given its size" {
+  play(() => {
+    school = open_school()
+    _ = school.ask(school.ann, "Later", work_in(school.english, 8, 9, 90))
+    _ = school.ask(school.bo, "Sooner", work_in(school.art, 2, 3, 90))
+    expect school.cora.send(Server.requests.waiting()).map(it => it.teacher) == ["Bo", "Ann"]
+    expect school.cora.send(Server.requests.counts()) == Counts { to_answer: 2, declined: 0 }
+    expect school.ann.send(Server.requests.counts()) == Counts { to_answer: 0, declined: 0 }
+  })
+}
+
 test "work that fits goes on the calendar, even if it comes with a reason" {
   play(() => {
     school = open_school()
@@ -125,7 +136,8 @@ test "a teacher asks, and the coordinator sees the harm and approves" with test_
     expect ann.is_visible("Waiting") and ann.texts(css("tbody td:first-child")) == ["Essay"]
 
     wait(5s)
-    expect cora.texts(css("nav .badge")) == ["1"] and cora.is_visible("The poet visits on Friday.")
+    expect cora.texts(css("nav .badge")) == ["1"]
+      and cora.is_visible("“The poet visits on Friday.”")
     expect cora.is_visible("20 min from Wed, Mar 3, due Fri, Mar 5")
     expect cora.texts(css(".overloads li"))
       == ["Scientists (20 students): 2 nights over, reaching 69 min on Wed, Mar 3"]

@@ -30,14 +30,17 @@ view Charts(plan: Plan, edit group_id: Text) {
   var opened: Evening? = none
   var shows_past = false
 
-  // The charts begin at this week, so nobody has to scroll to it. A term that's over is shown whole.
+  // The charts begin at this week, so nobody has to scroll to it. A term that's over is shown
+  // whole.
   live whole_term = timeline.columns(plan.term.nights(), plan.today)
   live ahead = @whole_term.filter(column => column.night >= plan.today.monday())
   live columns = if @shows_past or @ahead.is_empty() { @whole_term } else { @ahead }
 
   <Summary plan={plan} loads={@loads}/>
   if 0 < @ahead.size < @whole_term.size {
-    <label><input type="checkbox" role="switch" checked={edit @shows_past}/>"Show past weeks"</label>
+    <label>
+      <input type="checkbox" role="switch" checked={edit @shows_past}/>"Show past weeks"
+    </label>
   }
   <HeatMap
     loads={@loads}

@@ -29,7 +29,8 @@ pub view GroupDetail(plan: Plan, columns: List<Column>, edit group_id: Text, on.
 
 view Piles(plan: Plan, columns: List<Column>, chosen: ListedGroup, on.open: Evening) {
   live nights = plan.term.nights()
-  live assignments = plan.assignments_for(chosen.group).filter(it => columns.any(column => it.details.work.covers(column.night)))
+  live assignments = plan.assignments_for(chosen.group)
+    .filter(it => columns.any(column => it.details.work.covers(column.night)))
   live layers = @assignments.map(assignment => pile_chart.layer_of(assignment, @nights))
 
   <div class="timeline">
