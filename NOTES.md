@@ -31,5 +31,7 @@ The brief doesn't settle these. Each says what the app does for now.
 - A request needs a reason, and doesn't count toward anyone's load. If it's a change to an assignment, that stays where it was until the change is approved.
 - A request can't be approved once its dates are no longer allowed, or if the overload has changed since the coordinator saw it.
 - An approval covers one subject, pair of dates and total. Renaming the assignment keeps it.
+- Removing an assignment or a term also removes the requests for it.
 - Terms don't overlap, and last a year at most. Subjects and groups belong to the grade, so an old term is charted with today's groups.
+- A change to a term is refused if it would leave an assignment outside the term, or with no school night.
 - Any teacher may set work in any subject.
