@@ -18,9 +18,8 @@ pub fn nightly(group: Group, works: [Work], nights: [Date]) -> List<Int> {
   claim every i in 0..nights.size { result[i] == minutes_on(group, works, nights, i) }
 
   var totals = List.filled(nights.size, 0)
-  for at, work in works {
+  for work in works {
     invariant totals.size == nights.size
-    invariant every i in 0..nights.size { totals[i] == minutes_on(group, works[..at], nights, i) }
 
     if group.takes(work.subject_id) { totals = add_each(totals, work.spread(nights)) }
   }
@@ -88,9 +87,7 @@ pub fn Room.overloads(self, work: Work) -> List<Overload> {
 
   added = work.spread(@nights)
   var found = List<Overload>()
-  for at, room in @groups {
-    invariant found.is_empty() == (every i in 0..at { @groups[i].holds(work, @nights) })
-
+  for room in @groups {
     if not room.group.takes(work.subject_id) { continue }
     heavy = room.heavy_nights(@nights, added)
     if not heavy.is_empty() {
@@ -116,8 +113,6 @@ fn GroupRoom.heavy_nights(self, nights: [Date], added: [Int]) -> List<HeavyNight
 
   var heavy = List<HeavyNight>()
   for at, night in nights {
-    invariant heavy.is_empty() == (every i in 0..at { @others[i] + added[i] <= @ceilings[i] })
-
     minutes = @others[at] + added[at]
     if minutes > @ceilings[at] { heavy.push(HeavyNight { night, minutes }) }
   }

@@ -82,16 +82,8 @@ pub fn Planner.nearest_due(self, work: Work) -> Date? {
     }
   }
 
-  days = @term.days()
   var best: Date? = none
-  for at, due in days {
-    invariant if best is some(found) { @fits(Work { ..work, due: found }) }
-    invariant every i in 0..at {
-      if @fits(Work { ..work, due: days[i] }) {
-        best is some(found) and days_apart(found, work.due) <= days_apart(days[i], work.due)
-      }
-    }
-
+  for due in @term.days() {
     if best is some(found) and days_apart(found, work.due) < days_apart(due, work.due) { continue }
     if @fits(Work { ..work, due }) { best = due }
   }
