@@ -16,6 +16,19 @@ pub table DateProblem | message: Str {
   already_begun       | "Students have begun this, so it can only get more time or fewer minutes. For any other change, give it a new start date."
 }
 
+// The rules for dates, as NOTES.md gives them. `current` is where the assignment is now, if
+// anywhere.
+pub spec fn dates_are_allowed(term: Term, today: Date, current: Work?, work: Work) -> Bool {
+  is_inside = term.first_day <= work.start and work.due <= term.last_day
+  has_a_night = any night: Date { term.is_night_for(work, night) }
+  can_be_handed_in = term.is_open_on(work.due, term.school_days) or current?.due == work.due
+  only_eases = current is some(was)
+    and (work.subject_id == was.subject_id and work.start == was.start)
+    and (work.due >= was.due and work.minutes <= was.minutes)
+
+  is_inside and has_a_night and can_be_handed_in and (work.start >= today or only_eases)
+}
+
 // `current` is the assignment as it is on the calendar, if it's there.
 pub type Planner {
   pub readonly term: Term,
@@ -23,6 +36,7 @@ pub type Planner {
   pub readonly current: Work?,
   pub readonly room: Room,
 }
+  claim @room.nights == @term.nights()
 
 pub fn Planner.new(
   term: Term,
@@ -37,6 +51,8 @@ pub fn Planner.new(
 }
 
 pub fn Planner.problem(self, work: Work) -> DateProblem? {
+  claim (result is none) == dates_are_allowed(@term, @today, @current, work)
+  claim if result is some(problem) { @is_true_of(problem, work) }
   claim if result is none {
     @term.first_day <= work.start
       and work.due <= @term.last_day
@@ -51,6 +67,7 @@ pub fn Planner.problem(self, work: Work) -> DateProblem? {
   if not (@term.includes(work.start) and @term.includes(work.due)) { return :outside_term }
   if work.due <= work.start { return :due_too_soon }
   if work.night_count(@room.nights) == 0 { return :no_nights }
+  prove @term.has_nights_for(work)
 
   // A break that's added later doesn't force an assignment off its due date.
   if not @term.is_school_day(work.due) and @current?.due != work.due { return :no_school }
@@ -61,31 +78,69 @@ pub fn Planner.problem(self, work: Work) -> DateProblem? {
   if is_no_harder(work, than: begun) { none } else { :already_begun }
 }
 
+// Whether a problem's message tells the teacher the truth.
+spec fn Planner.is_true_of(self, problem: DateProblem, work: Work) -> Bool {
+  match problem {
+    :outside_term => not @term.includes(work.start) or not @term.includes(work.due)
+    :due_too_soon => work.due <= work.start
+    :no_nights => every night: Date { not @term.is_night_for(work, night) }
+    :no_school => not @term.is_open_on(work.due, @term.school_days)
+    :start_has_passed => work.start < @today and @current?.start != work.start
+    :already_begun => work.start < @today and @current?.start == work.start
+  }
+}
+
 fn is_no_harder(work: Work, than: Work) -> Bool {
   work.subject_id == than.subject_id and work.due >= than.due and work.minutes <= than.minutes
 }
 
 // Whether a teacher could save this with no approval, and its due date is still to come.
 pub fn Planner.fits(self, work: Work) -> Bool {
+  claim result
+    == (work.due > @today
+      and dates_are_allowed(@term, @today, @current, work)
+      and @room.overloads(work).is_empty())
+
   work.due > @today and @problem(work) is none and @room.overloads(work).is_empty()
 }
 
 fn days_apart(a: Date, b: Date) -> Int { (Int(a.day_number()) - b.day_number()).abs() }
 
+// Whether `chosen` is nearer than `other`, or is just as near and no earlier.
+spec fn is_as_near(chosen: Date, other: Date, to: Date) -> Bool {
+  (gap, other_gap) = (time.days_between(to, chosen).abs(), time.days_between(to, other).abs())
+  gap < other_gap or (gap == other_gap and chosen >= other)
+}
+
 // Returns the due date that fits and is nearest to `work`'s own. A tie goes to the later one, which
 // gives students more time.
 pub fn Planner.nearest_due(self, work: Work) -> Date? {
   claim if result is some(due) { @fits(Work { ..work, due }) }
-  claim every due in @term.days() {
+  claim every due: Date {
     if @fits(Work { ..work, due }) {
-      result is some(nearest) and days_apart(nearest, work.due) <= days_apart(due, work.due)
+      result is some(nearest) and is_as_near(nearest, due, to: work.due)
     }
   }
 
   var best: Date? = none
-  for due in @term.days() {
+  days = @term.days()
+  for at, due in days {
+    invariant if best is some(found) {
+      at > 0 and found <= days[at - 1] and @fits(Work { ..work, due: found })
+    }
+
+    invariant every i in 0..at {
+      if @fits(Work { ..work, due: days[i] }) {
+        best is some(found) and is_as_near(found, days[i], to: work.due)
+      }
+    }
+
     if best is some(found) and days_apart(found, work.due) < days_apart(due, work.due) { continue }
     if @fits(Work { ..work, due }) { best = due }
+  }
+
+  prove every due: Date {
+    if @fits(Work { ..work, due }) { days.has(due) }
   }
 
   best
@@ -94,14 +149,41 @@ pub fn Planner.nearest_due(self, work: Work) -> Date? {
 // No due date helps if the first night is already full. This moves both dates later, by as few days
 // as it can, to where the work fits and can be handed out on a school day.
 pub fn Planner.postponed(self, work: Work) -> Work? {
-  claim if result is some(later) { @fits(later) }
+  claim if result is some(later) { @fits(later) and @is_postponement(later, of: work) }
+  claim every later: Work {
+    if @fits(later) and @is_postponement(later, of: work) {
+      result is some(soonest) and soonest.start <= later.start
+    }
+  }
 
   length = time.days_between(work.start, work.due)
-  for start in @term.days() {
+  days = @term.days()
+  prove every other: Work {
+    if @is_postponement(other, of: work) {
+      days.has(other.start) and other.start.plus_days(length) == other.due
+    }
+  }
+
+  for at, start in days {
+    invariant every other: Work {
+      if @fits(other) and @is_postponement(other, of: work) {
+        every i in 0..at { days[i] != other.start }
+      }
+    }
+
     if start <= work.start or not @term.is_school_day(start) { continue }
     later = Work { ..work, start, due: try start.plus_days(length) }
     if @fits(later) { return later }
   }
 
   none
+}
+
+// Whether `later` is the same work, with as many days to do it, handed out on a later school day.
+spec fn Planner.is_postponement(self, later: Work, of: Work) -> Bool {
+  later.subject_id == of.subject_id
+    and later.minutes == of.minutes
+    and time.days_between(later.start, later.due) == time.days_between(of.start, of.due)
+    and later.start > of.start
+    and @term.is_open_on(later.start, @term.school_days)
 }
