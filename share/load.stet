@@ -5,11 +5,26 @@ import ./work { Work }
 
 // A group's minutes on the night at position `i`, from all the work in its subjects.
 pub spec fn minutes_on(group: Group, works: [Work], nights: [Date], i: Int) -> Int {
-  works.sum(work => if group.takes(work.subject_id) {
-    work.spread(nights).get(i) else 0
-  } else {
-    0
-  })
+  claim result >= 0
+
+  works.sum(work => minutes_from(work, group, nights, i))
+}
+
+pub spec fn minutes_from(work: Work, group: Group, nights: [Date], i: Int) -> Int {
+  if group.subject_ids.has(work.subject_id) { work.share_on(nights, i) } else { 0 }
+}
+
+// All of a term's work, before and after some change to it.
+pub spec data Change { nights: List<Date>, limit: Int, before: List<Work>, after: List<Work> }
+
+// Whether it takes the group's night at position `i` over the limit, or further over it.
+pub spec fn Change.pushes_over(self, group: Group, i: Int) -> Bool {
+  minutes = minutes_on(group, @after, @nights, i)
+  minutes > @limit and minutes > minutes_on(group, @before, @nights, i)
+}
+
+pub spec fn Change.overloads(self, group: Group) -> Bool {
+  any i in 0..@nights.size { @pushes_over(group, i) }
 }
 
 // Returns a group's minutes for each of `nights`.
@@ -54,7 +69,27 @@ pub fn Room.new(
   others: [Work],
   current: [Work],
 ) -> Room {
+  claim result.is_for(nights, limit, groups, others, others + current)
+
   Room { nights, groups: groups.map(group => GroupRoom(group, nights, limit, others, current)) }
+}
+
+// Whether this is the room that `others` leave, on a calendar that has `all` now.
+pub spec fn Room.is_for(
+  self,
+  nights: [Date],
+  limit: Int,
+  groups: [Group],
+  others: [Work],
+  all: [Work],
+) -> Bool {
+  @nights == nights and @groups.size == groups.size and every g, room in @groups {
+    identical(room.group, groups[g]) and every i in 0..nights.size {
+      room.others[i] == minutes_on(room.group, others, nights, i)
+        and room.ceilings[i] == max(limit, minutes_on(room.group, all, nights, i))
+        and room.others[i] <= room.ceilings[i]
+    }
+  }
 }
 
 fn GroupRoom.new(
@@ -85,9 +120,13 @@ pub data Overload { key group: Text, students: Int, nights: List<HeavyNight> }
 pub fn Room.overloads(self, work: Work) -> List<Overload> {
   claim result.is_empty() == (every room in @groups { room.holds(work, @nights) })
 
+  claim @is_full_for(result, work, @groups.size)
+
   added = work.spread(@nights)
   var found = List<Overload>()
-  for room in @groups {
+  for at, room in @groups {
+    invariant @is_full_for(found, work, at)
+
     if not room.group.takes(work.subject_id) { continue }
     heavy = room.heavy_nights(@nights, added)
     if not heavy.is_empty() {
@@ -98,11 +137,34 @@ pub fn Room.overloads(self, work: Work) -> List<Overload> {
   found
 }
 
+// Whether `found` lists those of the first `count` groups that have no room for `work`.
+spec fn Room.is_full_for(self, found: [Overload], work: Work, count: Int) -> Bool {
+  require 0 <= count <= @groups.size
+
+  full = range_list(0, count).filter(g => not @groups[g].holds(work, @nights))
+  found.size == full.size and every k, g in full {
+    found[k].group == @groups[g].group.name
+      and found[k].students == @groups[g].group.students
+      and @groups[g].is_over_on(found[k].nights, @nights, work.spread(@nights))
+  }
+}
+
 spec fn GroupRoom.holds(self, work: Work, nights: [Date]) -> Bool {
   require @others.size == nights.size and @ceilings.size == nights.size
 
   not @group.takes(work.subject_id)
-    or (every i in 0..nights.size { @others[i] + work.spread(nights)[i] <= @ceilings[i] })
+    or (every i in 0..nights.size { @others[i] + work.share_on(nights, i) <= @ceilings[i] })
+}
+
+spec fn GroupRoom.is_over_on(self, heavy: [HeavyNight], nights: [Date], added: [Int]) -> Bool {
+  require @others.size == nights.size
+    and @ceilings.size == nights.size
+    and added.size == nights.size
+
+  over = range_list(0, nights.size).filter(i => @others[i] + added[i] > @ceilings[i])
+  heavy.size == over.size and every k, i in over {
+    heavy[k].night == nights[i] and heavy[k].minutes == @others[i] + added[i]
+  }
 }
 
 fn GroupRoom.heavy_nights(self, nights: [Date], added: [Int]) -> List<HeavyNight> {
@@ -110,6 +172,7 @@ fn GroupRoom.heavy_nights(self, nights: [Date], added: [Int]) -> List<HeavyNight
     and @ceilings.size == nights.size
     and added.size == nights.size
   claim result.is_empty() == (every i in 0..nights.size { @others[i] + added[i] <= @ceilings[i] })
+  claim @is_over_on(result, nights, added)
 
   var heavy = List<HeavyNight>()
   for at, night in nights {
@@ -139,4 +202,68 @@ pub proof fn warns_of_every_overload(
         }
       }
     })
+}
+
+// Whether `warnings` has each group that the change overloads, once and in order, and no other.
+pub spec fn Change.is_told_by(self, warnings: [Overload], groups: [Group]) -> Bool {
+  overloaded = range_list(0, groups.size).filter(g => @overloads(groups[g]))
+  warnings.size == overloaded.size
+    and every k, g in overloaded { @is_told_for(groups[g], warnings[k]) }
+}
+
+// Whether `warning` names the group, and just the nights that are pushed over, with their totals.
+spec fn Change.is_told_for(self, group: Group, warning: Overload) -> Bool {
+  over = range_list(0, @nights.size).filter(i => @pushes_over(group, i))
+  warning.group == group.name
+    and warning.students == group.students
+    and warning.nights.size == over.size
+    and every k, i in over {
+      warning.nights[k].night == @nights[i]
+        and warning.nights[k].minutes == minutes_on(group, @after, @nights, i)
+    }
+}
+
+pub proof fn names_every_overload(
+  room: Room,
+  change: Change,
+  groups: [Group],
+  others: [Work],
+  work: Work,
+) {
+  require room.is_for(change.nights, change.limit, groups, others, change.before)
+  require change.after == others + [work]
+  claim change.is_told_by(room.overloads(work), groups)
+  claim room.overloads(work).is_empty() == (every group in groups { not change.overloads(group) })
+
+  nights = change.nights
+  added = work.spread(nights)
+  prove every g, each in room.groups {
+    every i in 0..nights.size {
+      minutes_on(groups[g], change.after, nights, i)
+        == each.others[i] + (if groups[g].takes(work.subject_id) { added[i] } else { 0 })
+    }
+  }
+
+  prove every g, each in room.groups { each.holds(work, nights) == not change.overloads(groups[g]) }
+  filter_same(
+    range_list(0, groups.size),
+    g => not room.groups[g].holds(work, nights),
+    g => change.overloads(groups[g]),
+  )
+  prove every g, each in room.groups {
+    every warning: Overload {
+      if groups[g].takes(work.subject_id)
+          and warning.group == groups[g].name
+          and warning.students == groups[g].students
+          and each.is_over_on(warning.nights, nights, added) {
+        change.is_told_for(groups[g], warning)
+      }
+    }
+  } by {
+    filter_same(
+      range_list(0, nights.size),
+      i => each.others[i] + added[i] > each.ceilings[i],
+      i => change.pushes_over(groups[g], i),
+    )
+  }
 }

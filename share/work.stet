@@ -11,9 +11,23 @@ pub fn Work.covers(self, night: Date) -> Bool { @start <= night and night < @due
 
 pub fn Work.night_count(self, nights: [Date]) -> Size { nights.count(night => @covers(night)) }
 
+// The minutes that fall on the night at position `i`: an even share, and one more for each of the
+// first nights until the leftover minutes run out.
+pub spec fn Work.share_on(self, nights: [Date], i: Int) -> Int {
+  opaque
+
+  claim result >= 0
+
+  count = nights.count(night => @covers(night))
+  if count == 0 or not (0 <= i < nights.size and @covers(nights[i])) { return 0 }
+  earlier = nights[..i].count(night => @covers(night))
+  @minutes / count + (if earlier < @minutes % count { 1 } else { 0 })
+}
+
 // Returns the minutes that fall on each of `nights`, which are a term's school nights in order.
 pub fn Work.spread(self, nights: [Date]) -> List<Int> {
   claim result.size == nights.size
+  claim every i in 0..nights.size { result[i] == @share_on(nights, i) }
   claim if @night_count(nights) > 0 { result.sum() == @minutes }
   claim every i in 0..nights.size { 0 <= result[i] <= @minutes }
   claim every i in 0..nights.size {
@@ -34,6 +48,7 @@ pub fn Work.spread(self, nights: [Date]) -> List<Int> {
   var shares = List<Int>(), given = 0
   for at, night in nights {
     invariant shares.size == at and given == @night_count(nights[..at])
+    invariant every i in 0..at { shares[i] == @share_on(nights, i) }
     invariant shares.sum() == given * share + min(given, leftover)
     invariant every i in 0..at {
       if @covers(nights[i]) {
