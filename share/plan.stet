@@ -1,8 +1,8 @@
 // All that a teacher sees of one term.
 import time { Date }
 import ./grade { Group, Subject }
-import ./load
-import ./planner { Planner }
+import ./load { Change }
+import ./planner { Placed, Planner }
 import ./term { Term }
 import ./work { Work }
 
@@ -50,6 +50,15 @@ pub fn Plan.assignments_for(self, group: Group) -> List<Assignment> {
 pub data GroupLoad { key id: Text, group: Group, minutes: List<Int> }
 
 pub fn Plan.loads(self) -> List<GroupLoad> {
+  claim result.size == @groups.size
+  claim every g, charted in result {
+    charted.id == @groups[g].id and identical(charted.group, @groups[g].group)
+      and charted.minutes.size == @term.nights().size
+      and every i, minutes in charted.minutes {
+        minutes == load.minutes_on(charted.group, @assignments.map(it => it.details.work), @term.nights(), i)
+      }
+  }
+
   (works, nights) = (@assignments.map(it => it.details.work), @term.nights())
   @groups.map(it => GroupLoad {
     id: it.id,
@@ -60,11 +69,34 @@ pub fn Plan.loads(self) -> List<GroupLoad> {
 
 // The planner for the assignment `id`, or for a new one.
 pub fn Plan.planner(self, id: Text?) -> Planner {
-  Planner(
-    @term,
-    @today,
-    @groups.map(listed => listed.group),
-    @assignments.filter(it => it.id != id).map(it => it.details.work),
-    @assignments.first_where(it => it.id == id)?.details.work,
-  )
+  spec all = @assignments.map(it => Placed { id: it.id, work: it.details.work })
+  claim result.is_for(@term, @today, @groups.map(it => it.group), all, id)
+
+  placed = @assignments.map(it => Placed { id: it.id, work: it.details.work })
+  Planner(@term, @today, @groups.map(it => it.group), placed, id)
+}
+
+// The editor's warning is just what would happen to the charts if the assignment `id` became `work`.
+pub proof fn warns_of_what_would_happen(plan: Plan, id: Text?, work: Work) {
+  spec groups = plan.groups.map(it => it.group)
+  spec others = plan.assignments.filter(it => it.id != id).map(it => it.details.work)
+  spec change = Change {
+    nights: plan.term.nights(),
+    limit: plan.term.nightly_limit,
+    before: plan.assignments.map(it => it.details.work),
+    after: others + [work],
+  }
+
+  claim change.is_told_by(plan.planner(id).room.overloads(work), groups)
+
+  places_the_same_work(plan.assignments, id)
+  load.names_every_overload(plan.planner(id).room, change, groups, others, work)
+}
+
+proof fn places_the_same_work(assignments: [Assignment], id: Text?) {
+  spec placed = assignments.map(it => Placed { id: it.id, work: it.details.work })
+  claim placed.map(it => it.work) == assignments.map(it => it.details.work)
+  claim placed.filter(it => it.id != id).map(it => it.work) == assignments.filter(it => it.id != id).map(it => it.details.work)
+
+  if assignments.size > 0 { places_the_same_work(assignments[..assignments.size - 1], id) }
 }

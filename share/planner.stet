@@ -38,16 +38,53 @@ pub type Planner {
 }
   claim @room.nights == @term.nights()
 
+// An assignment that's on the calendar.
+pub data Placed { id: Text, work: Work }
+
+// Returns the planner for the assignment `id`, or for a new one. `placed` is all of the term's
+// work.
 pub fn Planner.new(
   term: Term,
   today: Date,
   groups: [Group],
-  others: [Work],
-  current: Work?,
+  placed: [Placed],
+  id: Text?,
 ) -> Planner {
-  placed: List<Work> = if current is some(work) { [work] } else { [] }
-  room = Room(term.nights(), term.nightly_limit, groups, others, placed)
-  Planner { term, today, current, room }
+  claim result.is_for(term, today, groups, placed, id)
+
+  own = placed.filter(it => it.id == id).map(it => it.work)
+  others = placed.filter(it => it.id != id).map(it => it.work)
+  room = Room(term.nights(), term.nightly_limit, groups, others, own)
+  prove every group in groups {
+    every i in 0..room.nights.size {
+      load.minutes_on(group, others + own, room.nights, i)
+        == load.minutes_on(group, placed.map(it => it.work), room.nights, i)
+    }
+  }
+
+  Planner { term, today, current: placed.first_where(it => it.id == id)?.work, room }
+}
+
+// Whether this judges the assignment `id` by the term's own nights and limit, for every group, and
+// against all the other work.
+pub spec fn Planner.is_for(
+  self,
+  term: Term,
+  today: Date,
+  groups: [Group],
+  placed: [Placed],
+  id: Text?,
+) -> Bool {
+  others = placed.filter(it => it.id != id).map(it => it.work)
+  knows_its_place = match @current {
+    some(work) => any it in placed { it.id == id and it.work == work }
+    none => every it in placed { it.id != id }
+  }
+
+  identical(@term, term)
+    and @today == today
+    and knows_its_place
+    and @room.is_for(term.nights(), term.nightly_limit, groups, others, placed.map(it => it.work))
 }
 
 pub fn Planner.problem(self, work: Work) -> DateProblem? {

@@ -3,7 +3,9 @@ import ./term { march, spring }
 import ./work { work_in }
 
 fn planner_beside(others: [Work], today: Int = 1, current: Work? = none) -> Planner {
-  Planner(spring(), march(today), [artists, scientists], others, current)
+  var placed = others.map(work => Placed { id: "other", work })
+  if current is some(work) { placed.push(Placed { id: "own", work }) }
+  Planner(spring(), march(today), [artists, scientists], placed, "own")
 }
 
 test "dates that can never work are told apart" {

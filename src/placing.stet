@@ -1,7 +1,7 @@
 // Decides whether some work can go on the calendar, from the rows as they're saved.
 import calls
 import ../share/load { Overload }
-import ../share/planner { Planner }
+import ../share/planner { Placed, Planner }
 import ../share/work { Work }
 import ./groups
 import ./state { State }
@@ -19,12 +19,6 @@ pub fn overloads(db: State, now: Moment, term_id: Str, id: Str, work: Work) -> L
 
 fn planner_for(db: State, now: Moment, term_id: Str, id: Str) -> Planner {
   term = terms.get(db, term_id)
-  others = db.assignments_in(term_id).filter(((other_id, _)) => other_id != id)
-  Planner(
-    term,
-    terms.today(term, now),
-    groups.all(db).map(listed => listed.group),
-    others.map(((_, saved)) => saved.details.work),
-    db.assignments.get(id)?.details.work,
-  )
+  placed = db.assignments_in(term_id).map(row => Placed { id: row.0, work: row.1.details.work })
+  Planner(term, terms.today(term, now), groups.all(db).map(it => it.group), placed, id)
 }
