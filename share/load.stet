@@ -24,6 +24,8 @@ pub spec fn Change.pushes_over(self, group: Group, i: Int) -> Bool {
 }
 
 pub spec fn Change.overloads(self, group: Group) -> Bool {
+  opaque
+
   any i in 0..@nights.size { @pushes_over(group, i) }
 }
 

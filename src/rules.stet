@@ -1,7 +1,10 @@
 // The tests behind `State.rules` and `State.invariants`. Each compares the State before a change
 // with the State after it, so it holds whichever mutation made the change.
+import time { Date }
 import server/private_rows { Private }
-import ../share/load
+import ../share/grade { Group }
+import ../share/load { Change }
+import ../share/work { Work }
 import ./state { Request, SavedAssignment, State }
 
 pub fn setup_is_unchanged(before: State, after: State) -> Bool {
@@ -73,18 +76,41 @@ pub fn keeps_to_the_limit(before: State, after: State) -> Bool {
   })
 }
 
+// Whether every group's every night in the term ends up within the limit, or no heavier than it was.
+pub spec fn overloads_nobody(before: State, after: State, term_id: Str) -> Bool {
+  opaque
+
+  term = after.terms.row(term_id)?.term else return false
+  after.spares_every_group(Change {
+    nights: term.nights(),
+    limit: term.nightly_limit,
+    before: before.saved_work(term_id),
+    after: after.saved_work(term_id),
+  })
+}
+
 fn no_night_is_pushed_over(before: State, after: State, term_id: Str) -> Bool {
+  claim result == overloads_nobody(before, after, term_id)
+
   term = after.terms.get(term_id)?.term else return false
   (old_works, new_works, nights) =
     (before.works_in(term_id), after.works_in(term_id), term.nights())
-  after.groups.all().values().all(saved => {
-    old_load = load.nightly(saved.group, old_works, nights)
-    for i, minutes in load.nightly(saved.group, new_works, nights) {
-      if minutes > term.nightly_limit and minutes > old_load[i] { return false }
-    }
+  spec change = Change { nights, limit: term.nightly_limit, before: old_works, after: new_works }
+  prove overloads_nobody(before, after, term_id) == after.spares_every_group(change) by { unfold overloads_nobody(before, after, term_id) }
+  groups = after.groups.all().values()
+  prove after.spares_every_group(change) == (every saved in groups { not change.overloads(saved.group) })
+  groups.all(saved => is_spared(saved.group, nights, term.nightly_limit, old_works, new_works))
+}
 
-    true
-  })
+fn is_spared(group: Group, nights: [Date], limit: Int, before: [Work], after: [Work]) -> Bool {
+  claim result == not Change { nights, limit, before, after }.overloads(group)
+
+  old_load = load.nightly(group, before, nights)
+  for i, minutes in load.nightly(group, after, nights) {
+    if minutes > limit and minutes > old_load[i] { return false }
+  }
+
+  true
 }
 
 // This can be broken by changing an assignment, or by changing or removing its term.

@@ -5,6 +5,7 @@ import server/private_rows { Private }
 import server/saved_state
 import server/store
 import ../share/grade { Color, Group, Name }
+import ../share/load { Change }
 import ../share/plan { Details, Remark }
 import ../share/term { Term }
 import ../share/work { Work }
@@ -57,11 +58,52 @@ pub State is store.Tables
 
 // A term's assignments, each after its id.
 pub fn State.assignments_in(self, term_id: Str) -> List<(Text, SavedAssignment)> {
-  @assignments.all_with_key(it => it.term, term_id).to_list()
+  claim result == @assignments.entries().filter(row => row.1.term_id == term_id)
+
+  rows = @assignments.all_with_key(it => it.term, term_id).to_list()
+  spec wanted = @assignments.entries().filter(row => row.1.term_id == term_id)
+  prove every row in rows {
+    @assignments.row(row.0) == row.1 and row.1.term_id == term_id
+  }
+
+  prove every row in rows { @assignments.entries().has(row) }
+  prove every row in rows { wanted.has(row) }
+  prove every row in wanted {
+    @assignments.row(row.0) == row.1 and row.1.term_id == term_id
+  }
+
+  prove every row in wanted {
+    @assignments.rows_with(it => it.term, term_id).get(row.0) == row.1
+  }
+
+  prove every row in wanted { rows.has(row) }
+  prove every j in 0..rows.size {
+    every i in 0..j { rows[i].0 < rows[j].0 }
+  }
+
+  prove every j in 0..wanted.size {
+    every i in 0..j { wanted[i].0 < wanted[j].0 }
+  }
+
+  proof same_members_sorted(rows, wanted, (a, b) => a.0 < b.0)
+  rows
 }
 
 pub fn State.works_in(self, term_id: Str) -> List<Work> {
+  claim result == @saved_work(term_id)
+
   @assignments_in(term_id).map(((_, saved)) => saved.details.work)
+}
+
+// A term's work, taken from all the rows and not from the index.
+pub spec fn State.saved_work(self, term_id: Str) -> List<Work> {
+  @assignments.entries().filter(row => row.1.term_id == term_id).map(row => row.1.details.work)
+}
+
+pub spec fn State.spares_every_group(self, change: Change) -> Bool {
+  every id: Text {
+    if @groups.row(id) is some(saved) { not change.overloads(saved.group) }
+  }
 }
 
 // This is false if an assignment and a request have the same id, but different teachers.
