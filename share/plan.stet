@@ -52,10 +52,16 @@ pub data GroupLoad { key id: Text, group: Group, minutes: List<Int> }
 pub fn Plan.loads(self) -> List<GroupLoad> {
   claim result.size == @groups.size
   claim every g, charted in result {
-    charted.id == @groups[g].id and identical(charted.group, @groups[g].group)
+    charted.id == @groups[g].id
+      and identical(charted.group, @groups[g].group)
       and charted.minutes.size == @term.nights().size
       and every i, minutes in charted.minutes {
-        minutes == load.minutes_on(charted.group, @assignments.map(it => it.details.work), @term.nights(), i)
+        minutes == load.minutes_on(
+          charted.group,
+          @assignments.map(it => it.details.work),
+          @term.nights(),
+          i,
+        )
       }
   }
 
@@ -76,7 +82,8 @@ pub fn Plan.planner(self, id: Text?) -> Planner {
   Planner(@term, @today, @groups.map(it => it.group), placed, id)
 }
 
-// The editor's warning is just what would happen to the charts if the assignment `id` became `work`.
+// The editor's warning is just what would happen to the charts if the assignment `id` became
+// `work`.
 pub proof fn warns_of_what_would_happen(plan: Plan, id: Text?, work: Work) {
   spec groups = plan.groups.map(it => it.group)
   spec others = plan.assignments.filter(it => it.id != id).map(it => it.details.work)
@@ -96,7 +103,10 @@ pub proof fn warns_of_what_would_happen(plan: Plan, id: Text?, work: Work) {
 proof fn places_the_same_work(assignments: [Assignment], id: Text?) {
   spec placed = assignments.map(it => Placed { id: it.id, work: it.details.work })
   claim placed.map(it => it.work) == assignments.map(it => it.details.work)
-  claim placed.filter(it => it.id != id).map(it => it.work) == assignments.filter(it => it.id != id).map(it => it.details.work)
+  claim placed.filter(it => it.id != id).map(it => it.work)
+    == assignments.filter(it => it.id != id).map(it => it.details.work)
 
-  if assignments.size > 0 { places_the_same_work(assignments[..assignments.size - 1], id) }
+  if assignments.size > 0 {
+    places_the_same_work(assignments[..assignments.size - 1], id)
+  }
 }

@@ -8,6 +8,7 @@ import ../share/plan { Details, Plan, Remark }
 import ./access
 import ./calendar
 import ./placing
+import ./rules
 import ./state { Request, SavedAssignment, State }
 
 // What the editor starts from.
@@ -54,12 +55,16 @@ export mutation remove(user: User, edit db: State, id: Text, seen: Seen<Details>
 }
 
 fn place(edit db: State, now: Moment, id: Str, wanted: SavedAssignment, reason: Remark?) {
+  claim identical(db.assignments, old db.assignments)
+    or rules.overloads_nobody(old db, db, wanted.term_id)
+
   SavedAssignment { teacher_id, term_id, details, .. } = wanted
   overloads = placing.overloads(db, now, term_id, id, details.work)
   if overloads.is_empty() {
     approver_id = standing_approver(db, id, details)
     db.assignments.put(id, SavedAssignment { teacher_id, term_id, details, approver_id })
     db.requests.remove(id)
+    proof placing.saving_overloads_nobody(old db, db, id, db.assignments.row(id) else never)
   } else {
     request = Request { term_id, details, reason: reason else fail over_the_limit(overloads) }
     db.requests.put(id, Private(teacher_id, request))

@@ -9,7 +9,9 @@ import ./state { SavedGroup, State }
 pub fn all(db: State) -> List<ListedGroup> {
   claim result.size == db.groups.size()
   claim every listed in result { db.groups.row(listed.id)?.group == listed.group }
-  claim every id: Text { if db.groups.row(id) is some(saved) { result.has(ListedGroup { id, group: saved.group }) } }
+  claim every id: Text {
+    if db.groups.row(id) is some(saved) { result.has(ListedGroup { id, group: saved.group }) }
+  }
 
   groups = db.groups.all().to_list().map(((id, saved)) => ListedGroup { id, group: saved.group })
   groups.sorted_by(listed => unicode.name_key(listed.group.name))

@@ -1,21 +1,28 @@
 // Decides whether some work can go on the calendar, from the rows as they're saved.
 import calls
+import time { Date }
+import ../share/grade { Group }
 import ../share/load { Change, Overload }
 import ../share/plan { ListedGroup }
 import ../share/planner { Placed, Planner, dates_are_allowed }
 import ../share/term { Term }
 import ../share/work { Work }
 import ./groups
+import ./rules
 import ./state { SavedAssignment, State }
 import ./terms
+
+part proofs/placing
 
 // Returns the groups that would be overloaded if the assignment `id` became `work`. It fails if no
 // approval could allow that work.
 pub fn overloads(db: State, now: Moment, term_id: Str, id: Str, work: Work) -> List<Overload> {
   claim succeeds == could_be_placed(db, now, term_id, id, work)
   claim if succeeds and db.terms.row(term_id) is some(saved) {
-    change_of(db, saved.term, term_id, id, work).is_told_by(result, groups.all(db).map(it => it.group))
+    change_of(db, saved.term, term_id, id, work)
+      .is_told_by(result, groups.all(db).map(it => it.group))
   }
+
   claim if succeeds { result.is_empty() == has_room(db, term_id, id, work) }
 
   if not db.subjects.has(work.subject_id) { fail calls.invalid("That subject has been removed.") }
@@ -34,6 +41,8 @@ pub fn overloads(db: State, now: Moment, term_id: Str, id: Str, work: Work) -> L
 
 // Whether the subject and the term exist, and the dates are allowed.
 pub spec fn could_be_placed(db: State, now: Moment, term_id: Str, id: Str, work: Work) -> Bool {
+  opaque
+
   term = db.terms.row(term_id)?.term else return false
   db.subjects.row(work.subject_id) is not none
     and dates_are_allowed(term, terms.today(term, now), current_work(db, term_id, id), work)
@@ -41,7 +50,10 @@ pub spec fn could_be_placed(db: State, now: Moment, term_id: Str, id: Str, work:
 
 // Whether no saved group would be overloaded if the assignment `id` became `work`.
 pub spec fn has_room(db: State, term_id: Str, id: Str, work: Work) -> Bool {
-  db.terms.row(term_id) is some(saved) and db.spares_every_group(change_of(db, saved.term, term_id, id, work))
+  opaque
+
+  db.terms.row(term_id) is some(saved)
+    and db.spares_every_group(change_of(db, saved.term, term_id, id, work))
 }
 
 spec fn change_of(db: State, term: Term, term_id: Str, id: Str, work: Work) -> Change {
@@ -63,30 +75,20 @@ spec fn other_work(db: State, term_id: Str, id: Str) -> List<Work> {
   rows.filter(row => row.0 != id).map(row => row.1.details.work)
 }
 
-proof fn places_the_same_work(rows: [(Text, SavedAssignment)], id: Str) {
-  spec placed = rows.map(row => Placed { id: row.0, work: row.1.details.work })
-  claim placed.map(it => it.work) == rows.map(row => row.1.details.work)
-  claim placed.filter(it => it.id != id).map(it => it.work) == rows.filter(row => row.0 != id).map(row => row.1.details.work)
-
-  if rows.size > 0 { places_the_same_work(rows[..rows.size - 1], id) }
-}
-
 fn planner_for(db: State, now: Moment, term_id: Str, id: Str) -> Planner {
   spec rows = db.assignments.entries().filter(row => row.1.term_id == term_id)
   claim succeeds == (db.terms.row(term_id) is not none)
   claim if succeeds and db.terms.row(term_id) is some(saved) {
-    result.is_for(saved.term, terms.today(saved.term, now), groups.all(db).map(it => it.group), rows.map(row => Placed { id: row.0, work: row.1.details.work }), id)
+    result.is_for(
+      saved.term,
+      terms.today(saved.term, now),
+      groups.all(db).map(it => it.group),
+      rows.map(row => Placed { id: row.0, work: row.1.details.work }),
+      id,
+    )
   }
 
   term = terms.get(db, term_id)
   placed = db.assignments_in(term_id).map(row => Placed { id: row.0, work: row.1.details.work })
   Planner(term, terms.today(term, now), groups.all(db).map(it => it.group), placed, id)
-}
-
-proof fn lists_every_group(db: State, all: [ListedGroup], change: Change) {
-  require every listed in all { db.groups.row(listed.id)?.group == listed.group }
-  require every id: Text { if db.groups.row(id) is some(saved) { all.has(ListedGroup { id, group: saved.group }) } }
-  claim db.spares_every_group(change) == (every group in all.map(it => it.group) { not change.overloads(group) })
-
-  prove db.spares_every_group(change) == (every listed in all { not change.overloads(listed.group) })
 }

@@ -76,7 +76,8 @@ pub fn keeps_to_the_limit(before: State, after: State) -> Bool {
   })
 }
 
-// Whether every group's every night in the term ends up within the limit, or no heavier than it was.
+// Whether every group's every night in the term ends up within the limit, or no heavier than it
+// was.
 pub spec fn overloads_nobody(before: State, after: State, term_id: Str) -> Bool {
   opaque
 
@@ -96,9 +97,13 @@ fn no_night_is_pushed_over(before: State, after: State, term_id: Str) -> Bool {
   (old_works, new_works, nights) =
     (before.works_in(term_id), after.works_in(term_id), term.nights())
   spec change = Change { nights, limit: term.nightly_limit, before: old_works, after: new_works }
-  prove overloads_nobody(before, after, term_id) == after.spares_every_group(change) by { unfold overloads_nobody(before, after, term_id) }
+  prove overloads_nobody(before, after, term_id) == after.spares_every_group(change) by {
+    unfold overloads_nobody(before, after, term_id)
+  }
+
   groups = after.groups.all().values()
-  prove after.spares_every_group(change) == (every saved in groups { not change.overloads(saved.group) })
+  prove after.spares_every_group(change)
+    == (every saved in groups { not change.overloads(saved.group) })
   groups.all(saved => is_spared(saved.group, nights, term.nightly_limit, old_works, new_works))
 }
 

@@ -161,10 +161,9 @@ pub State is saved_state.Stored {
     )
     proved require kept_requests
 
-    tx.guard_rule(
-      "no work takes a group over the limit unapproved",
-      rules.keeps_to_the_limit(before, after),
-    )
+    within_limit = rules.keeps_to_the_limit(before, after)
+    kept_limit = tx.keeps_rule("no work takes a group over the limit unapproved", within_limit)
+    proved require kept_limit
   }
 
   // These run after every change too, and over all the rows when a new release starts.

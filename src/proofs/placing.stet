@@ -1,0 +1,100 @@
+// The lemmas that lead from the saved rows to the planner, and back.
+part of placing
+
+proof fn places_the_same_work(rows: [(Text, SavedAssignment)], id: Str) {
+  spec placed = rows.map(row => Placed { id: row.0, work: row.1.details.work })
+  claim placed.map(it => it.work) == rows.map(row => row.1.details.work)
+  claim placed.filter(it => it.id != id).map(it => it.work)
+    == rows.filter(row => row.0 != id).map(row => row.1.details.work)
+
+  if rows.size > 0 { places_the_same_work(rows[..rows.size - 1], id) }
+}
+
+proof fn lists_every_group(db: State, all: [ListedGroup], change: Change) {
+  require every listed in all { db.groups.row(listed.id)?.group == listed.group }
+  require every id: Text {
+    if db.groups.row(id) is some(saved) { all.has(ListedGroup { id, group: saved.group }) }
+  }
+
+  claim db.spares_every_group(change)
+    == (every group in all.map(it => it.group) { not change.overloads(group) })
+
+  prove db.spares_every_group(change)
+    == (every listed in all { not change.overloads(listed.group) })
+}
+
+// Saving work that there's room for overloads nobody.
+pub proof fn saving_overloads_nobody(before: State, after: State, id: Str, saved: SavedAssignment) {
+  require has_room(before, saved.term_id, id, saved.details.work)
+  require after.assignments.differs_only_at(before.assignments, id)
+  require after.assignments.row(id) == saved
+  require identical(after.terms, before.terms) and identical(after.groups, before.groups)
+  claim rules.overloads_nobody(before, after, saved.term_id)
+
+  (term_id, work) = (saved.term_id, saved.details.work)
+  term = before.terms.row(term_id)?.term else return
+  foreseen = change_of(before, term, term_id, id, work)
+  made = Change { ..foreseen, after: after.saved_work(term_id) }
+  leaves_other_work(before, after, term_id, id)
+  prove every group: Group {
+    every i in 0..made.nights.size { made.pushes_over(group, i) == foreseen.pushes_over(group, i) }
+  } by {
+    adds_up(after, id, saved, group, made.nights, i)
+  }
+
+  prove every group: Group {
+    if made.overloads(group) { foreseen.overloads(group) }
+  }
+
+  prove after.spares_every_group(made)
+}
+
+proof fn leaves_other_work(before: State, after: State, term_id: Str, id: Str) {
+  require after.assignments.differs_only_at(before.assignments, id)
+  claim other_work(after, term_id, id) == other_work(before, term_id, id)
+
+  (old_rows, new_rows) = (other_rows(before, term_id, id), other_rows(after, term_id, id))
+  prove every row in old_rows { after.assignments.row(row.0) == row.1 }
+  prove every row in old_rows { after.assignments.entries().has(row) }
+  prove every row in old_rows { new_rows.has(row) }
+  prove every row in new_rows { before.assignments.row(row.0) == row.1 }
+  prove every row in new_rows { before.assignments.entries().has(row) }
+  prove every row in new_rows { old_rows.has(row) }
+  same_members_sorted(old_rows, new_rows, (a, b) => a.0 < b.0)
+}
+
+spec fn other_rows(db: State, term_id: Str, id: Str) -> List<(Text, SavedAssignment)> {
+  claim every j in 0..result.size {
+    every i in 0..j { result[i].0 < result[j].0 }
+  }
+
+  rows = db.assignments.entries().filter(row => row.1.term_id == term_id)
+  prove every j in 0..rows.size {
+    every i in 0..j { rows[i].0 < rows[j].0 }
+  }
+
+  rows.filter(row => row.0 != id)
+}
+
+// A night's load is one assignment's share, and that of all the others.
+proof fn adds_up(db: State, id: Str, saved: SavedAssignment, group: Group, nights: [Date], i: Int) {
+  require db.assignments.row(id) == saved
+  claim load.minutes_on(group, db.saved_work(saved.term_id), nights, i)
+    == load.minutes_on(group, other_work(db, saved.term_id, id) + [saved.details.work], nights, i)
+
+  rows = db.assignments.entries().filter(row => row.1.term_id == saved.term_id)
+  own = rows.filter(row => row.0 == id)
+  prove db.assignments.entries().has((id, saved))
+  prove own.has((id, saved))
+  prove every j in 0..own.size {
+    every k in 0..j { own[k].0 < own[j].0 }
+  }
+
+  prove if own.size > 1 { own[0].0 < own[1].0 }
+  prove own.size == 1 and own[0].1 == saved
+  prove rows.sum(row => load.minutes_from(row.1.details.work, group, nights, i))
+    == rows
+        .filter(row => row.0 != id)
+        .sum(row => load.minutes_from(row.1.details.work, group, nights, i))
+      + own.sum(row => load.minutes_from(row.1.details.work, group, nights, i))
+}
