@@ -26,10 +26,12 @@ pub fn writes_only_own_work(
   })
 }
 
+// Whether its teacher's request for just this was waiting for an answer.
 fn was_asked_for(before: State, id: Str, saved: SavedAssignment) -> Bool {
   stored = before.requests.get(id) else return false
   request = contents(stored)
   stored.owner == saved.teacher_id
+    and request.refusal is none
     and request.term_id == saved.term_id
     and request.details == saved.details
 }
@@ -44,12 +46,15 @@ pub fn removes_only_own_work(before: State, after: State, user_id: Str) -> Bool 
   })
 }
 
-// An approval is either given now by a coordinator, or kept by work that hasn't changed.
+// An approval is either a coordinator's answer to a request, or kept by work that hasn't changed.
 pub fn approvals_are_real(before: State, after: State, user_id: Str, is_coordinator: Bool) -> Bool {
-  after.assignments.all_changes(before.assignments, (_, old_row, new_row) => {
+  after.assignments.all_changes(before.assignments, (id, old_row, new_row) => {
     saved = new_row else return true
     approver_id = saved.approver_id else return true
-    if is_coordinator and approver_id == user_id { return true }
+    if is_coordinator and approver_id == user_id and was_asked_for(before, id, saved) {
+      return true
+    }
+
     was = old_row else return false
     was.approver_id == approver_id and was.details.work == saved.details.work
   })
@@ -69,10 +74,13 @@ pub fn requests_are_real(before: State, after: State, user_id: Str, is_coordinat
 }
 
 // This adds up the saved rows, and doesn't ask the planner, so that it can catch a mistake there.
-pub fn keeps_to_the_limit(before: State, after: State) -> Bool {
-  after.assignments.all_changes(before.assignments, (_, _, new_row) => {
+// Only an approval that's being given now lets work off, and not one that it already had.
+pub fn keeps_to_the_limit(before: State, after: State, user_id: Str, is_coordinator: Bool) -> Bool {
+  after.assignments.all_changes(before.assignments, (id, _, new_row) => {
     saved = new_row else return true
-    saved.approver_id is not none or no_night_is_pushed_over(before, after, saved.term_id)
+    is_approval =
+      is_coordinator and saved.approver_id == user_id and was_asked_for(before, id, saved)
+    is_approval or no_night_is_pushed_over(before, after, saved.term_id)
   })
 }
 

@@ -161,7 +161,7 @@ pub State is saved_state.Stored {
     )
     proved require kept_requests
 
-    within_limit = rules.keeps_to_the_limit(before, after)
+    within_limit = rules.keeps_to_the_limit(before, after, tx.user_id, is_coordinator)
     kept_limit = tx.keeps_rule("no work takes a group over the limit unapproved", within_limit)
     proved require kept_limit
   }

@@ -34,8 +34,11 @@ fn group_taking(subject_id: Str) -> SavedGroup {
 
 // Cora is the coordinator, and everyone else is a teacher.
 fn is_allowed(user_id: Str, make_edit: fn(edit State)) -> Bool {
+  is_allowed_from(sample_state(), user_id, make_edit)
+}
+
+fn is_allowed_from(before: State, user_id: Str, make_edit: fn(edit State)) -> Bool {
   role = if user_id == "cora" { Role.coordinator } else { Role.teacher }
-  before = sample_state()
   var after = copy before, tx = saved_state.fake_tx(user_id, Moment.epoch(), role.rank())
   make_edit(edit after)
   saved_state.run_rules(before, after, edit tx)
@@ -101,6 +104,34 @@ test "only a coordinator approves work, and only as it was asked for" {
   expect is_allowed(who, db => db.assignments.put("sketch", approved)) == (who == "cora")
   moved = SavedAssignment { ..set_by("ann", work_in("art", 2, 3, 100)), approver_id: who }
   expect not is_allowed(who, db => db.assignments.put("sketch", moved))
+}
+
+test "a coordinator has to ask first, like anyone else" {
+  unasked = SavedAssignment {
+    ..set_by("cora", work_in("art", 2, 3, each(10, 11))),
+    approver_id: "cora",
+  }
+
+  expect not is_allowed("cora", db => db.assignments.put("new", unasked))
+}
+
+test "a request that was declined can't be approved" {
+  var declined = sample_state()
+  declined.requests.put("sketch", Private("ann", Request { ..rush(), refusal: "No" }))
+  approved = SavedAssignment { ..set_by("ann", rush().details.work), approver_id: "cora" }
+  expect not is_allowed_from(declined, "cora", db => db.assignments.put("sketch", approved))
+}
+
+test "an old approval doesn't let work over another term's limit" {
+  approved = SavedAssignment { ..set_by("ann", rush().details.work), approver_id: "cora" }
+  var before = sample_state()
+  before.assignments.put("sketch", approved)
+  before.terms.put("twin", SavedTerm { term: spring() })
+
+  renamed = SavedAssignment { ..approved, details: Details { ..approved.details, title: "New" } }
+  expect is_allowed_from(before, "ann", db => db.assignments.put("sketch", renamed))
+  carried = SavedAssignment { ..approved, term_id: "twin" }
+  expect not is_allowed_from(before, "ann", db => db.assignments.put("sketch", carried))
 }
 
 test "only its teacher words a request, and only a coordinator declines it" {
