@@ -28,6 +28,16 @@ export mutation add(
   details: Details,
   reason: Remark?,
 ) -> Text {
+  spec wanted = SavedAssignment { teacher_id: user.id, term_id, details }
+  claim if succeeds { is_saved_as_entered(old db, db, result, wanted, reason) }
+  claim if succeeds { is_acceptable(old db, tx.now, result, wanted, reason) }
+  claim if fails {
+    any unused: Text {
+      (old db).assignments.row(unused) is none
+        and not is_acceptable(old db, tx.now, unused, wanted, reason)
+    }
+  }
+
   id = tx.new_id()
   if db.assignments.has(id) or db.requests.has(id) { panic("a new id is never in use") }
   place(edit db, tx.now, id, SavedAssignment { teacher_id: user.id, term_id, details }, reason)
@@ -42,6 +52,15 @@ export mutation update(
   change: Edit<Details>,
   reason: Remark?,
 ) -> Details {
+  claim if access.own_version(old db, user, id) returns was
+      and change.over(was.details) returns entered {
+    wanted = SavedAssignment { teacher_id: user.id, term_id: was.term_id, details: entered }
+    succeeds == is_acceptable(old db, tx.now, id, wanted, reason)
+      and if succeeds {
+        result == entered and is_saved_as_entered(old db, db, id, wanted, reason)
+      }
+  }
+
   saved = access.own_version(db, user, id)
   details = change.over(saved.details)
   place(edit db, tx.now, id, SavedAssignment { ..saved, details }, reason)
@@ -55,6 +74,8 @@ export mutation remove(user: User, edit db: State, id: Text, seen: Seen<Details>
 }
 
 fn place(edit db: State, now: Moment, id: Str, wanted: SavedAssignment, reason: Remark?) {
+  claim succeeds == is_acceptable(old db, now, id, wanted, reason)
+  claim if succeeds { is_saved_as_entered(old db, db, id, wanted, reason) }
   claim identical(db.assignments, old db.assignments)
     or rules.overloads_nobody(old db, db, wanted.term_id)
 
@@ -68,6 +89,41 @@ fn place(edit db: State, now: Moment, id: Str, wanted: SavedAssignment, reason: 
   } else {
     request = Request { term_id, details, reason: reason else fail over_the_limit(overloads) }
     db.requests.put(id, Private(teacher_id, request))
+  }
+}
+
+spec fn is_acceptable(
+  db: State,
+  now: Moment,
+  id: Str,
+  wanted: SavedAssignment,
+  reason: Remark?,
+) -> Bool {
+  placing.could_be_placed(db, now, wanted.term_id, id, wanted.details.work)
+    and (placing.has_room(db, wanted.term_id, id, wanted.details.work) or reason is not none)
+}
+
+// Work that there's room for goes on the calendar. Any other becomes a request, and leaves the
+// calendar as it was.
+spec fn is_saved_as_entered(
+  before: State,
+  after: State,
+  id: Str,
+  wanted: SavedAssignment,
+  reason: Remark?,
+) -> Bool {
+  SavedAssignment { teacher_id, term_id, details, .. } = wanted
+  if placing.has_room(before, term_id, id, details.work) {
+    after.assignments.row(id) is some(saved)
+      and (saved.teacher_id == teacher_id and saved.term_id == term_id and saved.details == details)
+      and after.assignments.differs_only_at(before.assignments, id)
+      and after.requests.row(id) is none
+  } else {
+    after.requests.row(id) is some(stored)
+      and stored.owner == teacher_id
+      and reason is some(given)
+      and rules.holds(stored, Request { term_id, details, reason: given })
+      and identical(after.assignments, before.assignments)
   }
 }
 

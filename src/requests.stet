@@ -68,6 +68,16 @@ export query counts(user: User, db: State) -> Counts {
 }
 
 export mutation approve(staff: Staff, edit db: State, edit tx: Tx, seen: Seen<ShownRequest>) {
+  // What goes on the calendar is what the coordinator saw, and it does just the harm that they saw.
+  spec asked = seen.value
+  claim if succeeds {
+    db.assignments.row(asked.id) is some(saved)
+      and (saved.term_id == asked.term_id and saved.details == asked.details)
+      and db.assignments.differs_only_at(old db.assignments, asked.id)
+      and placing.overloads(old db, tx.now, asked.term_id, asked.id, asked.details.work)
+        == asked.overloads
+  }
+
   opened = access.request_to_answer(db, staff, seen.value.id)
   latest = shown(db, tx.now, opened)
   if latest.problem is some(problem) { fail calls.invalid("{problem}") }

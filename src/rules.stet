@@ -40,6 +40,11 @@ fn contents(stored: Private<Request>) -> Request {
   stored.read(private_rows.read_as(stored.owner)) else never
 }
 
+// This is only for proofs, so no export can read a request through it.
+pub spec fn holds(stored: Private<Request>, request: Request) -> Bool {
+  contents(stored) == request
+}
+
 pub fn removes_only_own_work(before: State, after: State, user_id: Str) -> Bool {
   after.assignments.all_changes(before.assignments, (_, old_row, new_row) => {
     new_row is not none or old_row?.teacher_id == user_id
