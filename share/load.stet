@@ -269,3 +269,31 @@ pub proof fn names_every_overload(
     )
   }
 }
+
+// The same work leaves the same room, in whatever order it's listed.
+pub proof fn order_is_ignored(
+  a: Room,
+  b: Room,
+  limit: Int,
+  groups: [Group],
+  a_others: [Work],
+  a_all: [Work],
+  b_others: [Work],
+  b_all: [Work],
+) {
+  require a.is_for(b.nights, limit, groups, a_others, a_all)
+  require b.is_for(a.nights, limit, groups, b_others, b_all)
+  require is_permutation(a_others, b_others) and is_permutation(a_all, b_all)
+  claim identical(a, b)
+
+  prove every group in groups {
+    every i in 0..a.nights.size {
+      minutes_on(group, a_others, a.nights, i) == minutes_on(group, b_others, a.nights, i)
+        and minutes_on(group, a_all, a.nights, i) == minutes_on(group, b_all, a.nights, i)
+    }
+  }
+
+  prove every g in 0..groups.size { a.groups[g].others == b.groups[g].others }
+  prove every g in 0..groups.size { a.groups[g].ceilings == b.groups[g].ceilings }
+  prove every g in 0..groups.size { identical(a.groups[g], b.groups[g]) }
+}

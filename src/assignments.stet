@@ -15,6 +15,10 @@ import ./state { Request, SavedAssignment, State }
 pub data Opened { details: Details, reason: Text, plan: Plan }
 
 export query open(user: User, db: State, now: Now, id: Text) -> Opened {
+  claim if succeeds {
+    calendar.is_plan_of(result.plan, db, now, access.own_version(db, user, id).term_id)
+  }
+
   saved = access.own_version(db, user, id)
   reason = access.own_request(db, user, id)?.reason else ""
   Opened { details: saved.details, reason, plan: calendar.plan_of(db, user, now, saved.term_id) }

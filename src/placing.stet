@@ -3,10 +3,11 @@ import calls
 import time { Date }
 import ../share/grade { Group }
 import ../share/load { Change, Overload }
-import ../share/plan { ListedGroup }
+import ../share/plan { ListedGroup, Plan }
 import ../share/planner { Placed, Planner, dates_are_allowed }
 import ../share/term { Term }
 import ../share/work { Work }
+import ./calendar
 import ./groups
 import ./rules
 import ./state { SavedAssignment, State }
@@ -76,14 +77,13 @@ spec fn other_work(db: State, term_id: Str, id: Str) -> List<Work> {
 }
 
 fn planner_for(db: State, now: Moment, term_id: Str, id: Str) -> Planner {
-  spec rows = db.assignments.entries().filter(row => row.1.term_id == term_id)
   claim succeeds == (db.terms.row(term_id) is not none)
   claim if succeeds and db.terms.row(term_id) is some(saved) {
     result.is_for(
       saved.term,
       terms.today(saved.term, now),
       groups.all(db).map(it => it.group),
-      rows.map(row => Placed { id: row.0, work: row.1.details.work }),
+      db.placed_work(term_id),
       id,
     )
   }
@@ -91,4 +91,22 @@ fn planner_for(db: State, now: Moment, term_id: Str, id: Str) -> Planner {
   term = terms.get(db, term_id)
   placed = db.assignments_in(term_id).map(row => Placed { id: row.0, work: row.1.details.work })
   Planner(term, terms.today(term, now), groups.all(db).map(it => it.group), placed, id)
+}
+
+// From the plan that it's sent, the page makes the very planner that the server judges a save by.
+// `edited` is the id that the page knows the assignment by, which is none for a new one.
+pub proof fn page_and_server_agree(db: State, now: Moment, sent: Plan, id: Str, edited: Text?) {
+  require calendar.is_plan_of(sent, db, now, sent.term_id)
+  require edited == id or (edited is none and db.assignments.row(id) is none)
+  claim if sent.planner(edited) returns page
+      and planner_for(db, now, sent.term_id, id) returns server {
+    identical(page, server)
+  }
+
+  if sent.planner(edited) returns page and planner_for(db, now, sent.term_id, id) returns server {
+    shown = sent.assignments.map(it => Placed { id: it.id, work: it.details.work })
+    saved = db.placed_work(sent.term_id)
+    prove every it in saved { db.assignments.row(it.id)?.details.work == it.work }
+    judge_alike(page, server, sent.groups.map(it => it.group), shown, saved, edited, id)
+  }
 }

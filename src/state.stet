@@ -7,6 +7,7 @@ import server/store
 import ../share/grade { Color, Group, Name }
 import ../share/load { Change }
 import ../share/plan { Details, Remark }
+import ../share/planner { Placed }
 import ../share/term { Term }
 import ../share/work { Work }
 import ./roles { Role }
@@ -98,6 +99,12 @@ pub fn State.works_in(self, term_id: Str) -> List<Work> {
 // A term's work, taken from all the rows and not from the index.
 pub spec fn State.saved_work(self, term_id: Str) -> List<Work> {
   @assignments.entries().filter(row => row.1.term_id == term_id).map(row => row.1.details.work)
+}
+
+// The same, with the assignments' ids.
+pub spec fn State.placed_work(self, term_id: Str) -> List<Placed> {
+  rows = @assignments.entries().filter(row => row.1.term_id == term_id)
+  rows.map(row => Placed { id: row.0, work: row.1.details.work })
 }
 
 pub spec fn State.spares_every_group(self, change: Change) -> Bool {

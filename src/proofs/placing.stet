@@ -98,3 +98,46 @@ proof fn adds_up(db: State, id: Str, saved: SavedAssignment, group: Group, night
         .sum(row => load.minutes_from(row.1.details.work, group, nights, i))
       + own.sum(row => load.minutes_from(row.1.details.work, group, nights, i))
 }
+
+// Two planners that were given the same assignments, in any order, are the same.
+proof fn judge_alike(
+  page: Planner,
+  server: Planner,
+  all: [Group],
+  shown: [Placed],
+  saved: [Placed],
+  edited: Text?,
+  id: Str,
+) {
+  require page.is_for(server.term, server.today, all, shown, edited)
+  require server.is_for(server.term, server.today, all, saved, id)
+  require is_permutation(shown, saved)
+  require every a in saved {
+    every b in saved { a.id != b.id or a.work == b.work }
+  }
+
+  require edited == id or (edited is none and every it in saved { it.id != id })
+  claim identical(page, server)
+
+  permutation_has_same_items(shown, saved)
+  prove if page.current is some(work) { saved.has(Placed { id, work }) }
+  prove if server.current is some(work) {
+    saved.has(Placed { id, work }) and shown.has(Placed { id, work })
+  }
+
+  prove page.current == server.current
+  filter_same(shown, it => it.id != edited, it => it.id != id)
+  permutation_filter(shown, saved, it => it.id != id)
+  permutation_map(shown, saved, it => it.work)
+  permutation_map(shown.filter(it => it.id != id), saved.filter(it => it.id != id), it => it.work)
+  load.order_is_ignored(
+    page.room,
+    server.room,
+    server.term.nightly_limit,
+    all,
+    shown.filter(it => it.id != edited).map(it => it.work),
+    shown.map(it => it.work),
+    saved.filter(it => it.id != id).map(it => it.work),
+    saved.map(it => it.work),
+  )
+}
