@@ -175,11 +175,14 @@ pub State is saved_state.Stored {
 
   // These run after every change too, and over all the rows when a new release starts.
   fn invariants(before: State, after: State, edit checks: saved_state.Checks) {
-    checks.guard_rule(
-      "all work has school nights in its term",
-      rules.work_has_nights(before, after),
-    )
-    checks.guard_rule("a subject that's in use exists", rules.used_subjects_exist(before, after))
+    has_nights = rules.work_has_nights(before, after)
+    kept_nights = checks.keeps_rule("all work has school nights in its term", has_nights)
+    proved require kept_nights
+
+    subjects_exist = rules.used_subjects_exist(before, after)
+    kept_subjects = checks.keeps_rule("a subject that's in use exists", subjects_exist)
+    proved require kept_subjects
+
     checks.guard_rule("a request is for one's own work", rules.requests_match_work(before, after))
   }
 }
