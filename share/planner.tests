@@ -1,11 +1,17 @@
+import ./by_hand
 import ./load { artists, scientists }
-import ./term { march, spring }
+import ./term { Break, Weekdays, march, spring }
 import ./work { work_in }
 
-fn planner_beside(others: [Work], today: Int = 1, current: Work? = none) -> Planner {
+fn planner_beside(
+  others: [Work],
+  today: Int = 1,
+  current: Work? = none,
+  term: Term = spring(),
+) -> Planner {
   var placed = others.map(work => Placed { id: "other", work })
   if current is some(work) { placed.push(Placed { id: "own", work }) }
-  Planner(spring(), march(today), [artists, scientists], placed, "own")
+  Planner(term, march(today), [artists, scientists], placed, "own")
 }
 
 test "dates that can never work are told apart" {
@@ -65,16 +71,12 @@ fn Drawn.work(self) -> Work {
   work_in(@course.name, min(@start, @due), max(@start, @due), @minutes)
 }
 
-// A slow model, which deals out the minutes one at a time, like cards.
-fn dealt(group: Group, works: [Work]) -> Map<Date, Int> {
-  var minutes = Map<Date, Int>()
-  for work in works {
-    nights = spring().nights().filter(night => work.start <= night < work.due)
-    if nights.is_empty() or not group.subject_ids.has(work.subject_id) { continue }
-    for minute in 0..work.minutes { minutes.get_or_insert(nights[minute % nights.size], 0) += 1 }
-  }
+type Several = List<Drawn> where it.size <= 6
 
-  minutes
+fn expect_the_model_agrees(term: Term, others: [Work], current: Work?, work: Work) {
+  own: List<Work> = if current is some(was) { [was] } else { [] }
+  expect planner_beside(others, current: current, term: term).room.overloads(work)
+    == by_hand.overloads(term, [artists, scientists], others + own, others + [work])
 }
 
 test "the warnings name the same groups, nights and totals as a slow model" (
@@ -82,18 +84,19 @@ test "the warnings name the same groups, nights and totals as a slow model" (
   second: Drawn,
   new: Drawn,
 ) {
-  others: List<Work> = [first.work(), second.work()]
-  var expected = List<Text>()
-  for group in [artists, scientists] {
-    (added, totals) = (dealt(group, [new.work()]), dealt(group, others + [new.work()]))
-    for night, _ in added {
-      total = totals.get(night) else 0
-      if total > 60 { expected.push("{group.name} {night} {total}") }
-    }
-  }
+  expect_the_model_agrees(spring(), [first.work(), second.work()], none, new.work())
+}
 
-  overloads = planner_beside(others).room.overloads(new.work())
-  expect overloads.flat_map(
-    it => it.nights.map(heavy => "{it.group} {heavy.night} {heavy.minutes}")
-  ) == expected
+test "so do the warnings for an edit, whatever the limit, the nights and the break" (
+  nightly_limit: Total,
+  homework_nights: Weekdays,
+  pause: (Day, Day),
+  others: Several,
+  current: Drawn,
+  wanted: Drawn,
+) {
+  (first_day, last_day) = (march(min(pause.0, pause.1)), march(max(pause.0, pause.1)))
+  breaks: List<Break> = [Break { id: 1, name: "Break", first_day, last_day }]
+  term = Term { ..spring(), nightly_limit, homework_nights, breaks }
+  expect_the_model_agrees(term, others.map(it => it.work()), current.work(), wanted.work())
 }

@@ -1,0 +1,55 @@
+// A slow model of the arithmetic, which calls none of the code that it checks.
+import time { Date }
+import ./grade { Group }
+import ./load { HeavyNight, Overload }
+import ./term { Term, Weekday }
+import ./work { Work }
+
+pub fn is_open(term: Term, day: Date, weekdays: [Weekday]) -> Bool {
+  a_monday = Date { year: 2027, month: 3, day: 1 }
+  week: [Weekday] = [:monday, :tuesday, :wednesday, :thursday, :friday, :saturday, :sunday]
+  term.first_day <= day <= term.last_day
+    and weekdays.has(week[time.days_between(a_monday, day).floor_mod(7)])
+    and not term.breaks.any(pause => pause.first_day <= day <= pause.last_day)
+}
+
+pub fn school_nights(term: Term) -> List<Date> {
+  term.first_day.through(term.last_day).filter(day => is_open(term, day, term.homework_nights))
+}
+
+pub fn nights_for(term: Term, work: Work) -> List<Date> {
+  school_nights(term).filter(night => work.start <= night < work.due)
+}
+
+// Returns a group's minutes for each school night, by dealing them out one at a time, like cards.
+pub fn dealt(term: Term, group: Group, works: [Work]) -> List<Int> {
+  nights = school_nights(term)
+  var minutes = List.filled(nights.size, 0)
+  for work in works {
+    hands = nights_for(term, work).filter_map(night => nights.find(night))
+    if hands.is_empty() or not group.subject_ids.has(work.subject_id) { continue }
+    for minute in 0..work.minutes { minutes[hands[minute % hands.size]] += 1 }
+  }
+
+  minutes
+}
+
+// The warning that's due when a term's work goes from `before` to `after`.
+pub fn overloads(term: Term, groups: [Group], before: [Work], after: [Work]) -> List<Overload> {
+  var found = List<Overload>()
+  for group in groups {
+    (was, now) = (dealt(term, group, before), dealt(term, group, after))
+    var nights = List<HeavyNight>()
+    for i, night in school_nights(term) {
+      if now[i] > term.nightly_limit and now[i] > was[i] {
+        nights.push(HeavyNight { night, minutes: now[i] })
+      }
+    }
+
+    if not nights.is_empty() {
+      found.push(Overload { group: group.name, students: group.students, nights })
+    }
+  }
+
+  found
+}
