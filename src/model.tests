@@ -1,0 +1,205 @@
+// A plain model of the whole server, written from NOTES.md.
+import time { Date }
+import ../share/by_hand
+import ../share/grade { Group, Subject }
+import ../share/load { Overload }
+import ../share/plan { Details, ListedGroup, Remark }
+import ../share/planner { DateProblem }
+import ../share/term { Term }
+import ../share/work { Work }
+import ./requests { ShownRequest }
+
+pub table Person | shown: Str {
+  cora           | "Coordinator"
+  ann            | "Ann"
+  bo             | "Bo"
+}
+
+// `was` and `seen` are what the caller's screen showed, which may be out of date.
+pub type Call =
+  | add(term_id: Text, details: Details, reason: Remark?)
+  | update(id: Text, was: Details, details: Details, reason: Remark?)
+  | remove(id: Text, seen: Details)
+  | withdraw(id: Text, seen: Details)
+  | approve(seen: ShownRequest)
+  | decline(seen: ShownRequest, refusal: Remark)
+  | update_term(id: Text, was: Term, term: Term)
+  | add_group(group: Group)
+  | update_group(was: ListedGroup, group: Group)
+  | remove_group(seen: ListedGroup)
+  | remove_subject(seen: Subject)
+
+pub data Entry { teacher: Person, term_id: Text, details: Details, is_approved: Bool = false }
+pub data Asked { entry: Entry, reason: Text, refusal: Text? = none }
+
+// The groups are by name, and everything else is by id.
+pub data Model {
+  today: Date,
+  terms: Map<Text, Term>,
+  subjects: Map<Text, Subject>,
+  groups: Map<Text, Group>,
+  calendar: Map<Text, Entry> = Map(),
+  asked: Map<Text, Asked> = Map(),
+}
+
+// Returns false, and changes nothing, if the call is to be refused.
+pub fn Model.apply(edit self, who: Person, call: Call, new_id: Str) -> Bool {
+  match call {
+    :add(term_id, details, reason) =>
+      return @place(new_id, Entry { teacher: who, term_id, details }, reason)
+    :update(id, was, details, reason) => {
+      latest = @latest(id) else return false
+      if latest.teacher != who or latest.details != was { return false }
+      return @place(id, Entry { teacher: who, term_id: latest.term_id, details }, reason)
+    }
+    :remove(id, seen) => {
+      entry = @calendar.get(id) else return false
+      if (who != entry.teacher and who != :cora) or entry.details != seen { return false }
+      @forget(id)
+    }
+    :withdraw(id, seen) => {
+      entry = @asked.get(id)?.entry else return false
+      if who != entry.teacher or entry.details != seen { return false }
+      _ = @asked.swap_remove(id)
+    }
+    _ if who != :cora => return false
+    :approve(seen) => {
+      if not @is_waiting(seen) or seen.problem is not none { return false }
+      entry = @latest(seen.id) else never
+      @forget(seen.id)
+      @calendar[seen.id] = Entry { ..entry, is_approved: true }
+    }
+    :decline(seen, refusal) => {
+      if not @is_waiting(seen) { return false }
+      if edit @asked.get(seen.id) is some(asked) { asked.refusal = refusal }
+    }
+    :update_term(id, was, term) => {
+      if @terms.get(id) != was or not @could_be_term(id, term) { return false }
+      @terms[id] = term
+    }
+    :add_group(group) => {
+      if @groups.has(group.name) or not @has_subjects_of(group) { return false }
+      @groups[group.name] = group
+    }
+    :update_group(was, group) => {
+      if @groups.get(group.name) != was.group or not @has_subjects_of(group) { return false }
+      @groups[group.name] = group
+    }
+    :remove_group(seen) => {
+      if @groups.get(seen.group.name) != seen.group { return false }
+      _ = @groups.swap_remove(seen.group.name)
+    }
+    :remove_subject(seen) => {
+      if @groups.any((_, group) => group.subject_ids.has(seen.id)) { return false }
+      if @calendar.any((_, entry) => entry.details.work.subject_id == seen.id) { return false }
+      return @subjects.swap_remove(seen.id) is not none
+    }
+  }
+
+  true
+}
+
+fn Model.place(edit self, id: Str, entry: Entry, reason: Remark?) -> Bool {
+  if @problem(id, entry) is not none { return false }
+  if not @overloads(id, entry).is_empty() {
+    @asked[id] = Asked { entry, reason: reason else return false }
+    return true
+  }
+
+  is_approved =
+    @calendar.get(id) is some(was) and was.is_approved and was.details.work == entry.details.work
+  @forget(id)
+  @calendar[id] = Entry { ..entry, is_approved }
+  true
+}
+
+fn Model.forget(edit self, id: Str) {
+  _ = @calendar.swap_remove(id)
+  _ = @asked.swap_remove(id)
+}
+
+pub fn Model.latest(self, id: Str) -> Entry? { @asked.get(id)?.entry else try @calendar.get(id) }
+pub fn Model.term(self, id: Str) -> Term { @terms.get(id) else panic("no term is removed") }
+
+// Leaves out the assignment `except`.
+pub fn Model.works(self, term_id: Str, except: Str = "") -> List<Work> {
+  var found = List<Work>()
+  for id, entry in @calendar {
+    if entry.term_id == term_id and id != except { found.push(entry.details.work) }
+  }
+
+  found
+}
+
+pub fn Model.groups_by_name(self) -> List<Group> { @groups.values().sorted_by(it => it.name[..]) }
+
+fn Model.overloads(self, id: Str, entry: Entry) -> List<Overload> {
+  after = @works(entry.term_id, except: id) + [entry.details.work]
+  by_hand.overloads(@term(entry.term_id), @groups_by_name(), @works(entry.term_id), after)
+}
+
+fn Model.problem(self, id: Str, entry: Entry) -> Text? {
+  work = entry.details.work
+  if not @subjects.has(work.subject_id) { return "That subject has been removed." }
+  problem = try date_problem(@term(entry.term_id), @today, @calendar.get(id)?.details.work, work)
+  Text(problem.message)
+}
+
+fn date_problem(term: Term, today: Date, current: Work?, work: Work) -> DateProblem? {
+  if [work.start, work.due].any(day => day < term.first_day or day > term.last_day) {
+    return :outside_term
+  }
+
+  if work.due <= work.start { return :due_too_soon }
+  if by_hand.nights_for(term, work).is_empty() { return :no_nights }
+  if current?.due != work.due and not by_hand.is_open(term, work.due, term.school_days) {
+    return :no_school
+  }
+
+  match current {
+    _ if work.start >= today => none
+    some(was) if was.start == work.start => {
+      is_harder = work.due < was.due or work.minutes > was.minutes
+      if is_harder or work.subject_id != was.subject_id { :already_begun } else { none }
+    }
+    else => :start_has_passed
+  }
+}
+
+fn Model.could_be_term(self, id: Str, term: Term) -> Bool {
+  @terms.all(
+    (other_id, other) => other_id == id
+      or other.last_day < term.first_day
+      or term.last_day < other.first_day
+  )
+    and @works(id).all(work => {
+      term.first_day <= work.start
+        and work.due <= term.last_day
+        and not by_hand.nights_for(term, work).is_empty()
+    })
+}
+
+fn Model.has_subjects_of(self, group: Group) -> Bool {
+  group.subject_ids.all(id => @subjects.has(id))
+}
+
+fn Model.is_waiting(self, seen: ShownRequest) -> Bool {
+  @request(seen.id) == seen and seen.refusal is none
+}
+
+pub fn Model.request(self, id: Str) -> ShownRequest? {
+  Asked { entry, reason, refusal } = try @asked.get(id)
+  problem = @problem(id, entry)
+  ShownRequest {
+    id,
+    teacher: entry.teacher.shown,
+    term_id: entry.term_id,
+    details: entry.details,
+    subject: @subjects.get(entry.details.work.subject_id)?.name else "Removed subject",
+    reason,
+    refusal,
+    current: @calendar.get(id)?.details.work,
+    overloads: if problem is none { @overloads(id, entry) } else { [] },
+    problem,
+  }
+}
