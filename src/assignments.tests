@@ -7,6 +7,7 @@ import ../share/plan { ListedTerm }
 import ../share/work { work_in }
 import ./calendar
 import ./main { play }
+import ./races { Lag }
 import ./school { busy_school, moving, open_school }
 import ./subjects
 import ./terms
@@ -50,16 +51,17 @@ test "an overload is refused, even a coordinator's, and work isn't counted again
   })
 }
 
-test "six saves race for a night that has room for two" {
+test "six saves race for a night that has room for two" (lags: [Lag; 6]) {
   play(() => {
     simulate(only: [], () => {
       school = open_school()
       quiz = Details { title: "Quiz", work: work_in(school.english, 2, 3, 25) }
       teachers = [school.ann, school.bo, school.cora]
-      replies = tasks.map_index(
-        6,
-        i => teachers[i % 3].post_call(Server.assignments.add(school.term_id, quiz, none)),
-      )
+      replies = tasks.map_index(6, i => {
+        wait(1ms * lags[i])
+        teachers[i % 3].post_call(Server.assignments.add(school.term_id, quiz, none))
+      })
+
       expect replies.count(reply => reply.status() == 200) == 2 and school.titles().size == 2
     })
   })

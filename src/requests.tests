@@ -9,6 +9,7 @@ import ../share/work { work_in }
 import ./assignments
 import ./main { play }
 import ./placing { fill_in }
+import ./races { Lag }
 import ./school { School, busy_school, moving, open_school }
 import ./terms
 
@@ -91,14 +92,18 @@ test "a request isn't approved on stale figures, or after its start date" {
   })
 }
 
-test "of an approval and a refusal at the same moment, just one counts" {
+test "of an approval and a refusal at the same moment, just one counts" (lags: [Lag; 2]) {
   play(() => {
     simulate(only: [], () => {
       school = open_school()
       _ = school.ask(school.ann, "Epic", work_in(school.english, 2, 3, 90))
       seen = Seen.of(first_waiting(school))
       answers = [Server.requests.approve(seen), Server.requests.decline(seen, "No")]
-      worked = tasks.map_index(2, i => school.cora.post_call(answers[i]).status() == 200)
+      worked = tasks.map_index(2, i => {
+        wait(1ms * lags[i])
+        school.cora.post_call(answers[i]).status() == 200
+      })
+
       expect worked[0] != worked[1] and school.titles().has("Epic") == worked[0]
     })
   })
