@@ -61,13 +61,33 @@ pub fn read_request(user_id: Str, rank: Int, stored: Private<Request>) -> read R
 pub data OpenRequest { id: Text, teacher_id: Text, request: Request }
 
 pub fn visible_requests(db: State, user_id: Str, rank: Int) -> List<OpenRequest> {
-  db.requests.all().to_list().filter_map(((id, stored)) => {
-    some(OpenRequest {
-      id,
-      teacher_id: stored.owner,
-      request: try read_request(user_id, rank, stored),
-    })
-  })
+  claim if not roles.is_coordinator(rank) {
+    result == requests_by(db, user_id).filter_map(row => open_row(user_id, rank, row))
+  }
+
+  rows = db.requests.all().to_list()
+  proof skips_colleagues(rows, user_id, rank)
+  rows.filter_map(row => open_row(user_id, rank, row))
+}
+
+pub type RequestRow = (Text, Private<Request>)
+
+fn open_row(user_id: Str, rank: Int, row: RequestRow) -> OpenRequest? {
+  (id, stored) = row
+  OpenRequest { id, teacher_id: stored.owner, request: try read_request(user_id, rank, stored) }
+}
+
+pub spec fn requests_by(db: State, user_id: Str) -> List<RequestRow> {
+  db.requests.entries().filter(row => row.1.owner == user_id)
+}
+
+proof fn skips_colleagues(rows: [RequestRow], user_id: Str, rank: Int) {
+  claim if not roles.is_coordinator(rank) {
+    rows.filter_map(row => open_row(user_id, rank, row))
+      == rows.filter(row => row.1.owner == user_id).filter_map(row => open_row(user_id, rank, row))
+  }
+
+  if rows.size > 0 { skips_colleagues(rows[..rows.size - 1], user_id, rank) }
 }
 
 pub fn own_requests(db: State, user: User) -> List<OpenRequest> {
