@@ -1,4 +1,4 @@
-import calls { Seen }
+import calls { Edit, Seen }
 import server/access_test { Customer }
 import server/scenarios { anonymous }
 import server/two_worlds
@@ -11,7 +11,7 @@ import ./calendar
 import ./main { play }
 import ./people { invited }
 import ./requests
-import ./school { open_school }
+import ./school { moving, open_school }
 import ./terms
 
 // This finds each export by itself, and fails if a teacher can change what's another's, see what
@@ -59,6 +59,27 @@ test "a colleague can't tell that a teacher has made a request, or that it was d
       epic = Seen.of(school.cora.send(Server.requests.waiting())[0])
       school.cora.post_call(Server.requests.decline(epic, "Too long."))
     })
+  })
+}
+
+test "a colleague can't tell that a teacher has asked to change work that's on the calendar"
+    with scenarios {
+  set_time_limit(5m)
+  two_worlds.run(play, worlds => {
+    school = open_school()
+    essay = Details { title: "Essay", work: work_in(school.english, 1, 5, 100) }
+    id = school.assign(school.ann, essay.title, essay.work)
+    rushed = Details { title: "Epic", work: work_in(school.english, 1, 2, 100) }
+    _ = worlds.secretly(owner: school.ann, outsiders: [school.bo], () => {
+      school.ann.post_call(Server.assignments.update(id, Edit.of(essay, rushed), "Please"))
+    })
+
+    // Bo guesses both what's on the calendar and what was asked for.
+    for guess in [essay, rushed] {
+      _ = school.bo.post_call(moving(id, guess, essay.work))
+      _ = school.bo.post_call(Server.assignments.remove(id, Seen.of(guess)))
+      _ = school.bo.post_call(Server.requests.withdraw(id, Seen.of(guess)))
+    }
   })
 }
 

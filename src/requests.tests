@@ -4,7 +4,7 @@ import tasks
 import test_tabs { css }
 import server/scenarios { kill, start, wait }
 import ../share/plan { ListedTerm }
-import ../share/term { spring }
+import ../share/term { Term, march, spring }
 import ../share/work { work_in }
 import ./assignments
 import ./main { play }
@@ -126,6 +126,17 @@ test "a request goes when its assignment or its term does" {
     })))
 
     expect school.ann.send(Server.requests.mine()).is_empty()
+  })
+}
+
+test "removing a term leaves the other terms' requests" {
+  play(() => {
+    school = open_school()
+    _ = school.ask(school.ann, "Epic", work_in(school.english, 2, 3, 90))
+    term = Term { name: "Next", first_day: march(29), last_day: march(31) }
+    id = school.cora.send(Server.terms.add(term))
+    school.cora.send(Server.terms.remove(Seen.of(ListedTerm { id, term })))
+    expect school.ann.send(Server.requests.mine()).map(it => it.details.title) == ["Epic"]
   })
 }
 
