@@ -1,7 +1,7 @@
 // A teacher chooses dates on the page.
 import test_tabs { BrowserTab, css }
 import server/scenarios { becomes_true, wait }
-import ../share/term { march }
+import ../share/term { Term, march }
 import ../share/work { work_in }
 import ./main { play }
 import ./school { busy_school }
@@ -111,5 +111,36 @@ test "the preview of an edit leaves out the assignment's old place" with test_ta
     tab.type("Due date", "2027-03-15")
     expect tab.texts(css(".preview strong")) == ["Scientists"]
     expect tab.texts(css(".pile"))[..7] == ["26", "26", "50", "50", "25", "25", ""]
+  })
+}
+
+test "a later term is judged and previewed by its own limit and work" with test_tabs {
+  play(() => {
+    school = busy_school()
+    next = Term { name: "Next", first_day: march(29), last_day: march(31), nightly_limit: 20 }
+    tab = school.ann.open_tab("/assignments?term={school.cora.send(Server.terms.add(next))}")
+    tab.click("New assignment")
+    fill_in(tab, "Collage", "Art", 29, 31, 41)
+    expect tab.texts(css(".overloads li"))
+      == ["Artists (12 students): 1 night over, reaching 21 min on Mon, Mar 29"]
+    tab.type("Minutes in all", "40")
+    tab.click("Put on the calendar")
+
+    tab.click("Edit Collage")
+    tab.type("Due date", "2027-03-30")
+    tab.type("Or tell the coordinator why it can't move", "It's for the show.")
+    tab.click("Ask for approval")
+    cora = school.cora.open_tab("/approvals")
+    expect cora.texts(css(".pile")) == ["40", "", ""] and cora.texts(css(".pile.over")) == ["40"]
+  })
+}
+
+test "overdue work is only offered due dates that are still to come" with test_tabs {
+  play(() => {
+    school = busy_school()
+    wait(24h * 7)
+    tab = school.ann.open_tab("/assignments")
+    tab.click("Edit Essay")
+    expect tab.texts(css(".month button")).join(" ") == "9 15 16 17 18 19 22 23 24 25 26"
   })
 }
