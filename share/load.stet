@@ -36,8 +36,6 @@ pub fn nightly(group: Group, works: [Work], nights: [Date]) -> List<Int> {
 
   var totals = List.filled(nights.size, 0)
   for work in works {
-    invariant totals.size == nights.size
-
     if group.takes(work.subject_id) { totals = add_each(totals, work.spread(nights)) }
   }
 
@@ -246,7 +244,6 @@ pub proof fn names_every_overload(
     }
   }
 
-  prove every g, each in room.groups { each.holds(work, nights) == not change.overloads(groups[g]) }
   filter_same(
     range_list(0, groups.size),
     g => not room.groups[g].holds(work, nights),
@@ -261,12 +258,6 @@ pub proof fn names_every_overload(
         change.is_told_for(groups[g], warning)
       }
     }
-  } by {
-    filter_same(
-      range_list(0, nights.size),
-      i => each.others[i] + added[i] > each.ceilings[i],
-      i => change.pushes_over(groups[g], i),
-    )
   }
 }
 
@@ -285,15 +276,4 @@ pub proof fn order_is_ignored(
   require b.is_for(a.nights, limit, groups, b_others, b_all)
   require is_permutation(a_others, b_others) and is_permutation(a_all, b_all)
   claim identical(a, b)
-
-  prove every group in groups {
-    every i in 0..a.nights.size {
-      minutes_on(group, a_others, a.nights, i) == minutes_on(group, b_others, a.nights, i)
-        and minutes_on(group, a_all, a.nights, i) == minutes_on(group, b_all, a.nights, i)
-    }
-  }
-
-  prove every g in 0..groups.size { a.groups[g].others == b.groups[g].others }
-  prove every g in 0..groups.size { a.groups[g].ceilings == b.groups[g].ceilings }
-  prove every g in 0..groups.size { identical(a.groups[g], b.groups[g]) }
 }

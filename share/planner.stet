@@ -162,10 +162,6 @@ pub fn Planner.nearest_due(self, work: Work) -> Date? {
   var best: Date? = none
   days = @term.days()
   for at, due in days {
-    invariant if best is some(found) {
-      at > 0 and found <= days[at - 1] and @fits(Work { ..work, due: found })
-    }
-
     invariant every i in 0..at {
       if @fits(Work { ..work, due: days[i] }) {
         best is some(found) and is_as_near(found, days[i], to: work.due)
@@ -174,10 +170,6 @@ pub fn Planner.nearest_due(self, work: Work) -> Date? {
 
     if best is some(found) and days_apart(found, work.due) < days_apart(due, work.due) { continue }
     if @fits(Work { ..work, due }) { best = due }
-  }
-
-  prove every due: Date {
-    if @fits(Work { ..work, due }) { days.has(due) }
   }
 
   best

@@ -43,21 +43,10 @@ proof fn leaves_own_requests(before: State, after: State, user_id: Str) {
 
   (old_rows, new_rows) = (access.requests_by(before, user_id), access.requests_by(after, user_id))
   prove every row in old_rows { identical(after.requests.row(row.0), some(row.1)) }
-  prove every row in old_rows {
-    any other in after.requests.entries() { identical(other, row) }
-  }
-
-  prove every row in old_rows {
-    any other in new_rows { identical(other, row) }
-  }
 
   prove every row in new_rows { identical(before.requests.row(row.0), some(row.1)) }
   prove every row in new_rows {
     any other in before.requests.entries() { identical(other, row) }
-  }
-
-  prove every row in new_rows {
-    any other in old_rows { identical(other, row) }
   }
 
   same_members_sorted(old_rows, new_rows, (a, b) => a.0 < b.0)

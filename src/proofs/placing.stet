@@ -18,9 +18,6 @@ proof fn lists_every_group(db: State, all: [ListedGroup], change: Change) {
 
   claim db.spares_every_group(change)
     == (every group in all.map(it => it.group) { not change.overloads(group) })
-
-  prove db.spares_every_group(change)
-    == (every listed in all { not change.overloads(listed.group) })
 }
 
 // Saving work that there's room for overloads nobody.
@@ -45,8 +42,6 @@ pub proof fn saving_overloads_nobody(before: State, after: State, id: Str, saved
   prove every group: Group {
     if made.overloads(group) { foreseen.overloads(group) }
   }
-
-  prove after.spares_every_group(made)
 }
 
 proof fn leaves_other_work(before: State, after: State, term_id: Str, id: Str) {
@@ -119,13 +114,6 @@ proof fn judge_alike(
   require edited == id or (edited is none and every it in saved { it.id != id })
   claim identical(page, server)
 
-  permutation_has_same_items(shown, saved)
-  prove if page.current is some(work) { saved.has(Placed { id, work }) }
-  prove if server.current is some(work) {
-    saved.has(Placed { id, work }) and shown.has(Placed { id, work })
-  }
-
-  prove page.current == server.current
   filter_same(shown, it => it.id != edited, it => it.id != id)
   permutation_filter(shown, saved, it => it.id != id)
   permutation_map(shown, saved, it => it.work)
