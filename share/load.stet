@@ -223,6 +223,7 @@ spec fn Change.is_told_for(self, group: Group, warning: Overload) -> Bool {
     }
 }
 
+// The warning for `work` is exactly what putting it beside `others` would do.
 pub proof fn names_every_overload(
   room: Room,
   change: Change,

@@ -14,6 +14,10 @@ pub data Secret { id: Text, request: Private<Request>? }
 
 // Returns false if `user` may see that request, as it was or as it would be.
 fn change_secret(edit db: State, user: User, secret: Secret) -> Bool {
+  spec is_own =
+    (old db).requests.row(secret.id)?.owner == user.id or secret.request?.owner == user.id
+  claim result == not (is_own or roles.is_coordinator(user.role))
+  claim if result { identical(db.requests.row(secret.id), secret.request) }
   claim if result {
     identical(access.requests_by(db, user.id), access.requests_by(old db, user.id))
   }

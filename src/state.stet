@@ -62,6 +62,8 @@ pub fn State.assignments_in(self, term_id: Str) -> List<(Text, SavedAssignment)>
   claim result == @assignments.entries().filter(row => row.1.term_id == term_id)
 
   rows = @assignments.all_with_key(it => it.term, term_id).to_list()
+
+  // The two lists have the same rows, and both are in the order of their ids.
   spec wanted = @assignments.entries().filter(row => row.1.term_id == term_id)
   prove every row in rows {
     @assignments.row(row.0) == row.1 and row.1.term_id == term_id
