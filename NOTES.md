@@ -17,7 +17,7 @@ The brief doesn't settle these. Each says what the app does for now.
 2. Every assignment lies inside its term, and has at least one school night.
 3. Nobody moves or rewrites someone else's assignment, or puts one in their name. An approval puts on the calendar just what its teacher asked for.
 4. Only its teacher or a coordinator removes an assignment.
-5. No assignment takes a group over the nightly limit, or further over it, unless a coordinator approves it.
+5. No assignment takes a group over the nightly limit, or further over it, unless a coordinator approves it. An approval answers a request that is waiting, and lets off only that one save.
 6. Only a coordinator approves or declines a request.
 7. Only a coordinator changes the terms, their limits, the subjects and the groups.
 8. A request, its reason and its reply are seen only by its teacher and the coordinators.
@@ -25,9 +25,9 @@ The brief doesn't settle these. Each says what the app does for now.
 
 ## Other rules
 - A night that's exactly at the limit isn't over it.
-- An assignment is due on a school day, and can't start in the past. "Today" is the date in the term's time zone.
+- An assignment is due on a school day, and can't start in the past. "Today" is the date in the term's time zone. An assignment may keep a due date on which a later change to the term has left no school.
 - Once its start date has passed, an assignment can be renamed, given more time or given fewer minutes. For any other change it needs a new start date, since the extra work would otherwise be counted on nights that have gone.
-- The suggested due date is the nearest one that fits, earlier or later. Of two that are equally near, it's the later. If none fits, the app looks for a later start with the same number of days.
+- The suggested due date is the nearest one that fits, earlier or later. Of two that are equally near, it's the later. If none fits, the app looks for the first later school day on which it could start, with the same number of days.
 - A request needs a reason, and doesn't count toward anyone's load. If it's a change to an assignment, that stays where it was until the change is approved.
 - A request can't be approved once its dates are no longer allowed, or if the overload has changed since the coordinator saw it.
 - An approval covers one subject, pair of dates and total. Renaming the assignment keeps it.

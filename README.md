@@ -12,27 +12,43 @@ Open http://127.0.0.1:8081, and sign in with those details as the first coordina
     stet accept                       # records the saved types, after they change
 
 ## What's proved, and what's tested
-**Proved, for every input:**
-- An assignment that has a school night is spread so that its minutes add up exactly. Its nights differ by a minute at most, the earliest get the leftovers, and no other night gets any.
-- A group's load on a night is the sum of the work in its subjects.
-- The planner gives a warning exactly when some group's night would end up over the limit and heavier than it is now.
-- A suggested due date fits, no day of the term that fits is nearer, and one is suggested whenever one exists.
+**Proved of the arithmetic, for every input:**
+- The school nights are exactly the term's dates that are on a ticked weekday and in no break, and likewise the school days.
+- An assignment that has a school night is spread so that its minutes add up exactly. Its nights differ by a minute at most, the earliest dates get the leftovers, and no other night gets any.
+- The load that's worked out for the heat map is, for each group and night, the sum of the term's work in that group's subjects.
+- Dates are accepted exactly when NOTES.md allows them, including those of work that has begun.
+- A warning names exactly the groups and nights that would end up over the term's limit and heavier than they are now, with their totals.
+- A suggested due date fits, no date that fits is nearer, a tie goes to the later, and one is suggested whenever one exists.
+- A suggested later start is the first school day from which the same subject, minutes and number of days fit, and one is found whenever one exists.
 
-**Proved, for every change that the server can make:**
-- Nobody moves or rewrites someone else's assignment, except that a coordinator can put on the calendar just what its teacher asked for. Only its teacher or a coordinator removes one.
+**Proved, for every change that the server can make,** and also checked on every save:
+- Saving an assignment never takes a group over the limit or further over it, unless a coordinator is approving a request that was waiting for just that work. A change to the setup still can (see NOTES.md).
+- Nobody moves or rewrites someone else's assignment, except by such an approval. Only its teacher or a coordinator removes one.
 - Only a coordinator marks work as approved, declines a request, or changes the terms, limits, subjects and groups.
+- No assignment is left outside its term or with no school night, and no term or subject is removed while an assignment or a group uses it.
 
-**Checked on every save, but not proved:** no unapproved assignment takes a group over the limit or further over it, every assignment has a school night in its term, and a subject that's in use exists.
+**Proved of today's queries and mutations:**
+- The plan that's sent to the page has the saved term, every group and each of the term's assignments. The planner that's made from it is the one that the server judges a save by, as long as the rows and the date haven't changed.
+- A new assignment is accepted exactly when its term and subject exist, its dates are allowed, and it either fits or has a reason. It's saved as it was entered, on the calendar if it fits and otherwise as a request, and no other assignment changes. The same goes for an edit, once it's been found to be the teacher's own and not stale.
+- An approval saves the work that the coordinator saw, and only while its overloads are those that they saw.
+- Whether a colleague has a request, and what it says, makes no difference to what a teacher gets from the calendar, the editor, their own requests or the menu's counts, even in a refusal.
+
+**Where the proofs stop.** They cover calls that don't panic. They trust Stet's store and sign-in, and take "today" from a function that's only tested. They end at the values that the page is given, and don't cover what it draws. A query that's added later needs its own proof in src/secrecy.stet.
+
+**Checked on every save, but not proved:** a request has the same teacher as its assignment, and only a coordinator sets someone else's name.
 
 **Only tested:**
-- Which dates are school nights, how a tie between due dates is broken, and which groups and nights a warning names.
-- That the proved functions are given the right rows, and that allowed work is really saved.
-- That requests stay secret. The one function through which exports read them is proved to answer only for their teacher or a coordinator, but that it's given the real user is tested.
-- Everything on the page, and what happens with races, stale screens, lost replies and restarts.
+- That today is the date in the term's time zone, and that terms don't overlap.
+- That a teacher's own work is found for an edit, that a rename keeps an approval, and that allowed approvals, refusals, withdrawals, removals and setup changes go through.
+- That no mutation gives a request away.
+- Everything on the page, including which plan and assignment it hands to the planner, and the totals of the stacked bars, which it adds up itself.
+- Races, stale screens, lost replies and restarts.
+
+src/long_runs.tests draws runs of 200 steps over about a month, and after each step compares the server with the plain model in src/model.tests. src/races.tests sends calls at the same moment, and checks that some order of them in that model explains the outcome.
 
 ## The code
 - share/ has the arithmetic, which both sides use. Read work.stet, load.stet and planner.stet, in that order.
-- src/ is the server. state.stet has the saved data, rules.stet what every change has to keep to, and access.stet who may do what. Most of its .tests files open the real page against the real server.
+- src/ is the server. state.stet has the saved data, rules.stet what every change has to keep to, and access.stet who may do what. placing.stet judges work by the saved rows, and its lemmas are in src/proofs/. Most of its .tests files open the real page against the real server.
 - site/ is the page, which starts in site/src/app.stet.
 
 The page uses Stet's look, data tables, dialogs, toasts, tabs, tooltips and comboboxes. Stet has no part for charts, so those and the calendar of due dates are drawn here. The heat map isn't an extra/data_table, since it has a column for every night, has nothing to sort, and has to line up with the bar chart.
