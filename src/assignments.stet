@@ -33,6 +33,7 @@ export mutation add(
   reason: Remark?,
 ) -> Text {
   spec wanted = SavedAssignment { teacher_id: user.id, term_id, details }
+  claim if succeeds { (old db).assignments.row(result) is none }
   claim if succeeds { is_saved_as_entered(old db, db, result, wanted, reason) }
   claim if succeeds { is_acceptable(old db, tx.now, result, wanted, reason) }
   claim if fails {
