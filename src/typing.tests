@@ -1,6 +1,8 @@
 // What someone has entered in a form stays there until they save it or cancel.
 import test_tabs { BrowserTab, css }
-import server/scenarios
+import server/scenarios { wait }
+import ../share/term { march }
+import ../share/work { work_in }
 import ./main { play }
 import ./placing { fill_in }
 import ./school { open_school }
@@ -83,5 +85,67 @@ test "a group's subjects outlast a reload, until it's saved or canceled" with te
     tab.click(opener)
     expect tab.is_visible("Remove: Biology")
       == (opener == "Edit Artists" and ending == "Save group")
+  })
+}
+
+// ## Drawn visits to the editor
+
+type Day = Int where 1 <= it <= 26
+type Place = Int where 0 <= it < 20
+
+// Each way in which the editor can change under what's been entered.
+type Event =
+  | clear_minutes
+  | make_light
+  | make_heavy
+  | type_due(Day)
+  | pick_day(Place)
+  | take_suggestion
+  | change_limit(is_generous: Bool)
+  | detour(Detour)
+
+type Events = List<Event> where it.size <= 6
+
+fn entries(tab: BrowserTab) -> List<Text> {
+  ["Title", "Subject", "Minutes in all", "Start date", "Due date"].map(field => tab.value(field))
+}
+
+test "nothing that happens in the editor loses an entry" (is_new: Bool, events: Events)
+    with test_tabs {
+  set_time_limit(5m)
+  play(() => {
+    school = open_school()
+    id = school.assign(school.ann, "Essay", work_in(school.english, 1, 5, 40))
+    tab = school.ann.open_tab(if is_new { "/assignments/new" } else { "/assignments/{id}/edit" })
+    fill_in(tab, "Poems", "English", 2, 3, 90)
+    tab.type(reason_field, "The poet visits.")
+
+    for event in events {
+      match event {
+        :clear_minutes => tab.type("Minutes in all", "")
+        :make_light => tab.type("Minutes in all", "9")
+        :make_heavy => tab.type("Minutes in all", "300")
+        :type_due(day) => tab.type("Due date", "{march(day)}")
+        :pick_day(place) => if tab.texts(css(".month button")).get(place) is some(day) {
+          tab.click(css(".month button[aria-label*='Mar {day}:']"))
+        }
+        :take_suggestion => if tab.is_visible(css(".verdict button")) {
+          tab.click(css(".verdict button"))
+        }
+        :change_limit(is_generous) => {
+          school.set_limit(if is_generous { 600 } else { 60 })
+          wait(5s)
+        }
+        :detour(detour) => {
+          before = entries(tab)
+          take_detour(tab, detour)
+          expect entries(tab) == before
+        }
+      }
+    }
+
+    // No limit has room for this, so the reason is asked for again.
+    fill_in(tab, "Poems", "English", 2, 3, 601)
+    expect tab.value(reason_field) == "The poet visits."
   })
 }
