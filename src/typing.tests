@@ -21,6 +21,33 @@ test "a teacher's reason is still there after they retype the minutes" with test
   })
 }
 
+test "a reason that's too long is refused, and stays to be shortened" with test_tabs {
+  play(() => {
+    tab = open_school().ann.open_tab("/assignments/new")
+    fill_in(tab, "Poems", "English", 2, 3, 90)
+    tab.type(reason_field, "x".repeat(501))
+    tab.click("Ask for approval")
+    expect tab.texts(css(".field-error")) == ["Give a reason, in up to 500 characters."]
+    expect tab.value(reason_field).size == 501
+  })
+}
+
+test "a reason that's out of sight doesn't ask for an overload that the teacher hasn't seen"
+    with test_tabs {
+  play(() => {
+    school = open_school()
+    tab = school.ann.open_tab("/assignments/new")
+    fill_in(tab, "Poems", "English", 2, 3, 90)
+    tab.type(reason_field, "The poet visits.")
+    tab.type("Minutes in all", "40")
+    tab.set_network(:late_request(2s))
+    tab.click("Put on the calendar")
+    _ = school.assign(school.bo, "Sketch", work_in(school.art, 2, 3, 40))
+    wait(10s)
+    expect tab.screen().contains("That would take Artists over the limit.")
+  })
+}
+
 type Detour = reload | look_at_calendar
 
 fn take_detour(tab: BrowserTab, detour: Detour) {

@@ -1,5 +1,7 @@
 // An assignment's fields, with what they'd do to the students' evenings.
 import editing { Draft }
+import form_state
+import time { Date }
 import ../../../share/plan { Details, Plan }
 import ../../../share/planner { Planner }
 import ../../../share/work { Work }
@@ -8,8 +10,11 @@ import ../layout { Field }
 import ./due_picker { DuePicker }
 import ./verdict { Verdict }
 
-// `id` is none for a new assignment. `reason` is that of an earlier request, if any.
+// This goes in the form #assignment. `id` is none for a new assignment. `reason` is that of an
+// earlier request, if any.
 pub view Editor(edit draft: Draft<Details>, plan: Plan, id: Text?, reason: Str = "", on.cancel) {
+  var typed_reason: Text? = none
+  live latest_reason = @typed_reason else Text(reason)
   live planner = plan.planner(id)
   live work = @draft.work.value()
   live needs_approval = @work is some(work)
@@ -21,19 +26,29 @@ pub view Editor(edit draft: Draft<Details>, plan: Plan, id: Text?, reason: Str =
       <Fields draft={edit @draft} plan={plan}/>
       <div id="verdict" role="status">
         if @work is some(work) {
-          <Verdict planner={@planner} work={work} on.accept={@draft.work.set(value)}/>
+          <Verdict
+            planner={@planner}
+            work={work}
+            on.accept={await enter_dates(value.start, value.due)}
+          />
         }
       </div>
-      // Without this field no reason is sent, so the server refuses an overload that the teacher
-      // hasn't seen.
-      if @needs_approval {
-        <div>
-          <label>
-            "Or tell the coordinator why it can't move"
-            <textarea name="reason" value={reason} required></textarea>
-          </label>
-        </div>
-      }
+      // This is hidden and not removed, so that a reload can put its text back.
+      <div hidden={not @needs_approval}>
+        <label>
+          "Or tell the coordinator why it can't move"
+          <textarea
+            value={@latest_reason}
+            on.input={@typed_reason = value}
+            required={@needs_approval}
+          ></textarea>
+        </label>
+        // Without this field no reason is sent, so the server refuses an overload that the teacher
+        // hasn't seen.
+        if @needs_approval {
+          <input type="hidden" name="reason" value={@latest_reason}/>
+        }
+      </div>
       <div class="row">
         <button class="primary">
           if @needs_approval { "Ask for approval" } else { "Put on the calendar" }
@@ -53,6 +68,13 @@ pub view Editor(edit draft: Draft<Details>, plan: Plan, id: Text?, reason: Str =
   </div>
 }
 
+// After a reload or Back, the page only puts a form's entries back if all of them came through its
+// fields. So a click mustn't set the draft itself.
+fn enter_dates(start: Date, due: Date) {
+  await form_state.enter("assignment", "start", "{start}")
+  await form_state.enter("assignment", "due", "{due}")
+}
+
 view DueDates(edit draft: Draft<Work>, planner: Planner) {
   <section class="card stack">
     <header class="row">
@@ -61,7 +83,7 @@ view DueDates(edit draft: Draft<Work>, planner: Planner) {
       <span class="status danger">"Overloads a group"</span>
     </header>
     if work_so_far(@draft) is some(work) {
-      <DuePicker planner={planner} work={work} on.pick={@draft.due.set(value)}/>
+      <DuePicker planner={planner} work={work} on.pick={await enter_dates(work.start, value)}/>
     } else {
       <p class="empty">
         "Enter a subject, the minutes and a start date, to see which days have room."
@@ -92,7 +114,7 @@ view Fields(edit draft: Draft<Details>, plan: Plan) {
     <Field label="Minutes in all" type="number" value={edit @draft.work.minutes} required/>
   </div>
   <div class="fields">
-    <Field label="Start date" type="date" value={edit @draft.work.start} required/>
-    <Field label="Due date" type="date" value={edit @draft.work.due} required/>
+    <Field label="Start date" name="start" type="date" value={edit @draft.work.start} required/>
+    <Field label="Due date" name="due" type="date" value={edit @draft.work.due} required/>
   </div>
 }

@@ -30,6 +30,7 @@ view NewAssignmentForm(plan: Plan) {
   })
 
   <form
+    id="assignment"
     edits={edit @draft}
     key={plan.term_id}
     on.submit={
@@ -48,6 +49,7 @@ view EditAssignmentScreen(id: Text) at "/assignments/{id}/edit" in Shell {
   <title>"Edit assignment"</title>
   <Heading title="Edit assignment" plan={@opened.plan}/>
   <form
+    id="assignment"
     edits={edit @draft}
     key={id}
     on.submit={

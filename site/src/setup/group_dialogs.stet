@@ -1,4 +1,5 @@
 // The forms that add a group and change one.
+import drafts
 import editing { Draft }
 import text_search
 import widgets/combobox { MultiSelect, Option }
@@ -21,6 +22,7 @@ pub view NewGroupDialog(subjects: List<Subject>, on.close) {
       }
     >
       <h2>"New group"</h2>
+      <drafts.Autosave name="new group"/>
       <GroupFields draft={edit @draft} subjects={subjects} on.cancel={on.close()}/>
     </form>
   </Dialog>
@@ -39,6 +41,7 @@ pub view EditGroupDialog(listed: ListedGroup, subjects: List<Subject>, on.close)
       }
     >
       <h2>"Edit group"</h2>
+      <drafts.Autosave name="group {listed.id}"/>
       <GroupFields draft={edit @draft} subjects={subjects} on.cancel={on.close()}/>
     </form>
   </Dialog>
@@ -71,6 +74,15 @@ view GroupFields(edit draft: Draft<Group>, subjects: List<Subject>, on.cancel) {
   </div>
   <footer>
     <button class="primary">"Save group"</button>
-    <button type="button" class="ghost" on.click={on.cancel()}>"Cancel"</button>
+    <button
+      type="button"
+      class="ghost"
+      on.click={
+        form.reset()
+        on.cancel()
+      }
+    >
+      "Cancel"
+    </button>
   </footer>
 }

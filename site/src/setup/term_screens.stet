@@ -1,4 +1,5 @@
 // The forms that add a term and change one.
+import drafts
 import editing { Draft }
 import icons { Icon }
 import locale
@@ -25,6 +26,7 @@ view NewTermScreen() at "/setup/new-term" in Shell {
       router.push("/setup")
     }
   >
+    <drafts.Autosave name="term"/>
     <TermFields draft={edit @draft} zones={@zones}/>
   </form>
 }
@@ -45,6 +47,7 @@ view EditTermScreen(id: Text) at "/setup/terms/{id}" in Shell {
       router.push("/setup")
     }
   >
+    <drafts.Autosave name="term"/>
     <TermFields draft={edit @draft} zones={@zones}/>
   </form>
 }
@@ -80,7 +83,16 @@ view TermFields(edit draft: Draft<Term>, zones: List<Text>) {
   </fieldset>
   <footer>
     <button class="primary">"Save term"</button>
-    <button type="button" class="ghost" on.click={router.push("/setup")}>"Cancel"</button>
+    <button
+      type="button"
+      class="ghost"
+      on.click={
+        form.reset()
+        router.push("/setup")
+      }
+    >
+      "Cancel"
+    </button>
   </footer>
 }
 
