@@ -1,8 +1,10 @@
 import test_tabs { css }
 import server/scenarios
 import ../share/term { march, spring }
+import ../share/work { work_in }
 import ./account { signed_in }
 import ./main { play }
+import ./school { open_school }
 
 with scenarios
 
@@ -46,5 +48,21 @@ test "a term needs a real time zone, and can't share a day with another" {
     next = Term { name: "Next", first_day: march(26), last_day: march(31) }
     expect admin.send(Server.terms.add(next)) fails e and e.message == "Those dates overlap Spring."
     _ = admin.send(Server.terms.add(Term { ..next, first_day: march(27) }))
+  })
+}
+
+test "a coordinator is warned of a break that squeezes work over the limit, and may still save it"
+    with test_tabs {
+  play(() => {
+    school = open_school()
+    _ = school.assign(school.ann, "Mural", work_in(school.art, 15, 19, 240))
+    tab = school.cora.open_tab("/setup/terms/{school.term_id}")
+    expect not tab.is_visible(css(".verdict"))
+    tab.type("Through", "2027-03-17")
+    expect tab.texts(css(".overloads li"))
+      == ["Artists (12 students): 1 night over, reaching 240 min on Thu, Mar 18"]
+
+    tab.click("Save term")
+    expect school.ann.open_tab("/").texts(css(".heat.heat-over")) == ["240"]
   })
 }
