@@ -1,10 +1,13 @@
 import test_tabs { css }
 import server/scenarios
-import ../share/term { march, spring }
-import ../share/work { work_in }
+import ../share/by_hand
+import ../share/grade { Group }
+import ../share/term { Weekday, Weekdays, march, spring }
+import ../share/work { Work, work_in }
 import ./account { signed_in }
+import ./calendar
 import ./main { play }
-import ./school { open_school }
+import ./school { busy_school, open_school }
 
 with scenarios
 
@@ -65,4 +68,55 @@ test "a coordinator is warned of a break that squeezes work over the limit, and 
     tab.click("Save term")
     expect school.ann.open_tab("/").texts(css(".heat.heat-over")) == ["240"]
   })
+}
+
+type Limit = Int where 25 <= it <= 70
+
+// A break of two days that begins on one of these leaves each of `busy_school`'s assignments a
+// night, as long as there's homework on Mondays.
+type BreakStart = Int where 2 <= it <= 6
+
+test "the warning has each group that a changed term takes over its limit, or further over" (
+  old_limit: Limit,
+  new_limit: Limit?,
+  break_start: BreakStart?,
+  toggled: Weekdays,
+) with test_tabs {
+  set_time_limit(5m)
+  play(() => {
+    school = busy_school()
+    school.set_limit(old_limit)
+    tab = school.cora.open_tab("/setup/terms/{school.term_id}")
+    tab.type("Nightly limit, in minutes", "{new_limit else old_limit}")
+    for weekday in toggled.filter(it => it != :monday) { tab.click("{weekday.label} night") }
+    if break_start is some(day) {
+      tab.type("From", "{march(day)}")
+      tab.type("Through", "{march(day + 1)}")
+    }
+
+    warned = tab.texts(css(".overloads li"))
+    tab.click("Save term")
+    expect tab.address() == "/setup"
+
+    plan = school.cora.send(Server.calendar.plan(school.term_id)) else panic("the term exists")
+    (was, works) =
+      (Term { ..spring(), nightly_limit: old_limit }, plan.assignments.map(it => it.details.work))
+    expect warned == plan.groups.filter_map(it => warning_by_hand(it.group, works, was, plan.term))
+  })
+}
+
+fn warning_by_hand(group: Group, works: [Work], was: Term, now: Term) -> Text? {
+  (old_load, new_load) = (by_hand.dealt(was, group, works), by_hand.dealt(now, group, works))
+  var count = 0, most = 0, worst_night = now.first_day
+  for i, night in by_hand.school_nights(now) {
+    before = by_hand.school_nights(was).find(night).map(at => old_load[at]) else 0
+    (old_excess, excess) = (before - was.nightly_limit, new_load[i] - now.nightly_limit)
+    if excess <= 0 or (excess <= old_excess and new_load[i] <= before) { continue }
+    count += 1
+    if new_load[i] > most { (most, worst_night) = (new_load[i], night) }
+  }
+
+  if count == 0 { return none }
+  "{group.name} ({group.students} students): {count.with_noun("night", "nights")} over, "
+    + "reaching {most} min on {words.day(worst_night)}"
 }
