@@ -5,7 +5,7 @@ The brief doesn't settle these. Each says what the app does for now.
 - **Which nights are school nights?** The coordinator ticks them for each term, and a new term starts with Monday to Thursday. An assignment's nights run from its start date up to the night before it's due.
 - **May a coordinator approve their own assignment?** Yes, since a grade often has only one, who also teaches. They ask first, like anyone else.
 - **May a coordinator move a teacher's work?** No. They may remove it, as when a teacher has left.
-- **What if a lower limit, a new break or a new group puts a night over the limit?** The change is saved, the assignments stay, and the calendar shows that night in red.
+- **What if a lower limit, a new break or a new group puts a night over the limit?** The change is saved, the assignments stay, and the calendar shows that night in red. A break can squeeze four nights' work into one. The term's form says who'd be overloaded before it's saved, but a group's doesn't, and no teacher is told. The alternative is to refuse the change until the work has been moved or approved.
 
 ## Who may do what
 - **A visitor** can sign in or reset their password, and sees nothing else. Accounts are by invitation.

@@ -1,7 +1,7 @@
 // All that a teacher sees of one term.
 import time { Date }
 import ./grade { Group, Subject }
-import ./load { Change }
+import ./load { Change, HeavyNight, Overload }
 import ./planner { Placed, Planner }
 import ./term { Term }
 import ./work { Work }
@@ -71,6 +71,31 @@ pub fn Plan.loads(self) -> List<GroupLoad> {
     group: it.group,
     minutes: load.nightly(it.group, works, nights),
   })
+}
+
+// Returns the groups that would have a night over the limit if the term became `changed`, where
+// that night is heavier or further over than it is now. A lost night's minutes go to the others.
+pub fn Plan.overloads_under(self, changed: Term) -> List<Overload> {
+  (old_nights, old_loads, nights) = (@term.nights(), @loads(), changed.nights())
+  lowered_by = max(0, Int(@term.nightly_limit) - changed.nightly_limit)
+
+  var found = List<Overload>()
+  for g, charted in Plan { ..self, term: changed }.loads() {
+    var heavy = List<HeavyNight>()
+    for i, night in nights {
+      minutes = charted.minutes[i]
+      before = if old_nights.find(night) is some(at) { old_loads[g].minutes[at] } else { 0 }
+      if minutes > changed.nightly_limit and minutes + lowered_by > before {
+        heavy.push(HeavyNight { night, minutes })
+      }
+    }
+
+    if heavy.is_empty() { continue }
+    group = charted.group
+    found.push(Overload { group: group.name, students: group.students, nights: heavy })
+  }
+
+  found
 }
 
 // The planner for the assignment `id`, or for a new one.

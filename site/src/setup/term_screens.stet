@@ -6,8 +6,11 @@ import locale
 import router
 import text_search
 import widgets/combobox
+import ../../../share/plan { Plan }
 import ../../../share/term { Break, Term, Weekday, Weekdays }
+import ../../../src/calendar
 import ../../../src/terms
+import ../assignments/verdict { OverloadList }
 import ../layout { Field, Shell }
 
 view NewTermScreen() at "/setup/new-term" in Shell {
@@ -33,6 +36,7 @@ view NewTermScreen() at "/setup/new-term" in Shell {
 
 view EditTermScreen(id: Text) at "/setup/terms/{id}" in Shell {
   live saved = await Server.terms.one(id)
+  live plan = await Server.calendar.plan(id)
   live zones = await Server.terms.time_zones()
   var draft = Draft.of(@saved)
 
@@ -48,11 +52,11 @@ view EditTermScreen(id: Text) at "/setup/terms/{id}" in Shell {
     }
   >
     <drafts.Autosave name="term"/>
-    <TermFields draft={edit @draft} zones={@zones}/>
+    <TermFields draft={edit @draft} zones={@zones} saved_plan={@plan}/>
   </form>
 }
 
-view TermFields(edit draft: Draft<Term>, zones: List<Text>) {
+view TermFields(edit draft: Draft<Term>, zones: List<Text>, saved_plan: Plan? = none) {
   <div class="fields">
     <Field label="Name" value={edit @draft.name} placeholder="Spring term" required/>
     <Field label="First day" type="date" value={edit @draft.first_day} required/>
@@ -81,6 +85,11 @@ view TermFields(edit draft: Draft<Term>, zones: List<Text>) {
       </button>
     </div>
   </fieldset>
+  <div id="verdict" role="status">
+    if saved_plan is some(plan) and @draft.value() is some(changed) {
+      <OverloadWarning plan={plan} changed={changed}/>
+    }
+  </div>
   <footer>
     <button class="primary">"Save term"</button>
     <button
@@ -94,6 +103,17 @@ view TermFields(edit draft: Draft<Term>, zones: List<Text>) {
       "Cancel"
     </button>
   </footer>
+}
+
+view OverloadWarning(plan: Plan, changed: Term) {
+  live overloads = plan.overloads_under(changed)
+
+  if @overloads.is_empty() { return }
+  <div class="verdict too-much">
+    <strong>"This would overload {@overloads.size.with_noun("group", "groups")}."</strong>
+    <OverloadList overloads={@overloads}/>
+    <p>"You can still save it. The assignments keep their dates until their teachers move them."</p>
+  </div>
 }
 
 view ZoneField(edit zone: Draft<Text>, zones: List<Text>) {
