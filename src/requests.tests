@@ -189,6 +189,17 @@ test "a declined teacher reads why, and moves to a date that fits" with test_tab
   })
 }
 
+test "a teacher who is changing a request sees that it has been declined meanwhile" with test_tabs {
+  play(() => {
+    school = open_school()
+    id = school.ask(school.ann, "Epic", work_in(school.english, 2, 3, 90))
+    ann = school.ann.open_tab("/assignments/{id}/edit")
+    school.cora.send(Server.requests.decline(Seen.of(first_waiting(school)), "Not that week."))
+    wait(5s)
+    expect ann.is_visible("The coordinator says: Not that week.")
+  })
+}
+
 test "an assignment stays put while a change waits, and when that's withdrawn" with test_tabs {
   play(() => {
     school = busy_school()
