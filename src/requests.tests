@@ -200,6 +200,31 @@ test "a teacher who is changing a request sees that it has been declined meanwhi
   })
 }
 
+test "every screen from which a reply can be erased shows it, for as long as it stands"
+    with test_tabs {
+  set_time_limit(2m)
+  play(() => {
+    school = open_school()
+    draft = Details { title: "Epic", work: work_in(school.english, 2, 3, each(60, 61)) }
+    epic = Details { ..draft, work: work_in(school.english, 2, 3, 90) }
+
+    // With 60 minutes the request changes work that's on the calendar, and with 61 it's for new
+    // work.
+    id = school.ask(school.ann, draft.title, draft.work)
+    _ = school.ann.send(Server.assignments.update(id, Edit.of(draft, epic), "Please"))
+    ann = school.ann.open_tab("/assignments")
+    if each(false, true) { ann.click("Change Epic") }
+
+    school.cora.send(Server.requests.decline(Seen.of(first_waiting(school)), "No."))
+    if each(false, true) { ann.reload() } else { wait(5s) }
+    expect ann.is_visible("The coordinator says: No.")
+
+    _ = school.ann.send(Server.assignments.update(id, Edit.of(epic, epic), "Pretty please"))
+    wait(5s)
+    expect not ann.is_visible("The coordinator says: No.")
+  })
+}
+
 test "an assignment stays put while a change waits, and when that's withdrawn" with test_tabs {
   play(() => {
     school = busy_school()
