@@ -11,8 +11,8 @@ import ./placing
 import ./rules
 import ./state { Request, SavedAssignment, State }
 
-// What the editor starts from.
-pub data Opened { details: Details, reason: Text, plan: Plan }
+// What the editor starts from. A save erases the coordinator's refusal, so the editor shows that.
+pub data Opened { details: Details, reason: Text, refusal: Text?, plan: Plan }
 
 export query open(user: User, db: State, now: Now, id: Text) -> Opened {
   claim if succeeds {
@@ -20,8 +20,13 @@ export query open(user: User, db: State, now: Now, id: Text) -> Opened {
   }
 
   saved = access.own_version(db, user, id)
-  reason = access.own_request(db, user, id)?.reason else ""
-  Opened { details: saved.details, reason, plan: calendar.plan_of(db, user, now, saved.term_id) }
+  request = access.own_request(db, user, id)
+  Opened {
+    details: saved.details,
+    reason: request?.reason else "",
+    refusal: request?.refusal,
+    plan: calendar.plan_of(db, user, now, saved.term_id),
+  }
 }
 
 export mutation add(

@@ -7,12 +7,20 @@ import ../../../share/planner { Planner }
 import ../../../share/work { Work }
 import ../charts/preview { Preview }
 import ../layout { Field }
+import ../requests/request_summary { Refusal }
 import ./due_picker { DuePicker }
 import ./verdict { Verdict }
 
-// This goes in the form #assignment. `id` is none for a new assignment. `reason` is that of an
-// earlier request, if any.
-pub view Editor(edit draft: Draft<Details>, plan: Plan, id: Text?, reason: Str = "", on.cancel) {
+// This goes in the form #assignment. `id` is none for a new assignment. `reason` and `refusal` are
+// those of an earlier request, if any.
+pub view Editor(
+  edit draft: Draft<Details>,
+  plan: Plan,
+  id: Text?,
+  reason: Str = "",
+  refusal: Text? = none,
+  on.cancel,
+) {
   var typed_reason: Text? = none
   live latest_reason = @typed_reason else Text(reason)
   live planner = plan.planner(id)
@@ -33,6 +41,7 @@ pub view Editor(edit draft: Draft<Details>, plan: Plan, id: Text?, reason: Str =
           />
         }
       </div>
+      if refusal is some(reply) { <Refusal refusal={reply}/> }
       // This is hidden and not removed, so that a reload can put its text back.
       <div hidden={not @needs_approval}>
         <label>

@@ -62,6 +62,7 @@ view EditAssignmentScreen(id: Text) at "/assignments/{id}/edit" in Shell {
       plan={@opened.plan}
       id={id}
       reason={@opened.reason}
+      refusal={@opened.refusal}
       on.cancel={go_to_list(@opened.plan)}
     />
   </form>

@@ -17,11 +17,15 @@ pub view RequestSummary(request: ShownRequest) {
     }
     <blockquote>"“{request.reason}”"</blockquote>
     if request.refusal is some(refusal) {
-      <p class="alert danger">"The coordinator says: {refusal}"</p>
+      <Refusal refusal={refusal}/>
     } else if request.problem is some(problem) {
       <p class="alert warning">{problem}</p>
     }
   </div>
+}
+
+pub view Refusal(refusal: Str) {
+  <p class="alert danger">"The coordinator says: {refusal}"</p>
 }
 
 view Status(request: ShownRequest) {
