@@ -49,3 +49,11 @@ test "people choose the name that their colleagues see" with scenarios, test_tab
     expect ann.send(Server.account.me()) == Me { name: "Ann Okafor", is_coordinator: false }
   })
 }
+
+test "a teacher can't take a colleague's name" with scenarios {
+  play(() => {
+    (_, (bo, _)) = (invited("Ann"), invited("Bo"))
+    expect bo.send(Server.account.rename(Edit.of("Bo", "Ann"))) fails e
+      and e.message.starts_with("Someone else has that name.")
+  })
+}
