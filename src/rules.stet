@@ -7,6 +7,14 @@ import ../share/load { Change }
 import ../share/work { Work }
 import ./state { Request, SavedAssignment, State }
 
+// People only see names, so work under a colleague's name would pass for theirs.
+pub fn new_names_are_free(before: State, after: State) -> Bool {
+  after.names.all_changes(before.names, (id, old_name, new_name) => {
+    name = new_name else return true
+    old_name == name or not after.name_is_taken(id, name)
+  })
+}
+
 pub fn setup_is_unchanged(before: State, after: State) -> Bool {
   after.terms.all_changes(before.terms, (_, _, _) => false)
     and after.subjects.all_changes(before.subjects, (_, _, _) => false)

@@ -1,5 +1,6 @@
 // What the server saves, and the rules that it follows. Rows are held in memory, and each change is
 // synced to a log on disk before the reply is sent.
+import unicode
 import server/members
 import server/private_rows { Private }
 import server/saved_state
@@ -121,6 +122,19 @@ pub fn State.has_one_teacher(self, id: Str) -> Bool {
   saved.teacher_id == stored.owner
 }
 
+// Whether anyone but this user has a name that reads as `name` does.
+pub fn State.name_is_taken(self, user_id: Str, name: Str) -> Bool {
+  wanted = as_read(name)
+  @names.all().to_list().any(((id, other)) => id != user_id and as_read(other) == wanted)
+}
+
+// Leaves out what a reader wouldn't notice: case, spaces and invisible characters.
+fn as_read(name: Str) -> Text {
+  unicode.name_key(
+    unicode.split_where(name, c => c.is_space() or unicode.is_default_ignorable(c)).join("")
+  )
+}
+
 pub const database = saved_state.Database<State>.new()
 
 // Users sign in with an email address that they've shown is theirs. Their session is in a cookie.
@@ -146,6 +160,7 @@ pub State is saved_state.Stored {
 
     only_own_name = names.all_changes(before.names, (member_id, _, _) => member_id == tx.user_id)
     tx.guard_rule("only a coordinator sets someone else's name", only_own_name or is_coordinator)
+    tx.guard_rule("nobody takes a name that's in use", rules.new_names_are_free(before, after))
 
     same_setup = rules.setup_is_unchanged(before, after)
     kept_setup = tx.keeps_rule("only a coordinator changes the setup", is_coordinator or same_setup)

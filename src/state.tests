@@ -50,6 +50,35 @@ test "only a coordinator sets someone else's name" {
   expect not is_allowed("bo", db => db.names.put("ann", "Ann"))
 }
 
+test "nobody takes a name that's in use, however it's spelled" {
+  var before = sample_state()
+  before.names.put("zoe", "Zoë Okafor")
+  if each(false, true) { before.names.put("bo", "Bo") }
+
+  who = each("bo", "cora")
+  twins: [UserName] = [
+    "Zoë Okafor",
+    "ZOË OKAFOR",
+    " Zoë  Okafor ",
+    "Zoë\u{a0}Okafor",
+    "Zo\u{200b}ë Okafor\u{ad}",
+    "Zoe\u{308} Okafor",
+  ]
+
+  for twin in twins {
+    expect not is_allowed_from(before, who, db => db.names.put("bo", twin))
+  }
+
+  expect is_allowed_from(before, who, db => db.names.put("bo", "Zoë B. Okafor"))
+  expect is_allowed_from(before, "zoe", db => db.names.put("zoe", "ZOË OKAFOR"))
+}
+
+test "two people who already share a name may keep it, or change it" {
+  var before = sample_state()
+  for id in ["ann", "bo"] { before.names.put(id, "Smith") }
+  expect is_allowed_from(before, "bo", db => db.names.put("bo", each("Smith", "B. Smith")))
+}
+
 test "only a coordinator changes the setup" {
   who = each("cora", "ann")
   music = SavedSubject { name: "Music", color: 1 }
