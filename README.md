@@ -35,7 +35,7 @@ Open http://127.0.0.1:8081, and sign in with those details as the first coordina
 
 **Where the proofs stop.** They cover calls that don't panic. They trust Stet's store and sign-in, and take "today" from a function that's only tested. They end at the values that the page is given, and don't cover what it draws. A query that's added later needs its own proof in src/secrecy.stet.
 
-**Checked on every save, but not proved:** a request has the same teacher as its assignment, and only a coordinator sets someone else's name.
+**Checked on every save, but not proved:** a request has the same teacher as its assignment, only a coordinator sets someone else's name, and nobody takes a name that's in use.
 
 **Only tested:**
 - That today is the date in the term's time zone, and that terms don't overlap.

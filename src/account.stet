@@ -8,6 +8,14 @@ pub type UserName = state.UserName
 
 pub fn name_of(db: State, user_id: Str) -> UserName { db.names.get(user_id) else "Someone" }
 
+pub fn set_name(edit db: State, user_id: Str, name: UserName) {
+  if db.names.get(user_id) != name and db.name_is_taken(user_id, name) {
+    fail calls.invalid("Someone else has that name. Add an initial, to tell them apart.")
+  }
+
+  db.names.put(user_id, name)
+}
+
 pub data Me { name: UserName, is_coordinator: Bool }
 
 export query me(user: User, db: State) -> Me {
@@ -31,6 +39,6 @@ export mutation change_password(
 
 export mutation rename(user: User, edit db: State, name: Edit<UserName>) -> UserName {
   new_name = name.over(name_of(db, user.id))
-  db.names.put(user.id, new_name)
+  set_name(edit db, user.id, new_name)
   new_name
 }

@@ -22,8 +22,20 @@ pub fn add_first_admin() {
     "ADMIN_PASSWORD",
     database,
     Role.coordinator.rank(),
-    (draft, admin) => { draft.state.names.insert(admin.id, "Coordinator") },
+    (draft, admin) => {
+      draft.state.names.insert(admin.id, name_for_admin(draft.state, admin.id))
+    },
   )
+}
+
+fn name_for_admin(db: State, id: Str) -> UserName {
+  var name: UserName = "Coordinator", number = 1
+  while db.name_is_taken(id, name) {
+    number += 1
+    name = "Coordinator {number}"
+  }
+
+  name
 }
 
 pub data Person {
@@ -64,7 +76,7 @@ Invitation is backend.Change {
   fn save(self, staff: Staff, edit db: State, edit tx: Tx) {
     member = password_reset.invite(edit tx, @email, members.as_staff(staff), database)
     members.set_role(edit tx, member.id, @role.rank(), members.as_staff(staff), database)
-    db.names.put(member.id, @name)
+    account.set_name(edit db, member.id, @name)
   }
 }
 

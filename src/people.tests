@@ -1,5 +1,5 @@
 import test_tabs { open_tab }
-import server/scenarios { TestClient, anonymous, checkpoint }
+import server/scenarios { TestClient, anonymous, checkpoint, start }
 import ./account { mailed_code, signed_in }
 import ./main { play }
 import ./people
@@ -58,5 +58,27 @@ test "a coordinator can disable another, even the first, but not themselves" wit
     ann.send(Server.people.set_disabled(id_of(ann, "admin"), true))
     expect first.send(Server.people.list()) fails e and e.kind is :signed_out
     expect ann.send(Server.people.set_disabled(ann_id, true)) fails e and e.kind is :forbidden
+  })
+}
+
+test "nobody is invited under a name that's in use, but an invitation can be sent again"
+    with scenarios {
+  play(() => {
+    admin = signed_in("admin")
+    for _ in 0..2 {
+      admin.send(Server.people.invite("Ann", "ann@example.com", :teacher))
+    }
+
+    expect admin.send(Server.people.invite("ann", "annie@example.com", :teacher)) fails e
+      and e.message.starts_with("Someone else has that name.")
+    expect admin.send(Server.people.list()).map(it => it.name) == ["Coordinator", "Ann"]
+  })
+}
+
+test "a new ADMIN_EMAIL adds a coordinator with a name of their own" with scenarios {
+  play(() => {
+    start(["ADMIN_EMAIL=head@example.com", "ADMIN_PASSWORD=a-password"])
+    expect signed_in("head").send(Server.people.list()).map(it => it.name)
+      == ["Coordinator", "Coordinator 2"]
   })
 }
