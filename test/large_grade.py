@@ -1,7 +1,8 @@
 #!/usr/bin/env python3
-"""Fills the built server with a very large grade, and checks that the limit is still exact.
+"""Fills the built server with a very large grade, and checks that it still works.
 
-The term is the longest that's allowed, and has homework every night.
+The limit has to be exact, and requests have to be answerable. The term is the longest that's
+allowed, and has homework every night.
 """
 import datetime
 import http.cookiejar
@@ -13,7 +14,7 @@ import urllib.error
 import urllib.request
 
 URL = os.environ["URL"].rstrip("/")
-SUBJECTS, GROUPS, ASSIGNMENTS, NIGHTS = 40, 60, 300, 366
+SUBJECTS, GROUPS, ASSIGNMENTS, NIGHTS, REQUESTS = 40, 60, 300, 366, 300
 WEEK = ["monday", "tuesday", "wednesday", "thursday", "friday", "saturday", "sunday"]
 LOGIN = {"email": "admin@example.com", "password": "a-long-password"}
 
@@ -48,9 +49,10 @@ def fill_and_check():
     for i in range(GROUPS):
         call("groups/add", group=dict(name=f"Group {i}", students=20, subject_ids=subjects))
 
-    def assign(number, minutes):
+    def assign(number, minutes, reason=None):
         work = dict(subject_id=subjects[number % SUBJECTS], start=start, due=due, minutes=minutes)
-        call("assignments/add", term_id=term_id, details=dict(title=f"Work {number}", work=work))
+        details = dict(title=f"Work {number}", work=work)
+        call("assignments/add", term_id=term_id, details=details, reason=reason)
 
     # Each of these takes one minute of every night, so together they reach the limit exactly.
     for number in range(ASSIGNMENTS):
@@ -63,6 +65,13 @@ def fill_and_check():
         assert b"over the limit" in refusal.read()
 
     assert len(call("calendar/plan")["assignments"]) == ASSIGNMENTS
+
+    # Each of these overloads every group on every night.
+    for number in range(REQUESTS):
+        assign(number, NIGHTS, reason="Please")
+
+    for query in ["requests/waiting", "requests/mine"]:
+        assert len(call(query)[0]["overloads"]) == GROUPS
 
 
 settings = dict(os.environ, ADMIN_EMAIL=LOGIN["email"], ADMIN_PASSWORD=LOGIN["password"])
