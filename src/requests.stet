@@ -3,6 +3,7 @@ import calls { Seen }
 import server/backend { Now, Staff, Tx, User }
 import server/private_rows { Private }
 import ../share/load { Overload }
+import ../share/paging
 import ../share/plan { Details, Remark }
 import ../share/work { Work }
 import ./access { OpenRequest }
@@ -47,11 +48,15 @@ fn shown(db: State, now: Moment, opened: OpenRequest) -> ShownRequest {
 }
 
 export query mine(user: User, db: State, now: Now) -> List<ShownRequest> {
+  claim if succeeds { result.size <= paging.page_size }
+
   access.own_requests(db, user).map(opened => shown(db, now, opened))
 }
 
 // The most urgent comes first, since a request lapses once its start date has passed.
 export query waiting(staff: Staff, db: State, now: Now) -> List<ShownRequest> {
+  claim if succeeds { result.size <= paging.page_size }
+
   requests =
     access.requests_to_answer(db, staff.id, staff.role).map(opened => shown(db, now, opened))
   requests.sorted_by(request => request.details.work.start)
