@@ -31,6 +31,8 @@ The brief doesn't settle these. Each says what the app does for now.
 - The suggested due date is the nearest one that fits, earlier or later. Of two that are equally near, it's the later. If none fits, the app looks for the first later school day on which it could start, with the same number of days.
 - A request needs a reason, and doesn't count toward anyone's load. If it's a change to an assignment, that stays where it was until the change is approved.
 - A request can't be approved once its dates are no longer allowed, or if the overload has changed since the coordinator saw it.
+- Requests are listed ten at a time: by start date for a coordinator, and in the order that the work was first entered for their teacher.
+- Changing or withdrawing a declined request discards the coordinator's reply.
 - An approval covers one subject, pair of dates and total. Renaming the assignment keeps it.
 - Removing an assignment or a term also removes the requests for it.
 - Terms don't overlap, and last a year at most. Subjects and groups belong to the grade, so an old term is charted with today's groups.

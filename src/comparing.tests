@@ -2,6 +2,7 @@
 import calls { Edit, Seen }
 import server/scenarios { Reply, TestClient }
 import ../share/by_hand
+import ../share/paging { PageNumber }
 import ./assignments
 import ./calendar
 import ./groups
@@ -65,7 +66,7 @@ pub fn real_screens(clients: [TestClient]) -> Screens {
   setup = model_of_setup(cora)
   var screens = Screens {
     setup,
-    waiting: Map.of(cora.send(Server.requests.waiting()), it => (it.id, it)),
+    waiting: Map.of(all_pages(page => cora.send(Server.requests.waiting(page))), it => (it.id, it)),
   }
 
   for term_id, _ in setup.terms {
@@ -83,7 +84,7 @@ pub fn real_screens(clients: [TestClient]) -> Screens {
   }
 
   for i, client in clients {
-    for it in client.send(Server.requests.mine()) {
+    for it in all_pages(page => client.send(Server.requests.mine(page))) {
       screens.own_requests[(Person.all[i], it.id)] = it
     }
 
@@ -91,6 +92,19 @@ pub fn real_screens(clients: [TestClient]) -> Screens {
   }
 
   screens
+}
+
+fn all_pages(
+  fetch: fn(PageNumber) -> List<ShownRequest> fails calls.CallError,
+) -> List<ShownRequest> {
+  var found = List<ShownRequest>(), page: PageNumber = 1
+  loop {
+    // After the last page, the server sends that one again.
+    fresh = fetch(page).filter(it => not found.has(it))
+    found.extend(fresh)
+    if fresh.size < paging.page_size { return found }
+    page += 1
+  }
 }
 
 pub fn expected_screens(model: Model, people: [Person]) -> Screens {
@@ -114,6 +128,7 @@ pub fn expected_screens(model: Model, people: [Person]) -> Screens {
   screens.counts = people.map(who => Counts {
     to_answer: if who == :cora { screens.waiting.size } else { 0 },
     declined: model.asked.count((_, it) => it.entry.teacher == who and it.refusal is not none),
+    own: model.asked.count((_, it) => it.entry.teacher == who),
   })
 
   screens

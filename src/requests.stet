@@ -3,7 +3,7 @@ import calls { Seen }
 import server/backend { Now, Staff, Tx, User }
 import server/private_rows { Private }
 import ../share/load { Overload }
-import ../share/paging
+import ../share/paging { PageNumber }
 import ../share/plan { Details, Remark }
 import ../share/work { Work }
 import ./access { OpenRequest }
@@ -47,28 +47,35 @@ fn shown(db: State, now: Moment, opened: OpenRequest) -> ShownRequest {
   described
 }
 
-export query mine(user: User, db: State, now: Now) -> List<ShownRequest> {
+export query mine(user: User, db: State, now: Now, page: PageNumber = 1) -> List<ShownRequest> {
   claim if succeeds { result.size <= paging.page_size }
 
-  access.own_requests(db, user).map(opened => shown(db, now, opened))
+  paging.page_of(access.own_requests(db, user), page).map(opened => shown(db, now, opened))
 }
 
 // The most urgent comes first, since a request lapses once its start date has passed.
-export query waiting(staff: Staff, db: State, now: Now) -> List<ShownRequest> {
+export query waiting(
+  staff: Staff,
+  db: State,
+  now: Now,
+  page: PageNumber = 1,
+) -> List<ShownRequest> {
   claim if succeeds { result.size <= paging.page_size }
 
-  requests =
-    access.requests_to_answer(db, staff.id, staff.role).map(opened => shown(db, now, opened))
-  requests.sorted_by(request => request.details.work.start)
+  queue = access.requests_to_answer(db, staff.id, staff.role)
+    .sorted_by(opened => opened.request.details.work.start)
+  paging.page_of(queue, page).map(opened => shown(db, now, opened))
 }
 
-// How many requests need this user's attention.
-pub data Counts { to_answer: Int, declined: Int }
+// How many requests need this user's attention, and how many they've made.
+pub data Counts { to_answer: Size, declined: Size, own: Size }
 
 export query counts(user: User, db: State) -> Counts {
+  own = access.own_requests(db, user)
   Counts {
     to_answer: access.requests_to_answer(db, user.id, user.role).size,
-    declined: access.own_requests(db, user).count(opened => opened.request.refusal is not none),
+    declined: own.count(opened => opened.request.refusal is not none),
+    own: own.size,
   }
 }
 

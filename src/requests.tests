@@ -47,8 +47,9 @@ test "the queue is in the order of start dates, and only a coordinator is given 
     _ = school.ask(school.ann, "Later", work_in(school.english, 8, 9, 90))
     _ = school.ask(school.bo, "Sooner", work_in(school.art, 2, 3, 90))
     expect school.cora.send(Server.requests.waiting()).map(it => it.teacher) == ["Bo", "Ann"]
-    expect school.cora.send(Server.requests.counts()) == Counts { to_answer: 2, declined: 0 }
-    expect school.ann.send(Server.requests.counts()) == Counts { to_answer: 0, declined: 0 }
+    expect school.cora.send(Server.requests.counts())
+      == Counts { to_answer: 2, declined: 0, own: 0 }
+    expect school.ann.send(Server.requests.counts()) == Counts { to_answer: 0, declined: 0, own: 1 }
   })
 }
 
@@ -237,6 +238,30 @@ test "an assignment stays put while a change waits, and when that's withdrawn" w
     tab.click("Withdraw Essay")
     tab.click("Withdraw it")
     expect not tab.is_visible("Waiting") and school.assignments() == before
+  })
+}
+
+test "requests come ten at a time, and a page that's emptied gives way to the one before"
+    with test_tabs {
+  play(() => {
+    school = open_school()
+    for n in 1..=10 {
+      _ = school.ask(school.ann, "Epic {n}", work_in(school.art, 8, 9, 90))
+    }
+
+    _ = school.ask(school.ann, "Urgent", work_in(school.art, 2, 3, 90))
+
+    ann = school.ann.open_tab("/assignments")
+    expect ann.count(css("article")) == 10
+    ann.click("Page 2")
+    expect ann.texts(css("article h3")) == ["Urgent"]
+
+    cora = school.cora.open_tab("/approvals")
+    expect cora.count(css("article")) == 10 and cora.texts(css("article h3"))[0] == "Urgent"
+    cora.click("Page 2")
+    expect cora.texts(css("article h3")) == ["Epic 10"]
+    cora.click("Approve Epic 10")
+    expect cora.count(css("article")) == 10 and not cora.is_visible("Page 2")
   })
 }
 

@@ -3,6 +3,7 @@
 // them.
 import server/backend { Now, User }
 import server/private_rows { Private }
+import ../share/paging { PageNumber }
 import ./access
 import ./assignments
 import ./calendar
@@ -103,12 +104,17 @@ pub fn the_counts_keep(edit db: State, user: User, secret: Secret) -> ProofOnly<
   proof_only(identical(before, after))
 }
 
-pub fn own_requests_keep(edit db: State, user: User, secret: Secret, now: Now) -> ProofOnly<Bool>
-    fails nothing {
+pub fn own_requests_keep(
+  edit db: State,
+  user: User,
+  secret: Secret,
+  now: Now,
+  page: PageNumber,
+) -> ProofOnly<Bool> fails nothing {
   claim result
 
-  before = outcome(() => requests.mine(user, db, now))
+  before = outcome(() => requests.mine(user, db, now, page))
   if not change_secret(edit db, user, secret) { return proof_only(true) }
-  after = outcome(() => requests.mine(user, db, now))
+  after = outcome(() => requests.mine(user, db, now, page))
   proof_only(identical(before, after))
 }

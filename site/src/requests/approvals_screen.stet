@@ -2,15 +2,18 @@
 import calls
 import icons { Icon }
 import widgets/toasts
+import ../../../share/paging { PageNumber }
 import ../../../src/calendar
 import ../../../src/requests { ShownRequest }
 import ../assignments/verdict { OverloadList }
 import ../charts/preview { Preview }
 import ../layout { Field, Shell }
+import ./pager { Pager }
 import ./request_summary { RequestSummary }
 
-view ApprovalsScreen() at "/approvals" in Shell {
-  live waiting = await Server.requests.waiting()
+view ApprovalsScreen(edit page: PageNumber = 1) at "/approvals" in Shell {
+  live waiting = await Server.requests.waiting(@page)
+  live counts = await Server.requests.counts()
 
   <title>"Approvals"</title>
   <hgroup>
@@ -22,6 +25,7 @@ view ApprovalsScreen() at "/approvals" in Shell {
   if @waiting.is_empty() {
     <div class="empty"><Icon name={icons.inbox}/><h2>"Nothing is waiting for you."</h2></div>
   }
+  <Pager total={@counts.to_answer} page={edit @page}/>
   for request in @waiting { <WaitingRequest request={request}/> }
 }
 

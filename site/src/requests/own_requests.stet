@@ -1,13 +1,16 @@
 // A teacher's requests that are waiting or have been declined.
 import calls
 import widgets/dialog
+import ../../../share/paging { PageNumber }
 import ../../../src/requests { ShownRequest }
+import ./pager { Pager }
 import ./request_summary { RequestSummary }
 
-pub view OwnRequests(asked: List<ShownRequest>) {
+pub view OwnRequests(asked: List<ShownRequest>, total: Size, edit page: PageNumber) {
   if asked.is_empty() { return }
   <div class="stack">
     <h2>"Your requests to go over the limit"</h2>
+    <Pager total={total} page={edit @page}/>
     <div class="own-requests">
       for request in asked { <OwnRequest request={request}/> }
     </div>
