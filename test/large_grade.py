@@ -14,7 +14,7 @@ import urllib.error
 import urllib.request
 
 URL = os.environ["URL"].rstrip("/")
-SUBJECTS, GROUPS, ASSIGNMENTS, NIGHTS, REQUESTS = 40, 60, 300, 366, 300
+SUBJECTS, GROUPS, ASSIGNMENTS, NIGHTS, REQUESTS, STUDENTS = 40, 60, 300, 366, 300, 400
 WEEK = ["monday", "tuesday", "wednesday", "thursday", "friday", "saturday", "sunday"]
 LOGIN = {"email": "admin@example.com", "password": "a-long-password"}
 
@@ -46,13 +46,17 @@ def fill_and_check():
     term = dict(name="Year", first_day=start, last_day=due, nightly_limit=ASSIGNMENTS)
     term_id = call("terms/add", new_term=dict(term, school_days=WEEK, homework_nights=WEEK))
     subjects = [call("subjects/add", name=f"Subject {i}") for i in range(SUBJECTS)]
-    for i in range(GROUPS):
-        call("groups/add", group=dict(name=f"Group {i}", students=20, subject_ids=subjects))
+
+    def add_groups(numbers):
+        for i in numbers:
+            call("groups/add", group=dict(name=f"Group {i}", students=20, subject_ids=subjects))
 
     def assign(number, minutes, reason=None):
         work = dict(subject_id=subjects[number % SUBJECTS], start=start, due=due, minutes=minutes)
         details = dict(title=f"Work {number}", work=work)
         call("assignments/add", term_id=term_id, details=details, reason=reason)
+
+    add_groups(range(GROUPS))
 
     # Each of these takes one minute of every night, so together they reach the limit exactly.
     for number in range(ASSIGNMENTS):
@@ -72,6 +76,13 @@ def fill_and_check():
 
     for query in ["requests/waiting", "requests/mine"]:
         assert len(call(query)[0]["overloads"]) == GROUPS
+
+    # An answer sends back every overload that was seen, even if each student is a group.
+    add_groups(range(GROUPS, STUDENTS))
+    queue = call("requests/waiting")
+    call("requests/decline", seen=queue[0], refusal="No")
+    call("requests/approve", seen=queue[1])
+    assert call("requests/counts")["to_answer"] == REQUESTS - 2
 
 
 settings = dict(os.environ, ADMIN_EMAIL=LOGIN["email"], ADMIN_PASSWORD=LOGIN["password"])
