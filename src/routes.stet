@@ -27,7 +27,9 @@ pub fn add(edit router: backend.Router) {
   calendar.add_routes(edit router)
   groups.add_routes(edit router)
   people.add_routes(edit router)
-  requests.add_routes(edit router)
+
+  // An answer sends back each overloaded night, which for 600 groups and a whole year takes 8 MB.
+  router.with(http.Options { max_body: 8 << 20 }, roomy => requests.add_routes(edit roomy))
   reset.add_routes(edit router)
   subjects.add_routes(edit router)
   terms.add_routes(edit router)
