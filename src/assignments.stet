@@ -78,6 +78,13 @@ export mutation update(
 }
 
 export mutation remove(user: User, edit db: State, id: Text, seen: Seen<Details>) {
+  // Just the work that they saw goes, and no request is left that could bring it back.
+  claim if succeeds {
+    (old db).assignments.row(id)?.details == seen.value
+      and db.assignments.differs_only_at(old db.assignments, id)
+      and (db.assignments.row(id) is none and db.requests.row(id) is none)
+  }
+
   seen.check_unchanged(access.assignment(db, user, id, :remove).details)
   db.assignments.remove(id)
   db.requests.remove(id)

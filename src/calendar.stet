@@ -58,6 +58,9 @@ pub spec fn is_plan_of(sent: Plan, db: State, now: Moment, term_id: Str) -> Bool
 fn shown(db: State, user: User, id: Str, saved: SavedAssignment) -> Assignment {
   claim if succeeds { result.id == id and result.details == saved.details }
 
+  // The stacked bars go by this subject, and the warnings by the one in the details.
+  claim if succeeds { result.subject.id == saved.details.work.subject_id }
+
   Assignment {
     id,
     details: saved.details,

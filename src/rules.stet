@@ -30,18 +30,19 @@ pub fn writes_only_own_work(
   after.assignments.all_changes(before.assignments, (id, old_row, new_row) => {
     saved = new_row else return true
     if old_row is some(was) and was.teacher_id != saved.teacher_id { return false }
-    saved.teacher_id == user_id or (is_coordinator and was_asked_for(before, id, saved))
+    saved.teacher_id == user_id or (is_coordinator and uses_up_request(before, after, id, saved))
   })
 }
 
-// Whether its teacher's request for just this was waiting for an answer.
-fn was_asked_for(before: State, id: Str, saved: SavedAssignment) -> Bool {
+// Whether its teacher's request for just this was waiting for an answer, and is now gone.
+fn uses_up_request(before: State, after: State, id: Str, saved: SavedAssignment) -> Bool {
   stored = before.requests.get(id) else return false
   request = contents(stored)
   stored.owner == saved.teacher_id
     and request.refusal is none
     and request.term_id == saved.term_id
     and request.details == saved.details
+    and not after.requests.has(id)
 }
 
 fn contents(stored: Private<Request>) -> Request {
@@ -64,7 +65,7 @@ pub fn approvals_are_real(before: State, after: State, user_id: Str, is_coordina
   after.assignments.all_changes(before.assignments, (id, old_row, new_row) => {
     saved = new_row else return true
     approver_id = saved.approver_id else return true
-    if is_coordinator and approver_id == user_id and was_asked_for(before, id, saved) {
+    if is_coordinator and approver_id == user_id and uses_up_request(before, after, id, saved) {
       return true
     }
 
@@ -92,7 +93,7 @@ pub fn keeps_to_the_limit(before: State, after: State, user_id: Str, is_coordina
   after.assignments.all_changes(before.assignments, (id, _, new_row) => {
     saved = new_row else return true
     is_approval =
-      is_coordinator and saved.approver_id == user_id and was_asked_for(before, id, saved)
+      is_coordinator and saved.approver_id == user_id and uses_up_request(before, after, id, saved)
     is_approval or no_night_is_pushed_over(before, after, saved.term_id)
   })
 }

@@ -123,6 +123,11 @@ test "all work has a subject, and school nights in its term" {
   })
 }
 
+fn answer_with(edit db: State, saved: SavedAssignment) {
+  db.assignments.put("sketch", saved)
+  db.requests.remove("sketch")
+}
+
 test "only a coordinator approves work, and only as it was asked for" {
   who = each("ann", "bo", "cora")
   approved = SavedAssignment {
@@ -130,9 +135,14 @@ test "only a coordinator approves work, and only as it was asked for" {
     approver_id: each(who, "cora"),
   }
 
-  expect is_allowed(who, db => db.assignments.put("sketch", approved)) == (who == "cora")
+  expect is_allowed(who, db => answer_with(edit db, approved)) == (who == "cora")
   moved = SavedAssignment { ..set_by("ann", work_in("art", 2, 3, 100)), approver_id: who }
-  expect not is_allowed(who, db => db.assignments.put("sketch", moved))
+  expect not is_allowed(who, db => answer_with(edit db, moved))
+}
+
+test "an approval can't leave its request waiting, to be used again" {
+  approved = SavedAssignment { ..set_by("ann", rush().details.work), approver_id: "cora" }
+  expect not is_allowed("cora", db => db.assignments.put("sketch", approved))
 }
 
 test "a coordinator has to ask first, like anyone else" {
@@ -148,7 +158,7 @@ test "a request that was declined can't be approved" {
   var declined = sample_state()
   declined.requests.put("sketch", Private("ann", Request { ..rush(), refusal: "No" }))
   approved = SavedAssignment { ..set_by("ann", rush().details.work), approver_id: "cora" }
-  expect not is_allowed_from(declined, "cora", db => db.assignments.put("sketch", approved))
+  expect not is_allowed_from(declined, "cora", db => answer_with(edit db, approved))
 }
 
 test "an old approval doesn't let work over another term's limit" {
