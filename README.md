@@ -22,7 +22,7 @@ Open http://127.0.0.1:8081, and sign in with those details as the first coordina
 - A suggested later start is the first school day from which the same subject, minutes and number of days fit, and one is found whenever one exists.
 
 **Proved, for every change that the server can make,** and also checked on every save:
-- Saving an assignment never takes a group over the limit or further over it, unless a coordinator is approving a request that was waiting for just that work. A change to the setup still can (see NOTES.md).
+- Saving an assignment never takes a group over the limit or further over it, unless a coordinator is approving a request that was waiting for just that work, and is then gone. A change to the setup still can (see NOTES.md).
 - Nobody moves or rewrites someone else's assignment, except by such an approval. Only its teacher or a coordinator removes one.
 - Only a coordinator marks work as approved, declines a request, or changes the terms, limits, subjects and groups.
 - No assignment is left outside its term or with no school night, and no term or subject is removed while an assignment or a group uses it.
@@ -31,6 +31,8 @@ Open http://127.0.0.1:8081, and sign in with those details as the first coordina
 - The plan that's sent to the page has the saved term, every group and each of the term's assignments. The planner that's made from it is the one that the server judges a save by, as long as the rows and the date haven't changed.
 - A new assignment is accepted exactly when its term and subject exist, its dates are allowed, and it either fits or has a reason. It's saved as it was entered, on the calendar if it fits and otherwise as a request, and no other assignment changes. The same goes for an edit, once it's been found to be the teacher's own and not stale.
 - An approval saves the work that the coordinator saw, and only while its overloads are those that they saw.
+- A removal takes off just the assignment that was seen, along with any request to change it.
+- A list of requests has ten at most.
 - Whether a colleague has a request, and what it says, makes no difference to what a teacher gets from the calendar, the editor, their own requests or the menu's counts, even in a refusal.
 
 **Where the proofs stop.** They cover calls that don't panic. They trust Stet's store and sign-in, and take "today" from a function that's only tested. They end at the values that the page is given, and don't cover what it draws. A query that's added later needs its own proof in src/secrecy.stet.
@@ -40,6 +42,8 @@ Open http://127.0.0.1:8081, and sign in with those details as the first coordina
 **Only tested:**
 - That today is the date in the term's time zone, and that terms don't overlap.
 - That a teacher's own work is found for an edit, that a rename keeps an approval, and that allowed approvals, refusals, withdrawals, removals and setup changes go through.
+- That each request is on some page of its list, in the right order.
+- The warning that a change to a term would overload a group. The server doesn't check that it was seen.
 - That no mutation gives a request away.
 - Everything on the page, including which plan and assignment it hands to the planner, and the totals of the stacked bars, which it adds up itself.
 - Races, stale screens, lost replies and restarts.
@@ -51,7 +55,7 @@ src/long_runs.tests draws runs of 200 steps over about a month, and after each s
 - src/ is the server. state.stet has the saved data, rules.stet what every change has to keep to, and access.stet who may do what. placing.stet judges work by the saved rows, and its lemmas are in src/proofs/. Most of its .tests files open the real page against the real server.
 - site/ is the page, which starts in site/src/app.stet.
 
-The page uses Stet's look, data tables, dialogs, toasts, tabs, tooltips and comboboxes. Stet has no part for charts, so those and the calendar of due dates are drawn here. The heat map isn't an extra/data_table, since it has a column for every night, has nothing to sort, and has to line up with the bar chart.
+The page uses Stet's look, data tables, dialogs, toasts, tabs, tooltips, comboboxes, page buttons and saved drafts. Stet has no part for charts, so those and the calendar of due dates are drawn here. The heat map isn't an extra/data_table, since it has a column for every night, has nothing to sort, and has to line up with the bar chart.
 
 ## Putting it online
 For a hosting service, run `stet release --verify --target x86_64-linux-gnu` and then `stet deploy docker`, which adds a Dockerfile and out/backup. Ship everything in out/, and give it these settings. `stet doc DEPLOY BACKUPS` has the rest.
