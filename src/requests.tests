@@ -10,12 +10,10 @@ import ./assignments
 import ./main { play }
 import ./placing { fill_in }
 import ./races { Lag }
-import ./school { School, busy_school, moving, open_school }
+import ./school { ask_for_essay, busy_school, first_waiting, moving, open_school }
 import ./terms
 
 with scenarios
-
-fn first_waiting(school: School) -> ShownRequest { school.cora.send(Server.requests.waiting())[0] }
 
 test "a request stays off the calendar until a coordinator approves it" {
   play(() => {
@@ -75,6 +73,19 @@ test "an approval lasts through a new title, but can't be stretched to other wor
     expect school.ann.send(moving(id, saga, work_in(school.english, 3, 4, 90))) fails _
     _ = school.ann.send(moving(id, saga, work_in(school.english, 2, 3, 80)))
     expect school.assignments()[0].approver is none
+  })
+}
+
+test "approved work can be cut at once, and can change subject at once if it then fits" {
+  play(() => {
+    school = open_school()
+    (id, essay) = ask_for_essay(school)
+    school.cora.send(Server.requests.approve(Seen.of(first_waiting(school))))
+
+    shorter = school.ann.send(moving(id, essay, work_in(school.english, 1, 5, 260)))
+    expect school.first_week() == [[65, 65, 65, 65], [65, 65, 65, 65]]
+    _ = school.ann.send(moving(id, shorter, work_in(school.art, 1, 5, 240)))
+    expect school.first_week() == [[60, 60, 60, 60], [0, 0, 0, 0]]
   })
 }
 
@@ -167,6 +178,33 @@ test "a teacher asks, and the coordinator sees the harm and approves" with test_
     expect ann.is_visible("Approved by Coordinator") and not ann.is_visible("Waiting")
     ann.click("Calendar")
     expect ann.texts(css(".heat.heat-over")) == ["69", "68"]
+  })
+}
+
+test "approved work needs a new approval for a new subject" with test_tabs {
+  play(() => {
+    school = open_school()
+    (id, essay) = ask_for_essay(school)
+    school.cora.send(Server.requests.approve(Seen.of(first_waiting(school))))
+    expect school.ann.send(moving(id, essay, work_in(school.art, 1, 5, 280))) fails e
+      and e.message.starts_with("That would take Artists over the limit.")
+
+    ann = school.ann.open_tab("/assignments/{id}/edit")
+    ann.type("Subject", "Art")
+    warning = "Artists (12 students): 4 nights over, reaching 70 min on Mon, Mar 1"
+    expect ann.texts(css(".overloads li")) == [warning]
+    expect ann.texts(css(".pile.over")) == ["70", "70", "70", "70"]
+    expect ann.is_visible("Fri, Mar 5: Overloads Artists") and ann.is_visible("Use Tue, Mar 9")
+
+    ann.type("Or tell the coordinator why it can't move", "It's illustrated now.")
+    ann.click("Ask for approval")
+    expect ann.is_visible("Waiting") and ann.is_visible("Approved by Coordinator")
+    expect school.assignments().map(it => it.details) == [essay]
+
+    cora = school.cora.open_tab("/approvals")
+    expect cora.texts(css(".overloads li")) == [warning]
+    cora.click("Approve Essay")
+    expect school.assignments().map(it => it.subject.name) == ["Art"]
   })
 }
 

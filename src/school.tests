@@ -10,6 +10,7 @@ import ./assignments
 import ./calendar
 import ./groups
 import ./people { invited }
+import ./requests { ShownRequest }
 import ./subjects
 import ./terms
 
@@ -70,6 +71,22 @@ pub fn School.ask(self, teacher: TestClient, title: Str, work: Work) -> Text {
   teacher.send(
     Server.assignments.add(@term_id, Details { title, work }, "It's for the exam board.")
   )
+}
+
+// Ann asks for 70 minutes of English on each of March 1 to 4. This returns the id and the details.
+pub fn ask_for_essay(school: School) -> (Text, Details) {
+  essay = Details { title: "Essay", work: work_in(school.english, 1, 5, 280) }
+  (school.ask(school.ann, essay.title, essay.work), essay)
+}
+
+pub fn first_waiting(school: School) -> ShownRequest {
+  school.cora.send(Server.requests.waiting())[0]
+}
+
+// Each group's minutes on March 1 to 4.
+pub fn School.first_week(self) -> List<List<Int>> {
+  plan = @cora.send(Server.calendar.plan(@term_id)) else panic("the term exists")
+  plan.loads().map(load => load.minutes[..4])
 }
 
 pub fn School.assignments(self) -> List<Assignment> {
