@@ -74,7 +74,13 @@ fn Drawn.work(self) -> Work {
 type Several = List<Drawn> where it.size <= 6
 
 fn expect_the_model_agrees(term: Term, others: [Work], current: Work?, work: Work) {
-  own: List<Work> = if current is some(was) { [was] } else { [] }
+  // Work with a new subject is judged as new work is.
+  own: List<Work> = if current is some(was) and was.subject_id == work.subject_id {
+    [was]
+  } else {
+    []
+  }
+
   expect planner_beside(others, current: current, term: term).room.overloads(work)
     == by_hand.overloads(term, [artists, scientists], others + own, others + [work])
 }

@@ -134,8 +134,10 @@ pub fn Model.works(self, term_id: Str, except: Str = "") -> List<Work> {
 pub fn Model.groups_by_name(self) -> List<Group> { @groups.values().sorted_by(it => it.name[..]) }
 
 fn Model.overloads(self, id: Str, entry: Entry) -> List<Overload> {
-  after = @works(entry.term_id, except: id) + [entry.details.work]
-  by_hand.overloads(@term(entry.term_id), @groups_by_name(), @works(entry.term_id), after)
+  (others, work) = (@works(entry.term_id, except: id), entry.details.work)
+  keeps_subject = @calendar.get(id)?.details.work.subject_id == work.subject_id
+  before = if keeps_subject { @works(entry.term_id) } else { others }
+  by_hand.overloads(@term(entry.term_id), @groups_by_name(), before, others + [work])
 }
 
 fn Model.problem(self, id: Str, entry: Entry) -> Text? {

@@ -98,6 +98,54 @@ pub fn keeps_to_the_limit(before: State, after: State, user_id: Str, is_coordina
   })
 }
 
+// A night needn't get heavier for work that nobody approved to end up over the limit.
+pub fn new_subjects_fit(before: State, after: State, user_id: Str, is_coordinator: Bool) -> Bool {
+  after.assignments.all_changes(before.assignments, (id, old_row, new_row) => {
+    (some(was), some(saved)) = (old_row, new_row) else return true
+    work = saved.details.work
+    is_approval =
+      is_coordinator and saved.approver_id == user_id and uses_up_request(before, after, id, saved)
+    work.subject_id == was.details.work.subject_id
+      or is_approval
+      or is_on_no_heavy_night(after, saved.term_id, work)
+  })
+}
+
+// Whether each night that has some of `work` is within the limit, for every group that takes it.
+pub spec fn is_within_limit(db: State, term_id: Str, work: Work) -> Bool {
+  opaque
+
+  term = db.terms.row(term_id)?.term else return false
+  every id: Text {
+    if db.groups.row(id) is some(saved) {
+      has_time_for(saved.group, work, db.saved_work(term_id), term.nights(), term.nightly_limit)
+    }
+  }
+}
+
+fn is_on_no_heavy_night(db: State, term_id: Str, work: Work) -> Bool {
+  claim result == is_within_limit(db, term_id, work)
+
+  term = db.terms.get(term_id)?.term else return false
+  (works, nights) = (db.works_in(term_id), term.nights())
+  db.groups.all().values()
+    .all(saved => has_time_for(saved.group, work, works, nights, term.nightly_limit))
+}
+
+fn has_time_for(group: Group, work: Work, all: [Work], nights: [Date], limit: Int) -> Bool {
+  claim result == (not group.takes(work.subject_id) or every i in 0..nights.size {
+    work.share_on(nights, i) == 0 or load.minutes_on(group, all, nights, i) <= limit
+  })
+
+  if not group.takes(work.subject_id) { return true }
+  shares = work.spread(nights)
+  for i, minutes in load.nightly(group, all, nights) {
+    if shares[i] > 0 and minutes > limit { return false }
+  }
+
+  true
+}
+
 // Whether every group's every night in the term ends up within the limit, or no heavier than it
 // was.
 pub spec fn overloads_nobody(before: State, after: State, term_id: Str) -> Bool {

@@ -188,6 +188,10 @@ pub State is saved_state.Stored {
     within_limit = rules.keeps_to_the_limit(before, after, tx.user_id, is_coordinator)
     kept_limit = tx.keeps_rule("no work takes a group over the limit unapproved", within_limit)
     proved require kept_limit
+
+    subjects_fit = rules.new_subjects_fit(before, after, tx.user_id, is_coordinator)
+    kept_fit = tx.keeps_rule("no work changes subject over the limit unapproved", subjects_fit)
+    proved require kept_fit
   }
 
   // These run after every change too, and over all the rows when a new release starts.

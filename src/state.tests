@@ -111,6 +111,23 @@ test "no work takes a group over the limit unapproved" {
   expect not is_allowed(who, db => db.assignments.put("new", set_by(who, work_in("art", 2, 3, 11))))
 }
 
+test "no work changes subject over the limit unapproved" {
+  var before = sample_state()
+  before.subjects.put("english", SavedSubject { name: "English", color: 1 })
+  artists = Group { name: "Artists", students: 12, subject_ids: ["art", "english"] }
+  before.groups.put("artists", SavedGroup { group: artists })
+  before.assignments.put("sketch", set_by("ann", work_in("english", 1, 2, 100)))
+  before.assignments.put("mural", set_by("bo", work_in("art", 22, 23, 90)))
+
+  (subject, minutes) = (each("art", "english"), each(60, 61, 100))
+  changed = set_by("ann", work_in(subject, 1, 2, minutes))
+  expect is_allowed_from(before, "ann", db => answer_with(edit db, changed))
+    == (subject == "english" or minutes == 60)
+
+  approved = SavedAssignment { ..set_by("ann", rush().details.work), approver_id: "cora" }
+  expect is_allowed_from(before, "cora", db => answer_with(edit db, approved))
+}
+
 test "all work has a subject, and school nights in its term" {
   lost = each(work_in("art", 5, 8, 10), work_in("art", 25, 29, 10), work_in("latin", 8, 9, 10))
   expect not is_allowed("ann", db => db.assignments.put("new", set_by("ann", lost)))
