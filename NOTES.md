@@ -6,7 +6,6 @@ The brief doesn't settle these. Each says what the app does for now.
 - **May a coordinator approve their own assignment?** Yes, since a grade often has only one, who also teaches. They ask first, like anyone else.
 - **May a coordinator move a teacher's work?** No. They may remove it, as when a teacher has left.
 - **What if a lower limit, a new break or a new group puts a night over the limit?** The change is saved, the assignments stay, and the calendar shows that night in red. A break can squeeze four nights' work into one. The term's form says who'd be overloaded before it's saved, but a group's doesn't, and no teacher is told. The alternative is to refuse the change until the work has been moved or approved.
-- **May a teacher use an approved overload for different work?** Yes, as long as no group's night that's over the limit gets heavier. English work that was approved at 70 minutes a night can become Art at 70, if every group that takes Art takes English. It then stays over the limit, with no approver shown. The alternative is to ask again for a new subject, or for any edit.
 - **Should a request outlast its start date?** It doesn't. The editor offers today as the start, so a request that's sent in the evening can't be approved the next morning, and the teacher's menu doesn't flag it. The alternative is to allow a late approval, which counts minutes on nights that have gone.
 - **Should there be a cap on what one teacher enters?** There's none. Thousands of requests would bury their colleagues' on later pages, and thousands of assignments slow every save. A coordinator can only clear them one at a time.
 
@@ -20,7 +19,7 @@ The brief doesn't settle these. Each says what the app does for now.
 2. Every assignment lies inside its term, and has at least one school night.
 3. Nobody moves or rewrites someone else's assignment, or puts one in their name. An approval puts on the calendar just what its teacher asked for.
 4. Only its teacher or a coordinator removes an assignment.
-5. No assignment takes a group over the nightly limit, or further over it, unless a coordinator approves it. An approval answers a request that is waiting, uses it up, and lets off only that one save.
+5. No assignment takes a group over the nightly limit, or further over it, unless a coordinator approves it. An approval answers a request that is waiting, uses it up, and lets off only that one save. Work that changes subject never lands on a night that's over the limit for its students without a new approval.
 6. Only a coordinator approves or declines a request.
 7. Only a coordinator changes the terms, their limits, the subjects and the groups.
 8. A request, its reason and its reply are seen only by its teacher and the coordinators.
@@ -37,6 +36,7 @@ The brief doesn't settle these. Each says what the app does for now.
 - Requests are listed ten at a time: by start date for a coordinator, and in the order that the work was first entered for their teacher.
 - Changing or withdrawing a declined request discards the coordinator's reply.
 - An approval covers one subject, pair of dates and total. Renaming the assignment keeps it. Any other edit drops it, and only needs a new one under rule 5.
+- A change of subject is judged as new work is, against the calendar without that assignment.
 - Removing an assignment or a term also removes the requests for it.
 - Terms don't overlap, and last a year at most. Subjects and groups belong to the grade, so an old term is charted with today's groups.
 - A change to a term is refused if it would leave an assignment outside the term, or with no school night.

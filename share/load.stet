@@ -50,15 +50,25 @@ fn add_each(first: [Int], second: [Int]) -> List<Int> {
   List.filled_by(first.size, i => first[i] + second[i])
 }
 
-// One group's nights, as someone who is placing an assignment finds them. `others` has the minutes
-// of every other assignment. A night's ceiling is the limit, or what it has now if that's more, so
-// an assignment can always stay where it is.
-pub data GroupRoom { group: Group, others: List<Int>, ceilings: List<Int> }
+// The calendar that `work` is compared with, if the assignment has `subject_id` now. One that keeps
+// its subject can always stay where it is, but one that doesn't is judged as new work.
+pub spec fn baseline(others: [Work], all: [Work], subject_id: Text?, work: Work) -> [Work] {
+  if subject_id == work.subject_id { all } else { others }
+}
 
-// The room that every group has for one assignment.
-pub type Room { pub readonly nights: List<Date>, pub readonly groups: List<GroupRoom> }
+// One group's nights, as someone who is placing an assignment finds them. `others` has the minutes
+// of every other assignment, and `all` has this one's too.
+pub data GroupRoom { group: Group, others: List<Int>, all: List<Int> }
+
+// The room that every group has for one assignment, whose subject on the calendar is `subject_id`.
+pub type Room {
+  pub readonly nights: List<Date>,
+  pub readonly limit: Int,
+  pub readonly subject_id: Text?,
+  pub readonly groups: List<GroupRoom>,
+}
   claim every room in @groups {
-    room.others.size == @nights.size and room.ceilings.size == @nights.size
+    room.others.size == @nights.size and room.all.size == @nights.size
   }
 
 // `current` has the assignment as it is on the calendar, or is empty for a new one.
@@ -70,8 +80,14 @@ pub fn Room.new(
   current: [Work],
 ) -> Room {
   claim result.is_for(nights, limit, groups, others, others + current)
+  claim result.subject_id == current.first()?.subject_id
 
-  Room { nights, groups: groups.map(group => GroupRoom(group, nights, limit, others, current)) }
+  Room {
+    nights,
+    limit,
+    subject_id: current.first()?.subject_id,
+    groups: groups.map(group => GroupRoom(group, nights, others, current)),
+  }
 }
 
 // Whether this is the room that `others` leave, on a calendar that has `all` now.
@@ -83,32 +99,28 @@ pub spec fn Room.is_for(
   others: [Work],
   all: [Work],
 ) -> Bool {
-  @nights == nights and @groups.size == groups.size and every g, room in @groups {
-    identical(room.group, groups[g]) and every i in 0..nights.size {
-      room.others[i] == minutes_on(room.group, others, nights, i)
-        and room.ceilings[i] == max(limit, minutes_on(room.group, all, nights, i))
-        and room.others[i] <= room.ceilings[i]
+  @nights == nights
+    and @limit == limit
+    and @groups.size == groups.size
+    and every g, room in @groups {
+      identical(room.group, groups[g]) and every i in 0..nights.size {
+        room.others[i] == minutes_on(room.group, others, nights, i)
+          and room.all[i] == minutes_on(room.group, all, nights, i)
+          and room.others[i] <= room.all[i]
+      }
     }
-  }
 }
 
-fn GroupRoom.new(
-  group: Group,
-  nights: [Date],
-  limit: Int,
-  others: [Work],
-  current: [Work],
-) -> GroupRoom {
+fn GroupRoom.new(group: Group, nights: [Date], others: [Work], current: [Work]) -> GroupRoom {
   claim identical(result.group, group)
-  claim result.others.size == nights.size and result.ceilings.size == nights.size
+  claim result.others.size == nights.size and result.all.size == nights.size
   claim every i in 0..nights.size {
     result.others[i] == minutes_on(group, others, nights, i)
-      and result.ceilings[i] == max(limit, result.others[i] + minutes_on(group, current, nights, i))
+      and result.all[i] == result.others[i] + minutes_on(group, current, nights, i)
   }
 
   taken = nightly(group, others, nights)
-  ceilings = add_each(taken, nightly(group, current, nights)).map(now => max(limit, now))
-  GroupRoom { group, others: taken, ceilings }
+  GroupRoom { group, others: taken, all: add_each(taken, nightly(group, current, nights)) }
 }
 
 pub data HeavyNight { key night: Date, minutes: Int }
@@ -116,19 +128,19 @@ pub data HeavyNight { key night: Date, minutes: Int }
 // The nights on which an assignment would give one group too much, with their totals.
 pub data Overload { key group: Text, students: Int, nights: List<HeavyNight> }
 
-// Returns the groups that `work` would take over the limit, or further over it.
+// Returns the groups that `work` would take over the limit, or further over it than its `baseline`.
 pub fn Room.overloads(self, work: Work) -> List<Overload> {
-  claim result.is_empty() == (every room in @groups { room.holds(work, @nights) })
+  claim result.is_empty() == (every room in @groups { @holds(room, work) })
 
   claim @is_full_for(result, work, @groups.size)
 
-  added = work.spread(@nights)
+  (added, keeps_subject) = (work.spread(@nights), @subject_id == work.subject_id)
   var found = List<Overload>()
   for at, room in @groups {
     invariant @is_full_for(found, work, at)
 
     if not room.group.takes(work.subject_id) { continue }
-    heavy = room.heavy_nights(@nights, added)
+    heavy = @heavy_nights(room, added, keeps_subject)
     if not heavy.is_empty() {
       found.push(Overload { group: room.group.name, students: room.group.students, nights: heavy })
     }
@@ -141,50 +153,73 @@ pub fn Room.overloads(self, work: Work) -> List<Overload> {
 spec fn Room.is_full_for(self, found: [Overload], work: Work, count: Int) -> Bool {
   require 0 <= count <= @groups.size
 
-  full = range_list(0, count).filter(g => not @groups[g].holds(work, @nights))
+  full = range_list(0, count).filter(g => not @holds(@groups[g], work))
   found.size == full.size and every k, g in full {
     found[k].group == @groups[g].group.name
       and found[k].students == @groups[g].group.students
-      and @groups[g].is_over_on(found[k].nights, @nights, work.spread(@nights))
+      and @is_over_on(
+        @groups[g],
+        found[k].nights,
+        work.spread(@nights),
+        @subject_id == work.subject_id,
+      )
   }
 }
 
-spec fn GroupRoom.holds(self, work: Work, nights: [Date]) -> Bool {
-  require @others.size == nights.size and @ceilings.size == nights.size
+// The most that a group may have on the night at position `i`, with no approval.
+fn Room.ceiling(self, room: GroupRoom, i: Int, keeps_subject: Bool) -> Int {
+  require 0 <= i < room.others.size and i < room.all.size
 
-  not @group.takes(work.subject_id)
-    or (every i in 0..nights.size { @others[i] + work.share_on(nights, i) <= @ceilings[i] })
+  max(@limit, if keeps_subject { room.all[i] } else { room.others[i] })
 }
 
-spec fn GroupRoom.is_over_on(self, heavy: [HeavyNight], nights: [Date], added: [Int]) -> Bool {
-  require @others.size == nights.size
-    and @ceilings.size == nights.size
-    and added.size == nights.size
+spec fn Room.holds(self, room: GroupRoom, work: Work) -> Bool {
+  require room.others.size == @nights.size and room.all.size == @nights.size
 
-  over = range_list(0, nights.size).filter(i => @others[i] + added[i] > @ceilings[i])
+  not room.group.takes(work.subject_id) or every i in 0..@nights.size {
+    room.others[i] + work.share_on(@nights, i) <= @ceiling(room, i, @subject_id == work.subject_id)
+  }
+}
+
+spec fn Room.is_over_on(
+  self,
+  room: GroupRoom,
+  heavy: [HeavyNight],
+  added: [Int],
+  keeps_subject: Bool,
+) -> Bool {
+  require room.others.size == @nights.size
+    and room.all.size == @nights.size
+    and added.size == @nights.size
+
+  over = range_list(0, @nights.size)
+    .filter(i => room.others[i] + added[i] > @ceiling(room, i, keeps_subject))
   heavy.size == over.size and every k, i in over {
-    heavy[k].night == nights[i] and heavy[k].minutes == @others[i] + added[i]
+    heavy[k].night == @nights[i] and heavy[k].minutes == room.others[i] + added[i]
   }
 }
 
-fn GroupRoom.heavy_nights(self, nights: [Date], added: [Int]) -> List<HeavyNight> {
-  require @others.size == nights.size
-    and @ceilings.size == nights.size
-    and added.size == nights.size
-  claim result.is_empty() == (every i in 0..nights.size { @others[i] + added[i] <= @ceilings[i] })
-  claim @is_over_on(result, nights, added)
+fn Room.heavy_nights(self, room: GroupRoom, added: [Int], keeps_subject: Bool) -> List<HeavyNight> {
+  require room.others.size == @nights.size
+    and room.all.size == @nights.size
+    and added.size == @nights.size
+  claim result.is_empty() == (every i in 0..@nights.size {
+    room.others[i] + added[i] <= @ceiling(room, i, keeps_subject)
+  })
+
+  claim @is_over_on(room, result, added, keeps_subject)
 
   var heavy = List<HeavyNight>()
-  for at, night in nights {
-    minutes = @others[at] + added[at]
-    if minutes > @ceilings[at] { heavy.push(HeavyNight { night, minutes }) }
+  for at, night in @nights {
+    minutes = room.others[at] + added[at]
+    if minutes > @ceiling(room, at, keeps_subject) { heavy.push(HeavyNight { night, minutes }) }
   }
 
   heavy
 }
 
 // There's no warning exactly when, for each group that takes the subject, each night ends up within
-// the limit or no heavier than it is now.
+// the limit or has none of the work. If the subject stays, a night may also be no heavier than now.
 pub proof fn warns_of_every_overload(
   nights: [Date],
   limit: Int,
@@ -198,7 +233,9 @@ pub proof fn warns_of_every_overload(
       if group.subject_ids.has(work.subject_id) {
         every i in 0..nights.size {
           minutes_on(group, others, nights, i) + work.spread(nights)[i] <= limit
-            or work.spread(nights)[i] <= minutes_on(group, current, nights, i)
+            or work.spread(nights)[i] == 0
+            or (current.first()?.subject_id == work.subject_id
+              and work.spread(nights)[i] <= minutes_on(group, current, nights, i))
         }
       }
     })
@@ -229,9 +266,11 @@ pub proof fn names_every_overload(
   change: Change,
   groups: [Group],
   others: [Work],
+  all: [Work],
   work: Work,
 ) {
-  require room.is_for(change.nights, change.limit, groups, others, change.before)
+  require room.is_for(change.nights, change.limit, groups, others, all)
+  require change.before == baseline(others, all, room.subject_id, work)
   require change.after == others + [work]
   claim change.is_told_by(room.overloads(work), groups)
   claim room.overloads(work).is_empty() == (every group in groups { not change.overloads(group) })
@@ -247,7 +286,7 @@ pub proof fn names_every_overload(
 
   filter_same(
     range_list(0, groups.size),
-    g => not room.groups[g].holds(work, nights),
+    g => not room.holds(room.groups[g], work),
     g => change.overloads(groups[g]),
   )
   prove every g, each in room.groups {
@@ -255,7 +294,7 @@ pub proof fn names_every_overload(
       if groups[g].takes(work.subject_id)
           and warning.group == groups[g].name
           and warning.students == groups[g].students
-          and each.is_over_on(warning.nights, nights, added) {
+          and room.is_over_on(each, warning.nights, added, room.subject_id == work.subject_id) {
         change.is_told_for(groups[g], warning)
       }
     }
@@ -275,6 +314,7 @@ pub proof fn order_is_ignored(
 ) {
   require a.is_for(b.nights, limit, groups, a_others, a_all)
   require b.is_for(a.nights, limit, groups, b_others, b_all)
+  require a.subject_id == b.subject_id
   require is_permutation(a_others, b_others) and is_permutation(a_all, b_all)
   claim identical(a, b)
 }

@@ -34,9 +34,11 @@ test "a night that's already over the limit only stops the work that adds to it"
   expect room.overloads(work_in("english", 1, 2, 1)).size == 1
 }
 
-test "an assignment that's over the limit may stay or shrink, but not grow or change groups" {
+test "an assignment that's over the limit may stay or shrink, but not grow or change subject" {
   room = room_beside([], current: [work_in("art", 1, 2, 90)])
   expect room.overloads(work_in("art", 1, 2, each(90, 75))).is_empty()
   expect room.overloads(work_in("art", 1, 2, 91)).map(it => it.group) == ["Artists"]
-  expect room.overloads(work_in("english", 1, 2, 90)).map(it => it.group) == ["Scientists"]
+  expect room.overloads(work_in("english", 1, 2, each(90, 61))).map(it => it.group)
+    == ["Artists", "Scientists"]
+  expect room.overloads(work_in("english", 1, 2, 60)).is_empty()
 }

@@ -108,21 +108,22 @@ pub fn Plan.planner(self, id: Text?) -> Planner {
 }
 
 // The editor's warning is just what would happen to the charts if the assignment `id` became
-// `work`.
+// `work`. For a new subject, those are the charts without that assignment.
 pub proof fn warns_of_what_would_happen(plan: Plan, id: Text?, work: Work) {
   spec groups = plan.groups.map(it => it.group)
   spec others = plan.assignments.filter(it => it.id != id).map(it => it.details.work)
+  spec all = plan.assignments.map(it => it.details.work)
   spec change = Change {
     nights: plan.term.nights(),
     limit: plan.term.nightly_limit,
-    before: plan.assignments.map(it => it.details.work),
+    before: load.baseline(others, all, plan.planner(id).current?.subject_id, work),
     after: others + [work],
   }
 
   claim change.is_told_by(plan.planner(id).room.overloads(work), groups)
 
   places_the_same_work(plan.assignments, id)
-  load.names_every_overload(plan.planner(id).room, change, groups, others, work)
+  load.names_every_overload(plan.planner(id).room, change, groups, others, all, work)
 }
 
 proof fn places_the_same_work(assignments: [Assignment], id: Text?) {

@@ -36,7 +36,7 @@ pub type Planner {
   pub readonly current: Work?,
   pub readonly room: Room,
 }
-  claim @room.nights == @term.nights()
+  claim @room.nights == @term.nights() and @room.subject_id == @current?.subject_id
 
 // An assignment that's on the calendar.
 pub data Placed { id: Text, work: Work }
@@ -62,7 +62,7 @@ pub fn Planner.new(
     }
   }
 
-  Planner { term, today, current: placed.first_where(it => it.id == id)?.work, room }
+  Planner { term, today, current: own.first(), room }
 }
 
 // Whether this judges the assignment `id` by the term's own nights and limit, for every group, and

@@ -95,6 +95,9 @@ fn place(edit db: State, now: Moment, id: Str, wanted: SavedAssignment, reason: 
   claim if succeeds { is_saved_as_entered(old db, db, id, wanted, reason) }
   claim identical(db.assignments, old db.assignments)
     or rules.overloads_nobody(old db, db, wanted.term_id)
+  claim identical(db.assignments, old db.assignments)
+    or (old db).assignments.row(id)?.details.work.subject_id == wanted.details.work.subject_id
+    or rules.is_within_limit(db, wanted.term_id, wanted.details.work)
 
   SavedAssignment { teacher_id, term_id, details, .. } = wanted
   overloads = placing.overloads(db, now, term_id, id, details.work)
@@ -103,6 +106,7 @@ fn place(edit db: State, now: Moment, id: Str, wanted: SavedAssignment, reason: 
     db.assignments.put(id, SavedAssignment { teacher_id, term_id, details, approver_id })
     db.requests.remove(id)
     proof placing.saving_overloads_nobody(old db, db, id, db.assignments.row(id) else never)
+    proof placing.new_subject_is_within_limit(old db, db, id, db.assignments.row(id) else never)
   } else {
     request = Request { term_id, details, reason: reason else fail over_the_limit(overloads) }
     db.requests.put(id, Private(teacher_id, request))

@@ -35,7 +35,14 @@ pub fn overloads(db: State, now: Moment, term_id: Str, id: Str, work: Work) -> L
   spec change = change_of(db, planner.term, term_id, id, work)
   spec all_groups = groups.all(db).map(it => it.group)
   proof places_the_same_work(db.assignments.entries().filter(row => row.1.term_id == term_id), id)
-  proof load.names_every_overload(planner.room, change, all_groups, others, work)
+  proof load.names_every_overload(
+    planner.room,
+    change,
+    all_groups,
+    others,
+    db.saved_work(term_id),
+    work,
+  )
   proof lists_every_group(db, groups.all(db), change)
   planner.room.overloads(work)
 }
@@ -58,11 +65,12 @@ pub spec fn has_room(db: State, term_id: Str, id: Str, work: Work) -> Bool {
 }
 
 spec fn change_of(db: State, term: Term, term_id: Str, id: Str, work: Work) -> Change {
+  (others, current) = (other_work(db, term_id, id), current_work(db, term_id, id))
   Change {
     nights: term.nights(),
     limit: term.nightly_limit,
-    before: db.saved_work(term_id),
-    after: other_work(db, term_id, id) + [work],
+    before: load.baseline(others, db.saved_work(term_id), current?.subject_id, work),
+    after: others + [work],
   }
 }
 

@@ -123,19 +123,29 @@ pub spec fn is_within_limit(db: State, term_id: Str, work: Work) -> Bool {
   }
 }
 
+spec fn has_time_for(group: Group, work: Work, all: [Work], nights: [Date], limit: Int) -> Bool {
+  not group.takes(work.subject_id) or every i in 0..nights.size {
+    work.share_on(nights, i) == 0 or load.minutes_on(group, all, nights, i) <= limit
+  }
+}
+
 fn is_on_no_heavy_night(db: State, term_id: Str, work: Work) -> Bool {
   claim result == is_within_limit(db, term_id, work)
 
   term = db.terms.get(term_id)?.term else return false
   (works, nights) = (db.works_in(term_id), term.nights())
-  db.groups.all().values()
-    .all(saved => has_time_for(saved.group, work, works, nights, term.nightly_limit))
+  groups = db.groups.all().values()
+  prove is_within_limit(db, term_id, work) == (every saved in groups {
+    has_time_for(saved.group, work, works, nights, term.nightly_limit)
+  }) by {
+    unfold is_within_limit(db, term_id, work)
+  }
+
+  groups.all(saved => fits_in(saved.group, work, works, nights, term.nightly_limit))
 }
 
-fn has_time_for(group: Group, work: Work, all: [Work], nights: [Date], limit: Int) -> Bool {
-  claim result == (not group.takes(work.subject_id) or every i in 0..nights.size {
-    work.share_on(nights, i) == 0 or load.minutes_on(group, all, nights, i) <= limit
-  })
+fn fits_in(group: Group, work: Work, all: [Work], nights: [Date], limit: Int) -> Bool {
+  claim result == has_time_for(group, work, all, nights, limit)
 
   if not group.takes(work.subject_id) { return true }
   shares = work.spread(nights)

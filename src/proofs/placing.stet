@@ -31,16 +31,50 @@ pub proof fn saving_overloads_nobody(before: State, after: State, id: Str, saved
   (term_id, work) = (saved.term_id, saved.details.work)
   term = before.terms.row(term_id)?.term else return
   foreseen = change_of(before, term, term_id, id, work)
-  made = Change { ..foreseen, after: after.saved_work(term_id) }
+  made = Change { ..foreseen, before: before.saved_work(term_id), after: after.saved_work(term_id) }
   leaves_other_work(before, after, term_id, id)
   prove every group: Group {
-    every i in 0..made.nights.size { made.pushes_over(group, i) == foreseen.pushes_over(group, i) }
+    every i in 0..made.nights.size {
+      if made.pushes_over(group, i) { foreseen.pushes_over(group, i) }
+    }
   } by {
     adds_up(after, id, saved, group, made.nights, i)
+    others_are_no_more(before, term_id, id, group, made.nights, i)
   }
 
   prove every group: Group {
     if made.overloads(group) { foreseen.overloads(group) }
+  }
+}
+
+// If there's room for work with a new subject, then all of its nights are within the limit.
+pub proof fn new_subject_is_within_limit(
+  before: State,
+  after: State,
+  id: Str,
+  saved: SavedAssignment,
+) {
+  require has_room(before, saved.term_id, id, saved.details.work)
+  require after.assignments.differs_only_at(before.assignments, id)
+  require after.assignments.row(id) == saved
+  require identical(after.terms, before.terms) and identical(after.groups, before.groups)
+  claim before.assignments.row(id)?.details.work.subject_id == saved.details.work.subject_id
+    or rules.is_within_limit(after, saved.term_id, saved.details.work)
+
+  (term_id, work) = (saved.term_id, saved.details.work)
+  if before.assignments.row(id)?.details.work.subject_id == work.subject_id { return }
+  term = before.terms.row(term_id)?.term else return
+  (foreseen, nights) = (change_of(before, term, term_id, id, work), term.nights())
+  leaves_other_work(before, after, term_id, id)
+  prove every group: Group {
+    every i in 0..nights.size {
+      if group.takes(work.subject_id) and work.share_on(nights, i) > 0 {
+        foreseen.pushes_over(group, i)
+          == (load.minutes_on(group, after.saved_work(term_id), nights, i) > term.nightly_limit)
+      }
+    }
+  } by {
+    adds_up(after, id, saved, group, nights, i)
   }
 }
 
@@ -92,6 +126,24 @@ proof fn adds_up(db: State, id: Str, saved: SavedAssignment, group: Group, night
         .filter(row => row.0 != id)
         .sum(row => load.minutes_from(row.1.details.work, group, nights, i))
       + own.sum(row => load.minutes_from(row.1.details.work, group, nights, i))
+}
+
+proof fn others_are_no_more(
+  db: State,
+  term_id: Str,
+  id: Str,
+  group: Group,
+  nights: [Date],
+  i: Int,
+) {
+  claim load.minutes_on(group, other_work(db, term_id, id), nights, i)
+    <= load.minutes_on(group, db.saved_work(term_id), nights, i)
+
+  rows = db.assignments.entries().filter(row => row.1.term_id == term_id)
+  prove rows
+      .filter(row => row.0 != id)
+      .sum(row => load.minutes_from(row.1.details.work, group, nights, i))
+    <= rows.sum(row => load.minutes_from(row.1.details.work, group, nights, i))
 }
 
 // Two planners that were given the same assignments, in any order, are the same.
