@@ -9,6 +9,7 @@ import ./calendar
 import ./main { play }
 import ./races { Lag }
 import ./school { busy_school, moving, open_school }
+import ./state { is_allowed_at, noon, sample_state, set_by }
 import ./subjects
 import ./terms
 
@@ -90,6 +91,35 @@ test "a start date has passed once it's midnight at the school" {
     expect school.assign(school.ann, "Late", work_in(school.art, 1, 5, 40)) fails e
       and e.message == "That start date has already passed."
   })
+}
+
+test "an assignment can't be moved into the past, with a reason or without" {
+  play(() => {
+    school = open_school()
+    quiz = Details { title: "Quiz", work: work_in(school.english, 8, 9, 60) }
+    id = school.assign(school.ann, quiz.title, quiz.work)
+    wait(24h * 3)
+
+    backdated = Details { ..quiz, work: work_in(school.english, 1, 9, each(60, 600)) }
+    reason: Remark? = each(none, some("Please"))
+    expect school.ann.send(Server.assignments.update(id, Edit.of(quiz, backdated), reason)) fails e
+      and e.message == "That start date has already passed."
+    expect school.assignments().map(it => it.details) == [quiz]
+  })
+}
+
+test "nor by a mutation that places it by the wrong time" {
+  var before = sample_state()
+  before.assignments.put("quiz", set_by("ann", work_in("art", 8, 9, 60)))
+
+  // With 20 minutes it would go on the calendar, and with 600 it would become a request.
+  backdated = set_by("ann", work_in("art", 1, 9, each(20, 600)))
+  today = each(1, 4)
+  is_allowed = is_allowed_at(noon(today), before, "ann", db => {
+    _ = place(edit db, Moment.epoch(), "quiz", backdated, "Please") catch _ { panic("refused") }
+  })
+
+  expect is_allowed == (today == 1)
 }
 
 test "the setup can't be pulled out from under an assignment" {

@@ -1,11 +1,12 @@
 // These tests break each rule on purpose. The mutations never do, so nothing else would notice if a
 // rule were weakened or removed.
+import time
 import ../share/term { march, spring }
 import ../share/work { work_in }
 
 // The limit is 60 minutes, and Ann's sketch takes 50 of them on March 1 and 2. She has asked to
 // rush it into one night.
-fn sample_state() -> State {
+pub fn sample_state() -> State {
   var sample = State {}
   sample.subjects.put("art", SavedSubject { name: "Art", color: 0 })
   sample.terms.put("spring", SavedTerm { term: spring() })
@@ -24,7 +25,7 @@ fn rush() -> Request {
   }
 }
 
-fn set_by(teacher_id: Str, work: Work) -> SavedAssignment {
+pub fn set_by(teacher_id: Str, work: Work) -> SavedAssignment {
   SavedAssignment { teacher_id, term_id: "spring", details: Details { title: "Work", work } }
 }
 
@@ -38,8 +39,15 @@ fn is_allowed(user_id: Str, make_edit: fn(edit State)) -> Bool {
 }
 
 fn is_allowed_from(before: State, user_id: Str, make_edit: fn(edit State)) -> Bool {
+  is_allowed_at(noon(1), before, user_id, make_edit)
+}
+
+// The day is one of March.
+pub fn noon(day: Int) -> Moment { time.parse("{march(day)}T12:00:00Z") else never }
+
+pub fn is_allowed_at(now: Moment, before: State, user_id: Str, make_edit: fn(edit State)) -> Bool {
   role = if user_id == "cora" { Role.coordinator } else { Role.teacher }
-  var after = copy before, tx = saved_state.fake_tx(user_id, Moment.epoch(), role.rank())
+  var after = copy before, tx = saved_state.fake_tx(user_id, now, role.rank())
   make_edit(edit after)
   saved_state.run_rules(before, after, edit tx)
   tx.broken_rule is none
