@@ -25,6 +25,7 @@ The brief doesn't settle these. Each says what the app does for now.
 8. A request, its reason and its reply are seen only by its teacher and the coordinators.
 9. A subject or a term isn't removed while a group or an assignment uses it.
 10. Nobody takes or is given a name that someone else has, ignoring case, spaces and invisible characters. People who already share a name may keep it.
+11. Work never starts in the past, except that begun work may be renamed or eased.
 
 ## Other rules
 - A night that's exactly at the limit isn't over it.

@@ -6,6 +6,7 @@ import ../share/grade { Group }
 import ../share/load { Change }
 import ../share/work { Work }
 import ./state { Request, SavedAssignment, State }
+import ./terms
 
 // People only see names, so work under a colleague's name would pass for theirs.
 pub fn new_names_are_free(before: State, after: State) -> Bool {
@@ -196,6 +197,31 @@ fn is_spared(group: Group, nights: [Date], limit: Int, before: [Work], after: [W
   }
 
   true
+}
+
+// `now` is the time of the change itself, so it doesn't matter what time a mutation went by.
+pub fn starts_in_time(before: State, after: State, now: Moment) -> Bool {
+  after.assignments.all_changes(before.assignments, (id, _, new_row) => {
+    saved = new_row else return true
+    may_start(before, after, now, saved.term_id, id, saved.details.work)
+  })
+    and after.requests.all_changes(before.requests, (id, _, new_row) => {
+      request = contents(new_row else return true)
+      request.refusal is not none
+        or may_start(before, after, now, request.term_id, id, request.details.work)
+    })
+}
+
+// Whether `work` starts today or later, or else only eases the assignment `id`, which has begun.
+fn may_start(before: State, after: State, now: Moment, term_id: Str, id: Str, work: Work) -> Bool {
+  term = after.terms.get(term_id)?.term else return false
+  if work.start >= terms.today(term, now) { return true }
+
+  begun = before.assignments.get(id) else return false
+  was = begun.details.work
+  begun.term_id == term_id
+    and (work.subject_id == was.subject_id and work.start == was.start)
+    and (work.due >= was.due and work.minutes <= was.minutes)
 }
 
 // This can be broken by changing an assignment, or by changing or removing its term.

@@ -192,6 +192,10 @@ pub State is saved_state.Stored {
     subjects_fit = rules.new_subjects_fit(before, after, tx.user_id, is_coordinator)
     kept_fit = tx.keeps_rule("no work changes subject over the limit unapproved", subjects_fit)
     proved require kept_fit
+
+    in_time = rules.starts_in_time(before, after, tx.now)
+    kept_starts = tx.keeps_rule("no work starts in the past, unless it had begun", in_time)
+    proved require kept_starts
   }
 
   // These run after every change too, and over all the rows when a new release starts.

@@ -136,6 +136,32 @@ test "no work changes subject over the limit unapproved" {
   expect is_allowed_from(before, "cora", db => answer_with(edit db, approved))
 }
 
+test "no work starts in the past, unless it had begun and is only renamed or eased" {
+  cases = [
+    ("sketch", work_in("art", 1, 3, 100), true),
+    ("sketch", work_in("art", 1, 9, 99), true),
+    ("sketch", work_in("art", 4, 9, 101), true),
+    ("new", work_in("art", 4, 5, 10), true),
+    ("new", work_in("art", 3, 5, 10), false),
+    ("sketch", work_in("art", 2, 9, 100), false),
+    ("sketch", work_in("art", 1, 9, 101), false),
+    ("sketch", work_in("art", 1, 2, 10), false),
+    ("sketch", work_in("english", 1, 3, 100), false),
+  ]
+
+  var before = sample_state()
+  before.subjects.put("english", SavedSubject { name: "English", color: 1 })
+  for (id, work, is_fine) in cases {
+    saved = set_by("ann", work)
+    asked = Private("ann", Request { ..rush(), details: saved.details })
+    expect is_allowed_at(noon(4), before, "ann", db => db.assignments.put(id, saved)) == is_fine
+    expect is_allowed_at(noon(4), before, "ann", db => db.requests.put(id, asked)) == is_fine
+  }
+
+  declined = Private("ann", Request { ..rush(), refusal: "Too late" })
+  expect is_allowed_at(noon(4), before, "cora", db => db.requests.put("sketch", declined))
+}
+
 test "all work has a subject, and school nights in its term" {
   lost = each(work_in("art", 5, 8, 10), work_in("art", 25, 29, 10), work_in("latin", 8, 9, 10))
   expect not is_allowed("ann", db => db.assignments.put("new", set_by("ann", lost)))
