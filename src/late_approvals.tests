@@ -1,0 +1,156 @@
+// A request is answered on a later day than it was made.
+import calls { Edit, Seen }
+import test_tabs { css }
+import server/scenarios { wait }
+import ../share/plan { Details }
+import ../share/term { march }
+import ../share/work { work_in }
+import ./assignments
+import ./main { play }
+import ./placing { fill_in }
+import ./requests
+import ./school { School, ask_for_essay, first_waiting, open_school }
+
+with scenarios
+
+test "an evening's request is approved the next morning, and starts then" with test_tabs {
+  play(() => {
+    school = open_school()
+    (_, essay) = ask_for_essay(school)
+    wait(24h)
+
+    (ann, cora) = (school.ann.open_tab("/assignments"), school.cora.open_tab("/approvals"))
+    for tab in [ann, cora] {
+      expect tab.is_visible("Waiting")
+      expect tab.is_visible("Asked for: 280 min from Mon, Mar 1, due Fri, Mar 5")
+      expect tab.is_visible("That start has passed, so it would now start on Tue, Mar 2.")
+      expect tab.texts(css(".overloads li")) == [
+        "Artists (12 students): 3 nights over, reaching 94 min on Tue, Mar 2",
+        "Scientists (20 students): 3 nights over, reaching 94 min on Tue, Mar 2",
+      ]
+      expect tab.texts(css(".pile")).join(",") == ",94,93,93,,,,94,93,93,,"
+    }
+
+    cora.click("Approve Essay")
+    expect school.first_week() == [[0, 94, 93, 93], [0, 94, 93, 93]]
+    expect school.assignments().map(it => it.details)
+      == [Details { ..essay, work: work_in(school.english, 2, 5, 280) }]
+  })
+}
+
+test "an approval is stale once the start has moved again, and a request runs out of nights"
+    with test_tabs {
+  play(() => {
+    school = open_school()
+    _ = ask_for_essay(school)
+    wait(24h)
+    stale = Seen.of(first_waiting(school))
+    wait(24h)
+    expect school.cora.send(Server.requests.approve(stale)) fails e
+      and e.code == "changed_elsewhere"
+    cora = school.cora.open_tab("/approvals")
+    expect cora.texts(css(".pile.over")) == ["140", "140", "140", "140"]
+    cora.close()
+
+    wait(24h)
+    ann = school.ann.open_tab("/")
+    expect ann.count(css("nav .badge")) == 0
+    ann.close()
+
+    wait(24h)
+    problem = "There's no school night left before it's due."
+    expect school.cora.send(Server.requests.approve(Seen.of(first_waiting(school)))) fails e
+      and e.message == problem
+    expect school.cora.open_tab("/approvals").is_disabled("Approve Essay")
+    expect school.bo.open_tab("/").count(css("nav .badge")) == 0
+    later = school.ann.open_tab("/assignments")
+    expect later.texts(css("nav .badge")) == ["1"] and later.is_visible(problem)
+    expect school.titles().is_empty()
+  })
+}
+
+// Ann's reading starts on March 1. On March 2 she asks to make it due on March 9, which with Bo's
+// sketch gives Artists too much on March 8.
+fn ask_for_more_time(school: School, due: Int, minutes: Int) {
+  reading = Details { title: "Reading", work: work_in(school.english, 1, due, minutes) }
+  id = school.assign(school.ann, reading.title, reading.work)
+  _ = school.assign(school.bo, "Sketch", work_in(school.art, 8, 9, 60))
+  wait(24h)
+  longer = Details { ..reading, work: work_in(school.english, 1, 9, minutes) }
+  _ = school.ann.send(Server.assignments.update(id, Edit.of(reading, longer), "Please"))
+}
+
+test "more time for begun work keeps its start" {
+  play(() => {
+    school = open_school()
+    ask_for_more_time(school, due: 5, minutes: 200)
+    wait(24h)
+    request = first_waiting(school)
+    expect request.overloads.map(it => (it.group, it.nights[0].night, it.nights[0].minutes))
+      == [("Artists", march(8), 100)]
+    school.cora.send(Server.requests.approve(Seen.of(request)))
+    expect school.assignments()[0].details.work == work_in(school.english, 1, 9, 200)
+  })
+}
+
+test "unless one of the nights that it would gain has gone" {
+  play(() => {
+    school = open_school()
+    ask_for_more_time(school, due: 3, minutes: 100)
+    today = each(3, 4)
+    wait(24h * (today - 2))
+    school.cora.send(Server.requests.approve(Seen.of(first_waiting(school))))
+    expect school.first_week()[1] == if today == 3 { [20, 20, 20, 20] } else { [0, 0, 0, 50] }
+  })
+}
+
+test "the editor says when a late approval would move the start" with test_tabs {
+  play(() => {
+    school = open_school()
+    tab = school.ann.open_tab("/assignments/new")
+    fill_in(tab, "Essay", "English", 1, 5, 280)
+    expect tab.texts(css("#late-approval")) == [
+      "If it's approved after Mon, Mar 1, it will start on the day of the approval, "
+        + "with the same due date and total.",
+    ]
+
+    fill_in(tab, "Essay", "English", 4, 8, 280)
+    expect tab.texts(css("#late-approval"))
+      == ["It can't be approved after Thu, Mar 4, which is its last school night."]
+    tab.type("Minutes in all", "60")
+    expect not tab.is_visible(css("#late-approval"))
+  })
+}
+
+test "of more time for begun work, it says so only if a night that's gained could be missed"
+    with test_tabs {
+  play(() => {
+    (school, due) = (open_school(), each(3, 5))
+    ask_for_more_time(school, due, minutes: 100)
+    tab = school.ann.open_tab("/assignments")
+    tab.click("Change Reading")
+    expect tab.value("Start date") == "2027-03-01"
+    expect tab.has_text(
+      css("#late-approval"),
+      if due == 3 {
+        "If it's approved after Wed, Mar 3"
+      } else {
+        "can't be approved after Mon, Mar 8"
+      },
+    )
+  })
+}
+
+test "a request whose start has moved is opened with its new start, so it can be renamed"
+    with test_tabs {
+  play(() => {
+    school = open_school()
+    (id, _) = ask_for_essay(school)
+    wait(24h)
+    tab = school.ann.open_tab("/assignments/{id}/edit")
+    tab.type("Title", "Long essay")
+    tab.click("Ask for approval")
+    expect first_waiting(school).details
+      == Details { title: "Long essay", work: work_in(school.english, 2, 5, 280) }
+  })
+}
