@@ -24,6 +24,19 @@ pub spec fn Work.share_on(self, nights: [Date], i: Int) -> Int {
   @minutes / count + (if earlier < @minutes % count { 1 } else { 0 })
 }
 
+// Whether some night before `day` gets more of this than it had of `was`, in the same subject.
+pub spec fn Work.adds_before(self, day: Date, nights: [Date], was: Work?) -> Bool {
+  any i in 0..nights.size {
+    had = if was is some(begun) and begun.subject_id == @subject_id {
+      begun.share_on(nights, i)
+    } else {
+      0
+    }
+
+    nights[i] < day and @share_on(nights, i) > had
+  }
+}
+
 // Returns the minutes that fall on each of `nights`, which are a term's school nights in order.
 pub fn Work.spread(self, nights: [Date]) -> List<Int> {
   claim result.size == nights.size

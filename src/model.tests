@@ -65,7 +65,7 @@ pub fn Model.apply(edit self, who: Person, call: Call, new_id: Str) -> Bool {
     _ if who != :cora => return false
     :approve(seen) => {
       if not @is_waiting(seen) or seen.problem is not none { return false }
-      entry = @latest(seen.id) else never
+      entry = @from_today(seen.id, @latest(seen.id) else never)
       @forget(seen.id)
       @calendar[seen.id] = Entry { ..entry, is_approved: true }
     }
@@ -189,9 +189,38 @@ fn Model.is_waiting(self, seen: ShownRequest) -> Bool {
   @request(seen.id) == seen and seen.refusal is none
 }
 
+// What a waiting request is now for.
+fn Model.from_today(self, id: Str, entry: Entry) -> Entry {
+  (term, work) = (@term(entry.term_id), entry.details.work)
+  if work.start >= @today { return entry }
+
+  if @calendar.get(id) is some(was) and @problem(id, entry) is none {
+    takers = Group { name: "Takers", students: 1, subject_ids: [work.subject_id] }
+    (had, has) =
+      (by_hand.dealt(term, takers, [was.details.work]), by_hand.dealt(term, takers, [work]))
+    gone = by_hand.school_nights(term).count(night => night < @today)
+    if List.filled_by(gone, i => has[i] <= had[i]).all(it => it) { return entry }
+  }
+
+  Entry { ..entry, details: Details { ..entry.details, work: Work { ..work, start: @today } } }
+}
+
+fn Model.has_run_out(self, entry: Entry) -> Bool {
+  work = entry.details.work
+  @subjects.has(work.subject_id)
+    and work.start < @today
+    and by_hand.nights_for(@term(entry.term_id), work).all(night => night < @today)
+}
+
 pub fn Model.request(self, id: Str) -> ShownRequest? {
   Asked { entry, reason, refusal } = try @asked.get(id)
-  problem = @problem(id, entry)
+  judged = if refusal is none { @from_today(id, entry) } else { entry }
+  problem: Text? = if refusal is none and @has_run_out(entry) {
+    "There's no school night left before it's due."
+  } else {
+    @problem(id, judged)
+  }
+
   ShownRequest {
     id,
     teacher: entry.teacher.shown,
@@ -201,7 +230,7 @@ pub fn Model.request(self, id: Str) -> ShownRequest? {
     reason,
     refusal,
     current: @calendar.get(id)?.details.work,
-    overloads: if problem is none { @overloads(id, entry) } else { [] },
+    overloads: if problem is none { @overloads(id, judged) } else { [] },
     problem,
   }
 }

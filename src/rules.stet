@@ -224,6 +224,34 @@ fn may_start(before: State, after: State, now: Moment, term_id: Str, id: Str, wo
     and (work.due >= was.due and work.minutes <= was.minutes)
 }
 
+// Students can't do work on a night that has gone, so minutes there would only hide an overload.
+pub fn approvals_spare_the_past(before: State, after: State, now: Moment) -> Bool {
+  after.assignments.all_changes(before.assignments, (_, old_row, new_row) => {
+    saved = new_row else return true
+    if saved.approver_id is none { return true }
+
+    term = after.terms.get(saved.term_id)?.term else return false
+    was = if old_row?.term_id == saved.term_id { old_row?.details.work } else { none }
+    adds_nothing_before(terms.today(term, now), term.nights(), was, saved.details.work)
+  })
+}
+
+fn adds_nothing_before(today: Date, nights: [Date], was: Work?, work: Work) -> Bool {
+  claim result == not work.adds_before(today, nights, was)
+
+  had = if was is some(begun) and begun.subject_id == work.subject_id {
+    begun.spread(nights)
+  } else {
+    List.filled(nights.size, 0)
+  }
+
+  for i, minutes in work.spread(nights) {
+    if nights[i] < today and minutes > had[i] { return false }
+  }
+
+  true
+}
+
 // This can be broken by changing an assignment, or by changing or removing its term.
 pub fn work_has_nights(before: State, after: State) -> Bool {
   after.assignments.all_new_values(

@@ -162,6 +162,17 @@ test "no work starts in the past, unless it had begun and is only renamed or eas
   expect is_allowed_at(noon(4), before, "cora", db => db.requests.put("sketch", declined))
 }
 
+test "no approval adds minutes to a night that has gone" {
+  longer = set_by("ann", work_in("art", 1, 5, 100))
+  var before = sample_state()
+  before.requests.put("sketch", Private("ann", Request { ..rush(), details: longer.details }))
+
+  // The sketch has no minutes on March 3 yet.
+  (today, approved) = (each(3, 4), SavedAssignment { ..longer, approver_id: "cora" })
+  expect is_allowed_at(noon(today), before, "cora", db => answer_with(edit db, approved))
+    == (today == 3)
+}
+
 test "all work has a subject, and school nights in its term" {
   lost = each(work_in("art", 5, 8, 10), work_in("art", 25, 29, 10), work_in("latin", 8, 9, 10))
   expect not is_allowed("ann", db => db.assignments.put("new", set_by("ann", lost)))
