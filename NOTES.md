@@ -6,7 +6,7 @@ The brief doesn't settle these. Each says what the app does for now.
 - **May a coordinator approve their own assignment?** Yes, since a grade often has only one, who also teaches. They ask first, like anyone else.
 - **May a coordinator move a teacher's work?** No. They may remove it, as when a teacher has left.
 - **What if a lower limit, a new break or a new group puts a night over the limit?** The change is saved, the assignments stay, and the calendar shows that night in red. A break can squeeze four nights' work into one. The term's form says who'd be overloaded before it's saved, but a group's doesn't, and no teacher is told. The alternative is to refuse the change until the work has been moved or approved.
-- **Should a request outlast its start date?** It doesn't. The editor offers today as the start, so a request that's sent in the evening can't be approved the next morning, and the teacher's menu doesn't flag it. The alternative is to allow a late approval, which counts minutes on nights that have gone.
+- **What if a late approval of more time would add minutes to a night that has gone?** Work from March 1 was due on March 3, its teacher asks for March 9, and that's approved on March 4. Those dates are allowed as they stand, but March 3 would gain minutes, which rule 3 forbids. So it starts on March 4 with its whole total, like any other late request, and both people are shown that. The alternative is that it can't be approved.
 - **Should there be a cap on what one teacher enters?** There's none. Thousands of requests would bury their colleagues' on later pages, and thousands of assignments slow every save. A coordinator can only clear them one at a time.
 
 ## Who may do what
@@ -17,7 +17,7 @@ The brief doesn't settle these. Each says what the app does for now.
 ## Rules that always hold
 1. An assignment's nightly minutes add up exactly to its total. Its nights differ by a minute at most, and the leftover minutes go to the earliest.
 2. Every assignment lies inside its term, and has at least one school night.
-3. Nobody moves or rewrites someone else's assignment, or puts one in their name. An approval puts on the calendar just what its teacher asked for.
+3. Nobody moves or rewrites someone else's assignment, or puts one in their name. An approval puts on the calendar just what its teacher asked for, except that a passed start becomes today. It never adds minutes to a night that has gone.
 4. Only its teacher or a coordinator removes an assignment.
 5. No assignment takes a group over the nightly limit, or further over it, unless a coordinator approves it. An approval answers a request that is waiting, uses it up, and lets off only that one save. Work that changes subject never lands on a night that's over the limit for its students without a new approval.
 6. Only a coordinator approves or declines a request.
@@ -33,8 +33,11 @@ The brief doesn't settle these. Each says what the app does for now.
 - Once its start date has passed, an assignment can be renamed, given more time or given fewer minutes. For any other change it needs a new start date, since the extra work would otherwise be counted on nights that have gone.
 - The suggested due date is the nearest one that fits, earlier or later. Of two that are equally near, it's the later. If none fits, the app looks for the first later school day on which it could start, with the same number of days.
 - A request needs a reason, and doesn't count toward anyone's load. If it's a change to an assignment, that stays where it was until the change is approved.
-- A request can't be approved once its dates are no longer allowed, or if the overload has changed since the coordinator saw it.
-- Requests are listed ten at a time: by start date for a coordinator, and in the order that the work was first entered for their teacher.
+- A waiting request whose start has passed is for the same title, subject, due date and total, starting today. Its teacher and the coordinator see both starts, with the overloads and the chart for the new one. Begun work that's only eased keeps its start, as long as no night that it would gain has gone.
+- Beside the reason, the editor says after which day an approval would move the start, or else couldn't be given. It opens a request whose start has moved with the new start.
+- A request can't be approved once it has no school night left or its dates aren't allowed, or if its start or its overload has changed since the coordinator saw it.
+- A teacher's menu counts their declined requests, and their waiting ones that can't be approved.
+- Requests are listed ten at a time: for a coordinator by the start that was asked for, and for their teacher in the order that the work was first entered.
 - Changing or withdrawing a declined request discards the coordinator's reply.
 - An approval covers one subject, pair of dates and total. Renaming the assignment keeps it. Any other edit drops it, and only needs a new one under rule 5.
 - A change of subject is judged as new work is, against the calendar without that assignment.

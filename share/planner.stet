@@ -22,11 +22,22 @@ pub spec fn dates_are_allowed(term: Term, today: Date, current: Work?, work: Wor
   is_inside = term.first_day <= work.start and work.due <= term.last_day
   has_a_night = any night: Date { term.is_night_for(work, night) }
   can_be_handed_in = term.is_open_on(work.due, term.school_days) or current?.due == work.due
-  only_eases = current is some(was)
+  is_inside
+    and has_a_night
+    and can_be_handed_in
+    and (work.start >= today or only_eases(current, work))
+}
+
+pub spec fn only_eases(current: Work?, work: Work) -> Bool {
+  current is some(was)
     and (work.subject_id == was.subject_id and work.start == was.start)
     and (work.due >= was.due and work.minutes <= was.minutes)
+}
 
-  is_inside and has_a_night and can_be_handed_in and (work.start >= today or only_eases)
+// What a waiting request for `asked` is now for, as NOTES.md gives it.
+pub spec fn from_today(term: Term, today: Date, current: Work?, asked: Work) -> Work {
+  can_stay = only_eases(current, asked) and not asked.adds_before(today, term.nights(), current)
+  if asked.start >= today or can_stay { asked } else { Work { ..asked, start: today } }
 }
 
 // `current` is the assignment as it is on the calendar, if it's there.
@@ -129,6 +140,40 @@ spec fn Planner.is_true_of(self, problem: DateProblem, work: Work) -> Bool {
 
 fn is_no_harder(work: Work, than: Work) -> Bool {
   work.subject_id == than.subject_id and work.due >= than.due and work.minutes <= than.minutes
+}
+
+// Returns the work that an approval of `asked` would save today.
+pub fn Planner.as_approved(self, asked: Work) -> Work {
+  claim result == from_today(@term, @today, @current, asked)
+  claim not result.adds_before(@today, @term.nights(), @current)
+
+  is_late = @start_holds_through(asked) is some(day) and day < @today
+  if is_late { Work { ..asked, start: @today } } else { asked }
+}
+
+// Returns the last day on which an approval would leave `asked`'s start as it is, or none if
+// there's no last. Work that's only eased keeps its start until a night that would gain minutes has
+// gone.
+pub fn Planner.start_holds_through(self, asked: Work) -> Date? {
+  claim if result is some(day) { day >= asked.start }
+  claim every day: Date {
+    (result is some(last) and last < day)
+      == if only_eases(@current, asked) {
+        asked.adds_before(day, @term.nights(), @current)
+      } else {
+        asked.start < day
+      }
+  }
+
+  was = @current else return asked.start
+  if was.start != asked.start or not is_no_harder(asked, than: was) { return asked.start }
+
+  (had, wanted) = (was.spread(@room.nights), asked.spread(@room.nights))
+  for i, night in @room.nights {
+    if wanted[i] > had[i] { return night }
+  }
+
+  none
 }
 
 // Whether a teacher could save this with no approval, and its due date is still to come.

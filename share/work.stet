@@ -11,6 +11,8 @@ pub fn Work.covers(self, night: Date) -> Bool { @start <= night and night < @due
 
 pub fn Work.night_count(self, nights: [Date]) -> Size { nights.count(night => @covers(night)) }
 
+pub fn Work.last_night(self, nights: [Date]) -> Date? { nights.last_where(night => @covers(night)) }
+
 // The minutes that fall on the night at position `i`: an even share, and one more for each of the
 // first nights until the leftover minutes run out.
 pub spec fn Work.share_on(self, nights: [Date], i: Int) -> Int {

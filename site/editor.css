@@ -15,6 +15,7 @@ form:has(> .editor) { max-width: none }
 .verdict > strong { color: var(--tone) }
 .verdict button { background: var(--card); box-shadow: 0 0 0 1px var(--tone) }
 #verdict:empty { display: none }
+#late-approval { margin-top: .5rem; font-size: .875rem }
 
 .overloads { display: grid; gap: .4rem; margin: 0; padding: 0; list-style: none; font-size: .875rem }
 .overloads b { display: block; font-weight: 600 }
@@ -33,6 +34,7 @@ form:has(> .editor) { max-width: none }
 /* ## Requests */
 
 .own-requests { display: grid; gap: 1rem; grid-template-columns: repeat(auto-fill, minmax(min(24rem, 100%), 1fr)); align-items: start; margin-bottom: 1.5rem }
+.own-requests > .editor { grid-column: 1 / -1 }
 .request-summary { display: grid; gap: .4rem; overflow-wrap: anywhere }
 .request-summary > *, .request-summary h3 { margin: 0 }
 .request-summary blockquote { padding: 0; font-style: italic }

@@ -1,6 +1,7 @@
 // What teachers do with their own assignments. If one would overload a group, saving it with a
 // `reason` asks a coordinator for approval, and saving it without one is refused.
 import calls { CallError, Edit, Seen }
+import time { Date }
 import server/backend { Now, Tx, User }
 import server/private_rows { Private }
 import ../share/load { Overload }
@@ -12,7 +13,8 @@ import ./rules
 import ./state { Request, SavedAssignment, State }
 
 // What the editor starts from. A save erases the coordinator's refusal, so the editor shows that.
-pub data Opened { details: Details, reason: Text, refusal: Text?, plan: Plan }
+// `start` is the one in the details, unless a waiting request's has moved.
+pub data Opened { details: Details, start: Date, reason: Text, refusal: Text?, plan: Plan }
 
 export query open(user: User, db: State, now: Now, id: Text) -> Opened {
   claim if succeeds {
@@ -21,8 +23,16 @@ export query open(user: User, db: State, now: Now, id: Text) -> Opened {
 
   saved = access.own_version(db, user, id)
   request = access.own_request(db, user, id)
+  asked = saved.details.work
+  work = if request is some(waiting) and waiting.refusal is none {
+    placing.as_approved(db, now, saved.term_id, id, asked) catch _ { asked }
+  } else {
+    asked
+  }
+
   Opened {
     details: saved.details,
+    start: work.start,
     reason: request?.reason else "",
     refusal: request?.refusal,
     plan: calendar.plan_of(db, user, now, saved.term_id),
@@ -93,6 +103,10 @@ export mutation remove(user: User, edit db: State, id: Text, seen: Seen<Details>
 fn place(edit db: State, now: Moment, id: Str, wanted: SavedAssignment, reason: Remark?) {
   claim succeeds == is_acceptable(old db, now, id, wanted, reason)
   claim if succeeds { is_saved_as_entered(old db, db, id, wanted, reason) }
+  claim if succeeds {
+    rules.is_in_time(old db, db, now, wanted.term_id, id, wanted.details.work)
+  }
+
   claim identical(db.assignments, old db.assignments)
     or rules.overloads_nobody(old db, db, wanted.term_id)
   claim identical(db.assignments, old db.assignments)
@@ -109,8 +123,11 @@ fn place(edit db: State, now: Moment, id: Str, wanted: SavedAssignment, reason: 
     proof placing.new_subject_is_within_limit(old db, db, id, db.assignments.row(id) else never)
   } else {
     request = Request { term_id, details, reason: reason else fail over_the_limit(overloads) }
+    prove rules.holds(Private(teacher_id, request), request)
     db.requests.put(id, Private(teacher_id, request))
   }
+
+  proof placing.starts_in_time(old db, db, now, term_id, id, details.work)
 }
 
 spec fn is_acceptable(

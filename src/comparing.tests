@@ -128,6 +128,9 @@ pub fn expected_screens(model: Model, people: [Person]) -> Screens {
   screens.counts = people.map(who => Counts {
     to_answer: if who == :cora { screens.waiting.size } else { 0 },
     declined: model.asked.count((_, it) => it.entry.teacher == who and it.refusal is not none),
+    unapprovable: screens.waiting.count(
+      (_, it) => it.teacher == who.shown and it.problem is not none
+    ),
     own: model.asked.count((_, it) => it.entry.teacher == who),
   })
 

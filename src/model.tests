@@ -230,6 +230,7 @@ pub fn Model.request(self, id: Str) -> ShownRequest? {
     reason,
     refusal,
     current: @calendar.get(id)?.details.work,
+    moved: if problem is none and judged != entry { judged.details.work } else { none },
     overloads: if problem is none { @overloads(id, judged) } else { [] },
     problem,
   }

@@ -4,7 +4,7 @@ import time { Date }
 import ../share/grade { Group }
 import ../share/load { Change, Overload }
 import ../share/plan { ListedGroup, Plan }
-import ../share/planner { Placed, Planner, dates_are_allowed }
+import ../share/planner { Placed, Planner, dates_are_allowed, from_today }
 import ../share/term { Term }
 import ../share/work { Work }
 import ./calendar
@@ -26,8 +26,7 @@ pub fn overloads(db: State, now: Moment, term_id: Str, id: Str, work: Work) -> L
 
   claim if succeeds { result.is_empty() == has_room(db, term_id, id, work) }
 
-  if not db.subjects.has(work.subject_id) { fail calls.invalid("That subject has been removed.") }
-
+  check_subject_exists(db, work)
   planner = planner_for(db, now, term_id, id)
   prove planner.current == current_work(db, term_id, id)
   if planner.problem(work) is some(problem) { fail calls.invalid("{problem.message}") }
@@ -45,6 +44,34 @@ pub fn overloads(db: State, now: Moment, term_id: Str, id: Str, work: Work) -> L
   )
   proof lists_every_group(db, groups.all(db), change)
   planner.room.overloads(work)
+}
+
+fn check_subject_exists(db: State, work: Work) {
+  if not db.subjects.has(work.subject_id) { fail calls.invalid("That subject has been removed.") }
+}
+
+// Returns the work that an approval of `asked` would save now. It fails if there can't be one.
+pub fn as_approved(db: State, now: Moment, term_id: Str, id: Str, asked: Work) -> Work {
+  claim if db.terms.row(term_id) is some(saved) {
+    (today, current) = (terms.today(saved.term, now), current_work(db, term_id, id))
+    wanted = from_today(saved.term, today, current, asked)
+    has_a_night_left = any night: Date { night >= today and saved.term.is_night_for(asked, night) }
+    succeeds == (has_a_night_left and could_be_placed(db, now, term_id, id, wanted))
+      and if succeeds {
+        result == wanted and not result.adds_before(today, saved.term.nights(), current)
+      }
+  }
+
+  planner = date_planner_for(db, now, term_id, id)
+  check_subject_exists(db, asked)
+  if asked.start < planner.today
+      and not (asked.last_night(planner.room.nights) is some(night) and night >= planner.today) {
+    fail calls.invalid("There's no school night left before it's due.")
+  }
+
+  work = planner.as_approved(asked)
+  if planner.problem(work) is some(problem) { fail calls.invalid("{problem.message}") }
+  work
 }
 
 // Whether the subject and the term exist, and the dates are allowed.
@@ -99,6 +126,26 @@ fn planner_for(db: State, now: Moment, term_id: Str, id: Str) -> Planner {
   term = terms.get(db, term_id)
   placed = db.assignments_in(term_id).map(row => Placed { id: row.0, work: row.1.details.work })
   Planner(term, terms.today(term, now), groups.all(db).map(it => it.group), placed, id)
+}
+
+// A planner with no groups and no other work, which can only judge dates. It's cheap enough for the
+// menu to ask about each of a teacher's requests.
+fn date_planner_for(db: State, now: Moment, term_id: Str, id: Str) -> Planner {
+  claim succeeds == (db.terms.row(term_id) is not none)
+  claim if succeeds and db.terms.row(term_id) is some(saved) {
+    identical(result.term, saved.term)
+      and result.today == terms.today(saved.term, now)
+      and result.current == current_work(db, term_id, id)
+  }
+
+  term = terms.get(db, term_id)
+  own: List<Placed> = if db.assignments.get(id) is some(saved) and saved.term_id == term_id {
+    [Placed { id, work: saved.details.work }]
+  } else {
+    []
+  }
+
+  Planner(term, terms.today(term, now), [], own, id)
 }
 
 // From the plan that it's sent, the page makes the very planner that the server judges a save by.

@@ -20,7 +20,8 @@ pub data ShownRequest {
   subject: Text,
   reason: Text,
   refusal: Text?,
-  current: Work?,  // Where the assignment is now, if it's on the calendar.
+  current: Work?,       // Where the assignment is now, if it's on the calendar.
+  moved: Work? = none,  // What an approval would save, if that starts later than was asked.
   overloads: List<Overload> = [],
   problem: Text? = none,  // Why it can't be approved any more.
 }
@@ -38,9 +39,17 @@ fn shown(db: State, now: Moment, opened: OpenRequest) -> ShownRequest {
     current: db.assignments.get(id)?.details.work,
   }
 
-  described.overloads = placing.overloads(
-    db, now, request.term_id, id, request.details.work,
-  ) catch problem {
+  _ = {
+    (term_id, asked) = (request.term_id, request.details.work)
+    work = if request.refusal is none {
+      placing.as_approved(db, now, term_id, id, asked)
+    } else {
+      asked
+    }
+
+    described.overloads = placing.overloads(db, now, term_id, id, work)
+    if work != asked { described.moved = work }
+  } catch problem {
     return ShownRequest { ..described, problem: problem.message }
   }
 
@@ -53,7 +62,7 @@ export query mine(user: User, db: State, now: Now, page: PageNumber = 1) -> List
   paging.page_of(access.own_requests(db, user), page).map(opened => shown(db, now, opened))
 }
 
-// The most urgent comes first, since a request lapses once its start date has passed.
+// The most urgent comes first, since a request loses nights once its start date has passed.
 export query waiting(
   staff: Staff,
   db: State,
@@ -68,26 +77,34 @@ export query waiting(
 }
 
 // How many requests need this user's attention, and how many they've made.
-pub data Counts { to_answer: Size, declined: Size, own: Size }
+pub data Counts { to_answer: Size, declined: Size, unapprovable: Size, own: Size }
 
-export query counts(user: User, db: State) -> Counts {
+export query counts(user: User, db: State, now: Now) -> Counts {
   own = access.own_requests(db, user)
   Counts {
     to_answer: access.requests_to_answer(db, user.id, user.role).size,
     declined: own.count(opened => opened.request.refusal is not none),
+    unapprovable: own.count(opened => waits_in_vain(db, now, opened)),
     own: own.size,
   }
+}
+
+fn waits_in_vain(db: State, now: Moment, opened: OpenRequest) -> Bool {
+  Request { term_id, details, refusal, .. } = opened.request
+  if refusal is not none { return false }
+  _ = placing.as_approved(db, now, term_id, opened.id, details.work) catch _ { return true }
+  false
 }
 
 export mutation approve(staff: Staff, edit db: State, edit tx: Tx, seen: Seen<ShownRequest>) {
   // What goes on the calendar is what the coordinator saw, and it does just the harm that they saw.
   spec asked = seen.value
+  spec work = asked.moved else asked.details.work
   claim if succeeds {
     db.assignments.row(asked.id) is some(saved)
-      and (saved.term_id == asked.term_id and saved.details == asked.details)
+      and (saved.term_id == asked.term_id and saved.details == Details { ..asked.details, work })
       and db.assignments.differs_only_at(old db.assignments, asked.id)
-      and placing.overloads(old db, tx.now, asked.term_id, asked.id, asked.details.work)
-        == asked.overloads
+      and placing.overloads(old db, tx.now, asked.term_id, asked.id, work) == asked.overloads
   }
 
   opened = access.request_to_answer(db, staff, seen.value.id)
@@ -99,7 +116,7 @@ export mutation approve(staff: Staff, edit db: State, edit tx: Tx, seen: Seen<Sh
   approved = SavedAssignment {
     teacher_id: opened.teacher_id,
     term_id,
-    details,
+    details: Details { ..details, work: latest.moved else details.work },
     approver_id: tx.user_id,
   }
 

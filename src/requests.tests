@@ -46,8 +46,9 @@ test "the queue is in the order of start dates, and only a coordinator is given 
     _ = school.ask(school.bo, "Sooner", work_in(school.art, 2, 3, 90))
     expect school.cora.send(Server.requests.waiting()).map(it => it.teacher) == ["Bo", "Ann"]
     expect school.cora.send(Server.requests.counts())
-      == Counts { to_answer: 2, declined: 0, own: 0 }
-    expect school.ann.send(Server.requests.counts()) == Counts { to_answer: 0, declined: 0, own: 1 }
+      == Counts { to_answer: 2, declined: 0, unapprovable: 0, own: 0 }
+    expect school.ann.send(Server.requests.counts())
+      == Counts { to_answer: 0, declined: 0, unapprovable: 0, own: 1 }
   })
 }
 
@@ -89,7 +90,7 @@ test "approved work can be cut at once, and can change subject at once if it the
   })
 }
 
-test "a request isn't approved on stale figures, or after its start date" {
+test "a request isn't approved on stale figures, or after its last night" {
   play(() => {
     school = busy_school()
     _ = school.ask(school.ann, "Epic", work_in(school.english, 1, 2, 40))
@@ -100,7 +101,7 @@ test "a request isn't approved on stale figures, or after its start date" {
 
     wait(24h)
     expect school.cora.send(Server.requests.approve(Seen.of(first_waiting(school)))) fails e
-      and e.message == "That start date has already passed."
+      and e.message == "There's no school night left before it's due."
   })
 }
 

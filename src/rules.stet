@@ -4,6 +4,8 @@ import time { Date }
 import server/private_rows { Private }
 import ../share/grade { Group }
 import ../share/load { Change }
+import ../share/plan { Details }
+import ../share/planner { only_eases }
 import ../share/work { Work }
 import ./state { Request, SavedAssignment, State }
 import ./terms
@@ -25,24 +27,36 @@ pub fn setup_is_unchanged(before: State, after: State) -> Bool {
 pub fn writes_only_own_work(
   before: State,
   after: State,
+  now: Moment,
   user_id: Str,
   is_coordinator: Bool,
 ) -> Bool {
   after.assignments.all_changes(before.assignments, (id, old_row, new_row) => {
     saved = new_row else return true
     if old_row is some(was) and was.teacher_id != saved.teacher_id { return false }
-    saved.teacher_id == user_id or (is_coordinator and uses_up_request(before, after, id, saved))
+    saved.teacher_id == user_id
+      or (is_coordinator and uses_up_request(before, after, now, id, saved))
   })
 }
 
-// Whether its teacher's request for just this was waiting for an answer, and is now gone.
-fn uses_up_request(before: State, after: State, id: Str, saved: SavedAssignment) -> Bool {
+// Whether its teacher's request for just this was waiting for an answer, and is now gone. A start
+// that has passed may have become today.
+fn uses_up_request(
+  before: State,
+  after: State,
+  now: Moment,
+  id: Str,
+  saved: SavedAssignment,
+) -> Bool {
   stored = before.requests.get(id) else return false
+  term = after.terms.get(saved.term_id)?.term else return false
   request = contents(stored)
+  (asked, start) = (request.details.work, saved.details.work.start)
   stored.owner == saved.teacher_id
     and request.refusal is none
     and request.term_id == saved.term_id
-    and request.details == saved.details
+    and saved.details == Details { ..request.details, work: Work { ..asked, start } }
+    and (start == asked.start or (asked.start < start and start == terms.today(term, now)))
     and not after.requests.has(id)
 }
 
@@ -62,11 +76,19 @@ pub fn removes_only_own_work(before: State, after: State, user_id: Str) -> Bool 
 }
 
 // An approval is either a coordinator's answer to a request, or kept by work that hasn't changed.
-pub fn approvals_are_real(before: State, after: State, user_id: Str, is_coordinator: Bool) -> Bool {
+pub fn approvals_are_real(
+  before: State,
+  after: State,
+  now: Moment,
+  user_id: Str,
+  is_coordinator: Bool,
+) -> Bool {
   after.assignments.all_changes(before.assignments, (id, old_row, new_row) => {
     saved = new_row else return true
     approver_id = saved.approver_id else return true
-    if is_coordinator and approver_id == user_id and uses_up_request(before, after, id, saved) {
+    if is_coordinator
+        and approver_id == user_id
+        and uses_up_request(before, after, now, id, saved) {
       return true
     }
 
@@ -90,22 +112,36 @@ pub fn requests_are_real(before: State, after: State, user_id: Str, is_coordinat
 
 // This adds up the saved rows, and doesn't ask the planner, so that it can catch a mistake there.
 // Only an approval that's being given now lets work off, and not one that it already had.
-pub fn keeps_to_the_limit(before: State, after: State, user_id: Str, is_coordinator: Bool) -> Bool {
+pub fn keeps_to_the_limit(
+  before: State,
+  after: State,
+  now: Moment,
+  user_id: Str,
+  is_coordinator: Bool,
+) -> Bool {
   after.assignments.all_changes(before.assignments, (id, _, new_row) => {
     saved = new_row else return true
-    is_approval =
-      is_coordinator and saved.approver_id == user_id and uses_up_request(before, after, id, saved)
+    is_approval = is_coordinator
+      and saved.approver_id == user_id
+      and uses_up_request(before, after, now, id, saved)
     is_approval or no_night_is_pushed_over(before, after, saved.term_id)
   })
 }
 
 // A night needn't get heavier for work that nobody approved to end up over the limit.
-pub fn new_subjects_fit(before: State, after: State, user_id: Str, is_coordinator: Bool) -> Bool {
+pub fn new_subjects_fit(
+  before: State,
+  after: State,
+  now: Moment,
+  user_id: Str,
+  is_coordinator: Bool,
+) -> Bool {
   after.assignments.all_changes(before.assignments, (id, old_row, new_row) => {
     (some(was), some(saved)) = (old_row, new_row) else return true
     work = saved.details.work
-    is_approval =
-      is_coordinator and saved.approver_id == user_id and uses_up_request(before, after, id, saved)
+    is_approval = is_coordinator
+      and saved.approver_id == user_id
+      and uses_up_request(before, after, now, id, saved)
     work.subject_id == was.details.work.subject_id
       or is_approval
       or is_on_no_heavy_night(after, saved.term_id, work)
@@ -213,7 +249,25 @@ pub fn starts_in_time(before: State, after: State, now: Moment) -> Bool {
 }
 
 // Whether `work` starts today or later, or else only eases the assignment `id`, which has begun.
+pub spec fn is_in_time(
+  before: State,
+  after: State,
+  now: Moment,
+  term_id: Str,
+  id: Str,
+  work: Work,
+) -> Bool {
+  opaque
+
+  term = after.terms.row(term_id)?.term else return false
+  row = before.assignments.row(id)
+  work.start >= terms.today(term, now)
+    or (row?.term_id == term_id and only_eases(row?.details.work, work))
+}
+
 fn may_start(before: State, after: State, now: Moment, term_id: Str, id: Str, work: Work) -> Bool {
+  claim result == is_in_time(before, after, now, term_id, id, work)
+
   term = after.terms.get(term_id)?.term else return false
   if work.start >= terms.today(term, now) { return true }
 

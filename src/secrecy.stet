@@ -94,13 +94,13 @@ pub fn the_editor_keeps(
   proof_only(identical(before, after))
 }
 
-pub fn the_counts_keep(edit db: State, user: User, secret: Secret) -> ProofOnly<Bool>
+pub fn the_counts_keep(edit db: State, user: User, secret: Secret, now: Now) -> ProofOnly<Bool>
     fails nothing {
   claim result
 
-  before = outcome(() => requests.counts(user, db))
+  before = outcome(() => requests.counts(user, db, now))
   if not change_secret(edit db, user, secret) { return proof_only(true) }
-  after = outcome(() => requests.counts(user, db))
+  after = outcome(() => requests.counts(user, db, now))
   proof_only(identical(before, after))
 }
 

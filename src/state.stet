@@ -166,7 +166,7 @@ pub State is saved_state.Stored {
     kept_setup = tx.keeps_rule("only a coordinator changes the setup", is_coordinator or same_setup)
     proved require kept_setup
 
-    own_writes = rules.writes_only_own_work(before, after, tx.user_id, is_coordinator)
+    own_writes = rules.writes_only_own_work(before, after, tx.now, tx.user_id, is_coordinator)
     kept_writes = tx.keeps_rule("nobody moves or writes someone else's work", own_writes)
     proved require kept_writes
 
@@ -174,7 +174,7 @@ pub State is saved_state.Stored {
     kept_removals = tx.keeps_rule("only its teacher or a coordinator removes work", may_remove)
     proved require kept_removals
 
-    real_approvals = rules.approvals_are_real(before, after, tx.user_id, is_coordinator)
+    real_approvals = rules.approvals_are_real(before, after, tx.now, tx.user_id, is_coordinator)
     kept_approvals = tx.keeps_rule("only a coordinator approves work", real_approvals)
     proved require kept_approvals
 
@@ -185,11 +185,11 @@ pub State is saved_state.Stored {
     )
     proved require kept_requests
 
-    within_limit = rules.keeps_to_the_limit(before, after, tx.user_id, is_coordinator)
+    within_limit = rules.keeps_to_the_limit(before, after, tx.now, tx.user_id, is_coordinator)
     kept_limit = tx.keeps_rule("no work takes a group over the limit unapproved", within_limit)
     proved require kept_limit
 
-    subjects_fit = rules.new_subjects_fit(before, after, tx.user_id, is_coordinator)
+    subjects_fit = rules.new_subjects_fit(before, after, tx.now, tx.user_id, is_coordinator)
     kept_fit = tx.keeps_rule("no work changes subject over the limit unapproved", subjects_fit)
     proved require kept_fit
 

@@ -202,6 +202,21 @@ test "only a coordinator approves work, and only as it was asked for" {
   expect not is_allowed(who, db => answer_with(edit db, moved))
 }
 
+test "an approval may move a start that has passed to today, and change nothing else" {
+  var before = sample_state()
+  asked = set_by("ann", work_in("art", 2, 9, 900)).details
+  before.requests.put("sketch", Private("ann", Request { ..rush(), details: asked }))
+
+  (today, start, due, minutes) = (each(1, 3), each(1, 2, 3, 4), each(9, 15), each(900, 901))
+  approved = SavedAssignment {
+    ..set_by("ann", work_in("art", start, due, minutes)),
+    approver_id: "cora",
+  }
+
+  expect is_allowed_at(noon(today), before, "cora", db => answer_with(edit db, approved))
+    == (start == max(2, today) and due == 9 and minutes == 900)
+}
+
 test "an approval can't leave its request waiting, to be used again" {
   approved = SavedAssignment { ..set_by("ann", rush().details.work), approver_id: "cora" }
   expect not is_allowed("cora", db => db.assignments.put("sketch", approved))

@@ -37,7 +37,7 @@ pub view Shell(children: view()) in Layout {
       <a class="brand" href="/"><Icon name={icons.moon_star}/>"Homework Pileup"</a>
       <nav>
         <NavLink section=""><Icon name={icons.calendar_days}/>"Calendar"</NavLink>
-        <NavLink section="assignments" count={@counts.declined}>
+        <NavLink section="assignments" count={@counts.declined + @counts.unapprovable}>
           <Icon name={icons.notebook_pen}/>"Assignments"
         </NavLink>
         if @me.is_coordinator {

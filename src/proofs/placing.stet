@@ -78,6 +78,20 @@ pub proof fn new_subject_is_within_limit(
   }
 }
 
+// Work whose dates are allowed doesn't start in the past, unless it had begun.
+pub proof fn starts_in_time(
+  before: State,
+  after: State,
+  now: Moment,
+  term_id: Str,
+  id: Str,
+  work: Work,
+) {
+  require could_be_placed(before, now, term_id, id, work)
+  require identical(after.terms, before.terms)
+  claim rules.is_in_time(before, after, now, term_id, id, work)
+}
+
 proof fn leaves_other_work(before: State, after: State, term_id: Str, id: Str) {
   require after.assignments.differs_only_at(before.assignments, id)
   claim other_work(after, term_id, id) == other_work(before, term_id, id)

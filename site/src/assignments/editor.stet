@@ -4,6 +4,7 @@ import form_state
 import time { Date }
 import ../../../share/plan { Details, Plan }
 import ../../../share/planner { Planner }
+import ../../../share/words
 import ../../../share/work { Work }
 import ../charts/preview { Preview }
 import ../layout { Field }
@@ -52,6 +53,9 @@ pub view Editor(
             required={@needs_approval}
           ></textarea>
         </label>
+        if @needs_approval and @work is some(work) {
+          <LateApproval planner={@planner} work={work}/>
+        }
         // Without this field no reason is sent, so the server refuses an overload that the teacher
         // hasn't seen.
         if @needs_approval {
@@ -75,6 +79,22 @@ pub view Editor(
       }
     </div>
   </div>
+}
+
+// What would become of a request for `work` that isn't answered at once.
+view LateApproval(planner: Planner, work: Work) {
+  last_night = work.last_night(planner.room.nights) else return
+
+  <p id="late-approval" class="muted">
+    if planner.start_holds_through(work) is some(day)
+        and day < last_night
+        and planner.today <= last_night {
+      "If it's approved after {words.day(day)}, it will start on the day of the approval, "
+      "with the same due date and total."
+    } else {
+      "It can't be approved after {words.day(last_night)}, which is its last school night."
+    }
+  </p>
 }
 
 // After a reload or Back, the page only puts a form's entries back if all of them came through its

@@ -44,7 +44,7 @@ view NewAssignmentForm(plan: Plan) {
 
 view EditAssignmentScreen(id: Text) at "/assignments/{id}/edit" in Shell {
   live opened = await Server.assignments.open(id)
-  var draft = Draft.of(@opened.details)
+  var draft = Draft.of(@opened.details).preset((edit new) => new.work.start.set(@opened.start))
 
   <title>"Edit assignment"</title>
   <Heading title="Edit assignment" plan={@opened.plan}/>

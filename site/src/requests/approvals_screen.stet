@@ -3,13 +3,10 @@ import calls
 import icons { Icon }
 import widgets/toasts
 import ../../../share/paging { PageNumber }
-import ../../../src/calendar
 import ../../../src/requests { ShownRequest }
-import ../assignments/verdict { OverloadList }
-import ../charts/preview { Preview }
 import ../layout { Field, Shell }
 import ./pager { Pager }
-import ./request_summary { RequestSummary }
+import ./request_card { RequestCard }
 
 view ApprovalsScreen(edit page: PageNumber = 1) at "/approvals" in Shell {
   live waiting = await Server.requests.waiting(@page)
@@ -26,26 +23,9 @@ view ApprovalsScreen(edit page: PageNumber = 1) at "/approvals" in Shell {
     <div class="empty"><Icon name={icons.inbox}/><h2>"Nothing is waiting for you."</h2></div>
   }
   <Pager total={@counts.to_answer} page={edit @page}/>
-  for request in @waiting { <WaitingRequest request={request}/> }
-}
-
-view WaitingRequest(request: ShownRequest) {
-  live found = Server.calendar.plan(request.term_id)
-
-  <article class="card editor">
-    <div class="stack">
-      <RequestSummary request={request}/>
-      if not request.overloads.is_empty() {
-        <div class="verdict too-much"><OverloadList overloads={request.overloads}/></div>
-      } else if request.problem is none {
-        <p class="alert success">"There's room for this now, so it overloads nobody."</p>
-      }
-      <Answer request={request}/>
-    </div>
-    if request.problem is none and @found is some(some(plan)) {
-      <div class="stack"><Preview plan={plan} id={request.id} work={request.details.work}/></div>
-    }
-  </article>
+  for request in @waiting {
+    <RequestCard request={request}><Answer request={request}/></RequestCard>
+  }
 }
 
 view Answer(request: ShownRequest) {

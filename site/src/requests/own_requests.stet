@@ -4,6 +4,7 @@ import widgets/dialog
 import ../../../share/paging { PageNumber }
 import ../../../src/requests { ShownRequest }
 import ./pager { Pager }
+import ./request_card { RequestCard }
 import ./request_summary { RequestSummary }
 
 pub view OwnRequests(asked: List<ShownRequest>, total: Size, edit page: PageNumber) {
@@ -17,27 +18,36 @@ pub view OwnRequests(asked: List<ShownRequest>, total: Size, edit page: PageNumb
   </div>
 }
 
+// The teacher saw the overloads as they asked, but not those of a start that has moved since.
 view OwnRequest(request: ShownRequest) {
+  if request.moved is none {
+    <article class="card stack">
+      <RequestSummary request={request}/>
+      <Buttons request={request}/>
+    </article>
+  } else {
+    <RequestCard request={request}><Buttons request={request}/></RequestCard>
+  }
+}
+
+view Buttons(request: ShownRequest) {
   live title = request.details.title
   live decision = calls.deciding_on(request.details)
 
-  <article class="card stack">
-    <RequestSummary request={request}/>
-    <div class="row">
-      <a class="button" href="/assignments/{request.id}/edit" aria-label="Change {@title}">
-        "Change"
-      </a>
-      <button
-        class="ghost"
-        aria-label="Withdraw {@title}"
-        on.click={
-          if await dialog.confirm("Withdraw your request for {@title}?", accept: "Withdraw it") {
-            await Server.requests.withdraw(request.id, @decision.seen)
-          }
+  <div class="row">
+    <a class="button" href="/assignments/{request.id}/edit" aria-label="Change {@title}">
+      "Change"
+    </a>
+    <button
+      class="ghost"
+      aria-label="Withdraw {@title}"
+      on.click={
+        if await dialog.confirm("Withdraw your request for {@title}?", accept: "Withdraw it") {
+          await Server.requests.withdraw(request.id, @decision.seen)
         }
-      >
-        "Withdraw"
-      </button>
-    </div>
-  </article>
+      }
+    >
+      "Withdraw"
+    </button>
+  </div>
 }

@@ -11,7 +11,14 @@ pub view RequestSummary(request: ShownRequest) {
   <div class="request-summary">
     <div class="row"><h3>{request.details.title}</h3><Status request={request}/></div>
     <small class="muted">"{request.subject} · {request.teacher}"</small>
-    <p>{describe(request.details.work)}</p>
+    if request.moved is some(moved) {
+      <p>"Asked for: {describe(request.details.work)}"</p>
+      <p class="alert warning">
+        "That start has passed, so it would now start on {words.day(moved.start)}."
+      </p>
+    } else {
+      <p>{describe(request.details.work)}</p>
+    }
     if request.current is some(current) {
       <p class="muted">"On the calendar now: {describe(current)}"</p>
     }

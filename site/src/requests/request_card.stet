@@ -1,0 +1,27 @@
+// A request, with what its approval would do to the students' evenings.
+import ../../../src/calendar
+import ../../../src/requests { ShownRequest }
+import ../assignments/verdict { OverloadList }
+import ../charts/preview { Preview }
+import ./request_summary { RequestSummary }
+
+// `children` are its buttons.
+pub view RequestCard(request: ShownRequest, children: view()) {
+  live found = Server.calendar.plan(request.term_id)
+  live work = request.moved else request.details.work
+
+  <article class="card editor">
+    <div class="stack">
+      <RequestSummary request={request}/>
+      if not request.overloads.is_empty() {
+        <div class="verdict too-much"><OverloadList overloads={request.overloads}/></div>
+      } else if request.problem is none {
+        <p class="alert success">"There's room for this now, so it overloads nobody."</p>
+      }
+      children()
+    </div>
+    if request.problem is none and @found is some(some(plan)) {
+      <div class="stack"><Preview plan={plan} id={request.id} work={@work}/></div>
+    }
+  </article>
+}
