@@ -1,8 +1,10 @@
 // A coordinator's reply stays until its teacher has been shown it.
-import calls { Seen }
-import test_tabs { css }
+import calls { Edit, Seen }
+import test_tabs { BrowserTab, css }
 import server/scenarios { wait }
-import ../share/plan { Remark }
+import ../share/plan { Details, Remark }
+import ../share/work { work_in }
+import ./assignments
 import ./main { play }
 import ./requests
 import ./school { School, ask_for_essay, first_waiting, open_school }
@@ -32,5 +34,57 @@ test "a save that crosses a reply is refused, and works once the reply is shown"
     ann.click("Ask for approval")
     request = first_waiting(school)
     expect request.details.title == "Long essay" and request.reason == "It's their last."
+  })
+}
+
+// Each way in which a teacher's call does away with a request.
+type Eraser = ask_again | settle | withdraw | remove
+
+fn erase(tab: BrowserTab, eraser: Eraser) {
+  match eraser {
+    :ask_again => tab.click("Ask for approval")
+    :settle => tab.click("Put on the calendar")
+    :withdraw => {
+      tab.click("Withdraw Epic")
+      tab.click("Withdraw it")
+    }
+    :remove => {
+      tab.click("Remove Epic")
+      tab.click("Remove")
+    }
+  }
+}
+
+test "whatever a teacher does, a reply goes only once it has been on their screen" with test_tabs {
+  set_time_limit(5m)
+  (eraser, is_in_flight) = (Eraser.all[each(0..Eraser.all.size)], each(true, false))
+
+  // An earlier reply may be on the screen, even one with the same words.
+  earlier: Remark? = each(none, some("Why?"), some("No."))
+  play(() => {
+    school = open_school()
+    placed = Details { title: "Epic", work: work_in(school.english, 2, 3, 10) }
+    id = school.assign(school.ann, placed.title, placed.work)
+    epic = Details { ..placed, work: work_in(school.english, 2, 3, 90) }
+    _ = school.ann.send(Server.assignments.update(id, Edit.of(placed, epic), "Please"))
+    if earlier is some(reply) { decline_first(school, reply) }
+
+    editor = "/assignments/{id}/edit"
+    tab = school.ann.open_tab(if eraser is :ask_again | :settle { editor } else { "/assignments" })
+    if eraser is :settle { tab.type("Minutes in all", "60") }
+    if is_in_flight {
+      tab.set_network(:late_request(5s))
+      erase(tab, eraser)
+    }
+
+    if earlier is not none { school.ann.open_tab(editor).click("Ask for approval") }
+    decline_first(school, "No.")
+    wait(20s)
+    expect school.ann.send(Server.requests.counts()).declined == 1
+    expect tab.is_visible("The coordinator says: No.")
+
+    tab.set_network(:ok)
+    erase(tab, eraser)
+    expect school.ann.send(Server.requests.counts()).declined == 0
   })
 }
