@@ -26,6 +26,7 @@ The brief doesn't settle these. Each says what the app does for now.
 9. A subject or a term isn't removed while a group or an assignment uses it.
 10. Nobody takes or is given a name that someone else has, ignoring case, spaces and invisible characters. People who already share a name may keep it.
 11. Work never starts in the past, except that begun work may be renamed or eased.
+12. A teacher's save never erases a reply that they haven't been shown.
 
 ## Other rules
 - A night that's exactly at the limit isn't over it.
@@ -38,7 +39,7 @@ The brief doesn't settle these. Each says what the app does for now.
 - A request can't be approved once it has no school night left or its dates aren't allowed, or if its start or its overload has changed since the coordinator saw it.
 - A teacher's menu counts their declined requests, and their waiting ones that can't be approved.
 - Requests are listed ten at a time: for a coordinator by the start that was asked for, and for their teacher in the order that the work was first entered.
-- Changing or withdrawing a declined request discards the coordinator's reply.
+- A teacher who changes or withdraws a declined request, or removes its assignment, discards the coordinator's reply. That's refused unless the latest reply was on their screen, and what they typed stays.
 - An approval covers one subject, pair of dates and total. Renaming the assignment keeps it. Any other edit drops it, and only needs a new one under rule 5.
 - A change of subject is judged as new work is, against the calendar without that assignment.
 - Removing an assignment or a term also removes the requests for it.

@@ -13,6 +13,9 @@ pub type Title = Text
 pub type Remark = Text
   where not it.is_blank() and it.char_count() <= 500, "Give a reason, in up to 500 characters."
 
+// A coordinator's reason for declining. The id tells it from an earlier one in the same words.
+pub data ShownReply { id: Text, text: Text }
+
 // What a teacher enters for an assignment.
 pub data Details { title: Title, work: Work }
 

@@ -3,6 +3,7 @@
 import calls
 import server/backend { Staff, User }
 import server/private_rows { Private }
+import ../share/plan { ShownReply }
 import ./account
 import ./roles
 import ./state { Request, SavedAssignment, State }
@@ -97,6 +98,22 @@ pub fn own_requests(db: State, user: User) -> List<OpenRequest> {
 pub fn own_request(db: State, user: User, id: Str) -> Request? {
   stored = try db.requests.get(id)
   if stored.owner == user.id { try read_request(user.id, user.role, stored) } else { none }
+}
+
+// A reply goes when its request does, so a teacher's call that replaces or removes one calls this.
+// `seen` is the reply that was on their screen.
+pub fn check_reply_was_seen(db: State, user: User, id: Str, seen: ShownReply?) {
+  if own_request(db, user, id)?.reply() is some(latest) and seen != latest {
+    fail calls.invalid(
+      "The coordinator has replied to your request. Read that, and then try again."
+    )
+  }
+}
+
+pub spec fn has_unseen_reply(db: State, user: User, id: Str, seen: ShownReply?) -> Bool {
+  own_request(db, user, id) is some(request)
+    and request.refusal is some(text)
+    and seen != ShownReply { id: request.refusal_id, text }
 }
 
 pub fn requests_to_answer(db: State, user_id: Str, rank: Int) -> List<OpenRequest> {

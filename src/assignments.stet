@@ -5,7 +5,7 @@ import time { Date }
 import server/backend { Now, Tx, User }
 import server/private_rows { Private }
 import ../share/load { Overload }
-import ../share/plan { Details, Plan, Remark }
+import ../share/plan { Details, Plan, Remark, ShownReply }
 import ./access
 import ./calendar
 import ./placing
@@ -14,7 +14,7 @@ import ./state { Request, SavedAssignment, State }
 
 // What the editor starts from. A save erases the coordinator's refusal, so the editor shows that.
 // `start` is the one in the details, unless a waiting request's has moved.
-pub data Opened { details: Details, start: Date, reason: Text, refusal: Text?, plan: Plan }
+pub data Opened { details: Details, start: Date, reason: Text, refusal: ShownReply?, plan: Plan }
 
 export query open(user: User, db: State, now: Now, id: Text) -> Opened {
   claim if succeeds {
@@ -34,7 +34,7 @@ export query open(user: User, db: State, now: Now, id: Text) -> Opened {
     details: saved.details,
     start: work.start,
     reason: request?.reason else "",
-    refusal: request?.refusal,
+    refusal: request?.reply(),
     plan: calendar.plan_of(db, user, now, saved.term_id),
   }
 }
@@ -71,11 +71,14 @@ export mutation update(
   id: Text,
   change: Edit<Details>,
   reason: Remark?,
+  seen_reply: ShownReply? = none,
 ) -> Details {
+  claim if succeeds { not access.has_unseen_reply(old db, user, id, seen_reply) }
   claim if access.own_version(old db, user, id) returns was
       and change.over(was.details) returns entered {
     wanted = SavedAssignment { teacher_id: user.id, term_id: was.term_id, details: entered }
-    succeeds == is_acceptable(old db, tx.now, id, wanted, reason)
+    has_read = not access.has_unseen_reply(old db, user, id, seen_reply)
+    succeeds == (has_read and is_acceptable(old db, tx.now, id, wanted, reason))
       and if succeeds {
         result == entered and is_saved_as_entered(old db, db, id, wanted, reason)
       }
@@ -83,11 +86,20 @@ export mutation update(
 
   saved = access.own_version(db, user, id)
   details = change.over(saved.details)
+  access.check_reply_was_seen(db, user, id, seen_reply)
   place(edit db, tx.now, id, SavedAssignment { ..saved, details }, reason)
   details
 }
 
-export mutation remove(user: User, edit db: State, id: Text, seen: Seen<Details>) {
+export mutation remove(
+  user: User,
+  edit db: State,
+  id: Text,
+  seen: Seen<Details>,
+  seen_reply: ShownReply? = none,
+) {
+  claim if succeeds { not access.has_unseen_reply(old db, user, id, seen_reply) }
+
   // Just the work that they saw goes, and no request is left that could bring it back.
   claim if succeeds {
     (old db).assignments.row(id)?.details == seen.value
@@ -96,6 +108,7 @@ export mutation remove(user: User, edit db: State, id: Text, seen: Seen<Details>
   }
 
   seen.check_unchanged(access.assignment(db, user, id, :remove).details)
+  access.check_reply_was_seen(db, user, id, seen_reply)
   db.assignments.remove(id)
   db.requests.remove(id)
 }

@@ -3,6 +3,7 @@ import calls { Edit, Seen }
 import server/scenarios { Reply, TestClient }
 import ../share/by_hand
 import ../share/paging { PageNumber }
+import ../share/plan { ShownReply }
 import ./assignments
 import ./calendar
 import ./groups
@@ -15,10 +16,20 @@ pub fn post(client: TestClient, call: Call) -> Reply {
   reply = match call {
     :add(term_id, details, reason) =>
       client.post_call(Server.assignments.add(term_id, details, reason))
-    :update(id, was, details, reason) =>
-      client.post_call(Server.assignments.update(id, Edit.of(was, details), reason))
-    :remove(id, seen) => client.post_call(Server.assignments.remove(id, Seen.of(seen)))
-    :withdraw(id, seen) => client.post_call(Server.requests.withdraw(id, Seen.of(seen)))
+    :update(id, was, details, reason, has_read) => {
+      seen_reply = reply_on_screen(client, id, has_read)
+      client.post_call(
+        Server.assignments.update(id, Edit.of(was, details), reason, seen_reply: seen_reply)
+      )
+    }
+    :remove(id, seen, has_read) => {
+      seen_reply = reply_on_screen(client, id, has_read)
+      client.post_call(Server.assignments.remove(id, Seen.of(seen), seen_reply: seen_reply))
+    }
+    :withdraw(id, seen, has_read) => {
+      seen_reply = reply_on_screen(client, id, has_read)
+      client.post_call(Server.requests.withdraw(id, Seen.of(seen), seen_reply: seen_reply))
+    }
     :approve(seen) => client.post_call(Server.requests.approve(Seen.of(seen)))
     :decline(seen, refusal) => client.post_call(Server.requests.decline(Seen.of(seen), refusal))
     :update_term(id, was, term) => client.post_call(Server.terms.update(id, Edit.of(was, term)))
@@ -32,6 +43,11 @@ pub fn post(client: TestClient, call: Call) -> Reply {
   // A panic or a broken rule isn't a refusal.
   expect reply.status() == 200 or 400 <= reply.status() < 500
   reply
+}
+
+fn reply_on_screen(client: TestClient, id: Str, has_read: Bool) -> ShownReply? {
+  if not has_read { return none }
+  all_pages(page => client.send(Server.requests.mine(page))).first_where(it => it.id == id)?.refusal
 }
 
 // Makes the call in the model too, and returns whether both accepted it or both refused it.
@@ -85,7 +101,9 @@ pub fn real_screens(clients: [TestClient]) -> Screens {
 
   for i, client in clients {
     for it in all_pages(page => client.send(Server.requests.mine(page))) {
-      screens.own_requests[(Person.all[i], it.id)] = it
+      // The model can't know a reply's id.
+      refusal = it.refusal.map(reply => ShownReply { ..reply, id: "" })
+      screens.own_requests[(Person.all[i], it.id)] = ShownRequest { ..it, refusal }
     }
 
     screens.counts.push(client.send(Server.requests.counts()))

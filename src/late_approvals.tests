@@ -149,6 +149,7 @@ test "a request whose start has moved is opened with its new start, so it can be
     wait(24h)
     tab = school.ann.open_tab("/assignments/{id}/edit")
     tab.type("Title", "Long essay")
+    if each(false, true) { tab.reload() }
     tab.click("Ask for approval")
     expect first_waiting(school).details
       == Details { title: "Long essay", work: work_in(school.english, 2, 5, 280) }

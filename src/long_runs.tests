@@ -102,21 +102,22 @@ fn draw_call(edit rng: Rng, kind: Kind, model: Model, cora: TestClient) -> (Pers
   (placed, asked) = (model.calendar.keys(), model.asked.keys())
   term_id = try rng.choice(model.terms.keys())
   reason: Remark? = if rng.chance(0.7) { "Reason {rng.below(100)}" } else { none }
+  has_read = rng.chance(0.7)
   call: Call = match kind {
     :add =>
       :add(term_id, Details { title: "Work", work: draw_work(edit rng, model, term_id) }, reason)
     :update => {
       id = try rng.choice(placed + asked)
       was = (try model.latest(id)).details
-      :update(id, was, draw_edit(edit rng, model, was), reason)
+      :update(id, was, draw_edit(edit rng, model, was), reason, has_read)
     }
     :remove => {
       id = try rng.choice(placed)
-      :remove(id, (try model.calendar.get(id)).details)
+      :remove(id, (try model.calendar.get(id)).details, has_read)
     }
     :withdraw => {
       id = try rng.choice(asked)
-      :withdraw(id, (try model.latest(id)).details)
+      :withdraw(id, (try model.latest(id)).details, has_read)
     }
     :approve => :approve(try model.request(try rng.choice(asked)))
     :decline => :decline(try model.request(try rng.choice(asked)), "Reply {rng.below(100)}")
@@ -128,7 +129,8 @@ fn draw_call(edit rng: Rng, kind: Kind, model: Model, cora: TestClient) -> (Pers
 
   who: Person = match call {
     _ if kind is :add or rng.chance(0.2) => try rng.choice(Person.all)
-    :update(id, _, _, _) | :remove(id, _) | :withdraw(id, _) => (try model.latest(id)).teacher
+    :update(id, _, _, _, _) | :remove(id, _, _) | :withdraw(id, _, _) =>
+      (try model.latest(id)).teacher
     else => :cora
   }
 

@@ -3,7 +3,7 @@ import time { Date }
 import ../share/by_hand
 import ../share/grade { Group, Subject }
 import ../share/load { Overload }
-import ../share/plan { Details, ListedGroup, Remark }
+import ../share/plan { Details, ListedGroup, Remark, ShownReply }
 import ../share/planner { DateProblem }
 import ../share/term { Term }
 import ../share/work { Work }
@@ -15,12 +15,13 @@ pub table Person | shown: Str {
   bo             | "Bo"
 }
 
-// `was` and `seen` are what the caller's screen showed, which may be out of date.
+// `was` and `seen` are what the caller's screen showed, which may be out of date. `has_read` says
+// whether it showed the latest reply.
 pub type Call =
   | add(term_id: Text, details: Details, reason: Remark?)
-  | update(id: Text, was: Details, details: Details, reason: Remark?)
-  | remove(id: Text, seen: Details)
-  | withdraw(id: Text, seen: Details)
+  | update(id: Text, was: Details, details: Details, reason: Remark?, has_read: Bool)
+  | remove(id: Text, seen: Details, has_read: Bool)
+  | withdraw(id: Text, seen: Details, has_read: Bool)
   | approve(seen: ShownRequest)
   | decline(seen: ShownRequest, refusal: Remark)
   | update_term(id: Text, was: Term, term: Term)
@@ -47,17 +48,19 @@ pub fn Model.apply(edit self, who: Person, call: Call, new_id: Str) -> Bool {
   match call {
     :add(term_id, details, reason) =>
       return @place(new_id, Entry { teacher: who, term_id, details }, reason)
-    :update(id, was, details, reason) => {
+    :update(id, _, _, _, false) | :remove(id, _, false) | :withdraw(id, _, false)
+      if @has_reply_for(who, id) => return false
+    :update(id, was, details, reason, _) => {
       latest = @latest(id) else return false
       if latest.teacher != who or latest.details != was { return false }
       return @place(id, Entry { teacher: who, term_id: latest.term_id, details }, reason)
     }
-    :remove(id, seen) => {
+    :remove(id, seen, _) => {
       entry = @calendar.get(id) else return false
       if (who != entry.teacher and who != :cora) or entry.details != seen { return false }
       @forget(id)
     }
-    :withdraw(id, seen) => {
+    :withdraw(id, seen, _) => {
       entry = @asked.get(id)?.entry else return false
       if who != entry.teacher or entry.details != seen { return false }
       _ = @asked.swap_remove(id)
@@ -111,6 +114,10 @@ fn Model.place(edit self, id: Str, entry: Entry, reason: Remark?) -> Bool {
   @forget(id)
   @calendar[id] = Entry { ..entry, is_approved }
   true
+}
+
+fn Model.has_reply_for(self, who: Person, id: Str) -> Bool {
+  @asked.get(id) is some(asked) and asked.entry.teacher == who and asked.refusal is not none
 }
 
 fn Model.forget(edit self, id: Str) {
@@ -228,7 +235,7 @@ pub fn Model.request(self, id: Str) -> ShownRequest? {
     details: entry.details,
     subject: @subjects.get(entry.details.work.subject_id)?.name else "Removed subject",
     reason,
-    refusal,
+    refusal: refusal.map(text => ShownReply { id: "", text }),
     current: @calendar.get(id)?.details.work,
     moved: if problem is none and judged != entry { judged.details.work } else { none },
     overloads: if problem is none { @overloads(id, judged) } else { [] },

@@ -48,16 +48,16 @@ test "any two calls at the same moment act as one after the other" {
     (placed, asked) = (quiz(school.art, 20), quiz(school.art, 70))
     make(edit model, school.ann, :ann, :add(term_id, placed, none))
     id = copy model.calendar.keys()[0]
-    make(edit model, school.ann, :ann, :update(id, placed, asked, "Please"))
+    make(edit model, school.ann, :ann, :update(id, placed, asked, "Please", false))
     (request, artists) = (model.request(id) else never, school.cora.send(Server.groups.list())[0])
 
     calls: List<(Person, Call)> = moves.map(move => match move {
       :approve => (:cora, :approve(request))
       :decline => (:cora, :decline(request, "No"))
-      :withdraw => (:ann, :withdraw(id, asked))
-      :ask_for_more => (:ann, :update(id, asked, quiz(school.art, 500), "Please"))
-      :settle_for_less => (:ann, :update(id, asked, quiz(school.art, 60), none))
-      :remove_quiz => (:cora, :remove(id, placed))
+      :withdraw => (:ann, :withdraw(id, asked, false))
+      :ask_for_more => (:ann, :update(id, asked, quiz(school.art, 500), "Please", false))
+      :settle_for_less => (:ann, :update(id, asked, quiz(school.art, 60), none, false))
+      :remove_quiz => (:cora, :remove(id, placed, false))
       :add_work => (:bo, :add(term_id, quiz(school.english, 40), none))
       :add_other_work => (:bo, :add(term_id, quiz(school.biology, 50), "Please"))
       :lower_limit =>

@@ -19,6 +19,7 @@ test "a save that crosses a reply is refused, and works once the reply is shown"
   play(() => {
     school = open_school()
     (id, _) = ask_for_essay(school)
+    wait(each(0h, 24h))  // A day later, the editor opens with a start that has moved.
     ann = school.ann.open_tab("/assignments/{id}/edit")
     ann.type("Title", "Long essay")
     ann.type("Or tell the coordinator why it can't move", "It's their last.")
@@ -77,7 +78,13 @@ test "whatever a teacher does, a reply goes only once it has been on their scree
       erase(tab, eraser)
     }
 
-    if earlier is not none { school.ann.open_tab(editor).click("Ask for approval") }
+    // She answers the earlier reply from another device.
+    if school.ann.send(Server.assignments.open(id)).refusal is some(reply) {
+      _ = school.ann.send(
+        Server.assignments.update(id, Edit.of(epic, epic), "Please", seen_reply: reply)
+      )
+    }
+
     decline_first(school, "No.")
     wait(20s)
     expect school.ann.send(Server.requests.counts()).declined == 1

@@ -4,7 +4,7 @@ import server/backend { Now, Staff, Tx, User }
 import server/private_rows { Private }
 import ../share/load { Overload }
 import ../share/paging { PageNumber }
-import ../share/plan { Details, Remark }
+import ../share/plan { Details, Remark, ShownReply }
 import ../share/work { Work }
 import ./access { OpenRequest }
 import ./account
@@ -19,7 +19,7 @@ pub data ShownRequest {
   details: Details,
   subject: Text,
   reason: Text,
-  refusal: Text?,
+  refusal: ShownReply?,
   current: Work?,       // Where the assignment is now, if it's on the calendar.
   moved: Work? = none,  // What an approval would save, if that starts later than was asked.
   overloads: List<Overload> = [],
@@ -35,7 +35,7 @@ fn shown(db: State, now: Moment, opened: OpenRequest) -> ShownRequest {
     details: request.details,
     subject: db.subjects.get(request.details.work.subject_id)?.name else "Removed subject",
     reason: request.reason,
-    refusal: request.refusal,
+    refusal: request.reply(),
     current: db.assignments.get(id)?.details.work,
   }
 
@@ -133,11 +133,21 @@ export mutation decline(
 ) {
   opened = access.request_to_answer(db, staff, seen.value.id)
   seen.check_unchanged(shown(db, tx.now, opened))
-  db.requests.put(opened.id, Private(opened.teacher_id, Request { ..opened.request, refusal }))
+  declined = Request { ..opened.request, refusal, refusal_id: tx.new_id() }
+  db.requests.put(opened.id, Private(opened.teacher_id, declined))
 }
 
-export mutation withdraw(user: User, edit db: State, id: Text, seen: Seen<Details>) {
+export mutation withdraw(
+  user: User,
+  edit db: State,
+  id: Text,
+  seen: Seen<Details>,
+  seen_reply: ShownReply? = none,
+) {
+  claim if succeeds { not access.has_unseen_reply(old db, user, id, seen_reply) }
+
   request = access.own_request(db, user, id) else fail access.request_is_gone()
   seen.check_unchanged(request.details)
+  access.check_reply_was_seen(db, user, id, seen_reply)
   db.requests.remove(id)
 }

@@ -259,7 +259,10 @@ test "every screen from which a reply can be erased shows it, for as long as it 
     if each(false, true) { ann.reload() } else { wait(5s) }
     expect ann.is_visible("The coordinator says: No.")
 
-    _ = school.ann.send(Server.assignments.update(id, Edit.of(epic, epic), "Pretty please"))
+    reply = school.ann.send(Server.assignments.open(id)).refusal
+    _ = school.ann.send(
+      Server.assignments.update(id, Edit.of(epic, epic), "Pretty please", seen_reply: reply)
+    )
     wait(5s)
     expect not ann.is_visible("The coordinator says: No.")
   })

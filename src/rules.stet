@@ -106,7 +106,8 @@ pub fn requests_are_real(before: State, after: State, user_id: Str, is_coordinat
     if request.refusal is none { return stored.owner == user_id }
     is_coordinator
       and old_row is some(asked)
-      and request == Request { ..contents(asked), refusal: request.refusal }
+      and request
+        == Request { ..contents(asked), refusal: request.refusal, refusal_id: request.refusal_id }
   })
 }
 

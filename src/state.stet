@@ -7,7 +7,7 @@ import server/saved_state
 import server/store
 import ../share/grade { Color, Group, Name }
 import ../share/load { Change }
-import ../share/plan { Details, Remark }
+import ../share/plan { Details, Remark, ShownReply }
 import ../share/planner { Placed }
 import ../share/term { Term }
 import ../share/work { Work }
@@ -31,7 +31,15 @@ pub data SavedAssignment {
 }
 
 // A teacher's wish to go over the limit. It has a refusal once a coordinator has declined it.
-pub data Request { term_id: Text, details: Details, reason: Remark, refusal: Remark? = none }
+pub data Request {
+  term_id: Text,
+  details: Details,
+  reason: Remark,
+  refusal: Remark? = none,
+  refusal_id: Text = "",
+}
+
+pub fn Request.reply(self) -> ShownReply? { ShownReply { id: @refusal_id, text: try @refusal } }
 
 pub data AssignmentIndexes { term: store.Index<Text>, subject: store.Index<Text> }
 

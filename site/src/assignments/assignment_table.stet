@@ -3,10 +3,11 @@ import fields
 import icons { Icon }
 import time { Date }
 import extra/data_table { DataTable }
-import ../../../share/plan { Assignment, GroupLoad, Plan }
+import ../../../share/plan { Assignment, GroupLoad, Plan, ShownReply }
 import ../../../share/words
 import ../../../share/work { Work }
 import ../../../src/assignments
+import ../../../src/requests { ShownRequest }
 import ../remove_button { RemoveButton }
 import ../subject_tag { SubjectTag }
 
@@ -51,7 +52,9 @@ fn count_nights_over(limit: Int, work: Work, nights: [Date], loads: [GroupLoad])
   count
 }
 
-pub view AssignmentTable(plan: Plan, edit only_mine: Bool) {
+// `asked` has the requests that are on the screen, since removing an assignment removes its
+// request.
+pub view AssignmentTable(plan: Plan, asked: List<ShownRequest>, edit only_mine: Bool) {
   live columns = [
     data_table.column("title", "Assignment", cell_class: "wrap"),
     data_table.column("subject", "Subject", filter: true),
@@ -82,7 +85,10 @@ pub view AssignmentTable(plan: Plan, edit only_mine: Bool) {
         } else {
           "0"
         }
-        "actions" => <RowButtons assignment={assignment}/>
+        "actions" => <RowButtons
+          assignment={assignment}
+          reply={asked.first_where(it => it.id == row.id)?.refusal}
+        />
         else => "{@table.cell_text(row, field)}"
       }
     }
@@ -96,7 +102,7 @@ view TitleCell(assignment: Assignment) {
   }
 }
 
-view RowButtons(assignment: Assignment) {
+view RowButtons(assignment: Assignment, reply: ShownReply?) {
   live title = assignment.details.title
   live decision = calls.deciding_on(assignment.details)
 
@@ -113,7 +119,7 @@ view RowButtons(assignment: Assignment) {
   if assignment.may_remove {
     <RemoveButton
       name={@title}
-      on.remove={await Server.assignments.remove(assignment.id, @decision.seen)}
+      on.remove={await Server.assignments.remove(assignment.id, @decision.seen, seen_reply: reply)}
     />
   }
 }

@@ -53,7 +53,7 @@ view EditAssignmentScreen(id: Text) at "/assignments/{id}/edit" in Shell {
     edits={edit @draft}
     key={id}
     on.submit={
-      await Server.assignments.update(id, form)
+      await Server.assignments.update(id, form, seen_reply: @opened.refusal)
       go_to_list(@opened.plan)
     }
   >
@@ -62,7 +62,7 @@ view EditAssignmentScreen(id: Text) at "/assignments/{id}/edit" in Shell {
       plan={@opened.plan}
       id={id}
       reason={@opened.reason}
-      refusal={@opened.refusal}
+      refusal={@opened.refusal?.text}
       on.cancel={go_to_list(@opened.plan)}
     />
   </form>

@@ -20,7 +20,7 @@ view AssignmentsScreen(
   if @found is some(plan) {
     <TermHeader title="Assignments" plan={plan} on.pick={router.push("/assignments?term={value}")}/>
     <OwnRequests asked={@asked} total={@counts.own} page={edit @requests_page}/>
-    <AssignmentTable plan={plan} only_mine={edit @mine}/>
+    <AssignmentTable plan={plan} asked={@asked} only_mine={edit @mine}/>
   } else {
     <NotSetUp message="There's no term to plan yet."/>
   }

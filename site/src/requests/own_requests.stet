@@ -43,7 +43,7 @@ view Buttons(request: ShownRequest) {
       aria-label="Withdraw {@title}"
       on.click={
         if await dialog.confirm("Withdraw your request for {@title}?", accept: "Withdraw it") {
-          await Server.requests.withdraw(request.id, @decision.seen)
+          await Server.requests.withdraw(request.id, @decision.seen, seen_reply: request.refusal)
         }
       }
     >

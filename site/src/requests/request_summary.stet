@@ -24,7 +24,7 @@ pub view RequestSummary(request: ShownRequest) {
     }
     <blockquote>"“{request.reason}”"</blockquote>
     if request.refusal is some(refusal) {
-      <Refusal refusal={refusal}/>
+      <Refusal refusal={refusal.text}/>
     } else if request.problem is some(problem) {
       <p class="alert warning">{problem}</p>
     }
