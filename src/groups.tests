@@ -1,9 +1,18 @@
-import test_tabs { css }
-import server/scenarios
+import test_tabs { BrowserTab, css }
+import server/scenarios { wait }
+import ../share/work { work_in }
+import ./account { signed_in }
 import ./main { play }
-import ./school { open_school }
+import ./school { School, open_school }
 
 with scenarios
+
+fn choose(tab: BrowserTab, subjects: [Str]) {
+  for name in subjects {
+    tab.type("Their subjects", name)
+    tab.click(css("[role=option]", text: name))
+  }
+}
 
 test "a coordinator adds a group, changes its subjects, and removes it" with test_tabs {
   play(() => {
@@ -13,11 +22,7 @@ test "a coordinator adds a group, changes its subjects, and removes it" with tes
     tab.type("Students", "7")
     tab.click("Save group")
     expect tab.screen().contains("Choose from 1 to 40 subjects.")
-    for name in ["Biology", "Art"] {
-      tab.type("Their subjects", name)
-      tab.click(css("[role=option]", text: name))
-    }
-
+    choose(tab, ["Biology", "Art"])
     tab.click("Save group")
     expect tab.has_text(css("#groups"), "All-rounders · 7 students")
     expect tab.texts(css("#groups li:first-child .subject")) == ["Art", "Biology"]
@@ -41,5 +46,55 @@ test "a group needs a name of its own, and subjects that exist" {
       and e.message == "There's already a group called Artists."
     expect school.cora.send(Server.groups.add(Group { ..twin, subject_ids: ["latin"] })) fails e
       and e.message == "One of those subjects has been removed."
+  })
+}
+
+// On March 15, Art has 60 minutes and Biology has 30.
+fn school_with_a_full_night() -> School {
+  school = open_school()
+  _ = school.assign(school.bo, "Sketch", work_in(school.art, 15, 16, 60))
+  _ = school.assign(school.bo, "Lab", work_in(school.biology, 15, 16, 30))
+  school
+}
+
+fn warned_nights(tab: BrowserTab) -> List<Text> { tab.texts(css(".overloads li")) }
+
+test "a coordinator is warned of a group's nights over the limit, and may still save it"
+    with test_tabs {
+  play(() => {
+    tab = school_with_a_full_night().cora.open_tab("/setup")
+    tab.click("Add a group")
+    choose(tab, ["Art", "Biology"])
+    expect warned_nights(tab) == ["Mon, Mar 15: 90 min"]
+    tab.type("Name", "Medics")
+    tab.type("Students", "7")
+    tab.click("Save group")
+
+    tab.click("Edit Artists")
+    choose(tab, ["Biology"])
+    expect warned_nights(tab) == ["Mon, Mar 15: 90 min"]
+    tab.click("Save group")
+
+    for name in ["Artists", "Medics"] {
+      tab.click("Edit {name}")
+      tab.type("Name", "New {name}")
+      expect not tab.is_visible(css(".verdict"))
+      tab.click("Save group")
+    }
+
+    tab.click("Calendar")
+    expect tab.texts(css(".heat.heat-over")) == ["90", "90"]
+  })
+}
+
+test "a group's form warns of tonight, but not of a night that has gone" with test_tabs {
+  play(() => {
+    _ = school_with_a_full_night()
+    today = each(15, 16)
+    wait(24h * (today - 1))
+    tab = signed_in("admin").open_tab("/setup")
+    tab.click("Add a group")
+    choose(tab, ["Art", "Biology"])
+    expect tab.is_visible(css(".verdict")) == (today == 15)
   })
 }
