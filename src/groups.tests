@@ -1,9 +1,16 @@
 import test_tabs { BrowserTab, css }
 import server/scenarios { wait }
+import ../share/by_hand
+import ../share/plan { Details, Plan }
+import ../share/term { Term, march }
+import ../share/words
 import ../share/work { work_in }
 import ./account { signed_in }
+import ./assignments
+import ./calendar
 import ./main { play }
-import ./school { School, open_school }
+import ./school { School, busy_school, open_school }
+import ./terms
 
 with scenarios
 
@@ -97,4 +104,58 @@ test "a group's form warns of tonight, but not of a night that has gone" with te
     choose(tab, ["Art", "Biology"])
     expect tab.is_visible(css(".verdict")) == (today == 15)
   })
+}
+
+test "the warning has each night to come that a group's form takes over a limit, or further over"
+    with test_tabs {
+  set_time_limit(5m)
+  (days_later, is_new) = (each(0, 3, 29), each(true, false))
+  is_taken = [each(true, false), each(true, false), each(true, false)]
+  play(() => {
+    school = busy_school()
+    school.set_limit(33)  // Biology alone is over this on March 3, and just reaches it on March 4.
+    next = Term { name: "Next", first_day: march(29), last_day: march(31), nightly_limit: 40 }
+    term_ids = [school.term_id, school.cora.send(Server.terms.add(next))]
+    for subject_id in [school.art, school.biology] {
+      details = Details { title: "Project", work: work_in(subject_id, 29, 31, 45) }
+      _ = school.bo.send(Server.assignments.add(term_ids[1], details, none))
+    }
+
+    wait(24h * days_later)
+    cora = signed_in("admin")
+    plans = term_ids.map(id => cora.send(Server.calendar.plan(id)) else panic("the term exists"))
+    tab = cora.open_tab("/setup")
+    tab.click(if is_new { "Add a group" } else { "Edit Scientists" })
+    if not is_new {
+      for name in ["Biology", "English"] { tab.click("Remove: {name}") }
+    }
+
+    var subject_ids = List<Text>()
+    for i, subject in plans[0].subjects {
+      if not is_taken[i] { continue }
+      choose(tab, [subject.name])
+      subject_ids.push(subject.id)
+    }
+
+    had: List<Text> = if is_new { [] } else { [school.biology, school.english] }
+    var expected = List<Text>()
+    for plan in plans {
+      (before, after) = (minutes_by_hand(plan, had), minutes_by_hand(plan, subject_ids))
+      for i, night in by_hand.school_nights(plan.term) {
+        if night < march(1 + days_later) or after[i] <= max(plan.term.nightly_limit, before[i]) {
+          continue
+        }
+
+        expected.push("{words.day(night)}: {after[i]} min")
+      }
+    }
+
+    expect warned_nights(tab) == expected
+  })
+}
+
+fn minutes_by_hand(plan: Plan, subject_ids: [Text]) -> List<Int> {
+  everyone = Group { name: "Everyone", students: 1, subject_ids: plan.subjects.map(it => it.id) }
+  works = plan.assignments.map(it => it.details.work).filter(it => subject_ids.has(it.subject_id))
+  by_hand.dealt(plan.term, everyone, works)
 }
