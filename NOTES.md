@@ -5,7 +5,6 @@ The brief doesn't settle these. Each says what the app does for now.
 - **Which nights are school nights?** The coordinator ticks them for each term, and a new term starts with Monday to Thursday. An assignment's nights run from its start date up to the night before it's due.
 - **May a coordinator approve their own assignment?** Yes, since a grade often has only one, who also teaches. They ask first, like anyone else.
 - **May a coordinator move a teacher's work?** No. They may remove it, as when a teacher has left.
-- **What if a lower limit, a new break or a new group puts a night over the limit?** The change is saved, the assignments stay, and the calendar shows that night in red. A break can squeeze four nights' work into one. The term's form says who'd be overloaded before it's saved, but a group's doesn't, and no teacher is told. The alternative is to refuse the change until the work has been moved or approved.
 - **What if a late approval of more time would add minutes to a night that has gone?** Work from March 1 was due on March 3, its teacher asks for March 9, and that's approved on March 4. Those dates are allowed as they stand, but March 3 would gain minutes, which rule 3 forbids. So it starts on March 4 with its whole total, like any other late request, and both people are shown that. The alternative is that it can't be approved.
 - **Should there be a cap on what one teacher enters?** There's none. Thousands of requests would bury their colleagues' on later pages, and thousands of assignments slow every save. A coordinator can only clear them one at a time.
 
@@ -44,6 +43,8 @@ The brief doesn't settle these. Each says what the app does for now.
 - A change of subject is judged as new work is, against the calendar without that assignment.
 - Removing an assignment or a term also removes the requests for it.
 - Terms don't overlap, and last a year at most. Subjects and groups belong to the grade, so an old term is charted with today's groups.
+- A change to the setup that overloads a group is saved after its form has warned of it. The server doesn't check that the warning was seen. The assignments stay, the calendar shows those nights in red, and no teacher is told.
+- A group's form lists, with their totals, that group's nights in every term, from today on, that would be over the limit and heavier than now. For a new group, that's all that are over.
 - A change to a term is refused if it would leave an assignment outside the term, or with no school night.
 - An unfinished term or group is kept on the device until it's saved or canceled, even through a sign-out.
 - Any teacher may set work in any subject.

@@ -14,10 +14,12 @@ form:has(> .editor) { max-width: none }
 .verdict { display: grid; gap: .5rem; justify-items: start; padding: .85rem 1rem; border-radius: var(--radius); background: color-mix(in srgb, var(--tone) 10%, var(--card)) }
 .verdict > strong { color: var(--tone) }
 .verdict button { background: var(--card); box-shadow: 0 0 0 1px var(--tone) }
+.verdict + .verdict { margin-top: .75rem }
 #verdict:empty { display: none }
 #late-approval { margin-top: .5rem; font-size: .875rem }
 
 .overloads { display: grid; gap: .4rem; margin: 0; padding: 0; list-style: none; font-size: .875rem }
+.overloads.nights { width: 100%; grid-template-columns: repeat(auto-fill, minmax(10rem, 1fr)) }
 .overloads b { display: block; font-weight: 600 }
 
 /* ## The calendar of due dates */

@@ -1,10 +1,12 @@
 // The combinations of subjects that students take. These exports are for coordinators.
 import calls { Edit, Seen }
 import unicode
-import server/backend { Staff, Tx }
+import server/backend { Now, Staff, Tx }
 import ../share/grade { Group }
+import ../share/outlook { Outlook }
 import ../share/plan { ListedGroup }
 import ./state { SavedGroup, State }
+import ./terms
 
 pub fn all(db: State) -> List<ListedGroup> {
   claim result.size == db.groups.size()
@@ -22,6 +24,15 @@ fn get(db: State, id: Str) -> Group {
 }
 
 export query list(_: Staff, db: State) -> List<ListedGroup> { all(db) }
+
+// The terms that haven't ended, earliest first.
+export query outlooks(_: Staff, db: State, now: Now) -> List<Outlook> {
+  terms.all(db).filter_map(listed => {
+    today = terms.today(listed.term, now)
+    if today > listed.term.last_day { return none }
+    Outlook { term_id: listed.id, term: listed.term, today, works: db.works_in(listed.id) }
+  })
+}
 
 export mutation add(_: Staff, edit db: State, edit tx: Tx, group: Group) {
   save(edit db, tx.new_id(), group)

@@ -159,3 +159,15 @@ fn minutes_by_hand(plan: Plan, subject_ids: [Text]) -> List<Int> {
   works = plan.assignments.map(it => it.details.work).filter(it => subject_ids.has(it.subject_id))
   by_hand.dealt(plan.term, everyone, works)
 }
+
+test "a group isn't saved before its warning has come" with test_tabs {
+  play(() => {
+    tab = school_with_a_full_night().cora.open_tab("/setup")
+    tab.set_network(:late_request(5s), only: "groups/outlooks")
+    tab.click("Edit Artists")
+    choose(tab, ["Biology"])
+    expect tab.is_disabled("Save group")
+    wait(10s)
+    expect warned_nights(tab) == ["Mon, Mar 15: 90 min"] and not tab.is_disabled("Save group")
+  })
+}

@@ -4,8 +4,10 @@ import editing { Draft }
 import text_search
 import widgets/combobox { MultiSelect, Option }
 import widgets/dialog { Dialog }
-import ../../../share/grade { Group, Subject }
+import ../../../share/grade { Group, Subject, SubjectIds }
+import ../../../share/outlook { Outlook }
 import ../../../share/plan { ListedGroup }
+import ../../../share/words
 import ../../../src/groups
 import ../layout { Field }
 
@@ -42,13 +44,24 @@ pub view EditGroupDialog(listed: ListedGroup, subjects: List<Subject>, on.close)
     >
       <h2>"Edit group"</h2>
       <drafts.Autosave name="group {listed.id}"/>
-      <GroupFields draft={edit @draft} subjects={subjects} on.cancel={on.close()}/>
+      <GroupFields
+        draft={edit @draft}
+        subjects={subjects}
+        saved={copy listed.group}
+        on.cancel={on.close()}
+      />
     </form>
   </Dialog>
 }
 
-view GroupFields(edit draft: Draft<Group>, subjects: List<Subject>, on.cancel) {
+view GroupFields(
+  edit draft: Draft<Group>,
+  subjects: List<Subject>,
+  saved: Group? = none,
+  on.cancel,
+) {
   var search = ""
+  live outlooks = Server.groups.outlooks()
   live options = subjects.map(subject => Option { value: subject.id, label: subject.name })
   live chosen = @draft.subject_ids.map(id => {
     @options.first_where(option => option.value == id.text())
@@ -72,8 +85,22 @@ view GroupFields(edit draft: Draft<Group>, subjects: List<Subject>, on.cancel) {
       }
     />
   </div>
+  <div id="verdict" role="status">
+    if @outlooks is some(outlooks) {
+      if @draft.subject_ids.value() is some(subject_ids) {
+        for outlook in outlooks {
+          <OverloadWarning outlook={outlook} saved={saved} subject_ids={subject_ids}/>
+        }
+      }
+    } else if @outlooks.failure is not none {
+      <p class="alert warning">"This couldn't be checked against the nightly limit."</p>
+    }
+  </div>
   <footer>
-    <button class="primary">"Save group"</button>
+    // On a slow connection, the group could otherwise be saved before its warning came.
+    <button class="primary" disabled={@outlooks is none and @outlooks.failure is none}>
+      "Save group"
+    </button>
     <button
       type="button"
       class="ghost"
@@ -85,4 +112,21 @@ view GroupFields(edit draft: Draft<Group>, subjects: List<Subject>, on.cancel) {
       "Cancel"
     </button>
   </footer>
+}
+
+view OverloadWarning(outlook: Outlook, saved: Group?, subject_ids: SubjectIds) {
+  // Only the subjects matter, so this doesn't wait for the other fields.
+  live heavy = outlook.heavy_nights(saved, Group { name: "Unsaved", students: 1, subject_ids })
+
+  if @heavy.is_empty() { return }
+  <div class="verdict too-much">
+    <strong>
+      "In {outlook.term.name}, this would take {@heavy.size.with_noun("night", "nights")} "
+      "over the limit of {outlook.term.nightly_limit} min."
+    </strong>
+    <ul class="overloads nights">
+      for it in @heavy { <li>"{words.day(it.night)}: {it.minutes} min"</li> }
+    </ul>
+    <p>"You can still save it."</p>
+  </div>
 }
