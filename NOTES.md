@@ -1,12 +1,7 @@
 # Notes
 
 ## Open questions
-The brief doesn't settle these. Each says what the app does for now.
-- **Which nights are school nights?** The coordinator ticks them for each term, and a new term starts with Monday to Thursday. An assignment's nights run from its start date up to the night before it's due.
-- **May a coordinator approve their own assignment?** Yes, since a grade often has only one, who also teaches. They ask first, like anyone else.
-- **May a coordinator move a teacher's work?** No. They may remove it, as when a teacher has left.
 - **What if a late approval of more time would add minutes to a night that has gone?** Work from March 1 was due on March 3, its teacher asks for March 9, and that's approved on March 4. Those dates are allowed as they stand, but March 3 would gain minutes, which rule 3 forbids. So it starts on March 4 with its whole total, like any other late request, and both people are shown that. The alternative is that it can't be approved.
-- **Should there be a cap on what one teacher enters?** There's none. Thousands of requests would bury their colleagues' on later pages, and thousands of assignments slow every save. A coordinator can only clear them one at a time.
 
 ## Who may do what
 - **A visitor** can sign in or reset their password, and sees nothing else. Accounts are by invitation.
@@ -28,6 +23,9 @@ The brief doesn't settle these. Each says what the app does for now.
 12. A teacher's save never erases a reply that they haven't been shown.
 
 ## Other rules
+- The coordinator ticks each term's school nights, and a new term starts with Monday to Thursday. An assignment's nights run from its start date up to the night before it's due.
+- A coordinator may approve their own assignment, but asks first, like anyone else. They may remove a teacher's work, but not move it.
+- There's no cap on how many assignments or requests a teacher enters.
 - A night that's exactly at the limit isn't over it.
 - An assignment is due on a school day, and can't start in the past. "Today" is the date in the term's time zone. An assignment may keep a due date on which a later change to the term has left no school.
 - Once its start date has passed, an assignment can be renamed, given more time or given fewer minutes. For any other change it needs a new start date, since the extra work would otherwise be counted on nights that have gone.

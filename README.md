@@ -5,7 +5,7 @@ A term plan for one grade. The coordinator lists the combinations of subjects th
 ## Starting it
     ADMIN_EMAIL=you@example.com ADMIN_PASSWORD=… stet run --watch
 
-Open http://127.0.0.1:8081, and sign in with those details as the first coordinator. Under Setup, add a term, subjects and groups, and under People, invite the teachers. `stet run` prints their invitations instead of mailing them. Any coordinator can demote or disable another.
+Open http://127.0.0.1:8081, and sign in with those details as the first coordinator. Under Setup, add a term, subjects and groups, and under People, invite the teachers. `stet run` prints their invitations instead of mailing them. Any coordinator can demote or disable another. A name that's in use is refused, but one that's spelled with look-alike letters, such as a Cyrillic А for an A, isn't caught.
 
     stet prove --thorough
     stet test --thorough --scripts    # needs Node 22.15 or later, and Python 3
@@ -17,25 +17,31 @@ Open http://127.0.0.1:8081, and sign in with those details as the first coordina
 - An assignment that has a school night is spread so that its minutes add up exactly. Its nights differ by a minute at most, the earliest dates get the leftovers, and no other night gets any.
 - The load that's worked out for the heat map is, for each group and night, the sum of the term's work in that group's subjects.
 - Dates are accepted exactly when NOTES.md allows them, including those of work that has begun.
-- A warning names exactly the groups and nights that would end up over the term's limit and heavier than they are now, with their totals.
+- A warning names exactly the groups and nights that would end up over the term's limit and heavier than they are now, with their totals. For a change of subject, that's compared with the calendar without the assignment.
+- The nights that are worked out for a group's form are exactly those from today on that would be over the term's limit and heavier than now, with their totals.
+- A request's start becomes today exactly when NOTES.md says, and nothing else about it changes. The day that the editor gives for that is the last on which the start stays.
 - A suggested due date fits, no date that fits is nearer, a tie goes to the later, and one is suggested whenever one exists.
 - A suggested later start is the first school day from which the same subject, minutes and number of days fit, and one is found whenever one exists.
 
 **Proved, for every change that the server can make,** and also checked on every save:
-- Saving an assignment never takes a group over the limit or further over it, unless a coordinator is approving a request that was waiting for just that work, and is then gone. A change to the setup still can (see NOTES.md).
+- Saving an assignment never takes a group over the limit or further over it, unless a coordinator is approving a request that was waiting for just that work, and is then gone. Only a passed start may differ, by becoming today. A change to the setup still can overload a group (see NOTES.md).
+- Without such an approval, work that changes subject has no minutes on a night that's over the limit for a group that takes it.
+- No assignment or request is saved with a start in the past, unless it only renames or eases begun work. That goes by the time of the save, whatever time a mutation uses.
+- No approval adds minutes to a night that has gone.
 - Nobody moves or rewrites someone else's assignment, except by such an approval. Only its teacher or a coordinator removes one.
 - Only a coordinator marks work as approved, declines a request, or changes the terms, limits, subjects and groups.
 - No assignment is left outside its term or with no school night, and no term or subject is removed while an assignment or a group uses it.
 
 **Proved of today's queries and mutations:**
 - The plan that's sent to the page has the saved term, every group and each of the term's assignments. The planner that's made from it is the one that the server judges a save by, as long as the rows and the date haven't changed.
-- A new assignment is accepted exactly when its term and subject exist, its dates are allowed, and it either fits or has a reason. It's saved as it was entered, on the calendar if it fits and otherwise as a request, and no other assignment changes. The same goes for an edit, once it's been found to be the teacher's own and not stale.
-- An approval saves the work that the coordinator saw, and only while its overloads are those that they saw.
+- A new assignment is accepted exactly when its term and subject exist, its dates are allowed, and it either fits or has a reason. It's saved as it was entered, on the calendar if it fits and otherwise as a request, and no other assignment changes. The same goes for an edit, once it's been found to be the teacher's own, not stale, and sent with the latest reply.
+- A teacher's edit, withdrawal or removal is refused unless it comes with the latest reply to their request, if there is one.
+- An approval saves the work that the coordinator saw, with the start that they saw, and only while its overloads are those that they saw.
 - A removal takes off just the assignment that was seen, along with any request to change it.
 - A list of requests has ten at most.
 - Whether a colleague has a request, and what it says, makes no difference to what a teacher gets from the calendar, the editor, their own requests or the menu's counts, even in a refusal.
 
-**Where the proofs stop.** They cover calls that don't panic. They trust Stet's store and sign-in, and take "today" from a function that's only tested. They end at the values that the page is given, and don't cover what it draws. A query that's added later needs its own proof in src/secrecy.stet.
+**Where the proofs stop.** They cover calls that don't panic. They trust Stet's store and sign-in, and take "today" from a function that's only tested. They end at the values that the page is given, and don't cover what it draws. A query that's added later needs its own proof in src/secrecy.stet, and a mutation that replaces or removes a teacher's request has to call `access.check_reply_was_seen`.
 
 **Checked on every save, but not proved:** a request has the same teacher as its assignment, only a coordinator sets someone else's name, and nobody takes a name that's in use.
 
@@ -43,7 +49,9 @@ Open http://127.0.0.1:8081, and sign in with those details as the first coordina
 - That today is the date in the term's time zone, and that terms don't overlap.
 - That a teacher's own work is found for an edit, that a rename keeps an approval, and that allowed approvals, refusals, withdrawals, removals and setup changes go through.
 - That each request is on some page of its list, in the right order.
-- The warning that a change to a term would overload a group. The server doesn't check that it was seen.
+- The warning that a change to a term would overload a group, and that a group's form is sent the work of every term that hasn't ended.
+- That the lists of requests show a moved start whenever there is one, and the count in a teacher's menu.
+- That a teacher's request is found when its reply is checked, that each reply has its own id, and that the page sends back the reply that it shows.
 - That no mutation gives a request away.
 - Everything on the page, including which plan and assignment it hands to the planner, and the totals of the stacked bars, which it adds up itself.
 - Races, stale screens, lost replies and restarts.
