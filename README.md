@@ -19,7 +19,7 @@ Open http://127.0.0.1:8081, and sign in with those details as the first coordina
 - Dates are accepted exactly when NOTES.md allows them, including those of work that has begun.
 - A warning names exactly the groups and nights that would end up over the term's limit and heavier than they are now, with their totals. For a change of subject, that's compared with the calendar without the assignment.
 - The nights that are worked out for a group's form are exactly those from today on that would be over the term's limit and heavier than now, with their totals.
-- A request's start becomes today exactly when NOTES.md says, and nothing else about it changes. The day that the editor gives for that is the last on which the start stays.
+- A request's start becomes today exactly when NOTES.md says, and nothing else about it changes. The day that's worked out for the editor's note is the last on which the start stays.
 - A suggested due date fits, no date that fits is nearer, a tie goes to the later, and one is suggested whenever one exists.
 - A suggested later start is the first school day from which the same subject, minutes and number of days fit, and one is found whenever one exists.
 
