@@ -68,7 +68,13 @@ def fill_and_check():
     except urllib.error.HTTPError as refusal:
         assert b"over the limit" in refusal.read()
 
-    assert len(call("calendar/plan")["assignments"]) == ASSIGNMENTS
+    placed = call("calendar/plan")["assignments"]
+    assert len(placed) == ASSIGNMENTS == len(call("groups/outlooks")[0]["works"])
+
+    # Every group takes every subject, so a new one just reaches the limit too.
+    was = placed[0]["details"]
+    now = dict(was, work=dict(was["work"], subject_id=subjects[1]))
+    assert call("assignments/update", id=placed[0]["id"], change=dict(was=was, now=now)) == now != was
 
     # Each of these overloads every group on every night.
     for number in range(REQUESTS):
@@ -82,7 +88,8 @@ def fill_and_check():
     queue = call("requests/waiting")
     call("requests/decline", seen=queue[0], refusal="No")
     call("requests/approve", seen=queue[1])
-    assert call("requests/counts")["to_answer"] == REQUESTS - 2
+    counts = dict(to_answer=REQUESTS - 2, declined=1, unapprovable=0, own=REQUESTS - 1)
+    assert call("requests/counts") == counts
 
 
 settings = dict(os.environ, ADMIN_EMAIL=LOGIN["email"], ADMIN_PASSWORD=LOGIN["password"])
