@@ -1,7 +1,8 @@
 # Notes
 
 ## Open questions
-- **What if a late approval of more time would add minutes to a night that has gone?** Work from March 1 was due on March 3, its teacher asks for March 9, and that's approved on March 4. Those dates are allowed as they stand, but March 3 would gain minutes, which rule 3 forbids. So it starts on March 4 with its whole total, like any other late request, and both people are shown that. The alternative is that it can't be approved.
+- **Does a setting count toward the total while the term has taken its night away?** It does here, since the night may come back. So with 50 set on a holiday, a total of 40 is refused until the teacher clears that setting. If fitting would take the settings past the total, it clears those on such nights, so that what it fills in can be saved. The alternative is that any edit but a rename drops them.
+- **Can a request be approved if a change to the term has left only set nights, which fall short of its total?** Not here: its minutes don't add up, so it counts in its teacher's menu. Only work that's on the calendar gets the missing minutes on top of what's set.
 
 ## Who may do what
 - **A visitor** can sign in or reset their password, and sees nothing else. Accounts are by invitation.
@@ -9,9 +10,9 @@
 - **A coordinator** can do what a teacher can. They also set up terms, limits, subjects and groups, approve or decline requests, remove any assignment, and manage accounts.
 
 ## Rules that always hold
-1. An assignment's nightly minutes add up exactly to its total. Its nights differ by a minute at most, and the leftover minutes go to the earliest.
+1. An assignment's nightly minutes add up exactly to its total. None is negative. Its unset nights differ by a minute at most, and the leftover minutes go to the earliest.
 2. Every assignment lies inside its term, and has at least one school night.
-3. Nobody moves or rewrites someone else's assignment, or puts one in their name. An approval puts on the calendar just what its teacher asked for, except that a passed start becomes today. It never adds minutes to a night that has gone.
+3. Nobody moves or rewrites someone else's assignment, or puts one in their name. An approval puts on the calendar just what its teacher asked for, except that a passed start may become today, and that its settings for nights that have gone give way to the calendar.
 4. Only its teacher or a coordinator removes an assignment.
 5. No assignment takes a group over the nightly limit, or further over it, unless a coordinator approves it. An approval answers a request that is waiting, uses it up, and lets off only that one save. Work that changes subject never lands on a night that's over the limit for its students without a new approval.
 6. Only a coordinator approves or declines a request.
@@ -19,8 +20,10 @@
 8. A request, its reason and its reply are seen only by its teacher and the coordinators.
 9. A subject or a term isn't removed while a group or an assignment uses it.
 10. Nobody takes or is given a name that someone else has, ignoring case, spaces and invisible characters. People who already share a name may keep it.
-11. Work never starts in the past, except that begun work may be renamed or eased.
+11. Work never starts in the past, except that begun work may keep its start and subject. It then keeps the minutes of its nights that have gone.
 12. A teacher's save never erases a reply that they haven't been shown.
+13. No teacher's save and no approval adds minutes to a night that has gone.
+14. Fitting is offered whenever the nights have room, and what it fills in needs no approval.
 
 ## Other rules
 - The coordinator ticks each term's school nights, and a new term starts with Monday to Thursday. An assignment's nights run from its start date up to the night before it's due.
@@ -28,21 +31,27 @@
 - There's no cap on how many assignments or requests a teacher enters.
 - A night that's exactly at the limit isn't over it.
 - An assignment is due on a school day, and can't start in the past. "Today" is the date in the term's time zone. An assignment may keep a due date on which a later change to the term has left no school.
-- Once its start date has passed, an assignment can be renamed, given more time or given fewer minutes. For any other change it needs a new start date, since the extra work would otherwise be counted on nights that have gone.
+- A teacher can set any of their assignment's nights, from today on, to 0 or more minutes, and clear it again. The rest of the total is spread over the unset nights. Set minutes can't exceed the total, and must equal it if every night is set. A new setting for any other day is refused, and so is a night that's set twice.
+- Changing a date drops the settings outside the new dates, and the suggested dates and the due date picker allow for that. A date that's being typed drops nothing until the teacher leaves its field or saves.
+- Everyone can read an assignment's minutes night by night, from its spread in the table.
+- A night's room is the most that the work could have there with no approval, for every group that takes it. Fitting sets each night that's over its room to that room, spreads the rest again, and repeats until none is over. It keeps the dates, the total and the other settings, and only fills in the form. If that can't work, the editor says how many minutes too many there are. Saved nights never move because a colleague's work changed.
+- Begun work that keeps its start and subject keeps the minutes of its nights that have gone, as if they were set. Its due date, total and other nights may change, up or down, and are judged against the limit as usual. A due date that would cut off a gone night's minutes is refused. A new start date begins it afresh, and a new subject needs one.
+- In the editor and in Approvals, a warning names the other work on each group's worst night, with its teacher and minutes. Of equally heavy nights, that's the earliest.
 - The suggested due date is the nearest one that fits, earlier or later. Of two that are equally near, it's the later. If none fits, the app looks for the first later school day on which it could start, with the same number of days.
 - A request needs a reason, and doesn't count toward anyone's load. If it's a change to an assignment, that stays where it was until the change is approved.
-- A waiting request whose start has passed is for the same title, subject, due date and total, starting today. Its teacher and the coordinator see both starts, with the overloads and the chart for the new one. Begun work that's only eased keeps its start, as long as no night that it would gain has gone.
-- Beside the reason, the editor says after which day an approval would move the start, or else couldn't be given. It opens a request whose start has moved with the new start.
-- A request can't be approved once it has no school night left or its dates aren't allowed, or if its start or its overload has changed since the coordinator saw it.
+- A waiting request whose start has passed keeps that start if its assignment has the same start and subject, and the gone nights keep what the calendar has. Any other starts today, and drops its settings for nights that have gone. Its teacher and the coordinator see what was asked for, with the overloads and the chart for what would now be saved.
+- Beside the reason, the editor says after which day an approval would move the start, and on which days one couldn't be given. It opens a request whose start has moved with the new start.
+- A request can't be approved once it has no school night left, while its dates aren't allowed or its minutes don't add up, or if its start, its gone nights or its overload have changed since the coordinator saw it.
 - A teacher's menu counts their declined requests, and their waiting ones that can't be approved.
 - Requests are listed ten at a time: for a coordinator by the start that was asked for, and for their teacher in the order that the work was first entered.
 - A teacher who changes or withdraws a declined request, or removes its assignment, discards the coordinator's reply. That's refused unless the latest reply was on their screen, and what they typed stays.
-- An approval covers one subject, pair of dates and total. Renaming the assignment keeps it. Any other edit drops it, and only needs a new one under rule 5.
+- An approval covers one subject, pair of dates and total, and the set nights. Renaming the assignment is always allowed, and keeps it. Any other edit drops it, and only needs a new one under rule 5.
 - A change of subject is judged as new work is, against the calendar without that assignment.
 - Removing an assignment or a term also removes the requests for it.
 - Terms don't overlap, and last a year at most. Subjects and groups belong to the grade, so an old term is charted with today's groups.
 - A change to the setup that overloads a group is saved after its form has warned of it. The server doesn't check that the warning was seen. The assignments stay, the calendar shows those nights in red, and no teacher is told.
 - A group's form lists, with their totals, that group's nights in every term, from today on, that would be over the limit and heavier than now. For a new group, that's all that are over.
 - A change to a term is refused if it would leave an assignment outside the term, or with no school night.
-- An unfinished term or group is kept on the device until it's saved or canceled, even through a sign-out.
+- While a change to the term takes a set night away, its minutes go to the unset nights. If none is left, the minutes that have no night are spread over all the assignment's nights, on top of what's set, with leftovers to the earliest. Such a change spreads unset nights again even if they have gone.
+- An unfinished assignment, term or group is kept on the device until it's saved or canceled, even through a sign-out.
 - Any teacher may set work in any subject.
