@@ -21,14 +21,33 @@ pub fn nights_for(term: Term, work: Work) -> List<Date> {
   school_nights(term).filter(night => work.start <= night < work.due)
 }
 
-// Returns a group's minutes for each school night, by dealing them out one at a time, like cards.
+pub fn setting(work: Work, night: Date) -> Int? {
+  for it in work.set_nights {
+    if it.night == night { return it.minutes }
+  }
+
+  none
+}
+
+// Returns the minutes for each school night. Those that aren't set are dealt out one at a time,
+// like cards.
+pub fn shares(term: Term, work: Work) -> List<Int> {
+  (nights, own) = (school_nights(term), nights_for(term, work))
+  var minutes = nights.map(night => if own.has(night) { setting(work, night) else 0 } else { 0 })
+  unset = own.filter(night => setting(work, night) is none)
+  hands = (if unset.is_empty() { own } else { unset }).filter_map(night => nights.find(night))
+  if hands.is_empty() { return minutes }
+  rest = work.minutes - minutes.sum()
+  for minute in 0..rest { minutes[hands[minute % hands.size]] += 1 }
+  minutes
+}
+
+// Returns a group's minutes for each school night.
 pub fn dealt(term: Term, group: Group, works: [Work]) -> List<Int> {
-  nights = school_nights(term)
-  var minutes = List.filled(nights.size, 0)
+  var minutes = List.filled(school_nights(term).size, 0)
   for work in works {
-    hands = nights_for(term, work).filter_map(night => nights.find(night))
-    if hands.is_empty() or not group.subject_ids.has(work.subject_id) { continue }
-    for minute in 0..work.minutes { minutes[hands[minute % hands.size]] += 1 }
+    if not group.subject_ids.has(work.subject_id) { continue }
+    for i, share in shares(term, work) { minutes[i] += share }
   }
 
   minutes

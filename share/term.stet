@@ -123,7 +123,10 @@ pub proof fn spreads_over_school_nights(term: Term, work: Work) {
 
   claim every i, earlier in nights {
     every j, later in nights {
-      if work.start <= earlier < later < work.due { shares[j] <= shares[i] <= shares[j] + 1 }
+      are_unset = work.setting(earlier) is none and work.setting(later) is none
+      if are_unset and work.start <= earlier < later < work.due {
+        shares[j] <= shares[i] <= shares[j] + 1
+      }
     }
   }
 }

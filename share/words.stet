@@ -21,9 +21,8 @@ pub fn period(first: Date, last: Date) -> Text {
 
 // As in "4 nights of 25–26 min".
 pub fn pace(work: Work, nights: [Date]) -> Text {
-  count = work.night_count(nights)
-  if count == 0 { return "no school nights" }
-  least = work.minutes / count
-  range = if work.minutes % count == 0 { "{least}" } else { "{least}–{least + 1}" }
-  "{count.with_noun("night", "nights")} of {range} min"
+  shares = work.night_by_night(nights).map(it => it.minutes)
+  (some(least), some(most)) = (shares.min(), shares.max()) else return "no school nights"
+  range = if least == most { "{least}" } else { "{least}–{most}" }
+  "{shares.size.with_noun("night", "nights")} of {range} min"
 }

@@ -1,10 +1,21 @@
 // How an assignment's minutes are spread over its school nights.
 import time { Date }
+import ./slots { NightMinutes, Slot }
 
 pub type Minutes = Int where 1 <= it <= 6000, "Enter from 1 to 6,000 minutes."
 
-// The part of an assignment that decides who works on it, when, and for how long.
-pub data Work { subject_id: Text, start: Date, due: Date, minutes: Minutes }
+// A night whose minutes its teacher chose, or that had gone when they last changed the work.
+pub data SetNight { key night: Date, minutes: NightMinutes }
+
+// The part of an assignment that decides who works on it, when, and for how long. A setting stays
+// while a change to the term has taken its night away.
+pub data Work {
+  subject_id: Text,
+  start: Date,
+  due: Date,
+  minutes: Minutes,
+  set_nights: List<SetNight> = [],
+}
 
 // Work is handed in at school, so the night of its due date is too late for it.
 pub fn Work.covers(self, night: Date) -> Bool { @start <= night and night < @due }
@@ -13,17 +24,26 @@ pub fn Work.night_count(self, nights: [Date]) -> Size { nights.count(night => @c
 
 pub fn Work.last_night(self, nights: [Date]) -> Date? { nights.last_where(night => @covers(night)) }
 
-// The minutes that fall on the night at position `i`: an even share, and one more for each of the
-// first nights until the leftover minutes run out.
+pub fn Work.setting(self, night: Date) -> NightMinutes? {
+  @set_nights.first_where(it => it.night == night)?.minutes
+}
+
+pub fn Work.slot(self, night: Date) -> Slot {
+  if not @covers(night) { return :outside }
+  if @setting(night) is some(minutes) { :set(minutes) } else { :unset }
+}
+
+// The minutes that fall on the night at position `i`.
 pub spec fn Work.share_on(self, nights: [Date], i: Int) -> Int {
   opaque
 
   claim result >= 0
 
-  count = nights.count(night => @covers(night))
-  if count == 0 or not (0 <= i < nights.size and @covers(nights[i])) { return 0 }
-  earlier = nights[..i].count(night => @covers(night))
-  @minutes / count + (if earlier < @minutes % count { 1 } else { 0 })
+  slots.share_at(@minutes, nights.map(night => @slot(night)), i)
+}
+
+pub spec fn Work.adds_up(self, nights: [Date]) -> Bool {
+  slots.add_up(@minutes, nights.map(night => @slot(night)))
 }
 
 // Whether some night before `day` gets more of this than it had of `was`, in the same subject.
@@ -49,43 +69,28 @@ pub fn Work.spread(self, nights: [Date]) -> List<Int> {
     if nights[i] < @start or nights[i] >= @due { result[i] == 0 }
   }
 
-  // The split is even, and the leftover minutes go to the earliest nights.
+  claim every i in 0..nights.size {
+    if @adds_up(nights) and @slot(nights[i]) is :set(minutes) { result[i] == minutes }
+  }
+
+  // The unset nights are even, and the leftover minutes go to the earliest.
   claim every j in 0..nights.size {
     every i in 0..j {
-      if @covers(nights[i]) and @covers(nights[j]) { result[j] <= result[i] <= result[j] + 1 }
+      if @slot(nights[i]) is :unset and @slot(nights[j]) is :unset {
+        result[j] <= result[i] <= result[j] + 1
+      }
     }
   }
 
-  count = @night_count(nights)
-  if count == 0 { return List.filled(nights.size, 0) }
+  slots.spread(@minutes, nights.map(night => @slot(night)))
+}
 
-  (share, leftover) = (@minutes / count, @minutes % count)
-  var shares = List<Int>(), given = 0
-  for at, night in nights {
-    invariant shares.size == at and given == @night_count(nights[..at])
-    invariant every i in 0..at { shares[i] == @share_on(nights, i) }
-    invariant shares.sum() == given * share + min(given, leftover)
-    invariant every i in 0..at {
-      if @covers(nights[i]) {
-        (shares[i] == share + 1 and leftover > 0) or (shares[i] == share and given > leftover)
-      } else {
-        shares[i] == 0
-      }
-    }
+pub data Share { key night: Date, minutes: Int }
 
-    invariant every j in 0..at {
-      every i in 0..j {
-        if @covers(nights[i]) { shares[j] <= shares[i] }
-      }
-    }
-
-    if @covers(night) {
-      shares.push(if given < leftover { share + 1 } else { share })
-      given += 1
-    } else {
-      shares.push(0)
-    }
-  }
-
-  shares
+// The work's own nights, each with its minutes.
+pub fn Work.night_by_night(self, nights: [Date]) -> List<Share> {
+  shares = @spread(nights)
+  List
+    .filled_by(nights.size, i => Share { night: nights[i], minutes: shares[i] })
+    .filter(it => @covers(it.night))
 }
