@@ -3,17 +3,20 @@
 import time { Date }
 import ./grade { Group }
 import ./load { Room }
+import ./settling
 import ./term { Term }
 import ./work { Work }
 
 // Why no approval could put some work on the calendar.
-pub table DateProblem | message: Str {
-  outside_term        | "Choose a start date and a due date inside the term."
-  due_too_soon        | "The due date has to be after the start date."
-  no_nights           | "There's no school night between those dates."
-  no_school           | "There's no school on that due date."
-  start_has_passed    | "That start date has already passed."
-  already_begun       | "Students have begun this, so it can only get more time or fewer minutes. For any other change, give it a new start date."
+pub table Problem  | message: Str {
+  outside_term     | "Choose a start date and a due date inside the term."
+  due_too_soon     | "The due date has to be after the start date."
+  no_nights        | "There's no school night between those dates."
+  no_school        | "There's no school on that due date."
+  start_has_passed | "That start date has already passed."
+  already_begun    | "Students have begun this, so it can only get more time or fewer minutes. For any other change, give it a new start date."
+  over_the_total   | "The nights that are set come to more than the total."
+  under_the_total  | "Every night is set, so they have to add up to the total."
 }
 
 // The rules for dates, as NOTES.md gives them. `current` is where the assignment is now, if
@@ -28,6 +31,15 @@ pub spec fn dates_are_allowed(term: Term, today: Date, current: Work?, work: Wor
     and (work.start >= today or only_eases(current, work))
 }
 
+// The rules for set minutes. Work that's unchanged may have lost a night to a change of the term.
+pub spec fn minutes_are_allowed(term: Term, current: Work?, work: Work) -> Bool {
+  work.set_minutes() <= work.minutes and (current == work or work.adds_up(term.nights()))
+}
+
+pub spec fn is_allowed(term: Term, today: Date, current: Work?, work: Work) -> Bool {
+  dates_are_allowed(term, today, current, work) and minutes_are_allowed(term, current, work)
+}
+
 pub spec fn only_eases(current: Work?, work: Work) -> Bool {
   current is some(was)
     and (work.subject_id == was.subject_id and work.start == was.start)
@@ -37,7 +49,8 @@ pub spec fn only_eases(current: Work?, work: Work) -> Bool {
 // What a waiting request for `asked` is now for, as NOTES.md gives it.
 pub spec fn from_today(term: Term, today: Date, current: Work?, asked: Work) -> Work {
   can_stay = only_eases(current, asked) and not asked.adds_before(today, term.nights(), current)
-  if asked.start >= today or can_stay { asked } else { Work { ..asked, start: today } }
+  work = if asked.start >= today or can_stay { asked } else { Work { ..asked, start: today } }
+  settling.as_saved(term, today, current, work)
 }
 
 // `current` is the assignment as it is on the calendar, if it's there.
@@ -98,7 +111,31 @@ pub spec fn Planner.is_for(
     and @room.is_for(term.nights(), term.nightly_limit, groups, others, placed.map(it => it.work))
 }
 
-pub fn Planner.problem(self, work: Work) -> DateProblem? {
+// Returns the work that a save of `entered` would come to. The other methods judge that.
+pub fn Planner.as_saved(self, entered: Work) -> Work {
+  settling.as_saved(@term, @today, @current, entered)
+}
+
+pub fn Planner.problem(self, work: Work) -> Problem? {
+  claim (result is none) == is_allowed(@term, @today, @current, work)
+  claim if result is some(problem) { @is_true_of(problem, work) }
+
+  @date_problem(work) else try @minutes_problem(work)
+}
+
+fn Planner.minutes_problem(self, work: Work) -> Problem? {
+  claim (result is none) == minutes_are_allowed(@term, @current, work)
+  claim if result is some(problem) { @is_true_of(problem, work) }
+
+  if work.set_minutes() > work.minutes { return :over_the_total }
+  if @current == work { return none }
+
+  row = @room.nights.map(night => work.slot(night))
+  is_short = not row.any(it => it is :unset) and row.sum(it => Int(it.minutes())) < work.minutes
+  if is_short { :under_the_total } else { none }
+}
+
+fn Planner.date_problem(self, work: Work) -> Problem? {
   claim (result is none) == dates_are_allowed(@term, @today, @current, work)
   claim if result is some(problem) { @is_true_of(problem, work) }
   claim if result is none {
@@ -127,7 +164,7 @@ pub fn Planner.problem(self, work: Work) -> DateProblem? {
 }
 
 // Whether a problem's message tells the teacher the truth.
-spec fn Planner.is_true_of(self, problem: DateProblem, work: Work) -> Bool {
+spec fn Planner.is_true_of(self, problem: Problem, work: Work) -> Bool {
   match problem {
     :outside_term => not @term.includes(work.start) or not @term.includes(work.due)
     :due_too_soon => work.due <= work.start
@@ -135,6 +172,8 @@ spec fn Planner.is_true_of(self, problem: DateProblem, work: Work) -> Bool {
     :no_school => not @term.is_open_on(work.due, @term.school_days)
     :start_has_passed => work.start < @today and @current?.start != work.start
     :already_begun => work.start < @today and @current?.start == work.start
+    :over_the_total => work.set_minutes() > work.minutes
+    :under_the_total => every night in @room.nights { work.slot(night) is not :unset }
   }
 }
 
@@ -148,7 +187,7 @@ pub fn Planner.as_approved(self, asked: Work) -> Work {
   claim not result.adds_before(@today, @term.nights(), @current)
 
   is_late = @start_holds_through(asked) is some(day) and day < @today
-  if is_late { Work { ..asked, start: @today } } else { asked }
+  @as_saved(if is_late { Work { ..asked, start: @today } } else { asked })
 }
 
 // Returns the last day on which an approval would leave `asked`'s start as it is, or none if
@@ -177,13 +216,15 @@ pub fn Planner.start_holds_through(self, asked: Work) -> Date? {
 }
 
 // Whether a teacher could save this with no approval, and its due date is still to come.
-pub fn Planner.fits(self, work: Work) -> Bool {
+pub fn Planner.fits(self, entered: Work) -> Bool {
   claim result
-    == (work.due > @today
-      and dates_are_allowed(@term, @today, @current, work)
-      and @room.overloads(work).is_empty())
+    == (entered.due > @today
+      and is_allowed(@term, @today, @current, @as_saved(entered))
+      and @room.overloads(@as_saved(entered)).is_empty())
 
-  work.due > @today and @problem(work) is none and @room.overloads(work).is_empty()
+  if entered.due <= @today { return false }
+  work = @as_saved(entered)
+  @problem(work) is none and @room.overloads(work).is_empty()
 }
 
 fn days_apart(a: Date, b: Date) -> Int { (Int(a.day_number()) - b.day_number()).abs() }
@@ -246,7 +287,7 @@ pub fn Planner.postponed(self, work: Work) -> Work? {
     }
 
     if start <= work.start or not @term.is_school_day(start) { continue }
-    later = Work { ..work, start, due: try start.plus_days(length) }
+    later = Work { ..copy work, start, due: try start.plus_days(length) }
     if @fits(later) { return later }
   }
 
@@ -256,7 +297,7 @@ pub fn Planner.postponed(self, work: Work) -> Work? {
 // Whether `later` is the same work, with as many days to do it, handed out on a later school day.
 spec fn Planner.is_postponement(self, later: Work, of: Work) -> Bool {
   later.subject_id == of.subject_id
-    and later.minutes == of.minutes
+    and (later.minutes == of.minutes and later.set_nights == of.set_nights)
     and time.days_between(later.start, later.due) == time.days_between(of.start, of.due)
     and later.start > of.start
     and @term.is_open_on(later.start, @term.school_days)

@@ -28,6 +28,29 @@ pub fn Work.setting(self, night: Date) -> NightMinutes? {
   @set_nights.first_where(it => it.night == night)?.minutes
 }
 
+// All the minutes that are set, even for nights that the term has taken away and may give back.
+pub fn Work.set_minutes(self) -> Int { @set_nights.sum(it => Int(it.minutes)) }
+
+// Returns the same work with just these settings, of which there's one or none for each day.
+pub fn Work.with_settings(self, days: [Date], settings: [NightMinutes?]) -> Work {
+  require settings.size == days.size
+  proved require every j in 0..days.size {
+    every i in 0..j { days[i] < days[j] }
+  }
+
+  claim result == Work { ..self, set_nights: result.set_nights }
+  claim every i, day in days { result.setting(day) == settings[i] }
+  claim every day: Date { days.has(day) or result.setting(day) is none }
+  claim result.set_minutes() == settings.sum(it => Int(it else 0))
+
+  var set_nights = List<SetNight>()
+  for at, night in days {
+    if settings[at] is some(minutes) { set_nights.push(SetNight { night, minutes }) }
+  }
+
+  Work { ..self, set_nights }
+}
+
 pub fn Work.slot(self, night: Date) -> Slot {
   if not @covers(night) { return :outside }
   if @setting(night) is some(minutes) { :set(minutes) } else { :unset }

@@ -6,6 +6,7 @@ import server/backend { Now, Tx, User }
 import server/private_rows { Private }
 import ../share/load { Overload }
 import ../share/plan { Details, Plan, Remark, ShownReply }
+import ../share/work { SetNight }
 import ./access
 import ./calendar
 import ./placing
@@ -47,20 +48,27 @@ export mutation add(
   details: Details,
   reason: Remark?,
 ) -> Text {
-  spec wanted = SavedAssignment { teacher_id: user.id, term_id, details }
+  spec entered = SavedAssignment { teacher_id: user.id, term_id, details }
   claim if succeeds { (old db).assignments.row(result) is none }
-  claim if succeeds { is_saved_as_entered(old db, db, result, wanted, reason) }
-  claim if succeeds { is_acceptable(old db, tx.now, result, wanted, reason) }
+  claim if succeeds {
+    as_saved(old db, tx.now, result, [], entered) is some(wanted)
+      and is_saved_as_entered(old db, db, result, wanted, reason)
+      and is_acceptable(old db, tx.now, result, wanted, reason)
+  }
+
   claim if fails {
     any unused: Text {
       (old db).assignments.row(unused) is none
-        and not is_acceptable(old db, tx.now, unused, wanted, reason)
+        and not (as_saved(old db, tx.now, unused, [], entered) is some(wanted)
+          and is_acceptable(old db, tx.now, unused, wanted, reason))
     }
   }
 
   id = tx.new_id()
   if db.assignments.has(id) or db.requests.has(id) { panic("a new id is never in use") }
-  place(edit db, tx.now, id, SavedAssignment { teacher_id: user.id, term_id, details }, reason)
+  work = placing.as_saved(db, tx.now, term_id, id, [], details.work)
+  saved = SavedAssignment { teacher_id: user.id, term_id, details: Details { ..details, work } }
+  place(edit db, tx.now, id, saved, reason)
   id
 }
 
@@ -75,18 +83,24 @@ export mutation update(
 ) -> Details {
   claim if succeeds { not access.has_unseen_reply(old db, user, id, seen_reply) }
   claim if access.own_version(old db, user, id) returns was
-      and change.over(was.details) returns entered {
-    wanted = SavedAssignment { teacher_id: user.id, term_id: was.term_id, details: entered }
+      and change.over(was.details) returns typed {
+    entered = SavedAssignment { teacher_id: user.id, term_id: was.term_id, details: typed }
     has_read = not access.has_unseen_reply(old db, user, id, seen_reply)
-    succeeds == (has_read and is_acceptable(old db, tx.now, id, wanted, reason))
-      and if succeeds {
-        result == entered and is_saved_as_entered(old db, db, id, wanted, reason)
-      }
+    if as_saved(old db, tx.now, id, was.details.work.set_nights, entered) is some(wanted) {
+      succeeds == (has_read and is_acceptable(old db, tx.now, id, wanted, reason))
+        and if succeeds {
+          result == wanted.details and is_saved_as_entered(old db, db, id, wanted, reason)
+        }
+    } else {
+      fails
+    }
   }
 
   saved = access.own_version(db, user, id)
-  details = change.over(saved.details)
+  typed = change.over(saved.details)
   access.check_reply_was_seen(db, user, id, seen_reply)
+  work = placing.as_saved(db, tx.now, saved.term_id, id, saved.details.work.set_nights, typed.work)
+  details = Details { ..typed, work }
   place(edit db, tx.now, id, SavedAssignment { ..saved, details }, reason)
   details
 }
@@ -141,6 +155,18 @@ fn place(edit db: State, now: Moment, id: Str, wanted: SavedAssignment, reason: 
   }
 
   proof placing.starts_in_time(old db, db, now, term_id, id, details.work)
+}
+
+// What was entered, with the settings that a save keeps. It's none if one of them is refused.
+spec fn as_saved(
+  db: State,
+  now: Moment,
+  id: Str,
+  had: [SetNight],
+  entered: SavedAssignment,
+) -> SavedAssignment? {
+  work = try placing.saved_form(db, now, entered.term_id, id, had, entered.details.work)
+  SavedAssignment { ..entered, details: Details { ..entered.details, work } }
 }
 
 spec fn is_acceptable(

@@ -4,7 +4,7 @@ import ../share/by_hand
 import ../share/grade { Group, Subject }
 import ../share/load { Overload }
 import ../share/plan { Details, ListedGroup, Remark, ShownReply }
-import ../share/planner { DateProblem }
+import ../share/planner { Problem }
 import ../share/term { Term }
 import ../share/work { Work }
 import ./requests { ShownRequest }
@@ -154,7 +154,7 @@ fn Model.problem(self, id: Str, entry: Entry) -> Text? {
   Text(problem.message)
 }
 
-fn date_problem(term: Term, today: Date, current: Work?, work: Work) -> DateProblem? {
+fn date_problem(term: Term, today: Date, current: Work?, work: Work) -> Problem? {
   if [work.start, work.due].any(day => day < term.first_day or day > term.last_day) {
     return :outside_term
   }

@@ -4,9 +4,10 @@ import time { Date }
 import ../share/grade { Group }
 import ../share/load { Change, Overload }
 import ../share/plan { ListedGroup, Plan }
-import ../share/planner { Placed, Planner, dates_are_allowed, from_today }
+import ../share/planner { Placed, Planner, from_today, is_allowed }
+import ../share/settling
 import ../share/term { Term }
-import ../share/work { Work }
+import ../share/work { SetNight, Work }
 import ./calendar
 import ./groups
 import ./rules
@@ -50,6 +51,44 @@ fn check_subject_exists(db: State, work: Work) {
   if not db.subjects.has(work.subject_id) { fail calls.invalid("That subject has been removed.") }
 }
 
+// Returns the work that a teacher's save of `entered` comes to. `had` has the settings of their
+// last version of it.
+pub fn as_saved(
+  db: State,
+  now: Moment,
+  term_id: Str,
+  id: Str,
+  had: [SetNight],
+  entered: Work,
+) -> Work {
+  claim succeeds == (saved_form(db, now, term_id, id, had, entered) is not none)
+  claim if succeeds { saved_form(db, now, term_id, id, had, entered) == result }
+
+  planner = date_planner_for(db, now, term_id, id)
+  if settling.objection(planner.term, planner.today, had, entered) is some(reason) {
+    fail calls.invalid("{reason}")
+  }
+
+  planner.as_saved(entered)
+}
+
+// This is none if the term has gone, or a new setting isn't for one of the work's nights to come.
+pub spec fn saved_form(
+  db: State,
+  now: Moment,
+  term_id: Str,
+  id: Str,
+  had: [SetNight],
+  entered: Work,
+) -> Work? {
+  opaque
+
+  term = try db.terms.row(term_id)?.term
+  today = terms.today(term, now)
+  if settling.objection(term, today, had, entered) is not none { return none }
+  settling.as_saved(term, today, current_work(db, term_id, id), entered)
+}
+
 // Returns the work that an approval of `asked` would save now. It fails if there can't be one.
 pub fn as_approved(db: State, now: Moment, term_id: Str, id: Str, asked: Work) -> Work {
   claim if db.terms.row(term_id) is some(saved) {
@@ -74,13 +113,13 @@ pub fn as_approved(db: State, now: Moment, term_id: Str, id: Str, asked: Work) -
   work
 }
 
-// Whether the subject and the term exist, and the dates are allowed.
+// Whether the subject and the term exist, and the dates and the set minutes are allowed.
 pub spec fn could_be_placed(db: State, now: Moment, term_id: Str, id: Str, work: Work) -> Bool {
   opaque
 
   term = db.terms.row(term_id)?.term else return false
   db.subjects.row(work.subject_id) is not none
-    and dates_are_allowed(term, terms.today(term, now), current_work(db, term_id, id), work)
+    and is_allowed(term, terms.today(term, now), current_work(db, term_id, id), work)
 }
 
 // Whether no saved group would be overloaded if the assignment `id` became `work`.

@@ -6,6 +6,7 @@ import ../share/grade { Group }
 import ../share/load { Change }
 import ../share/plan { Details }
 import ../share/planner { only_eases }
+import ../share/term { Term }
 import ../share/work { Work }
 import ./state { Request, SavedAssignment, State }
 import ./terms
@@ -40,7 +41,7 @@ pub fn writes_only_own_work(
 }
 
 // Whether its teacher's request for just this was waiting for an answer, and is now gone. A start
-// that has passed may have become today.
+// that has passed may have become today, and other rules say what the nights that have gone get.
 fn uses_up_request(
   before: State,
   after: State,
@@ -51,13 +52,27 @@ fn uses_up_request(
   stored = before.requests.get(id) else return false
   term = after.terms.get(saved.term_id)?.term else return false
   request = contents(stored)
-  (asked, start) = (request.details.work, saved.details.work.start)
+  (asked, work, today) = (request.details.work, saved.details.work, terms.today(term, now))
   stored.owner == saved.teacher_id
     and request.refusal is none
     and request.term_id == saved.term_id
-    and saved.details == Details { ..request.details, work: Work { ..asked, start } }
-    and (start == asked.start or (asked.start < start and start == terms.today(term, now)))
+    and saved.details.title == request.details.title
+    and (work.subject_id == asked.subject_id and work.due == asked.due)
+    and work.minutes == asked.minutes
+    and (work.start == asked.start or (asked.start < work.start and work.start == today))
+    and is_set_alike(term, today, asked, work)
     and not after.requests.has(id)
+}
+
+fn is_set_alike(term: Term, today: Date, asked: Work, work: Work) -> Bool {
+  claim result == (every day: Date {
+    if term.includes(day) and day >= today and work.covers(day) {
+      work.setting(day) == asked.setting(day)
+    }
+  })
+
+  term.days()
+    .all(day => day < today or not work.covers(day) or work.setting(day) == asked.setting(day))
 }
 
 fn contents(stored: Private<Request>) -> Request {
@@ -321,6 +336,15 @@ pub fn work_has_nights(before: State, after: State) -> Bool {
 
 fn has_nights(db: State, saved: SavedAssignment) -> Bool {
   db.terms.get(saved.term_id) is some(row) and row.term.has_nights_for(saved.details.work)
+}
+
+// So no change to a term can leave the unset nights with less than nothing.
+pub fn settings_are_within_totals(before: State, after: State) -> Bool {
+  after.assignments.all_new_values(
+    before.assignments,
+    saved => saved.details.work,
+    work => work.set_minutes() <= work.minutes,
+  )
 }
 
 pub fn used_subjects_exist(before: State, after: State) -> Bool {

@@ -4,7 +4,7 @@ import server/scenarios { TestClient }
 import ../share/grade { Group }
 import ../share/plan { Assignment, Details }
 import ../share/term { Term, spring }
-import ../share/work { Work, work_in }
+import ../share/work { Work, minutes_of, work_in }
 import ./account { signed_in }
 import ./assignments
 import ./calendar
@@ -61,6 +61,12 @@ pub fn School.set_limit(self, nightly_limit: Int) {
   _ = @cora.send(Server.terms.update(@term_id, Edit.of(saved, Term { ..saved, nightly_limit })))
 }
 
+pub fn School.set_term(self, term: Term) {
+  _ = @cora.send(
+    Server.terms.update(@term_id, Edit.of(@cora.send(Server.terms.one(@term_id)), term))
+  )
+}
+
 // Puts an assignment on the calendar, and returns its id.
 pub fn School.assign(self, teacher: TestClient, title: Str, work: Work) -> Text {
   teacher.send(Server.assignments.add(@term_id, Details { title, work }, none))
@@ -94,6 +100,26 @@ pub fn School.assignments(self) -> List<Assignment> {
 }
 
 pub fn School.titles(self) -> List<Text> { @assignments().map(it => it.details.title) }
+
+pub fn School.assignment(self, id: Str) -> Assignment {
+  @assignments().first_where(it => it.id == id) else panic("it's on the calendar")
+}
+
+// An assignment's minutes, night by night, as Bo is sent them.
+pub fn School.nights_of(self, id: Str) -> List<Int> {
+  plan = @bo.send(Server.calendar.plan(@term_id)) else panic("the term exists")
+  minutes_of(plan.assignment(id)?.details.work else panic("it's on the calendar"), term: plan.term)
+}
+
+// Ann gives her assignment this work, with no reason.
+pub fn School.change(self, id: Str, work: Work) {
+  _ = @ann.send(moving(id, @ann.send(Server.assignments.open(id)).details, work))
+}
+
+pub fn School.rename(self, id: Str, title: Str) {
+  was = @ann.send(Server.assignments.open(id)).details
+  _ = @ann.send(Server.assignments.update(id, Edit.of(was, Details { ..was, title }), none))
+}
 
 // The call that changes an assignment's work, from a form that began with `was`.
 pub fn moving(id: Str, was: Details, work: Work) -> ExportCall<Details> {

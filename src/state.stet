@@ -216,6 +216,10 @@ pub State is saved_state.Stored {
     kept_nights = checks.keeps_rule("all work has school nights in its term", has_nights)
     proved require kept_nights
 
+    within_totals = rules.settings_are_within_totals(before, after)
+    kept_totals = checks.keeps_rule("set minutes don't exceed their total", within_totals)
+    proved require kept_totals
+
     subjects_exist = rules.used_subjects_exist(before, after)
     kept_subjects = checks.keeps_rule("a subject that's in use exists", subjects_exist)
     proved require kept_subjects

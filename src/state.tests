@@ -2,7 +2,7 @@
 // rule were weakened or removed.
 import time
 import ../share/term { march, spring }
-import ../share/work { work_in }
+import ../share/work { with_nights, work_in }
 
 // The limit is 60 minutes, and Ann's sketch takes 50 of them on March 1 and 2. She has asked to
 // rush it into one night.
@@ -185,6 +185,12 @@ test "all work has a subject, and school nights in its term" {
   })
 }
 
+test "set minutes don't exceed their total" {
+  minutes = each(10, 11)
+  work = with_nights(work_in("art", 8, 16, 30), [(8, 20), (each(9, 10), minutes)])
+  expect is_allowed("ann", db => db.assignments.put("new", set_by("ann", work))) == (minutes == 10)
+}
+
 fn answer_with(edit db: State, saved: SavedAssignment) {
   db.assignments.put("sketch", saved)
   db.requests.remove("sketch")
@@ -215,6 +221,23 @@ test "an approval may move a start that has passed to today, and change nothing 
 
   expect is_allowed_at(noon(today), before, "cora", db => answer_with(edit db, approved))
     == (start == max(2, today) and due == 9 and minutes == 900)
+}
+
+test "an approval keeps the settings that were asked for" {
+  var before = sample_state()
+  unset = work_in("art", 15, 19, 900)
+  asked = set_by("ann", with_nights(unset, [(16, 20)])).details
+  before.requests.put("sketch", Private("ann", Request { ..rush(), details: asked }))
+
+  choices: List<List<(Int, Int)>> = [[(16, 20)], [], [(16, 21)], [(16, 20), (17, 0)]]
+  for i, settings in choices {
+    approved = SavedAssignment {
+      ..set_by("ann", with_nights(unset, settings)),
+      approver_id: "cora",
+    }
+
+    expect is_allowed_from(before, "cora", db => answer_with(edit db, approved)) == (i == 0)
+  }
 }
 
 test "an approval can't leave its request waiting, to be used again" {
