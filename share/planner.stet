@@ -14,9 +14,10 @@ pub table Problem  | message: Str {
   no_nights        | "There's no school night between those dates."
   no_school        | "There's no school on that due date."
   start_has_passed | "That start date has already passed."
-  already_begun    | "Students have begun this, so it can only get more time or fewer minutes. For any other change, give it a new start date."
-  over_the_total   | "The nights that are set come to more than the total."
-  under_the_total  | "Every night is set, so they have to add up to the total."
+  already_begun    | "Students have begun this, so a new subject needs a new start date."
+  changes_the_past | "That would change the minutes of a night that has gone."
+  over_the_total   | "The nights that are set or have gone come to more than the total."
+  under_the_total  | "Every night is set or has gone, so they have to add up to the total."
 }
 
 // The rules for dates, as NOTES.md gives them. `current` is where the assignment is now, if
@@ -25,30 +26,24 @@ pub spec fn dates_are_allowed(term: Term, today: Date, current: Work?, work: Wor
   is_inside = term.first_day <= work.start and work.due <= term.last_day
   has_a_night = any night: Date { term.is_night_for(work, night) }
   can_be_handed_in = term.is_open_on(work.due, term.school_days) or current?.due == work.due
-  is_inside
-    and has_a_night
-    and can_be_handed_in
-    and (work.start >= today or only_eases(current, work))
+  carries_on = current?.start == work.start and current?.subject_id == work.subject_id
+  is_inside and has_a_night and can_be_handed_in and (work.start >= today or carries_on)
 }
 
-// The rules for set minutes. Work that's unchanged may have lost a night to a change of the term.
-pub spec fn minutes_are_allowed(term: Term, current: Work?, work: Work) -> Bool {
-  work.set_minutes() <= work.minutes and (current == work or work.adds_up(term.nights()))
+// The rules for minutes. Work that's unchanged may have lost a night to a change of the term.
+pub spec fn minutes_are_allowed(term: Term, today: Date, current: Work?, work: Work) -> Bool {
+  work.set_minutes() <= work.minutes
+    and (current == work or work.adds_up(term.nights()))
+    and (work.start >= today or work.keeps_past(today, term.nights(), current))
 }
 
 pub spec fn is_allowed(term: Term, today: Date, current: Work?, work: Work) -> Bool {
-  dates_are_allowed(term, today, current, work) and minutes_are_allowed(term, current, work)
-}
-
-pub spec fn only_eases(current: Work?, work: Work) -> Bool {
-  current is some(was)
-    and (work.subject_id == was.subject_id and work.start == was.start)
-    and (work.due >= was.due and work.minutes <= was.minutes)
+  dates_are_allowed(term, today, current, work) and minutes_are_allowed(term, today, current, work)
 }
 
 // What a waiting request for `asked` is now for, as NOTES.md gives it.
 pub spec fn from_today(term: Term, today: Date, current: Work?, asked: Work) -> Work {
-  can_stay = only_eases(current, asked) and not asked.adds_before(today, term.nights(), current)
+  can_stay = current?.start == asked.start and current?.subject_id == asked.subject_id
   work = if asked.start >= today or can_stay { asked } else { Work { ..asked, start: today } }
   settling.as_saved(term, today, current, work)
 }
@@ -120,11 +115,15 @@ pub fn Planner.problem(self, work: Work) -> Problem? {
   claim (result is none) == is_allowed(@term, @today, @current, work)
   claim if result is some(problem) { @is_true_of(problem, work) }
 
+  // Nobody gets round the limit by putting minutes on a night that has gone.
+  claim if result is none { not work.adds_before(@today, @term.nights(), @current) }
+
   @date_problem(work) else try @minutes_problem(work)
 }
 
 fn Planner.minutes_problem(self, work: Work) -> Problem? {
-  claim (result is none) == minutes_are_allowed(@term, @current, work)
+  proved require work.start >= @today or work.continues(@current)
+  claim (result is none) == minutes_are_allowed(@term, @today, @current, work)
   claim if result is some(problem) { @is_true_of(problem, work) }
 
   if work.set_minutes() > work.minutes { return :over_the_total }
@@ -132,7 +131,15 @@ fn Planner.minutes_problem(self, work: Work) -> Problem? {
 
   row = @room.nights.map(night => work.slot(night))
   is_short = not row.any(it => it is :unset) and row.sum(it => Int(it.minutes())) < work.minutes
-  if is_short { :under_the_total } else { none }
+  if is_short { return :under_the_total }
+  if work.start >= @today { return none }
+
+  had = (@current else never).spread(@room.nights)
+  for i, minutes in work.spread(@room.nights) {
+    if @room.nights[i] < @today and minutes != had[i] { return :changes_the_past }
+  }
+
+  none
 }
 
 fn Planner.date_problem(self, work: Work) -> Problem? {
@@ -142,11 +149,6 @@ fn Planner.date_problem(self, work: Work) -> Problem? {
     @term.first_day <= work.start
       and work.due <= @term.last_day
       and work.night_count(@room.nights) > 0
-  }
-
-  // Nobody gets round the limit by adding minutes to work that began in the past.
-  claim if result is none and work.start < @today {
-    @current is some(was) and work.minutes <= was.minutes
   }
 
   if not (@term.includes(work.start) and @term.includes(work.due)) { return :outside_term }
@@ -160,7 +162,7 @@ fn Planner.date_problem(self, work: Work) -> Problem? {
 
   begun = @current else return :start_has_passed
   if begun.start != work.start { return :start_has_passed }
-  if is_no_harder(work, than: begun) { none } else { :already_begun }
+  if begun.subject_id == work.subject_id { none } else { :already_begun }
 }
 
 // Whether a problem's message tells the teacher the truth.
@@ -171,48 +173,36 @@ spec fn Planner.is_true_of(self, problem: Problem, work: Work) -> Bool {
     :no_nights => every night: Date { not @term.is_night_for(work, night) }
     :no_school => not @term.is_open_on(work.due, @term.school_days)
     :start_has_passed => work.start < @today and @current?.start != work.start
-    :already_begun => work.start < @today and @current?.start == work.start
+    :already_begun => work.start < @today
+      and @current?.start == work.start
+      and @current?.subject_id != work.subject_id
+    :changes_the_past => work.start < @today and not work.keeps_past(@today, @room.nights, @current)
     :over_the_total => work.set_minutes() > work.minutes
     :under_the_total => every night in @room.nights { work.slot(night) is not :unset }
   }
 }
 
-fn is_no_harder(work: Work, than: Work) -> Bool {
-  work.subject_id == than.subject_id and work.due >= than.due and work.minutes <= than.minutes
-}
-
-// Returns the work that an approval of `asked` would save today.
+// Returns the work that an approval of `asked` would save today, unless it has a problem.
 pub fn Planner.as_approved(self, asked: Work) -> Work {
   claim result == from_today(@term, @today, @current, asked)
-  claim not result.adds_before(@today, @term.nights(), @current)
 
-  is_late = @start_holds_through(asked) is some(day) and day < @today
+  is_late = asked.start < @today and not asked.continues(@current)
   @as_saved(if is_late { Work { ..asked, start: @today } } else { asked })
 }
 
-// Returns the last day on which an approval would leave `asked`'s start as it is, or none if
-// there's no last. Work that's only eased keeps its start until a night that would gain minutes has
-// gone.
-pub fn Planner.start_holds_through(self, asked: Work) -> Date? {
-  claim if result is some(day) { day >= asked.start }
-  claim every day: Date {
-    (result is some(last) and last < day)
-      == if only_eases(@current, asked) {
-        asked.adds_before(day, @term.nights(), @current)
-      } else {
-        asked.start < day
-      }
-  }
+// Returns the term's days from today on when a request for `asked` could be approved, in order.
+// There can be gaps, since what a night that has gone keeps may differ from what was asked for it.
+pub fn Planner.approval_days(self, asked: Work) -> List<Date> {
+  last_night = asked.last_night(@room.nights) else return []
+  @term.days().filter(day => @today <= day <= last_night and @could_approve_on(day, asked))
+}
 
-  was = @current else return asked.start
-  if was.start != asked.start or not is_no_harder(asked, than: was) { return asked.start }
+fn Planner.could_approve_on(self, day: Date, asked: Work) -> Bool {
+  claim result == is_allowed(@term, day, @current, from_today(@term, day, @current, asked))
 
-  (had, wanted) = (was.spread(@room.nights), asked.spread(@room.nights))
-  for i, night in @room.nights {
-    if wanted[i] > had[i] { return night }
-  }
-
-  none
+  own: List<Placed> = if @current is some(work) { [Placed { id: "", work }] } else { [] }
+  then = Planner(@term, day, [], own, "")
+  then.problem(then.as_approved(asked)) is none
 }
 
 // Whether a teacher could save this with no approval, and its due date is still to come.
@@ -255,7 +245,7 @@ pub fn Planner.nearest_due(self, work: Work) -> Date? {
     }
 
     if best is some(found) and days_apart(found, work.due) < days_apart(due, work.due) { continue }
-    if @fits(Work { ..work, due }) { best = due }
+    if @fits(Work { ..work, due, set_nights: copy work.set_nights }) { best = due }
   }
 
   best
@@ -287,7 +277,7 @@ pub fn Planner.postponed(self, work: Work) -> Work? {
     }
 
     if start <= work.start or not @term.is_school_day(start) { continue }
-    later = Work { ..copy work, start, due: try start.plus_days(length) }
+    later = Work { ..work, start, due: try start.plus_days(length) }
     if @fits(later) { return later }
   }
 

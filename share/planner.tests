@@ -24,14 +24,20 @@ test "dates that can never work are told apart" {
   expect planner.problem(work_in("art", 2, 5, 60)) == :start_has_passed
 }
 
-test "work that has begun can be eased or restarted, but not made harder" {
+test "work that has begun keeps its gone nights, or else is restarted" {
   planner = planner_beside([], today: 3, current: work_in("art", 1, 8, 60))
-  expect planner.problem(work_in("art", 1, each(8, 9), each(60, 59))) is none
-  expect planner.problem(work_in("english", 3, 4, 500)) is none
-  expect planner.problem(work_in("art", 1, 5, 60)) == :already_begun
-  expect planner.problem(work_in("art", 1, 9, 61)) == :already_begun
-  expect planner.problem(work_in("english", 1, 8, 60)) == :already_begun
-  expect planner.problem(work_in("art", 2, 8, 60)) == :start_has_passed
+  expect problem_of(planner, work_in("art", 1, each(4, 5, 8, 9), each(30, 59, 60, 61))) is none
+  expect problem_of(planner, work_in("art", 1, 3, 30)) is none
+  expect problem_of(planner, work_in("english", 3, 4, 500)) is none
+  expect problem_of(planner, work_in("art", 1, 9, 29)) == :over_the_total
+  expect problem_of(planner, work_in("art", 1, 3, 31)) == :under_the_total
+  expect problem_of(planner, work_in("art", 1, 2, 15)) == :changes_the_past
+  expect problem_of(planner, work_in("english", 1, 8, 60)) == :already_begun
+  expect problem_of(planner, work_in("art", 2, 8, 60)) == :start_has_passed
+}
+
+fn problem_of(planner: Planner, entered: Work) -> Problem? {
+  planner.problem(planner.as_saved(entered))
 }
 
 test "work may keep a due date that a break has since covered" {
@@ -52,7 +58,7 @@ test "the nearest due date may be earlier, and a tie goes to the later one" {
 
 test "a due date that has passed isn't suggested" {
   planner = planner_beside([work_in("art", 2, 3, 60)], today: 4, current: work_in("art", 1, 2, 60))
-  expect planner.nearest_due(work_in("art", 1, 5, 60)) is none
+  expect planner.nearest_due(work_in("art", 1, each(2, 3, 4), 60)) == march(5)
 }
 
 test "if the first night is full, only a later start helps" {

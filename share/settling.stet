@@ -38,36 +38,55 @@ pub fn as_saved(term: Term, today: Date, current: Work?, entered: Work) -> Work 
   claim result == Work { ..entered, set_nights: result.set_nights }
   claim if current == entered { result == entered }
   claim current == result or every day: Date {
-    result.setting(day) == saved_setting(term, today, entered, day)
+    result.setting(day) == saved_setting(term, today, current, entered, day)
   }
 
-  work = settled(term, today, entered)
+  work = settled(term, today, current, entered)
   was = current else return work
   has_same_terms = Work { ..work, set_nights: was.set_nights } == was
-  if has_same_terms and work == settled(term, today, was) { was } else { work }
+  if has_same_terms and work == settled(term, today, current, was) { was } else { work }
 }
 
-// A save keeps the settings from today on that are within the work's dates.
-pub spec fn saved_setting(term: Term, today: Date, entered: Work, day: Date) -> NightMinutes? {
-  if term.includes(day) and entered.covers(day) and day >= today {
-    entered.setting(day)
-  } else {
-    none
-  }
+// A save keeps the settings from today on that are within the work's dates. Begun work also has
+// each night that has gone set to what the calendar has.
+pub spec fn saved_setting(
+  term: Term,
+  today: Date,
+  current: Work?,
+  entered: Work,
+  day: Date,
+) -> Int? {
+  if not (term.includes(day) and entered.covers(day)) { return none }
+  if day >= today { return try entered.setting(day) }
+  if not entered.continues(current) { return none }
+  (try current).share_on(term.nights(), try term.nights().find(day))
 }
 
-fn settled(term: Term, today: Date, entered: Work) -> Work {
+fn settled(term: Term, today: Date, current: Work?, entered: Work) -> Work {
   claim result == Work { ..entered, set_nights: result.set_nights }
   claim every day: Date {
-    result.setting(day) == saved_setting(term, today, entered, day)
+    result.setting(day) == saved_setting(term, today, current, entered, day)
   }
 
-  if entered.set_nights.is_empty() { return entered }
+  has_begun = entered.start < today and entered.continues(current)
+  if entered.set_nights.is_empty() and not has_begun { return entered }
 
-  days = term.days()
-  entered.with_settings(days, days.map(day => if entered.covers(day) and day >= today {
-    entered.setting(day)
-  } else {
-    none
-  }))
+  (days, nights) = (term.days(), term.nights())
+  had = (current else entered).spread(nights)
+  var settings = List<NightMinutes?>()
+  for day in days {
+    settings.push(
+      if not entered.covers(day) {
+        none
+      } else if day >= today {
+        entered.setting(day)
+      } else if has_begun and nights.find(day) is some(i) {
+        NightMinutes(had[i])
+      } else {
+        none
+      }
+    )
+  }
+
+  entered.with_settings(days, settings)
 }

@@ -82,6 +82,20 @@ pub spec fn Work.adds_before(self, day: Date, nights: [Date], was: Work?) -> Boo
   }
 }
 
+// Whether this keeps the start and the subject of what it `was`, and so doesn't begin afresh.
+pub fn Work.continues(self, was: Work?) -> Bool {
+  was is some(begun) and begun.start == @start and begun.subject_id == @subject_id
+}
+
+// Whether this continues what it `was`, with the same minutes on every night before `day`.
+pub spec fn Work.keeps_past(self, day: Date, nights: [Date], was: Work?) -> Bool {
+  was is some(begun)
+    and (begun.start == @start and begun.subject_id == @subject_id)
+    and every i in 0..nights.size {
+      nights[i] >= day or @share_on(nights, i) == begun.share_on(nights, i)
+    }
+}
+
 // Returns the minutes that fall on each of `nights`, which are a term's school nights in order.
 pub fn Work.spread(self, nights: [Date]) -> List<Int> {
   claim result.size == nights.size

@@ -4,7 +4,7 @@ import test_tabs { css }
 import server/scenarios { wait }
 import ../share/plan { Details }
 import ../share/term { march }
-import ../share/work { work_in }
+import ../share/work { minutes_of, with_nights, work_in }
 import ./assignments
 import ./main { play }
 import ./placing { fill_in }
@@ -71,36 +71,42 @@ test "an approval is stale once the start has moved again, and a request runs ou
 
 // Ann's reading starts on March 1. On March 2 she asks to make it due on March 9, which with Bo's
 // sketch gives Artists too much on March 8.
-fn ask_for_more_time(school: School, due: Int, minutes: Int) {
+fn ask_for_more_time(school: School, due: Int, minutes: Int) -> Text {
   reading = Details { title: "Reading", work: work_in(school.english, 1, due, minutes) }
   id = school.assign(school.ann, reading.title, reading.work)
   _ = school.assign(school.bo, "Sketch", work_in(school.art, 8, 9, 60))
   wait(24h)
   longer = Details { ..reading, work: work_in(school.english, 1, 9, minutes) }
   _ = school.ann.send(Server.assignments.update(id, Edit.of(reading, longer), "Please"))
+  id
 }
 
-test "more time for begun work keeps its start" {
+test "more time for begun work keeps its start, and the nights that go while it waits" {
   play(() => {
     school = open_school()
-    ask_for_more_time(school, due: 5, minutes: 200)
+    id = ask_for_more_time(school, due: 5, minutes: 200)
+    expect minutes_of(first_waiting(school).details.work) == [50, 38, 38, 37, 37]
+    stale = Seen.of(first_waiting(school))
     wait(24h)
+    expect school.cora.send(Server.requests.approve(stale)) fails e
+      and e.code == "changed_elsewhere"
+
     request = first_waiting(school)
     expect request.overloads.map(it => (it.group, it.nights[0].night, it.nights[0].minutes))
-      == [("Artists", march(8), 100)]
+      == [("Artists", march(8), 93)]
     school.cora.send(Server.requests.approve(Seen.of(request)))
-    expect school.assignments()[0].details.work == work_in(school.english, 1, 9, 200)
+    expect school.assignment(id).details.work.start == march(1)
+    expect school.nights_of(id) == [50, 50, 34, 33, 33]
   })
 }
 
-test "unless one of the nights that it would gain has gone" {
+test "even if one of the nights that it would gain has gone" {
   play(() => {
     school = open_school()
-    ask_for_more_time(school, due: 3, minutes: 100)
-    today = each(3, 4)
-    wait(24h * (today - 2))
+    id = ask_for_more_time(school, due: 3, minutes: 100)
+    wait(24h * each(1, 2))
     school.cora.send(Server.requests.approve(Seen.of(first_waiting(school))))
-    expect school.first_week()[1] == if today == 3 { [20, 20, 20, 20] } else { [0, 0, 0, 50] }
+    expect school.nights_of(id) == [50, 50, 0, 0, 0]
   })
 }
 
@@ -122,22 +128,52 @@ test "the editor says when a late approval would move the start" with test_tabs 
   })
 }
 
-test "of more time for begun work, it says so only if a night that's gained could be missed"
+test "of more time for begun work, it says that the nights that go meanwhile are kept"
     with test_tabs {
   play(() => {
-    (school, due) = (open_school(), each(3, 5))
-    ask_for_more_time(school, due, minutes: 100)
+    school = open_school()
+    _ = ask_for_more_time(school, due: each(3, 5), minutes: 100)
     tab = school.ann.open_tab("/assignments")
     tab.click("Change Reading")
     expect tab.value("Start date") == "2027-03-01"
-    expect tab.has_text(
-      css("#late-approval"),
-      if due == 3 {
-        "If it's approved after Wed, Mar 3"
-      } else {
-        "can't be approved after Mon, Mar 8"
-      },
-    )
+    expect tab.texts(css("#late-approval")) == [
+      "Nights that go before it's approved keep the minutes that they have now. "
+        + "It can't be approved after Mon, Mar 8, which is its last school night.",
+    ]
+  })
+}
+
+test "it gives the last day on which set nights would still add up" with test_tabs {
+  play(() => {
+    school = open_school()
+    essay = with_nights(work_in(school.english, 1, 5, 280), [(1, 40), (4, 20)])
+    tab = school.ann.open_tab("/assignments/{school.ask(school.ann, "Essay", essay)}/edit")
+    expect tab.texts(css("#late-approval")) == [
+      "If it's approved after Mon, Mar 1, it will start on the day of the approval, "
+        + "with the same due date and total. Settings for nights that have gone are dropped. "
+        + "It can't be approved after Wed, Mar 3, as its minutes wouldn't add up.",
+    ]
+  })
+}
+
+test "and any earlier days on which they wouldn't" with test_tabs {
+  play(() => {
+    school = open_school()
+    was = Details { title: "Essay", work: work_in(school.english, 1, 2, 60) }
+    id = school.assign(school.ann, was.title, was.work)
+    asked = Details { ..was, work: with_nights(work_in(school.english, 1, 5, 100), [(3, 70)]) }
+    _ = school.ann.send(Server.assignments.update(id, Edit.of(was, asked), "Please"))
+    tab = school.ann.open_tab("/assignments/{id}/edit")
+    expect tab.has_text(css("#late-approval"), "wouldn't add up for an approval on Mar 2 – Mar 3.")
+    tab.close()
+
+    var unapprovable = List<Int>()
+    for _ in 1..=5 {
+      unapprovable.push(school.ann.send(Server.requests.counts()).unapprovable)
+      wait(24h)
+    }
+
+    expect unapprovable == [0, 1, 1, 0, 1]
   })
 }
 

@@ -5,7 +5,7 @@ import server/scenarios { TestClient, kill, start, wait }
 import ../share/grade { Group }
 import ../share/plan { Details, Remark }
 import ../share/term { Break, Term, Weekday, march }
-import ../share/work { Work }
+import ../share/work { SetNight, Work }
 import ./account { signed_in }
 import ./comparing { answers_alike, expected_screens, model_of_setup, post, real_screens }
 import ./groups
@@ -145,24 +145,36 @@ fn draw_subject(edit rng: Rng, model: Model) -> Text {
 
 fn draw_work(edit rng: Rng, model: Model, term_id: Str) -> Work {
   first = later(max(model.today, model.term(term_id).first_day), rng.between(-1, 8))
-  Work {
+  var work = Work {
     subject_id: draw_subject(edit rng, model),
     start: first,
     due: later(first, rng.between(0, 8)),
     // So that nights often just reach a limit.
     minutes: 30 * rng.between(1, 6) + rng.between(-1, 1),
   }
+
+  while rng.chance(0.3) { set_a_night(edit rng, edit work) }
+  work
+}
+
+// The day is sometimes not one of the work's nights, and now and then it's set twice.
+fn set_a_night(edit rng: Rng, edit work: Work) {
+  night = later(work.start, rng.between(0, 3))
+  if rng.chance(0.9) { work.set_nights.retain(it => it.night != night) }
+  work.set_nights.push(SetNight { night, minutes: 30 * rng.between(0, 2) })
 }
 
 fn draw_edit(edit rng: Rng, model: Model, was: Details) -> Details {
   var details = copy was
   edit work = details.work
-  match rng.below(6) {
+  match rng.below(9) {
     0 => work.subject_id = draw_subject(edit rng, model)
     1 => work.start = later(work.start, rng.between(-2, 3))
     2 => work.due = later(work.due, rng.between(-2, 5))
     3 => work.minutes = max(1, work.minutes + (rng.choice([-60, -1, 1, 60]) else never))
     4 => (work.start, work.due) = (model.today, later(model.today, rng.between(1, 5)))
+    5 | 6 => set_a_night(edit rng, edit work)
+    7 => _ = work.set_nights.pop()
     else => return Details { ..was, title: "Work {rng.below(100)}" }
   }
 

@@ -6,7 +6,7 @@ import ../share/load { Overload }
 import ../share/plan { Details, ListedGroup, Remark, ShownReply }
 import ../share/planner { Problem }
 import ../share/term { Term }
-import ../share/work { Work }
+import ../share/work { SetNight, Work }
 import ./requests { ShownRequest }
 
 pub table Person | shown: Str {
@@ -47,13 +47,14 @@ pub data Model {
 pub fn Model.apply(edit self, who: Person, call: Call, new_id: Str) -> Bool {
   match call {
     :add(term_id, details, reason) =>
-      return @place(new_id, Entry { teacher: who, term_id, details }, reason)
+      return @place(new_id, [], Entry { teacher: who, term_id, details }, reason)
     :update(id, _, _, _, false) | :remove(id, _, false) | :withdraw(id, _, false)
       if @has_reply_for(who, id) => return false
     :update(id, was, details, reason, _) => {
       latest = @latest(id) else return false
       if latest.teacher != who or latest.details != was { return false }
-      return @place(id, Entry { teacher: who, term_id: latest.term_id, details }, reason)
+      entered = Entry { teacher: who, term_id: latest.term_id, details }
+      return @place(id, was.work.set_nights, entered, reason)
     }
     :remove(id, seen, _) => {
       entry = @calendar.get(id) else return false
@@ -102,7 +103,14 @@ pub fn Model.apply(edit self, who: Person, call: Call, new_id: Str) -> Bool {
   true
 }
 
-fn Model.place(edit self, id: Str, entry: Entry, reason: Remark?) -> Bool {
+fn Model.place(edit self, id: Str, had: [SetNight], entered: Entry, reason: Remark?) -> Bool {
+  settings = entered.details.work.set_nights
+  settable =
+    by_hand.nights_for(@term(entered.term_id), entered.details.work).filter(it => it >= @today)
+  if Set.of(settings.map(it => it.night)).size < settings.size { return false }
+  if settings.any(it => not had.has(it) and not settable.has(it.night)) { return false }
+
+  entry = @as_saved(id, entered)
   if @problem(id, entry) is not none { return false }
   if not @overloads(id, entry).is_empty() {
     @asked[id] = Asked { entry, reason: reason else return false }
@@ -114,6 +122,36 @@ fn Model.place(edit self, id: Str, entry: Entry, reason: Remark?) -> Bool {
   @forget(id)
   @calendar[id] = Entry { ..entry, is_approved }
   true
+}
+
+// An edit that comes to the same as the calendar's work leaves that as it is.
+fn Model.as_saved(self, id: Str, entry: Entry) -> Entry {
+  term = @term(entry.term_id)
+  var work = @with_gone_nights(id, term, entry.details.work)
+  if @calendar.get(id)?.details.work is some(was) and @with_gone_nights(id, term, was) == work {
+    work = was
+  }
+
+  Entry { ..entry, details: Details { ..entry.details, work } }
+}
+
+fn Model.with_gone_nights(self, id: Str, term: Term, work: Work) -> Work {
+  var settings = work.set_nights.filter(it => it.night >= @today)
+  if @carried_on(id, work) is some(was) {
+    had = by_hand.shares(term, was)
+    for i, night in by_hand.school_nights(term) {
+      if night < @today { settings.push(SetNight { night, minutes: had[i] }) }
+    }
+  }
+
+  settings.retain(it => work.start <= it.night < work.due)
+  Work { ..work, set_nights: settings.sorted_by(it => it.night) }
+}
+
+// The work on the calendar, if `work` has the same start and subject.
+fn Model.carried_on(self, id: Str, work: Work) -> Work? {
+  was = try @calendar.get(id)?.details.work
+  if was.start == work.start and was.subject_id == work.subject_id { was } else { none }
 }
 
 fn Model.has_reply_for(self, who: Person, id: Str) -> Bool {
@@ -150,8 +188,24 @@ fn Model.overloads(self, id: Str, entry: Entry) -> List<Overload> {
 fn Model.problem(self, id: Str, entry: Entry) -> Text? {
   work = entry.details.work
   if not @subjects.has(work.subject_id) { return "That subject has been removed." }
-  problem = try date_problem(@term(entry.term_id), @today, @calendar.get(id)?.details.work, work)
+  (term, current) = (@term(entry.term_id), @calendar.get(id)?.details.work)
+  problem =
+    date_problem(term, @today, current, work) else try minutes_problem(term, @today, current, work)
   Text(problem.message)
+}
+
+fn minutes_problem(term: Term, today: Date, current: Work?, work: Work) -> Problem? {
+  if current == work { return none }
+  if work.set_nights.sum(it => Int(it.minutes)) > work.minutes { return :over_the_total }
+
+  nights = by_hand.nights_for(term, work)
+  set = nights.filter_map(night => by_hand.setting(work, night))
+  if set.size == nights.size and set.sum() != work.minutes { return :under_the_total }
+
+  was = current else return none
+  gone = by_hand.school_nights(term).count(night => night < today)
+  keeps_gone = by_hand.shares(term, work)[..gone] == by_hand.shares(term, was)[..gone]
+  if work.start >= today or keeps_gone { none } else { :changes_the_past }
 }
 
 fn date_problem(term: Term, today: Date, current: Work?, work: Work) -> Problem? {
@@ -167,9 +221,10 @@ fn date_problem(term: Term, today: Date, current: Work?, work: Work) -> Problem?
 
   match current {
     _ if work.start >= today => none
-    some(was) if was.start == work.start => {
-      is_harder = work.due < was.due or work.minutes > was.minutes
-      if is_harder or work.subject_id != was.subject_id { :already_begun } else { none }
+    some(was) if was.start == work.start => if work.subject_id != was.subject_id {
+      :already_begun
+    } else {
+      none
     }
     else => :start_has_passed
   }
@@ -198,18 +253,10 @@ fn Model.is_waiting(self, seen: ShownRequest) -> Bool {
 
 // What a waiting request is now for.
 fn Model.from_today(self, id: Str, entry: Entry) -> Entry {
-  (term, work) = (@term(entry.term_id), entry.details.work)
-  if work.start >= @today { return entry }
-
-  if @calendar.get(id) is some(was) and @problem(id, entry) is none {
-    takers = Group { name: "Takers", students: 1, subject_ids: [work.subject_id] }
-    (had, has) =
-      (by_hand.dealt(term, takers, [was.details.work]), by_hand.dealt(term, takers, [work]))
-    gone = by_hand.school_nights(term).count(night => night < @today)
-    if List.filled_by(gone, i => has[i] <= had[i]).all(it => it) { return entry }
-  }
-
-  Entry { ..entry, details: Details { ..entry.details, work: Work { ..work, start: @today } } }
+  var late = copy entry
+  edit work = late.details.work
+  if work.start < @today and @carried_on(id, work) is none { work.start = @today }
+  @as_saved(id, late)
 }
 
 fn Model.has_run_out(self, entry: Entry) -> Bool {

@@ -21,7 +21,7 @@ pub data ShownRequest {
   reason: Text,
   refusal: ShownReply?,
   current: Work?,       // Where the assignment is now, if it's on the calendar.
-  moved: Work? = none,  // What an approval would save, if that starts later than was asked.
+  moved: Work? = none,  // What an approval would save, if nights have gone since it was asked.
   overloads: List<Overload> = [],
   problem: Text? = none,  // Why it can't be approved any more.
 }

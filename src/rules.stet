@@ -5,7 +5,6 @@ import server/private_rows { Private }
 import ../share/grade { Group }
 import ../share/load { Change }
 import ../share/plan { Details }
-import ../share/planner { only_eases }
 import ../share/term { Term }
 import ../share/work { Work }
 import ./state { Request, SavedAssignment, State }
@@ -264,7 +263,8 @@ pub fn starts_in_time(before: State, after: State, now: Moment) -> Bool {
     })
 }
 
-// Whether `work` starts today or later, or else only eases the assignment `id`, which has begun.
+// Whether `work` starts today or later, or else keeps the start, the subject and the gone
+// nights of the assignment `id`.
 pub spec fn is_in_time(
   before: State,
   after: State,
@@ -277,29 +277,38 @@ pub spec fn is_in_time(
 
   term = after.terms.row(term_id)?.term else return false
   row = before.assignments.row(id)
-  work.start >= terms.today(term, now)
-    or (row?.term_id == term_id and only_eases(row?.details.work, work))
+  today = terms.today(term, now)
+  work.start >= today
+    or (row?.term_id == term_id and work.keeps_past(today, term.nights(), row?.details.work))
 }
 
 fn may_start(before: State, after: State, now: Moment, term_id: Str, id: Str, work: Work) -> Bool {
   claim result == is_in_time(before, after, now, term_id, id, work)
 
   term = after.terms.get(term_id)?.term else return false
-  if work.start >= terms.today(term, now) { return true }
+  today = terms.today(term, now)
+  if work.start >= today { return true }
 
   begun = before.assignments.get(id) else return false
-  was = begun.details.work
-  begun.term_id == term_id
-    and (work.subject_id == was.subject_id and work.start == was.start)
-    and (work.due >= was.due and work.minutes <= was.minutes)
+  begun.term_id == term_id and has_same_past(today, term.nights(), begun.details.work, work)
+}
+
+fn has_same_past(today: Date, nights: [Date], was: Work, work: Work) -> Bool {
+  claim result == work.keeps_past(today, nights, was)
+
+  if work.subject_id != was.subject_id or work.start != was.start { return false }
+  had = was.spread(nights)
+  for i, minutes in work.spread(nights) {
+    if nights[i] < today and minutes != had[i] { return false }
+  }
+
+  true
 }
 
 // Students can't do work on a night that has gone, so minutes there would only hide an overload.
-pub fn approvals_spare_the_past(before: State, after: State, now: Moment) -> Bool {
+pub fn spares_the_past(before: State, after: State, now: Moment) -> Bool {
   after.assignments.all_changes(before.assignments, (_, old_row, new_row) => {
     saved = new_row else return true
-    if saved.approver_id is none { return true }
-
     term = after.terms.get(saved.term_id)?.term else return false
     was = if old_row?.term_id == saved.term_id { old_row?.details.work } else { none }
     adds_nothing_before(terms.today(term, now), term.nights(), was, saved.details.work)

@@ -3,9 +3,10 @@ import calls { Seen }
 import server/scenarios { wait }
 import ../share/term { spring }
 import ../share/work { Work, spring_without, with_nights, work_in }
+import ./account { signed_in }
 import ./main { play }
 import ./requests
-import ./school { first_waiting, open_school }
+import ./school { School, first_waiting, open_school }
 
 with scenarios
 
@@ -28,11 +29,11 @@ test "settings that can't be kept are refused, with the reason" {
   play(() => {
     school = open_school()
     refusals: List<(Int, List<(Int, Int)>, Text)> = [
-      (5, [(2, 201)], "The nights that are set come to more than the total."),
+      (5, [(2, 201)], "The nights that are set or have gone come to more than the total."),
       (
         5,
         [(1, 40), (2, 40), (3, 40), (4, 40)],
-        "Every night is set, so they have to add up to the total.",
+        "Every night is set or has gone, so they have to add up to the total.",
       ),
       (5, [(5, 10)], "Fri, Mar 5 isn't one of this assignment's nights."),
       (5, [(8, 10)], "Mon, Mar 8 isn't one of this assignment's nights."),
@@ -93,6 +94,50 @@ test "a late request drops its settings for gone nights, and waits in vain if th
   })
 }
 
+test "begun work keeps the minutes of its gone nights, whatever else changes" {
+  play(() => {
+    school = open_school()
+    id = school.assign(school.ann, "Essay", work_in(school.english, 1, 5, 240))
+    _ = school.assign(school.bo, "Sketch", work_in(school.art, 8, 9, 30))
+    wait(24h * 3)
+    longer = work_in(school.english, 1, 9, 240)
+    school.change(id, longer)
+    expect school.nights_of(id) == [60, 60, 60, 30, 30]
+    expect school.change(id, Work { ..longer, minutes: 270 }) fails e
+      and e.message.starts_with("That would take Artists over the limit.")
+    expect school.change(id, Work { ..longer, minutes: 179 }) fails e
+      and e.message == "The nights that are set or have gone come to more than the total."
+    expect school.change(id, with_nights(longer, [(3, each(0, 59, 61))])) fails e
+      and e.message == "Wed, Mar 3 has gone, so its minutes can't be set."
+    expect school.change(id, work_in(school.english, 1, 3, 120)) fails e
+      and e.message == "That would change the minutes of a night that has gone."
+
+    school.change(id, Work { ..longer, minutes: 180 })
+    expect school.nights_of(id) == [60, 60, 60, 0, 0]
+    school.change(id, work_in(school.english, 4, 9, 60))
+    expect school.first_week()[0] == [0, 0, 0, 30]
+  })
+}
+
+test "begun work keeps its approval through a rename, but not through a new setting" {
+  play(() => {
+    school = open_school()
+    essay = with_nights(work_in(school.english, 1, 5, 280), [(1, 40), (4, 20)])
+    id = school.ask(school.ann, "Essay", essay)
+    wait(24h)
+    school.cora.send(Server.requests.approve(Seen.of(first_waiting(school))))
+    wait(24h)
+    school.rename(id, "Long essay")
+    expect school.assignment(id).approver == "Coordinator"
+
+    begun = work_in(school.english, 2, 5, 280)
+    expect school.change(id, with_nights(begun, [(4, 61)])) fails e
+      and e.message.contains("over the limit")
+    school.change(id, with_nights(begun, [(4, 60)]))
+    expect school.nights_of(id) == [130, 90, 60] and school.assignment(id).approver is none
+  })
+}
+
 test "a setting outlasts a holiday on its night, and the work can be renamed meanwhile" {
   play(() => {
     school = open_school()
@@ -107,7 +152,18 @@ test "a setting outlasts a holiday on its night, and the work can be renamed mea
     expect school.nights_of(id) == [10, 50, 30, 30]
 
     school.set_term(spring_without(17, 18))
-    school.rename(id, "Long essay")
-    expect school.nights_of(id) == [40, 80] and school.titles() == ["Long essay"]
+    expect school.nights_of(id) == [40, 80]
+
+    // The same goes once one of those nights has gone.
+    wait(24h * each(0, 15))
+    later = School {
+      ..school,
+      cora: signed_in("admin"),
+      ann: signed_in("Ann"),
+      bo: signed_in("Bo"),
+    }
+
+    later.rename(id, "Long essay")
+    expect later.nights_of(id) == [40, 80] and later.titles() == ["Long essay"]
   })
 }

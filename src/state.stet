@@ -205,8 +205,8 @@ pub State is saved_state.Stored {
     kept_starts = tx.keeps_rule("no work starts in the past, unless it had begun", in_time)
     proved require kept_starts
 
-    same_past = rules.approvals_spare_the_past(before, after, tx.now)
-    kept_past = tx.keeps_rule("no approval adds minutes to a night that has gone", same_past)
+    same_past = rules.spares_the_past(before, after, tx.now)
+    kept_past = tx.keeps_rule("no save adds minutes to a night that has gone", same_past)
     proved require kept_past
   }
 

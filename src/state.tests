@@ -136,10 +136,12 @@ test "no work changes subject over the limit unapproved" {
   expect is_allowed_from(before, "cora", db => answer_with(edit db, approved))
 }
 
-test "no work starts in the past, unless it had begun and is only renamed or eased" {
+test "no work starts in the past, unless it had begun and keeps the nights that have gone" {
   cases = [
     ("sketch", work_in("art", 1, 3, 100), true),
-    ("sketch", work_in("art", 1, 9, 99), true),
+    ("sketch", with_nights(work_in("art", 1, 9, 101), [(1, 50), (2, 50), (3, 0)]), true),
+    ("sketch", with_nights(work_in("art", 1, 9, 100), [(1, 50), (2, 49), (3, 0)]), false),
+    ("sketch", work_in("art", 1, 9, 99), false),
     ("sketch", work_in("art", 4, 9, 101), true),
     ("new", work_in("art", 4, 5, 10), true),
     ("new", work_in("art", 3, 5, 10), false),
@@ -162,8 +164,8 @@ test "no work starts in the past, unless it had begun and is only renamed or eas
   expect is_allowed_at(noon(4), before, "cora", db => db.requests.put("sketch", declined))
 }
 
-test "no approval adds minutes to a night that has gone" {
-  longer = set_by("ann", work_in("art", 1, 5, 100))
+test "no approval and no save adds minutes to a night that has gone" {
+  longer = set_by("ann", with_nights(work_in("art", 1, 5, 120), [(1, 50), (2, 50)]))
   var before = sample_state()
   before.requests.put("sketch", Private("ann", Request { ..rush(), details: longer.details }))
 
@@ -171,6 +173,10 @@ test "no approval adds minutes to a night that has gone" {
   (today, approved) = (each(3, 4), SavedAssignment { ..longer, approver_id: "cora" })
   expect is_allowed_at(noon(today), before, "cora", db => answer_with(edit db, approved))
     == (today == 3)
+
+  var after = copy before
+  answer_with(edit after, each(longer, approved))
+  expect rules.spares_the_past(before, after, noon(today)) == (today == 3)
 }
 
 test "all work has a subject, and school nights in its term" {

@@ -27,7 +27,7 @@ view Month(month: YearMonth, planner: Planner, work: Work, on.pick: Date) {
     for day in month.first_day().through(month.last_day()) key day.day {
       <Day
         planner={planner}
-        work={Work { ..work, due: day }}
+        entered={Work { ..work, due: day }}
         is_chosen={day == work.due}
         on.pick={on.pick(day)}
       />
@@ -35,8 +35,11 @@ view Month(month: YearMonth, planner: Planner, work: Work, on.pick: Date) {
   </div>
 }
 
-view Day(planner: Planner, work: Work, is_chosen: Bool, on.pick) {
-  if work.due <= planner.today or planner.problem(work) is not none {
+view Day(planner: Planner, entered: Work, is_chosen: Bool, on.pick) {
+  is_ahead = entered.due > planner.today
+  work = if is_ahead { planner.as_saved(entered) } else { entered }
+
+  if not is_ahead or planner.problem(work) is not none {
     <span class="closed" data-tip={planner.term.break_on(work.due)?.name}>"{work.due.day}"</span>
   } else {
     groups = planner.room.overloads(work).map(overload => overload.group)

@@ -4,12 +4,12 @@ import form_state
 import time { Date }
 import ../../../share/plan { Details, Plan }
 import ../../../share/planner { Planner }
-import ../../../share/words
 import ../../../share/work { Work }
 import ../charts/preview { Preview }
 import ../layout { Field }
 import ../requests/request_summary { Refusal }
 import ./due_picker { DuePicker }
+import ./late_approval { LateApproval }
 import ./verdict { Verdict }
 
 // This goes in the form #assignment. `id` is none for a new assignment. `reason` and `refusal` are
@@ -25,7 +25,7 @@ pub view Editor(
   var typed_reason: Text? = none
   live latest_reason = @typed_reason else Text(reason)
   live planner = plan.planner(id)
-  live work = @draft.work.value()
+  live work = @draft.work.value().map(entered => @planner.as_saved(entered))
   live needs_approval = @work is some(work)
     and @planner.problem(work) is none
     and not @planner.room.overloads(work).is_empty()
@@ -79,22 +79,6 @@ pub view Editor(
       }
     </div>
   </div>
-}
-
-// What would become of a request for `work` that isn't answered at once.
-view LateApproval(planner: Planner, work: Work) {
-  last_night = work.last_night(planner.room.nights) else return
-
-  <p id="late-approval" class="muted">
-    if planner.start_holds_through(work) is some(day)
-        and day < last_night
-        and planner.today <= last_night {
-      "If it's approved after {words.day(day)}, it will start on the day of the approval, "
-      "with the same due date and total."
-    } else {
-      "It can't be approved after {words.day(last_night)}, which is its last school night."
-    }
-  </p>
 }
 
 // After a reload or Back, the page only puts a form's entries back if all of them came through its

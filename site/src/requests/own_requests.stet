@@ -18,7 +18,7 @@ pub view OwnRequests(asked: List<ShownRequest>, total: Size, edit page: PageNumb
   </div>
 }
 
-// The teacher saw the overloads as they asked, but not those of a start that has moved since.
+// The teacher saw the overloads as they asked, but not as they are once more nights have gone.
 view OwnRequest(request: ShownRequest) {
   if request.moved is none {
     <article class="card stack">

@@ -11,7 +11,7 @@ pub view RequestSummary(request: ShownRequest) {
   <div class="request-summary">
     <div class="row"><h3>{request.details.title}</h3><Status request={request}/></div>
     <small class="muted">"{request.subject} · {request.teacher}"</small>
-    if request.moved is some(moved) {
+    if request.moved is some(moved) and moved.start != request.details.work.start {
       <p>"Asked for: {describe(request.details.work)}"</p>
       <p class="alert warning">
         "That start has passed, so it would now start on {words.day(moved.start)}."
