@@ -53,5 +53,5 @@
 - A group's form lists, with their totals, that group's nights in every term, from today on, that would be over the limit and heavier than now. For a new group, that's all that are over.
 - A change to a term is refused if it would leave an assignment outside the term, or with no school night.
 - While a change to the term takes a set night away, its minutes go to the unset nights. If none is left, the minutes that have no night are spread over all the assignment's nights, on top of what's set, with leftovers to the earliest. Such a change spreads unset nights again even if they have gone.
-- An unfinished assignment, term or group is kept on the device until it's saved or canceled, even through a sign-out.
+- An unfinished assignment, term or group is kept on the device until it's saved or canceled, even through a sign-out. A reason that was typed beside it is erased at a sign-out.
 - Any teacher may set work in any subject.

@@ -22,6 +22,13 @@ form:has(> .editor) { max-width: none }
 .overloads.nights { width: 100%; grid-template-columns: repeat(auto-fill, minmax(10rem, 1fr)) }
 .overloads b { display: block; font-weight: 600 }
 
+/* ## An assignment's nights */
+
+.night-list { display: grid; gap: .75rem; grid-template-columns: repeat(auto-fill, minmax(6rem, 1fr)); font-size: .85rem }
+.night-list > * { display: grid; gap: .15rem; align-content: start }
+.night-list > * > span { color: var(--muted-foreground) }
+.night-list input { min-width: 0 }
+
 /* ## The calendar of due dates */
 
 .months { display: grid; gap: 1.25rem; grid-template-columns: repeat(auto-fill, minmax(12rem, 1fr)); align-items: start }

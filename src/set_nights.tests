@@ -1,10 +1,12 @@
 // A teacher sets some of an assignment's nights. The first scenes call the server directly.
 import calls { Seen }
+import test_tabs { BrowserTab, css }
 import server/scenarios { wait }
 import ../share/term { spring }
 import ../share/work { Work, spring_without, with_nights, work_in }
 import ./account { signed_in }
 import ./main { play }
+import ./placing { fill_in }
 import ./requests
 import ./school { School, first_waiting, open_school }
 
@@ -165,5 +167,147 @@ test "a setting outlasts a holiday on its night, and the work can be renamed mea
 
     later.rename(id, "Long essay")
     expect later.nights_of(id) == [40, 80] and later.titles() == ["Long essay"]
+  })
+}
+
+// ## Through the page
+
+pub fn minutes_shown(tab: BrowserTab) -> Text {
+  tab.texts(css(".night-list b")).join(", ").replace(" min", "")
+}
+
+// What's in each night's field, from March 1 to 4.
+pub fn settings_shown(tab: BrowserTab) -> List<Text> {
+  ["Mon, Mar 1", "Tue, Mar 2", "Wed, Mar 3", "Thu, Mar 4"].map(day => tab.value("Minutes on {day}"))
+}
+
+test "a teacher sets a night and clears it, and the warning and the chart follow" with test_tabs {
+  play(() => {
+    school = open_school()
+    tab = school.ann.open_tab("/assignments/new")
+    fill_in(tab, "Essay", "English", 1, 5, 200)
+    tab.type("Minutes on Tue, Mar 2", "0")
+    expect minutes_shown(tab) == "67, 0, 67, 66" and tab.is_visible("Ask for approval")
+    expect tab.texts(css(".pile"))[..4] == ["67", "", "67", "66"]
+    expect tab.is_visible("The nearest due date that fits is Tue, Mar 9.")
+
+    tab.type("Minutes on Tue, Mar 2", "201")
+    expect tab.texts(css(".verdict"))
+      == ["The nights that are set or have gone come to more than the total."]
+    tab.type("Minutes on Tue, Mar 2", "")
+    expect minutes_shown(tab) == "50, 50, 50, 50"
+
+    tab.type("Minutes on Tue, Mar 2", "21")
+    expect tab.is_visible("It comes to 4 nights of 21–60 min.")
+    tab.click("Put on the calendar")
+    expect school.first_week()[0] == [60, 21, 60, 59]
+    tab.click("Edit Essay")
+    expect settings_shown(tab) == ["", "21", "", ""]
+  })
+}
+
+test "a setting that isn't a number of minutes stops the form" with test_tabs {
+  play(() => {
+    school = open_school()
+    tab = school.ann.open_tab("/assignments/new")
+    fill_in(tab, "Essay", "English", 1, 5, 100)
+    tab.type("Minutes on Tue, Mar 2", each("-1", "1.5", "6001"))
+    tab.click("Put on the calendar")
+    expect school.titles().is_empty() and tab.count(css("#nights .field-error")) == 1
+    tab.type("Minutes on Tue, Mar 2", "1")
+    tab.click("Put on the calendar")
+    expect school.first_week()[0] == [33, 1, 33, 33]
+  })
+}
+
+test "the picker allows for the settings that a due date would drop, and drops them"
+    with test_tabs {
+  play(() => {
+    school = open_school()
+    tab = school.ann.open_tab("/assignments/new")
+    fill_in(tab, "Essay", "English", 1, 5, 150)
+    tab.type("Minutes on Thu, Mar 4", "70")
+    expect tab.texts(css(".month .fits")) == ["4"]
+
+    match each(0, 1, 2) {
+      0 => tab.click("Thu, Mar 4: Fits")
+      1 => tab.click("Use Thu, Mar 4")
+      else => {
+        tab.type("Due date", "2027-03-04")
+        tab.click("Title")
+      }
+    }
+
+    expect minutes_shown(tab) == "50, 50, 50"
+    tab.type("Due date", "2027-03-05")
+    expect settings_shown(tab) == ["", "", "", ""]
+  })
+}
+
+test "a date that's still being typed drops a setting only once it's saved" with test_tabs {
+  play(() => {
+    school = open_school()
+    tab = school.ann.open_tab("/assignments/new")
+    fill_in(tab, "Essay", "English", 1, 5, 100)
+    for day in ["Tue, Mar 2", "Thu, Mar 4"] { tab.type("Minutes on {day}", "10") }
+    for due in ["0002-03-04", "2027-03-04"] { tab.type("Due date", due) }
+    tab.press_in("Due date", "enter")
+    expect school.first_week()[0] == [45, 10, 45, 0]
+  })
+}
+
+test "gone nights have no field, and work that has them can be renamed or changed" with test_tabs {
+  play(() => {
+    school = open_school()
+    essay = with_nights(work_in(school.english, 1, 5, 280), [(1, 40), (4, 20)])
+    id = school.ask(school.ann, "Essay", essay)
+    school.cora.send(Server.requests.approve(Seen.of(first_waiting(school))))
+    wait(24h * 2)
+    tab = school.ann.open_tab("/assignments/{id}/edit")
+    expect minutes_shown(tab) == "40, 110, 110, 20" and tab.count(css("#nights input")) == 2
+    tab.type("Title", "Long essay")
+    tab.click("Put on the calendar")
+    expect school.assignment(id).details.work == essay and tab.is_visible("Approved by Coordinator")
+
+    tab.click("Edit Long essay")
+    tab.type("Minutes on Thu, Mar 4", "60")
+    tab.click("Put on the calendar")
+    expect school.nights_of(id) == [40, 110, 70, 60]
+      and not tab.is_visible("Approved by Coordinator")
+  })
+}
+
+test "a term's form warns of minutes that would go on top of set nights" with test_tabs {
+  play(() => {
+    school = open_school()
+    essay = with_nights(work_in(school.english, 15, 19, 120), [(15, 10), (16, 50)])
+    id = school.assign(school.ann, "Essay", essay)
+    tab = school.cora.open_tab("/setup/terms/{school.term_id}")
+    tab.type("From", "2027-03-17")
+    tab.type("Through", "2027-03-18")
+    expect tab.texts(css(".overloads li"))[0]
+      == "Artists (12 students): 1 night over, reaching 80 min on Tue, Mar 16"
+    tab.click("Save term")
+
+    ann = school.ann.open_tab("/assignments/{id}/edit")
+    expect minutes_shown(ann) == "40, 80"
+    ann.type("Title", "Long essay")
+    ann.click("Put on the calendar")
+    expect school.titles() == ["Long essay"] and school.nights_of(id) == [40, 80]
+  })
+}
+
+test "a setting on a holiday is shown, so that it can be cleared" with test_tabs {
+  play(() => {
+    school = open_school()
+    essay = with_nights(work_in(school.english, 15, 19, 120), [(15, 10), (16, 50)])
+    id = school.assign(school.ann, "Essay", essay)
+    school.set_term(spring_without(16, 16))
+    tab = school.ann.open_tab("/assignments/{id}/edit")
+    expect minutes_shown(tab) == "10, No homework, 55, 55"
+    tab.type("Minutes on Tue, Mar 16", "")
+    tab.type("Minutes in all", "40")
+    tab.click("Put on the calendar")
+    expect school.nights_of(id) == [10, 15, 15]
   })
 }

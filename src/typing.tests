@@ -70,6 +70,33 @@ test "an assignment whose date was picked outlasts a detour" with test_tabs {
   })
 }
 
+test "set nights and a reason outlast a detour, until they're saved or canceled" with test_tabs {
+  set_time_limit(2m)
+  play(() => {
+    school = open_school()
+    _ = school.assign(school.ann, "Essay", work_in(school.english, 1, 5, 40))
+    (tab, opener) = (school.ann.open_tab("/assignments"), each("New assignment", "Edit Essay"))
+    tab.click(opener)
+    fill_in(tab, "Poems", "English", 2, 4, 100)
+    tab.type("Minutes on Tue, Mar 2", "90")
+    tab.type(reason_field, "The poet visits.")
+    take_detour(tab, each(:reload, :look_at_calendar))
+    expect tab.value("Minutes on Tue, Mar 2") == "90"
+      and tab.value(reason_field) == "The poet visits."
+    expect not tab.screen().contains("You had typed")
+
+    ending = each("Ask for approval", "Cancel")
+    tab.click(ending)
+    expect tab.is_visible("“The poet visits.”") == (ending == "Ask for approval")
+    tab.click(opener)
+    is_asked = opener == "Edit Essay" and ending == "Ask for approval"
+    expect (tab.value("Title") == "Poems") == is_asked
+    fill_in(tab, "Poems", "English", 2, 4, 900)
+    expect tab.value(reason_field) == if is_asked { "The poet visits." } else { "" }
+    expect tab.value("Minutes on Tue, Mar 2") == if is_asked { "90" } else { "" }
+  })
+}
+
 test "a term with a new break outlasts a detour, until it's saved or canceled" with test_tabs {
   set_time_limit(2m)
   play(() => {

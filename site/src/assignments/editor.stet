@@ -1,6 +1,5 @@
 // An assignment's fields, with what they'd do to the students' evenings.
 import editing { Draft }
-import form_state
 import time { Date }
 import ../../../share/plan { Details, Plan }
 import ../../../share/planner { Planner }
@@ -10,25 +9,24 @@ import ../layout { Field }
 import ../requests/request_summary { Refusal }
 import ./due_picker { DuePicker }
 import ./late_approval { LateApproval }
+import ./night_fields { NightFields, drop_stray_settings }
 import ./verdict { Verdict }
 
-// This goes in the form #assignment. `id` is none for a new assignment. `reason` and `refusal` are
-// those of an earlier request, if any.
+// This goes in the form #assignment. `id` is none for a new assignment. `reason` is the one that
+// was last typed or sent, and `refusal` is that of an earlier request, if any.
 pub view Editor(
   edit draft: Draft<Details>,
   plan: Plan,
   id: Text?,
-  reason: Str = "",
+  reason: Str,
   refusal: Text? = none,
+  on.reason: Text,
   on.cancel,
 ) {
-  var typed_reason: Text? = none
-  live latest_reason = @typed_reason else Text(reason)
   live planner = plan.planner(id)
   live work = @draft.work.value().map(entered => @planner.as_saved(entered))
-  live needs_approval = @work is some(work)
-    and @planner.problem(work) is none
-    and not @planner.room.overloads(work).is_empty()
+  live usable = if @work is some(work) and @planner.problem(work) is none { @work } else { none }
+  live needs_approval = @usable is some(work) and not @planner.room.overloads(work).is_empty()
 
   <div class="editor">
     <div class="card stack">
@@ -38,18 +36,18 @@ pub view Editor(
           <Verdict
             planner={@planner}
             work={work}
-            on.accept={await enter_dates(value.start, value.due)}
+            on.accept={enter_dates(edit @draft.work, value.start, value.due, plan.today)}
           />
         }
       </div>
       if refusal is some(reply) { <Refusal refusal={reply}/> }
-      // This is hidden and not removed, so that a reload can put its text back.
       <div hidden={not @needs_approval}>
         <label>
           "Or tell the coordinator why it can't move"
           <textarea
-            value={@latest_reason}
-            on.input={@typed_reason = value}
+            value={reason}
+            on.input={on.reason(value)}
+            data-never-store=""
             required={@needs_approval}
           ></textarea>
         </label>
@@ -59,19 +57,29 @@ pub view Editor(
         // Without this field no reason is sent, so the server refuses an overload that the teacher
         // hasn't seen.
         if @needs_approval {
-          <input type="hidden" name="reason" value={@latest_reason}/>
+          <input type="hidden" name="reason" value={reason}/>
         }
       </div>
       <div class="row">
         <button class="primary">
           if @needs_approval { "Ask for approval" } else { "Put on the calendar" }
         </button>
-        <button type="button" class="ghost" on.click={on.cancel()}>"Cancel"</button>
+        <button
+          type="button"
+          class="ghost"
+          on.click={
+            form.reset()
+            on.cancel()
+          }
+        >
+          "Cancel"
+        </button>
       </div>
     </div>
     <div class="stack">
       <DueDates draft={edit @draft.work} planner={@planner}/>
-      if @work is some(work) and @planner.problem(work) is none {
+      <NightFields draft={edit @draft.work} planner={@planner} work={@usable}/>
+      if @usable is some(work) {
         <section class="card stack">
           <h2>"Their evenings, with this assignment"</h2>
           <Preview plan={plan} id={id} work={work}/>
@@ -81,11 +89,11 @@ pub view Editor(
   </div>
 }
 
-// After a reload or Back, the page only puts a form's entries back if all of them came through its
-// fields. So a click mustn't set the draft itself.
-fn enter_dates(start: Date, due: Date) {
-  await form_state.enter("assignment", "start", "{start}")
-  await form_state.enter("assignment", "due", "{due}")
+fn enter_dates(edit draft: Draft<Work>, start: Date, due: Date, today: Date) {
+  drop_stray_settings(edit draft, today)
+  draft.start.set(start)
+  draft.due.set(due)
+  drop_stray_settings(edit draft, today)
 }
 
 view DueDates(edit draft: Draft<Work>, planner: Planner) {
@@ -96,7 +104,11 @@ view DueDates(edit draft: Draft<Work>, planner: Planner) {
       <span class="status danger">"Overloads a group"</span>
     </header>
     if work_so_far(@draft) is some(work) {
-      <DuePicker planner={planner} work={work} on.pick={await enter_dates(work.start, value)}/>
+      <DuePicker
+        planner={planner}
+        work={work}
+        on.pick={enter_dates(edit @draft, work.start, value, planner.today)}
+      />
     } else {
       <p class="empty">
         "Enter a subject, the minutes and a start date, to see which days have room."
@@ -109,7 +121,11 @@ view DueDates(edit draft: Draft<Work>, planner: Planner) {
 fn work_so_far(draft: Draft<Work>) -> Work? {
   (subject_id, start) = (draft.subject_id.text(), try draft.start.value())
   if subject_id.is_empty() { return none }
-  Work { subject_id, start, due: draft.due.value() else start, minutes: try draft.minutes.value() }
+  (due, minutes) = (draft.due.value(), try draft.minutes.value())
+  set_nights = draft.set_nights
+    .filter_map(row => row.value())
+    .filter(it => due is none or (due is some(day) and start <= it.night < day))
+  Work { subject_id, start, due: due else start, minutes, set_nights }
 }
 
 view Fields(edit draft: Draft<Details>, plan: Plan) {
@@ -126,8 +142,10 @@ view Fields(edit draft: Draft<Details>, plan: Plan) {
     </div>
     <Field label="Minutes in all" type="number" value={edit @draft.work.minutes} required/>
   </div>
-  <div class="fields">
-    <Field label="Start date" name="start" type="date" value={edit @draft.work.start} required/>
-    <Field label="Due date" name="due" type="date" value={edit @draft.work.due} required/>
+
+  // A date passes through others as it's typed, so it drops no setting until its field is left.
+  <div class="fields" on.focusout={drop_stray_settings(edit @draft.work, plan.today)}>
+    <Field label="Start date" type="date" value={edit @draft.work.start} required/>
+    <Field label="Due date" type="date" value={edit @draft.work.due} required/>
   </div>
 }

@@ -12,7 +12,9 @@ pub view Verdict(planner: Planner, work: Work, on.accept: Work) {
   if planner.problem(work) is some(problem) {
     <div class="verdict unusable">
       <strong>{problem.message}</strong>
-      <Suggestion planner={planner} work={work} on.accept={on.accept(value)}/>
+      if problem is not :over_the_total {
+        <Suggestion planner={planner} work={work} on.accept={on.accept(value)}/>
+      }
     </div>
   } else if not @overloads.is_empty() {
     <div class="verdict too-much">
