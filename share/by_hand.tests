@@ -72,3 +72,36 @@ pub fn overloads(term: Term, groups: [Group], before: [Work], after: [Work]) -> 
 
   found
 }
+
+// Returns the minutes for each school night once `work` is fitted, and how many found no night.
+// `current` is in the same subject. Each unset minute is dealt to the next night that has room.
+pub fn fitted(
+  term: Term,
+  groups: [Group],
+  others: [Work],
+  current: Work?,
+  work: Work,
+) -> (List<Int>, Int) {
+  (nights, own) = (school_nights(term), nights_for(term, work))
+  rooms = List.filled_by(nights.size, i => {
+    free = groups
+      .filter(group => group.subject_ids.has(work.subject_id))
+      .map(group => term.nightly_limit - dealt(term, group, others)[i])
+    max(free.min() else work.minutes, current.map(was => shares(term, was)[i]) else 0)
+  })
+
+  var minutes = List.filled(nights.size, 0), hands = List<Size>()
+  for i, night in nights {
+    if not own.has(night) { continue }
+    if setting(work, night) is some(set) { minutes[i] = min(set, rooms[i]) } else { hands.push(i) }
+  }
+
+  var rest = work.minutes - minutes.sum()
+  while rest > 0 {
+    next = hands.filter(i => minutes[i] < rooms[i]).min_by(i => (minutes[i], i)) else break
+    minutes[next] += 1
+    rest -= 1
+  }
+
+  (minutes, rest)
+}

@@ -1,6 +1,7 @@
 // How much homework each group has on each night, and whether there's room for more.
 import time { Date }
 import ./grade { Group }
+import ./slots { NightMinutes }
 import ./work { Work }
 
 // A group's minutes on the night at position `i`, from all the work in its subjects.
@@ -171,6 +172,21 @@ fn Room.ceiling(self, room: GroupRoom, i: Int, keeps_subject: Bool) -> Int {
   require 0 <= i < room.others.size and i < room.all.size
 
   max(@limit, if keeps_subject { room.all[i] } else { room.others[i] })
+}
+
+// Returns the most of `work` that each night could have with no approval, for every group that
+// takes it.
+pub fn Room.for_each_night(self, work: Work) -> List<NightMinutes> {
+  keeps_subject = @subject_id == work.subject_id
+  var rooms = List.filled(@nights.size, NightMinutes(work.minutes))
+  for room in @groups {
+    if not room.group.takes(work.subject_id) { continue }
+    rooms = List.filled_by(@nights.size, i => {
+      NightMinutes(min(Int(rooms[i]), @ceiling(room, i, keeps_subject) - room.others[i]))
+    })
+  }
+
+  rooms
 }
 
 spec fn Room.holds(self, room: GroupRoom, work: Work) -> Bool {

@@ -3,7 +3,7 @@ import ./load { artists, scientists }
 import ./term { Break, Weekdays, march, spring }
 import ./work { work_in }
 
-fn planner_beside(
+pub fn planner_beside(
   others: [Work],
   today: Int = 1,
   current: Work? = none,

@@ -9,6 +9,10 @@ pub fn Slot.minutes(self) -> NightMinutes {
   if self is :set(minutes) { minutes } else { 0 }
 }
 
+pub fn Slot.setting(self) -> NightMinutes? {
+  if self is :set(minutes) { minutes } else { none }
+}
+
 // Whether the settings leave the unset nights 0 or more minutes, and leave none without a night.
 pub spec fn add_up(total: Int, slots: [Slot]) -> Bool {
   set = slots.sum(it => it.minutes())
@@ -124,4 +128,33 @@ fn deal(rest: Size, slots: [Slot], all_do: Bool) -> List<Int> {
   }
 
   shares
+}
+
+// The most that a night can take, if it has this much room and its setting isn't to be raised.
+pub fn Slot.most(self, room: NightMinutes) -> NightMinutes {
+  match self {
+    :outside => 0
+    :unset => room
+    :set(minutes) => min(minutes, room)
+  }
+}
+
+pub fn capacity(slots: [Slot], rooms: [NightMinutes]) -> Int {
+  require rooms.size == slots.size
+
+  List.filled_by(slots.size, i => Int(slots[i].most(rooms[i]))).sum()
+}
+
+// Sets each night that's over its room to that room, and repeats until none is over.
+pub fn trim(total: Size, slots: [Slot], rooms: [NightMinutes]) -> List<Slot> {
+  require rooms.size == slots.size and total <= capacity(slots, rooms)
+
+  var row = List.filled_by(slots.size, i => slots[i])
+  loop {
+    shares = spread(total, row)
+    next =
+      List.filled_by(row.size, i => if shares[i] > rooms[i] { Slot.set(rooms[i]) } else { row[i] })
+    if next == row { return row }
+    row = next
+  }
 }

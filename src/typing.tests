@@ -155,6 +155,8 @@ type Event =
   | type_due(Day)
   | pick_day(Place)
   | take_suggestion
+  | fit
+  | set_night(minutes: Place)
   | change_limit(is_generous: Bool)
   | detour(Detour)
 
@@ -162,6 +164,7 @@ type Events = List<Event> where it.size <= 6
 
 fn entries(tab: BrowserTab) -> List<Text> {
   ["Title", "Subject", "Minutes in all", "Start date", "Due date"].map(field => tab.value(field))
+    + tab.texts(css(".night-list > *"))
 }
 
 test "nothing that happens in the editor loses an entry" (is_new: Bool, events: Events)
@@ -183,8 +186,12 @@ test "nothing that happens in the editor loses an entry" (is_new: Bool, events: 
         :pick_day(place) => if tab.texts(css(".month button")).get(place) is some(day) {
           tab.click(css(".month button[aria-label*='Mar {day}:']"))
         }
-        :take_suggestion => if tab.is_visible(css(".verdict button")) {
-          tab.click(css(".verdict button"))
+        :take_suggestion => if tab.texts(css(".verdict button")).last() is some(label) {
+          tab.click(label)
+        }
+        :fit => if tab.is_visible("Fit around other work") { tab.click("Fit around other work") }
+        :set_night(minutes) => if tab.is_visible("Minutes on Tue, Mar 2") {
+          tab.type("Minutes on Tue, Mar 2", "{minutes}")
         }
         :change_limit(is_generous) => {
           school.set_limit(if is_generous { 600 } else { 60 })
@@ -200,6 +207,7 @@ test "nothing that happens in the editor loses an entry" (is_new: Bool, events: 
 
     // No limit has room for this, so the reason is asked for again.
     fill_in(tab, "Poems", "English", 2, 3, 601)
+    tab.type("Minutes on Tue, Mar 2", "")
     expect tab.value(reason_field) == "The poet visits."
   })
 }

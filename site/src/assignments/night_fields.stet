@@ -49,7 +49,9 @@ pub view NightFields(edit draft: Draft<Work>, planner: Planner, work: Work?) {
             />
             // The field stays as its row comes and goes, so this takes the row's messages.
             if row_of(@draft, night) is some(i) {
-              <small class="primary" tabindex="-1" form-part={edit @draft.set_nights[i].minutes}>"Set"</small>
+              <small class="primary" tabindex="-1" form-part={edit @draft.set_nights[i].minutes}>
+                "Set"
+              </small>
             }
           }
         </div>

@@ -1,11 +1,13 @@
 // Tells a teacher whether their dates work, and offers some that do.
+import ../../../share/fitting
 import ../../../share/load { Overload }
 import ../../../share/planner { Planner }
 import ../../../share/words
 import ../../../share/work { Work }
 
-// `on.accept` is given the work with the dates that were suggested.
-pub view Verdict(planner: Planner, work: Work, on.accept: Work) {
+// `on.accept` is given the work with the dates that were suggested, and `on.fit` the work with
+// its nights fitted.
+pub view Verdict(planner: Planner, work: Work, on.accept: Work, on.fit: Work) {
   live overloads = planner.room.overloads(work)
   live pace = words.pace(work, planner.room.nights)
 
@@ -20,6 +22,14 @@ pub view Verdict(planner: Planner, work: Work, on.accept: Work) {
     <div class="verdict too-much">
       <strong>"This would overload {@overloads.size.with_noun("group", "groups")}."</strong>
       <OverloadList overloads={@overloads}/>
+      match fitting.fit(planner, work) {
+        :fitted(fitted) => <button type="button" on.click={on.fit(fitted)}>
+          "Fit around other work"
+        </button>
+        :too_many(minutes) => <p>
+          "It has {minutes.with_noun("minute", "minutes")} too many to fit around other work."
+        </p>
+      }
       <Suggestion planner={planner} work={work} on.accept={on.accept(value)}/>
     </div>
   } else {

@@ -1,0 +1,79 @@
+import ./by_hand
+import ./load { artists, scientists }
+import ./planner { planner_beside }
+import ./term { spring }
+import ./work { Settings, minutes_of, spring_without, with_drawn_nights, with_nights, work_in }
+
+// Artists have no room on March 2, and Scientists have 40 minutes on March 3.
+fn busy() -> Planner {
+  planner_beside([work_in("art", 2, 3, 60), work_in("biology", 3, 4, 20)])
+}
+
+fn fitted(planner: Planner, work: Work) -> Work {
+  :fitted(found) = fit(planner, work) else panic("it doesn't fit")
+  found
+}
+
+test "just the nights that are over their room are set" {
+  essay = work_in("english", 1, 5, 151)
+  expect fitted(busy(), essay) == with_nights(essay, [(2, 0), (3, 40)])
+  expect minutes_of(fitted(busy(), essay)) == [56, 0, 40, 55]
+  expect minutes_of(fitted(busy(), with_nights(essay, [(4, 51)]))) == [60, 0, 40, 51]
+}
+
+test "the nights can be filled exactly, and no further" {
+  expect minutes_of(fitted(busy(), work_in("english", 1, 5, 160))) == [60, 0, 40, 60]
+  expect fit(busy(), work_in("english", 1, 5, 161)) == :too_many(1)
+}
+
+test "a night that's set below its room isn't raised" {
+  essay = with_nights(work_in("english", 1, 5, 200), [(2, 0)])
+  expect fit(planner_beside([]), essay) == :too_many(20)
+}
+
+test "work that's over the limit has room for what it already has, unless its subject changes" {
+  planner = planner_beside([], current: with_nights(work_in("english", 1, 3, 100), [(1, 90)]))
+  expect minutes_of(fitted(planner, work_in("english", 1, 3, 150))) == [90, 60]
+  expect fit(planner, work_in("art", 1, 3, 150)) == :too_many(30)
+}
+
+test "a setting on a holiday stays, unless the total no longer has room for it" {
+  planner = planner_beside([work_in("art", 15, 16, 10)], term: spring_without(16, 16))
+  (essay, held) = (work_in("english", 15, 18, 110), each(60, 61))
+  kept: List<(Int, Int)> = if held == 60 { [(15, 50), (16, 60)] } else { [(15, 50)] }
+  expect fitted(planner, with_nights(essay, [(16, held)])) == with_nights(essay, kept)
+}
+
+type Course = art | biology | english
+type Length = Int where 1 <= it <= 9
+type Total = Int where 1 <= it <= 250
+type Early = Int where 1 <= it <= 4
+data Drawn { course: Course, start: Early, length: Length, minutes: Total }
+type Several = List<Drawn> where it.size <= 3
+
+fn Drawn.work(self) -> Work { work_in(@course.name, @start, @start + @length, @minutes) }
+
+test "fitting agrees with a slow model, and what it fills in can be saved at once" (
+  others: Several,
+  drawn: Drawn,
+  settings: Settings,
+  had: Total?,
+  today: Early,
+) {
+  (unset, works) = (drawn.work(), others.map(it => it.work()))
+  current = had.map(minutes => Work { ..unset, minutes })
+  planner = planner_beside(works, today: today, current: current)
+  entered = with_drawn_nights(unset, settings)
+  entered_nights = entered.set_nights.filter(it => spring().nights().has(it.night))
+  work = planner.as_saved(Work { ..entered, set_nights: entered_nights })
+  if planner.problem(work) is not none or planner.room.overloads(work).is_empty() { return }
+
+  (shares, excess) = by_hand.fitted(spring(), [artists, scientists], works, current, work)
+  match fit(planner, work) {
+    :too_many(minutes) => expect minutes == excess and excess > 0
+    :fitted(found) => {
+      expect excess == 0 and found.spread(spring().nights()) == shares
+      expect planner.fits(found)
+    }
+  }
+}

@@ -1,0 +1,106 @@
+// A teacher fits their work around their colleagues', on the page.
+import calls { Seen }
+import test_tabs { BrowserTab, css }
+import server/scenarios { becomes_true, wait }
+import ../share/work { work_in }
+import ./assignments
+import ./main { play }
+import ./placing { fill_in }
+import ./school { School, open_school }
+import ./set_nights { minutes_shown, settings_shown }
+
+with scenarios
+
+const fit = "Fit around other work"
+
+// Bo fills Artists' March 2 and a third of Scientists' March 3, and Ann enters an essay over them.
+// This returns her tab, and the id of Bo's sketch.
+pub fn enter_essay(school: School) -> (BrowserTab, Text) {
+  sketch = school.assign(school.bo, "Sketch", work_in(school.art, 2, 3, 60))
+  _ = school.assign(school.bo, "Lab", work_in(school.biology, 3, 4, 20))
+  tab = school.ann.open_tab("/assignments/new")
+  fill_in(tab, "Essay", "English", 1, 5, 151)
+  (tab, sketch)
+}
+
+test "where no due date fits, fitting fills in the form and saves nothing" with test_tabs {
+  play(() => {
+    school = open_school()
+    (tab, _) = enter_essay(school)
+    expect tab.has_text(css(".verdict"), "reaching 98 min on Tue, Mar 2")
+    expect tab.has_text(css(".verdict"), "No due date fits") and tab.count(css(".month .fits")) == 0
+    is_set = each(false, true)
+    if is_set { tab.type("Minutes on Thu, Mar 4", "51") }
+
+    tab.click(fit)
+    expect minutes_shown(tab) == if is_set { "60, 0, 40, 51" } else { "56, 0, 40, 55" }
+    expect settings_shown(tab) == ["", "0", "40", if is_set { "51" } else { "" }]
+    expect tab.is_visible("This needs no approval.") and not school.titles().has("Essay")
+  })
+}
+
+test "work that can't fit is told how many minutes too many it has" with test_tabs {
+  play(() => {
+    (tab, _) = enter_essay(open_school())
+    tab.type("Minutes in all", "161")
+    expect tab.is_visible("It has 1 minute too many to fit around other work.")
+    expect not tab.is_visible(fit)
+    tab.type("Minutes in all", "160")
+    tab.click(fit)
+    expect minutes_shown(tab) == "60, 0, 40, 60"
+  })
+}
+
+test "a night that its teacher has set gives no more room than that" with test_tabs {
+  play(() => {
+    tab = open_school().ann.open_tab("/assignments/new")
+    fill_in(tab, "Essay", "English", 1, 5, 200)
+    tab.type("Minutes on Tue, Mar 2", "0")
+    expect tab.is_visible("It has 20 minutes too many to fit around other work.")
+  })
+}
+
+test "a fit that a colleague overtakes is refused and can be made again, and then stays put"
+    with test_tabs {
+  play(() => {
+    school = open_school()
+    (tab, sketch) = enter_essay(school)
+    tab.click(fit)
+    tab.set_network(:late_request(2s))
+    tab.click("Put on the calendar")
+    _ = school.assign(school.bo, "Doodle", work_in(school.art, 1, 2, 5))
+    expect becomes_true(10s, () => tab.screen().contains("That would take Artists over the limit."))
+    tab.set_network(:ok)
+    expect becomes_true(10s, () => tab.is_visible(fit))
+    expect settings_shown(tab) == ["", "0", "40", ""]
+
+    tab.click(fit)
+    tab.click("Put on the calendar")
+    id = school.assignments().first_where(it => it.details.title == "Essay")?.id
+      else panic("unsaved")
+    expect school.nights_of(id) == [55, 0, 40, 56]
+    school.bo.send(Server.assignments.remove(sketch, Seen.of(school.assignment(sketch).details)))
+    expect school.nights_of(id) == [55, 0, 40, 56]
+  })
+}
+
+test "begun work is fitted into the nights that it has left" with test_tabs {
+  play(() => {
+    school = open_school()
+    id = school.assign(school.ann, "Essay", work_in(school.english, 1, 5, 240))
+    _ = school.assign(school.bo, "Sketch", work_in(school.art, 8, 9, 30))
+    wait(24h * 3)
+    tab = school.ann.open_tab("/assignments/{id}/edit")
+    tab.click("Tue, Mar 9: Fits")
+    tab.click("Put on the calendar")
+    expect school.nights_of(id) == [60, 60, 60, 30, 30]
+
+    tab.click("Edit Essay")
+    tab.type("Minutes in all", "270")
+    expect tab.texts(css(".overloads li"))
+      == ["Artists (12 students): 1 night over, reaching 75 min on Mon, Mar 8"]
+    tab.click(fit)
+    tab.click("Put on the calendar")
+    expect school.nights_of(id) == [60, 60, 60, 60, 30]
+  })
+}
