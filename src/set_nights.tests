@@ -311,3 +311,33 @@ test "a setting on a holiday is shown, so that it can be cleared" with test_tabs
     expect school.nights_of(id) == [10, 15, 15]
   })
 }
+
+test "a colleague reads an assignment night by night" with test_tabs {
+  play(() => {
+    school = open_school()
+    _ = school.assign(school.ann, "Essay", with_nights(work_in(school.english, 1, 5, 200), [
+      (2, 21),
+    ]))
+    tab = school.bo.open_tab("/assignments")
+    tab.click("4 nights of 21–60 min")
+    expect tab.texts(css("dialog .night-list span"))
+      == ["Mon, Mar 1", "Tue, Mar 2", "Wed, Mar 3", "Thu, Mar 4"]
+    expect minutes_shown(tab) == "60, 21, 60, 59"
+    tab.click("Close")
+    tab.click("Calendar")
+    expect tab.texts(css(".shares .covered")) == ["60", "21", "60", "59"]
+  })
+}
+
+test "a request with set nights lists what an approval would save" with test_tabs {
+  play(() => {
+    school = open_school()
+    essay = with_nights(work_in(school.english, 1, 5, 280), [(1, 40), (4, 20)])
+    _ = school.ask(school.ann, "Essay", essay)
+    is_late = each(false, true)
+    if is_late { wait(24h) }
+    for tab in [school.ann.open_tab("/assignments"), school.cora.open_tab("/approvals")] {
+      expect minutes_shown(tab) == if is_late { "130, 130, 20" } else { "40, 110, 110, 20" }
+    }
+  })
+}

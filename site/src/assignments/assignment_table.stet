@@ -10,6 +10,7 @@ import ../../../src/assignments
 import ../../../src/requests { ShownRequest }
 import ../remove_button { RemoveButton }
 import ../subject_tag { SubjectTag }
+import ./nights_dialog { NightsDialog }
 
 // What the table sorts and searches by.
 data Row {
@@ -68,6 +69,7 @@ pub view AssignmentTable(plan: Plan, asked: List<ShownRequest>, edit only_mine: 
   ]
   live rows = rows_of(plan, @only_mine)
   live table = data_table.table(@rows, row => row.id, @columns, default_sort: "due")
+  var opened_id: Text? = none
 
   <DataTable table={@table} label="Assignments" empty="No assignments yet.">
     view filters() {
@@ -80,6 +82,9 @@ pub view AssignmentTable(plan: Plan, asked: List<ShownRequest>, edit only_mine: 
         "subject" => <SubjectTag subject={assignment.subject}/>
         "start" => "{words.day(row.start)}"
         "due" => "{words.day(row.due)}"
+        "pace" => <button class="link" data-tip="Night by night" on.click={@opened_id = row.id}>
+          {row.pace}
+        </button>
         "nights_over" => if row.nights_over > 0 {
           <span class="badge danger">"{row.nights_over}"</span>
         } else {
@@ -93,6 +98,9 @@ pub view AssignmentTable(plan: Plan, asked: List<ShownRequest>, edit only_mine: 
       }
     }
   </DataTable>
+  if @opened_id is some(id) and plan.assignment(id) is some(opened) {
+    <NightsDialog assignment={opened} nights={plan.term.nights()} on.close={@opened_id = none}/>
+  }
 }
 
 view TitleCell(assignment: Assignment) {
