@@ -49,6 +49,19 @@ pub fn Plan.assignments_for(self, group: Group) -> List<Assignment> {
   @assignments.filter(it => group.takes(it.subject.id))
 }
 
+pub data Part { assignment: Assignment, minutes: Int }
+
+// The work that the group of this name has on `night`, apart from the assignment `id`.
+pub fn Plan.others_on(self, night: Date, group_name: Str, id: Text?) -> List<Part> {
+  nights = @term.nights()
+  position = nights.find(night) else return []
+  listed = @groups.first_where(it => it.group.name == group_name) else return []
+  @assignments_for(listed.group)
+    .filter(it => it.id != id and it.details.work.covers(night))
+    .map(it => Part { assignment: it, minutes: it.details.work.spread(nights)[position] })
+    .filter(part => part.minutes > 0)
+}
+
 // A group's minutes for each of the term's nights.
 pub data GroupLoad { key id: Text, group: Group, minutes: List<Int> }
 

@@ -20,6 +20,7 @@ form:has(> .editor) { max-width: none }
 
 .overloads { display: grid; gap: .4rem; margin: 0; padding: 0; list-style: none; font-size: .875rem }
 .overloads.nights { width: 100%; grid-template-columns: repeat(auto-fill, minmax(10rem, 1fr)) }
+.overloads small { display: block; overflow-wrap: anywhere }
 .overloads b { display: block; font-weight: 600 }
 
 /* ## An assignment's nights */

@@ -2,7 +2,7 @@
 import calls { Seen }
 import test_tabs { BrowserTab, css }
 import server/scenarios { becomes_true, wait }
-import ../share/work { work_in }
+import ../share/work { with_nights, work_in }
 import ./assignments
 import ./main { play }
 import ./placing { fill_in }
@@ -27,7 +27,10 @@ test "where no due date fits, fitting fills in the form and saves nothing" with 
   play(() => {
     school = open_school()
     (tab, _) = enter_essay(school)
-    expect tab.has_text(css(".verdict"), "reaching 98 min on Tue, Mar 2")
+    expect tab.texts(css(".overloads li")) == [
+      "Artists (12 students): 1 night over, reaching 98 min on Tue, Mar 2 "
+        + "Also that night: Bo's “Sketch” (60 min)",
+    ]
     expect tab.has_text(css(".verdict"), "No due date fits") and tab.count(css(".month .fits")) == 0
     is_set = each(false, true)
     if is_set { tab.type("Minutes on Thu, Mar 4", "51") }
@@ -97,10 +100,30 @@ test "begun work is fitted into the nights that it has left" with test_tabs {
 
     tab.click("Edit Essay")
     tab.type("Minutes in all", "270")
-    expect tab.texts(css(".overloads li"))
-      == ["Artists (12 students): 1 night over, reaching 75 min on Mon, Mar 8"]
+    expect tab.texts(css(".overloads li")) == [
+      "Artists (12 students): 1 night over, reaching 75 min on Mon, Mar 8 "
+        + "Also that night: Bo's “Sketch” (30 min)",
+    ]
     tab.click(fit)
     tab.click("Put on the calendar")
     expect school.nights_of(id) == [60, 60, 60, 60, 30]
+  })
+}
+
+test "a warning leaves out work that has no minutes on the worst night, and its own old place"
+    with test_tabs {
+  play(() => {
+    school = open_school()
+    _ = school.assign(school.bo, "Mural", with_nights(work_in(school.art, 1, 3, 20), [(1, 0)]))
+    _ = school.assign(school.cora, "Lab", work_in(school.biology, 1, 2, 5))
+    id = school.assign(school.ann, "Essay", work_in(school.english, 1, 2, 30))
+    ann = school.ann.open_tab("/assignments/{id}/edit")
+    ann.type("Minutes in all", "70")
+    named: List<Text> = ["Also that night: Coordinator's “Lab” (5 min)"]
+    expect ann.count(css(".overloads li")) == 2 and ann.texts(css(".overloads small")) == named
+
+    ann.type("Or tell the coordinator why it can't move", "It has grown.")
+    ann.click("Ask for approval")
+    expect school.cora.open_tab("/approvals").texts(css(".overloads small")) == named
   })
 }

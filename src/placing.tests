@@ -25,8 +25,10 @@ test "a teacher sees who'd be overloaded, and takes the nearest date that fits" 
     expect tab.value("Start date") == "2027-03-01" and tab.value("Subject") == school.english
     fill_in(tab, "Poems", "English", 8, 16, 91)
     expect tab.texts(css(".overloads li")) == [
-      "Artists (12 students): 1 night over, reaching 90 min on Mon, Mar 15",
-      "Scientists (20 students): 1 night over, reaching 64 min on Mon, Mar 8",
+      "Artists (12 students): 1 night over, reaching 90 min on Mon, Mar 15 "
+        + "Also that night: Bo's “Sketch” (60 min)",
+      "Scientists (20 students): 1 night over, reaching 64 min on Mon, Mar 8 "
+        + "Also that night: Bo's “Lab report” (33 min)",
     ]
     expect tab.is_visible("Use Mar 16 – Mar 24")
 

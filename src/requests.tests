@@ -168,8 +168,10 @@ test "a teacher asks, and the coordinator sees the harm and approves" with test_
     expect cora.texts(css("nav .badge")) == ["1"]
       and cora.is_visible("“The poet visits on Friday.”")
     expect cora.is_visible("20 min from Wed, Mar 3, due Fri, Mar 5")
-    expect cora.texts(css(".overloads li"))
-      == ["Scientists (20 students): 2 nights over, reaching 69 min on Wed, Mar 3"]
+    expect cora.texts(css(".overloads li")) == [
+      "Scientists (20 students): 2 nights over, reaching 69 min on Wed, Mar 3 "
+        + "Also that night: Ann's “Essay” (25 min), Bo's “Lab report” (34 min)",
+    ]
     expect cora.texts(css(".pile.over")) == ["69", "68"]
     cora.click("Approve Poems")
     expect cora.is_visible("Poems is on the calendar.")

@@ -34,6 +34,8 @@ pub view Editor(
       <div id="verdict" role="status">
         if @work is some(work) {
           <Verdict
+            plan={plan}
+            id={id}
             planner={@planner}
             work={work}
             on.accept={enter_dates(edit @draft.work, value.start, value.due, plan.today)}

@@ -1,13 +1,21 @@
 // Tells a teacher whether their dates work, and offers some that do.
 import ../../../share/fitting
 import ../../../share/load { Overload }
+import ../../../share/plan { Part, Plan }
 import ../../../share/planner { Planner }
 import ../../../share/words
 import ../../../share/work { Work }
 
 // `on.accept` is given the work with the dates that were suggested, and `on.fit` the work with
 // its nights fitted.
-pub view Verdict(planner: Planner, work: Work, on.accept: Work, on.fit: Work) {
+pub view Verdict(
+  plan: Plan,
+  id: Text?,
+  planner: Planner,
+  work: Work,
+  on.accept: Work,
+  on.fit: Work,
+) {
   live overloads = planner.room.overloads(work)
   live pace = words.pace(work, planner.room.nights)
 
@@ -21,7 +29,7 @@ pub view Verdict(planner: Planner, work: Work, on.accept: Work, on.fit: Work) {
   } else if not @overloads.is_empty() {
     <div class="verdict too-much">
       <strong>"This would overload {@overloads.size.with_noun("group", "groups")}."</strong>
-      <OverloadList overloads={@overloads}/>
+      <OverloadList overloads={@overloads} plan={plan} id={id}/>
       match fitting.fit(planner, work) {
         :fitted(fitted) => <button type="button" on.click={on.fit(fitted)}>
           "Fit around other work"
@@ -43,7 +51,8 @@ pub view Verdict(planner: Planner, work: Work, on.accept: Work, on.fit: Work) {
   }
 }
 
-pub view OverloadList(overloads: List<Overload>) {
+// With a `plan`, this names the work on each group's worst night, apart from the assignment `id`.
+pub view OverloadList(overloads: List<Overload>, plan: read Plan? = none, id: Text? = none) {
   <ul class="overloads">
     for overload in overloads {
       worst = overload.nights.min_by(it => (-it.minutes, it.night)) else continue
@@ -51,9 +60,17 @@ pub view OverloadList(overloads: List<Overload>) {
         <b>"{overload.group} ({overload.students.with_noun("student", "students")}): "</b>
         "{overload.nights.size.with_noun("night", "nights")} over, "
         "reaching {worst.minutes} min on {words.day(worst.night)}"
+        others = plan?.others_on(worst.night, overload.group, id) else []
+        if not others.is_empty() {
+          <small>" Also that night: {others.map(describe).join(", ")}"</small>
+        }
       </li>
     }
   </ul>
+}
+
+fn describe(part: Part) -> Text {
+  "{part.assignment.teacher}'s “{part.assignment.details.title}” ({part.minutes} min)"
 }
 
 view Suggestion(planner: Planner, work: Work, on.accept: Work) {

@@ -14,7 +14,9 @@ pub view RequestCard(request: ShownRequest, children: view()) {
     <div class="stack">
       <RequestSummary request={request}/>
       if not request.overloads.is_empty() {
-        <div class="verdict too-much"><OverloadList overloads={request.overloads}/></div>
+        <div class="verdict too-much">
+          <OverloadList overloads={request.overloads} plan={@found else none} id={request.id}/>
+        </div>
       } else if request.problem is none {
         <p class="alert success">"There's room for this now, so it overloads nobody."</p>
       }
