@@ -18,6 +18,13 @@
 .axis .weekday { display: block; border-radius: 1rem }
 .axis .today .weekday { background: var(--primary); color: var(--primary-foreground); font-weight: 700 }
 
+/* The hint sticks to the edge of what's in view, and slides under a cover at the lanes' end. So it
+   shows just while there's more to scroll to. */
+.more { position: relative; display: flex; justify-content: end; font-size: .8rem; font-weight: 600 }
+.more > span, .more::after { right: 0; width: 9.5rem }
+.more > span { position: sticky; display: flex; align-items: center; gap: .3rem; white-space: nowrap }
+.more::after { content: ""; position: absolute; inset-block: 0; background: var(--card) }
+
 @media (max-width: 40rem) {
   .timeline { --label-width: 7.5rem }
 }
@@ -55,7 +62,6 @@
 .preview { --pile-height: 4rem }
 .preview .pile i, .others-key { --subject: light-dark(#d3d0ca, #57534e) }
 .preview .pile .proposed, .proposed-key { --subject: light-dark(#6a67d0, #8c8ae8) }
-.preview .pile.over .proposed { --subject: var(--over) }
 
 /* ## An assignment's share of each night */
 

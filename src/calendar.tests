@@ -26,6 +26,7 @@ test "the heat map has each group's minutes, and marks what a lower limit puts o
       "1 set by you",
     ]
     expect tab.texts(css("#heat-map .week")) == ["Mar 1", "Mar 8", "Mar 15", "Mar 22"]
+    expect tab.texts(css("#heat-map .more")) == ["Scroll on to Mar 25"]
 
     school.set_limit(58)
     wait(5s)

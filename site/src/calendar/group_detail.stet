@@ -3,7 +3,7 @@ import widgets/tabs
 import ../../../share/plan { Assignment, ListedGroup, Plan }
 import ../../../share/words
 import ../charts/pile_chart { Layer, PileChart }
-import ../charts/timeline { Axis, Column, Lane }
+import ../charts/timeline { Axis, Column, Lane, MoreHint }
 import ../subject_tag { SubjectTags }
 import ./heat_map { Evening }
 
@@ -34,6 +34,7 @@ view Piles(plan: Plan, columns: List<Column>, chosen: ListedGroup, on.open: Even
   live layers = @assignments.map(assignment => pile_chart.layer_of(assignment, @nights))
 
   <div class="timeline">
+    <MoreHint shown={columns}/>
     <PileChart
       columns={columns}
       layers={@layers}

@@ -2,7 +2,7 @@
 import time { Date }
 import ../../../share/plan { GroupLoad }
 import ../../../share/words
-import ../charts/timeline { Axis, Column, Lane }
+import ../charts/timeline { Axis, Column, Lane, MoreHint }
 
 table Heat | label: Str {
   free     | "Free"
@@ -33,6 +33,7 @@ pub view HeatMap(loads: List<GroupLoad>, columns: List<Column>, limit: Int, on.o
       </div>
     </header>
     <div class="timeline">
+      <MoreHint shown={columns}/>
       <Axis shown={columns}/>
       for load in loads {
         <Lane role="group" aria-label="Nights of {load.group.name}">

@@ -1,4 +1,5 @@
 // The frame of every chart. Each lane has a cell for each school night, so lanes line up.
+import icons { Icon }
 import time { Date }
 import ../../../share/term { weekday_of }
 import ../../../share/words
@@ -33,4 +34,13 @@ pub view Axis(shown: List<Column>) {
       </div>
     }
   </Lane>
+}
+
+// Says how far the lanes go, while their end is out of sight.
+pub view MoreHint(shown: List<Column>) {
+  last = shown.last() else return
+
+  <div class="more" aria-hidden="true">
+    <span><Icon name={icons.arrow_right}/>"Scroll on to {words.month_and_day(last.night)}"</span>
+  </div>
 }
