@@ -35,9 +35,34 @@ pub fn nightly(group: Group, works: [Work], nights: [Date]) -> List<Int> {
   claim result.size == nights.size
   claim every i in 0..nights.size { result[i] == minutes_on(group, works, nights, i) }
 
+  nightly_for_each([group], works, nights)[0]
+}
+
+// Returns the same for each of `groups`. This spreads each work once, which is the slow part.
+pub fn nightly_for_each(groups: [Group], works: [Work], nights: [Date]) -> List<List<Int>> {
+  claim result.size == groups.size
+  claim every g, totals in result {
+    totals.size == nights.size
+      and every i in 0..nights.size { totals[i] == minutes_on(groups[g], works, nights, i) }
+  }
+
+  if groups.is_empty() { return [] }
+  spreads = works.map(work => work.spread(nights))
+  groups.map(group => add_taken(group, works, spreads, nights))
+}
+
+fn add_taken(group: Group, works: [Work], spreads: [List<Int>], nights: [Date]) -> List<Int> {
+  proved require spreads.size == works.size and every k, shares in spreads {
+    shares.size == nights.size
+      and every i in 0..nights.size { shares[i] == works[k].share_on(nights, i) }
+  }
+
+  claim result.size == nights.size
+  claim every i in 0..nights.size { result[i] == minutes_on(group, works, nights, i) }
+
   var totals = List.filled(nights.size, 0)
-  for work in works {
-    if group.takes(work.subject_id) { totals = add_each(totals, work.spread(nights)) }
+  for at, work in works {
+    if group.takes(work.subject_id) { totals = add_each(totals, spreads[at]) }
   }
 
   totals
@@ -83,11 +108,17 @@ pub fn Room.new(
   claim result.is_for(nights, limit, groups, others, others + current)
   claim result.subject_id == current.first()?.subject_id
 
+  (taken, own) =
+    (nightly_for_each(groups, others, nights), nightly_for_each(groups, current, nights))
   Room {
     nights,
     limit,
     subject_id: current.first()?.subject_id,
-    groups: groups.map(group => GroupRoom(group, nights, others, current)),
+    groups: List.filled_by(groups.size, g => GroupRoom {
+      group: groups[g],
+      others: taken[g],
+      all: add_each(taken[g], own[g]),
+    }),
   }
 }
 
@@ -110,18 +141,6 @@ pub spec fn Room.is_for(
           and room.others[i] <= room.all[i]
       }
     }
-}
-
-fn GroupRoom.new(group: Group, nights: [Date], others: [Work], current: [Work]) -> GroupRoom {
-  claim identical(result.group, group)
-  claim result.others.size == nights.size and result.all.size == nights.size
-  claim every i in 0..nights.size {
-    result.others[i] == minutes_on(group, others, nights, i)
-      and result.all[i] == result.others[i] + minutes_on(group, current, nights, i)
-  }
-
-  taken = nightly(group, others, nights)
-  GroupRoom { group, others: taken, all: add_each(taken, nightly(group, current, nights)) }
 }
 
 pub data HeavyNight { key night: Date, minutes: Int }

@@ -81,11 +81,12 @@ pub fn Plan.loads(self) -> List<GroupLoad> {
       }
   }
 
-  (works, nights) = (@assignments.map(it => it.details.work), @term.nights())
-  @groups.map(it => GroupLoad {
-    id: it.id,
-    group: it.group,
-    minutes: load.nightly(it.group, works, nights),
+  works = @assignments.map(it => it.details.work)
+  minutes = load.nightly_for_each(@groups.map(it => it.group), works, @term.nights())
+  List.filled_by(@groups.size, g => GroupLoad {
+    id: @groups[g].id,
+    group: @groups[g].group,
+    minutes: minutes[g],
   })
 }
 

@@ -193,15 +193,22 @@ fn is_on_no_heavy_night(db: State, term_id: Str, work: Work) -> Bool {
     unfold is_within_limit(db, term_id, work)
   }
 
-  groups.all(saved => fits_in(saved.group, work, works, nights, term.nightly_limit))
+  (shares, loads) =
+    (work.spread(nights), load.nightly_for_each(groups.map(it => it.group), works, nights))
+  for g, saved in groups {
+    if saved.group.takes(work.subject_id) and not fits_in(shares, loads[g], term.nightly_limit) {
+      return false
+    }
+  }
+
+  true
 }
 
-fn fits_in(group: Group, work: Work, all: [Work], nights: [Date], limit: Int) -> Bool {
-  claim result == has_time_for(group, work, all, nights, limit)
+fn fits_in(shares: [Int], totals: [Int], limit: Int) -> Bool {
+  require shares.size == totals.size
+  claim result == (every i in 0..totals.size { shares[i] <= 0 or totals[i] <= limit })
 
-  if not group.takes(work.subject_id) { return true }
-  shares = work.spread(nights)
-  for i, minutes in load.nightly(group, all, nights) {
+  for i, minutes in totals {
     if shares[i] > 0 and minutes > limit { return false }
   }
 
@@ -236,15 +243,27 @@ fn no_night_is_pushed_over(before: State, after: State, term_id: Str) -> Bool {
   groups = after.groups.all().values()
   prove after.spares_every_group(change)
     == (every saved in groups { not change.overloads(saved.group) })
-  groups.all(saved => is_spared(saved.group, nights, term.nightly_limit, old_works, new_works))
+  are_spared(groups.map(it => it.group), nights, term.nightly_limit, old_works, new_works)
 }
 
-fn is_spared(group: Group, nights: [Date], limit: Int, before: [Work], after: [Work]) -> Bool {
-  claim result == not Change { nights, limit, before, after }.overloads(group)
+fn are_spared(groups: [Group], nights: [Date], limit: Int, before: [Work], after: [Work]) -> Bool {
+  claim result
+    == (every group in groups { not Change { nights, limit, before, after }.overloads(group) })
 
-  old_load = load.nightly(group, before, nights)
-  for i, minutes in load.nightly(group, after, nights) {
-    if minutes > limit and minutes > old_load[i] { return false }
+  old_loads = load.nightly_for_each(groups, before, nights)
+  for g, totals in load.nightly_for_each(groups, after, nights) {
+    if not is_spared(old_loads[g], totals, limit) { return false }
+  }
+
+  true
+}
+
+fn is_spared(before: [Int], after: [Int], limit: Int) -> Bool {
+  require before.size == after.size
+  claim result == (every i in 0..after.size { after[i] <= limit or after[i] <= before[i] })
+
+  for i, minutes in after {
+    if minutes > limit and minutes > before[i] { return false }
   }
 
   true

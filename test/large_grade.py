@@ -2,7 +2,7 @@
 """Fills the built server with a very large grade, and checks that it still works.
 
 The limit has to be exact, and requests have to be answerable. The term is the longest that's
-allowed, and has homework every night.
+allowed, and has homework every night. Every third assignment has all of its nights set.
 """
 import datetime
 import http.cookiejar
@@ -53,6 +53,9 @@ def fill_and_check():
 
     def assign(number, minutes, reason=None):
         work = dict(subject_id=subjects[number % SUBJECTS], start=start, due=due, minutes=minutes)
+        if number % 3 == 0 and minutes == NIGHTS:
+            nights = [first + datetime.timedelta(days=i) for i in range(NIGHTS)]
+            work["set_nights"] = [dict(night=str(night), minutes=1) for night in nights]
         details = dict(title=f"Work {number}", work=work)
         call("assignments/add", term_id=term_id, details=details, reason=reason)
 
