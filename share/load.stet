@@ -94,7 +94,9 @@ pub type Room {
   pub readonly groups: List<GroupRoom>,
 }
   claim every room in @groups {
-    room.others.size == @nights.size and room.all.size == @nights.size
+    room.others.size == @nights.size
+      and room.all.size == @nights.size
+      and every i in 0..@nights.size { room.others[i] <= room.all[i] }
   }
 
 // `current` has the assignment as it is on the calendar, or is empty for a new one.
@@ -150,7 +152,7 @@ pub data Overload { key group: Text, students: Int, nights: List<HeavyNight> }
 
 // Returns the groups that `work` would take over the limit, or further over it than its `baseline`.
 pub fn Room.overloads(self, work: Work) -> List<Overload> {
-  claim result.is_empty() == (every room in @groups { @holds(room, work) })
+  claim result.is_empty() == @has_room_for(work)
 
   claim @is_full_for(result, work, @groups.size)
 
@@ -196,9 +198,15 @@ fn Room.ceiling(self, room: GroupRoom, i: Int, keeps_subject: Bool) -> Int {
 // Returns the most of `work` that each night could have with no approval, for every group that
 // takes it.
 pub fn Room.for_each_night(self, work: Work) -> List<NightMinutes> {
+  claim result.size == @nights.size
+  claim every i in 0..@nights.size { @is_room(work, i, result[i], @groups.size) }
+
   keeps_subject = @subject_id == work.subject_id
   var rooms = List.filled(@nights.size, NightMinutes(work.minutes))
-  for room in @groups {
+  for at, room in @groups {
+    invariant rooms.size == @nights.size
+    invariant every i in 0..@nights.size { @is_room(work, i, rooms[i], at) }
+
     if not room.group.takes(work.subject_id) { continue }
     rooms = List.filled_by(@nights.size, i => {
       NightMinutes(min(Int(rooms[i]), @ceiling(room, i, keeps_subject) - room.others[i]))
@@ -206,6 +214,27 @@ pub fn Room.for_each_night(self, work: Work) -> List<NightMinutes> {
   }
 
   rooms
+}
+
+// Whether `minutes` is the most of `work` that the first `count` groups have room for on a night.
+pub spec fn Room.is_room(self, work: Work, i: Int, minutes: Int, count: Int) -> Bool {
+  require 0 <= i < @nights.size and 0 <= count <= @groups.size
+
+  minutes <= work.minutes
+    and (every g in 0..count { minutes <= @free_for(work, g, i) })
+    and (minutes == work.minutes or any g in 0..count { minutes == @free_for(work, g, i) })
+}
+
+spec fn Room.free_for(self, work: Work, g: Int, i: Int) -> Int {
+  require 0 <= i < @nights.size and 0 <= g < @groups.size
+
+  room = @groups[g]
+  if not room.group.takes(work.subject_id) { return work.minutes }
+  @ceiling(room, i, @subject_id == work.subject_id) - room.others[i]
+}
+
+pub spec fn Room.has_room_for(self, work: Work) -> Bool {
+  every room in @groups { @holds(room, work) }
 }
 
 spec fn Room.holds(self, room: GroupRoom, work: Work) -> Bool {

@@ -41,6 +41,17 @@ pub spec fn is_allowed(term: Term, today: Date, current: Work?, work: Work) -> B
   dates_are_allowed(term, today, current, work) and minutes_are_allowed(term, today, current, work)
 }
 
+// Nobody gets round the limit by putting minutes on a night that has gone.
+pub proof fn spares_the_past(term: Term, today: Date, current: Work?, work: Work) {
+  require is_allowed(term, today, current, work)
+  claim not work.adds_before(today, term.nights(), current)
+
+  shares = work.spread(term.nights())
+  prove every i, night in term.nights() {
+    if night < work.start { shares[i] == 0 }
+  }
+}
+
 // What a waiting request for `asked` is now for, as NOTES.md gives it.
 pub spec fn from_today(term: Term, today: Date, current: Work?, asked: Work) -> Work {
   can_stay = current?.start == asked.start and current?.subject_id == asked.subject_id
@@ -56,6 +67,17 @@ pub type Planner {
   pub readonly room: Room,
 }
   claim @room.nights == @term.nights() and @room.subject_id == @current?.subject_id
+
+  // An assignment always has room where it is.
+  claim if @current is some(work) {
+    every each in @room.groups {
+      every i in 0..@room.nights.size {
+        if each.group.takes(work.subject_id) {
+          each.others[i] + work.share_on(@room.nights, i) <= each.all[i]
+        }
+      }
+    }
+  }
 
 // An assignment that's on the calendar.
 pub data Placed { id: Text, work: Work }
@@ -78,6 +100,16 @@ pub fn Planner.new(
     every i in 0..room.nights.size {
       load.minutes_on(group, others + own, room.nights, i)
         == load.minutes_on(group, placed.map(it => it.work), room.nights, i)
+    }
+  }
+
+  prove every group in groups {
+    every i in 0..room.nights.size {
+      if own.first() is some(work) {
+        load.minutes_on(group, others, room.nights, i)
+            + load.minutes_from(work, group, room.nights, i)
+          <= load.minutes_on(group, others + own, room.nights, i)
+      }
     }
   }
 
@@ -115,9 +147,6 @@ pub fn Planner.problem(self, work: Work) -> Problem? {
   claim (result is none) == is_allowed(@term, @today, @current, work)
   claim if result is some(problem) { @is_true_of(problem, work) }
 
-  // Nobody gets round the limit by putting minutes on a night that has gone.
-  claim if result is none { not work.adds_before(@today, @term.nights(), @current) }
-
   @date_problem(work) else try @minutes_problem(work)
 }
 
@@ -128,6 +157,7 @@ fn Planner.minutes_problem(self, work: Work) -> Problem? {
 
   if work.set_minutes() > work.minutes { return :over_the_total }
   if @current == work { return none }
+  proof work.counts_each_setting_once(@room.nights)
 
   row = @room.nights.map(night => work.slot(night))
   is_short = not row.any(it => it is :unset) and row.sum(it => Int(it.minutes())) < work.minutes
@@ -182,6 +212,12 @@ spec fn Planner.is_true_of(self, problem: Problem, work: Work) -> Bool {
   }
 }
 
+// An assignment that's on the calendar can be saved as it is, and so renamed, on any day.
+pub proof fn Planner.allows_a_rename(self, was: Work) {
+  require @current == was and @term.has_nights_for(was) and was.set_minutes() <= was.minutes
+  claim @as_saved(was) == was and @problem(was) is none and @room.overloads(was).is_empty()
+}
+
 // Returns the work that an approval of `asked` would save today, unless it has a problem.
 pub fn Planner.as_approved(self, asked: Work) -> Work {
   claim result == from_today(@term, @today, @current, asked)
@@ -193,8 +229,34 @@ pub fn Planner.as_approved(self, asked: Work) -> Work {
 // Returns the term's days from today on when a request for `asked` could be approved, in order.
 // There can be gaps, since what a night that has gone keeps may differ from what was asked for it.
 pub fn Planner.approval_days(self, asked: Work) -> List<Date> {
+  claim every day: Date {
+    result.has(day)
+      == (@term.includes(day)
+        and day >= @today
+        and (any night: Date { night >= day and @term.is_night_for(asked, night) })
+        and is_allowed(@term, day, @current, from_today(@term, day, @current, asked)))
+  }
+
   last_night = asked.last_night(@room.nights) else return []
-  @term.days().filter(day => @today <= day <= last_night and @could_approve_on(day, asked))
+  prove @term.is_night_for(asked, last_night)
+  prove every night: Date {
+    if @term.is_night_for(asked, night) { night <= last_night }
+  }
+
+  var found = List<Date>()
+  days = @term.days()
+  for at, day in days {
+    invariant every each: Date {
+      found.has(each)
+        == (days[..at].has(each)
+          and @today <= each <= last_night
+          and is_allowed(@term, each, @current, from_today(@term, each, @current, asked)))
+    }
+
+    if @today <= day <= last_night and @could_approve_on(day, asked) { found.push(day) }
+  }
+
+  found
 }
 
 fn Planner.could_approve_on(self, day: Date, asked: Work) -> Bool {

@@ -3,7 +3,7 @@ import time { Date }
 import ./slots { NightMinutes }
 import ./term { Term }
 import ./words
-import ./work { SetNight, Work }
+import ./work { SetNight, Work, are_in_order }
 
 // Returns why `entered`'s settings can't be taken, if they can't. Those that the teacher's last
 // version `had` are never the reason, since a save keeps or drops them as NOTES.md says.
@@ -37,6 +37,13 @@ pub fn objection(term: Term, today: Date, had: [SetNight], entered: Work) -> Tex
 pub fn as_saved(term: Term, today: Date, current: Work?, entered: Work) -> Work {
   claim result == Work { ..entered, set_nights: result.set_nights }
   claim if current == entered { result == entered }
+  claim every day: Date {
+    if term.includes(day) and day >= today and entered.covers(day) {
+      result.setting(day) == entered.setting(day)
+    }
+  }
+
+  claim current == result or are_in_order(result.set_nights)
   claim current == result or every day: Date {
     result.setting(day) == saved_setting(term, today, current, entered, day)
   }
@@ -68,13 +75,20 @@ fn settled(term: Term, today: Date, current: Work?, entered: Work) -> Work {
     result.setting(day) == saved_setting(term, today, current, entered, day)
   }
 
+  claim are_in_order(result.set_nights)
+
   has_begun = entered.start < today and entered.continues(current)
   if entered.set_nights.is_empty() and not has_begun { return entered }
 
   (days, nights) = (term.days(), term.nights())
   had = (current else entered).spread(nights)
   var settings = List<NightMinutes?>()
-  for day in days {
+  for at, day in days {
+    invariant settings.size == at
+    invariant every i in 0..at {
+      settings[i] == saved_setting(term, today, current, entered, days[i])
+    }
+
     settings.push(
       if not entered.covers(day) {
         none
@@ -88,5 +102,10 @@ fn settled(term: Term, today: Date, current: Work?, entered: Work) -> Work {
     )
   }
 
-  entered.with_settings(days, settings)
+  work = entered.with_settings(days, settings)
+  prove every day in days {
+    work.setting(day) == saved_setting(term, today, current, entered, day)
+  }
+
+  work
 }

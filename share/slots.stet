@@ -139,22 +139,89 @@ pub fn Slot.most(self, room: NightMinutes) -> NightMinutes {
   }
 }
 
-pub fn capacity(slots: [Slot], rooms: [NightMinutes]) -> Int {
+pub spec fn most_in_all(slots: [Slot], rooms: [NightMinutes]) -> Int {
   require rooms.size == slots.size
 
-  List.filled_by(slots.size, i => Int(slots[i].most(rooms[i]))).sum()
+  range_list(0, slots.size).sum(i => slots[i].most(rooms[i]))
+}
+
+pub fn capacity(slots: [Slot], rooms: [NightMinutes]) -> Int {
+  require rooms.size == slots.size
+  claim result == most_in_all(slots, rooms)
+
+  var sum = 0
+  for i in 0..slots.size { sum += slots[i].most(rooms[i]) }
+  sum
 }
 
 // Sets each night that's over its room to that room, and repeats until none is over.
 pub fn trim(total: Size, slots: [Slot], rooms: [NightMinutes]) -> List<Slot> {
-  require rooms.size == slots.size and total <= capacity(slots, rooms)
+  proved require rooms.size == slots.size
+  proved require add_up(total, slots) and total <= most_in_all(slots, rooms)
+  claim result.size == slots.size and add_up(total, result)
+  claim every i in 0..slots.size { share_at(total, result, i) <= rooms[i] }
+  claim is_trimmed(slots, result, rooms)
+  claim terminates
 
   var row = List.filled_by(slots.size, i => slots[i])
   loop {
+    invariant row.size == slots.size and add_up(total, row) and is_trimmed(slots, row, rooms)
+    decreases range_list(0, slots.size).count(i => row[i] != :set(rooms[i]))
+
     shares = spread(total, row)
+    if not is_over(shares, rooms) { return row }
     next =
       List.filled_by(row.size, i => if shares[i] > rooms[i] { Slot.set(rooms[i]) } else { row[i] })
-    if next == row { return row }
+    proof still_adds_up(total, slots, next, shares, rooms)
     row = next
   }
+}
+
+fn is_over(shares: [Int], rooms: [NightMinutes]) -> Bool {
+  require shares.size == rooms.size
+  claim result == (any i in 0..shares.size { shares[i] > rooms[i] })
+
+  for i, minutes in shares {
+    if minutes > rooms[i] { return true }
+  }
+
+  false
+}
+
+// Whether each night is as it was, or else is set to its room, which is less than any setting it
+// had.
+pub spec fn is_trimmed(was: [Slot], now: [Slot], rooms: [NightMinutes]) -> Bool {
+  now.size == was.size and rooms.size == was.size and every i in 0..was.size {
+    now[i] == was[i]
+      or (now[i] == :set(rooms[i]) and (was[i] is :unset or was[i].minutes() > rooms[i]))
+  }
+}
+
+// A round of trimming sets no more than the nights had. If it leaves none unset, each has its most.
+proof fn still_adds_up(
+  total: Size,
+  first: [Slot],
+  next: [Slot],
+  shares: [Int],
+  rooms: [NightMinutes],
+) {
+  require is_trimmed(first, next, rooms) and total <= most_in_all(first, rooms)
+  require shares.size == next.size and shares.sum() <= total
+  require every i in 0..next.size {
+    next[i].minutes() <= shares[i] and next[i].minutes() <= rooms[i]
+  }
+
+  claim add_up(total, next)
+
+  sums_by_position(next, shares)
+  positions = range_list(0, next.size)
+  sum_le(positions, i => next[i].minutes(), i => shares[i])
+  if every slot in next { slot is not :unset } {
+    sum_same(positions, i => next[i].minutes(), i => first[i].most(rooms[i]))
+  }
+}
+
+pub proof fn sums_by_position(slots: [Slot], shares: [Int]) {
+  claim slots.sum(it => it.minutes()) == range_list(0, slots.size).sum(i => slots[i].minutes())
+  claim shares.sum() == range_list(0, shares.size).sum(i => shares[i])
 }

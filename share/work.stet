@@ -2,6 +2,8 @@
 import time { Date }
 import ./slots { NightMinutes, Slot }
 
+part proofs/work
+
 pub type Minutes = Int where 1 <= it <= 6000, "Enter from 1 to 6,000 minutes."
 
 // A night whose minutes its teacher chose, or that had gone when they last changed the work.
@@ -31,6 +33,12 @@ pub fn Work.setting(self, night: Date) -> NightMinutes? {
 // All the minutes that are set, even for nights that the term has taken away and may give back.
 pub fn Work.set_minutes(self) -> Int { @set_nights.sum(it => Int(it.minutes)) }
 
+pub spec fn are_in_order(settings: [SetNight]) -> Bool {
+  every j in 0..settings.size {
+    every i in 0..j { settings[i].night < settings[j].night }
+  }
+}
+
 // Returns the same work with just these settings, of which there's one or none for each day.
 pub fn Work.with_settings(self, days: [Date], settings: [NightMinutes?]) -> Work {
   require settings.size == days.size
@@ -41,7 +49,7 @@ pub fn Work.with_settings(self, days: [Date], settings: [NightMinutes?]) -> Work
   claim result == Work { ..self, set_nights: result.set_nights }
   claim every i, day in days { result.setting(day) == settings[i] }
   claim every day: Date { days.has(day) or result.setting(day) is none }
-  claim result.set_minutes() == settings.sum(it => Int(it else 0))
+  claim are_in_order(result.set_nights)
 
   var set_nights = List<SetNight>()
   for at, night in days {
@@ -71,6 +79,8 @@ pub spec fn Work.adds_up(self, nights: [Date]) -> Bool {
 
 // Whether some night before `day` gets more of this than it had of `was`, in the same subject.
 pub spec fn Work.adds_before(self, day: Date, nights: [Date], was: Work?) -> Bool {
+  opaque
+
   any i in 0..nights.size {
     had = if was is some(begun) and begun.subject_id == @subject_id {
       begun.share_on(nights, i)

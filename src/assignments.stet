@@ -132,6 +132,7 @@ fn place(edit db: State, now: Moment, id: Str, wanted: SavedAssignment, reason: 
   claim if succeeds { is_saved_as_entered(old db, db, id, wanted, reason) }
   claim if succeeds {
     rules.is_in_time(old db, db, now, wanted.term_id, id, wanted.details.work)
+      and placing.is_sound(old db, now, wanted.term_id, id, wanted.details.work)
   }
 
   claim identical(db.assignments, old db.assignments)
@@ -154,7 +155,7 @@ fn place(edit db: State, now: Moment, id: Str, wanted: SavedAssignment, reason: 
     db.requests.put(id, Private(teacher_id, request))
   }
 
-  proof placing.starts_in_time(old db, db, now, term_id, id, details.work)
+  proof placing.keeps_the_rules(old db, db, now, term_id, id, details.work)
 }
 
 // What was entered, with the settings that a save keeps. It's none if one of them is refused.

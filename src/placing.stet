@@ -4,7 +4,7 @@ import time { Date }
 import ../share/grade { Group }
 import ../share/load { Change, Overload }
 import ../share/plan { ListedGroup, Plan }
-import ../share/planner { Placed, Planner, from_today, is_allowed }
+import ../share/planner { Placed, Planner, from_today, is_allowed, spares_the_past }
 import ../share/settling
 import ../share/term { Term }
 import ../share/work { SetNight, Work }
@@ -94,23 +94,48 @@ pub fn as_approved(db: State, now: Moment, term_id: Str, id: Str, asked: Work) -
   claim if db.terms.row(term_id) is some(saved) {
     (today, current) = (terms.today(saved.term, now), current_work(db, term_id, id))
     wanted = from_today(saved.term, today, current, asked)
-    has_a_night_left = any night: Date { night >= today and saved.term.is_night_for(asked, night) }
+    has_a_night_left = has_night_from(saved.term, today, asked)
     succeeds == (has_a_night_left and could_be_placed(db, now, term_id, id, wanted))
       and if succeeds {
         result == wanted and not result.adds_before(today, saved.term.nights(), current)
       }
   }
 
+  claim if succeeds { could_be_placed(db, now, term_id, id, result) }
+  claim if succeeds and db.terms.row(term_id) is some(saved) {
+    rules.is_as_asked(saved.term, terms.today(saved.term, now), asked, result)
+  }
+
   planner = date_planner_for(db, now, term_id, id)
   check_subject_exists(db, asked)
+  check_a_night_is_left(planner, asked)
+
+  work = planner.as_approved(asked)
+  prove could_be_placed(db, now, term_id, id, work)
+      == is_allowed(planner.term, planner.today, planner.current, work) by {
+    unfold could_be_placed(db, now, term_id, id, work)
+  }
+
+  if planner.problem(work) is some(problem) { fail calls.invalid("{problem.message}") }
+  prove has_night_from(planner.term, planner.today, asked)
+  proof spares_the_past(planner.term, planner.today, planner.current, work)
+  work
+}
+
+fn check_a_night_is_left(planner: Planner, asked: Work) {
+  claim succeeds
+    == (asked.start >= planner.today or has_night_from(planner.term, planner.today, asked))
+
   if asked.start < planner.today
       and not (asked.last_night(planner.room.nights) is some(night) and night >= planner.today) {
     fail calls.invalid("There's no school night left before it's due.")
   }
+}
 
-  work = planner.as_approved(asked)
-  if planner.problem(work) is some(problem) { fail calls.invalid("{problem.message}") }
-  work
+spec fn has_night_from(term: Term, day: Date, work: Work) -> Bool {
+  opaque
+
+  any night: Date { night >= day and term.is_night_for(work, night) }
 }
 
 // Whether the subject and the term exist, and the dates and the set minutes are allowed.

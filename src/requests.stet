@@ -9,7 +9,9 @@ import ../share/work { Work }
 import ./access { OpenRequest }
 import ./account
 import ./placing
+import ./rules
 import ./state { Request, SavedAssignment, State }
+import ./terms
 
 // All that a decision depends on. The page passes this back, so nobody decides on stale figures.
 pub data ShownRequest {
@@ -107,6 +109,18 @@ export mutation approve(staff: Staff, edit db: State, edit tx: Tx, seen: Seen<Sh
       and placing.overloads(old db, tx.now, asked.term_id, asked.id, work) == asked.overloads
   }
 
+  // It's what was asked for, as far as the nights that have gone allow.
+  claim if succeeds {
+    access.request_to_answer(old db, staff, asked.id).request.details == asked.details
+      and (old db).terms.row(asked.term_id) is some(saved)
+      and rules.is_as_asked(saved.term, terms.today(saved.term, tx.now), asked.details.work, work)
+  }
+
+  claim if succeeds {
+    rules.is_in_time(old db, db, tx.now, asked.term_id, asked.id, work)
+      and placing.is_sound(old db, tx.now, asked.term_id, asked.id, work)
+  }
+
   opened = access.request_to_answer(db, staff, seen.value.id)
   latest = shown(db, tx.now, opened)
   if latest.problem is some(problem) { fail calls.invalid("{problem}") }
@@ -122,6 +136,7 @@ export mutation approve(staff: Staff, edit db: State, edit tx: Tx, seen: Seen<Sh
 
   db.assignments.put(opened.id, approved)
   db.requests.remove(opened.id)
+  proof placing.keeps_the_rules(old db, db, tx.now, asked.term_id, asked.id, work)
 }
 
 export mutation decline(

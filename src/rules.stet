@@ -39,8 +39,7 @@ pub fn writes_only_own_work(
   })
 }
 
-// Whether its teacher's request for just this was waiting for an answer, and is now gone. A start
-// that has passed may have become today, and other rules say what the nights that have gone get.
+// Whether its teacher's request for just this was waiting for an answer, and is now gone.
 fn uses_up_request(
   before: State,
   after: State,
@@ -51,27 +50,34 @@ fn uses_up_request(
   stored = before.requests.get(id) else return false
   term = after.terms.get(saved.term_id)?.term else return false
   request = contents(stored)
-  (asked, work, today) = (request.details.work, saved.details.work, terms.today(term, now))
   stored.owner == saved.teacher_id
     and request.refusal is none
     and request.term_id == saved.term_id
     and saved.details.title == request.details.title
-    and (work.subject_id == asked.subject_id and work.due == asked.due)
-    and work.minutes == asked.minutes
-    and (work.start == asked.start or (asked.start < work.start and work.start == today))
-    and is_set_alike(term, today, asked, work)
+    and matches(term, terms.today(term, now), request.details.work, saved.details.work)
     and not after.requests.has(id)
 }
 
-fn is_set_alike(term: Term, today: Date, asked: Work, work: Work) -> Bool {
-  claim result == (every day: Date {
-    if term.includes(day) and day >= today and work.covers(day) {
-      work.setting(day) == asked.setting(day)
-    }
-  })
+// A start that has passed may have become today, and other rules say what gone nights get.
+pub spec fn is_as_asked(term: Term, today: Date, asked: Work, work: Work) -> Bool {
+  opaque
 
-  term.days()
-    .all(day => day < today or not work.covers(day) or work.setting(day) == asked.setting(day))
+  (work.subject_id == asked.subject_id and work.due == asked.due and work.minutes == asked.minutes)
+    and (work.start == asked.start or (asked.start < work.start and work.start == today))
+    and every day: Date {
+      if term.includes(day) and day >= today and work.covers(day) {
+        work.setting(day) == asked.setting(day)
+      }
+    }
+}
+
+fn matches(term: Term, today: Date, asked: Work, work: Work) -> Bool {
+  claim result == is_as_asked(term, today, asked, work)
+
+  (work.subject_id == asked.subject_id and work.due == asked.due and work.minutes == asked.minutes)
+    and (work.start == asked.start or (asked.start < work.start and work.start == today))
+    and term.days()
+      .all(day => day < today or not work.covers(day) or work.setting(day) == asked.setting(day))
 }
 
 fn contents(stored: Private<Request>) -> Request {

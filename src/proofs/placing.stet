@@ -78,8 +78,8 @@ pub proof fn new_subject_is_within_limit(
   }
 }
 
-// Work whose dates are allowed doesn't start in the past, unless it had begun.
-pub proof fn starts_in_time(
+// Work that's allowed doesn't start in the past, unless it had begun, and is fit for the calendar.
+pub proof fn keeps_the_rules(
   before: State,
   after: State,
   now: Moment,
@@ -90,6 +90,18 @@ pub proof fn starts_in_time(
   require could_be_placed(before, now, term_id, id, work)
   require identical(after.terms, before.terms)
   claim rules.is_in_time(before, after, now, term_id, id, work)
+  claim is_sound(before, now, term_id, id, work)
+
+  term = before.terms.row(term_id)?.term else return
+  spares_the_past(term, terms.today(term, now), current_work(before, term_id, id), work)
+}
+
+pub spec fn is_sound(db: State, now: Moment, term_id: Str, id: Str, work: Work) -> Bool {
+  term = db.terms.row(term_id)?.term else return false
+  db.subjects.row(work.subject_id) is not none
+    and term.has_nights_for(work)
+    and work.set_minutes() <= work.minutes
+    and not work.adds_before(terms.today(term, now), term.nights(), current_work(db, term_id, id))
 }
 
 proof fn leaves_other_work(before: State, after: State, term_id: Str, id: Str) {

@@ -39,9 +39,7 @@ pub view Editor(
             planner={@planner}
             work={work}
             on.accept={enter_dates(edit @draft.work, value.start, value.due, plan.today)}
-            on.fit={@draft.work.set_nights.set(
-              value.set_nights.filter(it => it.night >= plan.today)
-            )}
+            on.fit={@draft.work.set_nights.set(value.set_nights)}
           />
         }
       </div>
