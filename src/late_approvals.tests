@@ -137,7 +137,7 @@ test "of more time for begun work, it says that the nights that go meanwhile are
     tab.click("Change Reading")
     expect tab.value("Start date") == "2027-03-01"
     expect tab.texts(css("#late-approval")) == [
-      "Nights that go before it's approved keep the minutes that they have now. "
+      "Nights that go before it's approved keep the minutes that are on the calendar. "
         + "It can't be approved after Mon, Mar 8, which is its last school night.",
     ]
   })

@@ -24,7 +24,7 @@ fn sentences(planner: Planner, work: Work) -> List<Text> {
       said.push("Settings for nights that have gone are dropped.")
     }
   } else if keeps_start and max(work.start, planner.today) < last_day {
-    said.push("Nights that go before it's approved keep the minutes that they have now.")
+    said.push("Nights that go before it's approved keep the minutes that are on the calendar.")
   }
 
   if work.last_night(planner.room.nights) != last_day {
