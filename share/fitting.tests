@@ -1,8 +1,9 @@
+import random { Rng }
 import ./by_hand
 import ./load { artists, scientists }
 import ./planner { planner_beside }
 import ./term { spring }
-import ./work { Settings, minutes_of, spring_without, with_drawn_nights, with_nights, work_in }
+import ./work { minutes_of, spring_without, with_nights, work_in }
 
 // Artists have no room on March 2, and Scientists have 40 minutes on March 3.
 fn busy() -> Planner {
@@ -44,36 +45,38 @@ test "a setting on a holiday stays, unless the total no longer has room for it" 
   expect fitted(planner, with_nights(essay, [(16, held)])) == with_nights(essay, kept)
 }
 
-type Course = art | biology | english
-type Length = Int where 1 <= it <= 9
-type Total = Int where 1 <= it <= 250
-type Early = Int where 1 <= it <= 4
-data Drawn { course: Course, start: Early, length: Length, minutes: Total }
-type Several = List<Drawn> where it.size <= 3
+fn draw_work(edit rng: Rng, subject: Str, most: Int) -> Work {
+  start = rng.between(1, 4)
+  work_in(subject, start, rng.choice([5, 9, 16]) else never, rng.between(1, most))
+}
 
-fn Drawn.work(self) -> Work { work_in(@course.name, @start, @start + @length, @minutes) }
+// This draws until some work has fitted and some hasn't. It may have set nights, and may have
+// begun.
+test "fitting agrees with a slow model, and what it fills in can be saved at once" (seed: u32) {
+  var rng = random.new(seed), outcomes = Set<Bool>()
+  while outcomes.size < 2 {
+    others = ["art", "biology", "english"].map(subject => draw_work(edit rng, subject, 120))
+    unset = draw_work(edit rng, "english", 200)
+    current = if rng.chance(0.5) {
+      some(Work { ..unset, minutes: rng.between(1, 200) })
+    } else {
+      none
+    }
 
-test "fitting agrees with a slow model, and what it fills in can be saved at once" (
-  others: Several,
-  drawn: Drawn,
-  settings: Settings,
-  had: Total?,
-  today: Early,
-) {
-  (unset, works) = (drawn.work(), others.map(it => it.work()))
-  current = had.map(minutes => Work { ..unset, minutes })
-  planner = planner_beside(works, today: today, current: current)
-  entered = with_drawn_nights(unset, settings)
-  entered_nights = entered.set_nights.filter(it => spring().nights().has(it.night))
-  work = planner.as_saved(Work { ..entered, set_nights: entered_nights })
-  if planner.problem(work) is not none or planner.room.overloads(work).is_empty() { return }
+    settings = rng.sample([1, 2, 3, 4, 8], rng.below(4)).map(day => (day, rng.between(0, 60)))
+    planner = planner_beside(others, today: rng.between(1, 4), current: current)
+    work = planner.as_saved(with_nights(unset, settings))
+    if planner.problem(work) is not none or planner.room.overloads(work).is_empty() { continue }
 
-  (shares, excess) = by_hand.fitted(spring(), [artists, scientists], works, current, work)
-  match fit(planner, work) {
-    :too_many(minutes) => expect minutes == excess and excess > 0
-    :fitted(found) => {
-      expect excess == 0 and found.spread(spring().nights()) == shares
-      expect planner.fits(found)
+    (shares, excess) = by_hand.fitted(spring(), [artists, scientists], others, current, work)
+    outcomes.add(excess > 0)
+    match fit(planner, work) {
+      :too_many(minutes) => expect minutes == excess and excess > 0
+      :fitted(found) => {
+        expect excess == 0 and planner.as_saved(found).spread(spring().nights()) == shares
+        expect planner.fits(found)
+        expect settling.objection(spring(), planner.today, [], found) is none
+      }
     }
   }
 }

@@ -62,13 +62,9 @@ test "minutes that lose their night go to the unset nights, or else on top of th
   expect minutes_of(Work { ..essay, minutes: 121 }, term: spring_without(17, 18)) == [41, 80]
 }
 
-pub type Day = Int where 1 <= it <= 26
+type Day = Int where 1 <= it <= 26
 type Portion = Int where 0 <= it <= 70
-pub type Settings = List<(Day, Portion)> where it.size <= 8
-
-pub fn with_drawn_nights(work: Work, settings: Settings) -> Work {
-  with_nights(work, settings.map(it => (Int(it.0), Int(it.1))))
-}
+type Settings = List<(Day, Portion)> where it.size <= 8
 
 test "set nights are spread as a slow model spreads them, whichever nights the term has" (
   homework_nights: Weekdays,
@@ -78,7 +74,7 @@ test "set nights are spread as a slow model spreads them, whichever nights the t
 ) {
   total = max(1, settings.sum(it => it.1) + rest)
   unset = work_in("art", min(dates.0, dates.1), max(dates.0, dates.1), total)
-  work = with_drawn_nights(unset, settings)
+  work = with_nights(unset, settings.map(it => (Int(it.0), Int(it.1))))
   term = Term { ..spring(), homework_nights }
   expect work.spread(term.nights()) == by_hand.shares(term, work)
 }

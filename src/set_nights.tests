@@ -170,6 +170,23 @@ test "a setting outlasts a holiday on its night, and the work can be renamed mea
   })
 }
 
+// saved/ has the compiler check that older rows are read in the same way.
+test "work in the shape that it had before set nights has none, and the minutes that it had" {
+  play(() => {
+    school = open_school()
+    for minutes in [102, 283] {
+      work = `"start": "2027-03-01", "due": "2027-03-05", "subject_id": "` + school.english
+      details = `{"title": "Essay", "work": {` + work + `", "minutes": ` + "{minutes}}}"
+      body = `{"reason": "Please", "term_id": "` + school.term_id + `", "details": ` + details + "}"
+      expect school.ann.post("/_calls/assignments/add", body).status() == 200
+    }
+
+    expect school.assignments()[0].details.work == work_in(school.english, 1, 5, 102)
+    expect first_waiting(school).details.work == work_in(school.english, 1, 5, 283)
+    expect school.first_week() == [[26, 26, 25, 25], [26, 26, 25, 25]]
+  })
+}
+
 // ## Through the page
 
 pub fn minutes_shown(tab: BrowserTab) -> Text {
