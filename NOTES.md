@@ -2,7 +2,7 @@
 
 ## Open questions
 - **Does a setting count toward the total while the term has taken its night away?** It does here, since the night may come back. So with 50 set on a holiday, a total of 40 is refused until the teacher clears that setting. If fitting would take the settings past the total, it clears those on such nights, so that what it fills in can be saved. The alternative is that any edit but a rename drops them.
-- **Can a request be approved if a change to the term has left only set nights, which fall short of its total?** Not here: its minutes don't add up, so it counts in its teacher's menu. Only work that's on the calendar gets the missing minutes on top of what's set.
+- **Can a request be approved if a change to the term has left only set nights, which fall short of its total?** Not here: its minutes don't add up, so it counts in its teacher's menu, and can't be saved again, even with a new title, until they do. Only work that's on the calendar gets the missing minutes on top of what's set.
 
 ## Who may do what
 - **A visitor** can sign in or reset their password, and sees nothing else. Accounts are by invitation.

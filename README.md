@@ -1,6 +1,6 @@
 # Homework Pileup
 
-A term plan for one grade. The coordinator lists the combinations of subjects that students take, and sets a nightly homework limit. Teachers place their big assignments, and the app spreads the minutes over the school nights and charts each group's evenings. While choosing a due date, a teacher sees who would be overloaded and the nearest date that fits. Work that goes over the limit waits for the coordinator's approval. [NOTES.md](NOTES.md) has the rules and the open questions.
+A term plan for one grade. The coordinator lists the combinations of subjects that students take, and sets a nightly homework limit. Teachers place their big assignments, and the app spreads the minutes over the school nights and charts each group's evenings. While choosing a due date, a teacher sees who would be overloaded and the nearest date that fits. They can also set single nights, or have the work fitted around the busy ones. Work that goes over the limit waits for the coordinator's approval. [NOTES.md](NOTES.md) has the rules and the open questions.
 
 ## Starting it
     ADMIN_EMAIL=you@example.com ADMIN_PASSWORD=… stet run --watch
@@ -14,29 +14,31 @@ Open http://127.0.0.1:8081, and sign in with those details as the first coordina
 ## What's proved, and what's tested
 **Proved of the arithmetic, for every input:**
 - The school nights are exactly the term's dates that are on a ticked weekday and in no break, and likewise the school days.
-- An assignment that has a school night is spread so that its minutes add up exactly. Its nights differ by a minute at most, the earliest dates get the leftovers, and no other night gets any.
+- An assignment that has a school night is spread so that its minutes add up exactly. None is negative, whatever is set and whichever nights the term has. A set night gets just what's set, unless the term has left no unset night for the rest. The unset nights differ by a minute at most, the earliest dates get the leftovers, and no other night gets any.
 - The load that's worked out for the heat map is, for each group and night, the sum of the term's work in that group's subjects.
-- Dates are accepted exactly when NOTES.md allows them, including those of work that has begun.
+- Dates and set nights are accepted exactly when NOTES.md allows them, including those of work that has begun. A save keeps the settings from today on that are within its dates, and work that's on the calendar can always be renamed.
+- What fitting fills in needs no approval. It keeps the subject, the dates and the total, and each school night from today on either keeps its setting or is set to its room. Fitting is only refused if no sharing of the total over those nights has room, with no set night raised, and then at least as many minutes are too many as it says.
 - A warning names exactly the groups and nights that would end up over the term's limit and heavier than they are now, with their totals. For a change of subject, that's compared with the calendar without the assignment.
 - The nights that are worked out for a group's form are exactly those from today on that would be over the term's limit and heavier than now, with their totals.
-- A request's start becomes today exactly when NOTES.md says, and nothing else about it changes. The day that's worked out for the editor's note is the last on which the start stays.
+- A request's start becomes today exactly when NOTES.md says, and nothing else about it changes but the nights that have gone. The days that are worked out for the editor's note are exactly the term's days on which it would have a night left, allowed dates and minutes that add up.
 - A suggested due date fits, no date that fits is nearer, a tie goes to the later, and one is suggested whenever one exists.
-- A suggested later start is the first school day from which the same subject, minutes and number of days fit, and one is found whenever one exists.
+- A suggested later start is the first school day from which the same subject, minutes and number of days fit, with the settings that it would keep, and one is found whenever one exists.
 
 **Proved, for every change that the server can make,** and also checked on every save:
-- Saving an assignment never takes a group over the limit or further over it, unless a coordinator is approving a request that was waiting for just that work, and is then gone. Only a passed start may differ, by becoming today. A change to the setup still can overload a group (see NOTES.md).
+- Saving an assignment never takes a group over the limit or further over it, unless a coordinator is approving a request that was waiting for just that work, and is then gone. Only the nights that have gone may differ, and a passed start, by becoming today. A change to the setup still can overload a group (see NOTES.md).
 - Without such an approval, work that changes subject has no minutes on a night that's over the limit for a group that takes it.
-- No assignment or request is saved with a start in the past, unless it only renames or eases begun work. That goes by the time of the save, whatever time a mutation uses.
-- No approval adds minutes to a night that has gone.
+- No assignment or request is saved with a start in the past, unless it keeps begun work's start, its subject and the minutes of its nights that have gone. That goes by the time of the save, whatever time a mutation uses.
+- No teacher's save and no approval adds minutes to a night that has gone. A change to a term still can.
+- No assignment's set minutes exceed its total.
 - Nobody moves or rewrites someone else's assignment, except by such an approval. Only its teacher or a coordinator removes one.
 - Only a coordinator marks work as approved, declines a request, or changes the terms, limits, subjects and groups.
 - No assignment is left outside its term or with no school night, and no term or subject is removed while an assignment or a group uses it.
 
 **Proved of today's queries and mutations:**
 - The plan that's sent to the page has the saved term, every group and each of the term's assignments. The planner that's made from it is the one that the server judges a save by, as long as the rows and the date haven't changed.
-- A new assignment is accepted exactly when its term and subject exist, its dates are allowed, and it either fits or has a reason. It's saved as it was entered, on the calendar if it fits and otherwise as a request, and no other assignment changes. The same goes for an edit, once it's been found to be the teacher's own, not stale, and sent with the latest reply.
+- A new assignment is accepted exactly when its term and subject exist, its dates and set nights are allowed, and it either fits or has a reason. It's saved as it was entered, apart from the settings that NOTES.md has a save drop or add, on the calendar if it fits and otherwise as a request, and no other assignment changes. The same goes for an edit, once it's been found to be the teacher's own, not stale, and sent with the latest reply.
 - A teacher's edit, withdrawal or removal is refused unless it comes with the latest reply to their request, if there is one.
-- An approval saves the work that the coordinator saw, with the start that they saw, and only while its overloads are those that they saw.
+- An approval saves the work that the coordinator saw, with the start and the settings that they saw, and only while its overloads are those that they saw.
 - A removal takes off just the assignment that was seen, along with any request to change it.
 - A list of requests has ten at most.
 - Whether a colleague has a request, and what it says, makes no difference to what a teacher gets from the calendar, the editor, their own requests or the menu's counts, even in a refusal.
@@ -48,6 +50,8 @@ Open http://127.0.0.1:8081, and sign in with those details as the first coordina
 **Only tested:**
 - That today is the date in the term's time zone, and that terms don't overlap.
 - That a teacher's own work is found for an edit, that a rename keeps an approval, and that allowed approvals, refusals, withdrawals, removals and setup changes go through.
+- That fitting sets no more nights than it has to, that work fits once it loses the minutes that were too many, and what becomes of a setting on a holiday.
+- The wording of the editor's note, the other work that a warning names, and an assignment's pace.
 - That each request is on some page of its list, in the right order.
 - The warning that a change to a term would overload a group, and that a group's form is sent the work of every term that hasn't ended.
 - That the lists of requests show a moved start whenever there is one, and the count in a teacher's menu.
@@ -59,11 +63,11 @@ Open http://127.0.0.1:8081, and sign in with those details as the first coordina
 src/long_runs.tests draws runs of 200 steps over about a month, and after each step compares the server with the plain model in src/model.tests. src/races.tests sends calls at the same moment, and checks that some order of them in that model explains the outcome.
 
 ## The code
-- share/ has the arithmetic, which both sides use. Read work.stet, load.stet and planner.stet, in that order.
+- share/ has the arithmetic, which both sides use. Read slots.stet, work.stet, load.stet, settling.stet, planner.stet and fitting.stet, in that order. Their longer lemmas are in share/proofs/.
 - src/ is the server. state.stet has the saved data, rules.stet what every change has to keep to, and access.stet who may do what. placing.stet judges work by the saved rows, and its lemmas are in src/proofs/. Most of its .tests files open the real page against the real server.
 - site/ is the page, which starts in site/src/app.stet.
 
-The page uses Stet's look, data tables, dialogs, toasts, tabs, tooltips, comboboxes, page buttons and saved drafts. Stet has no part for charts, so those and the calendar of due dates are drawn here. The heat map isn't an extra/data_table, since it has a column for every night, has nothing to sort, and has to line up with the bar chart.
+The page uses Stet's look, data tables, dialogs, toasts, tabs, tooltips, comboboxes, page buttons and saved drafts. Stet has no part for charts, so those and the calendar of due dates are drawn here. The heat map isn't an extra/data_table, since it has a column for every night, has nothing to sort, and has to line up with the bar chart. Nor is an assignment's list of nights, which is one row of figures that wraps.
 
 ## Putting it online
 For a hosting service, run `stet release --verify --target x86_64-linux-gnu` and then `stet deploy docker`, which adds a Dockerfile and out/backup. Ship everything in out/, and give it these settings. `stet doc DEPLOY BACKUPS` has the rest.
