@@ -1,8 +1,7 @@
 # Notes
 
 ## Open questions
-- **Does a setting count toward the total while the term has taken its night away?** It does here, since the night may come back. So with 50 set on a holiday, a total of 40 is refused until the teacher clears that setting. If fitting would take the settings past the total, it clears those on such nights, so that what it fills in can be saved. The alternative is that any edit but a rename drops them.
-- **Can a request be approved if a change to the term has left only set nights, which fall short of its total?** Not here: its minutes don't add up, so it counts in its teacher's menu, and can't be saved again, even with a new title, until they do. Only work that's on the calendar gets the missing minutes on top of what's set.
+- **Should a teacher's editor list their colleagues' waiting requests?** It doesn't here. The ticket for "Also waiting for these nights" doesn't say whose requests are listed, but rule 8 keeps a request from other teachers, and the ticket doesn't lift that. So a teacher's list has only their own, and a coordinator's has everyone's. Two teachers can therefore still ask for the same night unawares, and it's the coordinator who is warned. To list colleagues' requests, rule 8 would have to let every teacher see a waiting request's teacher, title, subject and nightly minutes.
 
 ## Who may do what
 - **A visitor** can sign in or reset their password, and sees nothing else. Accounts are by invitation.
@@ -24,6 +23,8 @@
 12. A teacher's save never erases a reply that they haven't been shown.
 13. No teacher's save and no approval adds minutes to a night that has gone.
 14. Fitting is offered whenever the nights have room, and what it fills in needs no approval.
+15. A pencilled request, which is one that's listed as also waiting, changes no chart, warning, suggested date or fit, and never makes work need approval.
+16. A pencilled request's minutes are just those that approving it today would put on the shared nights.
 
 ## Other rules
 - The coordinator ticks each term's school nights, and a new term starts with Monday to Thursday. An assignment's nights run from its start date up to the night before it's due.
@@ -32,16 +33,22 @@
 - A night that's exactly at the limit isn't over it.
 - An assignment is due on a school day, and can't start in the past. "Today" is the date in the term's time zone. An assignment may keep a due date on which a later change to the term has left no school.
 - A teacher can set any of their assignment's nights, from today on, to 0 or more minutes, and clear it again. The rest of the total is spread over the unset nights. Set minutes can't exceed the total, and must equal it if every night is set. A new setting for any other day is refused, and so is a night that's set twice.
+- A setting counts toward the total even while the term has taken its night away. Fitting clears such settings only if the total can't cover them.
 - Changing a date drops the settings outside the new dates, and the suggested dates and the due date picker allow for that. A date that's being typed drops nothing until the teacher leaves its field or saves.
 - Everyone can read an assignment's minutes night by night, from its spread in the table.
 - A night's room is the most that the work could have there with no approval, for every group that takes it. Fitting sets each night that's over its room to that room, spreads the rest again, and repeats until none is over. It keeps the dates, the total and the other settings, and only fills in the form. If that can't work, the editor says how many minutes too many there are. Saved nights never move because a colleague's work changed.
 - Begun work that keeps its start and subject keeps the minutes of its nights that have gone, as if they were set. Its due date, total and other nights may change, up or down, and are judged against the limit as usual. A due date that would cut off a gone night's minutes is refused. A new start date begins it afresh, and a new subject needs one.
 - In the editor and in Approvals, a warning names the other work on each group's worst night, with its teacher and minutes. Of equally heavy nights, that's the earliest.
-- The suggested due date is the nearest one that fits, earlier or later. Of two that are equally near, it's the later. If none fits, the app looks for the first later school day on which it could start, with the same number of days.
+- The suggested due date is the nearest one that fits, earlier or later. Of two that are equally near, it's the later. If none fits, the app looks for the first later school day on which it could start, with the same number of days. Where fitting is offered, the editor still suggests dates, but doesn't say that no due date fits.
 - A request needs a reason, and doesn't count toward anyone's load. If it's a change to an assignment, that stays where it was until the change is approved.
 - A waiting request whose start has passed keeps that start if its assignment has the same start and subject, and the gone nights keep what the calendar has. Any other starts today, and drops its settings for nights that have gone. Its teacher and the coordinator see what was asked for, with the overloads and the chart for what would now be saved.
 - Beside the reason, the editor says after which day an approval would move the start, and on which days one couldn't be given. It opens a request whose start has moved with the new start.
 - A request can't be approved once it has no school night left, while its dates aren't allowed or its minutes don't add up, or if its start, its gone nights or its overload have changed since the coordinator saw it.
+- If a change to the term leaves a request only set nights, which fall short of its total, it can't be approved or saved again, even with a new title, until they add up. Only work that's on the calendar gets the missing minutes on top of what's set.
+- The editor and each card in Approvals list, under "Also waiting for these nights", the waiting requests that the reader may see and that share a night with this work. A night is shared if it's today or later, both have minutes on it, and some group takes both subjects. With nothing to list, there's no heading.
+- Each line has the teacher, the title and that request's minutes on the shared nights, added up. The lines go by the start that was asked for, then by title, ignoring case, and then in the order that the work was first entered.
+- That list counts a request as an approval would save it today, in full even if it changes work that's on the calendar. It leaves out those that are declined or can't be approved, and this assignment's own.
+- The editor has that list whenever its dates and minutes are allowed, overload or not, and keeps it up with the form and the requests. The card of a request that can't be approved has none, since it would put no minutes on any night.
 - A teacher's menu counts their declined requests, and their waiting ones that can't be approved.
 - Requests are listed ten at a time: for a coordinator by the start that was asked for, and for their teacher in the order that the work was first entered.
 - A teacher who changes or withdraws a declined request, or removes its assignment, discards the coordinator's reply. That's refused unless the latest reply was on their screen, and what they typed stays.
