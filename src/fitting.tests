@@ -31,7 +31,8 @@ test "where no due date fits, fitting fills in the form and saves nothing" with 
       "Artists (12 students): 1 night over, reaching 98 min on Tue, Mar 2 "
         + "Also that night: Bo's “Sketch” (60 min)",
     ]
-    expect tab.has_text(css(".verdict"), "No due date fits") and tab.count(css(".month .fits")) == 0
+    expect not tab.has_text(css(".verdict"), "No due date fits")
+      and tab.count(css(".month .fits")) == 0
     is_set = each(false, true)
     if is_set { tab.type("Minutes on Thu, Mar 4", "51") }
 
@@ -39,6 +40,33 @@ test "where no due date fits, fitting fills in the form and saves nothing" with 
     expect minutes_shown(tab) == if is_set { "60, 0, 40, 51" } else { "56, 0, 40, 55" }
     expect settings_shown(tab) == ["", "0", "40", if is_set { "51" } else { "" }]
     expect tab.is_visible("This needs no approval.") and not school.titles().has("Essay")
+  })
+}
+
+test "the editor only says that no due date fits where it doesn't offer fitting" with test_tabs {
+  play(() => {
+    school = open_school()
+    _ = school.assign(school.bo, "Sketch", work_in(school.art, 2, 3, 60))
+    tab = school.ann.open_tab("/assignments/new")
+    fill_in(tab, "Essay", "English", 1, 5, 150)
+    expect tab.texts(css(".verdict button")) == [fit, "Use Mar 15 – Mar 19"]
+    expect tab.texts(css(".verdict p")) == ["Starting later would also work."]
+
+    tab.type("Minutes in all", "181")
+    expect tab.texts(css(".verdict button")) == ["Use Mar 15 – Mar 19"]
+    expect tab.texts(css(".verdict p")) == [
+      "It has 1 minute too many to fit around other work.",
+      "No due date fits with this start date, but starting later does.",
+    ]
+
+    // The term's last week has no later start.
+    _ = school.assign(school.bo, "Collage", work_in(school.art, 23, 24, 60))
+    fill_in(tab, "Essay", "English", 22, 26, 150)
+    expect becomes_true(10s, () => tab.texts(css(".verdict button")) == [fit])
+    expect tab.texts(css(".verdict p"))
+      == ["You could also try another start date, or fewer minutes."]
+    tab.type("Minutes in all", "181")
+    expect tab.is_visible("No due date fits. Try another start date, or fewer minutes.")
   })
 }
 

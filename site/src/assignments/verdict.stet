@@ -27,10 +27,11 @@ pub view Verdict(
       }
     </div>
   } else if not @overloads.is_empty() {
+    fit = fitting.fit(planner, work)
     <div class="verdict too-much">
       <strong>"This would overload {@overloads.size.with_noun("group", "groups")}."</strong>
       <OverloadList overloads={@overloads} plan={plan} id={id}/>
-      match fitting.fit(planner, work) {
+      match fit {
         :fitted(fitted) => <button type="button" on.click={on.fit(fitted)}>
           "Fit around other work"
         </button>
@@ -38,7 +39,12 @@ pub view Verdict(
           "It has {minutes.with_noun("minute", "minutes")} too many to fit around other work."
         </p>
       }
-      <Suggestion planner={planner} work={work} on.accept={on.accept(value)}/>
+      <Suggestion
+        planner={planner}
+        work={work}
+        offers_fit={fit is :fitted(_)}
+        on.accept={on.accept(value)}
+      />
     </div>
   } else {
     <div class="verdict fits">
@@ -73,15 +79,22 @@ fn describe(part: Part) -> Text {
   "{part.assignment.teacher}'s “{part.assignment.details.title}” ({part.minutes} min)"
 }
 
-view Suggestion(planner: Planner, work: Work, on.accept: Work) {
+// Under an offer to fit the work, "No due date fits" would read as a contradiction.
+view Suggestion(planner: Planner, work: Work, offers_fit: Bool = false, on.accept: Work) {
   if planner.nearest_due(work) is some(due) {
     <p>"The nearest due date that fits is {words.day(due)}."</p>
     <button type="button" on.click={on.accept(Work { ..work, due })}>"Use {words.day(due)}"</button>
   } else if planner.postponed(work) is some(later) {
-    <p>"No due date fits with this start date, but starting later does."</p>
+    if offers_fit {
+      <p>"Starting later would also work."</p>
+    } else {
+      <p>"No due date fits with this start date, but starting later does."</p>
+    }
     <button type="button" on.click={on.accept(later)}>
       "Use {words.period(later.start, later.due)}"
     </button>
+  } else if offers_fit {
+    <p>"You could also try another start date, or fewer minutes."</p>
   } else {
     <p>"No due date fits. Try another start date, or fewer minutes."</p>
   }
