@@ -105,3 +105,17 @@ pub fn fitted(
 
   (minutes, rest)
 }
+
+// Returns the minutes that `other` has on the nights that it shares with `work`, if there are any.
+pub fn shared_minutes(term: Term, today: Date, groups: [Group], work: Work, other: Work) -> Int? {
+  (own, theirs) = (shares(term, work), shares(term, other))
+  var found = List<Int>()
+  for i, night in school_nights(term) {
+    takes_both = groups.any(
+      group => group.subject_ids.has(work.subject_id) and group.subject_ids.has(other.subject_id)
+    )
+    if night >= today and own[i] > 0 and theirs[i] > 0 and takes_both { found.push(theirs[i]) }
+  }
+
+  if found.is_empty() { none } else { found.sum() }
+}
