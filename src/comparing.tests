@@ -3,6 +3,7 @@ import calls { Edit, Seen }
 import server/scenarios { Reply, TestClient }
 import ../share/by_hand
 import ../share/paging { PageNumber }
+import ../share/pencilling { Waitlist }
 import ../share/plan { ShownReply }
 import ./assignments
 import ./calendar
@@ -66,13 +67,15 @@ pub fn model_of_setup(cora: TestClient) -> Model {
   }
 }
 
-// All that people can see. The charts are by term id and group name, and the requests by their id.
+// All that people can see. The charts are by term id and group name, the requests by their id,
+// and the waitlists by reader and term id.
 pub data Screens {
   setup: Model,
   calendar: Map<Text, Entry> = Map(),
   charts: Map<(Text, Text), List<Int>> = Map(),
   waiting: Map<Text, ShownRequest> = Map(),
   own_requests: Map<(Person, Text), ShownRequest> = Map(),
+  waitlists: Map<(Person, Text), Waitlist> = Map(),
   counts: List<Counts> = [],
 }
 
@@ -106,6 +109,10 @@ pub fn real_screens(clients: [TestClient]) -> Screens {
       screens.own_requests[(Person.all[i], it.id)] = ShownRequest { ..it, refusal }
     }
 
+    for term_id, _ in setup.terms {
+      screens.waitlists[(Person.all[i], term_id)] = client.send(Server.requests.waitlist(term_id))
+    }
+
     screens.counts.push(client.send(Server.requests.counts()))
   }
 
@@ -135,6 +142,8 @@ pub fn expected_screens(model: Model, people: [Person]) -> Screens {
     for name, group in model.groups {
       screens.charts[(term_id, name)] = by_hand.dealt(term, group, model.works(term_id))
     }
+
+    for who in people { screens.waitlists[(who, term_id)] = model.waitlist(who, term_id) }
   }
 
   for id, asked in model.asked {

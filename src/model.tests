@@ -3,6 +3,7 @@ import time { Date }
 import ../share/by_hand
 import ../share/grade { Group, Subject }
 import ../share/load { Overload }
+import ../share/pencilling { Pencilled, Waitlist }
 import ../share/plan { Details, ListedGroup, Remark, ShownReply }
 import ../share/planner { Problem }
 import ../share/term { Term }
@@ -288,4 +289,27 @@ pub fn Model.request(self, id: Str) -> ShownRequest? {
     overloads: if problem is none { @overloads(id, judged) } else { [] },
     problem,
   }
+}
+
+// The minutes are read off the calendar of a copy in which Cora has approved that request.
+pub fn Model.waitlist(self, who: Person, term_id: Str) -> Waitlist {
+  term = @term(term_id)
+  var found = List<(Date, Pencilled)>()
+  for id, asked in @asked {
+    Entry { teacher, details, .. } = asked.entry
+    if asked.entry.term_id != term_id or (who != teacher and who != :cora) { continue }
+    var approved = copy self
+    if not approved.apply(:cora, :approve(@request(id) else never), "") { continue }
+    work = approved.calendar.get(id)?.details.work else never
+    found.push((details.work.start, Pencilled {
+      id,
+      teacher: teacher.shown,
+      title: details.title,
+      subject_id: work.subject_id,
+      minutes: by_hand.shares(term, work),
+    }))
+  }
+
+  found.sort_by(((start, it)) => (start, it.title.lower_ascii(), it.id[..]))
+  Waitlist { today: @today, nights: by_hand.school_nights(term), requests: found.map(it => it.1) }
 }

@@ -1,9 +1,12 @@
 // Requests to go over the limit. A teacher makes one by saving an assignment with a reason.
 import calls { Seen }
+import time { Date }
+import unicode
 import server/backend { Now, Staff, Tx, User }
 import server/private_rows { Private }
 import ../share/load { Overload }
 import ../share/paging { PageNumber }
+import ../share/pencilling { Pencilled, Waitlist }
 import ../share/plan { Details, Remark, ShownReply }
 import ../share/work { Work }
 import ./access { OpenRequest }
@@ -76,6 +79,31 @@ export query waiting(
   queue = access.requests_to_answer(db, staff.id, staff.role)
     .sorted_by(opened => opened.request.details.work.start)
   paging.page_of(queue, page).map(opened => shown(db, now, opened))
+}
+
+// The term's requests that could be approved today. A teacher gets only their own, as everywhere.
+export query waitlist(user: User, db: State, now: Now, term_id: Text) -> Waitlist {
+  term = terms.get(db, term_id)
+  nights = term.nights()
+  requests = access.visible_requests(db, user.id, user.role)
+    .sorted_by(opened => place_in_list(opened.request.details))
+    .filter_map(opened => pencilled(db, now, term_id, nights, opened))
+  Waitlist { today: terms.today(term, now), nights, requests }
+}
+
+fn place_in_list(asked: Details) -> (Date, Text) { (asked.work.start, unicode.name_key(asked.title)) }
+
+fn pencilled(db: State, now: Moment, term_id: Str, nights: [Date], opened: OpenRequest) -> Pencilled? {
+  OpenRequest { id, teacher_id, request } = opened
+  if request.term_id != term_id or request.refusal is not none { return none }
+  work = placing.as_approved(db, now, term_id, id, request.details.work) catch _ { return none }
+  Pencilled {
+    id,
+    teacher: account.name_of(db, teacher_id),
+    title: request.details.title,
+    subject_id: work.subject_id,
+    minutes: work.spread(nights),
+  }
 }
 
 // How many requests need this user's attention, and how many they've made.

@@ -118,3 +118,18 @@ pub fn own_requests_keep(
   after = outcome(() => requests.mine(user, db, now, page))
   proof_only(identical(before, after))
 }
+
+pub fn the_waitlist_keeps(
+  edit db: State,
+  user: User,
+  secret: Secret,
+  now: Now,
+  term_id: Text,
+) -> ProofOnly<Bool> fails nothing {
+  claim result
+
+  before = outcome(() => requests.waitlist(user, db, now, term_id))
+  if not change_secret(edit db, user, secret) { return proof_only(true) }
+  after = outcome(() => requests.waitlist(user, db, now, term_id))
+  proof_only(identical(before, after))
+}
