@@ -19,6 +19,11 @@ pub fn period(first: Date, last: Date) -> Text {
   }
 }
 
+// As in "Ann's “Essay” (140 min)".
+pub fn whose_work(teacher: Str, title: Str, minutes: Int) -> Text {
+  "{teacher}'s “{title}” ({minutes} min)"
+}
+
 // As in "4 nights of 25–26 min".
 pub fn pace(work: Work, nights: [Date]) -> Text {
   shares = work.night_by_night(nights).map(it => it.minutes)

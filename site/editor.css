@@ -48,3 +48,8 @@ form:has(> .editor) { max-width: none }
 .request-summary { display: grid; gap: .4rem; overflow-wrap: anywhere }
 .request-summary > *, .request-summary h3 { margin: 0 }
 .request-summary blockquote { padding: 0; font-style: italic }
+
+/* The border is dashed, since this work is only pencilled in. */
+.also-waiting { padding: .7rem 1rem; border: 1px dashed var(--muted-foreground); border-radius: var(--radius); font-size: .875rem; overflow-wrap: anywhere }
+.also-waiting h4 { margin: 0 0 .4rem; font: inherit; font-weight: 600 }
+.also-waiting ul { display: grid; gap: .2rem; margin: 0; padding: 0; list-style: none }

@@ -6,6 +6,7 @@ import ../../../share/planner { Planner }
 import ../../../share/work { Work }
 import ../charts/preview { Preview }
 import ../layout { Field }
+import ../requests/also_waiting { AlsoWaiting }
 import ../requests/request_summary { Refusal }
 import ./due_picker { DuePicker }
 import ./late_approval { LateApproval }
@@ -43,6 +44,7 @@ pub view Editor(
           />
         }
       </div>
+      <AlsoWaiting plan={plan} id={id} work={@usable}/>
       if refusal is some(reply) { <Refusal refusal={reply}/> }
       <div hidden={not @needs_approval}>
         <label>

@@ -76,7 +76,7 @@ pub view OverloadList(overloads: List<Overload>, plan: read Plan? = none, id: Te
 }
 
 fn describe(part: Part) -> Text {
-  "{part.assignment.teacher}'s “{part.assignment.details.title}” ({part.minutes} min)"
+  words.whose_work(part.assignment.teacher, part.assignment.details.title, part.minutes)
 }
 
 // Under an offer to fit the work, "No due date fits" would read as a contradiction.

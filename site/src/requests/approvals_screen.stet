@@ -24,7 +24,7 @@ view ApprovalsScreen(edit page: PageNumber = 1) at "/approvals" in Shell {
   }
   <Pager total={@counts.to_answer} page={edit @page}/>
   for request in @waiting {
-    <RequestCard request={request}><Answer request={request}/></RequestCard>
+    <RequestCard request={request} lists_others={true}><Answer request={request}/></RequestCard>
   }
 }
 
