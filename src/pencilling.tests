@@ -5,6 +5,7 @@ import server/scenarios { becomes_true, wait }
 import ../share/plan { Details }
 import ../share/work { with_nights, work_in }
 import ./assignments
+import ./fitting { enter_essay }
 import ./main { play }
 import ./placing { fill_in }
 import ./requests
@@ -169,5 +170,83 @@ test "a change to work on the calendar is listed in full, as an approval would s
     expect on_card(later, 2, ".also-waiting li") == ["Ann's “Essay” (153 min)"]
     later.click("Approve Essay")
     expect school.nights_of(id) == [50, 77, 77, 76]
+  })
+}
+
+test "an open editor keeps up as requests come and go, and a teacher's has no colleague's"
+    with test_tabs {
+  play(() => {
+    school = open_school()
+    (ann, cora) =
+      (school.ann.open_tab("/assignments/new"), school.cora.open_tab("/assignments/new"))
+    for tab in [ann, cora] { fill_in(tab, "Quiz", "English", 3, 9, 60) }
+    ask_for_mural(school)
+    wait(5s)
+    expect lines(cora) == ["Bo's “Mural” (210 min)"] and not ann.is_visible(heading)
+
+    (id, essay) = ask_for_essay(school)
+    wait(5s)
+    expect lines(cora) == ["Ann's “Essay” (140 min)", "Bo's “Mural” (210 min)"]
+    expect lines(ann) == ["Ann's “Essay” (140 min)"]
+
+    school.ann.send(Server.requests.withdraw(id, Seen.of(essay)))
+    wait(5s)
+    expect lines(cora) == ["Bo's “Mural” (210 min)"] and not ann.is_visible(heading)
+  })
+}
+
+test "the lines go by the start that was asked for, and then by title" with test_tabs {
+  play(() => {
+    school = open_school()
+    for (title, start) in [("Zoo", 2), ("ants", 2), ("Bees", 2), ("Acorns", 3), ("Yaks", 1)] {
+      _ = school.ask(school.ann, title, work_in(school.biology, start, 5, 300))
+    }
+
+    // They would all start today.
+    wait(24h * 2)
+    ann = school.ann.open_tab("/assignments/new")
+    fill_in(ann, "Quiz", "English", 3, 4, 10)
+    titles: [Str] = ["Yaks", "ants", "Bees", "Zoo", "Acorns"]
+    expect lines(ann) == titles.map(title => "Ann's “{title}” (150 min)")
+
+    // A teacher's own cards have a warning once their start has moved, but no list.
+    ann.click("Cancel")
+    expect ann.count(css("article .overloads")) == 4 and not ann.is_visible(heading)
+  })
+}
+
+test "a card lists requests from other pages, and one that arrives doesn't stop an approval"
+    with test_tabs {
+  play(() => {
+    school = open_school()
+    _ = ask_for_essay(school)
+    seen = Seen.of(first_waiting(school))
+    for _ in 0..11 { ask_for_mural(school) }
+    cora = school.cora.open_tab("/approvals")
+    expect cora.count(css("article")) == 10 and on_card(cora, 1, ".also-waiting li").size == 11
+    school.cora.send(Server.requests.approve(seen))
+    expect school.titles() == ["Essay"]
+  })
+}
+
+// The warning, the suggested dates, the days that fit and the chart.
+fn advice(tab: BrowserTab) -> List<Text> {
+  tab.texts(css(".verdict")) + tab.texts(css(".month .fits")) + tab.texts(css(".pile"))
+}
+
+test "a pencilled request changes no warning, suggested date, chart or fit" with test_tabs {
+  play(() => {
+    school = open_school()
+    (ann, _) = enter_essay(school)
+    before = advice(ann)
+    _ = school.ask(school.ann, "Epic", work_in(school.english, 1, 26, 1400))
+    expect becomes_true(5s, () => lines(ann) == ["Ann's “Epic” (400 min)"])
+    expect advice(ann) == before and ann.is_visible("Use Mar 15 – Mar 19")
+
+    wait(1s)
+    ann.click("Fit around other work")
+    expect lines(ann) == ["Ann's “Epic” (300 min)"]
+    ann.click("Put on the calendar")
+    expect school.first_week() == [[56, 60, 40, 55], [56, 0, 60, 55]]
   })
 }
