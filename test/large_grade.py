@@ -94,6 +94,10 @@ def fill_and_check():
     counts = dict(to_answer=REQUESTS - 2, declined=1, unapprovable=0, own=REQUESTS - 1)
     assert call("requests/counts") == counts
 
+    # The two that were answered are no longer pencilled in. The term's last night is the due date.
+    pencilled = call("requests/waitlist", term_id=term_id)["requests"]
+    assert [request["minutes"] for request in pencilled] == [[1] * NIGHTS + [0]] * (REQUESTS - 2)
+
 
 settings = dict(os.environ, ADMIN_EMAIL=LOGIN["email"], ADMIN_PASSWORD=LOGIN["password"])
 with open("server.log", "w") as log:
