@@ -143,7 +143,9 @@ pub fn expected_screens(model: Model, people: [Person]) -> Screens {
       screens.charts[(term_id, name)] = by_hand.dealt(term, group, model.works(term_id))
     }
 
-    for who in people { screens.waitlists[(who, term_id)] = model.waitlist(who, term_id) }
+    for who in people {
+      screens.waitlists[(who, term_id)] = model.waitlist(who, term_id)
+    }
   }
 
   for id, asked in model.asked {

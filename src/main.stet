@@ -14,6 +14,7 @@ import server/private_rows
 import server/saved_state
 import ./access
 import ./people
+import ./proofs/pencilling  // so that its claims are proved
 import ./routes
 import ./secrecy  // so that its claims are proved
 import ./state { database }

@@ -301,13 +301,18 @@ pub fn Model.waitlist(self, who: Person, term_id: Str) -> Waitlist {
     var approved = copy self
     if not approved.apply(:cora, :approve(@request(id) else never), "") { continue }
     work = approved.calendar.get(id)?.details.work else never
-    found.push((details.work.start, Pencilled {
-      id,
-      teacher: teacher.shown,
-      title: details.title,
-      subject_id: work.subject_id,
-      minutes: by_hand.shares(term, work),
-    }))
+    found.push(
+      (
+        details.work.start,
+        Pencilled {
+          id,
+          teacher: teacher.shown,
+          title: details.title,
+          subject_id: work.subject_id,
+          minutes: by_hand.shares(term, work),
+        },
+      )
+    )
   }
 
   found.sort_by(((start, it)) => (start, it.title.lower_ascii(), it.id[..]))

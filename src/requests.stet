@@ -83,17 +83,59 @@ export query waiting(
 
 // The term's requests that could be approved today. A teacher gets only their own, as everywhere.
 export query waitlist(user: User, db: State, now: Now, term_id: Text) -> Waitlist {
+  spec visible = access.visible_requests(db, user.id, user.role)
+  claim if succeeds {
+    db.terms.row(term_id) is some(saved)
+      and (result.nights == saved.term.nights() and result.today == terms.today(saved.term, now))
+  }
+
+  claim if succeeds {
+    every it in result.requests {
+      any opened in visible { is_pencilled_as(db, now, term_id, result.nights, opened, it) }
+    }
+  }
+
+  claim if succeeds {
+    every opened in visible {
+      if could_be_approved(db, now, term_id, opened) {
+        any it in result.requests { it.id == opened.id }
+      }
+    }
+  }
+
+  queue = access.visible_requests(db, user.id, user.role)
+    .sorted_by(it => place_in_list(it.request.details))
+  waitlist_of(db, now, term_id, queue)
+}
+
+fn place_in_list(asked: Details) -> (Date, Text) {
+  (asked.work.start, unicode.name_key(asked.title))
+}
+
+fn waitlist_of(db: State, now: Moment, term_id: Str, queue: [OpenRequest]) -> Waitlist {
+  spec listed = queue.filter(opened => could_be_approved(db, now, term_id, opened))
+  claim if succeeds {
+    result.requests.size == listed.size and every k, it in result.requests {
+      is_pencilled_as(db, now, term_id, result.nights, listed[k], it)
+    }
+  }
+
   term = terms.get(db, term_id)
   nights = term.nights()
-  requests = access.visible_requests(db, user.id, user.role)
-    .sorted_by(opened => place_in_list(opened.request.details))
-    .filter_map(opened => pencilled(db, now, term_id, nights, opened))
+  requests = queue.filter_map(opened => pencilled(db, now, term_id, nights, opened))
   Waitlist { today: terms.today(term, now), nights, requests }
 }
 
-fn place_in_list(asked: Details) -> (Date, Text) { (asked.work.start, unicode.name_key(asked.title)) }
+fn pencilled(
+  db: State,
+  now: Moment,
+  term_id: Str,
+  nights: [Date],
+  opened: OpenRequest,
+) -> Pencilled? {
+  claim (result is not none) == could_be_approved(db, now, term_id, opened)
+  claim if result is some(it) { is_pencilled_as(db, now, term_id, nights, opened, it) }
 
-fn pencilled(db: State, now: Moment, term_id: Str, nights: [Date], opened: OpenRequest) -> Pencilled? {
   OpenRequest { id, teacher_id, request } = opened
   if request.term_id != term_id or request.refusal is not none { return none }
   work = placing.as_approved(db, now, term_id, id, request.details.work) catch _ { return none }
@@ -104,6 +146,30 @@ fn pencilled(db: State, now: Moment, term_id: Str, nights: [Date], opened: OpenR
     subject_id: work.subject_id,
     minutes: work.spread(nights),
   }
+}
+
+spec fn could_be_approved(db: State, now: Moment, term_id: Str, opened: OpenRequest) -> Bool {
+  opaque
+
+  opened.request.term_id == term_id
+    and opened.request.refusal is none
+    and placing.as_approved(db, now, term_id, opened.id, opened.request.details.work) returns _
+}
+
+// Whether `it` is that request, with the minutes that `approve` would put on each of `nights`.
+spec fn is_pencilled_as(
+  db: State,
+  now: Moment,
+  term_id: Str,
+  nights: [Date],
+  opened: OpenRequest,
+  it: Pencilled,
+) -> Bool {
+  could_be_approved(db, now, term_id, opened)
+    and placing.as_approved(db, now, term_id, opened.id, opened.request.details.work) returns work
+    and (it.id == opened.id and it.teacher == account.name_of(db, opened.teacher_id))
+    and (it.title == opened.request.details.title and it.subject_id == work.subject_id)
+    and it.minutes == work.spread(nights)
 }
 
 // How many requests need this user's attention, and how many they've made.
@@ -142,6 +208,16 @@ export mutation approve(staff: Staff, edit db: State, edit tx: Tx, seen: Seen<Sh
     access.request_to_answer(old db, staff, asked.id).request.details == asked.details
       and (old db).terms.row(asked.term_id) is some(saved)
       and rules.is_as_asked(saved.term, terms.today(saved.term, tx.now), asked.details.work, work)
+  }
+
+  // It's the work that was pencilled in.
+  claim if succeeds {
+    could_be_approved(
+      old db,
+      tx.now,
+      asked.term_id,
+      access.request_to_answer(old db, staff, asked.id),
+    ) and placing.as_approved(old db, tx.now, asked.term_id, asked.id, asked.details.work) == work
   }
 
   claim if succeeds {

@@ -58,9 +58,9 @@ proof fn leaves_own_requests(before: State, after: State, user_id: Str) {
 }
 
 // A refusal can give a secret away too.
-type Outcome<T, E> = replied(T) | refused(E)
+pub type Outcome<T, E> = replied(T) | refused(E)
 
-fn outcome<T, E>(call: fn() -> T fails E) -> Outcome<T, E> {
+pub fn outcome<T, E>(call: fn() -> T fails E) -> Outcome<T, E> {
   :replied(call() catch refusal { return :refused(refusal) })
 }
 

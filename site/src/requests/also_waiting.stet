@@ -12,11 +12,14 @@ pub view AlsoWaiting(plan: Plan, id: Text?, work: Work?) {
 
   (some(waitlist), some(wanted)) = (@found, work) else return
   lines = waitlist.lines_for(@groups, id, wanted)
+
   if lines.is_empty() { return }
   <section class="also-waiting">
     <h4>"Also waiting for these nights"</h4>
     <ul>
-      for line in lines { <li>{words.whose_work(line.teacher, line.title, line.minutes)}</li> }
+      for line in lines {
+        <li>{words.whose_work(line.teacher, line.title, line.minutes)}</li>
+      }
     </ul>
   </section>
 }
