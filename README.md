@@ -1,6 +1,6 @@
 # Homework Pileup
 
-A term plan for one grade. The coordinator lists the combinations of subjects that students take, and sets a nightly homework limit. Teachers place their big assignments, and the app spreads the minutes over the school nights and charts each group's evenings. While choosing a due date, a teacher sees who would be overloaded and the nearest date that fits. They can also set single nights, or have the work fitted around the busy ones. Work that goes over the limit waits for the coordinator's approval. [NOTES.md](NOTES.md) has the rules and the open questions.
+A term plan for one grade. The coordinator lists the combinations of subjects that students take, and sets a nightly homework limit. Teachers place their big assignments, and the app spreads the minutes over the school nights and charts each group's evenings. While choosing a due date, a teacher sees who would be overloaded and the nearest date that fits. They can also set single nights, or have the work fitted around the busy ones. Work that goes over the limit waits for the coordinator's approval. The editor and Approvals list the requests that are waiting for the same nights, of which a teacher sees only their own. [NOTES.md](NOTES.md) has the rules and the open questions.
 
 ## Starting it
     ADMIN_EMAIL=you@example.com ADMIN_PASSWORD=… stet run --watch
@@ -23,6 +23,7 @@ Open http://127.0.0.1:8081, and sign in with those details as the first coordina
 - A request's start becomes today exactly when NOTES.md says, and nothing else about it changes but the nights that have gone. The days that are worked out for the editor's note are exactly the term's days on which it would have a night left, allowed dates and minutes that add up.
 - A suggested due date fits, no date that fits is nearer, a tie goes to the later, and one is suggested whenever one exists.
 - A suggested later start is the first school day from which the same subject, minutes and number of days fit, with the settings that it would keep, and one is found whenever one exists.
+- Of the requests that the page is sent, "Also waiting for these nights" has exactly those that share a night with the work, apart from its own, in the order that they came. Each line has that request's minutes on the shared nights.
 
 **Proved, for every change that the server can make,** and also checked on every save:
 - Saving an assignment never takes a group over the limit or further over it, unless a coordinator is approving a request that was waiting for just that work, and is then gone. Only the nights that have gone may differ, and a passed start, by becoming today. A change to the setup still can overload a group (see NOTES.md).
@@ -40,8 +41,10 @@ Open http://127.0.0.1:8081, and sign in with those details as the first coordina
 - A teacher's edit, withdrawal or removal is refused unless it comes with the latest reply to their request, if there is one.
 - An approval saves the work that the coordinator saw, with the start and the settings that they saw, and only while its overloads are those that they saw.
 - A removal takes off just the assignment that was seen, along with any request to change it.
-- A list of requests has ten at most.
-- Whether a colleague has a request, and what it says, makes no difference to what a teacher gets from the calendar, the editor, their own requests or the menu's counts, even in a refusal.
+- A page of requests has ten at most.
+- The requests that are sent to be pencilled in are exactly those of the term that the reader may see and that could be approved today. Each has its teacher, its title, and the nightly minutes of the work that an approval would save.
+- No request makes any difference to the plan, from which the page works out its charts, warnings, suggested dates and fits, or to the overloads that the server judges a save by.
+- Whether a colleague has a request, and what it says, makes no difference to what a teacher gets from the calendar, the editor, its list of what's also waiting, their own requests or the menu's counts, even in a refusal.
 
 **Where the proofs stop.** They cover calls that don't panic. They trust Stet's store and sign-in, and take "today" from a function that's only tested. They end at the values that the page is given, and don't cover what it draws. A query that's added later needs its own proof in src/secrecy.stet, and a mutation that replaces or removes a teacher's request has to call `access.check_reply_was_seen`.
 
@@ -52,7 +55,7 @@ Open http://127.0.0.1:8081, and sign in with those details as the first coordina
 - That a teacher's own work is found for an edit, that a rename keeps an approval, and that allowed approvals, refusals, withdrawals, removals and setup changes go through.
 - That fitting sets no more nights than it has to, that work fits once it loses the minutes that were too many, and what becomes of a setting on a holiday.
 - The wording of the editor's note, the other work that a warning names, and an assignment's pace.
-- That each request is on some page of its list, in the right order.
+- That each request is on some page of its list, in the right order, and the order of those that are also waiting.
 - The warning that a change to a term would overload a group, and that a group's form is sent the work of every term that hasn't ended.
 - That the lists of requests show a moved start whenever there is one, and the count in a teacher's menu.
 - That a teacher's request is found when its reply is checked, that each reply has its own id, and that the page sends back the reply that it shows.
@@ -63,11 +66,11 @@ Open http://127.0.0.1:8081, and sign in with those details as the first coordina
 src/long_runs.tests draws runs of 200 steps over about a month, and after each step compares the server with the plain model in src/model.tests. src/races.tests sends calls at the same moment, and checks that some order of them in that model explains the outcome.
 
 ## The code
-- share/ has the arithmetic, which both sides use. Read slots.stet, work.stet, load.stet, settling.stet, planner.stet and fitting.stet, in that order. Their longer lemmas are in share/proofs/.
-- src/ is the server. state.stet has the saved data, rules.stet what every change has to keep to, and access.stet who may do what. placing.stet judges work by the saved rows, and its lemmas are in src/proofs/. Most of its .tests files open the real page against the real server.
+- share/ has the arithmetic, which both sides use. Read slots.stet, work.stet, load.stet, settling.stet, planner.stet and fitting.stet, in that order. pencilling.stet finds the requests that want the same nights. Their longer lemmas are in share/proofs/.
+- src/ is the server. state.stet has the saved data, rules.stet what every change has to keep to, and access.stet who may do what. placing.stet judges work by the saved rows, and its lemmas are in src/proofs/, beside the proofs that pencilled requests count for nothing. Most of its .tests files open the real page against the real server.
 - site/ is the page, which starts in site/src/app.stet.
 
-The page uses Stet's look, data tables, dialogs, toasts, tabs, tooltips, comboboxes, page buttons and saved drafts. Stet has no part for charts, so those and the calendar of due dates are drawn here. The heat map isn't an extra/data_table, since it has a column for every night, has nothing to sort, and has to line up with the bar chart. Nor is an assignment's list of nights, which is one row of figures that wraps.
+The page uses Stet's look, data tables, dialogs, toasts, tabs, tooltips, comboboxes, page buttons and saved drafts. Stet has no part for charts, so those and the calendar of due dates are drawn here. The heat map isn't an extra/data_table, since it has a column for every night, has nothing to sort, and has to line up with the bar chart. Nor is an assignment's list of nights, which is one row of figures that wraps, nor what's also waiting, which is a list of phrases in a fixed order.
 
 ## Putting it online
 For a hosting service, run `stet release --verify --target x86_64-linux-gnu` and then `stet deploy docker`, which adds a Dockerfile and out/backup. Ship everything in out/, and give it these settings. `stet doc DEPLOY BACKUPS` has the rest.
