@@ -148,7 +148,7 @@ fn pencilled(
   }
 }
 
-spec fn could_be_approved(db: State, now: Moment, term_id: Str, opened: OpenRequest) -> Bool {
+pub spec fn could_be_approved(db: State, now: Moment, term_id: Str, opened: OpenRequest) -> Bool {
   opaque
 
   opened.request.term_id == term_id
@@ -208,16 +208,6 @@ export mutation approve(staff: Staff, edit db: State, edit tx: Tx, seen: Seen<Sh
     access.request_to_answer(old db, staff, asked.id).request.details == asked.details
       and (old db).terms.row(asked.term_id) is some(saved)
       and rules.is_as_asked(saved.term, terms.today(saved.term, tx.now), asked.details.work, work)
-  }
-
-  // It's the work that was pencilled in.
-  claim if succeeds {
-    could_be_approved(
-      old db,
-      tx.now,
-      asked.term_id,
-      access.request_to_answer(old db, staff, asked.id),
-    ) and placing.as_approved(old db, tx.now, asked.term_id, asked.id, asked.details.work) == work
   }
 
   claim if succeeds {

@@ -1,14 +1,34 @@
-// Proofs that a request counts for nothing while it's only pencilled in, even to someone who may
-// see it. Each makes a call, replaces all the requests, and makes the call again. Nothing runs
-// them.
-import server/backend { Now, User }
+// Proofs about pencilled requests that take more than one call. Nothing runs them.
+import calls { Seen }
+import server/backend { Now, Staff, Tx, User }
 import ../../share/work { Work }
+import ../access
 import ../calendar
 import ../placing
+import ../requests { ShownRequest }
 import ../secrecy { outcome }
 import ../state { State }
 
-// The page works out every chart, suggested date and fit, and the editor's warning, from the plan.
+// An approval saves just the work that `requests.waitlist` spreads for that request.
+pub fn approval_saves_the_pencilled_work(
+  edit db: State,
+  staff: Staff,
+  edit tx: Tx,
+  seen: Seen<ShownRequest>,
+) {
+  claim if succeeds {
+    opened = access.request_to_answer(old db, staff, seen.value.id)
+    (term_id, asked) = (opened.request.term_id, opened.request.details.work)
+    requests.could_be_approved(old db, tx.now, term_id, opened)
+      and db.assignments.row(opened.id)?.details.work
+        == placing.as_approved(old db, tx.now, term_id, opened.id, asked)
+  }
+
+  requests.approve(staff, edit db, edit tx, seen)
+}
+
+// Replacing all the requests leaves the plan as it was, even for someone who may see them. The page
+// works out every chart, suggested date and fit, and the editor's warning, from that.
 pub fn the_plan_ignores_requests(
   edit db: State,
   other: State,
