@@ -12,56 +12,66 @@ Open http://127.0.0.1:8081, and sign in with those details as the first coordina
     stet accept                       # records the saved types, after they change
 
 ## What's proved, and what's tested
+A night is *set* if its teacher chose its minutes, and has *gone* once it's before today. Its *room* is the most that an assignment could have there with no approval. A *request* asks to go over the limit, and a *reply* is a coordinator's reason for declining one.
+
 **Proved of the arithmetic, for every input:**
 - The school nights are exactly the term's dates that are on a ticked weekday and in no break, and likewise the school days.
-- An assignment that has a school night is spread so that its minutes add up exactly. None is negative, whatever is set and whichever nights the term has. A set night gets just what's set, unless the term has left no unset night for the rest. The unset nights differ by a minute at most, the earliest dates get the leftovers, and no other night gets any.
-- The load that's worked out for the heat map is, for each group and night, the sum of the term's work in that group's subjects.
-- Dates and set nights are accepted exactly when NOTES.md allows them, including those of work that has begun. A save keeps the settings from today on that are within its dates, and work that's on the calendar can always be renamed.
-- What fitting fills in needs no approval. It keeps the subject, the dates and the total, and each school night from today on either keeps its setting or is set to its room. Fitting is only refused if no sharing of the total over those nights has room, with no set night raised, and then at least as many minutes are too many as it says.
-- A warning names exactly the groups and nights that would end up over the term's limit and heavier than they are now, with their totals. For a change of subject, that's compared with the calendar without the assignment.
-- The nights that are worked out for a group's form are exactly those from today on that would be over the term's limit and heavier than now, with their totals.
-- A request's start becomes today exactly when NOTES.md says, and nothing else about it changes but the nights that have gone. The days that are worked out for the editor's note are exactly the term's days on which it would have a night left, allowed dates and minutes that add up.
-- A suggested due date fits, no date that fits is nearer, a tie goes to the later, and one is suggested whenever one exists.
-- A suggested later start is the first school day from which the same subject, minutes and number of days fit, with the settings that it would keep, and one is found whenever one exists.
-- Of the requests that the page is sent, "Also waiting for these nights" has exactly those that share a night with the work, apart from its own, in the order that they came. Each line has that request's minutes on the shared nights.
+- An assignment's nightly minutes add up exactly to its total. None is negative, and all fall on its own school nights. The unset nights differ by a minute at most, and the earliest get the leftovers.
+- A set night gets just what's set, unless a change to the term has left no unset night for the rest.
+- The heat map's figure for each group and night is the sum of the term's work in that group's subjects.
+- Dates and set nights are accepted exactly when NOTES.md allows them, including those of work that has begun. A save keeps the settings from today on that are within its dates.
+- Work on the calendar always passes the checks on its dates, its minutes and the limit if only its title changes. But while its teacher has a request to change it, an edit goes to that request, so the calendar keeps the old title.
+- What fitting fills in needs no approval. It keeps the subject, the dates and the total. Each school night from today on is either left as it was or set to its room.
+- Fitting is only refused if the total can't fit on those nights without raising a set night. The number of minutes that it then calls too many is never overstated.
+- A warning has exactly the groups and nights that would end up over the limit and heavier than they are now, with their totals. Work that changes subject is judged as new work.
+- A group's form warns of exactly the nights from today on that would be over the limit and heavier than now, with their totals.
+- A waiting request's start becomes today exactly when NOTES.md says. Nothing else about it changes, apart from the nights that have gone.
+- The editor's note about a late approval goes by exactly the term's days on which the request would still have a night left, allowed dates and minutes that add up.
+- A suggested due date fits, no date that fits is nearer, a tie goes to the later, and one is found whenever one exists.
+- A suggested later start is the first school day from which the same work fits in the same number of days, and one is found whenever one exists.
+- "Also waiting for these nights" has exactly those of the requests from the server that share a night with the work, apart from its own. Each line has that request's minutes on the shared nights, and the lines keep the server's order.
 
 **Proved, for every change that the server can make,** and also checked on every save:
-- Saving an assignment never takes a group over the limit or further over it, unless a coordinator is approving a request that was waiting for just that work, and is then gone. Only the nights that have gone may differ, and a passed start, by becoming today. A change to the setup still can overload a group (see NOTES.md).
-- Without such an approval, work that changes subject has no minutes on a night that's over the limit for a group that takes it.
-- No assignment or request is saved with a start in the past, unless it keeps begun work's start, its subject and the minutes of its nights that have gone. That goes by the time of the save, whatever time a mutation uses.
+- Saving an assignment never takes a group over the limit or further over it, unless a coordinator is approving a waiting request. A change to the setup still can overload a group (see NOTES.md).
+- An approval uses up its request, and saves just what was asked for, except that a passed start may become today and the nights that have gone may differ.
+- Without an approval, work that changes subject has no minutes on a night that's over the limit for a group that takes it.
+- No assignment or request is given a start in the past. Begun work may keep its start, if it also keeps its subject and the minutes of its nights that have gone.
 - No teacher's save and no approval adds minutes to a night that has gone. A change to a term still can.
 - No assignment's set minutes exceed its total.
-- Nobody moves or rewrites someone else's assignment, except by such an approval. Only its teacher or a coordinator removes one.
+- Nobody moves or rewrites someone else's assignment, except by approving their request. Only its teacher or a coordinator removes one.
 - Only a coordinator marks work as approved, declines a request, or changes the terms, limits, subjects and groups.
-- No assignment is left outside its term or with no school night, and no term or subject is removed while an assignment or a group uses it.
+- No assignment is left outside its term or with no school night, and no term or subject is removed while an assignment or a group uses it. A request doesn't hold up either removal.
 
-**Proved of today's queries and mutations:**
-- The plan that's sent to the page has the saved term, every group and each of the term's assignments. The planner that's made from it is the one that the server judges a save by, as long as the rows and the date haven't changed.
-- A new assignment is accepted exactly when its term and subject exist, its dates and set nights are allowed, and it either fits or has a reason. It's saved as it was entered, apart from the settings that NOTES.md has a save drop or add, on the calendar if it fits and otherwise as a request, and no other assignment changes. The same goes for an edit, once it's been found to be the teacher's own, not stale, and sent with the latest reply.
+**Proved of the calls that the server has now:**
+- The page is sent the saved term, every group and each of the term's assignments. From those it works out the same overloads and allowed dates as the server, as long as the data and the date haven't changed. Only the server refuses a removed subject, or a new setting on a holiday.
+- A new assignment is accepted exactly when its term and subject exist, its dates and set nights are allowed, and it either fits or has a reason. It goes on the calendar if it fits, and otherwise becomes a request.
+- It's saved as it was entered, apart from the settings that NOTES.md has a save drop or add, and no other assignment changes.
+- Both of those go for an edit too, if the work is the teacher's own, hasn't changed since they opened it, and has no reply that they haven't seen.
 - A teacher's edit, withdrawal or removal is refused unless it comes with the latest reply to their request, if there is one.
-- An approval saves the work that the coordinator saw, with the start and the settings that they saw, and only while its overloads are those that they saw.
+- An approval saves the work that the coordinator saw, and only while its overloads are those that they saw.
 - A removal takes off just the assignment that was seen, along with any request to change it.
 - A page of requests has ten at most.
-- The requests that are sent to be pencilled in are exactly those of the term that the reader may see and that could be approved today. Each has its teacher, its title, and the nightly minutes of the work that an approval would save.
-- No request makes any difference to the plan, from which the page works out its charts, warnings, suggested dates and fits, or to the overloads that the server judges a save by.
+- Of the requests that are found for a reader, the server sends "Also waiting for these nights" exactly those of the term that could be approved today. Each has its teacher, its title, and the nightly minutes that an approval would save. Finding them is only tested.
+- No request makes any difference to the data behind the page's charts, warnings, suggested dates and fits, or to whether a save needs approval.
 - Whether a colleague has a request, and what it says, makes no difference to what a teacher gets from the calendar, the editor, its list of what's also waiting, their own requests or the menu's counts, even in a refusal.
 
 **Where the proofs stop.** They cover calls that don't panic. They trust Stet's store and sign-in, and take "today" from a function that's only tested. They end at the values that the page is given, and don't cover what it draws. A query that's added later needs its own proof in src/secrecy.stet, and a mutation that replaces or removes a teacher's request has to call `access.check_reply_was_seen`.
 
-**Checked on every save, but not proved:** a request has the same teacher as its assignment, only a coordinator sets someone else's name, and nobody takes a name that's in use.
+**Checked on every save, but not proved:** a request has the same teacher as its assignment, only a coordinator sets someone else's name, and nobody takes a name that's in use. Some invisible characters get past that last check (see [REVIEWS.md](REVIEWS.md)).
 
 **Only tested:**
 - That today is the date in the term's time zone, and that terms don't overlap.
 - That a teacher's own work is found for an edit, that a rename keeps an approval, and that allowed approvals, refusals, withdrawals, removals and setup changes go through.
-- That fitting sets no more nights than it has to, that work fits once it loses the minutes that were too many, and what becomes of a setting on a holiday.
-- The wording of the editor's note, the other work that a warning names, and an assignment's pace.
-- That each request is on some page of its list, in the right order, and the order of those that are also waiting.
+- That fitting sets no more nights than it has to, and what becomes of a setting on a holiday.
+- That work can be fitted once it loses the minutes that were too many, as long as its set nights are within the new total.
+- The wording of the editor's note, the other work that a warning names, and a spread's summary, such as "4 nights of 25–26 min".
+- That every request that a reader may see is found, that each is on some page of its list, and the order of those lists and of "Also waiting for these nights".
 - The warning that a change to a term would overload a group, and that a group's form is sent the work of every term that hasn't ended.
 - That the lists of requests show a moved start whenever there is one, and the count in a teacher's menu.
 - That a teacher's request is found when its reply is checked, that each reply has its own id, and that the page sends back the reply that it shows.
-- That no mutation gives a request away.
-- Everything on the page, including which plan and assignment it hands to the planner, and the totals of the stacked bars, which it adds up itself.
-- Races, stale screens, lost replies and restarts.
+- That no call which saves something reveals a colleague's request.
+- Everything on the page, including which term and assignment it hands to the proved arithmetic, and the totals of the stacked bars, which it adds up itself.
+- Races, stale screens, answers that the network loses, and restarts.
 
 src/long_runs.tests draws runs of 200 steps over about a month, and after each step compares the server with the plain model in src/model.tests. src/races.tests sends calls at the same moment, and checks that some order of them in that model explains the outcome.
 
