@@ -39,3 +39,31 @@ The first four follow NOTES.md, but could hurt.
 
 ### What's called proved
 README.md said that the requests sent for "Also waiting" are proved to be exactly those that the reader may see. In a scratch copy I hid every colleague's request from coordinators, and `stet prove` still passed, though the tests failed. README.md now says that finding them is only tested. Its sentences on renaming, on minutes too many, and on the page agreeing with the server are corrected too, for the cases above.
+
+## 2027-01-08, at a352239
+
+This looks where the review above didn't, with the same school and the same Essay. No code has changed since, so its four bugs still stand.
+
+**Tried in scenes:** one teacher on two devices, two people on one device, two coordinators editing one term or group, drafts for another term or for removed work, a demotion with Approvals open, a reply that arrives behind "Withdraw?", odd time zones, addresses and night minutes, and ADMIN_EMAIL set to a member's address. I also renamed, fitted and took suggested dates in 162 mixes of begun work, set nights and holidays, and each saved what the editor showed. **On the built server:** an upgrade from the data of 6968562, 60 races of two coordinators demoting each other, invitations that were sent again or disabled, a mail relay that's down over a restart, and data files cut short. **In Chromium:** a phone's width, and fitting nine months of work for 8 groups. I didn't try README.md's release, Docker or backup steps.
+
+I found no wrong sum, unapproved overload or leaked request, and lost no saved assignment.
+
+### Bugs, worst first
+1. **An abandoned reason silently replaces a newer one that was sent from another device.**
+   - Input: Essay is waiting. At school, Ann presses Change, types the reason "Because the", and goes to Calendar. At home, she changes the reason to "The board moved the deadline", and sends it. Back at school, she presses Change, makes it 270 minutes, and presses "Ask for approval".
+   - Right: the reason that she sent stays, or she's asked which to keep. The title does ask in the same case, with "This changed to … while you were editing".
+   - Seen: her list shows the new reason, but the form has "Because the", with no word that it's an old draft or that the reason has changed. The save goes through, Cora gets "Because the", and the reason that was sent is gone.
+   - A reason also outlasts Discard. Ann fills in a new assignment with a reason, reloads, and presses Discard. The next one that needs approval has that reason filled in.
+2. **The editor promises a late approval on days when there can't be one.**
+   - Input: Ann enters 280 minutes of English from March 8, due March 15. Its last night is March 9, because of the break. She asks for approval, and Cora looks on March 10.
+   - Right: the note says that it can't be approved after March 9. NOTES.md has the editor say "on which days one couldn't be given", and it does say so if the start is March 9.
+   - Seen: the whole note is "If it's approved after Mon, Mar 8, it will start on the day of the approval, with the same due date and total." On March 10, five days before it's due, the card says "Can't be approved". The note for work from March 1, due March 8, likewise gives no last day, though that's March 4.
+
+### For the owner to decide
+- **A suggested later start wipes the nights that students have done, and the editor doesn't say so.** Essay is on the calendar with 200 minutes. On March 3, Bo adds 20 of Biology from March 3, due March 5, and 120 of Art from March 8, due March 15. Ann raises hers to 210, and the only suggestion is "Use Mar 15 – Mar 19". That's saved at once as 53, 53, 52, 52. The 100 minutes of March 1 and 2 leave the chart, and are set again.
+- **A card in Approvals doesn't name the work that it would replace.** Ann has Essay on the calendar with 200 minutes, and asks to make it "Mural", 280 of Art. The card says "On the calendar now: 200 min from Mon, Mar 1, due Fri, Mar 5", and neither "Essay" nor "English" is on the screen. Approving it takes Essay off the calendar.
+- **Lapsed requests bury the ones that can still be answered.** Ann has ten requests from March 1, due March 2. On March 3, Bo asks for that night. Cora's menu counts 11, and her first page has only the ten that can't be approved. She can only clear them by declining each with a reason.
+- **A break in the wrong year is saved, and looks right.** Cora enters the field trip as March 10 to 12 of 2026. The calendar's heading still says "Field trip: Mar 10 – Mar 12", but March 10 and 11 are now homework nights.
+- **Disabling someone leaves what they began.** A disabled coordinator's invitation still works, so one that they sent to a second address of their own makes them a coordinator again. It does show under People. A disabled teacher's request stays in Approvals, with no sign that they've left.
+- **A card can leave out the set nights that were asked for.** Ann asks for Essay with March 1 set to 220. On March 2, Cora sees "Asked for: 280 min from Mon, Mar 1" and a chart of 94, 93, 93, but not that Ann wanted only 20 on each of those nights.
+- **The term's form can say "You can still save it" of a change that's then refused.** Ann has 240 of Art from March 15, due March 19, and Bo has a quiz whose only night is March 16. Cora moves the break to March 16.
