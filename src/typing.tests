@@ -9,7 +9,7 @@ import ./school { open_school }
 
 with scenarios
 
-const reason_field = "Or tell the coordinator why it can't move"
+pub const reason_field = "Or tell the coordinator why it can't move"
 
 test "a teacher's reason is still there after they retype the minutes" with test_tabs {
   play(() => {
