@@ -1,8 +1,10 @@
 // A reason belongs to the one unfinished assignment that it was typed beside.
-import test_tabs { BrowserTab, css }
+import test_tabs { BrowserTab, TabStorageArea, css }
 import server/scenarios { wait }
+import ./account { sign_in_by_form }
 import ./main { play }
 import ./placing { fill_in }
+import ./requests
 import ./school { ask_for_essay, first_waiting, open_school }
 import ./typing { reason_field }
 
@@ -82,5 +84,150 @@ test "two new assignments in two tabs each have their own reason" with test_tabs
     for tab in [first, second] { tab.reload() }
     expect first.value("Title") == "Project" and first.value(reason_field) == "The board"
     expect second.value("Title") == "Poems" and second.value(reason_field) == "The poet"
+  })
+}
+
+// ## Drawn comings and goings
+
+// One of two tabs, or of two devices.
+type Side = Int where 0 <= it <= 1
+
+// Presses a button of the draft whose message shows these words, and says whether there was one.
+fn press_on_draft(tab: BrowserTab, words: Str, label: Str) -> Bool {
+  messages = tab.texts(css(".draft"))
+  at = messages.find_where(it => it.contains(words) and it.contains(label)) else return false
+  tab.click(css(".draft:nth-child({at + 1}) button", text: label))
+  true
+}
+
+type Errand = retype | reload | reopen | sleep | take_up | discard | cancel | ask | sign_out
+type Errands = List<(Side, Errand)> where it.size <= 10
+
+test "each new assignment has just the reason that was typed beside it" (errands: Errands)
+    with test_tabs {
+  set_time_limit(5m)
+  play(() => {
+    (school, address) = (open_school(), "/assignments/new")
+    var tabs = [school.ann.open_tab(address), school.ann.open_tab(address)]
+    var unfinished = Map<Text, Text>()  // Their reasons, by title.
+    opening: List<(Side, Errand)> = [(0, :retype), (1, :retype)]
+    for step, (side, errand) in opening + errands {
+      (tab, title) = (copy tabs[side], tabs[side].value("Title"))
+      match errand {
+        :retype => {
+          typed_for: Text = if title.is_empty() { "Work {step}." } else { title }
+          if title.is_empty() { fill_in(tab, typed_for, "English", 22, 23, 90) }
+          tab.type(reason_field, "Reason {step}")
+          unfinished[typed_for] = "Reason {step}"
+        }
+        :reload => tab.reload()
+        :reopen | :sleep => {
+          tab.close()
+          if errand is :sleep { wait(24h) }
+          tabs[side] = school.ann.open_tab(address)
+        }
+        :take_up => _ = press_on_draft(tab, "Work", "Continue here")
+        :discard => if unfinished.keys().first_where(it => it != title) is some(other)
+            and press_on_draft(tab, other, "Discard") {
+          _ = unfinished.swap_remove(other)
+        }
+        :cancel | :ask => if unfinished.get(title) is some(reason) and not reason.is_empty() {
+          tab.click(if errand is :ask { "Ask for approval" } else { "Cancel" })
+          asked = school.ann.send(Server.requests.mine()).filter(it => it.details.title == title)
+          expect asked.all(it => it.reason == reason) and asked.is_empty() == (errand is :cancel)
+          _ = unfinished.swap_remove(title)
+          tab.click("New assignment")
+        }
+        :sign_out => {
+          tab.click("Sign out")
+          sign_in_by_form(tab, "ann", "a-password")
+          for each_tab in tabs { each_tab.visit(address) }
+          for key in unfinished.keys() { unfinished[key] = "" }
+          expect not stored_text(tab).contains("Reason ")
+        }
+      }
+
+      wait(1m)
+      for each_tab in tabs {
+        shown = each_tab.value("Title")
+        expect shown.is_empty() or each_tab.value(reason_field) == unfinished.get(shown)
+      }
+    }
+
+    for title, reason in unfinished {
+      if tabs[1].value("Title") == title { continue }
+      _ = press_on_draft(tabs[0], title, "Continue here")
+      expect tabs[0].value("Title") == title and tabs[0].value(reason_field) == reason
+    }
+
+    // The device keeps no reason whose assignment has gone.
+    kept = stored_text(tabs[0]).split_text("Reason ").list().size - 1
+    expect kept == unfinished.count((_, reason) => not reason.is_empty())
+  })
+}
+
+fn stored_text(tab: BrowserTab) -> Text {
+  areas: [TabStorageArea] = [:local, :session, :device, :tab, :unsent]
+  areas.flat_map(area => tab.stored_keys(area).filter_map(key => tab.stored(area, key))).join(" ")
+}
+
+type Move = retype | reload | keep_mine | use_theirs | ask | ask_slowly
+type Moves = List<(Side, Move)> where it.size <= 10
+
+// What a device has typed, and the saved reason that it was last typed over or chosen over.
+data Typing { text: Text, over: Text }
+
+test "a reason only replaces one that its teacher has seen" (moves: Moves) with test_tabs {
+  set_time_limit(5m)
+  play(() => {
+    school = open_school()
+    address = "/assignments/{ask_for_essay(school).0}/edit"
+    tabs = [school.ann.open_tab(address), school.ann.open_tab(address, browser: "home")]
+    var saved = copy first_waiting(school).reason, typed = Map<Int, Typing>()
+    opening: List<(Side, Move)> = [(0, :retype), (1, :retype)]
+    for step, (side, move) in opening + moves {
+      tab = tabs[side]
+      has_clash = typed.get(side) is some(own) and own.over != saved
+      match move {
+        :retype => {
+          tab.type(reason_field, "Reason {step}")
+          typed[side] = Typing { text: "Reason {step}", over: typed.get(side)?.over else saved }
+        }
+        :reload => tab.reload()
+        :keep_mine => if has_clash and edit typed.get(side) is some(own) {
+          tab.click("Keep mine")
+          own.over = saved
+        }
+        :use_theirs => if has_clash {
+          tab.click("Use theirs")
+          _ = typed.swap_remove(side)
+        }
+        :ask => {
+          tab.click("Ask for approval")
+          if not has_clash and typed.swap_remove(side) is some(own) { saved = own.text }
+        }
+
+        // Another reason is saved while this one is on its way.
+        :ask_slowly => {
+          phone = school.ann.open_tab(address, browser: "phone")
+          phone.type(reason_field, "Reason {step}")
+          tab.set_network(:late_request(2s))
+          tab.click("Ask for approval")
+          phone.click("Ask for approval")
+          phone.close()
+          saved = "Reason {step}"
+        }
+      }
+
+      wait(10s)
+      tab.set_network(:ok)
+      expect first_waiting(school).reason == saved
+      if tab.address() != address { tab.click("Change Essay") }
+      for i, each_tab in tabs {
+        expect each_tab.value(reason_field) == (typed.get(i)?.text else saved)
+        expect each_tab.screen().contains("This changed to “{saved}”")
+          == (typed.get(i) is some(own) and own.over != saved)
+      }
+    }
   })
 }
