@@ -11,7 +11,7 @@ import ./calendar
 import ./main { play }
 import ./people { invited }
 import ./requests
-import ./school { moving, open_school }
+import ./school { edit_of, moving, open_school }
 import ./terms
 
 // This finds each export by itself, and fails if a teacher can change what's another's, see what
@@ -71,7 +71,7 @@ test "a colleague can't tell that a teacher has asked to change work that's on t
     id = school.assign(school.ann, essay.title, essay.work)
     rushed = Details { title: "Epic", work: work_in(school.english, 1, 2, 100) }
     _ = worlds.secretly(owner: school.ann, outsiders: [school.bo], () => {
-      school.ann.post_call(Server.assignments.update(id, Edit.of(essay, rushed), "Please"))
+      school.ann.post_call(Server.assignments.update(id, edit_of(essay, rushed), "Please"))
     })
 
     // Bo guesses both what's on the calendar and what was asked for.
@@ -100,7 +100,7 @@ fn set_up_users(name: Str) -> Customer {
   plan = teacher.send(Server.calendar.plan(none)) else panic("the school has a term")
   for (title, minutes) in [("{name}'s sketch", 10), ("{name}'s mural", 900)] {
     details = Details { title, work: work_in(plan.subjects[0].id, 15, 19, minutes) }
-    _ = teacher.send(Server.assignments.add(plan.term_id, details, "{name} has a reason"))
+    _ = teacher.send(Server.assignments.add(plan.term_id, details.entries(), "{name} has a reason"))
   }
 
   Customer {

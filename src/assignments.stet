@@ -5,7 +5,7 @@ import time { Date }
 import server/backend { Now, Tx, User }
 import server/private_rows { Private }
 import ../share/load { Overload }
-import ../share/plan { Details, Plan, Remark, ShownReply }
+import ../share/plan { Details, Entries, Plan, Remark, ShownReply }
 import ../share/work { SetNight }
 import ./access
 import ./calendar
@@ -45,10 +45,10 @@ export mutation add(
   edit db: State,
   edit tx: Tx,
   term_id: Text,
-  details: Details,
+  details: Entries,
   reason: Remark?,
 ) -> Text {
-  spec entered = SavedAssignment { teacher_id: user.id, term_id, details }
+  spec entered = SavedAssignment { teacher_id: user.id, term_id, details: details.details() }
   claim if succeeds { (old db).assignments.row(result) is none }
   claim if succeeds {
     as_saved(old db, tx.now, result, [], entered) is some(wanted)
@@ -67,7 +67,12 @@ export mutation add(
   id = tx.new_id()
   if db.assignments.has(id) or db.requests.has(id) { panic("a new id is never in use") }
   work = placing.as_saved(db, tx.now, term_id, id, [], details.work)
-  saved = SavedAssignment { teacher_id: user.id, term_id, details: Details { ..details, work } }
+  saved = SavedAssignment {
+    teacher_id: user.id,
+    term_id,
+    details: Details { title: details.title, work },
+  }
+
   place(edit db, tx.now, id, saved, reason)
   id
 }
@@ -77,19 +82,34 @@ export mutation update(
   edit db: State,
   edit tx: Tx,
   id: Text,
-  change: Edit<Details>,
+  change: Edit<Entries>,
   reason: Remark?,
   seen_reply: ShownReply? = none,
-) -> Details {
+  seen_reason: Text = "",
+) -> Entries {
   claim if succeeds { not access.has_unseen_reply(old db, user, id, seen_reply) }
+
+  // A saved reason only gives way to another if it was on the screen.
+  claim if succeeds
+      and access.own_request(old db, user, id) is some(was)
+      and access.own_request(db, user, id) is some(left) {
+    left.reason == was.reason or seen_reason == was.reason
+  }
+
   claim if access.own_version(old db, user, id) returns was
-      and change.over(was.details) returns typed {
-    entered = SavedAssignment { teacher_id: user.id, term_id: was.term_id, details: typed }
+      and change.over(was.details.entries()) returns typed {
+    entered = SavedAssignment {
+      teacher_id: user.id,
+      term_id: was.term_id,
+      details: typed.details(),
+    }
+
     has_read = not access.has_unseen_reply(old db, user, id, seen_reply)
+      and not replaces_unseen_reason(access.own_request(old db, user, id), reason, seen_reason)
     if as_saved(old db, tx.now, id, was.details.work.set_nights, entered) is some(wanted) {
       succeeds == (has_read and is_acceptable(old db, tx.now, id, wanted, reason))
         and if succeeds {
-          result == wanted.details and is_saved_as_entered(old db, db, id, wanted, reason)
+          result.details() == wanted.details and is_saved_as_entered(old db, db, id, wanted, reason)
         }
     } else {
       fails
@@ -97,12 +117,22 @@ export mutation update(
   }
 
   saved = access.own_version(db, user, id)
-  typed = change.over(saved.details)
+  typed = change.over(saved.details.entries())
   access.check_reply_was_seen(db, user, id, seen_reply)
+  if replaces_unseen_reason(access.own_request(db, user, id), reason, seen_reason) {
+    fail calls.invalid("The saved reason has changed. Check which one you want, and try again.")
+  }
+
   work = placing.as_saved(db, tx.now, saved.term_id, id, saved.details.work.set_nights, typed.work)
-  details = Details { ..typed, work }
+  details = Details { title: typed.title, work }
   place(edit db, tx.now, id, SavedAssignment { ..saved, details }, reason)
-  details
+  details.entries()
+}
+
+// `seen` is the saved reason that `reason` was typed over, or chosen over.
+fn replaces_unseen_reason(request: Request?, reason: Remark?, seen: Str) -> Bool {
+  (some(saved), some(given)) = (request?.reason, reason) else return false
+  saved != given and saved != seen
 }
 
 export mutation remove(

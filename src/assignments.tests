@@ -8,7 +8,7 @@ import ../share/work { work_in }
 import ./calendar
 import ./main { play }
 import ./races { Lag }
-import ./school { busy_school, moving, open_school }
+import ./school { busy_school, edit_of, moving, open_school }
 import ./state { is_allowed_at, noon, sample_state, set_by }
 import ./subjects
 import ./terms
@@ -33,7 +33,7 @@ test "only its teacher moves an assignment, though a coordinator may remove it" 
     moved = school.ann.send(move)
     expect school.assignments()[0].details.work.due == march(9)
     expect school.cora.send(removal) fails e and e.code == "changed_elsewhere"
-    school.cora.send(Server.assignments.remove(id, Seen.of(moved)))
+    school.cora.send(Server.assignments.remove(id, Seen.of(moved.details())))
     expect school.titles().is_empty()
   })
 }
@@ -60,7 +60,7 @@ test "six saves race for a night that has room for two" (lags: [Lag; 6]) {
       teachers = [school.ann, school.bo, school.cora]
       replies = tasks.map_index(6, i => {
         wait(1ms * lags[i])
-        teachers[i % 3].post_call(Server.assignments.add(school.term_id, quiz, none))
+        teachers[i % 3].post_call(Server.assignments.add(school.term_id, quiz.entries(), none))
       })
 
       expect replies.count(reply => reply.status() == 200) == 2 and school.titles().size == 2
@@ -102,7 +102,7 @@ test "an assignment can't be moved into the past, with a reason or without" {
 
     backdated = Details { ..quiz, work: work_in(school.english, 1, 9, each(60, 600)) }
     reason: Remark? = each(none, some("Please"))
-    expect school.ann.send(Server.assignments.update(id, Edit.of(quiz, backdated), reason)) fails e
+    expect school.ann.send(Server.assignments.update(id, edit_of(quiz, backdated), reason)) fails e
       and e.message == "That start date has already passed."
     expect school.assignments().map(it => it.details) == [quiz]
   })

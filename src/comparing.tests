@@ -10,25 +10,33 @@ import ./calendar
 import ./groups
 import ./model { Call, Entry, Model, Person }
 import ./requests { Counts, ShownRequest }
+import ./school { edit_of }
 import ./subjects
 import ./terms
 
 pub fn post(client: TestClient, call: Call) -> Reply {
   reply = match call {
     :add(term_id, details, reason) =>
-      client.post_call(Server.assignments.add(term_id, details, reason))
+      client.post_call(Server.assignments.add(term_id, details.entries(), reason))
     :update(id, was, details, reason, has_read) => {
-      seen_reply = reply_on_screen(client, id, has_read)
+      shown = request_on_screen(client, id, has_read)
+      (seen_reply, seen_reason) = (shown?.refusal, shown?.reason else "")
       client.post_call(
-        Server.assignments.update(id, Edit.of(was, details), reason, seen_reply: seen_reply)
+        Server.assignments.update(
+          id,
+          edit_of(was, details),
+          reason,
+          seen_reply: seen_reply,
+          seen_reason: seen_reason,
+        )
       )
     }
     :remove(id, seen, has_read) => {
-      seen_reply = reply_on_screen(client, id, has_read)
+      seen_reply = request_on_screen(client, id, has_read)?.refusal
       client.post_call(Server.assignments.remove(id, Seen.of(seen), seen_reply: seen_reply))
     }
     :withdraw(id, seen, has_read) => {
-      seen_reply = reply_on_screen(client, id, has_read)
+      seen_reply = request_on_screen(client, id, has_read)?.refusal
       client.post_call(Server.requests.withdraw(id, Seen.of(seen), seen_reply: seen_reply))
     }
     :approve(seen) => client.post_call(Server.requests.approve(Seen.of(seen)))
@@ -46,9 +54,9 @@ pub fn post(client: TestClient, call: Call) -> Reply {
   reply
 }
 
-fn reply_on_screen(client: TestClient, id: Str, has_read: Bool) -> ShownReply? {
+fn request_on_screen(client: TestClient, id: Str, has_read: Bool) -> ShownRequest? {
   if not has_read { return none }
-  all_pages(page => client.send(Server.requests.mine(page))).first_where(it => it.id == id)?.refusal
+  all_pages(page => client.send(Server.requests.mine(page))).first_where(it => it.id == id)
 }
 
 // Makes the call in the model too, and returns whether both accepted it or both refused it.

@@ -118,7 +118,7 @@ test "the warning has each night to come that a group's form takes over a limit,
     term_ids = [school.term_id, school.cora.send(Server.terms.add(next))]
     for subject_id in [school.art, school.biology] {
       details = Details { title: "Project", work: work_in(subject_id, 29, 31, 45) }
-      _ = school.bo.send(Server.assignments.add(term_ids[1], details, none))
+      _ = school.bo.send(Server.assignments.add(term_ids[1], details.entries(), none))
     }
 
     wait(24h * days_later)

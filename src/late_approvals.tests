@@ -9,7 +9,7 @@ import ./assignments
 import ./main { play }
 import ./placing { fill_in }
 import ./requests
-import ./school { School, ask_for_essay, first_waiting, open_school }
+import ./school { School, ask_for_essay, edit_of, first_waiting, open_school }
 
 with scenarios
 
@@ -77,7 +77,7 @@ fn ask_for_more_time(school: School, due: Int, minutes: Int) -> Text {
   _ = school.assign(school.bo, "Sketch", work_in(school.art, 8, 9, 60))
   wait(24h)
   longer = Details { ..reading, work: work_in(school.english, 1, 9, minutes) }
-  _ = school.ann.send(Server.assignments.update(id, Edit.of(reading, longer), "Please"))
+  _ = school.ann.send(Server.assignments.update(id, edit_of(reading, longer), "Please"))
   id
 }
 
@@ -162,7 +162,7 @@ test "and any earlier days on which they wouldn't" with test_tabs {
     was = Details { title: "Essay", work: work_in(school.english, 1, 2, 60) }
     id = school.assign(school.ann, was.title, was.work)
     asked = Details { ..was, work: with_nights(work_in(school.english, 1, 5, 100), [(3, 70)]) }
-    _ = school.ann.send(Server.assignments.update(id, Edit.of(was, asked), "Please"))
+    _ = school.ann.send(Server.assignments.update(id, edit_of(was, asked), "Please"))
     tab = school.ann.open_tab("/assignments/{id}/edit")
     expect tab.has_text(css("#late-approval"), "wouldn't add up for an approval on Mar 2 – Mar 3.")
     tab.close()

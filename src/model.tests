@@ -17,7 +17,7 @@ pub table Person | shown: Str {
 }
 
 // `was` and `seen` are what the caller's screen showed, which may be out of date. `has_read` says
-// whether it showed the latest reply.
+// whether it showed the latest reply and reason.
 pub type Call =
   | add(term_id: Text, details: Details, reason: Remark?)
   | update(id: Text, was: Details, details: Details, reason: Remark?, has_read: Bool)
@@ -51,6 +51,8 @@ pub fn Model.apply(edit self, who: Person, call: Call, new_id: Str) -> Bool {
       return @place(new_id, [], Entry { teacher: who, term_id, details }, reason)
     :update(id, _, _, _, false) | :remove(id, _, false) | :withdraw(id, _, false)
       if @has_reply_for(who, id) => return false
+    :update(id, _, _, some(reason), false)
+      if @asked.get(id) is some(asked) and asked.reason != reason => return false
     :update(id, was, details, reason, _) => {
       latest = @latest(id) else return false
       if latest.teacher != who or latest.details != was { return false }

@@ -9,7 +9,7 @@ import ./fitting { enter_essay }
 import ./main { play }
 import ./placing { fill_in }
 import ./requests
-import ./school { School, ask_for_essay, first_waiting, open_school }
+import ./school { School, ask_for_essay, edit_of, first_waiting, open_school }
 
 with scenarios
 
@@ -154,7 +154,7 @@ test "a change to work on the calendar is listed in full, as an approval would s
     essay = Details { title: "Essay", work: work_in(school.english, 1, 5, 200) }
     id = school.assign(school.ann, essay.title, essay.work)
     raised = Details { ..essay, work: work_in(school.english, 1, 5, 280) }
-    _ = school.ann.send(Server.assignments.update(id, Edit.of(essay, raised), "It has grown."))
+    _ = school.ann.send(Server.assignments.update(id, edit_of(essay, raised), "It has grown."))
     ask_for_mural(school)
     cora = school.cora.open_tab("/approvals")
     expect on_card(cora, 2, ".also-waiting li") == ["Ann's “Essay” (140 min)"]

@@ -7,7 +7,7 @@ import ../share/work { work_in }
 import ./assignments
 import ./main { play }
 import ./requests
-import ./school { School, ask_for_essay, first_waiting, open_school }
+import ./school { School, ask_for_essay, edit_of, first_waiting, open_school }
 
 with scenarios
 
@@ -67,7 +67,7 @@ test "whatever a teacher does, a reply goes only once it has been on their scree
     placed = Details { title: "Epic", work: work_in(school.english, 2, 3, 10) }
     id = school.assign(school.ann, placed.title, placed.work)
     epic = Details { ..placed, work: work_in(school.english, 2, 3, 90) }
-    _ = school.ann.send(Server.assignments.update(id, Edit.of(placed, epic), "Please"))
+    _ = school.ann.send(Server.assignments.update(id, edit_of(placed, epic), "Please"))
     if earlier is some(reply) { decline_first(school, reply) }
 
     editor = "/assignments/{id}/edit"
@@ -81,7 +81,7 @@ test "whatever a teacher does, a reply goes only once it has been on their scree
     // She answers the earlier reply from another device.
     if school.ann.send(Server.assignments.open(id)).refusal is some(reply) {
       _ = school.ann.send(
-        Server.assignments.update(id, Edit.of(epic, epic), "Please", seen_reply: reply)
+        Server.assignments.update(id, edit_of(epic, epic), "Please", seen_reply: reply)
       )
     }
 

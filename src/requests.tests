@@ -10,7 +10,7 @@ import ./assignments
 import ./main { play }
 import ./placing { fill_in }
 import ./races { Lag }
-import ./school { ask_for_essay, busy_school, first_waiting, moving, open_school }
+import ./school { ask_for_essay, busy_school, edit_of, first_waiting, moving, open_school }
 import ./terms
 
 with scenarios
@@ -68,7 +68,7 @@ test "an approval lasts through a new title, but can't be stretched to other wor
     school.cora.send(Server.requests.approve(Seen.of(request)))
 
     saga = Details { ..request.details, title: "Saga" }
-    _ = school.ann.send(Server.assignments.update(id, Edit.of(request.details, saga), none))
+    _ = school.ann.send(Server.assignments.update(id, edit_of(request.details, saga), none))
     expect school.assignments()[0].approver == "Coordinator"
     expect school.ann.send(moving(id, saga, work_in(school.english, 2, 3, 91))) fails _
     expect school.ann.send(moving(id, saga, work_in(school.english, 3, 4, 90))) fails _
@@ -83,7 +83,7 @@ test "approved work can be cut at once, and can change subject at once if it the
     (id, essay) = ask_for_essay(school)
     school.cora.send(Server.requests.approve(Seen.of(first_waiting(school))))
 
-    shorter = school.ann.send(moving(id, essay, work_in(school.english, 1, 5, 260)))
+    shorter = school.ann.send(moving(id, essay, work_in(school.english, 1, 5, 260))).details()
     expect school.first_week() == [[65, 65, 65, 65], [65, 65, 65, 65]]
     _ = school.ann.send(moving(id, shorter, work_in(school.art, 1, 5, 240)))
     expect school.first_week() == [[60, 60, 60, 60], [0, 0, 0, 0]]
@@ -128,7 +128,7 @@ test "a request goes when its assignment or its term does" {
     id = school.assign(school.ann, "Epic", work_in(school.english, 2, 4, 90))
     epic = school.assignments()[0].details
     rushed = Details { ..epic, work: work_in(school.english, 2, 3, 90) }
-    _ = school.ann.send(Server.assignments.update(id, Edit.of(epic, rushed), "Please"))
+    _ = school.ann.send(Server.assignments.update(id, edit_of(epic, rushed), "Please"))
     school.cora.send(Server.assignments.remove(id, Seen.of(epic)))
     expect school.ann.send(Server.requests.mine()).is_empty()
 
@@ -253,7 +253,10 @@ test "every screen from which a reply can be erased shows it, for as long as it 
     // With 60 minutes the request changes work that's on the calendar, and with 61 it's for new
     // work.
     id = school.ask(school.ann, draft.title, draft.work)
-    _ = school.ann.send(Server.assignments.update(id, Edit.of(draft, epic), "Please"))
+    seen_reason = copy school.ann.send(Server.assignments.open(id)).reason
+    _ = school.ann.send(
+      Server.assignments.update(id, edit_of(draft, epic), "Please", seen_reason: seen_reason)
+    )
     ann = school.ann.open_tab("/assignments")
     if each(false, true) { ann.click("Change Epic") }
 
@@ -263,7 +266,13 @@ test "every screen from which a reply can be erased shows it, for as long as it 
 
     reply = school.ann.send(Server.assignments.open(id)).refusal
     _ = school.ann.send(
-      Server.assignments.update(id, Edit.of(epic, epic), "Pretty please", seen_reply: reply)
+      Server.assignments.update(
+        id,
+        edit_of(epic, epic),
+        "Pretty please",
+        seen_reply: reply,
+        seen_reason: "Please",
+      )
     )
     wait(5s)
     expect not ann.is_visible("The coordinator says: No.")

@@ -2,7 +2,7 @@
 import calls { Edit, ExportCall }
 import server/scenarios { TestClient }
 import ../share/grade { Group }
-import ../share/plan { Assignment, Details }
+import ../share/plan { Assignment, Details, Entries }
 import ../share/term { Term, spring }
 import ../share/work { Work, minutes_of, work_in }
 import ./account { signed_in }
@@ -69,13 +69,13 @@ pub fn School.set_term(self, term: Term) {
 
 // Puts an assignment on the calendar, and returns its id.
 pub fn School.assign(self, teacher: TestClient, title: Str, work: Work) -> Text {
-  teacher.send(Server.assignments.add(@term_id, Details { title, work }, none))
+  teacher.send(Server.assignments.add(@term_id, Entries { title, work }, none))
 }
 
 // Asks for approval, and returns the id that the assignment would have.
 pub fn School.ask(self, teacher: TestClient, title: Str, work: Work) -> Text {
   teacher.send(
-    Server.assignments.add(@term_id, Details { title, work }, "It's for the exam board.")
+    Server.assignments.add(@term_id, Entries { title, work }, "It's for the exam board.")
   )
 }
 
@@ -118,10 +118,15 @@ pub fn School.change(self, id: Str, work: Work) {
 
 pub fn School.rename(self, id: Str, title: Str) {
   was = @ann.send(Server.assignments.open(id)).details
-  _ = @ann.send(Server.assignments.update(id, Edit.of(was, Details { ..was, title }), none))
+  _ = @ann.send(Server.assignments.update(id, edit_of(was, Details { ..was, title }), none))
 }
 
 // The call that changes an assignment's work, from a form that began with `was`.
-pub fn moving(id: Str, was: Details, work: Work) -> ExportCall<Details> {
-  Server.assignments.update(id, Edit.of(was, Details { ..was, work }), none)
+pub fn moving(id: Str, was: Details, work: Work) -> ExportCall<Entries> {
+  Server.assignments.update(id, edit_of(was, Details { ..was, work }), none)
+}
+
+// What the editor sends if it began with `was`.
+pub fn edit_of(was: Details, now: Details) -> Edit<Entries> {
+  Edit.of(was.entries(), now.entries())
 }

@@ -77,7 +77,8 @@ def fill_and_check():
     # Every group takes every subject, so a new one just reaches the limit too.
     was = placed[0]["details"]
     now = dict(was, work=dict(was["work"], subject_id=subjects[1]))
-    assert call("assignments/update", id=placed[0]["id"], change=dict(was=was, now=now)) == now != was
+    saved = call("assignments/update", id=placed[0]["id"], change=dict(was=was, now=now))
+    assert dict(title=saved["title"], work=saved["work"]) == now != was
 
     # Each of these overloads every group on every night.
     for number in range(REQUESTS):

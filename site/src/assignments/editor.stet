@@ -1,7 +1,7 @@
 // An assignment's fields, with what they'd do to the students' evenings.
 import editing { Draft }
 import time { Date }
-import ../../../share/plan { Details, Plan }
+import ../../../share/plan { Entries, Plan }
 import ../../../share/planner { Planner }
 import ../../../share/work { Work }
 import ../charts/preview { Preview }
@@ -16,7 +16,7 @@ import ./verdict { Verdict }
 // This goes in the form #assignment. `id` is none for a new assignment. `reason` is the one that
 // was last typed or sent, and `refusal` is that of an earlier request, if any.
 pub view Editor(
-  edit draft: Draft<Details>,
+  edit draft: Draft<Entries>,
   plan: Plan,
   id: Text?,
   reason: Str,
@@ -133,7 +133,7 @@ fn work_so_far(draft: Draft<Work>) -> Work? {
   Work { subject_id, start, due: due else start, minutes, set_nights }
 }
 
-view Fields(edit draft: Draft<Details>, plan: Plan) {
+view Fields(edit draft: Draft<Entries>, plan: Plan) {
   <Field label="Title" value={edit @draft.title} required autofocus/>
   <div class="fields">
     <div>

@@ -4,7 +4,7 @@ import editing { Draft }
 import router
 import storage
 import time { Date }
-import ../../../share/plan { Details, Plan }
+import ../../../share/plan { Entries, Plan }
 import ../../../src/assignments
 import ../../../src/calendar
 import ../layout { Shell }
@@ -37,7 +37,7 @@ helper typed_reason(name: Str) {
 
 view NewAssignmentForm(plan: Plan) {
   live reason = typed_reason(plan.term_id)
-  var draft = Draft<Details>.blank().preset((edit new) => {
+  var draft = Draft<Entries>.blank().preset((edit new) => {
     new.work.start.set(first_start(plan))
     if plan.assignments.last_where(it => it.is_mine) is some(latest) {
       new.work.subject_id.set(latest.subject.id)
@@ -71,7 +71,8 @@ view NewAssignmentForm(plan: Plan) {
 view EditAssignmentScreen(id: Text) at "/assignments/{id}/edit" in Shell {
   live opened = await Server.assignments.open(id)
   live reason = typed_reason(id)
-  var draft = Draft.of(@opened.details).preset((edit new) => new.work.start.set(@opened.start))
+  var draft =
+    Draft.of(@opened.details.entries()).preset((edit new) => new.work.start.set(@opened.start))
 
   <title>"Edit assignment"</title>
   <Heading title="Edit assignment" plan={@opened.plan}/>
@@ -81,7 +82,12 @@ view EditAssignmentScreen(id: Text) at "/assignments/{id}/edit" in Shell {
     key={id}
     on.submit={
       drop_stray_settings(edit @draft.work, @opened.plan.today)
-      await Server.assignments.update(id, form, seen_reply: @opened.refusal)
+      await Server.assignments.update(
+        id,
+        form,
+        seen_reply: @opened.refusal,
+        seen_reason: @opened.reason,
+      )
       @reason.set(none)
       go_to_list(@opened.plan)
     }
