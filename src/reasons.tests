@@ -87,16 +87,70 @@ test "two new assignments in two tabs each have their own reason" with test_tabs
   })
 }
 
+test "a reason outlasts a save that's lost, and a tab that's open elsewhere" with test_tabs {
+  play(() => {
+    school = open_school()
+    (calendar, tab) = (school.ann.open_tab("/"), school.ann.open_tab("/assignments/new"))
+    begin_project(tab)
+    if each(false, true) {
+      tab.set_network(:offline)
+      tab.click("Ask for approval")
+      wait(1m)
+    }
+
+    tab.close()
+    calendar.set_network(:ok)
+    wait(1m)
+    calendar.visit("/assignments/new")
+    wait(1m)
+    calendar.click("Ask for approval")
+    expect school.ann.send(Server.requests.mine()).map(it => it.reason) == ["The board"]
+  })
+}
+
+test "a sign-out erases a reason, and leaves the rest" with test_tabs {
+  play(() => {
+    school = open_school()
+    address = "/assignments/{ask_for_essay(school).0}/edit"
+    (tab, has_more) = (school.ann.open_tab(address), each(false, true))
+    if has_more { tab.type("Title", "Long essay") }
+    tab.type(reason_field, "Because the")
+    tab.click("Sign out")
+    sign_in_by_form(tab, "ann", "a-password")
+    expect not stored_text(tab).contains("Because the")
+
+    tab.visit(address)
+    expect tab.value(reason_field) == "It's for the exam board."
+    expect (tab.value("Title") == "Long essay") == has_more
+      and tab.is_visible("Discard") == has_more
+  })
+}
+
+test "a reason that the last release left on the device can be read, but isn't sent"
+    with test_tabs {
+  play(() => {
+    school = open_school()
+    tab = school.ann.open_tab("/assignments/new")
+    tab.store(:local, "reason for {school.term_id}", `"The board"`)
+    fill_in(tab, "Poems", "English", 2, 3, 90)
+    expect tab.is_visible("You once typed this reason here: “The board”")
+    expect tab.value(reason_field) == ""
+    tab.click("Erase it")
+    expect not tab.screen().contains("The board")
+  })
+}
+
 // ## Drawn comings and goings
 
 // One of two tabs, or of two devices.
 type Side = Int where 0 <= it <= 1
 
-// Presses a button of the draft whose message shows these words, and says whether there was one.
-fn press_on_draft(tab: BrowserTab, words: Str, label: Str) -> Bool {
-  messages = tab.texts(css(".draft"))
-  at = messages.find_where(it => it.contains(words) and it.contains(label)) else return false
-  tab.click(css(".draft:nth-child({at + 1}) button", text: label))
+// Presses a button of the draft that's listed with this title, and says whether there was one.
+fn press_on_draft(tab: BrowserTab, title: Str, label: Str) -> Bool {
+  parts = tab.texts(css(".draft > *"))
+  listed_at = parts.find_where(it => it.starts_with("Title {title}")) else return false
+  button_at = listed_at + (parts[listed_at..].find(label) else panic("it has that button"))
+  tab.click(css(".draft > :nth-child({button_at + 1})"))
   true
 }
 
@@ -147,7 +201,7 @@ test "each new assignment has just the reason that was typed beside it" (errands
         }
       }
 
-      wait(1m)
+      wait(15s)
       for each_tab in tabs {
         shown = each_tab.value("Title")
         expect shown.is_empty() or each_tab.value(reason_field) == unfinished.get(shown)

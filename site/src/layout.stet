@@ -8,6 +8,7 @@ import widgets/toasts
 import widgets/tooltips
 import ../../src/account
 import ../../src/requests
+import ./assignments/reasons { ReasonSweeper }
 import ./sign_in { SignInAgain }
 
 // Goes around every screen, including those for visitors.
@@ -58,6 +59,7 @@ pub view Shell(children: view()) in Layout {
     </header>
     <main class="flow">
       <drafts.UnsavedDrafts/>
+      <ReasonSweeper/>
       children()
     </main>
   </div>

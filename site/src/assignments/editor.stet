@@ -11,17 +11,17 @@ import ../requests/request_summary { Refusal }
 import ./due_picker { DuePicker }
 import ./late_approval { LateApproval }
 import ./night_fields { NightFields, drop_stray_settings }
+import ./reasons { OldReason, ReasonField }
 import ./verdict { Verdict }
 
-// This goes in the form #assignment. `id` is none for a new assignment. `reason` is the one that
-// was last typed or sent, and `refusal` is that of an earlier request, if any.
+// This goes in the form #assignment. `id` is none for a new assignment. `reason` and `refusal`
+// are those of an earlier request, if any.
 pub view Editor(
   edit draft: Draft<Entries>,
   plan: Plan,
   id: Text?,
-  reason: Str,
+  reason: Str = "",
   refusal: Text? = none,
-  on.reason: Text,
   on.cancel,
 ) {
   live planner = plan.planner(id)
@@ -47,22 +47,14 @@ pub view Editor(
       <AlsoWaiting plan={plan} id={id} work={@usable}/>
       if refusal is some(reply) { <Refusal refusal={reply}/> }
       <div hidden={not @needs_approval}>
-        <label>
-          "Or tell the coordinator why it can't move"
-          <textarea
-            value={reason}
-            on.input={on.reason(value)}
-            data-never-store=""
-            required={@needs_approval}
-          ></textarea>
-        </label>
+        <ReasonField
+          reason_key={edit @draft.reason_key}
+          saved={reason}
+          is_needed={@needs_approval}
+        />
+        <OldReason id={id else plan.term_id} key={id else plan.term_id}/>
         if @needs_approval and @work is some(work) {
           <LateApproval planner={@planner} work={work}/>
-        }
-        // Without this field no reason is sent, so the server refuses an overload that the teacher
-        // hasn't seen.
-        if @needs_approval {
-          <input type="hidden" name="reason" value={reason}/>
         }
       </div>
       <div class="row">

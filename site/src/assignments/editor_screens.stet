@@ -2,7 +2,6 @@
 import drafts
 import editing { Draft }
 import router
-import storage
 import time { Date }
 import ../../../share/plan { Entries, Plan }
 import ../../../src/assignments
@@ -24,19 +23,7 @@ view NewAssignmentScreen(term: Text? = none) at "/assignments/new" in Shell {
   }
 }
 
-// A form's saved draft has only the assignment, so this keeps the reason that's typed beside it.
-helper typed_reason(name: Str) {
-  live stored = storage.slot<Text?>("reason for {name}", none)
-  pub var text = @stored.value
-
-  pub fn set(typed: Text?) {
-    @text = typed
-    @stored.set(typed)
-  }
-}
-
 view NewAssignmentForm(plan: Plan) {
-  live reason = typed_reason(plan.term_id)
   var draft = Draft<Entries>.blank().preset((edit new) => {
     new.work.start.set(first_start(plan))
     if plan.assignments.last_where(it => it.is_mine) is some(latest) {
@@ -51,26 +38,16 @@ view NewAssignmentForm(plan: Plan) {
     on.submit={
       drop_stray_settings(edit @draft.work, plan.today)
       _ = await Server.assignments.add(plan.term_id, form)
-      @reason.set(none)
       go_to_list(plan)
     }
-    on.reset={@reason.set(none)}
   >
     <drafts.Autosave name="assignment {plan.term_id}"/>
-    <Editor
-      draft={edit @draft}
-      plan={plan}
-      id={none}
-      reason={@reason.text else ""}
-      on.reason={@reason.set(value)}
-      on.cancel={go_to_list(plan)}
-    />
+    <Editor draft={edit @draft} plan={plan} id={none} on.cancel={go_to_list(plan)}/>
   </form>
 }
 
 view EditAssignmentScreen(id: Text) at "/assignments/{id}/edit" in Shell {
   live opened = await Server.assignments.open(id)
-  live reason = typed_reason(id)
   var draft =
     Draft.of(@opened.details.entries()).preset((edit new) => new.work.start.set(@opened.start))
 
@@ -82,25 +59,17 @@ view EditAssignmentScreen(id: Text) at "/assignments/{id}/edit" in Shell {
     key={id}
     on.submit={
       drop_stray_settings(edit @draft.work, @opened.plan.today)
-      await Server.assignments.update(
-        id,
-        form,
-        seen_reply: @opened.refusal,
-        seen_reason: @opened.reason,
-      )
-      @reason.set(none)
+      await Server.assignments.update(id, form, seen_reply: @opened.refusal)
       go_to_list(@opened.plan)
     }
-    on.reset={@reason.set(none)}
   >
     <drafts.Autosave name="assignment"/>
     <Editor
       draft={edit @draft}
       plan={@opened.plan}
       id={id}
-      reason={@reason.text else @opened.reason}
+      reason={@opened.reason}
       refusal={@opened.refusal?.text}
-      on.reason={@reason.set(value)}
       on.cancel={go_to_list(@opened.plan)}
     />
   </form>
