@@ -1,10 +1,16 @@
 // An unfinished edit is taken up again on a later day.
+import calls { Seen }
 import test_tabs { BrowserTab, css }
 import server/scenarios { wait }
+import ../share/plan { Details }
 import ../share/term { march }
-import ../share/work { minutes_of }
+import ../share/words
+import ../share/work { minutes_of, with_nights, work_in }
+import ./assignments
 import ./main { play }
-import ./school { ask_for_essay, first_waiting, open_school }
+import ./requests
+import ./school { ask_for_essay, edit_of, first_waiting, open_school }
+import ./typing { reason_field }
 
 with scenarios
 
@@ -38,4 +44,126 @@ test "a set night that isn't put back is listed with its date and minutes" with 
     school.ann.open_tab(address).type("Minutes on Wed, Mar 3", "25")
     expect school.ann.open_tab(address).has_text(css(".draft"), "Wed, Mar 3 Set to 25 min")
   })
+}
+
+// ## Drawn edits that take several days
+
+type Start = Int where 1 <= it <= 3
+type Night = Int where 3 <= it <= 4
+
+type Step =
+  | retitle
+  | add_minutes
+  | type_start(Start)
+  | pick_due
+  | set_night(Night)
+  | give_reason
+  | fail_to_save
+  | sleep
+
+type Steps = List<Step> where it.size <= 6
+
+// What becomes of the request on another device, after which the form can't have the edit back.
+type Ending = withdrawn | night_changed
+
+const fields = ["Title", "Minutes in all", "Start date", "Due date", reason_field]
+
+test "an edit's entries come back each day, and can be read once they can't" (
+  has_begun: Bool,
+  steps: Steps,
+  ending: Ending,
+) with test_tabs {
+  set_time_limit(5m)
+  play(() => {
+    school = open_school()
+    work = with_nights(work_in(school.english, 1, 17, 900), [(1, 10), (8, 20)])
+    (essay, light) = (Details { title: "Essay", work }, work_in(school.english, 1, 17, 80))
+    id = if has_begun {
+      school.assign(school.ann, "Essay", light)
+    } else {
+      school.ask(school.ann, "Essay", work)
+    }
+
+    if has_begun {
+      asking = edit_of(Details { ..essay, work: light }, essay)
+      _ = school.ann.send(Server.assignments.update(id, asking, "Please"))
+    }
+
+    address = "/assignments/{id}/edit"
+    var tab = school.ann.open_tab(address), today = 1
+    var entered = Map<Text, Text>(), settings = Map<Int, Text>()
+    tab.type("Minutes on Mon, Mar 8", "21")
+    for n, step in steps + [:sleep] {
+      match step {
+        :retitle => enter(tab, edit entered, "Title", "Essay {n}")
+        :add_minutes => enter(tab, edit entered, "Minutes in all", "{901 + n}")
+        :type_start(day) => {
+          enter(tab, edit entered, "Start date", "{march(day)}")
+          if day == (if has_begun { 1 } else { today }) { _ = entered.swap_remove("Start date") }
+        }
+        :pick_due => if tab.count(css(".month button[aria-label*='Mar 16:']")) > 0 {
+          tab.click(css(".month button[aria-label*='Mar 16:']"))
+          entered["Due date"] = "2027-03-16"
+        }
+        :set_night(day) => if day >= today {
+          settings[day] = "{30 + n}"
+          tab.type("Minutes on {words.day(march(day))}", "{30 + n}")
+        }
+        :give_reason => if tab.is_visible(reason_field) {
+          enter(tab, edit entered, reason_field, "Reason {n}")
+        }
+        :fail_to_save => {
+          title = tab.value("Title")
+          tab.type("Title", "x".repeat(81))
+          tab.click(css("#assignment button.primary"))
+          tab.type("Title", title)
+        }
+        :sleep => {
+          tab.close()
+          wait(24h)
+          today += 1
+          tab = school.ann.open_tab(address)
+
+          // What she hasn't changed is as it is on a device with no unfinished edit.
+          fresh = school.ann.open_tab(address, browser: "phone")
+          for field in fields {
+            if field == reason_field and not tab.is_visible(field) { continue }
+            expect tab.value(field) == (entered.get(field) else fresh.value(field))
+          }
+
+          fresh.close()
+          settings.retain((day, _) => day >= today)
+          for day, minutes in settings {
+            expect tab.value("Minutes on {words.day(march(day))}") == minutes
+          }
+
+          expect tab.value("Minutes on Mon, Mar 8") == "21"
+        }
+      }
+    }
+
+    tab.close()
+    match ending {
+      :withdrawn if has_begun =>
+        school.cora.send(Server.assignments.remove(id, Seen.of(school.assignment(id).details)))
+      :withdrawn => school.ann.send(Server.requests.withdraw(id, Seen.of(essay)))
+      :night_changed => {
+        phone = school.ann.open_tab(address, browser: "phone")
+        phone.type("Minutes on Mon, Mar 8", "22")
+        phone.click("Ask for approval")
+      }
+    }
+
+    listed = school.ann.open_tab(address).texts(css("main")).join(" ")
+    for _, text in entered { expect listed.contains(text) }
+    settings[8] = "21"
+    for day, minutes in settings {
+      expect listed.contains("{words.day(march(day))} Set to {minutes} min")
+    }
+  })
+}
+
+fn enter(tab: BrowserTab, edit entered: Map<Text, Text>, field: Str, text: Str) {
+  tab.type(field, text)
+  entered[field] = text
 }
