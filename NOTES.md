@@ -26,6 +26,7 @@
 15. A pencilled request, which is one that's listed as also waiting, changes no chart, warning, suggested date or fit, and never makes work need approval.
 16. A pencilled request's minutes are just those that approving it today would put on the shared nights.
 17. A reason is only sent with the assignment that it was typed for, and never replaces a newer one unseen.
+18. Until an unfinished assignment is saved, canceled or discarded, its entries come back or can be read, apart from settings for nights that have gone and a reason erased by a sign-out.
 
 ## Other rules
 - The coordinator ticks each term's school nights, and a new term starts with Monday to Thursday. An assignment's nights run from its start date up to the night before it's due.
@@ -62,6 +63,7 @@
 - A change to a term is refused if it would leave an assignment outside the term, or with no school night.
 - While a change to the term takes a set night away, its minutes go to the unset nights. If none is left, the minutes that have no night are spread over all the assignment's nights, on top of what's set, with leftovers to the earliest. Such a change spreads unset nights again even if they have gone.
 - An unfinished assignment, term or group is kept on the device until it's saved or canceled, even through a sign-out.
+- An unfinished edit comes back on a later day. A start that the teacher hadn't changed is where it would be with no unfinished edit, and settings for nights that have gone are dropped. One that can't be put back is listed, with each set night's date and minutes, and with its reason.
 - A typed reason belongs to the one unfinished assignment that it was typed beside. It's kept, brought back and discarded with that, and a sign-out erases it. One that an earlier release left on the device is shown under the field until it's erased, and is never sent.
 - If the saved reason has changed since the teacher began typing theirs, the editor shows both, and asking for approval is refused until they choose.
 - Any teacher may set work in any subject.

@@ -25,6 +25,7 @@ pub data Entries {
   title: Title,
   work: Work,
   reason_key: Text = "",  // Where the device keeps the reason that was typed beside them, if any.
+  moved_start: Date? = none,  // Where the saved start had moved to, when the start was entered.
 }
 
 pub fn Entries.details(self) -> Details { Details { title: @title, work: @work } }

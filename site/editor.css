@@ -17,7 +17,8 @@ form:has(> .editor) { max-width: none }
 .verdict + .verdict { margin-top: .75rem }
 #verdict:empty { display: none }
 .reason-note { display: flex; flex-wrap: wrap; gap: .5rem; margin-top: .5rem }
-.reason-note p { flex-basis: 100%; margin: 0; overflow-wrap: anywhere }
+.reason-note p { flex-basis: 100%; margin: 0 }
+.reason-note, .listed-reason { overflow-wrap: anywhere }
 #late-approval { margin-top: .5rem; font-size: .875rem }
 
 .overloads { display: grid; gap: .4rem; margin: 0; padding: 0; list-style: none; font-size: .875rem }

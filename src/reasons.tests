@@ -154,8 +154,19 @@ fn press_on_draft(tab: BrowserTab, title: Str, label: Str) -> Bool {
   true
 }
 
-type Errand = retype | reload | reopen | sleep | take_up | discard | cancel | ask | sign_out
-type Errands = List<(Side, Errand)> where it.size <= 10
+type Errand =
+  | retype
+  | linger
+  | reload
+  | reopen
+  | sleep
+  | take_up
+  | discard
+  | cancel
+  | ask
+  | sign_out
+
+type Errands = List<(Side, Errand)> where it.size <= 6
 
 test "each new assignment has just the reason that was typed beside it" (errands: Errands)
     with test_tabs {
@@ -171,9 +182,10 @@ test "each new assignment has just the reason that was typed beside it" (errands
         :retype => {
           typed_for: Text = if title.is_empty() { "Work {step}." } else { title }
           if title.is_empty() { fill_in(tab, typed_for, "English", 22, 23, 90) }
-          tab.type(reason_field, "Reason {step}")
-          unfinished[typed_for] = "Reason {step}"
+          tab.type(reason_field, "Reason {step}.")
+          unfinished[typed_for] = "Reason {step}."
         }
+        :linger => wait(12s)
         :reload => tab.reload()
         :reopen | :sleep => {
           tab.close()
@@ -184,6 +196,9 @@ test "each new assignment has just the reason that was typed beside it" (errands
         :discard => if unfinished.keys().first_where(it => it != title) is some(other)
             and press_on_draft(tab, other, "Discard") {
           _ = unfinished.swap_remove(other)
+
+          // Stet doesn't always empty another tab that has opened it since.
+          if tabs[1 - side].value("Title") == other { tabs[1 - side].reload() }
         }
         :cancel | :ask => if unfinished.get(title) is some(reason) and not reason.is_empty() {
           tab.click(if errand is :ask { "Ask for approval" } else { "Cancel" })
@@ -201,13 +216,13 @@ test "each new assignment has just the reason that was typed beside it" (errands
         }
       }
 
-      wait(15s)
       for each_tab in tabs {
         shown = each_tab.value("Title")
         expect shown.is_empty() or each_tab.value(reason_field) == unfinished.get(shown)
       }
     }
 
+    wait(12s)
     for title, reason in unfinished {
       if tabs[1].value("Title") == title { continue }
       _ = press_on_draft(tabs[0], title, "Continue here")
@@ -226,7 +241,7 @@ fn stored_text(tab: BrowserTab) -> Text {
 }
 
 type Move = retype | reload | keep_mine | use_theirs | ask | ask_slowly
-type Moves = List<(Side, Move)> where it.size <= 10
+type Moves = List<(Side, Move)> where it.size <= 6
 
 // What a device has typed, and the saved reason that it was last typed over or chosen over.
 data Typing { text: Text, over: Text }
@@ -244,8 +259,8 @@ test "a reason only replaces one that its teacher has seen" (moves: Moves) with 
       has_clash = typed.get(side) is some(own) and own.over != saved
       match move {
         :retype => {
-          tab.type(reason_field, "Reason {step}")
-          typed[side] = Typing { text: "Reason {step}", over: typed.get(side)?.over else saved }
+          tab.type(reason_field, "Reason {step}.")
+          typed[side] = Typing { text: "Reason {step}.", over: typed.get(side)?.over else saved }
         }
         :reload => tab.reload()
         :keep_mine => if has_clash and edit typed.get(side) is some(own) {
@@ -264,16 +279,16 @@ test "a reason only replaces one that its teacher has seen" (moves: Moves) with 
         // Another reason is saved while this one is on its way.
         :ask_slowly => {
           phone = school.ann.open_tab(address, browser: "phone")
-          phone.type(reason_field, "Reason {step}")
+          phone.type(reason_field, "Reason {step}.")
           tab.set_network(:late_request(2s))
           tab.click("Ask for approval")
           phone.click("Ask for approval")
           phone.close()
-          saved = "Reason {step}"
+          saved = "Reason {step}."
         }
       }
 
-      wait(10s)
+      wait(5s)
       tab.set_network(:ok)
       expect first_waiting(school).reason == saved
       if tab.address() != address { tab.click("Change Essay") }

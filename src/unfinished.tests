@@ -42,7 +42,23 @@ test "a set night that isn't put back is listed with its date and minutes" with 
     school = open_school()
     address = "/assignments/{ask_for_essay(school).0}/edit"
     school.ann.open_tab(address).type("Minutes on Wed, Mar 3", "25")
-    expect school.ann.open_tab(address).has_text(css(".draft"), "Wed, Mar 3 Set to 25 min")
+    expect school.ann.open_tab(address).texts(css(".draft dl")) == ["Wed, Mar 3 Set to 25 min"]
+  })
+}
+
+test "the reason of an edit whose request has gone can be read, until it's discarded"
+    with test_tabs {
+  play(() => {
+    school = open_school()
+    (id, essay) = ask_for_essay(school)
+    tab = school.ann.open_tab("/assignments/{id}/edit")
+    tab.type(reason_field, "Because the")
+    school.ann.send(Server.requests.withdraw(id, Seen.of(essay)))
+    wait(1m)
+    if each(false, true) { tab.reload() }
+    expect tab.is_visible("The reason that you typed with it: “Because the”")
+    tab.click("Discard")
+    expect tab.count(css(".listed-reason")) == 0
   })
 }
 
@@ -64,7 +80,7 @@ type Step =
 type Steps = List<Step> where it.size <= 6
 
 // What becomes of the request on another device, after which the form can't have the edit back.
-type Ending = withdrawn | night_changed
+type Ending = withdrawn | night_cleared
 
 const fields = ["Title", "Minutes in all", "Start date", "Due date", reason_field]
 
@@ -147,14 +163,17 @@ test "an edit's entries come back each day, and can be read once they can't" (
       :withdrawn if has_begun =>
         school.cora.send(Server.assignments.remove(id, Seen.of(school.assignment(id).details)))
       :withdrawn => school.ann.send(Server.requests.withdraw(id, Seen.of(essay)))
-      :night_changed => {
+      :night_cleared => {
         phone = school.ann.open_tab(address, browser: "phone")
-        phone.type("Minutes on Mon, Mar 8", "22")
+        phone.type("Minutes on Mon, Mar 8", "")
         phone.click("Ask for approval")
       }
     }
 
     listed = school.ann.open_tab(address).texts(css("main")).join(" ")
+
+    // A list has only what differs from the request.
+    entered.retain((_, text) => text != "{work.start}")
     for _, text in entered { expect listed.contains(text) }
     settings[8] = "21"
     for day, minutes in settings {

@@ -8,7 +8,7 @@ import widgets/toasts
 import widgets/tooltips
 import ../../src/account
 import ../../src/requests
-import ./assignments/reasons { ReasonSweeper }
+import ./assignments/reasons { ListedReasons, ReasonSweeper }
 import ./sign_in { SignInAgain }
 
 // Goes around every screen, including those for visitors.
@@ -59,6 +59,7 @@ pub view Shell(children: view()) in Layout {
     </header>
     <main class="flow">
       <drafts.UnsavedDrafts/>
+      <ListedReasons has_form={false}/>
       <ReasonSweeper/>
       children()
     </main>

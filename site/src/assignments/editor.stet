@@ -10,8 +10,9 @@ import ../requests/also_waiting { AlsoWaiting }
 import ../requests/request_summary { Refusal }
 import ./due_picker { DuePicker }
 import ./late_approval { LateApproval }
+import ./moved_start { Starts, enter_start, shown_work }
 import ./night_fields { NightFields, drop_stray_settings }
-import ./reasons { OldReason, ReasonField }
+import ./reasons { ListedReasons, OldReason, ReasonField }
 import ./verdict { Verdict }
 
 // This goes in the form #assignment. `id` is none for a new assignment. `reason` and `refusal`
@@ -20,18 +21,28 @@ pub view Editor(
   edit draft: Draft<Entries>,
   plan: Plan,
   id: Text?,
+  starts: Starts? = none,
   reason: Str = "",
   refusal: Text? = none,
   on.cancel,
 ) {
   live planner = plan.planner(id)
-  live work = @draft.work.value().map(entered => @planner.as_saved(entered))
+  live shown = shown_work(@draft, starts)
+  live work = @shown.value().map(entered => @planner.as_saved(entered))
   live usable = if @work is some(work) and @planner.problem(work) is none { @work } else { none }
   live needs_approval = @usable is some(work) and not @planner.room.overloads(work).is_empty()
 
+  fn enter_dates(start: Date, due: Date) {
+    drop_stray_settings(edit @draft.work, plan.today)
+    if @shown.start.value() != start { enter_start(edit @draft, starts, "{start}") }
+    @draft.work.due.set(due)
+    drop_stray_settings(edit @draft.work, plan.today)
+  }
+
+  <ListedReasons has_form={true}/>
   <div class="editor">
     <div class="card stack">
-      <Fields draft={edit @draft} plan={plan}/>
+      <Fields draft={edit @draft} plan={plan} starts={starts}/>
       <div id="verdict" role="status">
         if @work is some(work) {
           <Verdict
@@ -39,7 +50,7 @@ pub view Editor(
             id={id}
             planner={@planner}
             work={work}
-            on.accept={enter_dates(edit @draft.work, value.start, value.due, plan.today)}
+            on.accept={enter_dates(value.start, value.due)}
             on.fit={@draft.work.set_nights.set(value.set_nights)}
           />
         }
@@ -74,8 +85,13 @@ pub view Editor(
       </div>
     </div>
     <div class="stack">
-      <DueDates draft={edit @draft.work} planner={@planner}/>
-      <NightFields draft={edit @draft.work} planner={@planner} work={@usable}/>
+      <DueDates draft={@shown} planner={@planner} on.pick={enter_dates(value.start, value.due)}/>
+      <NightFields
+        draft={edit @draft.work}
+        start={@shown.start.value()}
+        planner={@planner}
+        work={@usable}
+      />
       if @usable is some(work) {
         <section class="card stack">
           <h2>"Their evenings, with this assignment"</h2>
@@ -86,26 +102,15 @@ pub view Editor(
   </div>
 }
 
-fn enter_dates(edit draft: Draft<Work>, start: Date, due: Date, today: Date) {
-  drop_stray_settings(edit draft, today)
-  draft.start.set(start)
-  draft.due.set(due)
-  drop_stray_settings(edit draft, today)
-}
-
-view DueDates(edit draft: Draft<Work>, planner: Planner) {
+view DueDates(draft: Draft<Work>, planner: Planner, on.pick: Work) {
   <section class="card stack">
     <header class="row">
       <h2>"Pick a due date"</h2>
       <span class="status success end">"Fits"</span>
       <span class="status danger">"Overloads a group"</span>
     </header>
-    if work_so_far(@draft) is some(work) {
-      <DuePicker
-        planner={planner}
-        work={work}
-        on.pick={enter_dates(edit @draft, work.start, value, planner.today)}
-      />
+    if work_so_far(draft) is some(work) {
+      <DuePicker planner={planner} work={work} on.pick={on.pick(Work { ..work, due: value })}/>
     } else {
       <p class="empty">
         "Enter a subject, the minutes and a start date, to see which days have room."
@@ -125,7 +130,7 @@ fn work_so_far(draft: Draft<Work>) -> Work? {
   Work { subject_id, start, due: due else start, minutes, set_nights }
 }
 
-view Fields(edit draft: Draft<Entries>, plan: Plan) {
+view Fields(edit draft: Draft<Entries>, plan: Plan, starts: Starts?) {
   <Field label="Title" value={edit @draft.title} required autofocus/>
   <div class="fields">
     <div>
@@ -142,7 +147,14 @@ view Fields(edit draft: Draft<Entries>, plan: Plan) {
 
   // A date passes through others as it's typed, so it drops no setting until its field is left.
   <div class="fields" on.focusout={drop_stray_settings(edit @draft.work, plan.today)}>
-    <Field label="Start date" type="date" value={edit @draft.work.start} required/>
+    <Field
+      label="Start date"
+      type="date"
+      value={Text(shown_work(@draft, starts).start.text())}
+      on.input={enter_start(edit @draft, starts, value)}
+      form-part={edit @draft.work.start}
+      required
+    />
     <Field label="Due date" type="date" value={edit @draft.work.due} required/>
   </div>
 }

@@ -9,6 +9,7 @@ import ../../../src/calendar
 import ../layout { Shell }
 import ../term_header { NotSetUp }
 import ./editor { Editor }
+import ./moved_start { Starts, settle_start }
 import ./night_fields { drop_stray_settings }
 
 view NewAssignmentScreen(term: Text? = none) at "/assignments/new" in Shell {
@@ -48,8 +49,18 @@ view NewAssignmentForm(plan: Plan) {
 
 view EditAssignmentScreen(id: Text) at "/assignments/{id}/edit" in Shell {
   live opened = await Server.assignments.open(id)
-  var draft =
-    Draft.of(@opened.details.entries()).preset((edit new) => new.work.start.set(@opened.start))
+  live latest = Starts { saved: @opened.details.work.start, opened: @opened.start }
+  var first = @latest
+
+  // A declined request's start doesn't move, but a reply doesn't take back one that's on the
+  // screen.
+  live starts = if @opened.refusal is not none and @first.saved == @latest.saved {
+    @first
+  } else {
+    @latest
+  }
+
+  var draft = Draft.of(@opened.details.entries())
 
   <title>"Edit assignment"</title>
   <Heading title="Edit assignment" plan={@opened.plan}/>
@@ -58,6 +69,7 @@ view EditAssignmentScreen(id: Text) at "/assignments/{id}/edit" in Shell {
     edits={edit @draft}
     key={id}
     on.submit={
+      settle_start(edit @draft, @starts)
       drop_stray_settings(edit @draft.work, @opened.plan.today)
       await Server.assignments.update(id, form, seen_reply: @opened.refusal)
       go_to_list(@opened.plan)
@@ -68,6 +80,7 @@ view EditAssignmentScreen(id: Text) at "/assignments/{id}/edit" in Shell {
       draft={edit @draft}
       plan={@opened.plan}
       id={id}
+      starts={@starts}
       reason={@opened.reason}
       refusal={@opened.refusal?.text}
       on.cancel={go_to_list(@opened.plan)}

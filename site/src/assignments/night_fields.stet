@@ -5,15 +5,16 @@ import ../../../share/planner { Planner }
 import ../../../share/words
 import ../../../share/work { SetNight, Work }
 
-// `work` is what would be saved, unless that has a problem.
-pub view NightFields(edit draft: Draft<Work>, planner: Planner, work: Work?) {
+// `start` is the one that the editor shows. `work` is what would be saved, unless that has a
+// problem.
+pub view NightFields(edit draft: Draft<Work>, start: Date?, planner: Planner, work: Work?) {
   live shares = work?.night_by_night(planner.room.nights) else []
 
-  (some(start), some(due)) = (@draft.start.value(), @draft.due.value()) else return
+  (some(first), some(due)) = (start, @draft.due.value()) else return
 
   // A setting whose night the term has taken away is shown too, so that it can be cleared.
   nights = planner.term.days().filter(day => {
-    start <= day < due
+    first <= day < due
       and (planner.room.nights.has(day)
         or (day >= planner.today and row_of(@draft, day) is not none))
   })
@@ -47,11 +48,18 @@ pub view NightFields(edit draft: Draft<Work>, planner: Planner, work: Work?) {
               value={typed_for(@draft, night)}
               on.input={enter_minutes(edit @draft, night, value)}
             />
-            // The field stays as its row comes and goes, so this takes the row's messages.
+            // The field stays as its row comes and goes, so the span takes the row's messages. Its
+            // label and its text are also how a draft that isn't put back lists the setting.
             if row_of(@draft, night) is some(i) {
-              <small class="primary" tabindex="-1" form-part={edit @draft.set_nights[i].minutes}>
-                "Set"
-              </small>
+              <small class="primary" aria-hidden="true">"Set"</small>
+              <span
+                class="sr-only"
+                aria-label={words.day(night)}
+                tabindex="-1"
+                form-part={edit @draft.set_nights[i].minutes}
+              >
+                "Set to {typed_for(@draft, night)} min"
+              </span>
             }
           }
         </div>
