@@ -57,3 +57,28 @@ test "a teacher can't take a colleague's name" with scenarios {
       and e.message.starts_with("Someone else has that name.")
   })
 }
+
+test "nor one that reads the same, by a blank or by turning the letters round" with scenarios {
+  (name, why) = each(
+    ("Ann\u{2800}", "Someone else has that name."),
+    ("Ann\u{1}", "A name can't have control characters"),
+    ("Ann\u{7f}", "A name can't have control characters"),
+    ("\u{202e}nnA", "A name can't have control characters"),
+    ("\u{2800}", "Enter a name"),
+  )
+
+  play(() => {
+    (_, (bo, _)) = (invited("Ann"), invited("Bo"))
+    expect bo.send(Server.account.rename(Edit.of("Bo", name))) fails e
+      and e.message.starts_with(why)
+    cora = signed_in("admin")
+    expect cora.send(Server.people.invite(name, "cy@example.com", :teacher)) fails e
+      and e.message.starts_with(why)
+    expect cora.send(Server.people.list()).map(it => it.name) == ["Coordinator", "Ann", "Bo"]
+  })
+}
+
+test "names in any script are accepted, with the joiners that they need" with scenarios {
+  name = each("Zoë O'Brien-Ng", "李娜", "علی\u{200c}رضا")
+  play(() => expect invited("Bo").0.send(Server.account.rename(Edit.of("Bo", name))) == name)
+}
