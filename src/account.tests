@@ -5,6 +5,7 @@ import server/scenarios {
 }
 import ./main { play }
 import ./people { invited }
+import ./state { is_allowed_at, noon }
 
 // Returns the code in the newest mail to them, which starts with a link that ends in it.
 pub fn mailed_code(name: Str, since: Checkpoint) -> Text {
@@ -81,4 +82,15 @@ test "nor one that reads the same, by a blank or by turning the letters round" w
 test "names in any script are accepted, with the joiners that they need" with scenarios {
   name = each("Zoë O'Brien-Ng", "李娜", "علی\u{200c}رضا")
   play(() => expect invited("Bo").0.send(Server.account.rename(Edit.of("Bo", name))) == name)
+}
+
+test "a name that would now be refused may be kept, or changed" {
+  earlier: UserName = each("Ann\u{2800}", "Ann\u{1}", "\u{202e}nnA", "\u{2800}")
+  var before = State {}
+  before.names.put("ann", "Ann")
+  before.names.put("bo", earlier)
+  wanted: UserName = each(earlier, "Bo")
+  expect is_allowed_at(noon(1), before, "bo", db => db.names.put("bo", wanted))
+  set_name(edit before, "bo", wanted)
+  expect name_of(before, "bo") == wanted
 }

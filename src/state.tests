@@ -81,6 +81,24 @@ test "nobody takes a name that's in use, however it's spelled" {
   expect is_allowed_from(before, "zoe", db => db.names.put("zoe", "ZOË OKAFOR"))
 }
 
+fn may_take(name: UserName, beside: UserName) -> Bool {
+  var before = State {}
+  before.names.put("ann", beside)
+  is_allowed_from(before, "bo", db => db.names.put("bo", name))
+}
+
+test "a character only tells two names apart if it shows, and only controls are refused" {
+  set_time_limit(2m)
+  for code in 0..0x3200 {
+    c = Char(code)
+    is_control = code is 0..=0x1f | 0x7f..=0x9f | 0x202a..=0x202e | 0x2066..=0x2069
+    shows = not (is_control or c.is_space() or code == 0x2800 or unicode.is_default_ignorable(c))
+    expect may_take("Bo{c}b", beside: "Ann") == not is_control
+    expect may_take("Ann{c}", beside: "Ann") == shows
+    expect may_take("Ann", beside: "Ann{c}") == shows
+  }
+}
+
 test "two people who already share a name may keep it, or change it" {
   var before = sample_state()
   for id in ["ann", "bo"] { before.names.put(id, "Smith") }
