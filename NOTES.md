@@ -18,7 +18,7 @@
 7. Only a coordinator changes the terms, their limits, the subjects and the groups.
 8. A request, its reason and its reply are seen only by its teacher and the coordinators.
 9. A subject or a term isn't removed while a group or an assignment uses it.
-10. Nobody takes or is given a name that someone else has, ignoring case, spaces and invisible characters. People who already share a name may keep it.
+10. Nobody takes or is given a name that someone else has, ignoring case, spaces and invisible characters. The blank U+2800 counts as a space. No new name has a control character, or one from U+202A to U+202E or U+2066 to U+2069. A name that's already saved may be kept.
 11. Work never starts in the past, except that begun work may keep its start and subject. It then keeps the minutes of its nights that have gone.
 12. A teacher's save never erases a reply that they haven't been shown.
 13. No teacher's save and no approval adds minutes to a night that has gone.

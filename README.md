@@ -5,7 +5,9 @@ A term plan for one grade. The coordinator lists the combinations of subjects th
 ## Starting it
     ADMIN_EMAIL=you@example.com ADMIN_PASSWORD=… stet run --watch
 
-Open http://127.0.0.1:8081, and sign in with those details as the first coordinator. Under Setup, add a term, subjects and groups, and under People, invite the teachers. `stet run` prints their invitations instead of mailing them. Any coordinator can demote or disable another. A name that's in use is refused, but one that's spelled with look-alike letters, such as a Cyrillic А for an A, isn't caught.
+Open http://127.0.0.1:8081, and sign in with those details as the first coordinator. Under Setup, add a term, subjects and groups, and under People, invite the teachers. `stet run` prints their invitations instead of mailing them. Any coordinator can demote or disable another.
+
+A new name is refused if it's in use, ignoring case, spaces and invisible characters, or if it has a control character or one that overrides the direction of its text. That doesn't catch look-alike letters, such as a Cyrillic А for an A, or a symbol or an accent that a font draws faintly or not at all. Names are compared in the order that they're typed, so one with right-to-left letters or marks can still be drawn like another. Names that were saved before these checks stay as they are, so look through People once.
 
     stet prove --thorough
     stet test --thorough --scripts    # needs Node 22.15 or later, and Python 3
@@ -57,7 +59,7 @@ A night is *set* if its teacher chose its minutes, and has *gone* once it's befo
 
 **Where the proofs stop.** They cover calls that don't panic. They trust Stet's store and sign-in, and take "today" from a function that's only tested. They end at the values that the page is given, and don't cover what it draws. A query that's added later needs its own proof in src/secrecy.stet, and a mutation that replaces or removes a teacher's request has to call `access.check_reply_was_seen`.
 
-**Checked on every save, but not proved:** a request has the same teacher as its assignment, only a coordinator sets someone else's name, and nobody takes a name that's in use. Some invisible characters get past that last check (see [REVIEWS.md](REVIEWS.md)).
+**Checked on every save, but not proved:** a request has the same teacher as its assignment, only a coordinator sets someone else's name, and no new name is in use or has a control character.
 
 **Only tested:**
 - That today is the date in the term's time zone, and that terms don't overlap.

@@ -9,8 +9,8 @@ pub type UserName = state.UserName
 pub fn name_of(db: State, user_id: Str) -> UserName { db.names.get(user_id) else "Someone" }
 
 pub fn set_name(edit db: State, user_id: Str, name: UserName) {
-  if db.names.get(user_id) != name and db.name_is_taken(user_id, name) {
-    fail calls.invalid("Someone else has that name. Add an initial, to tell them apart.")
+  if db.names.get(user_id) != name and db.objection_to_name(user_id, name) is some(reason) {
+    fail calls.invalid("{reason}")
   }
 
   db.names.put(user_id, name)

@@ -14,7 +14,7 @@ import ./terms
 pub fn new_names_are_free(before: State, after: State) -> Bool {
   after.names.all_changes(before.names, (id, old_name, new_name) => {
     name = new_name else return true
-    old_name == name or not after.name_is_taken(id, name)
+    old_name == name or after.objection_to_name(id, name) is none
   })
 }
 
