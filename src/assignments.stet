@@ -89,6 +89,20 @@ export mutation update(
 ) -> Entries {
   claim if succeeds { not access.has_unseen_reply(old db, user, id, seen_reply) }
 
+  // A teacher can always rename their work, unless they've asked to change its subject.
+  claim if access.own_request(old db, user, id) is some(request)
+      and (old db).assignments.row(id) is some(placed)
+      and change.over(request.details.entries()) returns typed {
+    Request { term_id, details: asked, .. } = request
+    is_new_title = typed.title != asked.title and typed.work == asked.work
+    is_same_subject = placed.term_id == term_id and placed.details.work.subject_id == asked.work.subject_id
+    is_up_to_date = reason == request.reason and not access.has_unseen_reply(old db, user, id, seen_reply)
+    is_readable = placing.saved_form(old db, tx.now, term_id, id, asked.work.set_nights, asked.work) is not none
+    if is_new_title and is_same_subject and is_up_to_date and is_readable {
+      succeeds and db.assignments.row(id)?.details.title == typed.title
+    }
+  }
+
   // A saved reason only gives way to another if it was on the screen.
   claim if succeeds
       and access.own_request(old db, user, id) is some(was)

@@ -84,6 +84,7 @@ fn later(day: Date, days: Int) -> Date { day.plus_days(days) else never }
 table Kind       | weight: F64 {
   add            | 8.0
   update         | 8.0
+  rename         | 3.0
   remove         | 1.0
   withdraw       | 1.0
   approve        | 3.0
@@ -110,6 +111,13 @@ fn draw_call(edit rng: Rng, kind: Kind, model: Model, cora: TestClient) -> (Pers
       id = try rng.choice(placed + asked)
       was = (try model.latest(id)).details
       :update(id, was, draw_edit(edit rng, model, was), reason, has_read)
+    }
+    :rename => {
+      request = try model.request(try rng.choice(asked.filter(id => placed.has(id))))
+      var details = Details { ..request.details, title: "Work {rng.below(100)}" }
+      if request.moved is some(moved) and rng.chance(0.7) { details.work.start = moved.start }
+      kept: Remark? = if rng.chance(0.6) { request.reason } else { reason }
+      :update(request.id, request.details, details, kept, has_read)
     }
     :remove => {
       id = try rng.choice(placed)

@@ -114,6 +114,38 @@ fn Model.place(edit self, id: Str, had: [SetNight], entered: Entry, reason: Rema
   if settings.any(it => not had.has(it) and not settable.has(it.night)) { return false }
 
   entry = @as_saved(id, entered)
+  if @only_renames(id, entry) { @rename(id, entry, reason) } else { @save(id, entry, reason) }
+}
+
+// The editor opens a waiting request with its start where it is today, so that's no change either.
+fn Model.only_renames(self, id: Str, entry: Entry) -> Bool {
+  (some(asked), some(shown)) = (@asked.get(id), @request(id)) else return false
+  work = entry.details.work
+  @calendar.has(id)
+    and entry.details.title != asked.entry.details.title
+    and (work == @as_saved(id, asked.entry).details.work or work == shown.moved)
+}
+
+fn Model.rename(edit self, id: Str, entry: Entry, reason: Remark?) -> Bool {
+  (asked, title) = (copy (@asked.get(id) else never), entry.details.title)
+  can_go_on = not @has_run_out(asked.entry)
+    and @problem(id, @from_today(id, asked.entry)) is none
+    and @problem(id, entry) is none
+  if can_go_on or (reason is some(given) and given != asked.reason) {
+    if not @save(id, entry, reason) { return false }
+  } else if edit @asked.get(id) is some(stuck) {
+    stuck.entry.details.title = title
+  }
+
+  if edit @calendar.get(id) is some(placed)
+      and placed.details.work.subject_id == entry.details.work.subject_id {
+    placed.details.title = title
+  }
+
+  true
+}
+
+fn Model.save(edit self, id: Str, entry: Entry, reason: Remark?) -> Bool {
   if @problem(id, entry) is not none { return false }
   if not @overloads(id, entry).is_empty() {
     @asked[id] = Asked { entry, reason: reason else return false }
