@@ -27,6 +27,7 @@
 16. A pencilled request's minutes are just those that approving it today would put on the shared nights.
 17. A reason is only sent with the assignment that it was typed for, and never replaces a newer one unseen.
 18. Until an unfinished assignment is saved, canceled or discarded, its entries come back or can be read, apart from settings for nights that have gone and a reason erased by a sign-out.
+19. A teacher can always rename their work on the calendar, unless they've asked to change its subject.
 
 ## Other rules
 - The coordinator ticks each term's school nights, and a new term starts with Monday to Thursday. An assignment's nights run from its start date up to the night before it's due.
@@ -46,7 +47,7 @@
 - A waiting request whose start has passed keeps that start if its assignment has the same start and subject, and the gone nights keep what the calendar has. Any other starts today, and drops its settings for nights that have gone. Its teacher and the coordinator see what was asked for, with the overloads and the chart for what would now be saved.
 - Beside the reason, the editor says after which day an approval would move the start, and on which days one couldn't be given. It opens a request whose start has moved with the new start.
 - A request can't be approved once it has no school night left, while its dates aren't allowed or its minutes don't add up, or if its start, its gone nights or its overload have changed since the coordinator saw it.
-- If a change to the term leaves a request only set nights, which fall short of its total, it can't be approved or saved again, even with a new title, until they add up. Only work that's on the calendar gets the missing minutes on top of what's set.
+- If a change to the term leaves a request only set nights, which fall short of its total, it can't be approved or asked for again until they add up. Only work that's on the calendar gets the missing minutes on top of what's set.
 - The editor and each card in Approvals list, under "Also waiting for these nights", the waiting requests that the reader may see and that share a night with this work. A night is shared if it's today or later, both have minutes on it, and some group takes both subjects. With nothing to list, there's no heading.
 - Each line has the teacher, the title and that request's minutes on the shared nights, added up. The lines go by the start that was asked for, then by title, ignoring case, and then in the order that the work was first entered.
 - That list counts a request as an approval would save it today, in full even if it changes work that's on the calendar. It leaves out those that are declined or can't be approved, and this assignment's own.
@@ -54,7 +55,9 @@
 - A teacher's menu counts their declined requests, and their waiting ones that can't be approved.
 - Requests are listed ten at a time: for a coordinator by the start that was asked for, and for their teacher in the order that the work was first entered.
 - A teacher who changes or withdraws a declined request, or removes its assignment, discards the coordinator's reply. That's refused unless the latest reply was on their screen, and what they typed stays.
-- An approval covers one subject, pair of dates and total, and the set nights. Renaming the assignment is always allowed, and keeps it. Any other edit drops it, and only needs a new one under rule 5.
+- An approval covers one subject, pair of dates and total, and the set nights. Renaming the assignment keeps it. Any other edit drops it, and only needs a new one under rule 5.
+- A save that changes a request's title but not its work renames the assignment on the calendar too, if that has the same subject. A start that has moved by itself, or a new reason, isn't a change to the work. A title that's changed with the work waits for the approval, even if the request is saved again later.
+- Such a rename saves the request again like any other edit, so a declined one is asked for again, and one that now fits goes on the calendar. One that can't be approved, or was declined and can't be asked for as it is, only takes the title, and keeps its reason and its reply. If it has nothing on the calendar, or comes with a new reason, that save is refused.
 - A change of subject is judged as new work is, against the calendar without that assignment.
 - Removing an assignment or a term also removes the requests for it.
 - Terms don't overlap, and last a year at most. Subjects and groups belong to the grade, so an old term is charted with today's groups.

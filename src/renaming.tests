@@ -2,12 +2,13 @@
 import calls { Seen }
 import test_tabs { BrowserTab, css }
 import server/scenarios { wait }
-import ../share/plan { Details }
-import ../share/work { Work, work_in }
+import ../share/plan { Assignment, Details }
+import ../share/term { march }
+import ../share/work { Work, with_nights, work_in }
 import ./assignments
 import ./main { play }
 import ./requests { ShownRequest }
-import ./school { School, edit_of, first_waiting, open_school }
+import ./school { School, ask_for_essay, edit_of, first_waiting, open_school }
 import ./typing { reason_field }
 
 with scenarios
@@ -26,6 +27,7 @@ fn save(tab: BrowserTab) { tab.click(css("#assignment button.primary")) }
 fn rename_from_row(school: School) -> BrowserTab {
   tab = school.ann.open_tab("/assignments")
   tab.click("Edit Esay")
+  expect tab.screen().contains("the work on the calendar is renamed at once")
   tab.type("Title", "Essay")
   save(tab)
   tab
@@ -60,6 +62,51 @@ test "a request that has lapsed takes the title too, and still can't be approved
     expect school.titles() == ["Essay"] and school.nights_of(id) == [50, 50, 50, 50]
     expect first_waiting(school)
       == ShownRequest { ..before, details: Details { ..before.details, title: "Essay" } }
+  })
+}
+
+test "an approval outlasts a rename, whatever has become of the request" with test_tabs {
+  set_time_limit(2m)
+  (is_declined, start, today) = (each(false, true), each(1, 2), each(1, 3, 5))
+  play(() => {
+    school = open_school()
+    id = ask_to_change(school, with_nights(work_in(school.english, 1, 5, 280), [(2, 40)]))
+    school.cora.send(Server.requests.approve(Seen.of(first_waiting(school))))
+    placed = school.assignment(id)
+    more = Details {
+      ..placed.details,
+      work: Work { ..placed.details.work, start: march(start), minutes: 300 },
+    }
+
+    _ = school.ann.send(Server.assignments.update(id, edit_of(placed.details, more), "Please"))
+    if is_declined {
+      school.cora.send(Server.requests.decline(Seen.of(first_waiting(school)), "No."))
+    }
+
+    wait(24h * (today - 1))
+    _ = rename_from_row(school)
+    expect school.assignment(id)
+      == Assignment { ..placed, details: Details { ..placed.details, title: "Essay" } }
+
+    // A declined request is asked for again, unless the editor opens it with a start that has
+    // passed.
+    [request] = school.ann.send(Server.requests.mine()) else panic("it's still a request")
+    is_stuck = today == 5 or (is_declined and start == 2 and today == 3)
+    expect request.details.title == "Essay"
+      and (request.refusal is not none) == (is_declined and is_stuck)
+    expect request.details.work.start
+      == march(if start == 2 and today == 3 and not is_stuck { 3 } else { start })
+  })
+}
+
+test "a lapsed request with nothing on the calendar still can't be renamed" {
+  play(() => {
+    school = open_school()
+    (id, essay) = ask_for_essay(school)
+    wait(96h)
+    renaming = edit_of(essay, Details { ..essay, title: "Long essay" })
+    expect school.ann.send(Server.assignments.update(id, renaming, none)) fails e
+      and e.message == "That start date has already passed."
   })
 }
 

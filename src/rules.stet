@@ -123,12 +123,22 @@ pub fn requests_are_real(before: State, after: State, user_id: Str, is_coordinat
     if old_row is some(was) and was.owner != stored.owner { return false }
 
     request = contents(stored)
-    if request.refusal is none { return stored.owner == user_id }
+    if stored.owner == user_id and (request.refusal is none or is_retitling(old_row, stored)) {
+      return true
+    }
+
+    if request.refusal is none { return false }
     is_coordinator
       and old_row is some(asked)
       and request
         == Request { ..contents(asked), refusal: request.refusal, refusal_id: request.refusal_id }
   })
+}
+
+// Whether a request is what it was, apart from its title.
+pub fn is_retitling(old_row: Private<Request>?, stored: Private<Request>) -> Bool {
+  (was, request) = (contents(old_row else return false), contents(stored))
+  request == Request { ..was, details: Details { ..was.details, title: request.details.title } }
 }
 
 // This adds up the saved rows, and doesn't ask the planner, so that it can catch a mistake there.
@@ -281,9 +291,11 @@ pub fn starts_in_time(before: State, after: State, now: Moment) -> Bool {
     saved = new_row else return true
     may_start(before, after, now, saved.term_id, id, saved.details.work)
   })
-    and after.requests.all_changes(before.requests, (id, _, new_row) => {
-      request = contents(new_row else return true)
+    and after.requests.all_changes(before.requests, (id, old_row, new_row) => {
+      stored = new_row else return true
+      request = contents(stored)
       request.refusal is not none
+        or is_retitling(old_row, stored)
         or may_start(before, after, now, request.term_id, id, request.details.work)
     })
 }
@@ -360,16 +372,17 @@ fn adds_nothing_before(today: Date, nights: [Date], was: Work?, work: Work) -> B
 pub fn work_has_nights(before: State, after: State) -> Bool {
   after.assignments.all_new_values(
     before.assignments,
-    saved => saved,
-    saved => has_nights(after, saved),
+    saved => (saved.term_id, saved.details.work),
+    ((term_id, work)) => has_nights(after, term_id, work),
   )
     and after.terms.all_changes(before.terms, (id, _, _) => {
-      after.assignments_in(id).all(((_, saved)) => has_nights(after, saved))
+      after.assignments_in(id)
+        .all(((_, saved)) => has_nights(after, saved.term_id, saved.details.work))
     })
 }
 
-fn has_nights(db: State, saved: SavedAssignment) -> Bool {
-  db.terms.get(saved.term_id) is some(row) and row.term.has_nights_for(saved.details.work)
+fn has_nights(db: State, term_id: Str, work: Work) -> Bool {
+  db.terms.get(term_id) is some(row) and row.term.has_nights_for(work)
 }
 
 // So no change to a term can leave the unset nights with less than nothing.

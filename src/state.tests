@@ -311,6 +311,31 @@ test "only its teacher words a request, and only a coordinator declines it" {
   expect not is_allowed(who, db => db.requests.put("sketch", Private("ann", twisted)))
 }
 
+test "a request that's late or declined may take a title from its teacher, and nothing more" {
+  var before = sample_state()
+  before.assignments.remove("sketch")
+  was = Request { ..rush(), refusal: each(none, some("No")) }
+  before.requests.put("sketch", Private("ann", was))
+
+  retitled = Request { ..was, details: Details { ..was.details, title: "New" } }
+  changes = [
+    retitled,
+    Request { ..retitled, reason: "Because" },
+    Request { ..retitled, refusal: "Yes" },
+    Request { ..retitled, details: Details { title: "New", work: work_in("art", 1, 2, 101) } },
+  ]
+
+  who = each("ann", "bo", "cora")
+  for i, request in changes {
+    expect is_allowed_at(
+      noon(4),
+      before,
+      who,
+      db => db.requests.put("sketch", Private("ann", request)),
+    ) == (who == "ann" and i == 0)
+  }
+}
+
 test "a request and its assignment have the same teacher" {
   expect not is_allowed("cora", db => db.requests.put("mural", Private("cora", rush())))
   expect is_allowed("bo", db => db.requests.put("mural", Private("bo", rush())))

@@ -80,6 +80,13 @@ def fill_and_check():
     saved = call("assignments/update", id=placed[0]["id"], change=dict(was=was, now=now))
     assert dict(title=saved["title"], work=saved["work"]) == now != was
 
+    # A rename reaches the calendar at once, although a change to the work is waiting.
+    more = dict(now, work=dict(now["work"], minutes=2 * NIGHTS, set_nights=[]))
+    for change in [dict(was=now, now=more), dict(was=more, now=dict(more, title="Renamed"))]:
+        call("assignments/update", id=placed[0]["id"], change=change, reason="Please")
+    assert call("calendar/plan")["assignments"][0]["details"] == dict(now, title="Renamed")
+    call("requests/withdraw", id=placed[0]["id"], seen=change["now"])
+
     # Each of these overloads every group on every night.
     for number in range(REQUESTS):
         assign(number, NIGHTS, reason="Please")

@@ -104,6 +104,48 @@ pub spec fn is_sound(db: State, now: Moment, term_id: Str, id: Str, work: Work) 
     and not work.adds_before(terms.today(term, now), term.nights(), current_work(db, term_id, id))
 }
 
+// Whether the assignment `id`, as it now is, keeps to the rules for the limit and for the past.
+pub spec fn is_harmless(before: State, after: State, now: Moment, term_id: Str, id: Str) -> Bool {
+  (some(saved), some(row)) =
+    (after.assignments.row(id), before.terms.row(term_id)) else return false
+  (work, term) = (saved.details.work, row.term)
+  keeps_subject = before.assignments.row(id)?.details.work.subject_id == work.subject_id
+  saved.term_id == term_id
+    and rules.overloads_nobody(before, after, term_id)
+    and (keeps_subject or rules.is_within_limit(after, term_id, work))
+    and rules.is_in_time(before, after, now, term_id, id, work)
+    and not work.adds_before(
+      terms.today(term, now),
+      term.nights(),
+      current_work(before, term_id, id),
+    )
+}
+
+pub proof fn a_new_title_is_harmless(before: State, after: State, now: Moment, id: Str) {
+  require before.assignments.row(id) is some(was)
+    and after.assignments.row(id) is some(saved)
+    and (saved.term_id == was.term_id and saved.details.work == was.details.work)
+    and before.terms.row(was.term_id) is not none
+  require after.assignments.differs_only_at(before.assignments, id)
+  require identical(after.terms, before.terms)
+  claim after.assignments.row(id) is some(saved)
+    and is_harmless(before, after, now, saved.term_id, id)
+
+  (some(was), some(saved)) = (before.assignments.row(id), after.assignments.row(id)) else return
+  term = before.terms.row(was.term_id)?.term else return
+  nights = term.nights()
+  leaves_other_work(before, after, was.term_id, id)
+  prove every group: Group {
+    every i in 0..nights.size {
+      load.minutes_on(group, after.saved_work(was.term_id), nights, i)
+        == load.minutes_on(group, before.saved_work(was.term_id), nights, i)
+    }
+  } by {
+    adds_up(before, id, was, group, nights, i)
+    adds_up(after, id, saved, group, nights, i)
+  }
+}
+
 proof fn leaves_other_work(before: State, after: State, term_id: Str, id: Str) {
   require after.assignments.differs_only_at(before.assignments, id)
   claim other_work(after, term_id, id) == other_work(before, term_id, id)

@@ -64,6 +64,12 @@ view EditAssignmentScreen(id: Text) at "/assignments/{id}/edit" in Shell {
 
   <title>"Edit assignment"</title>
   <Heading title="Edit assignment" plan={@opened.plan}/>
+  if not @opened.reason.is_empty()
+      and @opened.plan.assignment(id)?.subject.id == @opened.details.work.subject_id {
+    <p class="muted">
+      "If you change only the title, the work on the calendar is renamed at once."
+    </p>
+  }
   <form
     id="assignment"
     edits={edit @draft}
