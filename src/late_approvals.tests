@@ -128,6 +128,19 @@ test "the editor says when a late approval would move the start" with test_tabs 
   })
 }
 
+test "it gives the last day for an approval too" with test_tabs {
+  (start, due, last) = each((8, 15, "Tue, Mar 9"), (1, 8, "Thu, Mar 4"), (1, 5, "Thu, Mar 4"))
+  play(() => {
+    tab = open_school().ann.open_tab("/assignments/new")
+    fill_in(tab, "Essay", "English", start, due, 280)
+    expect tab.texts(css("#late-approval")) == [
+      "If it's approved after Mon, Mar {start}, it will start on the day of the approval, "
+        + "with the same due date and total. "
+        + "It can't be approved after {last}, which is its last school night.",
+    ]
+  })
+}
+
 test "of more time for begun work, it says that the nights that go meanwhile are kept"
     with test_tabs {
   play(() => {
