@@ -3,8 +3,10 @@ import calls { Edit, Seen }
 import test_tabs { css }
 import server/scenarios { wait }
 import ../share/plan { Details }
-import ../share/term { march }
-import ../share/work { minutes_of, with_nights, work_in }
+import ../share/term { march, spring }
+import ../share/words
+import ../share/work { SetNight, minutes_of, with_nights, work_in }
+import ./account { signed_in }
 import ./assignments
 import ./main { play }
 import ./placing { fill_in }
@@ -187,6 +189,49 @@ test "and any earlier days on which they wouldn't" with test_tabs {
     }
 
     expect unapprovable == [0, 1, 1, 0, 1]
+  })
+}
+
+test "whatever is asked for, the note gives the last day on which the server would approve it"
+    with test_tabs {
+  set_time_limit(5m)
+  (is_on_calendar, has_set_night) = (each(false, true), each(false, true))
+  play(() => {
+    school = open_school()
+    (tab, nights) = (school.ann.open_tab("/"), spring().nights())
+    var notes = Map<Text, Text>()
+    for (start, due) in [(1, 2), (1, 5), (1, 8), (2, 9), (4, 15), (5, 9), (8, 15), (8, 16)] {
+      var work = work_in(school.english, start, due, 900)
+      if has_set_night and work.night_count(nights) > 1 {
+        work.set_nights = [SetNight { night: work.last_night(nights) else never, minutes: 100 }]
+      }
+
+      // Work that's light enough goes on the calendar.
+      first = Details {
+        title: "Essay",
+        work: if is_on_calendar { work_in(school.english, start, due, 1) } else { work },
+      }
+
+      id = school.ask(school.ann, first.title, first.work)
+      asking = edit_of(first, Details { ..first, work })
+      _ = school.ann.send(Server.assignments.update(id, asking, "It's for the exam board."))
+      tab.visit("/assignments/{id}/edit")
+      notes[id] = tab.texts(css("#late-approval")).join("")
+    }
+
+    tab.close()
+    var last_days = Map<Text, Text>()
+    for today in 1..=16 {
+      for request in signed_in("Ann").send(Server.requests.mine()) {
+        if request.problem is none { last_days[request.id] = words.day(march(today)) }
+      }
+
+      wait(24h)
+    }
+
+    for id, note in notes {
+      expect last_days.get(id) is some(day) and note.contains("can't be approved after {day},")
+    }
   })
 }
 
