@@ -45,7 +45,7 @@
 - The suggested due date is the nearest one that fits, earlier or later. Of two that are equally near, it's the later. If none fits, the app looks for the first later school day on which it could start, with the same number of days. Where fitting is offered, the editor still suggests dates, but doesn't say that no due date fits.
 - A request needs a reason, and doesn't count toward anyone's load. If it's a change to an assignment, that stays where it was until the change is approved.
 - A waiting request whose start has passed keeps that start if its assignment has the same start and subject, and the gone nights keep what the calendar has. Any other starts today, and drops its settings for nights that have gone. Its teacher and the coordinator see what was asked for, with the overloads and the chart for what would now be saved.
-- Beside the reason, the editor says after which day an approval would move the start, and on which days one couldn't be given. It opens a request whose start has moved with the new start.
+- Beside the reason, the editor says after which day an approval would move the start. It always gives the last day on which one could be given, and any earlier days on which it couldn't. It opens a request whose start has moved with the new start.
 - A request can't be approved once it has no school night left, while its dates aren't allowed or its minutes don't add up, or if its start, its gone nights or its overload have changed since the coordinator saw it.
 - If a change to the term leaves a request only set nights, which fall short of its total, it can't be approved or asked for again until they add up. Only work that's on the calendar gets the missing minutes on top of what's set.
 - The editor and each card in Approvals list, under "Also waiting for these nights", the waiting requests that the reader may see and that share a night with this work. A night is shared if it's today or later, both have minutes on it, and some group takes both subjects. With nothing to list, there's no heading.

@@ -119,7 +119,8 @@ test "the editor says when a late approval would move the start" with test_tabs 
     fill_in(tab, "Essay", "English", 1, 5, 280)
     expect tab.texts(css("#late-approval")) == [
       "If it's approved after Mon, Mar 1, it will start on the day of the approval, "
-        + "with the same due date and total.",
+        + "with the same due date and total. "
+        + "It can't be approved after Thu, Mar 4, which is its last school night.",
     ]
 
     fill_in(tab, "Essay", "English", 4, 8, 280)

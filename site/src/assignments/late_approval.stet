@@ -14,8 +14,7 @@ fn sentences(planner: Planner, work: Work) -> List<Text> {
 
   var said = List<Text>()
   keeps_start = work.continues(planner.current)
-  would_move = not keeps_start and work.start < last_day
-  if would_move {
+  if not keeps_start and work.start < last_day {
     said.push(
       "If it's approved after {words.day(work.start)}, it will start on the day of the approval, "
         + "with the same due date and total."
@@ -29,7 +28,7 @@ fn sentences(planner: Planner, work: Work) -> List<Text> {
 
   if work.last_night(planner.room.nights) != last_day {
     said.push("It can't be approved after {words.day(last_day)}, as its minutes wouldn't add up.")
-  } else if not would_move {
+  } else {
     said.push("It can't be approved after {words.day(last_day)}, which is its last school night.")
   }
 
