@@ -1,12 +1,13 @@
 // A reason belongs to the one unfinished assignment that it was typed beside.
+import random
 import test_tabs { BrowserTab, TabStorageArea, css }
 import server/scenarios { wait }
-import ./account { sign_in_by_form }
+import ./account { sign_in_by_form, signed_in }
 import ./main { play }
 import ./placing { fill_in }
 import ./requests
 import ./school { ask_for_essay, first_waiting, open_school }
-import ./typing { reason_field }
+import ./typing { Seed, reason_field }
 
 with scenarios
 
@@ -142,8 +143,12 @@ test "a reason that the last release left on the device can be read, but isn't s
 
 // ## Drawn comings and goings
 
-// One of two tabs, or of two devices.
-type Side = Int where 0 <= it <= 1
+// Each step is for one of two tabs, or of two devices. Both begin with the first kind.
+fn draw_steps<Kind: Copy>(seed: Seed, kinds: [Kind]) -> List<(Int, Kind)> {
+  var rng = random.new(seed), steps: List<(Int, Kind)> = [(0, kinds[0]), (1, kinds[0])]
+  for _ in 0..10 { steps.push((rng.below(2), rng.choice(kinds) else never)) }
+  steps
+}
 
 // Presses a button of the draft that's listed with this title, and says whether there was one.
 fn press_on_draft(tab: BrowserTab, title: Str, label: Str) -> Bool {
@@ -166,17 +171,14 @@ type Errand =
   | ask
   | sign_out
 
-type Errands = List<(Side, Errand)> where it.size <= 6
-
-test "each new assignment has just the reason that was typed beside it" (errands: Errands)
+test "each new assignment has just the reason that was typed beside it" (seed: Seed)
     with test_tabs {
   set_time_limit(5m)
   play(() => {
     (school, address) = (open_school(), "/assignments/new")
     var tabs = [school.ann.open_tab(address), school.ann.open_tab(address)]
     var unfinished = Map<Text, Text>()  // Their reasons, by title.
-    opening: List<(Side, Errand)> = [(0, :retype), (1, :retype)]
-    for step, (side, errand) in opening + errands {
+    for step, (side, errand) in draw_steps(seed, Errand.all) {
       (tab, title) = (copy tabs[side], tabs[side].value("Title"))
       match errand {
         :retype => {
@@ -202,7 +204,8 @@ test "each new assignment has just the reason that was typed beside it" (errands
         }
         :cancel | :ask => if unfinished.get(title) is some(reason) and not reason.is_empty() {
           tab.click(if errand is :ask { "Ask for approval" } else { "Cancel" })
-          asked = school.ann.send(Server.requests.mine()).filter(it => it.details.title == title)
+          asked =
+            signed_in("Ann").send(Server.requests.mine()).filter(it => it.details.title == title)
           expect asked.all(it => it.reason == reason) and asked.is_empty() == (errand is :cancel)
           _ = unfinished.swap_remove(title)
           tab.click("New assignment")
@@ -241,20 +244,18 @@ fn stored_text(tab: BrowserTab) -> Text {
 }
 
 type Move = retype | reload | keep_mine | use_theirs | ask | ask_slowly
-type Moves = List<(Side, Move)> where it.size <= 6
 
 // What a device has typed, and the saved reason that it was last typed over or chosen over.
 data Typing { text: Text, over: Text }
 
-test "a reason only replaces one that its teacher has seen" (moves: Moves) with test_tabs {
+test "a reason only replaces one that its teacher has seen" (seed: Seed) with test_tabs {
   set_time_limit(5m)
   play(() => {
     school = open_school()
     address = "/assignments/{ask_for_essay(school).0}/edit"
     tabs = [school.ann.open_tab(address), school.ann.open_tab(address, browser: "home")]
     var saved = copy first_waiting(school).reason, typed = Map<Int, Typing>()
-    opening: List<(Side, Move)> = [(0, :retype), (1, :retype)]
-    for step, (side, move) in opening + moves {
+    for step, (side, move) in draw_steps(seed, Move.all) {
       tab = tabs[side]
       has_clash = typed.get(side) is some(own) and own.over != saved
       match move {

@@ -144,6 +144,9 @@ test "a group's subjects outlast a reload, until it's saved or canceled" with te
 
 // ## Drawn visits to the editor
 
+// For a test whose runs each take several seconds, so that it has a few long ones.
+pub type Seed = Int where 0 <= it < 24
+
 type Day = Int where 1 <= it <= 26
 type Place = Int where 0 <= it < 20
 

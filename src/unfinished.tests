@@ -1,5 +1,6 @@
 // An unfinished edit is taken up again on a later day.
 import calls { Seen }
+import random
 import test_tabs { BrowserTab, css }
 import server/scenarios { wait }
 import ../share/plan { Details }
@@ -10,7 +11,7 @@ import ./assignments
 import ./main { play }
 import ./requests
 import ./school { ask_for_essay, edit_of, first_waiting, open_school }
-import ./typing { reason_field }
+import ./typing { Seed, reason_field }
 
 with scenarios
 
@@ -64,33 +65,28 @@ test "the reason of an edit whose request has gone can be read, until it's disca
 
 // ## Drawn edits that take several days
 
-type Start = Int where 1 <= it <= 3
-type Night = Int where 3 <= it <= 4
-
 type Step =
   | retitle
   | add_minutes
-  | type_start(Start)
+  | type_start
   | pick_due
-  | set_night(Night)
+  | set_night
   | give_reason
   | fail_to_save
   | sleep
-
-type Steps = List<Step> where it.size <= 6
 
 // What becomes of the request on another device, after which the form can't have the edit back.
 type Ending = withdrawn | night_cleared
 
 const fields = ["Title", "Minutes in all", "Start date", "Due date", reason_field]
 
-test "an edit's entries come back each day, and can be read once they can't" (
-  has_begun: Bool,
-  steps: Steps,
-  ending: Ending,
-) with test_tabs {
+test "an edit's entries come back each day, and can be read once they can't" (seed: Seed)
+    with test_tabs {
   set_time_limit(5m)
   play(() => {
+    var rng = random.new(seed)
+    (has_begun, ending) = (rng.chance(0.3), rng.choice(Ending.all) else never)
+    steps = List.filled_by(8, _ => rng.choice(Step.all) else never)
     school = open_school()
     work = with_nights(work_in(school.english, 1, 17, 900), [(1, 10), (8, 20)])
     (essay, light) = (Details { title: "Essay", work }, work_in(school.english, 1, 17, 80))
@@ -113,7 +109,8 @@ test "an edit's entries come back each day, and can be read once they can't" (
       match step {
         :retitle => enter(tab, edit entered, "Title", "Essay {n}")
         :add_minutes => enter(tab, edit entered, "Minutes in all", "{901 + n}")
-        :type_start(day) => {
+        :type_start => {
+          day = rng.between(1, 3)
           enter(tab, edit entered, "Start date", "{march(day)}")
           if day == (if has_begun { 1 } else { today }) { _ = entered.swap_remove("Start date") }
         }
@@ -121,7 +118,8 @@ test "an edit's entries come back each day, and can be read once they can't" (
           tab.click(css(".month button[aria-label*='Mar 16:']"))
           entered["Due date"] = "2027-03-16"
         }
-        :set_night(day) => if day >= today {
+        :set_night => if today <= 4 {
+          day = rng.between(max(3, today), 4)
           settings[day] = "{30 + n}"
           tab.type("Minutes on {words.day(march(day))}", "{30 + n}")
         }
