@@ -1,7 +1,8 @@
 # Notes
 
 ## Open questions
-- **Should a teacher's editor list their colleagues' waiting requests?** It doesn't here. The ticket for "Also waiting for these nights" doesn't say whose requests are listed, but rule 8 keeps a request from other teachers, and the ticket doesn't lift that. So a teacher's list has only their own, and a coordinator's has everyone's. Two teachers can therefore still ask for the same night unawares, and it's the coordinator who is warned. To list colleagues' requests, rule 8 would have to let every teacher see a waiting request's teacher, title, subject and nightly minutes.
+- **Should renaming a request that now fits put its work on the calendar?** It does here, as any save of it would, and the button says "Put on the calendar". The ticket says both that a rename changes nothing else on the calendar, and that the request otherwise fares as it did.
+- **Should a title that was changed along with the work be able to reach the calendar before the approval?** Saving that request again doesn't send it there. Its teacher has to save another title, and then the one that they want.
 
 ## Who may do what
 - **A visitor** can sign in or reset their password, and sees nothing else. Accounts are by invitation.
@@ -48,7 +49,7 @@
 - Beside the reason, the editor says after which day an approval would move the start. It always gives the last day on which one could be given, and any earlier days on which it couldn't. It opens a request whose start has moved with the new start.
 - A request can't be approved once it has no school night left, while its dates aren't allowed or its minutes don't add up, or if its start, its gone nights or its overload have changed since the coordinator saw it.
 - If a change to the term leaves a request only set nights, which fall short of its total, it can't be approved or asked for again until they add up. Only work that's on the calendar gets the missing minutes on top of what's set.
-- The editor and each card in Approvals list, under "Also waiting for these nights", the waiting requests that the reader may see and that share a night with this work. A night is shared if it's today or later, both have minutes on it, and some group takes both subjects. With nothing to list, there's no heading.
+- The editor and each card in Approvals list, under "Also waiting for these nights", the waiting requests that the reader may see and that share a night with this work. So a teacher's list has only their own. A night is shared if it's today or later, both have minutes on it, and some group takes both subjects. With nothing to list, there's no heading.
 - Each line has the teacher, the title and that request's minutes on the shared nights, added up. The lines go by the start that was asked for, then by title, ignoring case, and then in the order that the work was first entered.
 - That list counts a request as an approval would save it today, in full even if it changes work that's on the calendar. It leaves out those that are declined or can't be approved, and this assignment's own.
 - The editor has that list whenever its dates and minutes are allowed, overload or not, and keeps it up with the form and the requests. The card of a request that can't be approved has none, since it would put no minutes on any night.

@@ -1,6 +1,6 @@
 # Homework Pileup
 
-A term plan for one grade. The coordinator lists the combinations of subjects that students take, and sets a nightly homework limit. Teachers place their big assignments, and the app spreads the minutes over the school nights and charts each group's evenings. While choosing a due date, a teacher sees who would be overloaded and the nearest date that fits. They can also set single nights, or have the work fitted around the busy ones. Work that goes over the limit waits for the coordinator's approval. The editor and Approvals list the requests that are waiting for the same nights, of which a teacher sees only their own. [NOTES.md](NOTES.md) has the rules and the open questions.
+A term plan for one grade. The coordinator lists the combinations of subjects that students take, and sets a nightly homework limit. Teachers place their big assignments, and the app spreads the minutes over the school nights and charts each group's evenings. While choosing a due date, a teacher sees who would be overloaded and the nearest date that fits. They can also set single nights, or have the work fitted around the busy ones. Work that goes over the limit waits for the coordinator's approval. While a change to it waits, work can still be renamed at once, unless that change is to another subject. Then only the request is renamed. The editor and Approvals list the requests that are waiting for the same nights, of which a teacher sees only their own. [NOTES.md](NOTES.md) has the rules and the open questions.
 
 ## Starting it
     ADMIN_EMAIL=you@example.com ADMIN_PASSWORD=… stet run --watch
@@ -22,7 +22,7 @@ A night is *set* if its teacher chose its minutes, and has *gone* once it's befo
 - A set night gets just what's set, unless a change to the term has left no unset night for the rest.
 - The heat map's figure for each group and night is the sum of the term's work in that group's subjects.
 - Dates and set nights are accepted exactly when NOTES.md allows them, including those of work that has begun. A save keeps the settings from today on that are within its dates.
-- Work on the calendar always passes the checks on its dates, its minutes and the limit if only its title changes. But while its teacher has a request to change it, an edit goes to that request, so the calendar keeps the old title.
+- Work on the calendar always passes the checks on its dates, its minutes and the limit if only its title changes.
 - What fitting fills in needs no approval. It keeps the subject, the dates and the total. Each school night from today on is either left as it was or set to its room.
 - Fitting is only refused if the total can't fit on those nights without raising a set night. The number of minutes that it then calls too many is never overstated.
 - A warning has exactly the groups and nights that would end up over the limit and heavier than they are now, with their totals. Work that changes subject is judged as new work.
@@ -37,7 +37,7 @@ A night is *set* if its teacher chose its minutes, and has *gone* once it's befo
 - Saving an assignment never takes a group over the limit or further over it, unless a coordinator is approving a waiting request. A change to the setup still can overload a group (see NOTES.md).
 - An approval uses up its request, and saves just what was asked for, except that a passed start may become today and the nights that have gone may differ.
 - Without an approval, work that changes subject has no minutes on a night that's over the limit for a group that takes it.
-- No assignment or request is given a start in the past. Begun work may keep its start, if it also keeps its subject and the minutes of its nights that have gone.
+- No assignment or request is given a start in the past, though a request that has one may take a new title. Begun work may keep its start, if it also keeps its subject and the minutes of its nights that have gone.
 - No teacher's save and no approval adds minutes to a night that has gone. A change to a term still can.
 - No assignment's set minutes exceed its total.
 - Nobody moves or rewrites someone else's assignment, except by approving their request. Only its teacher or a coordinator removes one.
@@ -48,7 +48,10 @@ A night is *set* if its teacher chose its minutes, and has *gone* once it's befo
 - The page is sent the saved term, every group and each of the term's assignments. From those it works out the same overloads and allowed dates as the server, as long as the data and the date haven't changed. Only the server refuses a removed subject, or a new setting on a holiday.
 - A new assignment is accepted exactly when its term and subject exist, its dates and set nights are allowed, and it either fits or has a reason. It goes on the calendar if it fits, and otherwise becomes a request.
 - It's saved as it was entered, apart from the settings that NOTES.md has a save drop or add, and no other assignment changes.
-- Both of those go for an edit too, if the work is the teacher's own, hasn't changed since they opened it, and has no reply that they haven't seen.
+- Both of those go for an edit too, if the work is the teacher's own, hasn't changed since they opened it, and has no reply or reason that they haven't seen. The exception is a new title for a request whose assignment is on the calendar.
+- If that request is for the same subject, and is sent back with its work and its reason as they're saved, the save goes through once any reply has been seen, and the calendar takes the title. Nothing else there changes, unless the request now fits and takes the assignment's place. One that can't be approved takes the title and nothing more. That the editor's moved start also counts as unchanged is only tested.
+- While a request stays off the calendar, its title only gets there by a save that keeps the subject, the due date, the total and the settings from today on that were asked for. The start is the same too, or has moved to today.
+- A request's reason is only replaced by a save that names it as the one that was seen.
 - A teacher's edit, withdrawal or removal is refused unless it comes with the latest reply to their request, if there is one.
 - An approval saves the work that the coordinator saw, and only while its overloads are those that they saw.
 - A removal takes off just the assignment that was seen, along with any request to change it.
@@ -63,7 +66,7 @@ A night is *set* if its teacher chose its minutes, and has *gone* once it's befo
 
 **Only tested:**
 - That today is the date in the term's time zone, and that terms don't overlap.
-- That a teacher's own work is found for an edit, that a rename keeps an approval, and that allowed approvals, refusals, withdrawals, removals and setup changes go through.
+- That a teacher's own work is found for an edit, that renaming work with no request keeps its approval, and that allowed approvals, refusals, withdrawals, removals and setup changes go through.
 - That fitting sets no more nights than it has to, and what becomes of a setting on a holiday.
 - That work can be fitted once it loses the minutes that were too many, as long as its set nights are within the new total.
 - The wording of the editor's note, the other work that a warning names, and a spread's summary, such as "4 nights of 25–26 min".
@@ -72,6 +75,7 @@ A night is *set* if its teacher chose its minutes, and has *gone* once it's befo
 - That the lists of requests show a moved start whenever there is one, and the count in a teacher's menu.
 - That a teacher's request is found when its reply is checked, that each reply has its own id, and that the page sends back the reply that it shows.
 - That no call which saves something reveals a colleague's request.
+- That a typed reason stays with its own unfinished assignment, that the page names the reason that it showed, and that an unfinished edit comes back on a later day.
 - Everything on the page, including which term and assignment it hands to the proved arithmetic, and the totals of the stacked bars, which it adds up itself.
 - Races, stale screens, answers that the network loses, and restarts.
 
@@ -80,7 +84,7 @@ src/long_runs.tests draws runs of 200 steps over about a month, and after each s
 ## The code
 - share/ has the arithmetic, which both sides use. Read slots.stet, work.stet, load.stet, settling.stet, planner.stet and fitting.stet, in that order. pencilling.stet finds the requests that want the same nights. Their longer lemmas are in share/proofs/.
 - src/ is the server. state.stet has the saved data, rules.stet what every change has to keep to, and access.stet who may do what. placing.stet judges work by the saved rows, and its lemmas are in src/proofs/, beside the proofs that pencilled requests count for nothing. Most of its .tests files open the real page against the real server.
-- site/ is the page, which starts in site/src/app.stet.
+- site/ is the page, which starts in site/src/app.stet. An unfinished assignment is one of Stet's saved drafts. In site/src/assignments/, reasons.stet and moved_start.stet say why its reason and its moved start are kept outside that.
 
 The page uses Stet's look, data tables, dialogs, toasts, tabs, tooltips, comboboxes, page buttons and saved drafts. Stet has no part for charts, so those and the calendar of due dates are drawn here. The heat map isn't an extra/data_table, since it has a column for every night, has nothing to sort, and has to line up with the bar chart. Nor is an assignment's list of nights, which is one row of figures that wraps, nor what's also waiting, which is a list of phrases in a fixed order.
 

@@ -1,5 +1,7 @@
 # Reviews
 
+The six bugs below have since been fixed. The cases for the owner still stand, except that a teacher's "Also waiting" list is settled as it is.
+
 ## 2027-01-08, at aa965ea
 
 The cases use the small school in src/school.tests, and start on Monday, March 1. The limit is 60, and nights run from Monday to Thursday. "Essay" is Ann's 280 minutes of English from March 1, due March 5, unless a case says otherwise.
