@@ -193,7 +193,10 @@ pub State is saved_state.Stored {
 
     only_own_name = names.all_changes(before.names, (member_id, _, _) => member_id == tx.user_id)
     tx.guard_rule("only a coordinator sets someone else's name", only_own_name or is_coordinator)
-    tx.guard_rule("no new name could pass for another", rules.new_names_are_free(before, after))
+    tx.guard_rule(
+      "no new name is in use, or has a control",
+      rules.new_names_are_free(before, after),
+    )
 
     same_setup = rules.setup_is_unchanged(before, after)
     kept_setup = tx.keeps_rule("only a coordinator changes the setup", is_coordinator or same_setup)
