@@ -6,8 +6,8 @@ import ../share/term { Break, Term, march, spring }
 import ../share/plan { ListedTerm }
 import ../share/work { work_in }
 import ./calendar
+import ./drawn { Lag }
 import ./main { play }
-import ./races { Lag }
 import ./school { busy_school, edit_of, moving, open_school }
 import ./state { is_allowed_at, noon, sample_state, set_by }
 import ./subjects

@@ -4,24 +4,13 @@ import test_tabs { BrowserTab, css }
 import server/scenarios { becomes_true, wait }
 import ../share/work { with_nights, work_in }
 import ./assignments
+import ./in_editor { enter_essay, fill_in, minutes_shown, reason_field, settings_shown }
 import ./main { play }
-import ./placing { fill_in }
 import ./school { School, open_school }
-import ./set_nights { minutes_shown, settings_shown }
 
 with scenarios
 
 const fit = "Fit around other work"
-
-// Bo fills Artists' March 2 and a third of Scientists' March 3, and Ann enters an essay over them.
-// This returns her tab, and the id of Bo's sketch.
-pub fn enter_essay(school: School) -> (BrowserTab, Text) {
-  sketch = school.assign(school.bo, "Sketch", work_in(school.art, 2, 3, 60))
-  _ = school.assign(school.bo, "Lab", work_in(school.biology, 3, 4, 20))
-  tab = school.ann.open_tab("/assignments/new")
-  fill_in(tab, "Essay", "English", 1, 5, 151)
-  (tab, sketch)
-}
 
 test "where no due date fits, fitting fills in the form and saves nothing" with test_tabs {
   play(() => {
@@ -150,7 +139,7 @@ test "a warning leaves out work that has no minutes on the worst night, and its 
     named: List<Text> = ["Also that night: Coordinator's “Lab” (5 min)"]
     expect ann.count(css(".overloads li")) == 2 and ann.texts(css(".overloads small")) == named
 
-    ann.type("Or tell the coordinator why it can't move", "It has grown.")
+    ann.type(reason_field, "It has grown.")
     ann.click("Ask for approval")
     expect school.cora.open_tab("/approvals").texts(css(".overloads small")) == named
   })

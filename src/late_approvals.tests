@@ -8,8 +8,8 @@ import ../share/words
 import ../share/work { SetNight, minutes_of, with_nights, work_in }
 import ./account { signed_in }
 import ./assignments
+import ./in_editor { fill_in }
 import ./main { play }
-import ./placing { fill_in }
 import ./requests
 import ./school { School, ask_for_essay, edit_of, first_waiting, open_school }
 

@@ -5,9 +5,8 @@ import server/scenarios { becomes_true, wait }
 import ../share/plan { Details }
 import ../share/work { with_nights, work_in }
 import ./assignments
-import ./fitting { enter_essay }
+import ./in_editor { enter_essay, fill_in }
 import ./main { play }
-import ./placing { fill_in }
 import ./requests
 import ./school { School, ask_for_essay, edit_of, first_waiting, open_school }
 

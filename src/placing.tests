@@ -3,19 +3,11 @@ import test_tabs { BrowserTab, css }
 import server/scenarios { becomes_true, wait }
 import ../share/term { Term, march }
 import ../share/work { work_in }
+import ./in_editor { fill_in, reason_field }
 import ./main { play }
 import ./school { busy_school }
 
 with scenarios
-
-// The dates are days of March.
-pub fn fill_in(tab: BrowserTab, title: Str, subject: Str, start: Int, due: Int, minutes: Int) {
-  tab.type("Title", title)
-  tab.type("Subject", subject)
-  tab.type("Minutes in all", "{minutes}")
-  tab.type("Start date", "{march(start)}")
-  tab.type("Due date", "{march(due)}")
-}
 
 test "a teacher sees who'd be overloaded, and takes the nearest date that fits" with test_tabs {
   play(() => {
@@ -130,7 +122,7 @@ test "a later term is judged and previewed by its own limit and work" with test_
 
     tab.click("Edit Collage")
     tab.type("Due date", "2027-03-30")
-    tab.type("Or tell the coordinator why it can't move", "It's for the show.")
+    tab.type(reason_field, "It's for the show.")
     tab.click("Ask for approval")
     cora = school.cora.open_tab("/approvals")
     expect cora.texts(css(".pile")) == ["40", "", ""] and cora.texts(css(".pile.over")) == ["40"]

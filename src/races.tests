@@ -7,6 +7,7 @@ import ../share/term { Term, spring }
 import ../share/work { work_in }
 import ./account { signed_in }
 import ./comparing { answers_alike, expected_screens, model_of_setup, post, real_screens }
+import ./drawn { Lag }
 import ./groups
 import ./main { play }
 import ./model { Call, Model, Person }
@@ -15,9 +16,6 @@ import ./subjects
 import ./terms
 
 with scenarios
-
-// How many milliseconds a caller is behind. A save takes several, so the calls still overlap.
-pub type Lag = Int where 0 <= it <= 3
 
 // Each of these touches the night of March 2, whose limit is 60 minutes. Ann has a quiz of 20 on
 // it, and has asked to make that 70.

@@ -3,11 +3,11 @@ import random
 import test_tabs { BrowserTab, TabStorageArea, css }
 import server/scenarios { wait }
 import ./account { sign_in_by_form, signed_in }
+import ./drawn { Seed }
+import ./in_editor { fill_in, reason_field }
 import ./main { play }
-import ./placing { fill_in }
 import ./requests
 import ./school { ask_for_essay, first_waiting, open_school }
-import ./typing { Seed, reason_field }
 
 with scenarios
 

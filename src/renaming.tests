@@ -6,10 +6,10 @@ import ../share/plan { Assignment, Details }
 import ../share/term { march }
 import ../share/work { Work, with_nights, work_in }
 import ./assignments
+import ./in_editor { press_save, reason_field }
 import ./main { play }
 import ./requests { ShownRequest }
 import ./school { School, ask_for_essay, edit_of, first_waiting, open_school }
-import ./typing { reason_field }
 
 with scenarios
 
@@ -22,14 +22,12 @@ fn ask_to_change(school: School, work: Work) -> Text {
   id
 }
 
-fn save(tab: BrowserTab) { tab.click(css("#assignment button.primary")) }
-
 fn rename_from_row(school: School) -> BrowserTab {
   tab = school.ann.open_tab("/assignments")
   tab.click("Edit Esay")
   expect tab.screen().contains("the work on the calendar is renamed at once")
   tab.type("Title", "Essay")
-  save(tab)
+  press_save(tab)
   tab
 }
 
@@ -126,7 +124,7 @@ test "a title that's changed with the work waits, and so does one for another su
     for changes in saves {
       tab.click("Edit Esay")
       for (field, text) in changes { tab.type(field, text) }
-      save(tab)
+      press_save(tab)
       expect school.titles() == ["Esay"]
     }
 

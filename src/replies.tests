@@ -5,6 +5,7 @@ import server/scenarios { wait }
 import ../share/plan { Details, Remark }
 import ../share/work { work_in }
 import ./assignments
+import ./in_editor { reason_field }
 import ./main { play }
 import ./requests
 import ./school { School, ask_for_essay, edit_of, first_waiting, open_school }
@@ -22,7 +23,7 @@ test "a save that crosses a reply is refused, and works once the reply is shown"
     wait(each(0h, 24h))  // A day later, the editor opens with a start that has moved.
     ann = school.ann.open_tab("/assignments/{id}/edit")
     ann.type("Title", "Long essay")
-    ann.type("Or tell the coordinator why it can't move", "It's their last.")
+    ann.type(reason_field, "It's their last.")
     ann.set_network(:late_request(2s))
     ann.click("Ask for approval")
     decline_first(school, "Not in exam week.")

@@ -7,9 +7,9 @@ import ../share/plan { ListedTerm }
 import ../share/term { Term, march, spring }
 import ../share/work { work_in }
 import ./assignments
+import ./drawn { Lag }
+import ./in_editor { fill_in, reason_field }
 import ./main { play }
-import ./placing { fill_in }
-import ./races { Lag }
 import ./school { ask_for_essay, busy_school, edit_of, first_waiting, moving, open_school }
 import ./terms
 
@@ -160,7 +160,7 @@ test "a teacher asks, and the coordinator sees the harm and approves" with test_
     school = busy_school()
     (ann, cora) = (school.ann.open_tab("/assignments/new"), school.cora.open_tab("/approvals"))
     fill_in(ann, "Poems", "English", 3, 5, 20)
-    ann.type("Or tell the coordinator why it can't move", "The poet visits on Friday.")
+    ann.type(reason_field, "The poet visits on Friday.")
     ann.click("Ask for approval")
     expect ann.is_visible("Waiting") and ann.texts(css("tbody td:first-child")) == ["Essay"]
 
@@ -199,7 +199,7 @@ test "approved work needs a new approval for a new subject" with test_tabs {
     expect ann.texts(css(".pile.over")) == ["70", "70", "70", "70"]
     expect ann.is_visible("Fri, Mar 5: Overloads Artists") and ann.is_visible("Use Tue, Mar 9")
 
-    ann.type("Or tell the coordinator why it can't move", "It's illustrated now.")
+    ann.type(reason_field, "It's illustrated now.")
     ann.click("Ask for approval")
     expect ann.is_visible("Waiting") and ann.is_visible("Approved by Coordinator")
     expect school.assignments().map(it => it.details) == [essay]
@@ -285,7 +285,7 @@ test "an assignment stays put while a change waits, and when that's withdrawn" w
     (before, tab) = (school.assignments(), school.ann.open_tab("/assignments"))
     tab.click("Edit Essay")
     tab.type("Due date", "2027-03-02")
-    tab.type("Or tell the coordinator why it can't move", "Reports are due.")
+    tab.type(reason_field, "Reports are due.")
     tab.click("Ask for approval")
     expect tab.is_visible("On the calendar now: 102 min from Mon, Mar 1, due Fri, Mar 5")
     tab.click("Withdraw Essay")

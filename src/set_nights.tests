@@ -5,8 +5,8 @@ import server/scenarios { wait }
 import ../share/term { spring }
 import ../share/work { Work, spring_without, with_nights, work_in }
 import ./account { signed_in }
+import ./in_editor { fill_in, minutes_shown, settings_shown }
 import ./main { play }
-import ./placing { fill_in }
 import ./requests
 import ./school { School, first_waiting, open_school }
 
@@ -188,15 +188,6 @@ test "work in the shape that it had before set nights has none, and the minutes 
 }
 
 // ## Through the page
-
-pub fn minutes_shown(tab: BrowserTab) -> Text {
-  tab.texts(css(".night-list b")).join(", ").replace(" min", "")
-}
-
-// What's in each night's field, from March 1 to 4.
-pub fn settings_shown(tab: BrowserTab) -> List<Text> {
-  ["Mon, Mar 1", "Tue, Mar 2", "Wed, Mar 3", "Thu, Mar 4"].map(day => tab.value("Minutes on {day}"))
-}
 
 test "a teacher sets a night and clears it, and the warning and the chart follow" with test_tabs {
   play(() => {

@@ -3,13 +3,11 @@ import test_tabs { BrowserTab, css }
 import server/scenarios { wait }
 import ../share/term { march }
 import ../share/work { work_in }
+import ./in_editor { fill_in, reason_field }
 import ./main { play }
-import ./placing { fill_in }
 import ./school { open_school }
 
 with scenarios
-
-pub const reason_field = "Or tell the coordinator why it can't move"
 
 test "a teacher's reason is still there after they retype the minutes" with test_tabs {
   play(() => {
@@ -143,9 +141,6 @@ test "a group's subjects outlast a reload, until it's saved or canceled" with te
 }
 
 // ## Drawn visits to the editor
-
-// For a test whose runs each take several seconds, so that it has a few long ones.
-pub type Seed = Int where 0 <= it < 24
 
 type Day = Int where 1 <= it <= 26
 type Place = Int where 0 <= it < 20

@@ -8,14 +8,13 @@ import ../share/term { march }
 import ../share/words
 import ../share/work { minutes_of, with_nights, work_in }
 import ./assignments
+import ./drawn { Seed }
+import ./in_editor { minutes_shown, press_save, reason_field }
 import ./main { play }
 import ./requests
 import ./school { ask_for_essay, edit_of, first_waiting, open_school }
-import ./typing { Seed, reason_field }
 
 with scenarios
-
-fn spread_shown(tab: BrowserTab) -> List<Text> { tab.texts(css("#nights b")) }
 
 test "a new due date and set nights outlast the night, and the start moves" with test_tabs {
   (today, nights) = each((2, [78, 25, 100, 77][..]), (4, [100, 180][..]))
@@ -31,7 +30,7 @@ test "a new due date and set nights outlast the night, and the start moves" with
 
     tab = school.ann.open_tab(address)
     expect tab.value("Start date") == "{march(today)}" and tab.value("Due date") == "2027-03-09"
-    expect spread_shown(tab) == nights.map(minutes => "{minutes} min")
+    expect minutes_shown(tab) == nights.map(minutes => "{minutes}").join(", ")
     tab.click("Ask for approval")
     asked = first_waiting(school).details.work
     expect (asked.start, asked.due) == (march(today), march(9)) and minutes_of(asked) == nights
@@ -129,7 +128,7 @@ test "an edit's entries come back each day, and can be read once they can't" (se
         :fail_to_save => {
           title = tab.value("Title")
           tab.type("Title", "x".repeat(81))
-          tab.click(css("#assignment button.primary"))
+          press_save(tab)
           tab.type("Title", title)
         }
         :sleep => {
