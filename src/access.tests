@@ -1,4 +1,4 @@
-import calls { Edit, Seen }
+import calls { Seen }
 import server/access_test { Customer }
 import server/scenarios { anonymous }
 import server/two_worlds
@@ -11,7 +11,7 @@ import ./calendar
 import ./main { play }
 import ./people { invited }
 import ./requests
-import ./school { edit_of, moving, open_school }
+import ./school { edit_of, first_waiting, moving, open_school }
 import ./terms
 
 // This finds each export by itself, and fails if a teacher can change what's another's, see what
@@ -56,8 +56,7 @@ test "a colleague can't tell that a teacher has made a request, or that it was d
     _ = worlds.secretly(owner: school.ann, outsiders: [school.bo, anonymous()], () => {
       _ = school.ask(school.ann, "Epic", work_in(school.english, 1, 3, 200))
       _ = school.ask(school.ann, "Saga", work_in(school.english, 2, 3, 200))
-      epic = Seen.of(school.cora.send(Server.requests.waiting())[0])
-      school.cora.post_call(Server.requests.decline(epic, "Too long."))
+      school.cora.post_call(Server.requests.decline(Seen.of(first_waiting(school)), "Too long."))
     })
   })
 }

@@ -1,12 +1,12 @@
 // A teacher fits their work around their colleagues', on the page.
 import calls { Seen }
-import test_tabs { BrowserTab, css }
+import test_tabs { css }
 import server/scenarios { becomes_true, wait }
 import ../share/work { with_nights, work_in }
 import ./assignments
 import ./in_editor { enter_essay, fill_in, minutes_shown, reason_field, settings_shown }
 import ./main { play }
-import ./school { School, open_school }
+import ./school { open_school }
 
 with scenarios
 

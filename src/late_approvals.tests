@@ -1,5 +1,5 @@
 // A request is answered on a later day than it was made.
-import calls { Edit, Seen }
+import calls { Seen }
 import test_tabs { css }
 import server/scenarios { wait }
 import ../share/plan { Details }
@@ -7,11 +7,10 @@ import ../share/term { march, spring }
 import ../share/words
 import ../share/work { SetNight, minutes_of, with_nights, work_in }
 import ./account { signed_in }
-import ./assignments
 import ./in_editor { fill_in }
 import ./main { play }
 import ./requests
-import ./school { School, ask_for_essay, edit_of, first_waiting, open_school }
+import ./school { School, ask_for_essay, first_waiting, open_school }
 
 with scenarios
 
@@ -61,8 +60,7 @@ test "an approval is stale once the start has moved again, and a request runs ou
 
     wait(24h)
     problem = "There's no school night left before it's due."
-    expect school.cora.send(Server.requests.approve(Seen.of(first_waiting(school)))) fails e
-      and e.message == problem
+    expect school.approve_first() fails e and e.message == problem
     expect school.cora.open_tab("/approvals").is_disabled("Approve Essay")
     expect school.bo.open_tab("/").count(css("nav .badge")) == 0
     later = school.ann.open_tab("/assignments")
@@ -74,12 +72,10 @@ test "an approval is stale once the start has moved again, and a request runs ou
 // Ann's reading starts on March 1. On March 2 she asks to make it due on March 9, which with Bo's
 // sketch gives Artists too much on March 8.
 fn ask_for_more_time(school: School, due: Int, minutes: Int) -> Text {
-  reading = Details { title: "Reading", work: work_in(school.english, 1, due, minutes) }
-  id = school.assign(school.ann, reading.title, reading.work)
+  id = school.assign(school.ann, "Reading", work_in(school.english, 1, due, minutes))
   _ = school.assign(school.bo, "Sketch", work_in(school.art, 8, 9, 60))
   wait(24h)
-  longer = Details { ..reading, work: work_in(school.english, 1, 9, minutes) }
-  _ = school.ann.send(Server.assignments.update(id, edit_of(reading, longer), "Please"))
+  school.ask_to_change(id, work_in(school.english, 1, 9, minutes))
   id
 }
 
@@ -96,7 +92,7 @@ test "more time for begun work keeps its start, and the nights that go while it 
     request = first_waiting(school)
     expect request.overloads.map(it => (it.group, it.nights[0].night, it.nights[0].minutes))
       == [("Artists", march(8), 93)]
-    school.cora.send(Server.requests.approve(Seen.of(request)))
+    school.approve_first()
     expect school.assignment(id).details.work.start == march(1)
     expect school.nights_of(id) == [50, 50, 34, 33, 33]
   })
@@ -107,7 +103,7 @@ test "even if one of the nights that it would gain has gone" {
     school = open_school()
     id = ask_for_more_time(school, due: 3, minutes: 100)
     wait(24h * each(1, 2))
-    school.cora.send(Server.requests.approve(Seen.of(first_waiting(school))))
+    school.approve_first()
     expect school.nights_of(id) == [50, 50, 0, 0, 0]
   })
 }
@@ -175,10 +171,8 @@ test "it gives the last day on which set nights would still add up" with test_ta
 test "and any earlier days on which they wouldn't" with test_tabs {
   play(() => {
     school = open_school()
-    was = Details { title: "Essay", work: work_in(school.english, 1, 2, 60) }
-    id = school.assign(school.ann, was.title, was.work)
-    asked = Details { ..was, work: with_nights(work_in(school.english, 1, 5, 100), [(3, 70)]) }
-    _ = school.ann.send(Server.assignments.update(id, edit_of(was, asked), "Please"))
+    wanted = with_nights(work_in(school.english, 1, 5, 100), [(3, 70)])
+    id = school.assign_then_ask("Essay", work_in(school.english, 1, 2, 60), wanted)
     tab = school.ann.open_tab("/assignments/{id}/edit")
     expect tab.has_text(css("#late-approval"), "wouldn't add up for an approval on Mar 2 – Mar 3.")
     tab.close()
@@ -207,15 +201,12 @@ test "whatever is asked for, the note gives the last day on which the server wou
         work.set_nights = [SetNight { night: work.last_night(nights) else never, minutes: 100 }]
       }
 
-      // Work that's light enough goes on the calendar.
-      first = Details {
-        title: "Essay",
-        work: if is_on_calendar { work_in(school.english, start, due, 1) } else { work },
+      id = if is_on_calendar {
+        school.assign_then_ask("Essay", work_in(school.english, start, due, 1), work)
+      } else {
+        school.ask(school.ann, "Essay", work)
       }
 
-      id = school.ask(school.ann, first.title, first.work)
-      asking = edit_of(first, Details { ..first, work })
-      _ = school.ann.send(Server.assignments.update(id, asking, "It's for the exam board."))
       tab.visit("/assignments/{id}/edit")
       notes[id] = tab.texts(css("#late-approval")).join("")
     }

@@ -1,14 +1,12 @@
 // The editor and the cards in Approvals list the requests that are waiting for the same nights.
-import calls { Edit, Seen }
+import calls { Seen }
 import test_tabs { BrowserTab, css }
 import server/scenarios { becomes_true, wait }
-import ../share/plan { Details }
 import ../share/work { with_nights, work_in }
-import ./assignments
 import ./in_editor { enter_essay, fill_in }
 import ./main { play }
 import ./requests
-import ./school { School, ask_for_essay, edit_of, first_waiting, open_school }
+import ./school { School, ask_for_essay, first_waiting, open_school }
 
 with scenarios
 
@@ -57,7 +55,7 @@ test "a request leaves the list once it's approved, declined or withdrawn" with 
     cora = school.cora.open_tab("/approvals")
     match ending {
       :approved => cora.click("Approve Essay")
-      :declined => school.cora.send(Server.requests.decline(Seen.of(first_waiting(school)), "No"))
+      :declined => school.decline_first("No")
       :withdrawn => school.ann.send(Server.requests.withdraw(id, Seen.of(essay)))
     }
 
@@ -150,10 +148,8 @@ test "a change to work on the calendar is listed in full, as an approval would s
     with test_tabs {
   play(() => {
     school = open_school()
-    essay = Details { title: "Essay", work: work_in(school.english, 1, 5, 200) }
-    id = school.assign(school.ann, essay.title, essay.work)
-    raised = Details { ..essay, work: work_in(school.english, 1, 5, 280) }
-    _ = school.ann.send(Server.assignments.update(id, edit_of(essay, raised), "It has grown."))
+    (placed, raised) = (work_in(school.english, 1, 5, 200), work_in(school.english, 1, 5, 280))
+    id = school.assign_then_ask("Essay", placed, raised)
     ask_for_mural(school)
     cora = school.cora.open_tab("/approvals")
     expect on_card(cora, 2, ".also-waiting li") == ["Ann's “Essay” (140 min)"]

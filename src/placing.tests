@@ -1,5 +1,5 @@
 // A teacher chooses dates on the page.
-import test_tabs { BrowserTab, css }
+import test_tabs { css }
 import server/scenarios { becomes_true, wait }
 import ../share/term { Term, march }
 import ../share/work { work_in }

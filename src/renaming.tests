@@ -1,5 +1,4 @@
 // Work is renamed while a change to it is waiting.
-import calls { Seen }
 import test_tabs { BrowserTab, css }
 import server/scenarios { wait }
 import ../share/plan { Assignment, Details }
@@ -14,12 +13,8 @@ import ./school { School, ask_for_essay, edit_of, first_waiting, open_school }
 with scenarios
 
 // Ann has "Esay" on the calendar with 200 minutes, and has asked for `work` in its place.
-fn ask_to_change(school: School, work: Work) -> Text {
-  placed = Details { title: "Esay", work: work_in(school.english, 1, 5, 200) }
-  id = school.assign(school.ann, placed.title, placed.work)
-  asking = edit_of(placed, Details { ..placed, work })
-  _ = school.ann.send(Server.assignments.update(id, asking, "Please"))
-  id
+fn misspelled_essay(school: School, work: Work) -> Text {
+  school.assign_then_ask("Esay", work_in(school.english, 1, 5, 200), work)
 }
 
 fn rename_from_row(school: School) -> BrowserTab {
@@ -35,14 +30,14 @@ test "a new title reaches the calendar at once, and stays once the request has g
     with test_tabs {
   play(() => {
     school = open_school()
-    id = ask_to_change(school, work_in(school.english, 1, 5, 280))
+    id = misspelled_essay(school, work_in(school.english, 1, 5, 280))
     ann = rename_from_row(school)
     expect school.bo.open_tab("/assignments").texts(css("tbody td:first-child")) == ["Essay"]
     expect school.nights_of(id) == [50, 50, 50, 50]
-    request = first_waiting(school)
-    expect request.details == Details { title: "Essay", work: work_in(school.english, 1, 5, 280) }
+    expect first_waiting(school).details
+      == Details { title: "Essay", work: work_in(school.english, 1, 5, 280) }
 
-    school.cora.send(Server.requests.decline(Seen.of(request), "No."))
+    school.decline_first("No.")
     wait(5s)
     ann.click("Withdraw Essay")
     ann.click("Withdraw it")
@@ -53,7 +48,7 @@ test "a new title reaches the calendar at once, and stays once the request has g
 test "a request that has lapsed takes the title too, and still can't be approved" with test_tabs {
   play(() => {
     school = open_school()
-    id = ask_to_change(school, work_in(school.english, 1, 5, 280))
+    id = misspelled_essay(school, work_in(school.english, 1, 5, 280))
     wait(96h)
     before = first_waiting(school)
     expect rename_from_row(school).is_visible("Can't be approved")
@@ -68,18 +63,11 @@ test "an approval outlasts a rename, whatever has become of the request" with te
   (is_declined, start, today) = (each(false, true), each(1, 2), each(1, 3, 5))
   play(() => {
     school = open_school()
-    id = ask_to_change(school, with_nights(work_in(school.english, 1, 5, 280), [(2, 40)]))
-    school.cora.send(Server.requests.approve(Seen.of(first_waiting(school))))
+    id = misspelled_essay(school, with_nights(work_in(school.english, 1, 5, 280), [(2, 40)]))
+    school.approve_first()
     placed = school.assignment(id)
-    more = Details {
-      ..placed.details,
-      work: Work { ..placed.details.work, start: march(start), minutes: 300 },
-    }
-
-    _ = school.ann.send(Server.assignments.update(id, edit_of(placed.details, more), "Please"))
-    if is_declined {
-      school.cora.send(Server.requests.decline(Seen.of(first_waiting(school)), "No."))
-    }
+    school.ask_to_change(id, Work { ..placed.details.work, start: march(start), minutes: 300 })
+    if is_declined { school.decline_first("No.") }
 
     wait(24h * (today - 1))
     _ = rename_from_row(school)
@@ -112,7 +100,7 @@ test "a title that's changed with the work waits, and so does one for another su
     with test_tabs {
   play(() => {
     school = open_school()
-    _ = ask_to_change(school, work_in(school.english, 1, 5, 280))
+    _ = misspelled_essay(school, work_in(school.english, 1, 5, 280))
     tab = school.ann.open_tab("/assignments")
     saves: [List<(Text, Text)>] = [
       [("Title", "Long essay"), ("Minutes in all", "290")],

@@ -1,5 +1,4 @@
 // A coordinator's reply stays until its teacher has been shown it.
-import calls { Edit, Seen }
 import test_tabs { BrowserTab, css }
 import server/scenarios { wait }
 import ../share/plan { Details, Remark }
@@ -8,13 +7,9 @@ import ./assignments
 import ./in_editor { reason_field }
 import ./main { play }
 import ./requests
-import ./school { School, ask_for_essay, edit_of, first_waiting, open_school }
+import ./school { ask_for_essay, edit_of, first_waiting, open_school }
 
 with scenarios
-
-fn decline_first(school: School, reply: Remark) {
-  school.cora.send(Server.requests.decline(Seen.of(first_waiting(school)), reply))
-}
 
 test "a save that crosses a reply is refused, and works once the reply is shown" with test_tabs {
   play(() => {
@@ -26,7 +21,7 @@ test "a save that crosses a reply is refused, and works once the reply is shown"
     ann.type(reason_field, "It's their last.")
     ann.set_network(:late_request(2s))
     ann.click("Ask for approval")
-    decline_first(school, "Not in exam week.")
+    school.decline_first("Not in exam week.")
     wait(10s)
 
     expect ann.is_visible("The coordinator says: Not in exam week.")
@@ -65,11 +60,9 @@ test "whatever a teacher does, a reply goes only once it has been on their scree
   earlier: Remark? = each(none, some("Why?"), some("No."))
   play(() => {
     school = open_school()
-    placed = Details { title: "Epic", work: work_in(school.english, 2, 3, 10) }
-    id = school.assign(school.ann, placed.title, placed.work)
-    epic = Details { ..placed, work: work_in(school.english, 2, 3, 90) }
-    _ = school.ann.send(Server.assignments.update(id, edit_of(placed, epic), "Please"))
-    if earlier is some(reply) { decline_first(school, reply) }
+    epic = Details { title: "Epic", work: work_in(school.english, 2, 3, 90) }
+    id = school.assign_then_ask(epic.title, work_in(school.english, 2, 3, 10), epic.work)
+    if earlier is some(reply) { school.decline_first(reply) }
 
     editor = "/assignments/{id}/edit"
     tab = school.ann.open_tab(if eraser is :ask_again | :settle { editor } else { "/assignments" })
@@ -86,7 +79,7 @@ test "whatever a teacher does, a reply goes only once it has been on their scree
       )
     }
 
-    decline_first(school, "No.")
+    school.decline_first("No.")
     wait(20s)
     expect school.ann.send(Server.requests.counts()).declined == 1
     expect tab.is_visible("The coordinator says: No.")

@@ -65,7 +65,7 @@ test "an approval lasts through a new title, but can't be stretched to other wor
     school = open_school()
     id = school.ask(school.ann, "Epic", work_in(school.english, 2, 3, 90))
     request = first_waiting(school)
-    school.cora.send(Server.requests.approve(Seen.of(request)))
+    school.approve_first()
 
     saga = Details { ..request.details, title: "Saga" }
     _ = school.ann.send(Server.assignments.update(id, edit_of(request.details, saga), none))
@@ -81,7 +81,7 @@ test "approved work can be cut at once, and can change subject at once if it the
   play(() => {
     school = open_school()
     (id, essay) = ask_for_essay(school)
-    school.cora.send(Server.requests.approve(Seen.of(first_waiting(school))))
+    school.approve_first()
 
     shorter = school.ann.send(moving(id, essay, work_in(school.english, 1, 5, 260))).details()
     expect school.first_week() == [[65, 65, 65, 65], [65, 65, 65, 65]]
@@ -100,7 +100,7 @@ test "a request isn't approved on stale figures, or after its last night" {
       and e.code == "changed_elsewhere"
 
     wait(24h)
-    expect school.cora.send(Server.requests.approve(Seen.of(first_waiting(school)))) fails e
+    expect school.approve_first() fails e
       and e.message == "There's no school night left before it's due."
   })
 }
@@ -125,14 +125,12 @@ test "of an approval and a refusal at the same moment, just one counts" (lags: [
 test "a request goes when its assignment or its term does" {
   play(() => {
     school = open_school()
-    id = school.assign(school.ann, "Epic", work_in(school.english, 2, 4, 90))
-    epic = school.assignments()[0].details
-    rushed = Details { ..epic, work: work_in(school.english, 2, 3, 90) }
-    _ = school.ann.send(Server.assignments.update(id, edit_of(epic, rushed), "Please"))
-    school.cora.send(Server.assignments.remove(id, Seen.of(epic)))
+    rushed = work_in(school.english, 2, 3, 90)
+    id = school.assign_then_ask("Epic", work_in(school.english, 2, 4, 90), rushed)
+    school.cora.send(Server.assignments.remove(id, Seen.of(school.assignment(id).details)))
     expect school.ann.send(Server.requests.mine()).is_empty()
 
-    _ = school.ask(school.ann, "Epic", rushed.work)
+    _ = school.ask(school.ann, "Epic", rushed)
     school.cora.send(Server.terms.remove(Seen.of(ListedTerm {
       id: school.term_id,
       term: spring(),
@@ -188,7 +186,7 @@ test "approved work needs a new approval for a new subject" with test_tabs {
   play(() => {
     school = open_school()
     (id, essay) = ask_for_essay(school)
-    school.cora.send(Server.requests.approve(Seen.of(first_waiting(school))))
+    school.approve_first()
     expect school.ann.send(moving(id, essay, work_in(school.art, 1, 5, 280))) fails e
       and e.message.starts_with("That would take Artists over the limit.")
 
@@ -236,7 +234,7 @@ test "a teacher who is changing a request sees that it has been declined meanwhi
     school = open_school()
     id = school.ask(school.ann, "Epic", work_in(school.english, 2, 3, 90))
     ann = school.ann.open_tab("/assignments/{id}/edit")
-    school.cora.send(Server.requests.decline(Seen.of(first_waiting(school)), "Not that week."))
+    school.decline_first("Not that week.")
     wait(5s)
     expect ann.is_visible("The coordinator says: Not that week.")
   })
@@ -247,20 +245,16 @@ test "every screen from which a reply can be erased shows it, for as long as it 
   set_time_limit(2m)
   play(() => {
     school = open_school()
-    draft = Details { title: "Epic", work: work_in(school.english, 2, 3, each(60, 61)) }
-    epic = Details { ..draft, work: work_in(school.english, 2, 3, 90) }
+    epic = Details { title: "Epic", work: work_in(school.english, 2, 3, 90) }
 
     // With 60 minutes the request changes work that's on the calendar, and with 61 it's for new
     // work.
-    id = school.ask(school.ann, draft.title, draft.work)
-    seen_reason = copy school.ann.send(Server.assignments.open(id)).reason
-    _ = school.ann.send(
-      Server.assignments.update(id, edit_of(draft, epic), "Please", seen_reason: seen_reason)
-    )
+    id = school.ask(school.ann, epic.title, work_in(school.english, 2, 3, each(60, 61)))
+    school.ask_to_change(id, epic.work)
     ann = school.ann.open_tab("/assignments")
     if each(false, true) { ann.click("Change Epic") }
 
-    school.cora.send(Server.requests.decline(Seen.of(first_waiting(school)), "No."))
+    school.decline_first("No.")
     if each(false, true) { ann.reload() } else { wait(5s) }
     expect ann.is_visible("The coordinator says: No.")
 

@@ -1,8 +1,8 @@
 // The small school that most scenes begin with.
-import calls { Edit, ExportCall }
+import calls { Edit, ExportCall, Seen }
 import server/scenarios { TestClient }
 import ../share/grade { Group }
-import ../share/plan { Assignment, Details, Entries }
+import ../share/plan { Assignment, Details, Entries, Remark }
 import ../share/term { Term, spring }
 import ../share/work { Work, minutes_of, work_in }
 import ./account { signed_in }
@@ -85,8 +85,30 @@ pub fn ask_for_essay(school: School) -> (Text, Details) {
   (school.ask(school.ann, essay.title, essay.work), essay)
 }
 
+// Ann asks to give her assignment this work.
+pub fn School.ask_to_change(self, id: Str, work: Work) {
+  opened = @ann.send(Server.assignments.open(id))
+  asking = edit_of(opened.details, Details { ..opened.details, work })
+  _ = @ann.send(Server.assignments.update(id, asking, "Please", seen_reason: copy opened.reason))
+}
+
+// Ann puts `placed` on the calendar, and asks for `wanted` in its place. This returns the id.
+pub fn School.assign_then_ask(self, title: Str, placed: Work, wanted: Work) -> Text {
+  id = @assign(@ann, title, placed)
+  @ask_to_change(id, wanted)
+  id
+}
+
 pub fn first_waiting(school: School) -> ShownRequest {
   school.cora.send(Server.requests.waiting())[0]
+}
+
+pub fn School.approve_first(self) {
+  @cora.send(Server.requests.approve(Seen.of(first_waiting(self))))
+}
+
+pub fn School.decline_first(self, reply: Remark) {
+  @cora.send(Server.requests.decline(Seen.of(first_waiting(self)), reply))
 }
 
 // Each group's minutes on March 1 to 4.

@@ -1,6 +1,5 @@
 // A teacher sets some of an assignment's nights. The first scenes call the server directly.
-import calls { Seen }
-import test_tabs { BrowserTab, css }
+import test_tabs { css }
 import server/scenarios { wait }
 import ../share/term { spring }
 import ../share/work { Work, spring_without, with_nights, work_in }
@@ -66,7 +65,7 @@ test "an approval covers the set nights" {
     school = open_school()
     essay = work_in(school.english, 1, 5, 280)
     id = school.ask(school.ann, "Essay", with_nights(essay, [(1, 100), (4, 20)]))
-    school.cora.send(Server.requests.approve(Seen.of(first_waiting(school))))
+    school.approve_first()
     school.change(id, with_nights(essay, [(4, 20), (1, 100)]))
     expect school.assignment(id).approver == "Coordinator"
 
@@ -83,14 +82,13 @@ test "a late request drops its settings for gone nights, and waits in vain if th
     id = school.ask(school.ann, "Essay", essay)
     today = each(2, 4)
     wait(24h * (today - 1))
-    approval = Server.requests.approve(Seen.of(first_waiting(school)))
     if today == 2 {
-      school.cora.send(approval)
+      school.approve_first()
       expect school.assignment(id).details.work
         == with_nights(work_in(school.english, 2, 5, 280), [(4, 20)])
       expect school.nights_of(id) == [130, 130, 20]
     } else {
-      expect school.cora.send(approval) fails e and e.message.starts_with("Every night is set")
+      expect school.approve_first() fails e and e.message.starts_with("Every night is set")
       expect school.ann.send(Server.requests.counts()).unapprovable == 1
     }
   })
@@ -127,7 +125,7 @@ test "begun work keeps its approval through a rename, but not through a new sett
     essay = with_nights(work_in(school.english, 1, 5, 280), [(1, 40), (4, 20)])
     id = school.ask(school.ann, "Essay", essay)
     wait(24h)
-    school.cora.send(Server.requests.approve(Seen.of(first_waiting(school))))
+    school.approve_first()
     wait(24h)
     school.rename(id, "Long essay")
     expect school.assignment(id).approver == "Coordinator"
@@ -269,7 +267,7 @@ test "gone nights have no field, and work that has them can be renamed or change
     school = open_school()
     essay = with_nights(work_in(school.english, 1, 5, 280), [(1, 40), (4, 20)])
     id = school.ask(school.ann, "Essay", essay)
-    school.cora.send(Server.requests.approve(Seen.of(first_waiting(school))))
+    school.approve_first()
     wait(24h * 2)
     tab = school.ann.open_tab("/assignments/{id}/edit")
     expect minutes_shown(tab) == "40, 110, 110, 20" and tab.count(css("#nights input")) == 2

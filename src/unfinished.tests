@@ -12,7 +12,7 @@ import ./drawn { Seed }
 import ./in_editor { minutes_shown, press_save, reason_field }
 import ./main { play }
 import ./requests
-import ./school { ask_for_essay, edit_of, first_waiting, open_school }
+import ./school { ask_for_essay, first_waiting, open_school }
 
 with scenarios
 
@@ -90,14 +90,9 @@ test "an edit's entries come back each day, and can be read once they can't" (se
     work = with_nights(work_in(school.english, 1, 17, 900), [(1, 10), (8, 20)])
     (essay, light) = (Details { title: "Essay", work }, work_in(school.english, 1, 17, 80))
     id = if has_begun {
-      school.assign(school.ann, "Essay", light)
+      school.assign_then_ask("Essay", light, work)
     } else {
       school.ask(school.ann, "Essay", work)
-    }
-
-    if has_begun {
-      asking = edit_of(Details { ..essay, work: light }, essay)
-      _ = school.ann.send(Server.assignments.update(id, asking, "Please"))
     }
 
     address = "/assignments/{id}/edit"
