@@ -15,19 +15,19 @@ fn fitted(planner: Planner, work: Work) -> Work {
   found
 }
 
-test "just the nights that are over their room are set" {
+test "fitting sets just the nights that are over their room" {
   essay = work_in("english", 1, 5, 151)
   expect fitted(busy(), essay) == with_nights(essay, [(2, 0), (3, 40)])
   expect minutes_of(fitted(busy(), essay)) == [56, 0, 40, 55]
   expect minutes_of(fitted(busy(), with_nights(essay, [(4, 51)]))) == [60, 0, 40, 51]
 }
 
-test "the nights can be filled exactly, and no further" {
+test "fitting can fill the nights exactly, and no further" {
   expect minutes_of(fitted(busy(), work_in("english", 1, 5, 160))) == [60, 0, 40, 60]
   expect fit(busy(), work_in("english", 1, 5, 161)) == :too_many(1)
 }
 
-test "a night that's set below its room isn't raised" {
+test "fitting doesn't raise a night that's set below its room" {
   essay = with_nights(work_in("english", 1, 5, 200), [(2, 0)])
   expect fit(planner_beside([]), essay) == :too_many(20)
 }
@@ -38,7 +38,7 @@ test "work that's over the limit has room for what it already has, unless its su
   expect fit(planner, work_in("art", 1, 3, 150)) == :too_many(30)
 }
 
-test "a setting on a holiday stays, unless the total no longer has room for it" {
+test "fitting keeps a setting on a holiday, unless the total no longer has room for it" {
   planner = planner_beside([work_in("art", 15, 16, 10)], term: spring_without(16, 16))
   (essay, held) = (work_in("english", 15, 18, 110), each(60, 61))
   kept: List<(Int, Int)> = if held == 60 { [(15, 50), (16, 60)] } else { [(15, 50)] }

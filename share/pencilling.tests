@@ -21,7 +21,7 @@ fn listed(asked: [Work], work: Work, today: Int = 1, id: Text? = none) -> List<I
   waitlist_of(asked, today: today).lines_for([artists, scientists], id, work).map(it => it.minutes)
 }
 
-test "a line adds up the request's own minutes on the shared nights" {
+test "a line of what's also waiting adds up the request's own minutes on the shared nights" {
   essay = work_in("english", 1, 5, 282)
   expect listed([essay], work_in("art", 2, 9, 8)) == [71 + 70 + 70]
   expect listed([essay], work_in("art", 5, 9, 8)) == []
@@ -37,7 +37,7 @@ test "a night isn't shared if it has gone, or if either has no minutes on it" {
   expect listed([with_nights(essay, [(2, 0)])], work_in("art", 2, 3, 40)) == []
 }
 
-test "one group has to take both subjects" {
+test "a night is only shared if one group takes both subjects" {
   subjects: [Str] = ["art", "biology", "english", "latin"]
   asked = List.filled_by(subjects.size, i => work_in(subjects[i], 1, 2, 70 + i))
   expect listed(asked, work_in("art", 1, 2, 5)) == [70, 72]
@@ -45,7 +45,7 @@ test "one group has to take both subjects" {
   expect listed(asked, work_in("latin", 1, 2, 5)) == []
 }
 
-test "an assignment's own request is left out" {
+test "an assignment's own request isn't listed as also waiting" {
   asked = [work_in("art", 1, 2, 70), work_in("art", 1, 2, 80)]
   expect listed(asked, asked[0], id: "0") == [80]
 }
@@ -62,7 +62,11 @@ fn Drawn.work(self) -> Work {
   with_nights(unset, [(Int(@setting.0), Int(@setting.1))])
 }
 
-test "the lines have the same minutes as a slow model" (today: Day, own: Drawn, others: Several) {
+test "what's also waiting has the same minutes as a slow model" (
+  today: Day,
+  own: Drawn,
+  others: Several,
+) {
   (work, asked) = (own.work(), others.map(it => it.work()))
   expect listed(asked, work, today: today) == asked.filter_map(
     other => by_hand.shared_minutes(spring(), march(today), [artists, scientists], work, other)

@@ -99,7 +99,7 @@ test "the warnings name the same groups, nights and totals as a slow model" (
   expect_the_model_agrees(spring(), [first.work(), second.work()], none, new.work())
 }
 
-test "so do the warnings for an edit, whatever the limit, the nights and the break" (
+test "an edit's warnings match a slow model, whatever the limit, the nights and the break" (
   nightly_limit: Total,
   homework_nights: Weekdays,
   pause: (Day, Day),

@@ -59,7 +59,7 @@ test "a teacher can't take a colleague's name" with scenarios {
   })
 }
 
-test "nor one that reads the same, by a blank or by turning the letters round" with scenarios {
+test "a blank or reversed letters don't get anyone a colleague's name" with scenarios {
   (name, why) = each(
     ("Ann\u{2800}", "Someone else has that name."),
     ("Ann\u{1}", "A name can't have control characters"),

@@ -108,7 +108,7 @@ test "an assignment can't be moved into the past, with a reason or without" {
   })
 }
 
-test "nor by a mutation that places it by the wrong time" {
+test "a mutation that goes by the wrong time can't move an assignment into the past" {
   var before = sample_state()
   before.assignments.put("quiz", set_by("ann", work_in("art", 8, 9, 60)))
 

@@ -106,7 +106,7 @@ test "a group's form warns of tonight, but not of a night that has gone" with te
   })
 }
 
-test "the warning has each night to come that a group's form takes over a limit, or further over"
+test "a group's form warns of each night to come that it takes over a limit, or further over"
     with test_tabs {
   set_time_limit(5m)
   (days_later, is_new) = (each(0, 3, 29), each(true, false))

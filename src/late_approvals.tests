@@ -98,7 +98,7 @@ test "more time for begun work keeps its start, and the nights that go while it 
   })
 }
 
-test "even if one of the nights that it would gain has gone" {
+test "more time for begun work can be approved after a night that it would gain has gone" {
   play(() => {
     school = open_school()
     id = ask_for_more_time(school, due: 3, minutes: 100)
@@ -127,7 +127,7 @@ test "the editor says when a late approval would move the start" with test_tabs 
   })
 }
 
-test "it gives the last day for an approval too" with test_tabs {
+test "the editor gives the last day for an approval" with test_tabs {
   (start, due, last) = each((8, 15, "Tue, Mar 9"), (1, 8, "Thu, Mar 4"), (1, 5, "Thu, Mar 4"))
   play(() => {
     tab = open_school().ann.open_tab("/assignments/new")
@@ -140,7 +140,7 @@ test "it gives the last day for an approval too" with test_tabs {
   })
 }
 
-test "of more time for begun work, it says that the nights that go meanwhile are kept"
+test "the editor says that begun work keeps the nights that go while its request waits"
     with test_tabs {
   play(() => {
     school = open_school()
@@ -155,7 +155,8 @@ test "of more time for begun work, it says that the nights that go meanwhile are
   })
 }
 
-test "it gives the last day on which set nights would still add up" with test_tabs {
+test "the editor gives the last day on which a request's set nights would still add up"
+    with test_tabs {
   play(() => {
     school = open_school()
     essay = with_nights(work_in(school.english, 1, 5, 280), [(1, 40), (4, 20)])
@@ -168,7 +169,8 @@ test "it gives the last day on which set nights would still add up" with test_ta
   })
 }
 
-test "and any earlier days on which they wouldn't" with test_tabs {
+test "the editor gives the days before the last on which a request's minutes wouldn't add up"
+    with test_tabs {
   play(() => {
     school = open_school()
     wanted = with_nights(work_in(school.english, 1, 5, 100), [(3, 70)])
@@ -187,7 +189,7 @@ test "and any earlier days on which they wouldn't" with test_tabs {
   })
 }
 
-test "whatever is asked for, the note gives the last day on which the server would approve it"
+test "whatever is asked for, the editor gives the last day on which the server would approve it"
     with test_tabs {
   set_time_limit(5m)
   (is_on_calendar, has_set_night) = (each(false, true), each(false, true))

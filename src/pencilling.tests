@@ -46,7 +46,8 @@ test "two requests for the same nights list each other, and neither warning coun
 
 type Ending = approved | declined | withdrawn
 
-test "a request leaves the list once it's approved, declined or withdrawn" with test_tabs {
+test "a request isn't listed as also waiting once it's approved, declined or withdrawn"
+    with test_tabs {
   ending = each(Ending.approved, :declined, :withdrawn)
   play(() => {
     school = open_school()
@@ -190,7 +191,8 @@ test "an open editor keeps up as requests come and go, and a teacher's has no co
   })
 }
 
-test "the lines go by the start that was asked for, and then by title" with test_tabs {
+test "the requests that are also waiting go by the start that was asked for, and then by title"
+    with test_tabs {
   play(() => {
     school = open_school()
     for (title, start) in [("Zoo", 2), ("ants", 2), ("Bees", 2), ("Acorns", 3), ("Yaks", 1)] {

@@ -76,7 +76,7 @@ type Limit = Int where 25 <= it <= 70
 // night, as long as there's homework on Mondays.
 type BreakStart = Int where 2 <= it <= 6
 
-test "the warning has each group that a changed term takes over its limit, or further over" (
+test "a term's form warns of each group that it takes over its limit, or further over" (
   old_limit: Limit,
   new_limit: Limit?,
   break_start: BreakStart?,
