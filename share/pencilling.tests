@@ -1,4 +1,5 @@
 import ./by_hand
+import ./drawn { Day, Drawn, Several }
 import ./load { artists, scientists }
 import ./term { march, spring }
 import ./work { with_nights, work_in }
@@ -48,18 +49,6 @@ test "a night is only shared if one group takes both subjects" {
 test "an assignment's own request isn't listed as also waiting" {
   asked = [work_in("art", 1, 2, 70), work_in("art", 1, 2, 80)]
   expect listed(asked, asked[0], id: "0") == [80]
-}
-
-type Day = Int where 1 <= it <= 18
-type Portion = Int where 0 <= it <= 20
-type Course = art | biology | english | latin
-data Drawn { course: Course, dates: (Day, Day), setting: (Day, Portion), rest: Portion }
-type Several = List<Drawn> where it.size <= 6
-
-fn Drawn.work(self) -> Work {
-  (start, due) = (min(@dates.0, @dates.1), max(@dates.0, @dates.1))
-  unset = work_in(@course.name, start, due, max(1, @setting.1 + @rest))
-  with_nights(unset, [(Int(@setting.0), Int(@setting.1))])
 }
 
 test "what's also waiting has the same minutes as a slow model" (

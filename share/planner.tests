@@ -1,4 +1,5 @@
 import ./by_hand
+import ./drawn { Course, Day, Drawn, Several }
 import ./load { artists, scientists }
 import ./term { Break, Weekdays, march, spring }
 import ./work { work_in }
@@ -68,17 +69,6 @@ test "if the first night is full, only a later start helps" {
   expect planner.postponed(work_in("english", 1, 4, 181)) is none
 }
 
-type Day = Int where 1 <= it <= 26
-type Total = Int where 1 <= it <= 300
-type Course = art | biology | english
-data Drawn { course: Course, start: Day, due: Day, minutes: Total }
-
-fn Drawn.work(self) -> Work {
-  work_in(@course.name, min(@start, @due), max(@start, @due), @minutes)
-}
-
-type Several = List<Drawn> where it.size <= 6
-
 fn expect_the_model_agrees(term: Term, others: [Work], current: Work?, work: Work) {
   // Work with a new subject is judged as new work is.
   own: List<Work> = if current is some(was) and was.subject_id == work.subject_id {
@@ -99,8 +89,10 @@ test "the warnings name the same groups, nights and totals as a slow model" (
   expect_the_model_agrees(spring(), [first.work(), second.work()], none, new.work())
 }
 
+type Limit = Int where 1 <= it <= 300
+
 test "an edit's warnings match a slow model, whatever the limit, the nights and the break" (
-  nightly_limit: Total,
+  nightly_limit: Limit,
   homework_nights: Weekdays,
   pause: (Day, Day),
   others: Several,
@@ -110,5 +102,12 @@ test "an edit's warnings match a slow model, whatever the limit, the nights and 
   (first_day, last_day) = (march(min(pause.0, pause.1)), march(max(pause.0, pause.1)))
   breaks: List<Break> = [Break { id: 1, name: "Break", first_day, last_day }]
   term = Term { ..spring(), nightly_limit, homework_nights, breaks }
-  expect_the_model_agrees(term, others.map(it => it.work()), current.work(), wanted.work())
+  (beside, was) = (others.map(it => it.work()), current.work())
+
+  // Two drawn works seldom share a heavy night, so the edit also stays where it is.
+  for course in Course.all {
+    for edited in [wanted, current] {
+      expect_the_model_agrees(term, beside, was, Drawn { ..edited, course }.work())
+    }
+  }
 }

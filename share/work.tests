@@ -1,4 +1,5 @@
 import ./by_hand
+import ./drawn { Day }
 import ./term { Break, Term, Weekdays, march, spring }
 import ./words
 
@@ -62,7 +63,6 @@ test "minutes that lose their night go to the unset nights, or else on top of th
   expect minutes_of(Work { ..essay, minutes: 121 }, term: spring_without(17, 18)) == [41, 80]
 }
 
-type Day = Int where 1 <= it <= 26
 type Portion = Int where 0 <= it <= 70
 type Settings = List<(Day, Portion)> where it.size <= 8
 
