@@ -108,6 +108,19 @@ test "more time for begun work can be approved after a night that it would gain 
   })
 }
 
+test "a late approval of another start begins the work afresh, without the nights that were done" {
+  play(() => {
+    school = open_school()
+    (placed, wanted) = (work_in(school.english, 2, 9, 200), work_in(school.english, 1, 9, 350))
+    id = school.assign_then_ask("Essay", placed, wanted)
+    wait(24h * 3)
+    school.approve_first()
+    expect school.assignment(id).details.work.start == march(4)
+    expect school.nights_of(id) == [175, 175]
+    expect school.first_week() == [[0, 0, 0, 175], [0, 0, 0, 175]]
+  })
+}
+
 test "the editor says when a late approval would move the start" with test_tabs {
   play(() => {
     school = open_school()

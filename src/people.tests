@@ -1,10 +1,12 @@
 import test_tabs { open_tab }
 import server/scenarios { TestClient, anonymous, checkpoint, start }
-import ./account { mailed_code, signed_in }
+import ../share/work { work_in }
+import ./account { mailed_code, sign_in_by_form, signed_in }
 import ./main { play }
 import ./people
 import ./reset
 import ./roles { Role }
+import ./school { open_school }
 
 // Returns someone whom the first coordinator has invited, and their account's id.
 pub fn invited(name: Str, role: Role = :teacher) -> (TestClient, Text) {
@@ -80,5 +82,36 @@ test "a new ADMIN_EMAIL adds a coordinator with a name of their own" with scenar
     start(["ADMIN_EMAIL=head@example.com", "ADMIN_PASSWORD=a-password"])
     expect signed_in("head").send(Server.people.list()).map(it => it.name)
       == ["Coordinator", "Coordinator 2"]
+  })
+}
+
+test "deleting an invitation ends its link, and frees its name" with scenarios, test_tabs {
+  play(() => {
+    (cora, since) = (signed_in("admin"), checkpoint())
+    cora.send(Server.people.invite("Cy", "cy@example.com", :teacher))
+    code = mailed_code("cy", since)
+    cora.open_tab("/people").click("Delete cy@example.com")
+    expect anonymous().send(Server.reset.set_password(code, "a-password")) fails _
+
+    cora.send(Server.people.invite("Cy", "cyril@example.com", :teacher))
+    expect cora.send(Server.people.list()).map(it => (it.name, it.email))
+      == [("Coordinator", "admin@example.com"), ("Cy", "cyril@example.com")]
+  })
+}
+
+test "a disabled teacher's work stays, and their password works again once they're enabled"
+    with scenarios, test_tabs {
+  play(() => {
+    school = open_school()
+    id = school.assign(school.bo, "Sketch", work_in(school.art, 1, 5, 40))
+    (office, bo) = (school.cora.open_tab("/people"), open_tab("/", browser: "home"))
+    office.click("Disable bo@example.com")
+    sign_in_by_form(bo, "bo", "a-password")
+    expect bo.is_visible("Sign in") and not bo.is_visible("Sign out")
+    expect school.assignment(id).teacher == "Bo"
+
+    office.click("Enable bo@example.com")
+    sign_in_by_form(bo, "bo", "a-password")
+    expect bo.is_visible("Sign out")
   })
 }

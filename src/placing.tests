@@ -5,7 +5,8 @@ import ../share/term { Term, march }
 import ../share/work { work_in }
 import ./in_editor { fill_in, reason_field }
 import ./main { play }
-import ./school { busy_school }
+import ./school { busy_school, open_school }
+import ./subjects
 
 with scenarios
 
@@ -136,5 +137,18 @@ test "overdue work is only offered due dates that are still to come" with test_t
     tab = school.ann.open_tab("/assignments")
     tab.click("Edit Essay")
     expect tab.texts(css(".month button")).join(" ") == "9 15 16 17 18 19 22 23 24 25 26"
+  })
+}
+
+test "work in a subject that no group takes needs no approval, and is in no chart" with test_tabs {
+  play(() => {
+    school = open_school()
+    _ = school.cora.send(Server.subjects.add("Latin"))
+    tab = school.ann.open_tab("/assignments/new")
+    fill_in(tab, "Ode", "Latin", 1, 2, 600)
+    expect tab.is_visible("This needs no approval.")
+    expect tab.is_visible("No group takes this subject yet, so it won't show in the charts.")
+    tab.click("Put on the calendar")
+    expect school.titles() == ["Ode"] and school.first_week() == [[0, 0, 0, 0], [0, 0, 0, 0]]
   })
 }

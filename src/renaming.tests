@@ -120,3 +120,62 @@ test "a title that's changed with the work waits, and so does one for another su
       == Details { title: "Big mural", work: work_in(school.art, 1, 5, 280) }
   })
 }
+
+test "renaming a request that now fits puts its work on the calendar, with no approver"
+    with test_tabs {
+  play(() => {
+    school = open_school()
+    id = misspelled_essay(school, work_in(school.english, 1, 5, 280))
+    school.set_limit(70)
+    tab = school.ann.open_tab("/assignments/{id}/edit")
+    tab.type("Title", "Essay")
+    tab.click("Put on the calendar")
+    expect school.titles() == ["Essay"] and school.nights_of(id) == [70, 70, 70, 70]
+    expect school.assignment(id).approver is none
+    expect school.ann.send(Server.requests.mine()).is_empty()
+  })
+}
+
+test "a title that was changed with the work only reaches the calendar by way of another"
+    with test_tabs {
+  play(() => {
+    school = open_school()
+    id = misspelled_essay(school, work_in(school.english, 1, 5, 280))
+    tab = school.ann.open_tab("/assignments")
+    saves = [
+      ("Long essay", "Esay"),
+      ("Long essay", "Esay"),
+      ("Long", "Long"),
+      ("Long essay", "Long essay"),
+    ]
+
+    for (typed, on_calendar) in saves {
+      tab.click("Edit {school.titles()[0]}")
+      tab.type("Title", typed)
+      tab.type("Minutes in all", "290")
+      tab.click("Ask for approval")
+      expect school.titles() == [on_calendar] and school.nights_of(id) == [50, 50, 50, 50]
+      expect first_waiting(school).details
+        == Details { title: typed, work: work_in(school.english, 1, 5, 290) }
+    }
+  })
+}
+
+test "the editor only speaks of renaming at once while a change in the same subject is asked for"
+    with test_tabs {
+  play(() => {
+    school = open_school()
+    (light, heavy) = (work_in(school.english, 1, 5, 20), work_in(school.english, 1, 5, 280))
+    ids = [
+      school.assign_then_ask("Changed", light, heavy),
+      school.assign_then_ask("Recast", light, Work { ..heavy, subject_id: school.art }),
+      school.assign(school.ann, "Placed", light),
+      school.ask(school.ann, "Asked", heavy),
+    ]
+
+    for i, id in ids {
+      screen = school.ann.open_tab("/assignments/{id}/edit").screen()
+      expect screen.contains("is renamed at once") == (i == 0)
+    }
+  })
+}

@@ -182,6 +182,39 @@ test "a teacher asks, and the coordinator sees the harm and approves" with test_
   })
 }
 
+test "a request that there's now room for stays off the calendar until it's approved"
+    with test_tabs {
+  play(() => {
+    school = open_school()
+    (id, _) = ask_for_essay(school)
+    school.set_limit(70)
+    cora = school.cora.open_tab("/approvals")
+    expect school.titles().is_empty()
+    expect cora.is_visible("There's room for this now, so it overloads nobody.")
+
+    cora.click("Approve Essay")
+    expect school.nights_of(id) == [70, 70, 70, 70]
+    expect school.ann.open_tab("/assignments").is_visible("Approved by Coordinator")
+  })
+}
+
+test "a request whose subject has been removed can't be approved" with test_tabs {
+  play(() => {
+    school = open_school()
+    _ = school.ask(school.bo, "Mural", work_in(school.art, 1, 5, 280))
+    cora = school.cora.open_tab("/setup")
+    for name in ["Artists", "Art"] {
+      cora.click("Remove {name}")
+      cora.click("Remove")
+    }
+
+    cora.visit("/approvals")
+    expect cora.is_visible("Can't be approved") and cora.is_visible("Removed subject · Bo")
+    expect cora.is_visible("That subject has been removed.") and cora.is_disabled("Approve Mural")
+    expect school.bo.open_tab("/").texts(css("nav .badge")) == ["1"]
+  })
+}
+
 test "approved work needs a new approval for a new subject" with test_tabs {
   play(() => {
     school = open_school()

@@ -168,6 +168,18 @@ test "a setting outlasts a holiday on its night, and the work can be renamed mea
   })
 }
 
+test "a new break moves begun work onto its gone nights, where more time leaves it" {
+  play(() => {
+    school = open_school()
+    id = school.assign(school.ann, "Essay", work_in(school.english, 1, 5, 120))
+    wait(24h * 2)
+    school.set_term(spring_without(3, 4))
+    expect school.nights_of(id) == [60, 60]
+    school.change(id, work_in(school.english, 1, 15, 120))
+    expect school.nights_of(id) == [60, 60, 0, 0]
+  })
+}
+
 // saved/ has the compiler check that older rows are read in the same way.
 test "work in the shape that it had before set nights has none, and the minutes that it had" {
   play(() => {
@@ -247,6 +259,18 @@ test "the picker allows for the settings that a due date would drop, and drops t
     expect minutes_shown(tab) == "50, 50, 50"
     tab.type("Due date", "2027-03-05")
     expect settings_shown(tab) == ["", "", "", ""]
+  })
+}
+
+test "a picked date doesn't bring back a setting that a typed date had left out" with test_tabs {
+  play(() => {
+    tab = open_school().ann.open_tab("/assignments/new")
+    fill_in(tab, "Essay", "English", 1, 5, 150)
+    tab.type("Minutes on Thu, Mar 4", "70")
+    tab.type("Due date", "2027-03-04")
+    tab.reload()  // So its field is never left.
+    tab.click("Fri, Mar 5: Fits")
+    expect minutes_shown(tab) == "38, 38, 37, 37"
   })
 }
 
