@@ -116,6 +116,15 @@ pub fn Planner.new(
   Planner { term, today, current: own.first(), room }
 }
 
+// Returns a planner that knows of no groups, so it judges dates and minutes but not overloads. That
+// makes it cheap enough to make one for each request, or for each day of a term.
+pub fn Planner.without_groups(term: Term, today: Date, current: Work?) -> Planner {
+  claim identical(result.term, term) and result.today == today and result.current == current
+
+  own: List<Work> = if current is some(work) { [work] } else { [] }
+  Planner { term, today, current, room: Room(term.nights(), term.nightly_limit, [], [], own) }
+}
+
 // Whether this judges the assignment `id` by the term's own nights and limit, for every group, and
 // against all the other work.
 pub spec fn Planner.is_for(
@@ -262,8 +271,7 @@ pub fn Planner.approval_days(self, asked: Work) -> List<Date> {
 fn Planner.could_approve_on(self, day: Date, asked: Work) -> Bool {
   claim result == is_allowed(@term, day, @current, from_today(@term, day, @current, asked))
 
-  own: List<Placed> = if @current is some(work) { [Placed { id: "", work }] } else { [] }
-  then = Planner(@term, day, [], own, "")
+  then = Planner.without_groups(@term, day, @current)
   then.problem(then.as_approved(asked)) is none
 }
 

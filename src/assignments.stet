@@ -25,16 +25,15 @@ export query open(user: User, db: State, now: Now, id: Text) -> Opened {
 
   saved = access.own_version(db, user, id)
   request = access.own_request(db, user, id)
-  asked = saved.details.work
-  work = if request is some(waiting) and waiting.refusal is none {
-    placing.as_approved(db, now, saved.term_id, id, asked) catch _ { asked }
+  start = if request is some(asked) and placing.approval_today(db, now, id, asked) is :saves(work) {
+    work.start
   } else {
-    asked
+    saved.details.work.start
   }
 
   Opened {
     details: saved.details,
-    start: work.start,
+    start,
     reason: request?.reason else "",
     refusal: request?.reply(),
     plan: calendar.plan_of(db, user, now, saved.term_id),
@@ -168,14 +167,13 @@ fn only_renames(db: State, now: Moment, id: Str, request: Request, details: Deta
     rules.is_as_asked(saved.term, terms.today(saved.term, now), request.details.work, details.work)
   }
 
-  Request { term_id, details: asked, refusal, .. } = request
+  Request { term_id, details: asked, .. } = request
   if not db.assignments.has(id) or details.title == asked.title { return false }
-  {
-    details.work == placing.as_saved(db, now, term_id, id, asked.work.set_nights, asked.work)
-      or (refusal is none and details.work == placing.as_approved(db, now, term_id, id, asked.work))
-  } catch _ {
-    false
+  unchanged = placing.as_saved(db, now, term_id, id, asked.work.set_nights, asked.work) catch _ {
+    return false
   }
+
+  details.work == unchanged or placing.approval_today(db, now, id, request) == :saves(details.work)
 }
 
 // The request is saved again like any other, unless it can't be approved. Then it only takes the
@@ -251,13 +249,11 @@ fn stays_as_it_is(
   claim result == (not can_go_on and (reason is none or reason == request.reason))
 
   if reason is some(given) and given != request.reason { return false }
-  _ = {
-    _ = placing.as_approved(db, now, request.term_id, id, request.details.work)
-    placing.overloads(db, now, request.term_id, id, work)
-  } catch _ {
-    return true
-  }
 
+  // Saving a declined request asks for it again, so its refusal doesn't stand in the way.
+  asked_again = Request { ..request, refusal: none }
+  if placing.approval_today(db, now, id, asked_again) is not :saves(_) { return true }
+  _ = placing.overloads(db, now, request.term_id, id, work) catch _ { return true }
   false
 }
 

@@ -11,7 +11,7 @@ import ../share/work { SetNight, Work }
 import ./calendar
 import ./groups
 import ./rules
-import ./state { SavedAssignment, State }
+import ./state { Request, SavedAssignment, State }
 import ./terms
 
 part proofs/placing
@@ -87,6 +87,27 @@ pub spec fn saved_form(
   today = terms.today(term, now)
   if settling.objection(term, today, had, entered) is not none { return none }
   settling.as_saved(term, today, current_work(db, term_id, id), entered)
+}
+
+// What approving a request would save, or why nothing would be.
+pub type Approval = saves(Work) | declined | impossible(why: Text)
+
+pub fn approval_today(db: State, now: Moment, id: Str, request: Request) -> Approval {
+  claim (result is :declined) == (request.refusal is not none)
+  claim if request.refusal is none {
+    if as_approved(db, now, request.term_id, id, request.details.work) returns work {
+      result == :saves(work)
+    } else {
+      result is :impossible(_)
+    }
+  }
+
+  if request.refusal is not none { return :declined }
+  work = as_approved(db, now, request.term_id, id, request.details.work) catch problem {
+    return :impossible(problem.message)
+  }
+
+  :saves(work)
 }
 
 // Returns the work that an approval of `asked` would save now. It fails if there can't be one.
@@ -192,8 +213,7 @@ fn planner_for(db: State, now: Moment, term_id: Str, id: Str) -> Planner {
   Planner(term, terms.today(term, now), groups.all(db).map(it => it.group), placed, id)
 }
 
-// A planner with no groups and no other work, which can only judge dates. It's cheap enough for the
-// menu to ask about each of a teacher's requests.
+// This doesn't read the groups or the other work, so it can't judge overloads.
 fn date_planner_for(db: State, now: Moment, term_id: Str, id: Str) -> Planner {
   claim succeeds == (db.terms.row(term_id) is not none)
   claim if succeeds and db.terms.row(term_id) is some(saved) {
@@ -203,13 +223,9 @@ fn date_planner_for(db: State, now: Moment, term_id: Str, id: Str) -> Planner {
   }
 
   term = terms.get(db, term_id)
-  own: List<Placed> = if db.assignments.get(id) is some(saved) and saved.term_id == term_id {
-    [Placed { id, work: saved.details.work }]
-  } else {
-    []
-  }
-
-  Planner(term, terms.today(term, now), [], own, id)
+  saved = db.assignments.get(id)
+  current = if saved?.term_id == term_id { saved?.details.work } else { none }
+  Planner.without_groups(term, terms.today(term, now), current)
 }
 
 // From the plan that it's sent, the page makes the very planner that the server judges a save by.

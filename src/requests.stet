@@ -44,20 +44,18 @@ fn shown(db: State, now: Moment, opened: OpenRequest) -> ShownRequest {
     current: db.assignments.get(id)?.details.work,
   }
 
-  _ = {
-    (term_id, asked) = (request.term_id, request.details.work)
-    work = if request.refusal is none {
-      placing.as_approved(db, now, term_id, id, asked)
-    } else {
-      asked
-    }
+  // A declined request shows what it would do if it were asked for again as it is.
+  work = match placing.approval_today(db, now, id, request) {
+    :saves(work) => work
+    :declined => request.details.work
+    :impossible(why) => return ShownRequest { ..described, problem: why }
+  }
 
-    described.overloads = placing.overloads(db, now, term_id, id, work)
-    if work != asked { described.moved = work }
-  } catch problem {
+  described.overloads = placing.overloads(db, now, request.term_id, id, work) catch problem {
     return ShownRequest { ..described, problem: problem.message }
   }
 
+  if work != request.details.work { described.moved = work }
   described
 }
 
@@ -137,8 +135,8 @@ fn pencilled(
   claim if result is some(it) { is_pencilled_as(db, now, term_id, nights, opened, it) }
 
   OpenRequest { id, teacher_id, request } = opened
-  if request.term_id != term_id or request.refusal is not none { return none }
-  work = placing.as_approved(db, now, term_id, id, request.details.work) catch _ { return none }
+  if request.term_id != term_id { return none }
+  :saves(work) = placing.approval_today(db, now, id, request) else return none
   Pencilled {
     id,
     teacher: account.name_of(db, teacher_id),
@@ -180,16 +178,11 @@ export query counts(user: User, db: State, now: Now) -> Counts {
   Counts {
     to_answer: access.requests_to_answer(db, user.id, user.role).size,
     declined: own.count(opened => opened.request.refusal is not none),
-    unapprovable: own.count(opened => waits_in_vain(db, now, opened)),
+    unapprovable: own.count(
+      it => placing.approval_today(db, now, it.id, it.request) is :impossible(_)
+    ),
     own: own.size,
   }
-}
-
-fn waits_in_vain(db: State, now: Moment, opened: OpenRequest) -> Bool {
-  Request { term_id, details, refusal, .. } = opened.request
-  if refusal is not none { return false }
-  _ = placing.as_approved(db, now, term_id, opened.id, details.work) catch _ { return true }
-  false
 }
 
 export mutation approve(staff: Staff, edit db: State, edit tx: Tx, seen: Seen<ShownRequest>) {
