@@ -10,6 +10,7 @@ import ../share/work { SetNight, Work }
 import ./access
 import ./calendar
 import ./placing
+import ./renaming
 import ./rules
 import ./state { Request, SavedAssignment, State }
 import ./terms
@@ -89,23 +90,6 @@ export mutation update(
 ) -> Entries {
   claim if succeeds { not access.has_unseen_reply(old db, user, id, seen_reply) }
 
-  // A teacher can always rename their work, unless they've asked to change its subject.
-  claim if access.own_request(old db, user, id) is some(request)
-      and (old db).assignments.row(id) is some(placed)
-      and change.over(request.details.entries()) returns typed {
-    Request { term_id, details: asked, .. } = request
-    is_new_title = typed.title != asked.title and typed.work == asked.work
-    is_same_subject =
-      placed.term_id == term_id and placed.details.work.subject_id == asked.work.subject_id
-    is_up_to_date =
-      reason == request.reason and not access.has_unseen_reply(old db, user, id, seen_reply)
-    is_readable =
-      placing.saved_form(old db, tx.now, term_id, id, asked.work.set_nights, asked.work) is not none
-    if is_new_title and is_same_subject and is_up_to_date and is_readable {
-      succeeds and db.assignments.row(id)?.details.title == typed.title
-    }
-  }
-
   // A saved reason only gives way to another if it was on the screen.
   claim if succeeds
       and access.own_request(old db, user, id) is some(was)
@@ -113,23 +97,12 @@ export mutation update(
     left.reason == was.reason or seen_reason == was.reason
   }
 
+  // An edit is accepted and saved just as new work is. renaming.stet has the one exception.
   claim if access.own_version(old db, user, id) returns was
       and change.over(was.details.entries()) returns typed {
-    entered = SavedAssignment {
-      teacher_id: user.id,
-      term_id: was.term_id,
-      details: typed.details(),
-    }
-
-    has_read = not access.has_unseen_reply(old db, user, id, seen_reply)
-      and not replaces_unseen_reason(access.own_request(old db, user, id), reason, seen_reason)
-    if as_saved(old db, tx.now, id, was.details.work.set_nights, entered) is some(wanted) {
-      if access.own_request(old db, user, id) is some(request)
-          and only_renames(old db, tx.now, id, request, wanted.details) {
-        stays = stays_as_it_is(old db, tx.now, id, request, wanted.details.work, reason)
-        succeeds == (has_read and (stays or is_acceptable(old db, tx.now, id, wanted, reason)))
-          and if succeeds { is_renamed(old db, db, id, request, wanted, reason, stays) }
-      } else {
+    if as_edited(old db, user, tx.now, id, was, typed) is some(wanted) {
+      has_read = has_read_the_latest(old db, user, id, reason, seen_reply, seen_reason)
+      if not renaming.applies(old db, user, tx.now, id, wanted.details) {
         succeeds == (has_read and is_acceptable(old db, tx.now, id, wanted, reason))
           and if succeeds {
             result.details() == wanted.details
@@ -152,109 +125,12 @@ export mutation update(
   work = placing.as_saved(db, tx.now, saved.term_id, id, saved.details.work.set_nights, typed.work)
   details = Details { title: typed.title, work }
   wanted = SavedAssignment { ..saved, details }
-  if request is some(asked) and only_renames(db, tx.now, id, asked, details) {
-    return rename(edit db, tx.now, id, asked, wanted, reason).entries()
+  if request is some(asked) and renaming.changes_only_the_title(db, tx.now, id, asked, details) {
+    return renaming.save(edit db, tx.now, id, asked, wanted, reason).entries()
   }
 
   place(edit db, tx.now, id, wanted, reason)
   details.entries()
-}
-
-// Whether `details` change just the title of a request whose assignment is on the calendar. The
-// editor opens a waiting one with its start where it is today, so that's no change either.
-fn only_renames(db: State, now: Moment, id: Str, request: Request, details: Details) -> Bool {
-  claim if result and db.terms.row(request.term_id) is some(saved) {
-    rules.is_as_asked(saved.term, terms.today(saved.term, now), request.details.work, details.work)
-  }
-
-  Request { term_id, details: asked, .. } = request
-  if not db.assignments.has(id) or details.title == asked.title { return false }
-  unchanged = placing.as_saved(db, now, term_id, id, asked.work.set_nights, asked.work) catch _ {
-    return false
-  }
-
-  details.work == unchanged or placing.approval_today(db, now, id, request) == :saves(details.work)
-}
-
-// The request is saved again like any other, unless it can't be approved. Then it only takes the
-// title. This returns the details that it's left with.
-fn rename(
-  edit db: State,
-  now: Moment,
-  id: Str,
-  request: Request,
-  wanted: SavedAssignment,
-  reason: Remark?,
-) -> Details {
-  proved require wanted.term_id == request.term_id and db.terms.row(wanted.term_id) is not none
-  proved require wanted.details.work.subject_id == request.details.work.subject_id
-  proved require db.assignments.row(id) is not none
-  proved require db.requests.row(id) is some(stored)
-    and stored.owner == wanted.teacher_id
-    and rules.holds(stored, request)
-  spec stays = stays_as_it_is(old db, now, id, request, wanted.details.work, reason)
-  claim succeeds == (stays or is_acceptable(old db, now, id, wanted, reason))
-  claim if succeeds { is_renamed(old db, db, id, request, wanted, reason, stays) }
-  claim db.requests.differs_only_at(old db.requests, id)
-  claim if succeeds and stays {
-    db.requests.row(id) is some(stored) and rules.is_retitling((old db).requests.row(id), stored)
-  }
-
-  claim if succeeds and not stays {
-    rules.is_in_time(old db, db, now, wanted.term_id, id, wanted.details.work)
-  }
-
-  claim if succeeds {
-    identical(db.assignments, old db.assignments)
-      or placing.is_harmless(old db, db, now, wanted.term_id, id)
-  }
-
-  var details = copy wanted.details
-  if stays_as_it_is(db, now, id, request, details.work, reason) {
-    details.work = request.details.work
-    retitled = Request { ..request, details }
-    prove rules.holds(Private(wanted.teacher_id, retitled), retitled)
-    db.requests.put(id, Private(wanted.teacher_id, retitled))
-  } else {
-    place(edit db, now, id, wanted, reason)
-    if not db.requests.has(id) { return details }
-  }
-
-  placed = db.assignments.get(id) else never
-  if placed.term_id == wanted.term_id
-      and placed.details.work.subject_id == details.work.subject_id {
-    db.assignments.put(id, SavedAssignment {
-      ..placed,
-      details: Details { ..placed.details, title: details.title },
-    })
-
-    proof placing.a_new_title_is_harmless(old db, db, now, id)
-  }
-
-  details
-}
-
-// Whether a renamed request can't be approved, or asked for again as `work`. With a new reason it's
-// asked for again all the same, so that the reason is refused and not lost.
-fn stays_as_it_is(
-  db: State,
-  now: Moment,
-  id: Str,
-  request: Request,
-  work: Work,
-  reason: Remark?,
-) -> Bool {
-  spec can_go_on = placing.as_approved(db, now, request.term_id, id, request.details.work) returns _
-    and placing.could_be_placed(db, now, request.term_id, id, work)
-  claim result == (not can_go_on and (reason is none or reason == request.reason))
-
-  if reason is some(given) and given != request.reason { return false }
-
-  // Saving a declined request asks for it again, so its refusal doesn't stand in the way.
-  asked_again = Request { ..request, refusal: none }
-  if placing.approval_today(db, now, id, asked_again) is not :saves(_) { return true }
-  _ = placing.overloads(db, now, request.term_id, id, work) catch _ { return true }
-  false
 }
 
 // `seen` is the saved reason that `reason` was typed over, or chosen over.
@@ -285,7 +161,8 @@ export mutation remove(
   db.requests.remove(id)
 }
 
-fn place(edit db: State, now: Moment, id: Str, wanted: SavedAssignment, reason: Remark?) {
+// Puts `wanted` on the calendar if there's room for it, and otherwise makes it a request.
+pub fn place(edit db: State, now: Moment, id: Str, wanted: SavedAssignment, reason: Remark?) {
   claim succeeds == is_acceptable(old db, now, id, wanted, reason)
   claim if succeeds { is_saved_as_entered(old db, db, id, wanted, reason) }
   claim if succeeds {
@@ -328,7 +205,33 @@ spec fn as_saved(
   SavedAssignment { ..entered, details: Details { ..entered.details, work } }
 }
 
-spec fn is_acceptable(
+// The same, for what was `typed` over a teacher's latest version of an assignment.
+pub spec fn as_edited(
+  db: State,
+  user: User,
+  now: Moment,
+  id: Str,
+  was: SavedAssignment,
+  typed: Entries,
+) -> SavedAssignment? {
+  entered = SavedAssignment { teacher_id: user.id, term_id: was.term_id, details: typed.details() }
+  as_saved(db, now, id, was.details.work.set_nights, entered)
+}
+
+// Whether a save would erase no reply, and replace no reason, that its teacher hasn't seen.
+pub spec fn has_read_the_latest(
+  db: State,
+  user: User,
+  id: Str,
+  reason: Remark?,
+  seen_reply: ShownReply?,
+  seen_reason: Str,
+) -> Bool {
+  not access.has_unseen_reply(db, user, id, seen_reply)
+    and not replaces_unseen_reason(access.own_request(db, user, id), reason, seen_reason)
+}
+
+pub spec fn is_acceptable(
   db: State,
   now: Moment,
   id: Str,
@@ -341,7 +244,7 @@ spec fn is_acceptable(
 
 // Work that there's room for goes on the calendar. Any other becomes a request, and leaves the
 // calendar as it was.
-spec fn is_saved_as_entered(
+pub spec fn is_saved_as_entered(
   before: State,
   after: State,
   id: Str,
@@ -361,39 +264,6 @@ spec fn is_saved_as_entered(
       and rules.holds(stored, Request { term_id, details, reason: given })
       and identical(after.assignments, before.assignments)
   }
-}
-
-// A request that there's now room for goes on the calendar. Any other takes the title, and so does
-// its assignment if that has the same subject. Nothing else on the calendar changes.
-spec fn is_renamed(
-  before: State,
-  after: State,
-  id: Str,
-  was: Request,
-  wanted: SavedAssignment,
-  reason: Remark?,
-  stays: Bool,
-) -> Bool {
-  SavedAssignment { teacher_id, term_id, details, .. } = wanted
-  if not stays and placing.has_room(before, term_id, id, details.work) {
-    return is_saved_as_entered(before, after, id, wanted, reason)
-  }
-
-  (some(placed), some(stored)) =
-    (before.assignments.row(id), after.requests.row(id)) else return false
-  request = if stays {
-    Request { ..was, details: Details { ..was.details, title: details.title } }
-  } else {
-    Request { term_id, details, reason: reason else was.reason }
-  }
-
-  is_same_subject =
-    placed.term_id == term_id and placed.details.work.subject_id == was.details.work.subject_id
-  title = if is_same_subject { details.title } else { placed.details.title }
-  (stored.owner == teacher_id and rules.holds(stored, request))
-    and after.assignments.differs_only_at(before.assignments, id)
-    and after.assignments.row(id)
-      == SavedAssignment { ..placed, details: Details { ..placed.details, title } }
 }
 
 // An approval is for the work that the coordinator saw, whatever its title.
