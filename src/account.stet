@@ -1,6 +1,7 @@
 // Signing in, and a user's own account. Nobody joins by themselves: see people.stet.
 import calls { Edit }
 import server/backend { Password, Session, User }
+import ./names
 import ./roles
 import ./state { database, State }
 
@@ -9,7 +10,7 @@ pub type UserName = state.UserName
 pub fn name_of(db: State, user_id: Str) -> UserName { db.names.get(user_id) else "Someone" }
 
 pub fn set_name(edit db: State, user_id: Str, name: UserName) {
-  if db.names.get(user_id) != name and db.objection_to_name(user_id, name) is some(reason) {
+  if db.names.get(user_id) != name and names.objection(db, user_id, name) is some(reason) {
     fail calls.invalid("{reason}")
   }
 

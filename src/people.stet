@@ -10,6 +10,7 @@ import server/password_reset
 import ./account
 import ./account { UserName }
 import ./account_mail
+import ./names
 import ./roles
 import ./roles { Role }
 import ./state { database, State }
@@ -30,7 +31,7 @@ pub fn add_first_admin() {
 
 fn name_for_admin(db: State, id: Str) -> UserName {
   var name: UserName = "Coordinator", number = 1
-  while db.name_is_taken(id, name) {
+  while names.is_taken(db, id, name) {
     number += 1
     name = "Coordinator {number}"
   }

@@ -7,14 +7,15 @@ import ../share/load { Change }
 import ../share/plan { Details }
 import ../share/term { Term }
 import ../share/work { Work }
+import ./names
 import ./state { Request, SavedAssignment, State }
 import ./terms
 
-// People only see names, so work under a colleague's name would pass for theirs.
-pub fn new_names_are_free(before: State, after: State) -> Bool {
+// A name that's already saved may be kept, even if it would now be refused.
+pub fn new_names_are_allowed(before: State, after: State) -> Bool {
   after.names.all_changes(before.names, (id, old_name, new_name) => {
     name = new_name else return true
-    old_name == name or after.objection_to_name(id, name) is none
+    old_name == name or names.objection(after, id, name) is none
   })
 }
 

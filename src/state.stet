@@ -1,6 +1,5 @@
 // What the server saves, and the rules that it follows. Rows are held in memory, and each change is
 // synced to a log on disk before the reply is sent.
-import unicode
 import server/members
 import server/private_rows { Private }
 import server/saved_state
@@ -130,44 +129,6 @@ pub fn State.has_one_teacher(self, id: Str) -> Bool {
   saved.teacher_id == stored.owner
 }
 
-// Why this user can't be given `name`, if they can't. It's for new names, and so isn't a `where`
-// on UserName, which would stop one that's already saved from opening.
-pub fn State.objection_to_name(self, user_id: Str, name: Str) -> Text? {
-  if name.chars.any(is_control) {
-    "A name can't have control characters, or ones that change the direction of its text."
-  } else if name.replace(braille_blank, " ").is_blank() {
-    "Enter a name of up to 100 characters."
-  } else if @name_is_taken(user_id, name) {
-    "Someone else has that name. Add an initial, to tell them apart."
-  } else {
-    none
-  }
-}
-
-// Whether anyone but this user has a name that reads as `name` does.
-pub fn State.name_is_taken(self, user_id: Str, name: Str) -> Bool {
-  wanted = as_read(name)
-  @names.all().to_list().any(((id, other)) => id != user_id and as_read(other) == wanted)
-}
-
-// Unicode calls this a symbol, but it's drawn as a space.
-const braille_blank = "\u{2800}"
-
-// The two ranges can make the letters after them run the other way.
-fn is_control(c: Char) -> Bool {
-  unicode.category(c) is :control or c is '\u{202a}'..='\u{202e}' | '\u{2066}'..='\u{2069}'
-}
-
-// Leaves out what a reader wouldn't notice: case, spaces and invisible characters.
-fn as_read(name: Str) -> Text {
-  spaced = name.replace(braille_blank, " ")
-  parts = unicode.split_where(
-    spaced,
-    c => c.is_space() or is_control(c) or unicode.is_default_ignorable(c),
-  )
-  unicode.name_key(parts.join(""))
-}
-
 pub const database = saved_state.Database<State>.new()
 
 // Users sign in with an email address that they've shown is theirs. Their session is in a cookie.
@@ -195,7 +156,7 @@ pub State is saved_state.Stored {
     tx.guard_rule("only a coordinator sets someone else's name", only_own_name or is_coordinator)
     tx.guard_rule(
       "no new name is in use, or has a control",
-      rules.new_names_are_free(before, after),
+      rules.new_names_are_allowed(before, after),
     )
 
     same_setup = rules.setup_is_unchanged(before, after)

@@ -1,6 +1,7 @@
 // These tests break each rule on purpose. The mutations never do, so nothing else would notice if a
 // rule were weakened or removed.
 import time
+import unicode
 import ../share/term { march, spring }
 import ../share/work { with_nights, work_in }
 
