@@ -40,6 +40,19 @@ pub fn writes_only_own_work(
   })
 }
 
+// Whether this user is approving `saved` in this very change.
+fn is_approval(
+  before: State,
+  after: State,
+  now: Moment,
+  user_id: Str,
+  is_coordinator: Bool,
+  id: Str,
+  saved: SavedAssignment,
+) -> Bool {
+  is_coordinator and saved.approver_id == user_id and uses_up_request(before, after, now, id, saved)
+}
+
 // Whether its teacher's request for just this was waiting for an answer, and is now gone.
 fn uses_up_request(
   before: State,
@@ -107,11 +120,7 @@ pub fn approvals_are_real(
   after.assignments.all_changes(before.assignments, (id, old_row, new_row) => {
     saved = new_row else return true
     approver_id = saved.approver_id else return true
-    if is_coordinator
-        and approver_id == user_id
-        and uses_up_request(before, after, now, id, saved) {
-      return true
-    }
+    if is_approval(before, after, now, user_id, is_coordinator, id, saved) { return true }
 
     was = old_row else return false
     was.approver_id == approver_id and was.details.work == saved.details.work
@@ -153,10 +162,8 @@ pub fn keeps_to_the_limit(
 ) -> Bool {
   after.assignments.all_changes(before.assignments, (id, _, new_row) => {
     saved = new_row else return true
-    is_approval = is_coordinator
-      and saved.approver_id == user_id
-      and uses_up_request(before, after, now, id, saved)
-    is_approval or no_night_is_pushed_over(before, after, saved.term_id)
+    is_approval(before, after, now, user_id, is_coordinator, id, saved)
+      or no_night_is_pushed_over(before, after, saved.term_id)
   })
 }
 
@@ -171,11 +178,8 @@ pub fn new_subjects_fit(
   after.assignments.all_changes(before.assignments, (id, old_row, new_row) => {
     (some(was), some(saved)) = (old_row, new_row) else return true
     work = saved.details.work
-    is_approval = is_coordinator
-      and saved.approver_id == user_id
-      and uses_up_request(before, after, now, id, saved)
     work.subject_id == was.details.work.subject_id
-      or is_approval
+      or is_approval(before, after, now, user_id, is_coordinator, id, saved)
       or is_on_no_heavy_night(after, saved.term_id, work)
   })
 }
