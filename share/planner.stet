@@ -42,7 +42,12 @@ pub spec fn is_allowed(term: Term, today: Date, current: Work?, work: Work) -> B
 }
 
 // Nobody gets round the limit by putting minutes on a night that has gone.
-pub proof fn spares_the_past(term: Term, today: Date, current: Work?, work: Work) {
+pub proof fn allowed_work_adds_to_no_gone_night(
+  term: Term,
+  today: Date,
+  current: Work?,
+  work: Work,
+) {
   require is_allowed(term, today, current, work)
   claim not work.adds_before(today, term.nights(), current)
 

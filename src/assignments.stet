@@ -167,7 +167,8 @@ pub fn place(edit db: State, now: Moment, id: Str, wanted: SavedAssignment, reas
   claim if succeeds { is_saved_as_entered(old db, db, id, wanted, reason) }
   claim if succeeds {
     rules.is_in_time(old db, db, now, wanted.term_id, id, wanted.details.work)
-      and placing.is_sound(old db, now, wanted.term_id, id, wanted.details.work)
+      and placing.adds_to_no_gone_night(old db, now, wanted.term_id, id, wanted.details.work)
+      and placing.meets_the_invariants(old db, wanted.term_id, wanted.details.work)
   }
 
   claim identical(db.assignments, old db.assignments)
@@ -190,7 +191,7 @@ pub fn place(edit db: State, now: Moment, id: Str, wanted: SavedAssignment, reas
     db.requests.put(id, Private(teacher_id, request))
   }
 
-  proof placing.keeps_the_rules(old db, db, now, term_id, id, details.work)
+  proof placing.allowed_work_keeps_past_and_invariants(old db, db, now, term_id, id, details.work)
 }
 
 // What was entered, with the settings that a save keeps. It's none if one of them is refused.

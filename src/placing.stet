@@ -4,7 +4,9 @@ import time { Date }
 import ../share/grade { Group }
 import ../share/load { Change, Overload }
 import ../share/plan { ListedGroup, Plan }
-import ../share/planner { Placed, Planner, from_today, is_allowed, spares_the_past }
+import ../share/planner {
+  Placed, Planner, from_today, is_allowed, allowed_work_adds_to_no_gone_night,
+}
 import ../share/settling
 import ../share/term { Term }
 import ../share/work { SetNight, Work }
@@ -139,7 +141,7 @@ pub fn as_approved(db: State, now: Moment, term_id: Str, id: Str, asked: Work) -
 
   if planner.problem(work) is some(problem) { fail calls.invalid("{problem.message}") }
   prove has_night_from(planner.term, planner.today, asked)
-  proof spares_the_past(planner.term, planner.today, planner.current, work)
+  proof allowed_work_adds_to_no_gone_night(planner.term, planner.today, planner.current, work)
   work
 }
 
@@ -174,6 +176,46 @@ pub spec fn has_room(db: State, term_id: Str, id: Str, work: Work) -> Bool {
 
   db.terms.row(term_id) is some(saved)
     and db.spares_every_group(change_of(db, saved.term, term_id, id, work))
+}
+
+// Whether `work` has all that `State.invariants` asks of an assignment: a subject that exists,
+// school nights in its term, and no more set minutes than its total.
+pub spec fn meets_the_invariants(db: State, term_id: Str, work: Work) -> Bool {
+  term = db.terms.row(term_id)?.term else return false
+  db.subjects.row(work.subject_id) is not none
+    and term.has_nights_for(work)
+    and work.set_minutes() <= work.minutes
+}
+
+// Whether no night that has gone would get more minutes if the assignment `id` became `work`.
+pub spec fn adds_to_no_gone_night(
+  db: State,
+  now: Moment,
+  term_id: Str,
+  id: Str,
+  work: Work,
+) -> Bool {
+  term = db.terms.row(term_id)?.term else return false
+  not work.adds_before(terms.today(term, now), term.nights(), current_work(db, term_id, id))
+}
+
+// Whether the assignment `id`, as a change has left it, needs no approval, has no new start in the
+// past, and adds to no night that has gone.
+pub spec fn keeps_limit_and_past(
+  before: State,
+  after: State,
+  now: Moment,
+  term_id: Str,
+  id: Str,
+) -> Bool {
+  saved = after.assignments.row(id) else return false
+  work = saved.details.work
+  keeps_subject = before.assignments.row(id)?.details.work.subject_id == work.subject_id
+  saved.term_id == term_id
+    and rules.overloads_nobody(before, after, term_id)
+    and (keeps_subject or rules.is_within_limit(after, term_id, work))
+    and rules.is_in_time(before, after, now, term_id, id, work)
+    and adds_to_no_gone_night(before, now, term_id, id, work)
 }
 
 spec fn change_of(db: State, term: Term, term_id: Str, id: Str, work: Work) -> Change {

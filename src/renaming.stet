@@ -72,7 +72,7 @@ pub fn save(
 
   claim if succeeds {
     identical(db.assignments, old db.assignments)
-      or placing.is_harmless(old db, db, now, wanted.term_id, id)
+      or placing.keeps_limit_and_past(old db, db, now, wanted.term_id, id)
   }
 
   var details = copy wanted.details
@@ -96,7 +96,7 @@ pub fn save(
       details: Details { ..placed.details, title: details.title },
     })
 
-    proof placing.a_new_title_is_harmless(old db, db, now, id)
+    proof placing.a_new_title_keeps_limit_and_past(old db, db, now, id)
   }
 
   details

@@ -205,7 +205,8 @@ export mutation approve(staff: Staff, edit db: State, edit tx: Tx, seen: Seen<Sh
 
   claim if succeeds {
     rules.is_in_time(old db, db, tx.now, asked.term_id, asked.id, work)
-      and placing.is_sound(old db, tx.now, asked.term_id, asked.id, work)
+      and placing.adds_to_no_gone_night(old db, tx.now, asked.term_id, asked.id, work)
+      and placing.meets_the_invariants(old db, asked.term_id, work)
   }
 
   opened = access.request_to_answer(db, staff, seen.value.id)
@@ -223,7 +224,14 @@ export mutation approve(staff: Staff, edit db: State, edit tx: Tx, seen: Seen<Sh
 
   db.assignments.put(opened.id, approved)
   db.requests.remove(opened.id)
-  proof placing.keeps_the_rules(old db, db, tx.now, asked.term_id, asked.id, work)
+  proof placing.allowed_work_keeps_past_and_invariants(
+    old db,
+    db,
+    tx.now,
+    asked.term_id,
+    asked.id,
+    work,
+  )
 }
 
 export mutation decline(

@@ -38,7 +38,7 @@ pub proof fn saving_overloads_nobody(before: State, after: State, id: Str, saved
       if made.pushes_over(group, i) { foreseen.pushes_over(group, i) }
     }
   } by {
-    adds_up(after, id, saved, group, made.nights, i)
+    load_is_own_plus_others(after, id, saved, group, made.nights, i)
     others_are_no_more(before, term_id, id, group, made.nights, i)
   }
 
@@ -74,12 +74,11 @@ pub proof fn new_subject_is_within_limit(
       }
     }
   } by {
-    adds_up(after, id, saved, group, nights, i)
+    load_is_own_plus_others(after, id, saved, group, nights, i)
   }
 }
 
-// Work that's allowed doesn't start in the past, unless it had begun, and is fit for the calendar.
-pub proof fn keeps_the_rules(
+pub proof fn allowed_work_keeps_past_and_invariants(
   before: State,
   after: State,
   now: Moment,
@@ -90,38 +89,19 @@ pub proof fn keeps_the_rules(
   require could_be_placed(before, now, term_id, id, work)
   require identical(after.terms, before.terms)
   claim rules.is_in_time(before, after, now, term_id, id, work)
-  claim is_sound(before, now, term_id, id, work)
+  claim adds_to_no_gone_night(before, now, term_id, id, work)
+  claim meets_the_invariants(before, term_id, work)
 
   term = before.terms.row(term_id)?.term else return
-  spares_the_past(term, terms.today(term, now), current_work(before, term_id, id), work)
+  allowed_work_adds_to_no_gone_night(
+    term,
+    terms.today(term, now),
+    current_work(before, term_id, id),
+    work,
+  )
 }
 
-pub spec fn is_sound(db: State, now: Moment, term_id: Str, id: Str, work: Work) -> Bool {
-  term = db.terms.row(term_id)?.term else return false
-  db.subjects.row(work.subject_id) is not none
-    and term.has_nights_for(work)
-    and work.set_minutes() <= work.minutes
-    and not work.adds_before(terms.today(term, now), term.nights(), current_work(db, term_id, id))
-}
-
-// Whether the assignment `id`, as it now is, keeps to the rules for the limit and for the past.
-pub spec fn is_harmless(before: State, after: State, now: Moment, term_id: Str, id: Str) -> Bool {
-  (some(saved), some(row)) =
-    (after.assignments.row(id), before.terms.row(term_id)) else return false
-  (work, term) = (saved.details.work, row.term)
-  keeps_subject = before.assignments.row(id)?.details.work.subject_id == work.subject_id
-  saved.term_id == term_id
-    and rules.overloads_nobody(before, after, term_id)
-    and (keeps_subject or rules.is_within_limit(after, term_id, work))
-    and rules.is_in_time(before, after, now, term_id, id, work)
-    and not work.adds_before(
-      terms.today(term, now),
-      term.nights(),
-      current_work(before, term_id, id),
-    )
-}
-
-pub proof fn a_new_title_is_harmless(before: State, after: State, now: Moment, id: Str) {
+pub proof fn a_new_title_keeps_limit_and_past(before: State, after: State, now: Moment, id: Str) {
   require before.assignments.row(id) is some(was)
     and after.assignments.row(id) is some(saved)
     and (saved.term_id == was.term_id and saved.details.work == was.details.work)
@@ -129,7 +109,7 @@ pub proof fn a_new_title_is_harmless(before: State, after: State, now: Moment, i
   require after.assignments.differs_only_at(before.assignments, id)
   require identical(after.terms, before.terms)
   claim after.assignments.row(id) is some(saved)
-    and is_harmless(before, after, now, saved.term_id, id)
+    and keeps_limit_and_past(before, after, now, saved.term_id, id)
 
   (some(was), some(saved)) = (before.assignments.row(id), after.assignments.row(id)) else return
   term = before.terms.row(was.term_id)?.term else return
@@ -141,8 +121,8 @@ pub proof fn a_new_title_is_harmless(before: State, after: State, now: Moment, i
         == load.minutes_on(group, before.saved_work(was.term_id), nights, i)
     }
   } by {
-    adds_up(before, id, was, group, nights, i)
-    adds_up(after, id, saved, group, nights, i)
+    load_is_own_plus_others(before, id, was, group, nights, i)
+    load_is_own_plus_others(after, id, saved, group, nights, i)
   }
 }
 
@@ -174,7 +154,14 @@ spec fn other_rows(db: State, term_id: Str, id: Str) -> List<(Text, SavedAssignm
 }
 
 // A night's load is one assignment's share, and that of all the others.
-proof fn adds_up(db: State, id: Str, saved: SavedAssignment, group: Group, nights: [Date], i: Int) {
+proof fn load_is_own_plus_others(
+  db: State,
+  id: Str,
+  saved: SavedAssignment,
+  group: Group,
+  nights: [Date],
+  i: Int,
+) {
   require db.assignments.row(id) == saved
   claim load.minutes_on(group, db.saved_work(saved.term_id), nights, i)
     == load.minutes_on(group, other_work(db, saved.term_id, id) + [saved.details.work], nights, i)
