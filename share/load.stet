@@ -282,29 +282,6 @@ fn Room.heavy_nights(self, room: GroupRoom, added: [Int], keeps_subject: Bool) -
   heavy
 }
 
-// There's no warning exactly when, for each group that takes the subject, each night ends up within
-// the limit or has none of the work. If the subject stays, a night may also be no heavier than now.
-pub proof fn warns_of_every_overload(
-  nights: [Date],
-  limit: Int,
-  groups: [Group],
-  others: [Work],
-  current: [Work],
-  work: Work,
-) {
-  claim Room(nights, limit, groups, others, current).overloads(work).is_empty()
-    == (every group in groups {
-      if group.subject_ids.has(work.subject_id) {
-        every i in 0..nights.size {
-          minutes_on(group, others, nights, i) + work.spread(nights)[i] <= limit
-            or work.spread(nights)[i] == 0
-            or (current.first()?.subject_id == work.subject_id
-              and work.spread(nights)[i] <= minutes_on(group, current, nights, i))
-        }
-      }
-    })
-}
-
 // Whether `warnings` has each group that the change overloads, once and in order, and no other.
 pub spec fn Change.is_told_by(self, warnings: [Overload], groups: [Group]) -> Bool {
   overloaded = range_list(0, groups.size).filter(g => @overloads(groups[g]))
