@@ -19,18 +19,6 @@ pub data ShownReply { id: Text, text: Text }
 // What a teacher enters for an assignment.
 pub data Details { title: Title, work: Work }
 
-// What the editor's form holds, and keeps on the device until it's saved. The server only uses the
-// title and the work.
-pub data Entries {
-  title: Title,
-  work: Work,
-  reason_key: Text = "",  // Where the device keeps the reason that was typed beside them, if any.
-  moved_start: Date? = none,  // Where the saved start had moved to, when the start was entered.
-}
-
-pub fn Entries.details(self) -> Details { Details { title: @title, work: @work } }
-pub fn Details.entries(self) -> Entries { Entries { title: @title, work: @work } }
-
 pub data Assignment {
   key id: Text,
   details: Details,

@@ -2,6 +2,7 @@ import calls { Seen }
 import server/access_test { Customer }
 import server/scenarios { anonymous }
 import server/two_worlds
+import ../share/assignment_form { Entries }
 import ../share/plan { Details }
 import ../share/term { spring }
 import ../share/work { work_in }
@@ -99,7 +100,9 @@ fn set_up_users(name: Str) -> Customer {
   plan = teacher.send(Server.calendar.plan(none)) else panic("the school has a term")
   for (title, minutes) in [("{name}'s sketch", 10), ("{name}'s mural", 900)] {
     details = Details { title, work: work_in(plan.subjects[0].id, 15, 19, minutes) }
-    _ = teacher.send(Server.assignments.add(plan.term_id, details.entries(), "{name} has a reason"))
+    _ = teacher.send(
+      Server.assignments.add(plan.term_id, Entries.of(details), "{name} has a reason")
+    )
   }
 
   Customer {

@@ -1,11 +1,11 @@
 // What teachers do with their own assignments. If one would overload a group, saving it with a
 // `reason` asks a coordinator for approval, and saving it without one is refused.
 import calls { CallError, Edit, Seen }
-import time { Date }
 import server/backend { Now, Tx, User }
 import server/private_rows { Private }
+import ../share/assignment_form { Entries, Opened }
 import ../share/load { Overload }
-import ../share/plan { Details, Entries, Plan, Remark, ShownReply }
+import ../share/plan { Details, Remark, ShownReply }
 import ../share/work { SetNight, Work }
 import ./access
 import ./calendar
@@ -15,13 +15,13 @@ import ./rules
 import ./state { Request, SavedAssignment, State }
 import ./terms
 
-// What the editor starts from. A save erases the coordinator's refusal, so the editor shows that.
-// `start` is the one in the details, unless a waiting request's has moved.
-pub data Opened { details: Details, start: Date, reason: Text, refusal: ShownReply?, plan: Plan }
-
 export query open(user: User, db: State, now: Now, id: Text) -> Opened {
   claim if succeeds {
     calendar.is_plan_of(result.plan, db, now, access.own_version(db, user, id).term_id)
+  }
+
+  claim if succeeds {
+    result.is_request() == (access.own_request(db, user, id) is not none)
   }
 
   saved = access.own_version(db, user, id)
@@ -99,7 +99,7 @@ export mutation update(
 
   // An edit is accepted and saved just as new work is. renaming.stet has the one exception.
   claim if access.own_version(old db, user, id) returns was
-      and change.over(was.details.entries()) returns typed {
+      and change.over(Entries.of(was.details)) returns typed {
     if as_edited(old db, user, tx.now, id, was, typed) is some(wanted) {
       has_read = has_read_the_latest(old db, user, id, reason, seen_reply, seen_reason)
       if not renaming.applies(old db, user, tx.now, id, wanted.details) {
@@ -115,7 +115,7 @@ export mutation update(
   }
 
   saved = access.own_version(db, user, id)
-  typed = change.over(saved.details.entries())
+  typed = change.over(Entries.of(saved.details))
   access.check_reply_was_seen(db, user, id, seen_reply)
   request = access.own_request(db, user, id)
   if replaces_unseen_reason(request, reason, seen_reason) {
@@ -126,11 +126,11 @@ export mutation update(
   details = Details { title: typed.title, work }
   wanted = SavedAssignment { ..saved, details }
   if request is some(asked) and renaming.changes_only_the_title(db, tx.now, id, asked, details) {
-    return renaming.save(edit db, tx.now, id, asked, wanted, reason).entries()
+    return Entries.of(renaming.save(edit db, tx.now, id, asked, wanted, reason))
   }
 
   place(edit db, tx.now, id, wanted, reason)
-  details.entries()
+  Entries.of(details)
 }
 
 // `seen` is the saved reason that `reason` was typed over, or chosen over.

@@ -60,7 +60,7 @@ test "six saves race for a night that has room for two" (lags: [Lag; 6]) {
       teachers = [school.ann, school.bo, school.cora]
       replies = tasks.map_index(6, i => {
         wait(1ms * lags[i])
-        teachers[i % 3].post_call(Server.assignments.add(school.term_id, quiz.entries(), none))
+        teachers[i % 3].post_call(Server.assignments.add(school.term_id, Entries.of(quiz), none))
       })
 
       expect replies.count(reply => reply.status() == 200) == 2 and school.titles().size == 2

@@ -1,6 +1,7 @@
 // Sends the model's calls to the real server, and compares what each of them then shows.
 import calls { Edit, Seen }
 import server/scenarios { Reply, TestClient }
+import ../share/assignment_form { Entries }
 import ../share/by_hand
 import ../share/paging { PageNumber }
 import ../share/pencilling { Waitlist }
@@ -17,7 +18,7 @@ import ./terms
 pub fn post(client: TestClient, call: Call) -> Reply {
   reply = match call {
     :add(term_id, details, reason) =>
-      client.post_call(Server.assignments.add(term_id, details.entries(), reason))
+      client.post_call(Server.assignments.add(term_id, Entries.of(details), reason))
     :update(id, was, details, reason, has_read) => {
       shown = request_on_screen(client, id, has_read)
       (seen_reply, seen_reason) = (shown?.refusal, shown?.reason else "")

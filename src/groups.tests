@@ -1,5 +1,6 @@
 import test_tabs { BrowserTab, css }
 import server/scenarios { wait }
+import ../share/assignment_form { Entries }
 import ../share/by_hand
 import ../share/plan { Details, Plan }
 import ../share/term { Term, march }
@@ -118,7 +119,7 @@ test "a group's form warns of each night to come that it takes over a limit, or 
     term_ids = [school.term_id, school.cora.send(Server.terms.add(next))]
     for subject_id in [school.art, school.biology] {
       details = Details { title: "Project", work: work_in(subject_id, 29, 31, 45) }
-      _ = school.bo.send(Server.assignments.add(term_ids[1], details.entries(), none))
+      _ = school.bo.send(Server.assignments.add(term_ids[1], Entries.of(details), none))
     }
 
     wait(24h * days_later)

@@ -7,7 +7,8 @@
 import calls { Edit }
 import server/backend { Tx, User }
 import server/private_rows { Private }
-import ../share/plan { Details, Entries, Remark, ShownReply }
+import ../share/assignment_form { Entries }
+import ../share/plan { Details, Remark, ShownReply }
 import ../share/work { Work }
 import ./access
 import ./assignments { is_acceptable, is_saved_as_entered }
@@ -150,7 +151,7 @@ pub fn update_renames(
   // A teacher can always rename their work, unless they've asked to change its subject.
   claim if access.own_request(old db, user, id) is some(request)
       and (old db).assignments.row(id) is some(placed)
-      and change.over(request.details.entries()) returns typed {
+      and change.over(Entries.of(request.details)) returns typed {
     Request { term_id, details: asked, .. } = request
     is_new_title = typed.title != asked.title and typed.work == asked.work
     is_same_subject =
@@ -166,7 +167,7 @@ pub fn update_renames(
 
   // Just when a rename is accepted, and all that it changes.
   claim if access.own_version(old db, user, id) returns was
-      and change.over(was.details.entries()) returns typed
+      and change.over(Entries.of(was.details)) returns typed
       and assignments.as_edited(old db, user, tx.now, id, was, typed) is some(wanted)
       and access.own_request(old db, user, id) is some(request)
       and applies(old db, user, tx.now, id, wanted.details) {

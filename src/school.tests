@@ -1,8 +1,9 @@
 // The small school that most scenes begin with.
 import calls { Edit, ExportCall, Seen }
 import server/scenarios { TestClient }
+import ../share/assignment_form { Entries }
 import ../share/grade { Group }
-import ../share/plan { Assignment, Details, Entries, Remark }
+import ../share/plan { Assignment, Details, Remark }
 import ../share/term { Term, spring }
 import ../share/work { Work, minutes_of, work_in }
 import ./account { signed_in }
@@ -150,5 +151,5 @@ pub fn moving(id: Str, was: Details, work: Work) -> ExportCall<Entries> {
 
 // What the editor sends if it began with `was`.
 pub fn edit_of(was: Details, now: Details) -> Edit<Entries> {
-  Edit.of(was.entries(), now.entries())
+  Edit.of(Entries.of(was), Entries.of(now))
 }

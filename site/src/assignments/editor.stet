@@ -1,7 +1,8 @@
 // An assignment's fields, with what they'd do to the students' evenings.
 import editing { Draft }
 import time { Date }
-import ../../../share/plan { Entries, Plan }
+import ../../../share/assignment_form { Entries }
+import ../../../share/plan { Plan }
 import ../../../share/planner { Planner }
 import ../../../share/work { Work }
 import ../charts/preview { Preview }

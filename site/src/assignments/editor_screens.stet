@@ -3,7 +3,8 @@ import drafts
 import editing { Draft }
 import router
 import time { Date }
-import ../../../share/plan { Entries, Plan }
+import ../../../share/assignment_form { Entries }
+import ../../../share/plan { Plan }
 import ../../../src/assignments
 import ../../../src/calendar
 import ../layout { Shell }
@@ -60,11 +61,11 @@ view EditAssignmentScreen(id: Text) at "/assignments/{id}/edit" in Shell {
     @latest
   }
 
-  var draft = Draft.of(@opened.details.entries())
+  var draft = Draft.of(Entries.of(@opened.details))
 
   <title>"Edit assignment"</title>
   <Heading title="Edit assignment" plan={@opened.plan}/>
-  if not @opened.reason.is_empty()
+  if @opened.is_request()
       and @opened.plan.assignment(id)?.subject.id == @opened.details.work.subject_id {
     <p class="muted">
       "If you change only the title, the work on the calendar is renamed at once."

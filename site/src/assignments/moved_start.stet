@@ -3,7 +3,7 @@
 // can't be the form's preset either, since a draft isn't put back once its preset has changed.
 import editing { Draft }
 import time { Date }
-import ../../../share/plan { Entries }
+import ../../../share/assignment_form { Entries }
 import ../../../share/work { Work }
 
 // The start as it's saved, and as the editor opens with it. They're often the same.
