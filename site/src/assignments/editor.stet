@@ -11,39 +11,44 @@ import ../requests/also_waiting { AlsoWaiting }
 import ../requests/request_summary { Refusal }
 import ./due_picker { DuePicker }
 import ./late_approval { LateApproval }
-import ./moved_start { Starts, enter_start, shown_work }
+import ./moved_start { Start, enter_start, shown_work }
 import ./night_fields { NightFields, drop_stray_settings }
 import ./reasons { ListedReasons, OldReason, ReasonField }
 import ./verdict { Verdict }
 
-// This goes in the form #assignment. `id` is none for a new assignment. `reason` and `refusal`
-// are those of an earlier request, if any.
+// This goes in the form #assignment. `id` and `start` are none for a new assignment. `reason` and
+// `refusal` are those of an earlier request, if any.
 pub view Editor(
   edit draft: Draft<Entries>,
   plan: Plan,
   id: Text?,
-  starts: Starts? = none,
+  start: Start? = none,
   reason: Str = "",
   refusal: Text? = none,
   on.cancel,
 ) {
   live planner = plan.planner(id)
-  live shown = shown_work(@draft, starts)
+  live shown = shown_work(@draft, start)
   live work = @shown.value().map(entered => @planner.as_saved(entered))
   live usable = if @work is some(work) and @planner.problem(work) is none { @work } else { none }
   live needs_approval = @usable is some(work) and not @planner.room.overloads(work).is_empty()
 
-  fn enter_dates(start: Date, due: Date) {
+  // Gives the form the dates of a suggestion, or of a day in the picker.
+  fn enter_dates(chosen: Work) {
+    // That was judged without the settings outside the dates that are in the form. A date that's
+    // only been typed hasn't dropped those yet, and longer dates mustn't bring them back.
     drop_stray_settings(edit @draft.work, plan.today)
-    if @shown.start.value() != start { enter_start(edit @draft, starts, "{start}") }
-    @draft.work.due.set(due)
+    if @shown.start.value() != chosen.start { enter_start(edit @draft, start, "{chosen.start}") }
+    @draft.work.due.set(chosen.due)
+
+    // Shorter dates leave out settings of their own.
     drop_stray_settings(edit @draft.work, plan.today)
   }
 
   <ListedReasons has_form={true}/>
   <div class="editor">
     <div class="card stack">
-      <Fields draft={edit @draft} plan={plan} starts={starts}/>
+      <Fields draft={edit @draft} plan={plan} start={start}/>
       <div id="verdict" role="status">
         if @work is some(work) {
           <Verdict
@@ -51,7 +56,7 @@ pub view Editor(
             id={id}
             planner={@planner}
             work={work}
-            on.accept={enter_dates(value.start, value.due)}
+            on.accept={enter_dates(value)}
             on.fit={@draft.work.set_nights.set(value.set_nights)}
           />
         }
@@ -86,7 +91,7 @@ pub view Editor(
       </div>
     </div>
     <div class="stack">
-      <DueDates draft={@shown} planner={@planner} on.pick={enter_dates(value.start, value.due)}/>
+      <DueDates draft={@shown} planner={@planner} on.pick={enter_dates(value)}/>
       <NightFields
         draft={edit @draft.work}
         start={@shown.start.value()}
@@ -131,7 +136,7 @@ fn work_so_far(draft: Draft<Work>) -> Work? {
   Work { subject_id, start, due: due else start, minutes, set_nights }
 }
 
-view Fields(edit draft: Draft<Entries>, plan: Plan, starts: Starts?) {
+view Fields(edit draft: Draft<Entries>, plan: Plan, start: Start?) {
   <Field label="Title" value={edit @draft.title} required autofocus/>
   <div class="fields">
     <div>
@@ -151,8 +156,8 @@ view Fields(edit draft: Draft<Entries>, plan: Plan, starts: Starts?) {
     <Field
       label="Start date"
       type="date"
-      value={Text(shown_work(@draft, starts).start.text())}
-      on.input={enter_start(edit @draft, starts, value)}
+      value={Text(shown_work(@draft, start).start.text())}
+      on.input={enter_start(edit @draft, start, value)}
       form-part={edit @draft.work.start}
       required
     />

@@ -10,7 +10,7 @@ import ../../../src/calendar
 import ../layout { Shell }
 import ../term_header { NotSetUp }
 import ./editor { Editor }
-import ./moved_start { Starts, settle_start }
+import ./moved_start { settle_start, start_of }
 import ./night_fields { drop_stray_settings }
 
 view NewAssignmentScreen(term: Text? = none) at "/assignments/new" in Shell {
@@ -50,17 +50,7 @@ view NewAssignmentForm(plan: Plan) {
 
 view EditAssignmentScreen(id: Text) at "/assignments/{id}/edit" in Shell {
   live opened = await Server.assignments.open(id)
-  live latest = Starts { saved: @opened.details.work.start, opened: @opened.start }
-  var first = @latest
-
-  // A declined request's start doesn't move, but a reply doesn't take back one that's on the
-  // screen.
-  live starts = if @opened.refusal is not none and @first.saved == @latest.saved {
-    @first
-  } else {
-    @latest
-  }
-
+  live start = start_of(@opened)
   var draft = Draft.of(Entries.of(@opened.details))
 
   <title>"Edit assignment"</title>
@@ -76,7 +66,7 @@ view EditAssignmentScreen(id: Text) at "/assignments/{id}/edit" in Shell {
     edits={edit @draft}
     key={id}
     on.submit={
-      settle_start(edit @draft, @starts)
+      settle_start(edit @draft, @start.value)
       drop_stray_settings(edit @draft.work, @opened.plan.today)
       await Server.assignments.update(id, form, seen_reply: @opened.refusal)
       go_to_list(@opened.plan)
@@ -87,7 +77,7 @@ view EditAssignmentScreen(id: Text) at "/assignments/{id}/edit" in Shell {
       draft={edit @draft}
       plan={@opened.plan}
       id={id}
-      starts={@starts}
+      start={@start.value}
       reason={@opened.reason}
       refusal={@opened.refusal?.text}
       on.cancel={go_to_list(@opened.plan)}
