@@ -8,7 +8,8 @@ import widgets/toasts
 import widgets/tooltips
 import ../../src/account
 import ../../src/requests
-import ./assignments/reasons { ListedReasons, ReasonSweeper }
+import ./reasons/listed_reasons { ListedReasons }
+import ./reasons/reason_sweeper { ReasonSweeper }
 import ./sign_in { SignInAgain }
 
 // Goes around every screen, including those for visitors.

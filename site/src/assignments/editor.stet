@@ -1,19 +1,20 @@
 // An assignment's fields, with what they'd do to the students' evenings.
 import editing { Draft }
-import time { Date }
 import ../../../share/assignment_form { Entries }
 import ../../../share/plan { Plan }
 import ../../../share/planner { Planner }
 import ../../../share/work { Work }
 import ../charts/preview { Preview }
 import ../layout { Field }
+import ../reasons/listed_reasons { ListedReasons }
+import ../reasons/old_reason { OldReason }
+import ../reasons/reason_field { ReasonField }
 import ../requests/also_waiting { AlsoWaiting }
 import ../requests/request_summary { Refusal }
 import ./due_picker { DuePicker }
 import ./late_approval { LateApproval }
 import ./moved_start { Start, enter_start, shown_work }
 import ./night_fields { NightFields, drop_stray_settings }
-import ./reasons { ListedReasons, OldReason, ReasonField }
 import ./verdict { Verdict }
 
 // This goes in the form #assignment. `id` and `start` are none for a new assignment. `reason` and
