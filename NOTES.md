@@ -1,6 +1,6 @@
 # Notes
 
-README.md explains the words *set*, *gone*, *begun*, *room*, *request* and *reply*.
+README.md explains the words *set*, *gone*, *begun*, *fitted*, *room*, *request* and *reply*.
 
 ## Rules that always hold
 1. An assignment's nightly minutes add up exactly to its total. None is negative. Its unset nights differ by a minute at most, and the leftover minutes go to the earliest.
