@@ -28,7 +28,7 @@ In these steps, *Monday* is the first Monday after today, and *Friday* is four d
 A teacher whose date can't move has three other choices:
 - They can *set* single nights, by choosing those nights' minutes.
 - They can have the work *fitted*, which sets each busy night to its *room*: the most that the work could have there with no approval, for every group that takes it.
-- They can make a *request* to go over the limit, with a reason. A coordinator approves it under Approvals, or declines it with a *reply*. Both screens list the other requests that are waiting for the same nights.
+- They can make a *request* to go over the limit, with a reason. A coordinator approves it under Approvals, or declines it with a *reply*. The editor and Approvals list the other requests that are waiting for the same nights, of which a teacher sees only their own.
 
 A night has *gone* once it's before today, and work has *begun* once it's on the calendar and its start has passed. [NOTES.md](NOTES.md) has the rules for all of these.
 
@@ -45,16 +45,16 @@ These are proved. The last two hold for every change that the server can make, a
 The proofs end at the values that the page works out. All that it draws is only tested, including which term and assignment it hands to the proved arithmetic, and the totals of the stacked bars. So are races, stale screens, lost answers and restarts. The proofs cover calls that don't panic, trust Stet's store and sign-in, and take "today" from a function that's only tested.
 
 ### Choosing dates and nights
-**Proved.** The school days and nights are exactly the term's ticked weekdays outside its breaks. Dates and set nights are accepted exactly when NOTES.md allows them, and a set night gets just what's set unless a change to the term has left no unset night for the rest. A suggested later start is the first that fits, and one is found whenever one exists. While the data and the date stay the same, the page finds the same overloads and allowed dates as the server, though only the server refuses a removed subject or a new setting on a holiday.
+**Proved.** The school days and nights are exactly the term's ticked weekdays outside its breaks. Dates and set nights are accepted exactly when NOTES.md allows them, and a set night gets just what's set unless a change to the term has left no unset night for the rest. A suggested later start is the first school day from which the same work fits in as many days, and one is found whenever one exists. While the data and the date stay the same, the page finds the same overloads and allowed dates as the server, though only the server refuses a removed subject or a new setting on a holiday.
 
 What fitting fills in needs no approval, keeps the subject, the dates and the total, and leaves each night to come as it was or at its room. It's only refused if the total can't fit without raising a set night, and it never overstates the minutes that are too many.
 
 **Only tested.** Tests show that fitting sets no more nights than it has to, and that work can be fitted once it loses the minutes that were too many, if its set nights are within the new total. They also cover settings on holidays, the other work that a warning names, and a summary such as "4 nights of 25–26 min".
 
 ### Saving, renaming and removing work
-**Proved.** A new assignment is accepted exactly when its term and subject exist, its dates and set nights are allowed, and it either fits or has a reason. It goes on the calendar if it fits, and otherwise becomes a request. It's saved as it was entered, apart from the settings that NOTES.md has a save drop or add, and no other assignment changes. The same goes for an edit of one's own work, if that hasn't changed since it was opened and has no unseen reply or reason. A removal takes off just the assignment that was seen, and any request to change it.
+**Proved.** A new assignment is accepted exactly when its term and subject exist, its dates and set nights are allowed, and it either fits or has a reason. It goes on the calendar if it fits, and otherwise becomes a request. It's saved as it was entered, apart from the settings that NOTES.md has a save drop or add, and no other assignment changes. The same goes for an edit of one's own work, apart from the rename below, if the work hasn't changed since it was opened and has no unseen reply or reason. A removal takes off just the assignment that was seen, and any request to change it.
 
-No save and no approval adds minutes to a gone night, or gives work a new start in the past. Work on the calendar always passes the checks on its dates, its minutes and the limit if only its title changes. A new title alone on a request for the same subject reaches the calendar, once any reply has been seen. Nothing else there changes, unless the request now fits and takes the assignment's place. A title that's changed along with the work doesn't reach the calendar before that work does, except by such a rename.
+No teacher's save and no approval adds minutes to a gone night, or gives work a new start in the past. Work on the calendar always passes the checks on its dates, its minutes and the limit if only its title changes. If a change in the same subject has been asked for, a save that alters only the request's title renames the work on the calendar, once any reply has been seen. Nothing else there changes, unless the request now fits and takes the assignment's place. While a request stays off the calendar, no other save gets its title there.
 
 **Only tested.** Tests show that a teacher's own work is found for an edit, that renaming work with no request keeps its approval, and that a start which has moved by itself doesn't stop a rename. They also show that allowed removals go through, that unfinished entries come back, and that a typed reason stays with its own assignment.
 
